@@ -1,0 +1,40 @@
+// The shapes into which a glacier's body settles behind its snout.
+import math { pi, tau }
+import ./geometry { Point, bezier, mix, point }
+import ./glacier { Glacier, Spine, joint_count, share_at }
+import ./valley { Side, doorstep, peak }
+
+pub fn at_home(side: Side) -> Glacier {
+  claim result.side == side
+
+  Glacier(side, alone(side, doorstep(side), 0.0))
+}
+
+// Lets a year pass for a glacier that's on its own.
+pub fn creep(edit ice: Glacier, wanted: Point) {
+  ice.flow(wanted, alone(ice.side, ice.snout(), ice.traveled))
+}
+
+fn alone(side: Side, snout: Point, traveled: F64) -> Spine {
+  arriving = snout.mix(foot(side, snout), 0.45) - point(0.0, 12.0)
+  List.filled_by(joint_count, i => descent(side, arriving, snout, bunched(share_at(i), traveled)))
+}
+
+// The ice comes straight down its mountain to here, before it turns across the valley.
+fn foot(side: Side, end: Point) -> Point {
+  top = peak(side)
+  reach = ((end.x - top.x).abs() / 500.0).clamp(0.0, 1.0)
+  point(top.x - 30.0 * side.inward, mix(mix(top.y, end.y, 0.5), 440.0, reach))
+}
+
+// A point on the winding way from the peak to `end`.
+fn descent(side: Side, arriving: Point, end: Point, share: F64) -> Point {
+  top = peak(side)
+  winding = (share * tau * 1.5).sin() * (share * pi).sin() * 0.035 * side.inward
+  bezier(top, foot(side, end), arriving, end, share) + (end - top).across() * winding
+}
+
+// Waves of slack run down the body as it travels, so that it gathers and spreads like a blanket.
+fn bunched(share: F64, traveled: F64) -> F64 {
+  share + 0.04 * (share * pi).sin() * (share * tau * 2.0 - traveled / 14.0).sin()
+}

@@ -1,0 +1,42 @@
+import ./drape { at_home, creep }
+import ./geometry { point }
+
+fn lead(edit ice: Glacier, goal: Point, years: Int) {
+  for _ in 0..years { creep(edit ice, ice.heading_for(goal, 1.1)) }
+}
+
+test "a glacier gets going slowly, and comes to rest at its goal" {
+  var ice = at_home(:his)
+  lead(edit ice, point(700.0, 440.0), 8)
+  expect ice.velocity == point(0.25, 0.0)
+  lead(edit ice, point(700.0, 440.0), 700)
+  expect ice.snout().distance_to(point(700.0, 440.0)) < 0.5
+  expect ice.spine[0] == point(215.0, 92.0)
+}
+
+test "a glacier that's called back slides on for a while" {
+  var ice = at_home(:his)
+  lead(edit ice, point(900.0, 440.0), 100)
+  called_at = ice.snout().x
+  lead(edit ice, point(110.0, 440.0), 35)
+  expect ice.snout().x > called_at + 15.0
+}
+
+test "the body never tears, wherever it's led" (side: Side, goals: [(u8, u8); 4]) {
+  var ice = at_home(side)
+  for (x, y) in goals {
+    lead(edit ice, valley.floor.nearest(point(F64(x) * 5.0, F64(y) * 3.0)), 250)
+    for i in 1..joint_count { expect ice.spine[i].distance_to(ice.spine[i - 1]) < 70.0 }
+  }
+}
+
+test "two glaciers touch where their edges meet" {
+  var his = at_home(:his), hers = at_home(:hers)
+  lead(edit his, point(600.0, 500.0), 900)
+  lead(edit hers, point(710.0, 500.0), 900)
+  expect contact(his, hers) is none
+
+  lead(edit hers, point(707.0, 500.0), 300)
+  place = contact(his, hers) else panic("their girths add up to 108")
+  expect place.distance_to(point(657.5, 500.0)) < 0.5
+}
