@@ -1,0 +1,51 @@
+// The record of all that the glaciers did. The landscape is made from this and nothing else.
+import ./geometry { Point }
+
+pub type Who = he | she | both
+
+pub type Deed =
+  | hesitated(years: Int)
+  | approached(path: List<Point>)
+  | wandered(path: List<Point>)
+  | flowed_together(path: List<Point>)
+  | swayed(reach: Point)
+  | nudged(to: Point)
+  | bumped(to: Point)
+  | gave(to: Point)
+  | rushed(icebergs: List<Point>)
+  | retreated(to: Point, years: Int)
+  | touched
+
+// The year and the place are those in which the deed began.
+pub data Event { year: Int, who: Who, place: Point, deed: Deed }
+
+pub type Chronicle { pub readonly events: List<Event> }
+
+pub fn Chronicle.new() -> Chronicle {
+  claim result.events.is_empty()
+
+  Chronicle { events: [] }
+}
+
+// This is the only way to change a chronicle, so what has happened stays as it happened.
+pub fn Chronicle.record(edit self, take event: Event) {
+  claim identical(@events[..], old @events + [event])
+  claim if old @first_touch() is not none { identical(@first_touch(), old @first_touch()) }
+
+  @events.push(event)
+}
+
+pub fn Chronicle.first_touch(self) -> Event? {
+  claim (result is none) == every event in @events { event.deed is not :touched }
+
+  @events[try @events.find_where(event => event.deed is :touched)]
+}
+
+test "a second touch doesn't replace the first" {
+  var chronicle = Chronicle()
+  chronicle.record(Event { year: 5, who: :he, place: Point {}, deed: :hesitated(200) })
+  expect chronicle.first_touch() is none
+  chronicle.record(Event { year: 300, who: :both, place: Point { x: 1.0 }, deed: :touched })
+  chronicle.record(Event { year: 400, who: :both, place: Point { x: 2.0 }, deed: :touched })
+  expect chronicle.first_touch()?.place == Point { x: 1.0 }
+}
