@@ -1,8 +1,8 @@
 // The shapes into which a glacier's body settles behind its snout.
 import math { pi, tau }
-import ./geometry { Point, bezier, mix, point }
+import ./geometry { Point, bezier, mix, point, ramp }
 import ./glacier { Glacier, Spine, joint_count, share_at }
-import ./valley { Side, doorstep, peak }
+import ./valley { Side, doorstep, peak, refuge }
 
 pub fn at_home(side: Side) -> Glacier {
   claim result.side == side
@@ -13,6 +13,13 @@ pub fn at_home(side: Side) -> Glacier {
 // Lets a year pass for a glacier that's on its own.
 pub fn creep(edit ice: Glacier, wanted: Point) {
   ice.flow(wanted, alone(ice.side, ice.snout(), ice.traveled))
+}
+
+// The velocity that takes a snout back along the valley floor, and then up its own mountain.
+pub fn homeward(ice: Glacier, speed: F64) -> Point {
+  home = refuge(ice.side)
+  away = ramp((ice.snout().x - home.x).abs(), 30.0, 240.0)
+  ice.heading_for(point(home.x, mix(home.y, 400.0, away)), speed)
 }
 
 fn alone(side: Side, snout: Point, traveled: F64) -> Spine {

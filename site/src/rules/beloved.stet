@@ -1,0 +1,185 @@
+// The glacier across the valley, and how she makes up her mind.
+import math { tau }
+import ./chronicle { Chronicle, Deed, Event }
+import ./drape
+import ./geometry { Area, Point, mix, point }
+import ./gestures { Gesture, Journey }
+import ./glacier { Glacier }
+import ./stones { Stone }
+import ./temperament { Temperament }
+import ./valley
+
+pub const retreat_years = 600
+const short_linger_years = 140
+const walking_speed = 0.42
+
+// Until she's willing, she keeps this far to the east of him.
+const personal_space = 185.0
+const ground = Area { left: 330.0, top: 395.0, right: 1150.0, bottom: 620.0 }
+
+// A gesture of his. For a sway, `reach` is the length and direction of a swing.
+pub data Overture { gesture: Gesture, reach: Point = Point {} }
+
+pub type Mood =
+  | aloof
+  | attentive
+  | considering(Overture)
+  | answering(Overture)
+  | retreating(from: Point)
+
+pub type Beloved {
+  pub readonly temperament: Temperament,
+  pub ice: Glacier,
+  pub readonly mood: Mood = :aloof,
+  pub readonly mood_since: Int = 0,
+  pub readonly gifts: List<Stone> = [],
+  has_looked_up: Bool = false,
+  fondness: Int = 0,
+  unanswered: List<Overture> = [],
+  last_answer: Gesture? = none,
+  // This is where she means to stand.
+  spot: Point,
+  journey: Journey,
+}
+
+pub fn Beloved.new(seed: Int) -> Beloved {
+  ice = drape.at_home(:hers)
+  Beloved {
+    temperament: Temperament(seed),
+    spot: ice.snout(),
+    journey: Journey(:she, ice.snout()),
+    ice,
+  }
+}
+
+// How near she is to being willing, from 0 to 1.
+pub fn Beloved.warmth(self) -> F64 { min(1.0, F64(@fondness) / F64(@temperament.reserve)) }
+pub fn Beloved.is_willing(self) -> Bool { @fondness >= @temperament.reserve }
+
+// She answers in her own time. If he repeats a gesture that's still waiting, one answer does for
+// both.
+pub fn Beloved.notice(edit self, overture: Overture) {
+  if not @unanswered.any(other => other.gesture == overture.gesture) { @unanswered.push(overture) }
+}
+
+pub fn Beloved.take_fright(edit self, year: Int, edit chronicle: Chronicle) {
+  if @mood is :considering(overture) { @notice(overture) }
+  @finish(year, edit chronicle)
+  @fondness = max(0, min(@fondness, @temperament.reserve) - 3)
+  @spot = @spot.mix(valley.doorstep(:hers), 0.6)
+  @become(year, :retreating(@ice.snout()))
+}
+
+// Records whatever she was in the middle of.
+pub fn Beloved.finish(edit self, year: Int, edit chronicle: Chronicle) {
+  if @journey.finish() is some(event) { chronicle.record(event) }
+  if @mood is :retreating(from) {
+    deed = Deed.retreated(@ice.snout(), year - @mood_since)
+    chronicle.record(Event { year: @mood_since, who: :she, place: from, deed })
+  }
+
+  @journey = Journey(:she, @ice.snout())
+  @become(year, if @has_looked_up { :attentive } else { :aloof })
+}
+
+pub fn Beloved.pass_year(edit self, year: Int, him: Point, edit chronicle: Chronicle) {
+  @think(year, him, edit chronicle)
+  @choose_spot(him)
+  wanted = @wanted_velocity(year)
+  drape.creep(edit @ice, wanted)
+  if @mood is :retreating(_) { return }
+  if @journey.watch(year, @ice.snout(), @ice.velocity.length(), him) is some(event) {
+    chronicle.record(event)
+  }
+}
+
+fn Beloved.become(edit self, year: Int, mood: Mood) {
+  @mood = mood
+  @mood_since = year
+}
+
+fn Beloved.think(edit self, year: Int, him: Point, edit chronicle: Chronicle) {
+  years = year - @mood_since
+  match copy @mood {
+    // She waits for a round number, so that the title card can be exact.
+    :aloof => if year >= @temperament.nature.notice_year and year % 100 == 0 {
+      @has_looked_up = true
+      @become(year, :attentive)
+    }
+    :attentive => if not @unanswered.is_empty() and valley.floor.has(@ice.snout()) {
+      overture = @unanswered.remove(0)
+      @become(year, :considering(overture))
+    }
+    :considering(overture) => if years >= @temperament.deliberation {
+      deed = @answer(year, overture, him)
+      chronicle.record(Event { year, who: :she, place: @ice.snout(), deed })
+    }
+    :answering(overture) => if years >= answer_years(overture.gesture) {
+      @grow_fonder(overture.gesture, him)
+      @become(year, :attentive)
+    }
+    :retreating(_) => if years >= retreat_years { @finish(year, edit chronicle) }
+  }
+}
+
+table answer_years(gesture: Gesture) -> Int {
+  :linger => short_linger_years
+  :sway   => 200
+  :nudge  => 180
+}
+
+// Begins a small version of his gesture.
+fn Beloved.answer(edit self, year: Int, overture: Overture, him: Point) -> Deed {
+  claim match overture.gesture {
+    :linger => result is :hesitated(years) and years < gestures.linger_years
+    :sway => result is :swayed(_)
+    :nudge => result is :gave(to) and to.x < valley.middle
+  }
+
+  @become(year, :answering(overture))
+  match overture.gesture {
+    :linger => :hesitated(short_linger_years)
+    :sway => :swayed(small_swing(overture.reach))
+    :nudge => {
+      gift = stones.gift(year, @ice.snout(), him, @gifts.size)
+      @gifts.push(gift)
+      :gave(gift.to)
+    }
+  }
+}
+
+fn small_swing(reach: Point) -> Point {
+  Point {}.direction_to(reach) * min(reach.length() * 0.6, 15.0)
+}
+
+// After each answer she comes a little closer.
+fn Beloved.grow_fonder(edit self, gesture: Gesture, him: Point) {
+  @fondness += @temperament.delight(gesture, @last_answer)
+  @last_answer = gesture
+  ideal = point(min(@spot.x, him.x + mix(420.0, personal_space, @warmth())), him.y)
+  @spot += @spot.direction_to(ideal) * min(@spot.distance_to(ideal), 55.0)
+}
+
+// Even when she's willing, she stops just short of him. The last step has to be his.
+fn Beloved.choose_spot(edit self, him: Point) {
+  if not @is_willing() {
+    @spot.x = max(@spot.x, him.x + personal_space)
+  } else if @spot.distance_to(him) > 150.0 {
+    @spot = him + point(145.0, 0.0)
+  }
+
+  @spot = ground.nearest(@spot)
+}
+
+fn Beloved.wanted_velocity(self, year: Int) -> Point {
+  years = F64(year - @mood_since)
+  match @mood {
+    :retreating(_) => drape.homeward(@ice, mix(1.2, 0.3, years / F64(retreat_years)))
+    :answering(overture) => match overture.gesture {
+      :linger => Point {}
+      :sway => small_swing(overture.reach) * (tau / 200.0 * (years * tau / 100.0).cos())
+      :nudge => point(-0.4, 0.0) * (min(years, 100.0) * tau / 100.0).sin()
+    }
+    :aloof | :attentive | :considering(_) => @ice.heading_for(@spot, walking_speed)
+  }
+}
