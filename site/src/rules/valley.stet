@@ -6,7 +6,8 @@ pub const height = 800.0
 pub const middle = width / 2.0
 pub const frame = Area { left: 0.0, top: 0.0, right: width, bottom: height }
 
-// The level ground, where a glacier can be led.
+// The lowland is all the level ground, and the floor is the part where a snout has room to go.
+pub const lowland = Area { left: 40.0, top: 340.0, right: 1240.0, bottom: 775.0 }
 pub const floor = Area { left: 110.0, top: 375.0, right: 1170.0, bottom: 705.0 }
 
 // A glacier's `girth` is half the width of its snout, and `inward` is the way to the other peak.

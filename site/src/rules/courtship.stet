@@ -1,0 +1,124 @@
+// The whole film, a year at a time. It depends only on the seed and on where he's led.
+import ./beloved { Beloved, Mood, Overture }
+import ./chronicle { Chronicle, Deed, Event }
+import ./drape
+import ./geometry { Point }
+import ./gestures { Gesture }
+import ./stones { Stone }
+import ./suitor { Suitor }
+import ./watcher { Watcher }
+
+pub const courting_years = 10_000
+pub const thawing_years = 1_100
+const last_year = courting_years + thawing_years
+const thawing_speed = 1.05
+
+// A turn in the story, on which the title cards and the piano remark.
+pub type Beat =
+  | looked_up
+  | made(Gesture)
+  | answered(Gesture)
+  | bumped
+  | rushed
+  | returned
+  | relented
+
+pub data Cue { year: Int, beat: Beat }
+
+pub type Courtship {
+  pub readonly seed: Int,
+  pub readonly year: Int = 0,
+  pub readonly he: Suitor,
+  pub readonly she: Beloved,
+  pub readonly boulders: List<Stone>,
+  pub readonly chronicle: Chronicle,
+  pub readonly cues: List<Cue> = [],
+  watcher: Watcher,
+}
+
+pub fn Courtship.new(seed: Int) -> Courtship {
+  he = Suitor()
+  watcher = Watcher(:he, he.ice.snout())
+  boulders = stones.scatter_boulders(seed)
+  Courtship { seed, he, she: Beloved(seed), boulders, chronicle: Chronicle(), watcher }
+}
+
+pub fn Courtship.is_courting(self) -> Bool { @year < courting_years }
+pub fn Courtship.is_over(self) -> Bool { @year >= last_year }
+
+// With no lead, he stays where he is.
+pub fn Courtship.pass_year(edit self, lead: Point?) {
+  if @is_over() { return }
+  @year += 1
+  if @year > courting_years { @withdraw() } else { @court(lead) }
+  if @year == courting_years { @finish_deeds() }
+}
+
+fn Courtship.cue(edit self, beat: Beat) { @cues.push(Cue { year: @year, beat }) }
+
+fn Courtship.court(edit self, lead: Point?) {
+  her = @she.ice.snout()
+  @he.pass_year(@year, lead, her, if @she.is_willing() { 60.0 } else { 150.0 })
+  if @he.is_rushing(@year, her) { @rush() }
+  speed = @he.ice.velocity.length()
+  if @watcher.watch(@year, @he.ice.snout(), speed, her, edit @chronicle) is some(overture) {
+    @offer(overture)
+  }
+
+  @push_boulders(her)
+  @let_her_respond()
+}
+
+fn Courtship.offer(edit self, overture: Overture) {
+  @she.notice(overture)
+  @cue(:made(overture.gesture))
+}
+
+fn Courtship.rush(edit self) {
+  deed = Deed.rushed(@he.shed_icebergs(@year))
+  @chronicle.record(Event { year: @year, who: :he, place: @he.ice.snout(), deed })
+  @she.take_fright(@year, edit @chronicle)
+  @cue(:rushed)
+}
+
+fn Courtship.push_boulders(edit self, her: Point) {
+  for i in 0..@boulders.size {
+    if not @boulders[i].push(@year, @he.ice.snout(), @he.ice.velocity, @he.ice.side.girth) {
+      continue
+    }
+
+    boulder = @boulders[i]
+    is_for_her = boulder.is_bound_for(her)
+    deed: Deed = if is_for_her { :nudged(boulder.to) } else { :bumped(boulder.to) }
+    @chronicle.record(Event { year: @year, who: :he, place: boulder.from, deed })
+    if is_for_her { @offer(Overture { gesture: :nudge }) } else { @cue(:bumped) }
+  }
+}
+
+fn Courtship.let_her_respond(edit self) {
+  (mood, was_willing) = (@she.mood, @she.is_willing())
+  @she.pass_year(@year, @he.ice.snout(), edit @chronicle)
+  if change_of_mood(mood, @she.mood) is some(beat) { @cue(beat) }
+  if @she.is_willing() and not was_willing { @cue(:relented) }
+}
+
+fn change_of_mood(was: Mood, now: Mood) -> Beat? {
+  match (was, now) {
+    (:aloof, :attentive) => :looked_up
+    (:considering(_), :answering(overture)) => :answered(overture.gesture)
+    (:retreating(_), :attentive) => :returned
+    else => none
+  }
+}
+
+fn Courtship.finish_deeds(edit self) {
+  @watcher.finish(edit @chronicle)
+  @she.finish(@year, edit @chronicle)
+}
+
+fn Courtship.withdraw(edit self) {
+  his_way = drape.homeward(@he.ice, thawing_speed)
+  her_way = drape.homeward(@she.ice, thawing_speed)
+  drape.creep(edit @he.ice, his_way)
+  drape.creep(edit @she.ice, her_way)
+}

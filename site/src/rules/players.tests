@@ -1,0 +1,29 @@
+// Ways of playing, which several files of tests share.
+import ./courtship { Beat, Courtship }
+import ./geometry { Point, point }
+
+pub fn hold(edit film: Courtship, lead: Point?, years: Int) {
+  for _ in 0..years { film.pass_year(lead) }
+}
+
+// Keeps the lead just ahead of his nose, so that he never hurries.
+pub fn coax(edit film: Courtship, goal: Point, years: Int) {
+  for _ in 0..years {
+    snout = film.he.ice.snout()
+    film.pass_year(snout + snout.direction_to(goal) * min(100.0, snout.distance_to(goal)))
+  }
+}
+
+pub fn sway(edit film: Courtship) {
+  center = film.he.ice.snout()
+  for _ in 0..2 {
+    hold(edit film, center + point(0.0, 60.0), 50)
+    hold(edit film, center - point(0.0, 60.0), 50)
+  }
+}
+
+pub fn play_out(edit film: Courtship) {
+  while not film.is_over() { film.pass_year(none) }
+}
+
+pub fn beats(film: Courtship) -> List<Beat> { film.cues.map(cue => cue.beat) }

@@ -1,0 +1,78 @@
+// The glacier whom the player leads.
+import ./drape
+import ./geometry { Point, at_angle, mix, ramp }
+import ./glacier { Glacier }
+import ./stones { Stone }
+import ./valley
+
+// He creeps after a lead that's within this distance of his snout, and hurries after any other.
+pub const gentle_reach = 150.0
+const creeping_speed = 0.52
+const hurrying_speed = 1.2
+
+// To come at her faster than this, from nearer than this, is a rush.
+const rushing_speed = 0.75
+const alarming_distance = 370.0
+const embarrassed_years = 240
+const icebergs_in_a_rush = 4
+
+pub type Suitor {
+  pub ice: Glacier,
+  pub readonly icebergs: List<Stone> = [],
+  rushed_in: Int? = none,
+}
+
+pub fn Suitor.new() -> Suitor { Suitor { ice: drape.at_home(:his) } }
+
+// The velocity at which a snout would like to follow a lead.
+pub fn following(snout: Point, lead: Point?) -> Point {
+  goal = valley.floor.nearest(lead else return Point {})
+  distance = snout.distance_to(goal)
+  pace = mix(creeping_speed, hurrying_speed, ramp(distance, gentle_reach, gentle_reach + 100.0))
+  snout.direction_to(goal) * min(pace, distance * 0.025)
+}
+
+// This is 0 at a creep, and 1 at a speed that would frighten her.
+pub fn Suitor.haste(self) -> F64 { ramp(@ice.velocity.length(), creeping_speed, rushing_speed) }
+
+pub fn Suitor.is_embarrassed(self, year: Int) -> Bool {
+  @rushed_in is some(since) and year - since < embarrassed_years
+}
+
+pub fn Suitor.is_rushing(self, year: Int, her: Point) -> Bool {
+  not @is_embarrassed(year) and @is_alarming(@ice.velocity, her)
+}
+
+fn Suitor.is_alarming(self, velocity: Point, her: Point) -> Bool {
+  snout = @ice.snout()
+  snout.distance_to(her) < alarming_distance
+    and velocity.dot(snout.direction_to(her)) > rushing_speed
+}
+
+// Returns the places where the icebergs will run aground.
+pub fn Suitor.shed_icebergs(edit self, year: Int) -> List<Point> {
+  @rushed_in = year
+  snout = @ice.snout()
+  shed = List.filled_by(icebergs_in_a_rush, i => {
+    wobble = F64((year + i * 7) % 11) / 10.0
+    direction = at_angle(-0.35 + 0.62 * F64(i) + 0.2 * wobble)
+    to = valley.lowland.nearest(snout + direction * (125.0 + 55.0 * wobble))
+    Stone { from: snout + direction * 45.0, to, since: year, radius: 22.0 - 8.0 * wobble }
+  })
+
+  @icebergs.extend(shed)
+  shed.map(iceberg => iceberg.to)
+}
+
+// Unless he's rushing, he doesn't dare come within `berth` to the west of her.
+pub fn Suitor.pass_year(edit self, year: Int, lead: Point?, her: Point, berth: F64) {
+  snout = @ice.snout()
+  var wanted = following(snout, lead)
+  if @is_embarrassed(year) {
+    wanted = following(snout, snout - snout.direction_to(her) * 8.0)
+  } else if not @is_alarming(wanted, her) {
+    wanted.x = min(wanted.x, (her.x - berth - snout.x) * 0.025)
+  }
+
+  drape.creep(edit @ice, wanted)
+}
