@@ -1,9 +1,11 @@
 // The whole film, a year at a time. It depends only on the seed and on where he's led.
 import ./beloved { Beloved, Mood, Overture }
 import ./chronicle { Chronicle, Deed, Event }
+import ./couple
 import ./drape
 import ./geometry { Point }
 import ./gestures { Gesture }
+import ./glacier
 import ./stones { Stone }
 import ./suitor { Suitor }
 import ./watcher { Watcher }
@@ -22,6 +24,7 @@ pub type Beat =
   | rushed
   | returned
   | relented
+  | touched
 
 pub data Cue { year: Int, beat: Beat }
 
@@ -50,7 +53,14 @@ pub fn Courtship.is_over(self) -> Bool { @year >= last_year }
 pub fn Courtship.pass_year(edit self, lead: Point?) {
   if @is_over() { return }
   @year += 1
-  if @year > courting_years { @withdraw() } else { @court(lead) }
+  if @year > courting_years {
+    @withdraw()
+  } else if @chronicle.first_touch() is some(touch) {
+    @flow_together(@year - touch.year, lead)
+  } else {
+    @court(lead)
+  }
+
   if @year == courting_years { @finish_deeds() }
 }
 
@@ -67,6 +77,20 @@ fn Courtship.court(edit self, lead: Point?) {
 
   @push_boulders(her)
   @let_her_respond()
+  if glacier.contact(@he.ice, @she.ice) is some(place) { @touch(place) }
+}
+
+fn Courtship.touch(edit self, place: Point) {
+  @finish_deeds()
+  @chronicle.record(Event { year: @year, who: :both, place, deed: :touched })
+  @watcher = Watcher(:both, couple.center(@he.ice, @she.ice))
+  @cue(:touched)
+}
+
+fn Courtship.flow_together(edit self, years_together: Int, lead: Point?) {
+  couple.pass_year(edit @he.ice, edit @she.ice, years_together, lead)
+  front = couple.center(@he.ice, @she.ice)
+  _ = @watcher.watch(@year, front, couple.speed(@he.ice, @she.ice), front, edit @chronicle)
 }
 
 fn Courtship.offer(edit self, overture: Overture) {

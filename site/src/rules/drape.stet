@@ -1,7 +1,7 @@
 // The shapes into which a glacier's body settles behind its snout.
 import math { pi, tau }
 import ./geometry { Point, bezier, mix, point, ramp }
-import ./glacier { Glacier, Spine, joint_count, share_at }
+import ./glacier { Glacier, Spine, joint_count, last_joint, share_at }
 import ./valley { Side, doorstep, peak, refuge }
 
 pub fn at_home(side: Side) -> Glacier {
@@ -13,6 +13,32 @@ pub fn at_home(side: Side) -> Glacier {
 // Lets a year pass for a glacier that's on its own.
 pub fn creep(edit ice: Glacier, wanted: Point) {
   ice.flow(wanted, alone(ice.side, ice.snout(), ice.traveled))
+}
+
+// The straight stretch that two joined glaciers share. It runs in `direction`, and ends at `front`.
+pub data Trunk { front: Point, direction: Point, length: F64 }
+
+pub const first_trunk_joint = 20
+
+// Lets a year pass for a glacier that keeps to its own half of a trunk.
+pub fn creep_beside(edit ice: Glacier, shared: Point, trunk: Trunk) {
+  shape = joined(ice, trunk)
+  ice.flow(shared + ice.heading_for(shape[last_joint], 0.35), shape)
+}
+
+fn joined(ice: Glacier, trunk: Trunk) -> Spine {
+  fork = on_trunk(ice, trunk, first_trunk_joint)
+  arriving = fork - trunk.direction * 70.0 - point(20.0 * ice.side.inward, 0.0)
+  List.filled_by(joint_count, i => {
+    if i >= first_trunk_joint { return on_trunk(ice, trunk, i) }
+    descent(ice.side, arriving, fork, bunched(F64(i) / F64(first_trunk_joint), ice.traveled))
+  })
+}
+
+fn on_trunk(ice: Glacier, trunk: Trunk, joint: Int) -> Point {
+  behind = F64(last_joint - joint) / F64(last_joint - first_trunk_joint)
+  aside = trunk.direction.across() * (mix(49.0, 43.0, behind) * -ice.side.inward)
+  trunk.front - trunk.direction * (trunk.length * behind) + aside
 }
 
 // The velocity that takes a snout back along the valley floor, and then up its own mountain.
@@ -31,7 +57,7 @@ fn alone(side: Side, snout: Point, traveled: F64) -> Spine {
 fn foot(side: Side, end: Point) -> Point {
   top = peak(side)
   reach = ((end.x - top.x).abs() / 500.0).clamp(0.0, 1.0)
-  point(top.x - 30.0 * side.inward, mix(mix(top.y, end.y, 0.5), 440.0, reach))
+  point(top.x - 30.0 * side.inward, mix(mix(top.y, end.y, 0.5), min(440.0, end.y - 30.0), reach))
 }
 
 // A point on the winding way from the peak to `end`.

@@ -22,6 +22,21 @@ pub fn sway(edit film: Courtship) {
   }
 }
 
+// Sways and lingers by turns, until she's willing.
+pub fn woo(edit film: Courtship) {
+  coax(edit film, point(480.0, 420.0), 500)
+  while film.is_courting() and not film.she.is_willing() {
+    sway(edit film)
+    hold(edit film, none, 300)
+  }
+}
+
+pub fn touch(edit film: Courtship) {
+  while film.is_courting() and film.chronicle.first_touch() is none {
+    coax(edit film, film.she.ice.snout(), 1)
+  }
+}
+
 pub fn play_out(edit film: Courtship) {
   while not film.is_over() { film.pass_year(none) }
 }

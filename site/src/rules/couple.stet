@@ -1,0 +1,45 @@
+// After they touch, the two flow on as one: two tributaries, and a trunk with a seam down it.
+import ./drape { Trunk, first_trunk_joint }
+import ./geometry { Area, Point, mix, point }
+import ./glacier { Glacier, joint_count }
+import ./suitor
+import ./valley { middle }
+
+// Their trunk needs room behind it, so they keep to the lower valley.
+const ground = Area { left: 300.0, top: 540.0, right: 980.0, bottom: 700.0 }
+const highest_fork = 410.0
+
+// At first they take no notice of the lead, and drift downhill.
+const oblivious_years = 300
+
+pub fn center(his: Glacier, hers: Glacier) -> Point { his.snout().mix(hers.snout(), 0.5) }
+
+pub fn speed(his: Glacier, hers: Glacier) -> F64 { his.velocity.mix(hers.velocity, 0.5).length() }
+
+pub fn pass_year(edit his: Glacier, edit hers: Glacier, years_together: Int, lead: Point?) {
+  front = center(his, hers)
+  goal = if years_together < oblivious_years { front + point(0.0, 100.0) } else { lead else front }
+  shared = suitor.following(front, ground.nearest(goal)) * 0.75
+  trunk = trunk_behind(front, years_together)
+  drape.creep_beside(edit his, shared, trunk)
+  drape.creep_beside(edit hers, shared, trunk)
+}
+
+// The trunk points back toward the gap between the peaks, and lengthens as the seam closes.
+fn trunk_behind(front: Point, years_together: Int) -> Trunk {
+  direction = point(mix(middle, front.x, 0.55), 200.0).direction_to(front)
+  room = max(0.0, front.y - highest_fork) / direction.y
+  Trunk { front, direction, length: 40.0 + min(room - 30.0, F64(years_together) * 0.5) }
+}
+
+// The line along which they're pressed together, from the fork to the front.
+pub fn seam(his: Glacier, hers: Glacier) -> List<Point> {
+  reach = his.side.girth + hers.side.girth
+  var line = List<Point>()
+  for i in reverse first_trunk_joint..joint_count {
+    if his.spine[i].distance_to(hers.spine[i]) > reach { break }
+    line.push(his.spine[i].mix(hers.spine[i], his.side.girth / reach))
+  }
+
+  line.reversed()
+}

@@ -1,0 +1,58 @@
+import ./courtship { Courtship }
+import ./players { beats, coax, hold, play_out, touch, woo }
+
+test "every temperament can be won with thousands of years to spare" {
+  var film = Courtship(each(0..12))
+  woo(edit film)
+  expect 2500 < film.year < 7000
+}
+
+test "once she's willing she waits beside him, and the last step is his" {
+  var film = Courtship(1)
+  woo(edit film)
+  hold(edit film, none, 2000)
+  expect film.he.ice.snout().distance_to(film.she.ice.snout()) < 151.0
+  expect film.chronicle.first_touch() is none
+
+  touch(edit film)
+  meeting = film.chronicle.first_touch() else panic("they haven't touched")
+  expect meeting.year == film.year
+  expect meeting.place.distance_to(film.he.ice.snout()).is_near(58.0, 1.0)
+  expect meeting.place.distance_to(film.she.ice.snout()).is_near(50.0, 1.0)
+}
+
+test "after they touch, no lead can part them, and they touch only once" {
+  var film = Courtship(1)
+  woo(edit film)
+  touch(edit film)
+  hold(edit film, none, 500)
+  for lead in [point(1280.0, 0.0), point(0.0, 800.0), point(0.0, 0.0), point(1280.0, 800.0)] {
+    for _ in 0..70 {
+      hold(edit film, lead, 10)
+      expect seam(film.he.ice, film.she.ice).size == joint_count - first_trunk_joint
+    }
+  }
+
+  play_out(edit film)
+  expect beats(film).last() == :touched
+  expect film.chronicle.events.count(event => event.deed is :touched) == 1
+}
+
+test "the two of them follow the lead together" {
+  var film = Courtship(1)
+  woo(edit film)
+  touch(edit film)
+  hold(edit film, point(800.0, 600.0), 2000)
+  expect center(film.he.ice, film.she.ice).distance_to(point(800.0, 600.0)) < 5.0
+}
+
+test "he can't steal a touch by creeping or by rushing" (seed: u8, moves: [(u8, u8, Bool); 6]) {
+  set_time_limit(120s)
+  var film = Courtship(seed)
+  for (x, y, is_gentle) in moves {
+    goal = point(1280.0 - F64(x) * 3.0, F64(y) * 3.0)
+    if is_gentle { coax(edit film, goal, 400) } else { hold(edit film, goal, 400) }
+  }
+
+  expect film.chronicle.first_touch() is none
+}
