@@ -1,0 +1,85 @@
+// What the ice leaves behind: one landform for each event in the chronicle, and no others.
+import ./chronicle { Chronicle, Event, Who }
+import ./geometry { Point }
+
+pub type Form =
+  | lake(center: Point, radius: F64)
+  | valley(path: List<Point>)
+  | scoured_ground(path: List<Point>)
+  | vale(path: List<Point>)
+  | esker(center: Point, reach: Point)
+  | furrow(from: Point, to: Point)
+  | standing_stone(place: Point)
+  | kettles(places: List<Point>)
+  | moraines(from: Point, to: Point, count: Int)
+  | confluence(place: Point)
+
+pub data Landform { form: Form, cause: Event }
+
+pub fn survey(chronicle: Chronicle) -> List<Landform> {
+  claim result.size == chronicle.events.size
+  claim every i, event in chronicle.events {
+    identical(result[i].cause, event) and is_left_by(result[i].form, event)
+  }
+
+  meeting = chronicle.first_touch()?.place
+  chronicle.events.map(event => Landform { form: carved(event, meeting), cause: event })
+}
+
+// Each kind of deed leaves its own kind of landform, just where it happened.
+spec fn is_left_by(form: Form, event: Event) -> Bool {
+  match (event.deed, form) {
+    (:hesitated(_), :lake(center, radius)) => identical(center, event.place) and radius >= 12.0
+    (:approached(way), :valley(path)) => identical(path, way)
+    (:wandered(way), :scoured_ground(path)) => identical(path, way)
+    (:flowed_together(way), :vale(path)) => identical(path, way)
+    (:swayed(_), :esker(center, _)) => identical(center, event.place)
+    (:nudged(end) | :bumped(end), :furrow(from, to)) => identical((from, to), (event.place, end))
+    (:gave(end), :standing_stone(place)) => identical(place, end)
+    (:rushed(icebergs), :kettles(places)) => identical(places, icebergs)
+    (:retreated(end, _), :moraines(from, to, _)) => identical((from, to), (event.place, end))
+    (:touched, :confluence(place)) => identical(place, event.place)
+    else => false
+  }
+}
+
+fn carved(event: Event, meeting: Point?) -> Form {
+  claim is_left_by(result, event)
+
+  match event.deed {
+    :hesitated(years) => :lake(event.place, lake_radius(event, years, meeting))
+    :approached(path) => :valley(path)
+    :wandered(path) => :scoured_ground(path)
+    :flowed_together(path) => :vale(path)
+    :swayed(reach) => :esker(event.place, reach)
+    :nudged(to) | :bumped(to) => :furrow(event.place, to)
+    :gave(to) => :standing_stone(to)
+    :rushed(icebergs) => :kettles(icebergs)
+    :retreated(to, years) => :moraines(event.place, to, max(1, years / 100))
+    :touched => :confluence(event.place)
+  }
+}
+
+// The longer the hesitation, the larger the lake, but none grows to drown the meeting place.
+fn lake_radius(event: Event, years: Int, meeting: Point?) -> F64 {
+  natural = 7.5 * F64(years).sqrt().sqrt() * heft(event.who)
+  room = meeting.map(place => place.distance_to(event.place) * 0.6) else natural
+  min(natural, room).max_ignoring_nan(12.0)
+}
+
+// How large a mark each of them makes, compared with his.
+pub table heft(who: Who) -> F64 {
+  :he   => 1.0
+  :she  => 0.62
+  :both => 1.35
+}
+
+// The point by which a landform is found and labeled.
+pub fn Form.place(self) -> Point {
+  match self {
+    :lake(place, _) | :esker(place, _) | :standing_stone(place) | :confluence(place) => place
+    :valley(path) | :scoured_ground(path) | :vale(path) | :kettles(path) => path[path.size / 2]
+    :furrow(from, to) => from.mix(to, 0.6)
+    :moraines(from, to, _) => from.mix(to, 0.3)
+  }
+}

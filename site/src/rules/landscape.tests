@@ -1,0 +1,53 @@
+import ./courtship { Courtship }
+import ./geometry { point }
+import ./players { coax, hold, play_out }
+
+fn forms_left_by(who: Who, film: Courtship) -> List<Form> {
+  survey(film.chronicle)
+    .filter(landform => landform.cause.who == who)
+    .map(landform => landform.form)
+}
+
+test "where nothing happened, there are no landforms" { expect survey(Chronicle()).is_empty() }
+
+test "three hesitations and two approaches leave three lakes and two valleys" {
+  var film = Courtship(1)
+
+  // He takes a year to get going, which makes 256.
+  hold(edit film, none, 255)
+  coax(edit film, point(420.0, 400.0), 800)
+  coax(edit film, point(600.0, 400.0), 800)
+  play_out(edit film)
+
+  [:lake(first, small), :valley(near), :lake(second, _), :valley(far), :lake(third, large)] =
+    forms_left_by(:he, film) else panic("he left {forms_left_by(:he, film).size} landforms")
+  expect first == point(290.0, 440.0) and small == 30.0 and large > 70.0
+  expect second.distance_to(point(420.0, 400.0)) < 1.0
+  expect third.distance_to(point(600.0, 400.0)) < 1.0
+  expect near[0] == first and near[near.size - 1] == far[0]
+  expect far[far.size - 1].distance_to(third) < 10.0
+}
+
+test "an approach that the thaw cuts short is still a valley" {
+  var film = Courtship(1)
+  hold(edit film, none, 9900)
+  coax(edit film, point(900.0, 400.0), 1200)
+  expect forms_left_by(:he, film) is [:lake(_, _), :valley(_)]
+}
+
+test "a rush leaves a pond for each iceberg, and a ridge for each century of her retreat" {
+  var film = Courtship(1)
+  while film.he.icebergs.is_empty() { film.pass_year(point(1010.0, 380.0)) }
+  play_out(edit film)
+  expect forms_left_by(:he, film).has(:kettles(film.he.icebergs.map(iceberg => iceberg.to)))
+  expect forms_left_by(:she, film)[0] is :moraines(_, _, 6)
+}
+
+test "her gift still stands where it came to rest, though he drives over it" {
+  var film = Courtship(1)
+  coax(edit film, point(440.0, 520.0), 2400)
+  gift = film.she.gifts[0].place(film.year)
+  coax(edit film, gift, 600)
+  play_out(edit film)
+  expect gift.x < 640.0 and forms_left_by(:she, film).has(:standing_stone(gift))
+}

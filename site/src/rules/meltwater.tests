@@ -1,0 +1,59 @@
+import ./chronicle { Event, Who }
+import ./courtship { Courtship }
+import ./players { coax, play_out, touch, woo }
+
+// The least distance between two rivers, leaving out the surroundings of one place.
+fn gap(one: [Point], other: [Point], except: Point) -> F64 {
+  var least = 1e9
+  for place in one.filter(it => it.distance_to(except) > 25.0) {
+    for far in other { least = min(least, place.distance_to(far)) }
+  }
+
+  least
+}
+
+test "the rivers run from the two mountains to the first touch, and on out of the picture" {
+  var film = Courtship(each(0..3))
+  woo(edit film)
+  touch(edit film)
+  meeting = film.he.ice.snout().mix(film.she.ice.snout(), 58.0 / 108.0)
+  coax(edit film, point(900.0, 700.0), 900)
+  play_out(edit film)
+
+  water = rivers(film.chronicle)
+  expect water.his[0] == valley.refuge(:his) and water.hers[0] == valley.refuge(:hers)
+  expect water.his.last() == meeting and water.hers.last() == meeting and water.joined[0] == meeting
+  expect water.joined[water.joined.size - 1].y > valley.height
+}
+
+test "his river follows his valley, and if they never touched it leaves alone" {
+  var film = Courtship(1)
+  coax(edit film, point(150.0, 560.0), 600)
+  play_out(edit film)
+
+  water = rivers(film.chronicle)
+  expect gap(water.his, [point(190.0, 525.0)], Point {}) < 15.0
+  expect water.joined.is_empty()
+  for river in [water.his, water.hers] { expect river[river.size - 1].y > valley.height }
+}
+
+fn spot(x: u8, y: u8) -> Point { point(150.0 + F64(x) * 3.8, 375.0 + F64(y) * 1.2) }
+
+test "however their tracks are tangled, the rivers keep clear of each other until they meet" (
+  steps: List<(Who, u8, u8)>,
+  x: u8,
+  y: u8,
+) {
+  meeting = spot(x, y)
+  var chronicle = Chronicle()
+  for (who, across, down) in steps[..min(steps.size, 12)] {
+    place = spot(across, down)
+    chronicle.record(Event { year: 1, who, place, deed: :wandered([place]) })
+  }
+
+  chronicle.record(Event { year: 2, who: :both, place: meeting, deed: :touched })
+  water = rivers(chronicle)
+  expect water.his[0] == valley.refuge(:his) and water.hers[0] == valley.refuge(:hers)
+  expect gap(water.his, water.hers, meeting) > 8.0
+  expect gap(water.his + water.hers, water.joined, meeting) > 8.0
+}
