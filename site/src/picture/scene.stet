@@ -1,0 +1,10 @@
+// Puts one frame of the film together, from back to front.
+import browser
+import /site/src/rules/courtship { Courtship }
+import ./pen { Pen, lay }
+import ./sky
+
+pub fn draw_winter(pen: Pen, backcloth: HTMLCanvasElement, film: Courtship) {
+  sky.draw_winter(pen, film.year)
+  lay(pen, backcloth)
+}
