@@ -36,5 +36,6 @@ canvas {
   display: block;
   width: 100%;
   height: auto;
+  touch-action: none;
   border-radius: 1.4cqw;
 }

@@ -1,17 +1,21 @@
 // The canvas, and the loop that paints it.
 import browser
+import ./leading
 import ./picture/mountains { Mountains }
 import ./picture/pen { pen_of, ready, sheet_of }
 import ./picture/raster
 import ./picture/scene
 import ./picture/winter
-import ./rules/courtship { Courtship }
+import ./projector
 
 fn project(canvas: HTMLCanvasElement) {
   pen = pen_of(canvas)
   backcloth = sheet_of(winter.pixels(Mountains()))
-  ready(pen)
-  scene.draw_winter(pen, backcloth, Courtship(1))
+  loop {
+    ready(pen)
+    scene.draw_winter(pen, backcloth, projector.film)
+    _ = await Window.next_frame()
+  }
 }
 
 pub view Screen() {
@@ -20,6 +24,10 @@ pub view Screen() {
     height={raster.rows}
     role="img"
     aria-label="A valley between two peaks"
-    on.mount={project(element)}
+    on.mount={await project(element)}
+    on.pointerdown={leading.follow(event)}
+    on.pointermove={leading.follow(event)}
+    on.pointerleave={leading.let_go()}
+    on.pointercancel={leading.let_go()}
   ></canvas>
 }

@@ -44,7 +44,7 @@ pub fn share_at(joint: Int) -> F64 { F64(joint) / F64(last_joint) }
 
 // Half the width of the ice, at this share of the way down it.
 pub fn Glacier.girth_at(self, share: F64) -> F64 {
-  @side.girth * (0.1 + 0.9 * share * (2.0 - share))
+  @side.girth * (0.2 + 0.8 * share * (2.0 - share))
 }
 
 // Lets a year pass, in which the snout tries for a velocity and the body for a shape.

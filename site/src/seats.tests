@@ -1,0 +1,24 @@
+// Helpers for the page tests, which work in the valley's own units.
+import test_tabs { BrowserTab, TestColor, css, open_tab }
+
+// The projector keeps time at four frames a second, and the tests are much quicker.
+pub fn take_seat(address: Str = "/?glacier=1") -> BrowserTab {
+  tab = open_tab(address)
+  tab.set_frame_rate(4)
+  tab
+}
+
+fn zoom(tab: BrowserTab) -> F64 { tab.bounding_box(css("canvas")).width / 1280.0 }
+
+pub fn lead_to(tab: BrowserTab, x: F64, y: F64) {
+  tab.point_at(css("canvas"), x * zoom(tab), y * zoom(tab))
+}
+
+pub fn color_at(tab: BrowserTab, x: F64, y: F64) -> TestColor {
+  tab.color_at(css("canvas"), x * zoom(tab), y * zoom(tab))
+}
+
+// It tries several points, since any one of them may be on a fold or an eyebrow.
+pub fn has_ice_at(tab: BrowserTab, x: F64, y: F64) -> Bool {
+  [-30.0, -15.0, 0.0, 15.0, 30.0].any(aside => color_at(tab, x + aside, y + aside / 2.0).b > 210)
+}
