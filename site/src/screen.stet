@@ -1,6 +1,7 @@
 // The canvas, and the loop that paints it.
 import browser
 import ./leading
+import ./picture/acting
 import ./picture/mountains { Mountains }
 import ./picture/pen { pen_of, ready, sheet_of }
 import ./picture/raster
@@ -11,9 +12,12 @@ import ./projector
 fn project(canvas: HTMLCanvasElement) {
   pen = pen_of(canvas)
   backcloth = sheet_of(winter.pixels(Mountains()))
+  var faces = acting.faces(projector.film), year = 0
   loop {
+    faces = faces.eased_toward(acting.faces(projector.film), (projector.film.year - year).abs())
+    year = projector.film.year
     ready(pen)
-    scene.draw_winter(pen, backcloth, projector.film)
+    scene.draw_winter(pen, backcloth, projector.film, faces)
     _ = await Window.next_frame()
   }
 }

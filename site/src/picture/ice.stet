@@ -138,14 +138,14 @@ fn draw_fold(pen: Pen, rib: Rib, number: Int, from_snout: F64) {
 // The snow on the summit, from which the glacier pours. Its hem is ragged.
 fn trace_snowcap(pen: Pen, peak: Point) {
   hem = List.filled_by(13, i => {
-    x = F64(i - 6) * 9.5
-    point(x, 40.0 - x.abs() * 0.36 - F64(i % 2) * (9.0 + 8.0 * scatter(i, 7)))
+    x = F64(i - 6) * 10.5
+    point(x, 78.0 - x.abs() * 0.68 - F64(i % 2) * (8.0 + 12.0 * scatter(i, 7)))
   })
 
   summit = point(0.0, -29.0)
   curve(
     pen,
-    ([summit, point(-26.0, -4.0)] + hem + [point(22.0, -8.0), summit]).map(it => peak + it),
+    ([summit, point(-60.0, 23.0)] + hem + [point(58.0, 23.0), summit]).map(it => peak + it),
   )
 }
 

@@ -47,6 +47,7 @@ pub fn Courtship.new(seed: Int) -> Courtship {
 }
 
 pub fn Courtship.is_courting(self) -> Bool { @year < courting_years }
+pub fn Courtship.is_lingering(self) -> Bool { @watcher.pause.is_lingering() }
 pub fn Courtship.is_over(self) -> Bool { @year >= last_year }
 
 // With no lead, he stays where he is.
