@@ -4,6 +4,7 @@ import ./leading
 import ./picture/acting
 import ./picture/mountains { Mountains }
 import ./picture/pen { pen_of, ready, sheet_of }
+import ./picture/props
 import ./picture/raster
 import ./picture/scene
 import ./picture/winter
@@ -18,6 +19,7 @@ fn project(canvas: HTMLCanvasElement) {
     year = projector.film.year
     ready(pen)
     scene.draw_winter(pen, backcloth, projector.film, faces)
+    if leading.pointer is some(lead) { props.draw_thread(pen, projector.film.front(), lead) }
     _ = await Window.next_frame()
   }
 }

@@ -50,6 +50,11 @@ pub fn Courtship.is_courting(self) -> Bool { @year < courting_years }
 pub fn Courtship.is_lingering(self) -> Bool { @watcher.pause.is_lingering() }
 pub fn Courtship.is_over(self) -> Bool { @year >= last_year }
 
+// The point that follows the lead.
+pub fn Courtship.front(self) -> Point {
+  if @chronicle.first_touch() is none { @he.ice.snout() } else { couple.center(@he.ice, @she.ice) }
+}
+
 // With no lead, he stays where he is.
 pub fn Courtship.pass_year(edit self, lead: Point?) {
   if @is_over() { return }
@@ -84,13 +89,13 @@ fn Courtship.court(edit self, lead: Point?) {
 fn Courtship.touch(edit self, place: Point) {
   @finish_deeds()
   @chronicle.record(Event { year: @year, who: :both, place, deed: :touched })
-  @watcher = Watcher(:both, couple.center(@he.ice, @she.ice))
+  @watcher = Watcher(:both, @front())
   @cue(:touched)
 }
 
 fn Courtship.flow_together(edit self, years_together: Int, lead: Point?) {
   couple.pass_year(edit @he.ice, edit @she.ice, years_together, lead)
-  front = couple.center(@he.ice, @she.ice)
+  front = @front()
   _ = @watcher.watch(@year, front, couple.speed(@he.ice, @she.ice), front, edit @chronicle)
 }
 
