@@ -27,6 +27,8 @@ body {
   color: var(--paper);
 }
 
+.theater :is(h1, h2, p, dl, dt) { margin: 0 }
+
 .stage {
   position: relative;
   container-type: inline-size;
@@ -38,4 +40,170 @@ canvas {
   height: auto;
   touch-action: none;
   border-radius: 1.4cqw;
+}
+
+/* The lamp is dimmer toward the corners. */
+.stage::after {
+  content: "";
+  position: absolute;
+  inset: 0 0 auto;
+  aspect-ratio: 1.6;
+  border-radius: 1.4cqw;
+  box-shadow: inset 0 0 9cqw rgb(20 14 8 / 0.55), inset 0 0 1cqw var(--night);
+  pointer-events: none;
+}
+
+/* Title cards. They're sized by the picture, as if they were part of it. */
+
+.title-card {
+  position: relative;
+  background: var(--night);
+  outline: 3px double var(--faded);
+  outline-offset: -0.55em;
+  border-radius: 0.3em;
+  text-align: center;
+  text-wrap: balance;
+  animation: fade-in 0.35s;
+}
+
+.title-card::before,
+.title-card::after {
+  content: "";
+  position: absolute;
+  left: calc(50% - 0.25em);
+  width: 0.5em;
+  height: 0.5em;
+  rotate: 45deg;
+  background: var(--paper);
+  box-shadow: 0 0 0 0.14em var(--night);
+}
+
+.title-card::before { top: 0.23em }
+.title-card::after { bottom: 0.23em }
+
+@keyframes fade-in {
+  from { opacity: 0 }
+}
+
+.opening {
+  position: absolute;
+  z-index: 1;
+  top: 50%;
+  left: 50.5%;
+  translate: -50% -50%;
+  width: 43%;
+  display: grid;
+  gap: 1.15em;
+  justify-items: center;
+  padding: 2.4em 2em;
+  font-size: max(13px, 1.55cqw);
+}
+
+.opening h1 {
+  font-size: 3.1em;
+  font-style: italic;
+  font-weight: 400;
+  line-height: 1.02;
+  letter-spacing: 0;
+}
+
+.billing,
+.opening dt,
+.year {
+  text-transform: uppercase;
+  letter-spacing: 0.16em;
+}
+
+.billing {
+  font-size: 0.75em;
+  color: var(--faded);
+}
+
+.opening dl {
+  display: grid;
+  grid-template-columns: repeat(3, 1fr);
+  gap: 1em;
+  padding-block: 0.9em;
+  border-block: 1px solid rgb(179 167 142 / 0.4);
+}
+
+.opening dl div { display: block }
+.opening dt { color: var(--rose); font-size: 0.85em }
+.opening dd { margin: 0; line-height: 1.25 }
+.opening button { padding-inline: 2.4em; font-size: 1.1em }
+
+.remarks {
+  position: absolute;
+  z-index: 1;
+  inset: 2.2cqw 25% auto;
+  display: grid;
+  justify-items: center;
+  pointer-events: none;
+}
+
+.remark {
+  padding: 1.15em 1.6em;
+  font-size: max(15px, 2.15cqw);
+  line-height: 1.2;
+}
+
+.remark p { font-style: italic }
+
+.remark small {
+  display: block;
+  margin-top: 0.35em;
+  font-size: max(13px, 0.66em);
+  color: var(--faded);
+}
+
+/* The strip beneath the picture. */
+
+.controls,
+.buttons {
+  display: flex;
+  flex-wrap: wrap;
+  align-items: center;
+  justify-content: center;
+  gap: 0.25rem;
+}
+
+.controls {
+  gap: 0.5rem 1rem;
+  padding: 0.75rem;
+}
+
+.year {
+  min-width: 8.2em;
+  font-variant-numeric: tabular-nums lining-nums;
+}
+
+.controls progress {
+  flex: 1 1 4rem;
+  width: auto;
+  height: 3px;
+}
+
+/* On a small screen the cards would hide the picture, so they go beneath it. */
+@container (width < 40rem) {
+  .opening {
+    position: relative;
+    inset: auto;
+    translate: none;
+    width: auto;
+    margin: 0.5rem;
+    font-size: 15px;
+  }
+
+  .opening h1 { font-size: 2.4em }
+
+  @media (orientation: portrait) {
+    .remarks {
+      position: static;
+      align-content: center;
+      min-height: 9rem;
+    }
+
+    .opening + .remarks { min-height: 0 }
+    .remark { font-size: 19px }
+  }
 }

@@ -1,5 +1,6 @@
-import test_tabs { css, open_tab, wait }
-import ./seats { color_at, has_ice_at, lead_to, take_seat }
+import test_tabs { becomes_true, css, open_blank_tab, open_tab, wait }
+import ./rules/temperament { Temperament }
+import ./seats { color_at, has_ice_at, lead_to, remark, take_seat, year }
 
 with test_tabs
 
@@ -27,4 +28,53 @@ test "the end of the thread turns red when it's far enough away to hurry him" {
   lead_to(tab, 700.0, 400.0)
   wait(500ms)
   expect color_at(tab, 708.0, 400.0).r > color_at(tab, 708.0, 400.0).g + 60
+}
+
+test "the picture flickers, unless the device asks for less motion" {
+  is_steady = each(false, true)
+  tab = open_blank_tab()
+  tab.set_reduced_motion(is_steady)
+  tab.visit("/")
+  tab.set_frame_rate(4)
+  tab.click("Begin")
+  before = [700.0, 800.0, 900.0].map(x => color_at(tab, x, 750.0))
+  wait(2s)
+  expect (before == [700.0, 800.0, 900.0].map(x => color_at(tab, x, 750.0))) == is_steady
+}
+
+test "no years pass before it begins, in an intermission or in a hidden tab" {
+  tab = open_tab("/")
+  tab.set_frame_rate(4)
+  wait(2s)
+  expect year(tab) == 0
+  tab.click("Begin")
+  wait(2s)
+  expect 100 <= year(tab) <= 120
+
+  tab.click("Pause")
+  paused_in = year(tab)
+  wait(2s)
+  expect year(tab) == paused_in and remark(tab) == "Intermission"
+  tab.click("Resume")
+  tab.hide()
+  wait(1m)
+  tab.show()
+  wait(1s)
+  expect paused_in + 30 <= year(tab) <= paused_in + 80
+}
+
+test "pointing at her gets an embarrassed card, and she goes up her mountain" {
+  tab = take_seat()
+  lead_to(tab, 1010.0, 380.0)
+  expect becomes_true(8s, () => remark(tab) == "It was all too sudden. Parts of him fell off.")
+  wait(3s)
+  expect not has_ice_at(tab, 1010.0, 420.0) and has_ice_at(tab, 1060.0, 240.0)
+}
+
+test "a link names the glacier, and a garbled one still opens" {
+  tab = open_tab("/?glacier=1")
+  her = Temperament(1)
+  expect tab.has_text(css(".opening"), "{her.name}, who is said to be {her.nature.name}.")
+  tab.visit(each("/?glacier=ice", "/?glacier=-9223372036854775808"))
+  expect tab.is_visible("Begin")
 }

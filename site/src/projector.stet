@@ -1,15 +1,35 @@
 // The film that's showing, and the clock that runs it.
+import router
 import ./leading
 import ./rules/courtship { Courtship }
 
 const years_per_second = 60.0
+const seed_count = 100_000
 
 // A hidden tab gets no frames, and no centuries should pass in it.
 const longest_frame_ms = 250.0
 
-pub var film = Courtship(1)
+pub type Motor = waiting | running | paused
+
+pub var film = Courtship(first_seed())
+pub var motor = Motor.waiting
+
+// A link can name the glacier who is to be courted.
+fn first_seed() -> Int {
+  (router.query("glacier") else "").to_int() else Random.below(seed_count)
+}
+
+pub fn run() { @motor = :running }
+
+pub fn toggle_pause() {
+  if @motor == :waiting or @film.is_over() { return }
+  @motor = if @motor == :running { :paused } else { :running }
+}
 
 task roll {
+  run while @motor == :running and not @film.is_over()
+
+  // Beginning halfway through a year keeps an uneven frame from getting none, or two.
   var last_frame = await Window.next_frame(), years_due = 0.5
   loop {
     now = await Window.next_frame()

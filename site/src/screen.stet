@@ -2,23 +2,21 @@
 import browser
 import ./leading
 import ./picture/acting
-import ./picture/mountains { Mountains }
-import ./picture/pen { pen_of, ready, sheet_of }
+import ./picture/strokes { pen_of, ready }
 import ./picture/props
 import ./picture/raster
-import ./picture/scene
-import ./picture/winter
+import ./picture/scene { Scenery }
 import ./projector
 
 fn project(canvas: HTMLCanvasElement) {
   pen = pen_of(canvas)
-  backcloth = sheet_of(winter.pixels(Mountains()))
+  scenery = Scenery(Window.matches_media("(prefers-reduced-motion: reduce)"))
   var faces = acting.faces(projector.film), year = 0
   loop {
     faces = faces.eased_toward(acting.faces(projector.film), (projector.film.year - year).abs())
     year = projector.film.year
     ready(pen)
-    scene.draw_winter(pen, backcloth, projector.film, faces)
+    scene.draw_winter(pen, scenery, projector.film, faces)
     if leading.pointer is some(lead) { props.draw_thread(pen, projector.film.front(), lead) }
     _ = await Window.next_frame()
   }

@@ -5,6 +5,7 @@ import test_tabs { BrowserTab, TestColor, css, open_tab }
 pub fn take_seat(address: Str = "/?glacier=1") -> BrowserTab {
   tab = open_tab(address)
   tab.set_frame_rate(4)
+  tab.click("Begin")
   tab
 }
 
@@ -22,3 +23,10 @@ pub fn color_at(tab: BrowserTab, x: F64, y: F64) -> TestColor {
 pub fn has_ice_at(tab: BrowserTab, x: F64, y: F64) -> Bool {
   [-30.0, -15.0, 0.0, 15.0, 30.0].any(aside => color_at(tab, x + aside, y + aside / 2.0).b > 210)
 }
+
+pub fn year(tab: BrowserTab) -> Int {
+  shown = tab.texts(css(".year"))[0]
+  shown.replace("Year ", "").replace(",", "").to_int() else panic("the year reads {shown}")
+}
+
+pub fn remark(tab: BrowserTab) -> Text { tab.texts(css(".remark p")).join(" ") }

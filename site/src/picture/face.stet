@@ -7,7 +7,7 @@ import /site/src/rules/valley { Side }
 import ./acting { Expression }
 import ./ice { lift }
 import ./noise { scatter }
-import ./pen { Pen, apart, curve, fill, ink, line, oval, stroke }
+import ./strokes { Pen, apart, curve, fill, ink, line, oval, stroke }
 import ./signs
 
 pub fn draw(pen: Pen, glacier: Glacier, look: Expression, year: Int) {

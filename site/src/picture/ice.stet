@@ -6,7 +6,7 @@ import /site/src/rules/couple
 import /site/src/rules/geometry { Point, mix, point, ramp }
 import /site/src/rules/glacier { Glacier, joint_count, last_joint, share_at }
 import ./noise { jitter, scatter }
-import ./pen { Pen, apart, curve, fill, ink, line, oval, stroke }
+import ./strokes { Pen, apart, curve, fill, ink, line, oval, stroke }
 
 const thickness = 22.0
 const toes = 16
@@ -24,14 +24,8 @@ pub fn draw(pen: Pen, his: Glacier, hers: Glacier) {
 
   // Each layer is drawn for both before the next, so that where they touch they're one mass.
   for brinks in edges { draw_shadow(pen, brinks) }
-  for ice in [his, hers] {
-    trace_snowcap(pen, ice.spine[0])
-    stroke(pen, ink, 4.5)
-  }
-
   for brinks in edges { draw_cliff(pen, brinks) }
   for i, body in bodies { draw_top(pen, body, edges[i]) }
-  for ice in [his, hers] { draw_snowcap(pen, ice.spine[0]) }
   draw_seam(pen, couple.seam(his, hers))
 }
 
@@ -39,6 +33,8 @@ pub fn draw(pen: Pen, his: Glacier, hers: Glacier) {
 pub const lift = point(0.0, -thickness / 2.0)
 
 fn ribs(ice: Glacier) -> List<Rib> {
+  // Without this, the ribs of a tightly bunched body would cross each other.
+  stiffening = ice.spine[0].direction_to(ice.snout()) * 45.0
   List.filled_by(joint_count, i => {
     (behind, ahead) = (ice.spine[max(i - 1, 0)], ice.spine[min(i + 1, last_joint)])
     (far_behind, far_ahead) = (ice.spine[max(i - 4, 0)], ice.spine[min(i + 4, last_joint)])
@@ -48,7 +44,7 @@ fn ribs(ice: Glacier) -> List<Rib> {
     bulge = mix(0.9, 1.18, slack) + 0.1 * scatter(i, Int(ice.side))
     Rib {
       center: ice.spine[i] + lift * share,
-      forward: far_behind.direction_to(far_ahead),
+      forward: far_behind.direction_to(far_ahead + stiffening),
       girth: ice.girth_at(share) * mix(bulge, 1.0, ramp(share, 0.8, 1.0)),
       slack,
       depth: thickness * share,
@@ -85,21 +81,39 @@ fn draw_shadow(pen: Pen, brinks: [Brink]) {
 }
 
 fn draw_cliff(pen: Pen, brinks: [Brink]) {
-  for (color, width) in [(ink, 6.5), ("#93a0a3", 2.0)] {
-    for level in [1.0, 0.75, 0.5, 0.25] {
-      curve(pen, brinks.map(brink => brink.place.mix(brink.foot(), level)))
-      fill(pen, color)
-      stroke(pen, color, width)
-    }
+  for level in [1.0, 0.5] {
+    trace_level(pen, brinks, level)
+    stroke_fading(pen, ink, 5.0)
+  }
+
+  for level in [1.0, 0.75, 0.5, 0.25] {
+    trace_level(pen, brinks, level)
+    fill(pen, "#93a0a3")
   }
 
   for i, brink in brinks {
+    if brink.depth < thickness / 3.0 { continue }
     line(pen, [brink.place, brink.place.mix(brink.foot(), 0.5 + 0.5 * scatter(i, 4))])
     stroke(pen, "#4d5659", 1.3)
   }
 
-  curve(pen, brinks.map(brink => brink.place))
-  stroke(pen, ink, 4.0)
+  trace_level(pen, brinks, 0.0)
+  stroke_fading(pen, ink, 4.0)
+}
+
+// The edge of the ice, at this share of the way down its cliff.
+fn trace_level(pen: Pen, brinks: [Brink], level: F64) {
+  curve(pen, brinks.map(brink => brink.place.mix(brink.foot(), level)))
+}
+
+// An outline fades out toward the peak, so that the glacier grows out of the snow up there.
+fn stroke_fading(pen: Pen, color: Str, width: F64) {
+  fading = pen.create_linear_gradient(0, 108, 0, 175)
+  fading.add_color_stop(0, snow)
+  fading.add_color_stop(1, color)
+  pen.stroke_style = fading
+  pen.line_width = width
+  pen.stroke()
 }
 
 fn draw_top(pen: Pen, body: [Rib], brinks: [Brink]) {
@@ -107,7 +121,7 @@ fn draw_top(pen: Pen, body: [Rib], brinks: [Brink]) {
     curve(pen, brinks.map(brink => brink.place))
     fill(pen, snow)
     pen.clip()
-    stroke(pen, "rgb(150 170 178 / 0.25)", 14.0)
+    stroke_fading(pen, "#dfe5e2", 14.0)
     for lane in [-0.62, -0.2, 0.3, 0.66] {
       curve(pen, body[..last_joint - 3].map(rib => rib.rim(pi / 2.0, reach: lane)))
       stroke(pen, "rgb(140 160 168 / 0.2)", 1.5)
@@ -121,7 +135,8 @@ fn draw_top(pen: Pen, body: [Rib], brinks: [Brink]) {
 
 // Folds deepen where there's slack, and fade out before they reach the face.
 fn draw_fold(pen: Pen, rib: Rib, number: Int, from_snout: F64) {
-  pen.global_alpha = mix(0.14, 1.0, rib.slack) * ramp(from_snout, 52.0, 80.0)
+  pen.global_alpha =
+    mix(0.14, 1.0, rib.slack) * ramp(from_snout, 52.0, 80.0) * ramp(rib.depth, 1.0, 6.0)
   (left, right) = if number % 2 == 0 {
     (1.1, scatter(number, 5))
   } else {
@@ -133,30 +148,6 @@ fn draw_fold(pen: Pen, rib: Rib, number: Int, from_snout: F64) {
   stroke(pen, "rgb(140 160 168 / 0.4)", 6.0)
   curve(pen, crease)
   stroke(pen, "#4d5659", 1.3)
-}
-
-// The snow on the summit, from which the glacier pours. Its hem is ragged.
-fn trace_snowcap(pen: Pen, peak: Point) {
-  hem = List.filled_by(13, i => {
-    x = F64(i - 6) * 10.5
-    point(x, 78.0 - x.abs() * 0.68 - F64(i % 2) * (8.0 + 12.0 * scatter(i, 7)))
-  })
-
-  summit = point(0.0, -29.0)
-  curve(
-    pen,
-    ([summit, point(-60.0, 23.0)] + hem + [point(58.0, 23.0), summit]).map(it => peak + it),
-  )
-}
-
-fn draw_snowcap(pen: Pen, peak: Point) {
-  trace_snowcap(pen, peak)
-  fill(pen, snow)
-  shaded = [
-    point(0.0, -27.0), point(48.0, 15.0), point(20.0, 22.0), point(13.0, 2.0), point(5.0, -4.0),
-  ]
-  line(pen, shaded.map(it => peak + it))
-  fill(pen, "rgb(140 160 168 / 0.35)")
 }
 
 // The seam is a band of rubble, as it is where real glaciers meet.

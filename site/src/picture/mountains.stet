@@ -2,7 +2,7 @@
 import /site/src/rules/geometry { ramp }
 import /site/src/rules/valley { Side }
 import ./noise { bumps, crags }
-import ./raster { Grid, columns, scale }
+import ./raster { Color, Grid, columns, rgb, scale }
 
 // The mountains stand on the ground between these two lines, with their summits over the third.
 const farthest = 190.0
@@ -65,6 +65,12 @@ fn horn(side: Side, x: F64, y: F64) -> F64 {
   (across, back) = (x - peak.x, (y - summit_line) * foreshortening)
   nearness = max(0.0, 1.0 - (across * across + back * back).sqrt() / 325.0)
   (summit_line - peak.y + 26.0) * nearness * nearness.sqrt()
+}
+
+// The summits are covered all year in the old snow that feeds the glaciers.
+pub fn under_firn(ground: Color, altitude: F64, light: F64) -> Color {
+  firn = rgb(247.0, 247.0, 240.0).mix(rgb(168.0, 182.0, 188.0), ramp(light, -0.1, -1.1))
+  ground.mix(firn, ramp(altitude - light.abs() * 30.0, 104.0, 118.0))
 }
 
 test "each glacier's peak is on a mountain, just below its summit" {

@@ -6,7 +6,7 @@ import /site/src/rules/geometry { Point, at_angle, point, ramp }
 import /site/src/rules/stones { Stone }
 import /site/src/rules/suitor
 import ./noise { scatter }
-import ./pen { Pen, apart, curve, fill, ink, line, oval, stroke }
+import ./strokes { Pen, apart, curve, fill, ink, line, oval, stroke }
 
 pub const granite = "#8d8478"
 pub const rose_quartz = "#f2a0aa"

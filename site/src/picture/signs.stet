@@ -3,7 +3,7 @@ import browser
 import math { pi, tau }
 import /site/src/rules/geometry { Point, at_angle, point }
 import ./acting { Expression }
-import ./pen { Pen, fill, ink, oval, stroke }
+import ./strokes { Pen, fill, ink, oval, stroke }
 
 // They're drawn around a face that's at the origin, and that looks the way of `inward`.
 pub fn draw(pen: Pen, look: Expression, inward: F64, year: Int) {

@@ -4,7 +4,7 @@ import math { tau }
 import /site/src/rules/geometry { Point, point }
 import /site/src/rules/valley
 import ./noise { scatter }
-import ./pen { Pen, fill, stroke }
+import ./strokes { Pen, fill, stroke }
 
 const horizon = 260.0
 

@@ -1,6 +1,6 @@
 // The backcloth for the ten thousand years, in the browns of an old print.
 import /site/src/rules/geometry { mix, ramp }
-import ./mountains { Mountains }
+import ./mountains { Mountains, under_firn }
 import ./noise { hills }
 import ./raster { rgb }
 
@@ -20,6 +20,6 @@ pub fn pixels(mountains: Mountains) -> List<u8> {
     snow = ramp(altitude + drifts * 14.0 - light.abs() * 45.0, 62.0, 78.0)
     tone = mix(rock, 0.8, snow) + light * 0.3
     haze = ramp(place.y + altitude, 275.0, 205.0) * 0.5
-    darkest.mix(lightest, mix(tone, 0.72, haze))
+    under_firn(darkest.mix(lightest, mix(tone, 0.72, haze)), altitude, light)
   })
 }

@@ -1,0 +1,41 @@
+// The lettered cards that are laid over the picture.
+import ./projector
+import ./words/cards
+
+pub view Opening() {
+  live her = projector.film.she.temperament
+
+  <section class="title-card opening">
+    <p class="billing">"A romance in ten thousand years"</p>
+    <h1>"A Very Slow Courtship"</h1>
+    <p>
+      "You are the glacier on the left. Across the valley is {@her.name}, who is said to be {@her.nature.name}."
+    </p>
+    <dl>
+      <div><dt>"Linger"</dt><dd>"Keep quite still."</dd></div>
+      <div><dt>"Sway"</dt><dd>"Lead him to and fro."</dd></div>
+      <div><dt>"Nudge"</dt><dd>"Push a boulder her way."</dd></div>
+    </dl>
+    <p>"He follows your pointer. " <em>"Whatever you do, don’t rush."</em></p>
+    <button class="primary" autofocus on.click={projector.run()}>"Begin"</button>
+  </section>
+}
+
+pub view Remarks() {
+  live card = cards.showing(projector.film)
+
+  <div class="remarks" role="status">
+    if projector.motor == :paused {
+      <Remark line="Intermission" aside="They are used to waiting."/>
+    } else if projector.motor == :running and @card is some(card) {
+      <Remark key={card.since} line={card.line} aside={card.aside}/>
+    }
+  </div>
+}
+
+view Remark(line: Str, aside: Str) {
+  <div class="title-card remark">
+    <p>{line}</p>
+    if not aside.is_empty() { <small>{aside}</small> }
+  </div>
+}

@@ -1,0 +1,159 @@
+// The title cards, which remark on what has just happened.
+import /site/src/rules/courtship { Beat, Courtship, Cue }
+import /site/src/rules/gestures { Gesture }
+
+const showing_years = 330
+const reading_years = 180
+
+// The aside, in smaller letters, is advice for the player.
+pub data Card { since: Int, line: Text, aside: Text = "" }
+
+pub fn showing(film: Courtship) -> Card? {
+  if not film.is_courting() { return none }
+  var latest: Int? = none, since = 0, free_from = showing_years
+  for i, cue in film.cues {
+    start = turn_of(cue, free_from) else continue
+    free_from = start + reading_years
+    if start <= film.year {
+      latest = i
+      since = start
+    }
+  }
+
+  at = latest else return interlude(film, 0)
+  if film.year < since + showing_years {
+    remark(film, at, since)
+  } else {
+    interlude(film, since + showing_years)
+  }
+}
+
+// While a card is being read, a shock interrupts it, her news waits and a small matter is dropped.
+fn turn_of(cue: Cue, free_from: Int) -> Int? {
+  match cue.beat {
+    :rushed | :touched => cue.year
+    :looked_up | :answered(_) | :returned | :relented => max(cue.year, free_from)
+    :made(_) | :bumped => if cue.year >= free_from { cue.year } else { none }
+  }
+}
+
+fn remark(film: Courtship, at: Int, since: Int) -> Card {
+  cue = film.cues[at]
+  times = film.cues[..at].count(earlier => earlier.beat == cue.beat)
+  choices = lines(cue.beat, cue.year)
+  is_favorite = cue.beat == :answered(film.she.temperament.nature.favorite)
+  aside = if is_favorite and times == 0 {
+    "She seemed especially fond of that."
+  } else {
+    advice(cue.beat, times)
+  }
+
+  Card { since, line: choices[times % choices.size], aside }
+}
+
+fn lines(beat: Beat, year: Int) -> List<Text> {
+  match beat {
+    :looked_up => ["{in_words(year / 100)} years later, she looked up."]
+    :made(gesture) => his_lines(gesture)
+    :answered(gesture) => her_lines(gesture)
+    :bumped => ["He presented a boulder to nobody in particular.", "He was only tidying."]
+    :rushed => [
+      "It was all too sudden. Parts of him fell off.",
+      "He had done it again. He went to pieces.",
+      "She remembered an appointment up the mountain.",
+    ]
+    :returned => [
+      "Six centuries on, she had almost forgotten it.",
+      "After six hundred years, she peeped out.",
+    ]
+    :relented => ["Something in her had begun, very slightly, to melt."]
+    :touched => ["They touched. It was heard in three countries."]
+  }
+}
+
+fn his_lines(gesture: Gesture) -> List<Text> {
+  match gesture {
+    :linger => [
+      "He was just about to say something.",
+      "He let a forest or two go by.",
+      "It was a comfortable silence. Empires rose.",
+      "He waited for the right century.",
+      "Somewhere, somebody invented the wheel.",
+    ]
+    :sway => [
+      "He attempted a dance.",
+      "Nine billion tons, and light on his feet.",
+      "Geologists would never explain this part.",
+      "He gave her the old side-to-side.",
+    ]
+    :nudge => [
+      "He had brought her a rock.",
+      "It was granite. He had been saving it.",
+      "He happened to have a rock with him.",
+    ]
+  }
+}
+
+fn her_lines(gesture: Gesture) -> List<Text> {
+  match gesture {
+    :linger => [
+      "She, too, said nothing. It was thrilling.",
+      "She sighed. It snowed for a generation.",
+      "She kept still, in a way that meant a great deal.",
+    ]
+    :sway => [
+      "She swayed. It might have been subsidence.",
+      "She danced a little, when no one was looking.",
+      "By now it was practically a tango.",
+    ]
+    :nudge => [
+      "She let fall a pebble, quite by accident.",
+      "Another pebble. People would talk.",
+      "She had picked out the pink one specially.",
+    ]
+  }
+}
+
+table advice(beat: Beat, times: Int) -> Str {
+  :rushed      | _ => "Keep the thread slack when he goes her way."
+  :looked_up   | _ => "Linger, sway, or nudge a boulder her way."
+  :bumped      | _ => "Get behind one, and push it toward her."
+  :answered(_) | 2 => "She likes a little variety."
+  :relented    | _ => "The last step is his. Gently."
+  _            | _ => ""
+}
+
+// When there's nothing else to say, a few cards mark the time.
+fn interlude(film: Courtship, free_from: Int) -> Card? {
+  since = film.year - film.year % 500
+  if since < free_from or film.year >= since + showing_years { return none }
+  (line, aside) = match (since, film.chronicle.first_touch() is not none) {
+    (0, _) =>
+      ("He had admired her since the Pleistocene.", "Lead him from just in front of his nose.")
+    (9500, _) => ("Then came the last and longest winter.", "")
+    (5500, true) => ("They went everywhere together. It wasn’t far.", "")
+    (7000, true) => ("They finished each other’s sediments.", "")
+    (8500, true) => ("Neither could remember whose gravel was whose.", "")
+    (_, false) if film.she.is_willing() =>
+      ("She could hardly make it plainer.", "Creep up to her until they touch.")
+    (2500, false) => ("The mammoths had begun to gossip.", "To sway, lead him to and fro.")
+    (5000, false) =>
+      ("Half their time had gone. He did not like to hurry.", "Each answer brings her closer.")
+    (8000, false) => ("Only two thousand years remained.", "")
+    else => return none
+  }
+
+  Card { since, line, aside }
+}
+
+const numbers: List<Text> = [
+  "No", "One", "Two", "Three", "Four", "Five", "Six", "Seven", "Eight", "Nine", "Ten", "Eleven",
+  "Twelve", "Thirteen", "Fourteen", "Fifteen", "Sixteen", "Seventeen", "Eighteen", "Nineteen",
+]
+
+fn in_words(centuries: Int) -> Text {
+  thousands = "{numbers[centuries / 10]} thousand"
+  if centuries % 10 == 0 { return thousands }
+  if centuries < numbers.size { return "{numbers[centuries]} hundred" }
+  "{thousands} {numbers[centuries % 10].lower_ascii()} hundred"
+}
