@@ -1,10 +1,15 @@
 import ./controls { Controls }
+import ./leading
 import ./projector
 import ./screen { Screen }
 import ./titles { Opening, Remarks }
 
 view Page() {
-  <main class="theater dark">
+  <main
+    class="theater dark"
+    on.keydown={if projector.is_leading { leading.press(event) }}
+    on.keyup={leading.release(event)}
+  >
     <div class="stage">
       <Screen/>
       if projector.motor == :waiting {

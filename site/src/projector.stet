@@ -14,6 +14,8 @@ pub type Motor = waiting | running | paused
 pub var film = Courtship(first_seed())
 pub var motor = Motor.waiting
 
+pub live is_leading = @motor == :running and @film.is_courting()
+
 // A link can name the glacier who is to be courted.
 fn first_seed() -> Int {
   (router.query("glacier") else "").to_int() else Random.below(seed_count)
@@ -36,7 +38,8 @@ task roll {
     years_due += min(now - last_frame, longest_frame_ms) * years_per_second / 1000.0
     last_frame = now
     while years_due >= 1.0 {
-      @film.pass_year(leading.pointer)
+      lead = leading.lead(@film.front())
+      @film.pass_year(lead)
       years_due -= 1.0
     }
   }

@@ -17,7 +17,11 @@ fn project(canvas: HTMLCanvasElement) {
     year = projector.film.year
     ready(pen)
     scene.draw_winter(pen, scenery, projector.film, faces)
-    if leading.pointer is some(lead) { props.draw_thread(pen, projector.film.front(), lead) }
+    front = projector.film.front()
+    if projector.is_leading and leading.lead(front) is some(lead) {
+      props.draw_thread(pen, front, lead)
+    }
+
     _ = await Window.next_frame()
   }
 }

@@ -16,7 +16,9 @@ pub view Opening() {
       <div><dt>"Sway"</dt><dd>"Lead him to and fro."</dd></div>
       <div><dt>"Nudge"</dt><dd>"Push a boulder her way."</dd></div>
     </dl>
-    <p>"He follows your pointer. " <em>"Whatever you do, don’t rush."</em></p>
+    <p>
+      "He follows your pointer, or the arrow keys." <br/> <em>"Whatever you do, don’t rush."</em>
+    </p>
     <button class="primary" autofocus on.click={projector.run()}>"Begin"</button>
   </section>
 }

@@ -1,0 +1,40 @@
+import test_tabs { becomes_true, css, wait }
+import ./seats { has_ice_at, lead_to, remark, take_seat }
+
+with test_tabs
+
+test "an arrow key leads him for as long as it's held" {
+  tab = take_seat()
+  tab.key_down("down")
+  wait(3s)
+  tab.key_up("down")
+  wait(5s)
+  expect has_ice_at(tab, 290.0, 540.0) and not has_ice_at(tab, 290.0, 640.0)
+}
+
+test "with Shift he hurries, and can rush" {
+  tab = take_seat()
+  tab.key_down("shift")
+  tab.key_down("right")
+  expect becomes_true(7s, () => remark(tab).starts_with("It was all too sudden."))
+}
+
+test "he stops when the pointer leaves, a finger lifts or a touch is interrupted" {
+  tab = take_seat()
+  ending = each("leaves", "lifts", "is interrupted")
+  if ending == "leaves" {
+    lead_to(tab, 290.0, 780.0)
+  } else {
+    tab.finger_down(css("canvas"), 260.0, 700.0)
+  }
+
+  wait(1500ms)
+  match ending {
+    "leaves" => tab.hover("Pause")
+    "lifts" => tab.finger_up()
+    else => tab.cancel_touch()
+  }
+
+  wait(5s)
+  expect has_ice_at(tab, 290.0, 540.0) and not has_ice_at(tab, 290.0, 650.0)
+}
