@@ -13,8 +13,8 @@ pub fn rgb(red: F64, green: F64, blue: F64) -> Color { Color { red, green, blue 
 pub fn Color.mix(self, other: Color, share: F64) -> Color { self + (other - self) * share }
 
 pub fn place_of(column: Int, row: Int) -> Point { point(F64(column) / scale, F64(row) / scale) }
-pub fn column_at(x: F64) -> Int { (x * scale).to_int_clamped(0, columns - 1) }
-pub fn row_at(y: F64) -> Int { (y * scale).to_int_clamped(0, rows - 1) }
+pub fn column_at(x: F64) -> Int { (x * scale + 0.5).to_int_clamped(0, columns - 1) }
+pub fn row_at(y: F64) -> Int { (y * scale + 0.5).to_int_clamped(0, rows - 1) }
 
 // A number for each pixel.
 pub type Grid { values: List<F32> }
@@ -25,6 +25,12 @@ pub fn Grid.at(self, place: Point) -> F64 { @get(column_at(place.x), row_at(plac
 
 pub fn Grid.set(edit self, column: Int, row: Int, value: F64) {
   @values[row * columns + column] = F32(value)
+}
+
+pub fn Grid.filled_by(value_at: fn(Point) -> F64) -> Grid {
+  Grid {
+    values: List.filled_by(columns * rows, i => F32(value_at(place_of(i % columns, i / columns)))),
+  }
 }
 
 // Four bytes for each pixel. One that has no color is left clear.

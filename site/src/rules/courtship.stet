@@ -12,7 +12,7 @@ import ./watcher { Watcher }
 
 pub const courting_years = 10_000
 pub const thawing_years = 1_100
-const last_year = courting_years + thawing_years
+pub const last_year = courting_years + thawing_years
 const thawing_speed = 1.05
 
 // A turn in the story, on which the title cards and the piano remark.
