@@ -18,6 +18,13 @@ pub view Controls() {
           <Icon name={icons.pause}/>"Pause"
         }
       </button>
+      <button
+        class="ghost"
+        disabled={projector.motor == :waiting or not projector.film.is_courting()}
+        on.click={projector.skip_to_thaw()}
+      >
+        <Icon name={icons.fast_forward}/>"Skip to the thaw"
+      </button>
     </div>
   </footer>
 }

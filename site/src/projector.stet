@@ -14,6 +14,9 @@ pub type Motor = waiting | running | paused
 pub var film = Courtship(first_seed())
 pub var motor = Motor.waiting
 
+// This counts the films that have been shown.
+pub var reel = 0
+
 pub live is_leading = @motor == :running and @film.is_courting()
 
 // A link can name the glacier who is to be courted.
@@ -26,6 +29,12 @@ pub fn run() { @motor = :running }
 pub fn toggle_pause() {
   if @motor == :waiting or @film.is_over() { return }
   @motor = if @motor == :running { :paused } else { :running }
+}
+
+// He stays where he is for all the years that are left.
+pub fn skip_to_thaw() {
+  while @film.is_courting() { @film.pass_year(none) }
+  run()
 }
 
 task roll {

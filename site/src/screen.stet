@@ -1,28 +1,46 @@
 // The canvas, and the loop that paints it.
 import browser
 import ./leading
-import ./picture/acting
-import ./picture/strokes { pen_of, ready }
+import ./picture/acting { Faces }
 import ./picture/props
 import ./picture/raster
-import ./picture/scene { Scenery }
+import ./picture/scene { Ending, Scenery }
+import ./picture/strokes { Pen, pen_of, ready }
 import ./projector
 
 fn project(canvas: HTMLCanvasElement) {
-  pen = pen_of(canvas)
   scenery = Scenery(Window.matches_media("(prefers-reduced-motion: reduce)"))
-  var faces = acting.faces(projector.film), year = 0
-  loop {
-    faces = faces.eased_toward(acting.faces(projector.film), (projector.film.year - year).abs())
+  loop { await show_reel(pen_of(canvas), scenery) }
+}
+
+// Paints each frame of one film, and returns when another is put in the projector.
+fn show_reel(pen: Pen, scenery: Scenery) {
+  reel = projector.reel
+  var faces = acting.faces(projector.film), year = projector.film.year
+  var ending: Ending? = none, now = 0.0
+  while projector.reel == reel {
+    faces = faces.eased_toward(acting.faces(projector.film), projector.film.year - year)
     year = projector.film.year
-    ready(pen)
-    scene.draw_winter(pen, scenery, projector.film, faces)
-    front = projector.film.front()
-    if projector.is_leading and leading.lead(front) is some(lead) {
-      props.draw_thread(pen, front, lead)
+    if ending is none and not projector.film.is_courting() {
+      ending = Ending(scenery, projector.film)
     }
 
-    _ = await Window.next_frame()
+    ready(pen)
+    if ending is some(summer) {
+      scene.draw_ending(pen, scenery, summer, projector.film, faces, now / 1000.0)
+    } else {
+      draw_courtship(pen, scenery, faces)
+    }
+
+    now = await Window.next_frame()
+  }
+}
+
+fn draw_courtship(pen: Pen, scenery: Scenery, faces: Faces) {
+  scene.draw_winter(pen, scenery, projector.film, faces)
+  front = projector.film.front()
+  if projector.is_leading and leading.lead(front) is some(lead) {
+    props.draw_thread(pen, front, lead)
   }
 }
 
@@ -31,7 +49,7 @@ pub view Screen() {
     width={raster.columns}
     height={raster.rows}
     role="img"
-    aria-label="A valley between two peaks"
+    aria-label="Two glaciers, on either side of a valley"
     on.mount={await project(element)}
     on.pointerdown={leading.follow(event)}
     on.pointermove={leading.follow(event)}

@@ -30,3 +30,10 @@ pub fn year(tab: BrowserTab) -> Int {
 }
 
 pub fn remark(tab: BrowserTab) -> Text { tab.texts(css(".remark p")).join(" ") }
+
+pub fn has_water_at(tab: BrowserTab, x: F64, y: F64) -> Bool {
+  [-2.0, 0.0, 2.0].any(aside => {
+    color = color_at(tab, x + aside, y + aside)
+    color.b > color.r + 30 and color.b > 130
+  })
+}

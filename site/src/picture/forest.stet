@@ -6,6 +6,7 @@ import /site/src/rules/valley
 import ./mountains { Mountains }
 import ./noise { bumps, scatter }
 import ./strokes { Pen, fill, line }
+import ./thaw
 
 const tree_line = 42.0
 
@@ -28,10 +29,11 @@ pub fn sites(mountains: Mountains, count: Size) -> List<Site> {
 
 pub fn draw_passing(pen: Pen, woods: [Site], year: Int, his: Glacier, hers: Glacier) {
   age = F64(year) / 420.0
+  cold = thaw.burial(year) * 2.0
   for site in woods {
     (x, y) = (site.place.x / 190.0, site.place.y / 105.0)
     climate = bumps(x + age, y) + bumps(x - age * 0.8 + 40.0, y + age * 0.5)
-    growth = ramp(climate - site.need * 0.7, 0.02, 0.16)
+    growth = ramp(climate - site.need * 0.7 - cold, 0.02, 0.16)
     if growth < 0.1 { continue }
     room = ramp(min(clearance(his, site.place), clearance(hers, site.place)), 14.0, 50.0)
     if room > 0.1 {

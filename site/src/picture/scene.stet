@@ -1,19 +1,23 @@
 // Puts one frame of the film together, from back to front.
 import browser
 import /site/src/rules/courtship { Courtship }
+import /site/src/rules/meltwater { Rivers }
 import ./acting { Faces }
 import ./celluloid
 import ./face
 import ./forest { Site }
 import ./ice
 import ./mountains { Mountains }
-import ./strokes { Pen, apart, lay, sheet_of }
+import ./strokes { Pen, apart, lay, pen_of, ready, sheet, sheet_of }
 import ./props
 import ./sky
+import ./summer
+import ./thaw
 import ./winter
 
 // The parts of the picture that are made once. If it `is_steady`, nothing in it flickers.
 pub type Scenery {
+  mountains: Mountains,
   backcloth: HTMLCanvasElement,
   grain: HTMLCanvasElement,
   woods: List<Site>,
@@ -23,17 +27,66 @@ pub type Scenery {
 pub fn Scenery.new(is_steady: Bool) -> Scenery {
   mountains = Mountains()
   backcloth = sheet_of(winter.pixels(mountains))
-  Scenery { backcloth, grain: celluloid.grain(), woods: forest.sites(mountains, 2000), is_steady }
+  Scenery {
+    backcloth,
+    grain: celluloid.grain(),
+    woods: forest.sites(mountains, 2000),
+    mountains,
+    is_steady,
+  }
 }
 
 pub fn draw_winter(pen: Pen, scenery: Scenery, film: Courtship, faces: Faces) {
+  draw_wintry_valley(pen, scenery, film)
+  draw_players(pen, film, faces)
+  draw_weather(pen, scenery, film.year)
+}
+
+fn draw_wintry_valley(pen: Pen, scenery: Scenery, film: Courtship) {
   flickering_year = if scenery.is_steady { 0 } else { film.year }
   sky.draw_winter(pen, flickering_year)
   lay(pen, scenery.backcloth)
   forest.draw_passing(pen, scenery.woods, flickering_year, film.he.ice, film.she.ice)
   props.draw_stones(pen, film, _ => true)
+  thaw.draw_snow_cover(pen, thaw.burial(film.year))
+}
+
+// The parts of the picture that are made when the ten thousand years are up.
+pub type Ending { buried: HTMLCanvasElement, land: HTMLCanvasElement, rivers: Rivers }
+
+pub fn Ending.new(scenery: Scenery, film: Courtship) -> Ending {
+  buried = sheet()
+  pen = pen_of(buried)
+  ready(pen)
+  draw_wintry_valley(pen, scenery, film)
+  rivers = meltwater.rivers(film.chronicle)
+  Ending { buried, land: summer.paint(scenery.mountains, film, rivers), rivers }
+}
+
+pub fn draw_ending(
+  pen: Pen,
+  scenery: Scenery,
+  ending: Ending,
+  film: Courtship,
+  faces: Faces,
+  seconds: F64,
+) {
+  drift = if scenery.is_steady { 0.0 } else { seconds }
+  sky.draw_summer(pen, drift)
+  lay(pen, ending.land)
+  thaw.draw_currents(pen, ending.rivers, drift)
+  thaw.draw_ice_sheet(pen, ending.buried, film.year)
   draw_players(pen, film, faces)
-  celluloid.draw(pen, scenery.grain, flickering_year)
+  draw_weather(pen, scenery, film.year)
+}
+
+fn draw_weather(pen: Pen, scenery: Scenery, year: Int) {
+  if thaw.winter_left(year) == 0.0 { return }
+  if not scenery.is_steady { thaw.draw_snowfall(pen, year) }
+  apart(pen, () => {
+    pen.global_alpha = thaw.winter_left(year)
+    celluloid.draw(pen, scenery.grain, if scenery.is_steady { 0 } else { year })
+  })
 }
 
 fn draw_players(pen: Pen, film: Courtship, faces: Faces) {

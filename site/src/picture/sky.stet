@@ -26,6 +26,11 @@ pub fn draw_winter(pen: Pen, year: Int) {
   draw_clouds(pen, F64(year) * 0.5, "rgb(236 226 204 / 0.22)")
 }
 
+pub fn draw_summer(pen: Pen, seconds: F64) {
+  shade(pen, "#6fa3c4", "#f7e3c2")
+  draw_clouds(pen, seconds * 4.0, "rgb(255 252 244 / 0.7)")
+}
+
 fn shade(pen: Pen, above: Str, below: Str) {
   sky = pen.create_linear_gradient(0, 0, 0, horizon)
   sky.add_color_stop(0, above)

@@ -3,7 +3,7 @@ import browser
 import /site/src/rules/courtship { Courtship }
 import /site/src/rules/geometry { Point, point, ramp }
 import /site/src/rules/landscape
-import /site/src/rules/meltwater
+import /site/src/rules/meltwater { Rivers }
 import ./forest { Site }
 import ./mountains { Mountains, under_firn }
 import ./noise { bumps, jitter, scatter }
@@ -24,9 +24,9 @@ const shadow = rgb(48.0, 54.0, 82.0)
 const sunshine = rgb(255.0, 240.0, 200.0)
 const haze = rgb(186.0, 196.0, 208.0)
 
-pub fn paint(mountains: Mountains, film: Courtship) -> HTMLCanvasElement {
+pub fn paint(mountains: Mountains, film: Courtship, rivers: Rivers) -> HTMLCanvasElement {
   landforms = landscape.survey(film.chronicle)
-  terrain = Terrain(landforms, meltwater.rivers(film.chronicle))
+  terrain = Terrain(landforms, rivers)
   sheet = sheet_of(raster.pixels((column, row) => color_at(mountains, terrain, column, row)))
   pen = pen_of(sheet)
   ready(pen)

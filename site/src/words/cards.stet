@@ -1,5 +1,5 @@
 // The title cards, which remark on what has just happened.
-import /site/src/rules/courtship { Beat, Courtship, Cue }
+import /site/src/rules/courtship { Beat, Courtship, Cue, courting_years }
 import /site/src/rules/gestures { Gesture }
 
 const showing_years = 330
@@ -9,7 +9,7 @@ const reading_years = 180
 pub data Card { since: Int, line: Text, aside: Text = "" }
 
 pub fn showing(film: Courtship) -> Card? {
-  if not film.is_courting() { return none }
+  if not film.is_courting() { return epilogue(film) }
   var latest: Int? = none, since = 0, free_from = showing_years
   for i, cue in film.cues {
     start = turn_of(cue, free_from) else continue
@@ -144,6 +144,19 @@ fn interlude(film: Courtship, free_from: Int) -> Card? {
   }
 
   Card { since, line, aside }
+}
+
+fn epilogue(film: Courtship) -> Card? {
+  part = (film.year - courting_years) / showing_years
+  line: Text = match part {
+    0 => "And then, all of a sudden, it was spring."
+    1 => "The ground had remembered everything."
+    2 if film.chronicle.first_touch() is none => "Well. There would be other ice ages."
+    2 => "Their waters still meet at the same spot."
+    else => return none
+  }
+
+  Card { since: courting_years + part * showing_years, line }
 }
 
 const numbers: List<Text> = [
