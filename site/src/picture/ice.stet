@@ -153,9 +153,15 @@ fn draw_fold(pen: Pen, rib: Rib, number: Int, from_snout: F64) {
 // The seam is a band of rubble, as it is where real glaciers meet.
 fn draw_seam(pen: Pen, seam: [Point]) {
   if seam.size < 2 { return }
-  end = seam[seam.size - 1]
-  brink = end + seam[0].direction_to(end) * 26.0
-  rubble = (seam + [brink]).map(place => place + lift)
+
+  // It runs on at both ends to the edge of the ice.
+  (fork, front) = (seam[0], seam[seam.size - 1])
+  along = fork.direction_to(front)
+  rubble = List.filled_by(14, i => {
+    waver = along.across() * ((F64(i) * 0.8).sin() * 2.5 - 2.0)
+    (fork - along * 42.0).mix(front + along * 26.0, F64(i) / 13.0) + waver + lift
+  })
+
   curve(pen, rubble)
   stroke(pen, "rgb(60 52 46 / 0.25)", 16.0)
   stroke(pen, "#332c28", 8.0)

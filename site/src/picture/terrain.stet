@@ -3,7 +3,7 @@ import math { pi }
 import /site/src/rules/geometry { Point, at_angle, mix, point, ramp }
 import /site/src/rules/landscape { Landform, heft }
 import /site/src/rules/meltwater { Rivers }
-import ./noise { hills, scatter }
+import ./noise { bumps, hills, scatter }
 import ./raster { Grid, column_at, place_of, row_at }
 
 // A circle on the ground looks this much shorter than it's wide.
@@ -54,7 +54,7 @@ fn Terrain.carve(edit self, landform: Landform) {
     :scoured_ground(path) => @scour(path, 40.0 * size)
     :vale(path) => @dig(path, 70.0 * size, 28.0)
     :esker(center, reach) =>
-      @pile(wriggle(center, reach, size, landform.cause.year), 9.0 * size.sqrt(), 7.0)
+      @pile(wriggle(center, reach, size, landform.cause.year), 10.0 * size.sqrt(), 7.0)
     :furrow(from, to) => @plow(from, to)
     :standing_stone(place) => @pile([place], 27.0, 6.0)
     :kettles(places) => for i, place in places {
@@ -88,7 +88,9 @@ fn Terrain.scour(edit self, path: [Point], reach: F64) {
 }
 
 fn Terrain.pile(edit self, path: [Point], reach: F64, height: F64) {
-  raise(edit @heap, path, reach, (_, offset) => height * ramp(offset.length(), reach, 0.0))
+  raise(edit @heap, path, reach, (place, offset) => {
+    height * ramp(offset.length(), reach, 0.0) * (0.85 + 0.3 * bumps(place.x / 4.5, place.y / 3.5))
+  })
 }
 
 // A groove, with a low bank thrown up on either side.
@@ -112,7 +114,7 @@ fn wriggle(center: Point, reach: Point, size: F64, year: Int) -> List<Point> {
   swing = at_angle(reach.y.atan2(reach.x) + scatter(year, 60) * 0.8 - 0.4)
   List.filled_by(33, i => {
     share = F64(i) / 16.0 - 1.0
-    center + (swing.across() * (share * 46.0) + swing * ((share * pi * 2.0).sin() * 10.0)) * size
+    center + (swing.across() * (share * 46.0) + swing * ((share * pi * 1.5).sin() * 11.0)) * size
   })
 }
 

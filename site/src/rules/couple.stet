@@ -7,7 +7,8 @@ import ./valley { middle }
 
 // Their trunk needs room behind it, so they keep to the lower valley.
 const ground = Area { left: 300.0, top: 540.0, right: 980.0, bottom: 700.0 }
-const highest_fork = 410.0
+const highest_fork = 470.0
+const longest_trunk = 85.0
 
 // At first they take no notice of the lead, and drift downhill.
 const oblivious_years = 300
@@ -28,8 +29,8 @@ pub fn pass_year(edit his: Glacier, edit hers: Glacier, years_together: Int, lea
 // The trunk points back toward the gap between the peaks, and lengthens as the seam closes.
 fn trunk_behind(front: Point, years_together: Int) -> Trunk {
   direction = point(mix(middle, front.x, 0.55), 200.0).direction_to(front)
-  room = max(0.0, front.y - highest_fork) / direction.y
-  Trunk { front, direction, length: 40.0 + min(room - 30.0, F64(years_together) * 0.5) }
+  room = min(longest_trunk, front.y - highest_fork)
+  Trunk { front, direction, length: (F64(years_together) * 0.3).clamp(40.0, room) }
 }
 
 // The line along which they're pressed together, from the fork to the front.

@@ -18,7 +18,7 @@ pub fn creep(edit ice: Glacier, wanted: Point) {
 // The straight stretch that two joined glaciers share. It runs in `direction`, and ends at `front`.
 pub data Trunk { front: Point, direction: Point, length: F64 }
 
-pub const first_trunk_joint = 20
+pub const first_trunk_joint = 26
 
 // Lets a year pass for a glacier that keeps to its own half of a trunk.
 pub fn creep_beside(edit ice: Glacier, shared: Point, trunk: Trunk) {
@@ -28,7 +28,7 @@ pub fn creep_beside(edit ice: Glacier, shared: Point, trunk: Trunk) {
 
 fn joined(ice: Glacier, trunk: Trunk) -> Spine {
   fork = on_trunk(ice, trunk, first_trunk_joint)
-  arriving = fork - trunk.direction * 70.0 - point(20.0 * ice.side.inward, 0.0)
+  arriving = fork - trunk.direction * (trunk.length * 1.9) - point(35.0 * ice.side.inward, 0.0)
   List.filled_by(joint_count, i => {
     if i >= first_trunk_joint { return on_trunk(ice, trunk, i) }
     descent(ice.side, arriving, fork, bunched(F64(i) / F64(first_trunk_joint), ice.traveled))
@@ -37,7 +37,7 @@ fn joined(ice: Glacier, trunk: Trunk) -> Spine {
 
 fn on_trunk(ice: Glacier, trunk: Trunk, joint: Int) -> Point {
   behind = F64(last_joint - joint) / F64(last_joint - first_trunk_joint)
-  aside = trunk.direction.across() * (mix(49.0, 43.0, behind) * -ice.side.inward)
+  aside = trunk.direction.across() * (mix(50.0, 48.0, behind) * -ice.side.inward)
   trunk.front - trunk.direction * (trunk.length * behind) + aside
 }
 
@@ -57,7 +57,10 @@ fn alone(side: Side, snout: Point, traveled: F64) -> Spine {
 fn foot(side: Side, end: Point) -> Point {
   top = peak(side)
   reach = ((end.x - top.x).abs() / 500.0).clamp(0.0, 1.0)
-  point(top.x - 30.0 * side.inward, mix(mix(top.y, end.y, 0.5), min(440.0, end.y - 30.0), reach))
+  point(
+    top.x - 30.0 * reach * side.inward,
+    mix(mix(top.y, end.y, 0.5), min(440.0, end.y - 30.0), reach),
+  )
 }
 
 // A point on the winding way from the peak to `end`.
