@@ -1,0 +1,32 @@
+import /site/src/rules/chronicle { Deed }
+import /site/src/rules/geometry { Point }
+
+fn entries_for(deeds: [(Int, Who, Deed)]) -> List<Entry> {
+  var chronicle = Chronicle()
+  for (year, who, deed) in deeds { chronicle.record(Event { year, who, place: Point {}, deed }) }
+  entries(chronicle, "Eira")
+}
+
+test "landforms are named, told and counted in the order in which they began" {
+  found = entries_for([
+    (1500, :she, :gave(Point {})),
+    (20, :he, :hesitated(2400)),
+    (2420, :he, :approached([Point {}])),
+    (3000, :he, :hesitated(150)),
+    (4000, :both, :touched),
+  ])
+
+  expect found.map(entry => "{entry.name}: {entry.story}") == [
+    "Lake Um: In the year 20, he hesitated here for 2,400 years.",
+    "Eira’s Gift: In the year 1,500, she sent this stone over to his side.",
+    "Hopeful Valley: In the year 2,420, he came toward her.",
+    "Lake Nearly: In the year 3,000, he hesitated here for 150 years.",
+    "The Meeting of the Waters: In the year 4,000, they first touched, exactly here.",
+  ]
+  expect summary(found) == "2 lakes, 1 valley, 1 gift, and two rivers that become one."
+}
+
+test "no two landforms share a name, however many there are" {
+  found = entries_for(List.filled_by(60, year => (year, Who.all[year % 3], Deed.hesitated(200))))
+  expect Set.of(found.map(entry => entry.name)).size == 60
+}
