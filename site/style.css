@@ -16,6 +16,10 @@
 html,
 body {
   background: var(--night);
+
+  /* The picture shouldn't shift when the list of landforms appears. */
+  scrollbar-gutter: stable;
+  color-scheme: dark;
 }
 
 /* The picture is as large as it can be while the controls still fit beneath it. */
@@ -182,6 +186,51 @@ canvas {
   width: auto;
   height: 3px;
 }
+
+/* The list of landforms. */
+
+.gazetteer {
+  padding: 1.5rem 0.75rem 4rem;
+  text-align: center;
+}
+
+.gazetteer h2 {
+  font-size: 2rem;
+  font-style: italic;
+  font-weight: 400;
+}
+
+.summary { color: var(--faded) }
+
+.gazetteer ol {
+  display: grid;
+  grid-template-columns: repeat(auto-fit, minmax(15rem, 1fr));
+  gap: 0 1.5rem;
+  margin-top: 1.5rem;
+  padding: 0;
+  list-style: none;
+}
+
+.gazetteer li {
+  margin: 0;
+  border-top: 1px solid rgb(179 167 142 / 0.25);
+}
+
+.gazetteer button {
+  display: grid;
+  align-content: start;
+  justify-content: start;
+  gap: 0;
+  width: 100%;
+  height: 100%;
+  padding: 0.6rem 0.4rem;
+  text-align: left;
+  white-space: normal;
+}
+
+.gazetteer strong { font-size: 1.15rem; font-style: italic; font-weight: 400 }
+.gazetteer span { color: var(--faded); font-size: 0.95rem }
+.gazetteer button:is(:hover, [aria-current="true"]) strong { color: var(--rose) }
 
 /* On a small screen the cards would hide the picture, so they go beneath it. */
 @container (width < 40rem) {

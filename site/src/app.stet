@@ -3,6 +3,7 @@ import ./leading
 import ./projector
 import ./screen { Screen }
 import ./titles { Opening, Remarks }
+import ./tour { Gazetteer }
 
 view Page() {
   <main
@@ -10,7 +11,7 @@ view Page() {
     on.keydown={if projector.is_leading { leading.press(event) }}
     on.keyup={leading.release(event)}
   >
-    <div class="stage">
+    <div id="stage" class="stage">
       <Screen/>
       if projector.motor == :waiting {
         <Opening/>
@@ -20,5 +21,6 @@ view Page() {
       <Remarks/>
     </div>
     <Controls/>
+    if projector.film.is_over() { <Gazetteer/> }
   </main>
 }

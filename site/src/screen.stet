@@ -2,11 +2,13 @@
 import browser
 import ./leading
 import ./picture/acting { Faces }
+import ./picture/atlas
 import ./picture/props
 import ./picture/raster
 import ./picture/scene { Ending, Scenery }
 import ./picture/strokes { Pen, pen_of, ready }
 import ./projector
+import ./tour
 
 fn project(canvas: HTMLCanvasElement) {
   scenery = Scenery(Window.matches_media("(prefers-reduced-motion: reduce)"))
@@ -28,6 +30,8 @@ fn show_reel(pen: Pen, scenery: Scenery) {
     ready(pen)
     if ending is some(summer) {
       scene.draw_ending(pen, scenery, summer, projector.film, faces, now / 1000.0)
+      if tour.chosen is some(entry) { atlas.draw_highlight(pen, entry) }
+      atlas.draw_labels(pen, tour.labels)
     } else {
       draw_courtship(pen, scenery, faces)
     }
@@ -44,6 +48,14 @@ fn draw_courtship(pen: Pen, scenery: Scenery, faces: Faces) {
   }
 }
 
+fn follow_pointer(event: PointerEvent) {
+  if projector.film.is_over() {
+    tour.point_at(leading.place_of(event))
+  } else {
+    leading.follow(event)
+  }
+}
+
 pub view Screen() {
   <canvas
     width={raster.columns}
@@ -51,8 +63,8 @@ pub view Screen() {
     role="img"
     aria-label="Two glaciers, on either side of a valley"
     on.mount={await project(element)}
-    on.pointerdown={leading.follow(event)}
-    on.pointermove={leading.follow(event)}
+    on.pointerdown={follow_pointer(event)}
+    on.pointermove={follow_pointer(event)}
     on.pointerleave={leading.let_go()}
     on.pointercancel={leading.let_go()}
   ></canvas>

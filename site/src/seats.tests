@@ -1,5 +1,5 @@
 // Helpers for the page tests, which work in the valley's own units.
-import test_tabs { BrowserTab, TestColor, css, open_tab }
+import test_tabs { BrowserTab, TestColor, css, open_tab, wait }
 
 // The projector keeps time at four frames a second, and the tests are much quicker.
 pub fn take_seat(address: Str = "/?glacier=1") -> BrowserTab {
@@ -36,4 +36,10 @@ pub fn has_water_at(tab: BrowserTab, x: F64, y: F64) -> Bool {
     color = color_at(tab, x + aside, y + aside)
     color.b > color.r + 30 and color.b > 130
   })
+}
+
+pub fn see_the_end(tab: BrowserTab) {
+  tab.click("Skip to the thaw")
+  wait(19s)
+  expect remark(tab) == "The End"
 }

@@ -1,5 +1,6 @@
 // The lettered cards that are laid over the picture.
 import ./projector
+import ./tour
 import ./words/cards
 
 pub view Opening() {
@@ -29,6 +30,13 @@ pub view Remarks() {
   <div class="remarks" role="status">
     if projector.motor == :paused {
       <Remark line="Intermission" aside="They are used to waiting."/>
+    } else if tour.chosen is some(entry) {
+      <Remark line={entry.name} aside={entry.story}/>
+    } else if projector.film.is_over() {
+      <Remark
+        line="The End"
+        aside="Point at any landform to learn how it got there. They’re all listed below."
+      />
     } else if projector.motor == :running and @card is some(card) {
       <Remark key={card.since} line={card.line} aside={card.aside}/>
     }

@@ -110,7 +110,7 @@ fn Terrain.run_river(edit self, course: [Point], first_width: F64, last_width: F
 }
 
 // The crest of an esker, which wriggles across the line of the sway.
-fn wriggle(center: Point, reach: Point, size: F64, year: Int) -> List<Point> {
+pub fn wriggle(center: Point, reach: Point, size: F64, year: Int) -> List<Point> {
   swing = at_angle(reach.y.atan2(reach.x) + scatter(year, 60) * 0.8 - 0.4)
   List.filled_by(33, i => {
     share = F64(i) / 16.0 - 1.0
