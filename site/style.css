@@ -181,6 +181,8 @@ canvas {
   font-variant-numeric: tabular-nums lining-nums;
 }
 
+.pause { min-width: 7em }
+
 .controls progress {
   flex: 1 1 4rem;
   width: auto;

@@ -1,5 +1,6 @@
 // The strip beneath the picture, with the year and the buttons.
 import icons { Icon }
+import ./postcard
 import ./projector
 import ./rules/courtship { courting_years }
 
@@ -7,24 +8,7 @@ pub view Controls() {
   <footer class="controls">
     <Calendar/>
     <div class="buttons">
-      <button
-        class="ghost"
-        disabled={projector.motor == :waiting}
-        on.click={projector.toggle_pause()}
-      >
-        if projector.motor == :paused {
-          <Icon name={icons.play}/>"Resume"
-        } else {
-          <Icon name={icons.pause}/>"Pause"
-        }
-      </button>
-      <button
-        class="ghost"
-        disabled={projector.motor == :waiting or not projector.film.is_courting()}
-        on.click={projector.skip_to_thaw()}
-      >
-        <Icon name={icons.fast_forward}/>"Skip to the thaw"
-      </button>
+      if projector.film.is_over() { <EndButtons/> } else { <ProjectorButtons/> }
     </div>
   </footer>
 }
@@ -34,4 +18,31 @@ view Calendar() {
 
   <p class="year">"Year {@year.with_commas()}"</p>
   <progress aria-label="Years gone by" max={courting_years} value={@year}></progress>
+}
+
+view ProjectorButtons() {
+  live is_waiting = projector.motor == :waiting
+
+  <button class="ghost pause" disabled={@is_waiting} on.click={projector.toggle_pause()}>
+    if projector.motor == :paused {
+      <Icon name={icons.play}/>"Resume"
+    } else {
+      <Icon name={icons.pause}/>"Pause"
+    }
+  </button>
+  <button
+    class="ghost"
+    disabled={@is_waiting or not projector.film.is_courting()}
+    on.click={projector.skip_to_thaw()}
+  >
+    <Icon name={icons.fast_forward}/>"Skip to the thaw"
+  </button>
+}
+
+view EndButtons() {
+  <button class="primary" on.click={await postcard.save()}>
+    <Icon name={icons.download}/>"Save a postcard"
+  </button>
+  <button class="ghost" on.click={projector.court_again()}>"Court her again"</button>
+  <button class="ghost" on.click={projector.court_another()}>"Court another"</button>
 }

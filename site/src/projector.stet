@@ -24,17 +24,29 @@ fn first_seed() -> Int {
   (router.query("glacier") else "").to_int() else Random.below(seed_count)
 }
 
-pub fn run() { @motor = :running }
+pub fn begin() {
+  @motor = :running
+  router.replace("?glacier={@film.seed}")
+}
+
+pub fn court_again() { load(@film.seed) }
+pub fn court_another() { load(Random.below(seed_count)) }
+
+fn load(seed: Int) {
+  @film = Courtship(seed)
+  @motor = :waiting
+  @reel += 1
+  leading.let_go()
+}
 
 pub fn toggle_pause() {
-  if @motor == :waiting or @film.is_over() { return }
   @motor = if @motor == :running { :paused } else { :running }
 }
 
 // He stays where he is for all the years that are left.
 pub fn skip_to_thaw() {
   while @film.is_courting() { @film.pass_year(none) }
-  run()
+  @motor = :running
 }
 
 task roll {

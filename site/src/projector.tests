@@ -1,5 +1,5 @@
-import test_tabs { wait }
-import ./seats { has_ice_at, has_water_at, take_seat, year }
+import test_tabs { becomes_true, css, wait }
+import ./seats { has_ice_at, has_water_at, lead_to, see_the_end, take_seat, year }
 
 with test_tabs
 
@@ -15,4 +15,36 @@ test "the ice withdraws from the bottom up, and uncovers the lake where he waite
   wait(14s)
   expect has_water_at(tab, 250.0, 445.0) and not has_water_at(tab, 640.0, 450.0)
   expect has_ice_at(tab, 232.0, 232.0) and has_ice_at(tab, 1060.0, 240.0)
+}
+
+test "a second courtship starts afresh, and keeps nothing of the first one's landscape" {
+  set_time_limit(180s)
+  tab = take_seat()
+  see_the_end(tab)
+  lead_to(tab, 250.0, 445.0)
+  tab.click("Court her again")
+  wait(1s)
+  expect year(tab) == 0 and tab.count(css(".gazetteer")) == 0 and has_ice_at(tab, 290.0, 440.0)
+
+  tab.click("Begin")
+  expect tab.address() == "/?glacier=1"
+  lead_to(tab, 150.0, 650.0)
+  wait(9s)
+  tab.click("Pause")
+  see_the_end(tab)
+  expect has_water_at(tab, 120.0, 650.0) and not has_water_at(tab, 250.0, 430.0)
+
+  tab.click("Court another")
+  tab.click("Begin")
+  expect tab.address().starts_with("/?glacier=") and tab.address() != "/?glacier=1"
+}
+
+test "the postcard is a PNG of the picture, with a border and a caption" {
+  set_time_limit(120s)
+  tab = take_seat()
+  see_the_end(tab)
+  tab.click("Save a postcard")
+  expect becomes_true(30s, () => tab.downloads().size == 1)
+  png = tab.downloads()[0].body
+  expect png[1..4] == "PNG".bytes and png.be32(16) == 1680 and png.be32(20) == 1190
 }

@@ -58,6 +58,7 @@ fn follow_pointer(event: PointerEvent) {
 
 pub view Screen() {
   <canvas
+    id="screen"
     width={raster.columns}
     height={raster.rows}
     role="img"

@@ -20,7 +20,7 @@ pub view Opening() {
     <p>
       "He follows your pointer, or the arrow keys." <br/> <em>"Whatever you do, don’t rush."</em>
     </p>
-    <button class="primary" autofocus on.click={projector.run()}>"Begin"</button>
+    <button class="primary" autofocus on.click={projector.begin()}>"Begin"</button>
   </section>
 }
 

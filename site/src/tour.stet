@@ -21,7 +21,7 @@ pub live chosen: Entry? = if @choice is some((reel, number)) and reel == project
   none
 }
 
-fn choose(number: Int?) { @choice = number.map(it => (projector.reel, it)) }
+pub fn choose(number: Int?) { @choice = number.map(it => (projector.reel, it)) }
 
 pub fn point_at(place: Point) { choose(atlas.entry_at(@entries, place)) }
 

@@ -73,7 +73,7 @@ fn cover(terrain: Terrain, column: Int, row: Int) -> Color {
     + (depth - terrain.depth.get(max(column - 1, 0), row)).abs()
   color = color.mix(meadow, ramp(depth, 6.0, 22.0))
   color = color.mix(rock + (depth * 1.3).sin() * 11.0, ramp(steepness, 0.35, 0.7))
-  color.mix(rock.mix(heath, 0.4), ramp(terrain.heap.get(column, row), 1.0, 5.0) * 0.85)
+  color.mix(gravel.mix(rock, 0.25), ramp(terrain.heap.get(column, row), 1.0, 5.0) * 0.85)
 }
 
 fn level(terrain: Terrain, column: Int, row: Int) -> F64 {
