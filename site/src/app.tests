@@ -78,3 +78,14 @@ test "a link names the glacier, and a garbled one still opens" {
   tab.visit(each("/?glacier=ice", "/?glacier=-9223372036854775808"))
   expect tab.is_visible("Begin")
 }
+
+test "the piano is off until it's asked for, and plays on through a skip" {
+  set_time_limit(120s)
+  tab = take_seat()
+  expect tab.attribute("Piano", "aria-pressed") == "false"
+  tab.click("Piano")
+  wait(3s)
+  tab.click("Skip to the thaw")
+  wait(1s)
+  expect tab.attribute("Piano", "aria-pressed") == "true"
+}

@@ -1,5 +1,6 @@
 // The strip beneath the picture, with the year and the buttons.
 import icons { Icon }
+import ./music/piano
 import ./postcard
 import ./projector
 import ./rules/courtship { courting_years }
@@ -23,6 +24,9 @@ view Calendar() {
 view ProjectorButtons() {
   live is_waiting = projector.motor == :waiting
 
+  <button class="ghost" aria-pressed={piano.is_playing} on.click={piano.toggle()}>
+    <Icon name={if piano.is_playing { icons.volume_2 } else { icons.volume_x }}/>"Piano"
+  </button>
   <button class="ghost pause" disabled={@is_waiting} on.click={projector.toggle_pause()}>
     if projector.motor == :paused {
       <Icon name={icons.play}/>"Resume"
