@@ -11,6 +11,7 @@ import ./valley
 
 pub const retreat_years = 600
 const short_linger_years = 140
+const briefest_deed_years = 40
 const walking_speed = 0.42
 
 // Until she's willing, she keeps this far to the east of him.
@@ -73,11 +74,7 @@ pub fn Beloved.take_fright(edit self, year: Int, edit chronicle: Chronicle) {
 // Records whatever she was in the middle of.
 pub fn Beloved.finish(edit self, year: Int, edit chronicle: Chronicle) {
   if @journey.finish() is some(event) { chronicle.record(event) }
-  if @mood is :retreating(from) {
-    deed = Deed.retreated(@ice.snout(), year - @mood_since)
-    chronicle.record(Event { year: @mood_since, who: :she, place: from, deed })
-  }
-
+  @record_mood(year, edit chronicle)
   @journey = Journey(:she, @ice.snout())
   @become(year, if @has_looked_up { :attentive } else { :aloof })
 }
@@ -111,10 +108,11 @@ fn Beloved.think(edit self, year: Int, him: Point, edit chronicle: Chronicle) {
       @become(year, :considering(overture))
     }
     :considering(overture) => if years >= @temperament.deliberation {
-      deed = @answer(year, overture, him)
-      chronicle.record(Event { year, who: :she, place: @ice.snout(), deed })
+      @become(year, :answering(overture))
+      if overture.gesture == :nudge { chronicle.record(@give(year, him)) }
     }
     :answering(overture) => if years >= answer_years(overture.gesture) {
+      @record_mood(year, edit chronicle)
       @grow_fonder(overture.gesture, him)
       @become(year, :attentive)
     }
@@ -128,23 +126,27 @@ table answer_years(gesture: Gesture) -> Int {
   :nudge  => 180
 }
 
-// Begins a small version of his gesture.
-fn Beloved.answer(edit self, year: Int, overture: Overture, him: Point) -> Deed {
-  claim match overture.gesture {
-    :linger => result is :hesitated(years) and years < gestures.linger_years
-    :sway => result is :swayed(_)
-    :nudge => result is :gave(to) and to.x < valley.middle
+// Sets a gift rolling. It will arrive whatever happens next, so it's recorded at once.
+fn Beloved.give(edit self, year: Int, him: Point) -> Event {
+  claim result.deed is :gave(to) and to.x < valley.middle
+
+  gift = stones.gift(year, @ice.snout(), him, @gifts.size)
+  @gifts.push(gift)
+  Event { year, who: :she, place: @ice.snout(), deed: :gave(gift.to) }
+}
+
+// Records as much of a linger, a sway or a retreat as she has really performed.
+fn Beloved.record_mood(self, year: Int, edit chronicle: Chronicle) {
+  (here, years) = (@ice.snout(), year - @mood_since)
+  (place, deed) = match @mood {
+    :retreating(from) => (from, Deed.retreated(here, years))
+    :answering(his) if his.gesture == :linger => (here, Deed.hesitated(years))
+    :answering(his) if his.gesture == :sway => (here, Deed.swayed(small_swing(his.reach)))
+    else => return
   }
 
-  @become(year, :answering(overture))
-  match overture.gesture {
-    :linger => :hesitated(short_linger_years)
-    :sway => :swayed(small_swing(overture.reach))
-    :nudge => {
-      gift = stones.gift(year, @ice.snout(), him, @gifts.size)
-      @gifts.push(gift)
-      :gave(gift.to)
-    }
+  if years >= briefest_deed_years {
+    chronicle.record(Event { year: @mood_since, who: :she, place, deed })
   }
 }
 

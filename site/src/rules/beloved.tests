@@ -71,3 +71,13 @@ test "she retreats for exactly six centuries, and answers what she owes afterwar
   scene.wait(1200)
   expect scene.answers() is [:retreated(_, 600), :hesitated(140)]
 }
+
+test "an answer that's interrupted is recorded only as far as it got" {
+  var scene = Scene { she: Beloved(1) }
+  scene.she.notice(Overture { gesture: :linger })
+  while scene.she.mood is not :answering(_) { scene.wait(1) }
+  years = each(3, 90)
+  scene.wait(years)
+  scene.she.take_fright(scene.year, edit scene.chronicle)
+  expect scene.answers() == if years == 3 { [] } else { [:hesitated(90)] }
+}
