@@ -1,6 +1,7 @@
 // What the ice leaves behind: one landform for each event in the chronicle, and no others.
 import ./chronicle { Chronicle, Event, Who }
 import ./geometry { Point }
+import ./meltwater { Rivers }
 
 pub type Form =
   | lake(center: Point, radius: F64)
@@ -22,8 +23,8 @@ pub fn survey(chronicle: Chronicle) -> List<Landform> {
     identical(result[i].cause, event) and is_left_by(result[i].form, event)
   }
 
-  meeting = chronicle.first_touch()?.place
-  chronicle.events.map(event => Landform { form: carved(event, meeting), cause: event })
+  rivers = meltwater.rivers(chronicle)
+  chronicle.events.map(event => Landform { form: carved(event, rivers), cause: event })
 }
 
 // Each kind of deed leaves its own kind of landform, just where it happened.
@@ -43,11 +44,11 @@ spec fn is_left_by(form: Form, event: Event) -> Bool {
   }
 }
 
-fn carved(event: Event, meeting: Point?) -> Form {
+fn carved(event: Event, rivers: Rivers) -> Form {
   claim is_left_by(result, event)
 
   match event.deed {
-    :hesitated(years) => :lake(event.place, lake_radius(event, years, meeting))
+    :hesitated(years) => :lake(event.place, lake_radius(event, years, rivers))
     :approached(path) => :valley(path)
     :wandered(path) => :scoured_ground(path)
     :flowed_together(path) => :vale(path)
@@ -60,11 +61,17 @@ fn carved(event: Event, meeting: Point?) -> Form {
   }
 }
 
-// The longer the hesitation, the larger the lake, but none grows to drown the meeting place.
-fn lake_radius(event: Event, years: Int, meeting: Point?) -> F64 {
+// The longer the hesitation, the larger the lake, but none grows to reach both of their rivers.
+fn lake_radius(event: Event, years: Int, rivers: Rivers) -> F64 {
   natural = 7.5 * F64(years).sqrt().sqrt() * heft(event.who)
-  room = meeting.map(place => place.distance_to(event.place) * 0.6) else natural
+  room = 0.65 * max(distance_from(rivers.his, event.place), distance_from(rivers.hers, event.place))
   min(natural, room).max_ignoring_nan(12.0)
+}
+
+fn distance_from(river: [Point], place: Point) -> F64 {
+  var least = F64.infinity()
+  for bend in river { least = min(least, bend.distance_to(place)) }
+  least
 }
 
 // How large a mark each of them makes, compared with his.

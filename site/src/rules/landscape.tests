@@ -51,3 +51,14 @@ test "her gift still stands where it came to rest, though he drives over it" {
   play_out(edit film)
   expect gift.x < 640.0 and forms_left_by(:she, film).has(:standing_stone(gift))
 }
+
+test "a lake between the two rivers doesn't join them" {
+  var chronicle = Chronicle()
+  for (who, x) in [(Who.he, 570.0), (Who.she, 710.0)] {
+    path = [point(x, 450.0), point(x, 550.0), point(x, 650.0)]
+    chronicle.record(Event { year: 1, who, place: path[0], deed: :wandered(path) })
+  }
+
+  chronicle.record(Event { year: 2, who: :he, place: point(640.0, 550.0), deed: :hesitated(9000) })
+  expect survey(chronicle)[2].form is :lake(_, radius) and 35.0 < radius < 55.0
+}
