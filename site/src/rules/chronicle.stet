@@ -30,7 +30,11 @@ pub fn Chronicle.new() -> Chronicle {
 // This is the only way to change a chronicle, so what has happened stays as it happened.
 pub fn Chronicle.record(edit self, take event: Event) {
   claim identical(@events[..], old @events + [event])
-  claim if old @first_touch() is not none { identical(@first_touch(), old @first_touch()) }
+  claim if old @first_touch() is none and event.deed is :touched {
+    identical(@first_touch(), some(event))
+  } else {
+    identical(@first_touch(), old @first_touch())
+  }
 
   @events.push(event)
 }

@@ -5,7 +5,7 @@ import ./couple
 import ./drape
 import ./geometry { Point }
 import ./gestures { Gesture }
-import ./glacier
+import ./glacier { has_moved_with_weight }
 import ./stones { Stone }
 import ./suitor { Suitor }
 import ./watcher { Watcher }
@@ -38,6 +38,7 @@ pub type Courtship {
   pub readonly cues: List<Cue> = [],
   watcher: Watcher,
 }
+  claim @he.ice.side == :his and @she.ice.side == :hers
 
 pub fn Courtship.new(seed: Int) -> Courtship {
   he = Suitor()
@@ -57,6 +58,16 @@ pub fn Courtship.front(self) -> Point {
 
 // With no lead, he stays where he is.
 pub fn Courtship.pass_year(edit self, lead: Point?) {
+  claim if not old @is_over() { has_moved_with_weight(old @he.ice, @he.ice) }
+  claim if not old @is_over() { has_moved_with_weight(old @she.ice, @she.ice) }
+
+  // The first touch is recorded in the year and at the place that their ice first meets, for good.
+  spec earlier = old @chronicle.first_touch()
+  claim if earlier is not none { identical(@chronicle.first_touch(), earlier) }
+  claim if earlier is none and old @is_courting() {
+    identical(@chronicle.first_touch()?.place, glacier.contact(@he.ice, @she.ice))
+  }
+
   if @is_over() { return }
   @year += 1
   if @year > courting_years {
@@ -105,6 +116,8 @@ fn Courtship.offer(edit self, overture: Overture) {
 }
 
 fn Courtship.rush(edit self) {
+  claim identical(@chronicle.first_touch(), old @chronicle.first_touch())
+
   deed = Deed.rushed(@he.shed_icebergs(@year))
   @chronicle.record(Event { year: @year, who: :he, place: @he.ice.snout(), deed })
   @she.take_fright(@year, edit @chronicle)
@@ -112,6 +125,8 @@ fn Courtship.rush(edit self) {
 }
 
 fn Courtship.push_boulders(edit self, her: Point) {
+  claim identical(@chronicle.first_touch(), old @chronicle.first_touch())
+
   for i in 0..@boulders.size {
     if not @boulders[i].push(@year, @he.ice.snout(), @he.ice.velocity, @he.ice.side.girth) {
       continue
@@ -126,6 +141,8 @@ fn Courtship.push_boulders(edit self, her: Point) {
 }
 
 fn Courtship.let_her_respond(edit self) {
+  claim identical(@chronicle.first_touch(), old @chronicle.first_touch())
+
   (mood, was_willing) = (@she.mood, @she.is_willing())
   @she.pass_year(@year, @he.ice.snout(), edit @chronicle)
   if change_of_mood(mood, @she.mood) is some(beat) { @cue(beat) }
@@ -142,6 +159,8 @@ fn change_of_mood(was: Mood, now: Mood) -> Beat? {
 }
 
 fn Courtship.finish_deeds(edit self) {
+  claim identical(@chronicle.first_touch(), old @chronicle.first_touch())
+
   @watcher.finish(edit @chronicle)
   @she.finish(@year, edit @chronicle)
 }

@@ -47,13 +47,18 @@ pub fn Glacier.girth_at(self, share: F64) -> F64 {
   @side.girth * (0.2 + 0.8 * share * (2.0 - share))
 }
 
+// In a year, a glacier can't start, stop or turn at once, and no part of it can jump.
+pub spec fn has_moved_with_weight(before: Glacier, after: Glacier) -> Bool {
+  after.side == before.side
+    and before.velocity.surroundings(top_acceleration).has(after.velocity)
+    and every i in 0..joint_count {
+      before.spine[i].surroundings(longest_step).has(after.spine[i])
+    }
+}
+
 // Lets a year pass, in which the snout tries for a velocity and the body for a shape.
 pub fn Glacier.flow(edit self, wanted: Point, shape: Spine) {
-  claim @side == old @side
-
-  // It has weight: it can't start, stop or turn at once, and no part of it can jump.
-  claim (old @velocity).surroundings(top_acceleration).has(@velocity)
-  claim every i in 0..joint_count { (old @spine[i]).surroundings(longest_step).has(@spine[i]) }
+  claim has_moved_with_weight(old self, self)
 
   // The snout goes where its velocity takes it.
   spec start = old @snout()
