@@ -1,6 +1,6 @@
-import test_tabs { becomes_true, css, wait }
+import test_tabs { BrowserTab, becomes_true, css, wait }
 import ./rules/temperament { Temperament }
-import ./seats { color_at, lead_to, remark, see_the_end, take_seat }
+import ./seats { color_at, has_ice_at, has_water_at, lead_to, remark, see_the_end, take_seat, year }
 
 with test_tabs
 
@@ -38,4 +38,35 @@ test "a nudged boulder brings a pink stone, which still stands on his side at th
   expect (stone.r, stone.g, stone.b) == (242, 160, 170)
   lead_to(tab, 490.0, 615.0)
   expect remark(tab) == "{Temperament(1).name}’s Gift"
+}
+
+fn hold_key(tab: BrowserTab, key: Str, time: Duration) {
+  tab.key_down(key)
+  wait(time)
+  tab.key_up(key)
+}
+
+test "a patient suitor gets to touch her, and their rivers join at his nose" {
+  set_time_limit(300s)
+  tab = take_seat()
+  while year(tab) < 8000 and not remark(tab).starts_with("Something in her had begun") {
+    for key in ["down", "up", "down", "up"] { hold_key(tab, key, 750ms) }
+    _ = becomes_true(5s, () => remark(tab).starts_with("Something in her had begun"))
+  }
+
+  lead_to(tab, 290.0, 440.0)
+  wait(15s)
+  tab.key_down("right")
+  expect becomes_true(5s, () => remark(tab).starts_with("They touched."))
+  tab.key_up("right")
+  lead_to(tab, 640.0, 620.0)
+  wait(20s)
+  expect [638.0, 642.0, 646.0].any(x => color_at(tab, x, 630.0).r < 70)
+  expect has_ice_at(tab, 580.0, 600.0) and has_ice_at(tab, 700.0, 600.0)
+
+  // He waited at (290, 440), and she came to about 145 from him. Her edge was 50 nearer.
+  see_the_end(tab)
+  expect has_water_at(tab, 385.0, 440.0) and tab.has_text(css(".summary"), "that become one.")
+  lead_to(tab, 385.0, 440.0)
+  expect remark(tab) == "The Meeting of the Waters"
 }

@@ -166,8 +166,8 @@ fn Beloved.grow_fonder(edit self, gesture: Gesture, him: Point) {
 fn Beloved.choose_spot(edit self, him: Point) {
   if not @is_willing() {
     @spot.x = max(@spot.x, him.x + personal_space)
-  } else if @spot.distance_to(him) > 150.0 {
-    @spot = him + point(145.0, 0.0)
+  } else {
+    @spot = point(min(@spot.x, him.x + 145.0), him.y)
   }
 
   @spot = ground.nearest(@spot)
