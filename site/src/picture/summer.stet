@@ -98,14 +98,16 @@ fn lit(color: Color, light: F64) -> Color {
   }
 }
 
-// Lakes darken toward the middle. Meltwater is milky, so a river can be followed across one.
+// Lakes darken toward the middle, and are pale over a drowned ridge. Meltwater is milky, so a river
+// can be followed across one.
 fn watered(land: Color, terrain: Terrain, column: Int, row: Int) -> Color {
   wetness = terrain.wetness(column, row)
   if wetness < -5.0 { return land }
   shore =
     land.mix(gravel, ramp(wetness, -5.0, -2.5) * 0.6).mix(shadow, ramp(wetness, -2.2, -0.2) * 0.6)
   glint = ramp(bumps(F64(column) / 13.0, F64(row) / 1.7), 0.7, 0.9) * 0.25
-  still = shallows.mix(deeps, ramp(wetness, -6.0, 20.0)).mix(sunshine, glint)
+  depth = ramp(wetness, -6.0, 20.0) * ramp(terrain.heap.get(column, row), 13.0, 0.0)
+  still = shallows.mix(deeps, depth).mix(sunshine, glint)
   water = still.mix(
     rock_flour,
     ramp(terrain.river.get(column, row), -2.0, 5.0) * ramp(wetness, 50.0, -8.0),

@@ -9,8 +9,8 @@ import ./raster { Grid, column_at, place_of, row_at }
 // A circle on the ground looks this much shorter than it's wide.
 pub const slant = 0.72
 
-// Ground that has been heaped higher than this stands clear of a lake.
-const island_height = 1.2
+// A lake covers any ridge, but it leaves this much dry ground around a gift.
+const island_radius = 19.0
 
 // `lake` and `river` are distances from the bank, and are positive in the water.
 pub type Terrain {
@@ -20,6 +20,7 @@ pub type Terrain {
   pub readonly scouring: Grid,
   pub readonly lake: Grid,
   pub readonly river: Grid,
+  island: Grid,
 }
 
 pub fn Terrain.new(landforms: [Landform], rivers: Rivers) -> Terrain {
@@ -30,6 +31,7 @@ pub fn Terrain.new(landforms: [Landform], rivers: Rivers) -> Terrain {
     scouring: Grid(0.0),
     lake: Grid(-99.0),
     river: Grid(-99.0),
+    island: Grid(-99.0),
   }
 
   for landform in landforms { terrain.carve(landform) }
@@ -41,9 +43,7 @@ pub fn Terrain.new(landforms: [Landform], rivers: Rivers) -> Terrain {
 
 // How far into the water a pixel is. It's negative on land.
 pub fn Terrain.wetness(self, column: Int, row: Int) -> F64 {
-  heap = @heap.get(column, row)
-  around_islands = if heap > 0.0 { (island_height - heap) * 5.0 / heap } else { 99.0 }
-  max(@river.get(column, row), min(@lake.get(column, row), around_islands))
+  max(@river.get(column, row), min(@lake.get(column, row), -@island.get(column, row)))
 }
 
 fn Terrain.carve(edit self, landform: Landform) {
@@ -56,7 +56,10 @@ fn Terrain.carve(edit self, landform: Landform) {
     :esker(center, reach) =>
       @pile(wriggle(center, reach, size, landform.cause.year), 10.0 * size.sqrt(), 7.0)
     :furrow(from, to) => @plow(from, to)
-    :standing_stone(place) => @pile([place], 27.0, 6.0)
+    :standing_stone(place) => {
+      @pile([place], 27.0, 6.0)
+      raise(edit @island, [place], 50.0, (_, offset) => island_radius - offset.length())
+    }
     :kettles(places) => for i, place in places {
       @flood(place, 8.0 + 4.0 * scatter(i, landform.cause.year))
     }
