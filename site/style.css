@@ -16,11 +16,11 @@
 html,
 body {
   background: var(--night);
-
-  /* The picture shouldn't shift when the list of landforms appears. */
-  scrollbar-gutter: stable;
   color-scheme: dark;
 }
+
+/* The picture shouldn't shift when the list of landforms appears. */
+html { scrollbar-gutter: stable }
 
 /* The picture is as large as it can be while the controls still fit beneath it. */
 .theater {
@@ -234,20 +234,20 @@ canvas {
 .gazetteer span { color: var(--faded); font-size: 0.95rem }
 .gazetteer button:is(:hover, [aria-current="true"]) strong { color: var(--rose) }
 
-/* On a small screen the cards would hide the picture, so they go beneath it. */
-@container (width < 40rem) {
-  .opening {
-    position: relative;
-    inset: auto;
-    translate: none;
-    width: auto;
-    margin: 0.5rem;
-    font-size: 15px;
-  }
-
-  .opening h1 { font-size: 2.4em }
+/* On a phone that's held upright, the cards go beneath the picture. On its side, they shrink. */
+@container (width < 46rem) {
+  .opening h1 { font-size: 2.3em }
 
   @media (orientation: portrait) {
+    .opening {
+      position: relative;
+      inset: auto;
+      translate: none;
+      width: auto;
+      margin: 0.5rem;
+      font-size: 15px;
+    }
+
     .remarks {
       position: static;
       align-content: center;
@@ -256,5 +256,17 @@ canvas {
 
     .opening + .remarks { min-height: 0 }
     .remark { font-size: 19px }
+  }
+
+  @media (orientation: landscape) {
+    .opening {
+      width: min(90%, 28rem);
+      gap: 0.5em;
+      padding-block: 1.4em;
+    }
+
+    .opening dl { padding-block: 0.4em }
+    .remarks { inset: 0.5cqw 14% auto }
+    .remark { padding-block: 0.9em }
   }
 }

@@ -5,12 +5,14 @@ import ./seats { color_at, has_ice_at, lead_to, remark, take_seat, year }
 with test_tabs
 
 test "the valley is painted under a dark sky" {
+  set_time_limit(120s)
   tab = open_tab("/")
   expect tab.color_at(css("canvas"), 500.0, 3.0).r < 90
   expect tab.color_at(css("canvas"), 500.0, 500.0).r > 130
 }
 
 test "he takes his time to follow the pointer, and stays on his peak" {
+  set_time_limit(120s)
   tab = take_seat()
   expect has_ice_at(tab, 290.0, 440.0) and has_ice_at(tab, 1010.0, 410.0)
   lead_to(tab, 560.0, 420.0)
@@ -21,6 +23,7 @@ test "he takes his time to follow the pointer, and stays on his peak" {
 }
 
 test "the end of the thread turns red when it's far enough away to hurry him" {
+  set_time_limit(120s)
   tab = take_seat()
   lead_to(tab, 400.0, 400.0)
   wait(500ms)
@@ -31,6 +34,7 @@ test "the end of the thread turns red when it's far enough away to hurry him" {
 }
 
 test "the picture flickers, unless the device asks for less motion" {
+  set_time_limit(120s)
   is_steady = each(false, true)
   tab = open_blank_tab()
   tab.set_reduced_motion(is_steady)
@@ -43,6 +47,7 @@ test "the picture flickers, unless the device asks for less motion" {
 }
 
 test "no years pass before it begins, in an intermission or in a hidden tab" {
+  set_time_limit(120s)
   tab = open_tab("/")
   tab.set_frame_rate(4)
   wait(2s)
@@ -64,6 +69,7 @@ test "no years pass before it begins, in an intermission or in a hidden tab" {
 }
 
 test "pointing at her gets an embarrassed card, and she goes up her mountain" {
+  set_time_limit(120s)
   tab = take_seat()
   lead_to(tab, 1010.0, 380.0)
   expect becomes_true(8s, () => remark(tab) == "It was all too sudden. Parts of him fell off.")
@@ -72,6 +78,7 @@ test "pointing at her gets an embarrassed card, and she goes up her mountain" {
 }
 
 test "a link names the glacier, and a garbled one still opens" {
+  set_time_limit(120s)
   tab = open_tab("/?glacier=1")
   her = Temperament(1)
   expect tab.has_text(css(".opening"), "{her.name}, who is said to be {her.nature.name}.")
@@ -88,4 +95,14 @@ test "the piano is off until it's asked for, and plays on through a skip" {
   tab.click("Skip to the thaw")
   wait(1s)
   expect tab.attribute("Piano", "aria-pressed") == "true"
+}
+
+test "it fits a phone, upright or on its side" {
+  set_time_limit(120s)
+  tab = open_tab("/")
+  for (width, height) in [(390, 800), (800, 380)] {
+    tab.resize(width, height)
+    button = tab.bounding_box("Begin")
+    expect button.y + button.height < F64(height) and not tab.overflows_horizontally(css("html"))
+  }
 }

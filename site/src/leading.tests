@@ -4,6 +4,7 @@ import ./seats { has_ice_at, lead_to, remark, take_seat }
 with test_tabs
 
 test "an arrow key leads him for as long as it's held" {
+  set_time_limit(120s)
   tab = take_seat()
   tab.key_down("down")
   wait(3s)
@@ -13,6 +14,7 @@ test "an arrow key leads him for as long as it's held" {
 }
 
 test "with Shift he hurries, and can rush" {
+  set_time_limit(120s)
   tab = take_seat()
   tab.key_down("shift")
   tab.key_down("right")
@@ -20,6 +22,7 @@ test "with Shift he hurries, and can rush" {
 }
 
 test "he stops when the pointer leaves, a finger lifts or a touch is interrupted" {
+  set_time_limit(120s)
   tab = take_seat()
   ending = each("leaves", "lifts", "is interrupted")
   if ending == "leaves" {

@@ -36,8 +36,14 @@ fn show_reel(pen: Pen, scenery: Scenery) {
       draw_courtship(pen, scenery, faces)
     }
 
-    now = await Window.next_frame()
+    now = await next_change(year)
   }
+}
+
+// While the projector is stopped there's nothing new to paint. Returns the time of the next frame.
+fn next_change(painted_year: Int) -> F64 {
+  if projector.motor != :running { await until projector.film.year != painted_year }
+  await Window.next_frame()
 }
 
 fn draw_courtship(pen: Pen, scenery: Scenery, faces: Faces) {
@@ -62,7 +68,13 @@ pub view Screen() {
     width={raster.columns}
     height={raster.rows}
     role="img"
-    aria-label="Two glaciers, on either side of a valley"
+    aria-label={
+      if projector.film.is_over() {
+        "A summer valley, with the landforms that are listed below"
+      } else {
+        "Two glaciers, on either side of a valley"
+      }
+    }
     on.mount={await project(element)}
     on.pointerdown={follow_pointer(event)}
     on.pointermove={follow_pointer(event)}

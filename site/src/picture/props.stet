@@ -5,6 +5,7 @@ import /site/src/rules/courtship { Courtship }
 import /site/src/rules/geometry { Point, at_angle, point, ramp }
 import /site/src/rules/stones { Stone }
 import /site/src/rules/suitor
+import /site/src/rules/valley
 import ./noise { scatter }
 import ./strokes { Pen, apart, curve, fill, ink, line, oval, stroke }
 
@@ -74,7 +75,8 @@ pub fn draw_solid(pen: Pen, corners: [Point], color: Str, shade: Point, shade_si
 // The thread hangs slack while he creeps, and is taut and red when it's making him hurry.
 pub fn draw_thread(pen: Pen, snout: Point, lead: Point) {
   distance = snout.distance_to(lead)
-  tension = ramp(distance, suitor.gentle_reach - 20.0, suitor.gentle_reach + 40.0)
+  pull = snout.distance_to(valley.floor.nearest(lead))
+  tension = ramp(pull, suitor.gentle_reach - 20.0, suitor.gentle_reach + 40.0)
   color = if tension > 0.7 { "#9c2f2a" } else { "#fffaf0" }
   if distance > 70.0 {
     nose = snout + snout.direction_to(lead) * 64.0
