@@ -68,13 +68,16 @@ test "no years pass before it begins, in an intermission or in a hidden tab" {
   expect paused_in + 30 <= year(tab) <= paused_in + 80
 }
 
-test "pointing at her gets an embarrassed card, and she goes up her mountain" {
+test "pointing at her makes him shed icebergs, and she goes up her mountain" {
   set_time_limit(120s)
   tab = take_seat()
   lead_to(tab, 1010.0, 380.0)
   expect becomes_true(8s, () => remark(tab) == "It was all too sudden. Parts of him fell off.")
   wait(3s)
   expect not has_ice_at(tab, 1010.0, 420.0) and has_ice_at(tab, 1060.0, 240.0)
+
+  // He stopped near (650, 410), so any ice this far below him is an iceberg.
+  expect [505.0, 520.0, 535.0, 550.0].any(y => has_ice_at(tab, 720.0, y))
 }
 
 test "a link names the glacier, and a garbled one still opens" {
