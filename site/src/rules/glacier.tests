@@ -1,5 +1,8 @@
+import ./courtship { Courtship }
 import ./drape { at_home, creep }
 import ./geometry { point }
+import ./improviser { Improviser }
+import ./players { touch, woo }
 
 fn lead(edit ice: Glacier, goal: Point, years: Int) {
   for _ in 0..years { creep(edit ice, ice.heading_for(goal, 1.1)) }
@@ -22,11 +25,47 @@ test "a glacier that's called back slides on for a while" {
   expect ice.snout().x > called_at + 15.0
 }
 
+fn expect_whole(ice: Glacier) {
+  for i in 1..joint_count { expect ice.spine[i].distance_to(ice.spine[i - 1]) < 70.0 }
+}
+
 test "the body never tears, wherever it's led" (side: Side, goals: [(u8, u8); 4]) {
   var ice = at_home(side)
   for (x, y) in goals {
     lead(edit ice, valley.floor.nearest(point(F64(x) * 5.0, F64(y) * 3.0)), 250)
-    for i in 1..joint_count { expect ice.spine[i].distance_to(ice.spine[i - 1]) < 70.0 }
+    expect_whole(ice)
+  }
+}
+
+fn expect_whole_throughout(seed: Int) {
+  var film = Courtship(seed), player = Improviser(seed)
+  while not film.is_over() {
+    player.play_year(edit film)
+    expect_whole(film.he.ice)
+    expect_whole(film.she.ice)
+  }
+}
+
+test "neither body tears in any year of a film, apart, together or in the thaw" (seed: u16) {
+  set_time_limit(300s)
+  expect_whole_throughout(seed)
+}
+
+test "when he touches her flank, her body doesn't leave her snout behind to join him" {
+  set_time_limit(120s)
+  expect_whole_throughout(each(55, 131, 1389, 1707))
+}
+
+test "neither body tears when the thaw finds the couple in a far corner" {
+  set_time_limit(120s)
+  var film = Courtship(1)
+  woo(edit film)
+  touch(edit film)
+  corner = point(each(0.0, 1280.0), each(0.0, 800.0))
+  while not film.is_over() {
+    film.pass_year(corner)
+    expect_whole(film.he.ice)
+    expect_whole(film.she.ice)
   }
 }
 

@@ -1,0 +1,47 @@
+// A player who makes up a whole film from a seed, for tests that look at every year of one.
+import random { Rng }
+import ./courtship { Courtship }
+import ./geometry { Point, point }
+import ./valley
+
+type Move = wait | sway(center: Point, reach: Point) | creep(Point) | hurry(Point)
+
+pub type Improviser {
+  chance: Rng,
+  // Until this year he does nothing that would frighten her, so that some films end in a touch.
+  patient_until: Int,
+  move: Move = :wait,
+  move_ends: Int = 0,
+}
+
+pub fn Improviser.new(seed: Int) -> Improviser {
+  var chance = random.stream(seed, 2)
+  patient_until = chance.between(0, 9000)
+  Improviser { chance, patient_until }
+}
+
+pub fn Improviser.play_year(edit self, edit film: Courtship) {
+  if film.year >= @move_ends { @choose_move(film) }
+  front = film.front()
+  film.pass_year(match @move {
+    :wait => none
+    :sway(center, reach) => if film.year / 50 % 2 == 0 { center + reach } else { center - reach }
+    :creep(goal) => front + front.direction_to(goal) * min(100.0, front.distance_to(goal))
+    :hurry(goal) => goal
+  })
+}
+
+fn Improviser.choose_move(edit self, film: Courtship) {
+  anywhere = point(@chance.float() * valley.width, @chance.float() * valley.height)
+  aside = point(@chance.float() - 0.5, @chance.float() - 0.5)
+  goal = if @chance.chance(0.5) { anywhere } else { film.she.ice.snout() + aside * 400.0 }
+  is_patient = film.year < @patient_until
+  @move = match @chance.below(if is_patient { 3 } else { 5 }) {
+    0 => :wait
+    1 => :sway(film.front(), aside * 140.0)
+    2 | 3 => :creep(goal)
+    else => :hurry(goal)
+  }
+
+  @move_ends = film.year + @chance.between(60, 600)
+}
