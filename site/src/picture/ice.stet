@@ -36,17 +36,13 @@ fn ribs(ice: Glacier) -> List<Rib> {
   // Without this, the ribs of a tightly bunched body would cross each other.
   stiffening = ice.spine[0].direction_to(ice.snout()) * 45.0
   List.filled_by(joint_count, i => {
-    (behind, ahead) = (ice.spine[max(i - 1, 0)], ice.spine[min(i + 1, last_joint)])
     (far_behind, far_ahead) = (ice.spine[max(i - 4, 0)], ice.spine[min(i + 4, last_joint)])
     share = share_at(i)
-    usual = ice.spine[0].distance_to(ice.snout()) * 2.2 / F64(last_joint)
-    slack = ramp(behind.distance_to(ahead) / usual, 1.35, 0.55)
-    bulge = mix(0.9, 1.18, slack) + 0.1 * scatter(i, Int(ice.side))
     Rib {
       center: ice.spine[i] + lift * share,
       forward: far_behind.direction_to(far_ahead + stiffening),
-      girth: ice.girth_at(share) * mix(bulge, 1.0, ramp(share, 0.8, 1.0)),
-      slack,
+      girth: ice.bulk_at(i, lump: 0.1 * scatter(i, Int(ice.side))),
+      slack: ice.slack_at(i),
       depth: thickness * share,
     }
   })

@@ -1,6 +1,7 @@
 // The whole film, a year at a time. It depends only on the seed and on where he's led.
 import ./beloved { Beloved, Mood, Overture }
 import ./chronicle { Chronicle, Deed, Event }
+import ./contact
 import ./couple
 import ./drape
 import ./geometry { Point }
@@ -65,7 +66,7 @@ pub fn Courtship.pass_year(edit self, lead: Point?) {
   spec earlier = old @chronicle.first_touch()
   claim if earlier is not none { identical(@chronicle.first_touch(), earlier) }
   claim if earlier is none and old @is_courting() {
-    identical(@chronicle.first_touch()?.place, glacier.contact(@he.ice, @she.ice))
+    identical(@chronicle.first_touch()?.place, contact.find(@he.ice, @she.ice))
   }
 
   if @is_over() { return }
@@ -94,7 +95,7 @@ fn Courtship.court(edit self, lead: Point?) {
 
   @push_boulders(her)
   @let_her_respond()
-  if glacier.contact(@he.ice, @she.ice) is some(place) { @touch(place) }
+  if contact.find(@he.ice, @she.ice) is some(place) { @touch(place) }
 }
 
 fn Courtship.touch(edit self, place: Point) {

@@ -1,6 +1,6 @@
 // A body of ice. Other code says where it would like the ice to go, and `flow` decides how far it
 // gets. Nothing else can move a glacier, so the claims here hold for the whole film.
-import ./geometry { Point }
+import ./geometry { Point, mix, ramp }
 import ./valley { Side, frame, peak }
 
 pub const joint_count = 32
@@ -42,9 +42,28 @@ pub fn Glacier.snout(self) -> Point { @spine[last_joint] }
 // How far down the glacier a joint is, from 0 at the peak to 1 at the snout.
 pub fn share_at(joint: Int) -> F64 { F64(joint) / F64(last_joint) }
 
-// Half the width of the ice, at this share of the way down it.
+// Half the width of smooth ice, at this share of the way down it.
 pub fn Glacier.girth_at(self, share: F64) -> F64 {
   @side.girth * (0.2 + 0.8 * share * (2.0 - share))
+}
+
+// This is near 1 where the ice has bunched, and 0 where it's stretched.
+pub fn Glacier.slack_at(self, joint: Int) -> F64 {
+  claim 0.0 <= result <= 1.0
+
+  (behind, ahead) = (@spine[max(joint - 1, 0)], @spine[min(joint + 1, last_joint)])
+  usual = @spine[0].distance_to(@snout()) * 2.2 / F64(last_joint)
+  ramp(behind.distance_to(ahead) / usual, 1.35, 0.55).max_ignoring_nan(0.0).min_ignoring_nan(1.0)
+}
+
+// Half the width of the ice at a joint, where it bulges with any slack. The picture gives each
+// joint its own `lump`, from 0 to 0.1.
+pub fn Glacier.bulk_at(self, joint: Int, lump: F64 = 0.05) -> F64 {
+  require 0 <= joint < joint_count and 0.0 <= lump <= 0.1
+  claim 1.0 <= result <= 80.0
+
+  bulge = mix(0.9, 1.18, @slack_at(joint)) + lump
+  @girth_at(share_at(joint)) * mix(bulge, 1.0, ramp(share_at(joint), 0.8, 1.0))
 }
 
 // In a year, a glacier can't start, stop or turn at once, and no part of it can jump.
@@ -94,25 +113,4 @@ fn crept(from: Point, to: Point) -> Point {
 // The velocity that takes the snout toward a goal, and slows in time to stop there.
 pub fn Glacier.heading_for(self, goal: Point, speed: F64) -> Point {
   @snout().direction_to(goal) * min(speed, @snout().distance_to(goal) * 0.025)
-}
-
-// The place where two glaciers press hardest on each other, or none if they're apart.
-pub fn contact(one: Glacier, other: Glacier) -> Point? {
-  var deepest = 0.0
-  var place: Point? = none
-
-  // Their upper halves are on different mountains.
-  for i in joint_count / 2..joint_count {
-    girth = one.girth_at(share_at(i))
-    for j in joint_count / 2..joint_count {
-      reach = girth + other.girth_at(share_at(j))
-      overlap = reach - one.spine[i].distance_to(other.spine[j])
-      if overlap > deepest {
-        deepest = overlap
-        place = one.spine[i].mix(other.spine[j], girth / reach)
-      }
-    }
-  }
-
-  place
 }

@@ -1,3 +1,4 @@
+import ./contact
 import ./courtship { Courtship }
 import ./drape { at_home, creep }
 import ./geometry { point }
@@ -73,9 +74,25 @@ test "two glaciers touch where their edges meet" {
   var his = at_home(:his), hers = at_home(:hers)
   lead(edit his, point(600.0, 500.0), 900)
   lead(edit hers, point(710.0, 500.0), 900)
-  expect contact(his, hers) is none
+  expect contact.find(his, hers) is none
 
   lead(edit hers, point(707.0, 500.0), 300)
-  place = contact(his, hers) else panic("their girths add up to 108")
+  place = contact.find(his, hers) else panic("their girths add up to 108")
   expect place.distance_to(point(657.5, 500.0)) < 0.5
+}
+
+test "a snout that reaches the top of the other glacier touches it there" {
+  (visitor, host) = each((Side.his, Side.hers), (Side.hers, Side.his))
+  ice = at_home(host)
+  shape = List.filled_by(
+    joint_count,
+    i => peak(visitor).mix(peak(host) + point(55.0 * host.inward, 0.0), share_at(i)),
+  )
+  (his, hers) = if visitor == :his {
+    (Glacier(visitor, shape), ice)
+  } else {
+    (ice, Glacier(visitor, shape))
+  }
+
+  expect contact.find(his, hers) is some(place) and place.distance_to(peak(host)) < 30.0
 }

@@ -1,0 +1,120 @@
+// Whether two glaciers are touching, and where. Each is taken as a disc of ice around every joint.
+import ./geometry { Point }
+import ./glacier { Glacier, joint_count }
+import ./valley { frame }
+
+// Two discs can't reach each other from this far apart, so most pairs needn't be measured.
+const farthest_reach = 161.0
+
+type Disc { center: Point, radius: F64 }
+  claim frame.has(@center) and 1.0 <= @radius <= 80.0
+
+fn discs(ice: Glacier) -> List<Disc> {
+  claim result.size == joint_count
+  claim every i, disc in result { identical(disc.center, ice.spine[i]) }
+
+  List.filled_by(joint_count, i => Disc { center: ice.spine[i], radius: ice.bulk_at(i) })
+}
+
+fn overlap(one: Disc, other: Disc) -> F64 {
+  one.radius + other.radius - one.center.distance_to(other.center)
+}
+
+// The point between two discs at which their edges meet.
+fn kiss(one: Disc, other: Disc) -> Point {
+  one.center.mix(other.center, one.radius / (one.radius + other.radius))
+}
+
+// No part of him, from peak to snout, overlaps any part of her.
+pub spec fn are_apart(his: Glacier, hers: Glacier) -> Bool {
+  every one in discs(his) { is_clear_of(one, discs(hers)) }
+}
+
+spec fn is_clear_of(one: Disc, others: [Disc]) -> Bool {
+  every other in others { not (overlap(one, other) > 0.0) }
+}
+
+// The place where two glaciers press hardest on each other, or none if they're apart.
+pub fn find(his: Glacier, hers: Glacier) -> Point? {
+  claim (result is none) == are_apart(his, hers)
+  claim if result is some(place) {
+    any one in discs(his) {
+      any other in discs(hers) {
+        overlap(one, other) > 0.0 and identical(place, kiss(one, other))
+      }
+    }
+  }
+
+  (ones, others) = (discs(his), discs(hers))
+  (i, j) = try tightest_pair(ones, others)
+  kiss(ones[i], others[j])
+}
+
+fn tightest_pair(ones: [Disc], others: [Disc]) -> (Int, Int)? {
+  claim if result is some(pair) {
+    is_overlapping(ones, others, pair)
+  } else {
+    every one in ones { is_clear_of(one, others) }
+  }
+
+  west = western_end(others)
+  var deepest = 0.0
+  var pair: (Int, Int)? = none
+  for i, one in ones {
+    invariant if pair is some(found) {
+      is_overlapping(ones, others, found)
+    } else {
+      deepest == 0.0 and every earlier in ones[..i] { is_clear_of(earlier, others) }
+    }
+
+    invariant deepest >= 0.0
+
+    if west - one.center.x > farthest_reach {
+      prove every other in others { not (overlap(one, other) > 0.0) } by {
+        out_of_reach(one, other, west)
+      }
+
+      continue
+    }
+
+    for j, other in others {
+      invariant if pair is some(found) {
+        is_overlapping(ones, others, found)
+      } else {
+        deepest == 0.0
+          and is_clear_of(one, others[..j])
+          and every earlier in ones[..i] { is_clear_of(earlier, others) }
+      }
+
+      invariant deepest >= 0.0
+
+      if overlap(one, other) > deepest {
+        deepest = overlap(one, other)
+        pair = (i, j)
+      }
+    }
+  }
+
+  pair
+}
+
+spec fn is_overlapping(ones: [Disc], others: [Disc], pair: (Int, Int)) -> Bool {
+  (i, j) = pair
+  0 <= i < ones.size and 0 <= j < others.size and overlap(ones[i], others[j]) > 0.0
+}
+
+fn western_end(body: [Disc]) -> F64 {
+  claim result >= 0.0 and every disc in body { result <= disc.center.x }
+
+  var west = frame.right
+  for disc in body {
+    if disc.center.x < west { west = disc.center.x }
+  }
+
+  west
+}
+
+proof fn out_of_reach(one: Disc, other: Disc, west: F64) {
+  require 0.0 <= west <= other.center.x and west - one.center.x > farthest_reach
+  claim not (overlap(one, other) > 0.0)
+}
