@@ -16,6 +16,12 @@ pub const thawing_years = 1_100
 pub const last_year = courting_years + thawing_years
 const thawing_speed = 1.05
 
+// Two who are this near when time is running out, and haven't touched, draw back. Otherwise their
+// weight could carry them into each other in the thaw. It takes up to 47 years to turn around.
+const parting_year = courting_years - 60
+const parting_distance = 230.0
+const parting_speed = 0.2
+
 // A turn in the story, on which the title cards and the piano remark.
 pub type Beat =
   | looked_up
@@ -69,12 +75,18 @@ pub fn Courtship.pass_year(edit self, lead: Point?) {
     identical(@chronicle.first_touch()?.place, contact.find(@he.ice, @she.ice))
   }
 
+  claim if old @is_courting() and @chronicle.first_touch() is none {
+    contact.are_apart(@he.ice, @she.ice)
+  }
+
   if @is_over() { return }
   @year += 1
   if @year > courting_years {
     @withdraw()
   } else if @chronicle.first_touch() is some(touch) {
     @flow_together(@year - touch.year, lead)
+  } else if @year > parting_year and @she.ice.snout().x - @he.ice.snout().x < parting_distance {
+    @draw_back()
   } else {
     @court(lead)
   }
@@ -95,6 +107,15 @@ fn Courtship.court(edit self, lead: Point?) {
 
   @push_boulders(her)
   @let_her_respond()
+  if contact.find(@he.ice, @she.ice) is some(place) { @touch(place) }
+}
+
+fn Courtship.draw_back(edit self) {
+  @she.finish(@year, edit @chronicle)
+  drape.creep(edit @he.ice, Point { x: -parting_speed })
+  drape.creep(edit @she.ice, Point { x: parting_speed })
+  speed = @he.ice.velocity.length()
+  _ = @watcher.watch(@year, @he.ice.snout(), speed, @she.ice.snout(), edit @chronicle)
   if contact.find(@he.ice, @she.ice) is some(place) { @touch(place) }
 }
 

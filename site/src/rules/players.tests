@@ -23,8 +23,8 @@ pub fn sway(edit film: Courtship) {
 }
 
 // Sways and lingers by turns, until she's willing.
-pub fn woo(edit film: Courtship) {
-  coax(edit film, point(480.0, 420.0), 500)
+pub fn woo(edit film: Courtship, place: Point = point(480.0, 420.0)) {
+  coax(edit film, place, 500)
   while film.is_courting() and not film.she.is_willing() {
     sway(edit film)
     hold(edit film, none, 300)

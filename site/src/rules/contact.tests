@@ -1,0 +1,42 @@
+import ./courtship { Courtship, courting_years }
+import ./geometry { point }
+import ./improviser { Improviser }
+import ./players { coax, hold, woo }
+
+fn expect_apart_unless_touched(film: Courtship) {
+  if film.chronicle.first_touch() is none { expect find(film.he.ice, film.she.ice) is none }
+}
+
+test "two who never touched are apart in every year of a film, and of its thaw" (seed: u16) {
+  set_time_limit(300s)
+  var film = Courtship(seed), player = Improviser(seed)
+  while not film.is_over() and film.chronicle.first_touch() is none {
+    player.play_year(edit film)
+    expect_apart_unless_touched(film)
+  }
+}
+
+test "a last step that comes too late to count doesn't carry him into her in the thaw" {
+  set_time_limit(300s)
+  var waiting = Courtship(1)
+  coax(edit waiting, each(point(480.0, 420.0), point(990.0, 400.0), point(200.0, 690.0)), 1800)
+  woo(edit waiting, place: waiting.he.ice.snout())
+  hold(edit waiting, none, courting_years - 260 - waiting.year)
+
+  var touches = 0, misses = 0
+  while waiting.is_courting() {
+    for step in [point(100.0, 0.0), point(400.0, 0.0), point(80.0, -60.0), point(80.0, 60.0)] {
+      var film = copy waiting
+      while film.year < courting_years + 100 and film.chronicle.first_touch() is none {
+        film.pass_year(film.he.ice.snout() + step)
+        expect_apart_unless_touched(film)
+      }
+
+      if film.chronicle.first_touch() is none { misses += 1 } else { touches += 1 }
+    }
+
+    hold(edit waiting, none, 2)
+  }
+
+  expect touches > 50 and misses > 50
+}
