@@ -39,6 +39,12 @@ pub fn Chronicle.record(edit self, take event: Event) {
   @events.push(event)
 }
 
+// It has all of the earlier one's events, unchanged and in the same order, before any of its own.
+pub spec fn Chronicle.continues(self, earlier: Chronicle) -> Bool {
+  earlier.events.size <= @events.size
+    and every i, event in earlier.events { identical(@events[i], event) }
+}
+
 pub fn Chronicle.first_touch(self) -> Event? {
   claim (result is none) == every event in @events { event.deed is not :touched }
 

@@ -48,6 +48,8 @@ pub type Courtship {
   claim @he.ice.side == :his and @she.ice.side == :hers
 
 pub fn Courtship.new(seed: Int) -> Courtship {
+  claim result.year == 0 and result.chronicle.events.is_empty()
+
   he = Suitor()
   watcher = Watcher(:he, he.ice.snout())
   boulders = stones.scatter_boulders(seed)
@@ -68,6 +70,12 @@ pub fn Courtship.pass_year(edit self, lead: Point?) {
   claim if not old @is_over() { has_moved_with_weight(old @he.ice, @he.ice) }
   claim if not old @is_over() { has_moved_with_weight(old @she.ice, @she.ice) }
 
+  claim @year == if old @is_over() { old @year } else { old @year + 1 }
+
+  // A year only adds to the chronicle. The thaw adds nothing, so the land can be carved before it.
+  claim @chronicle.continues(old @chronicle)
+  claim if not old @is_courting() { identical(@chronicle, old @chronicle) }
+
   // The first touch is recorded in the year and at the place that their ice first meets, for good.
   spec earlier = old @chronicle.first_touch()
   claim if earlier is not none { identical(@chronicle.first_touch(), earlier) }
@@ -75,6 +83,7 @@ pub fn Courtship.pass_year(edit self, lead: Point?) {
     identical(@chronicle.first_touch()?.place, contact.find(@he.ice, @she.ice))
   }
 
+  claim if earlier is none and @chronicle.first_touch() is some(touch) { touch.year == @year }
   claim if old @is_courting() and @chronicle.first_touch() is none {
     contact.are_apart(@he.ice, @she.ice)
   }
@@ -138,6 +147,7 @@ fn Courtship.offer(edit self, overture: Overture) {
 }
 
 fn Courtship.rush(edit self) {
+  claim @chronicle.continues(old @chronicle)
   claim identical(@chronicle.first_touch(), old @chronicle.first_touch())
 
   deed = Deed.rushed(@he.shed_icebergs(@year))
@@ -147,6 +157,7 @@ fn Courtship.rush(edit self) {
 }
 
 fn Courtship.push_boulders(edit self, her: Point) {
+  claim @chronicle.continues(old @chronicle)
   claim identical(@chronicle.first_touch(), old @chronicle.first_touch())
 
   for i in 0..@boulders.size {
@@ -163,6 +174,7 @@ fn Courtship.push_boulders(edit self, her: Point) {
 }
 
 fn Courtship.let_her_respond(edit self) {
+  claim @chronicle.continues(old @chronicle)
   claim identical(@chronicle.first_touch(), old @chronicle.first_touch())
 
   (mood, was_willing) = (@she.mood, @she.is_willing())
@@ -181,6 +193,7 @@ fn change_of_mood(was: Mood, now: Mood) -> Beat? {
 }
 
 fn Courtship.finish_deeds(edit self) {
+  claim @chronicle.continues(old @chronicle)
   claim identical(@chronicle.first_touch(), old @chronicle.first_touch())
 
   @watcher.finish(edit @chronicle)
