@@ -5,6 +5,7 @@ import ./drape
 import ./geometry { Area, Point, mix, point }
 import ./gestures { Gesture, Journey }
 import ./glacier { Glacier }
+import ./history { History }
 import ./stones { Stone }
 import ./temperament { Temperament }
 import ./valley
@@ -57,6 +58,32 @@ pub fn Beloved.new(seed: Int) -> Beloved {
 pub fn Beloved.warmth(self) -> F64 { min(1.0, F64(@fondness) / F64(@temperament.reserve)) }
 pub fn Beloved.is_willing(self) -> Bool { @fondness >= @temperament.reserve }
 
+// Whatever she's in the middle of, as of this year, really happened.
+pub spec fn Beloved.fits(self, past: History, year: Int) -> Bool {
+  @journey.fits(past, :she) and match @mood {
+    :retreating(from) => past.was_at_in(:she, @mood_since, from)
+    :answering(_) => year - @mood_since < 200
+    else => true
+  }
+}
+
+// A step in which she doesn't move writes nothing untrue.
+spec fn keeps_true(
+  before: Beloved,
+  written: Chronicle,
+  after: Beloved,
+  rewritten: Chronicle,
+  year: Int,
+) -> Bool {
+  identical(after.ice, before.ice) and every past: History {
+    if before.fits(past, year - 1)
+        and past.was_at_in(:she, year, before.ice.snout())
+        and past.bears_out(written) {
+      after.fits(past, year) and past.bears_out(rewritten)
+    }
+  }
+}
+
 // She answers in her own time. If he repeats a gesture that's still waiting, one answer does for
 // both.
 pub fn Beloved.notice(edit self, overture: Overture) {
@@ -64,6 +91,8 @@ pub fn Beloved.notice(edit self, overture: Overture) {
 }
 
 pub fn Beloved.take_fright(edit self, year: Int, edit chronicle: Chronicle) {
+  claim keeps_true(old self, old chronicle, self, chronicle, year)
+
   if @mood is :considering(overture) { @notice(overture) }
   @finish(year, edit chronicle)
   @fondness = max(0, min(@fondness, @temperament.reserve) - 3)
@@ -73,6 +102,8 @@ pub fn Beloved.take_fright(edit self, year: Int, edit chronicle: Chronicle) {
 
 // Records whatever she was in the middle of.
 pub fn Beloved.finish(edit self, year: Int, edit chronicle: Chronicle) {
+  claim keeps_true(old self, old chronicle, self, chronicle, year)
+
   if @journey.finish() is some(event) { chronicle.record(event) }
   @record_mood(year, edit chronicle)
   @journey = Journey(:she, @ice.snout())
@@ -80,6 +111,15 @@ pub fn Beloved.finish(edit self, year: Int, edit chronicle: Chronicle) {
 }
 
 pub fn Beloved.pass_year(edit self, year: Int, him: Point, edit chronicle: Chronicle) {
+  claim every past: History {
+    if (old self).fits(past, year - 1)
+        and past.bears_out(old chronicle)
+        and past.was_at(:she, year - 1, old @ice.snout())
+        and past.was_at(:she, year, @ice.snout()) {
+      @fits(past, year) and past.bears_out(chronicle)
+    }
+  }
+
   @think(year, him, edit chronicle)
   @choose_spot(him)
   wanted = @wanted_velocity(year)
@@ -96,6 +136,8 @@ fn Beloved.become(edit self, year: Int, mood: Mood) {
 }
 
 fn Beloved.think(edit self, year: Int, him: Point, edit chronicle: Chronicle) {
+  claim keeps_true(old self, old chronicle, self, chronicle, year)
+
   years = year - @mood_since
   match copy @mood {
     // She waits for a round number, so that the title card can be exact.
@@ -137,6 +179,14 @@ fn Beloved.give(edit self, year: Int, him: Point) -> Event {
 
 // Records as much of a linger, a sway or a retreat as she has really performed.
 fn Beloved.record_mood(self, year: Int, edit chronicle: Chronicle) {
+  claim every past: History {
+    if @fits(past, year - 1)
+        and past.was_at_in(:she, year, @ice.snout())
+        and past.bears_out(old chronicle) {
+      past.bears_out(chronicle)
+    }
+  }
+
   (here, years) = (@ice.snout(), year - @mood_since)
   (place, deed) = match @mood {
     :retreating(from) => (from, Deed.retreated(here, years))

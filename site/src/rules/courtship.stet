@@ -1,12 +1,13 @@
 // The whole film, a year at a time. It depends only on the seed and on where he's led.
 import ./beloved { Beloved, Mood, Overture }
-import ./chronicle { Chronicle, Deed, Event }
+import ./chronicle { Chronicle, Deed, Event, Who }
 import ./contact
 import ./couple
 import ./drape
 import ./geometry { Point }
 import ./gestures { Gesture }
 import ./glacier { has_moved_with_weight }
+import ./history { History }
 import ./stones { Stone }
 import ./suitor { Suitor }
 import ./watcher { Watcher }
@@ -46,9 +47,13 @@ pub type Courtship {
   watcher: Watcher,
 }
   claim @he.ice.side == :his and @she.ice.side == :hers
+  claim every boulder in @boulders { 17.0 <= boulder.radius <= 22.0 }
 
 pub fn Courtship.new(seed: Int) -> Courtship {
   claim result.year == 0 and result.chronicle.events.is_empty()
+  claim every past: History {
+    if past.has_still(0, result.he.ice, result.she.ice) { result.fits(past) }
+  }
 
   he = Suitor()
   watcher = Watcher(:he, he.ice.snout())
@@ -65,6 +70,15 @@ pub fn Courtship.front(self) -> Point {
   if @chronicle.first_touch() is none { @he.ice.snout() } else { couple.center(@he.ice, @she.ice) }
 }
 
+// All that's recorded, or is waiting to be, really happened. history.stet says what that means.
+pub spec fn Courtship.fits(self, past: History) -> Bool {
+  past.has_still(@year, @he.ice, @she.ice)
+    and past.bears_out(@chronicle)
+    and if @is_courting() {
+      @fits_as_of(past, if @chronicle.first_touch() is none { :he } else { :both }, @year)
+    }
+}
+
 // With no lead, he stays where he is.
 pub fn Courtship.pass_year(edit self, lead: Point?) {
   claim if not old @is_over() { has_moved_with_weight(old @he.ice, @he.ice) }
@@ -75,6 +89,11 @@ pub fn Courtship.pass_year(edit self, lead: Point?) {
   // A year only adds to the chronicle. The thaw adds nothing, so the land can be carved before it.
   claim @chronicle.continues(old @chronicle)
   claim if not old @is_courting() { identical(@chronicle, old @chronicle) }
+
+  // What it adds is true.
+  claim every past: History {
+    if (old self).fits(past) and past.has_still(@year, @he.ice, @she.ice) { @fits(past) }
+  }
 
   // The first touch is recorded in the year and at the place that their ice first meets, for good.
   spec earlier = old @chronicle.first_touch()
@@ -94,10 +113,10 @@ pub fn Courtship.pass_year(edit self, lead: Point?) {
     @withdraw()
   } else if @chronicle.first_touch() is some(touch) {
     @flow_together(@year - touch.year, lead)
-  } else if @year > parting_year and @she.ice.snout().x - @he.ice.snout().x < parting_distance {
-    @draw_back()
   } else {
-    @court(lead)
+    is_near = @she.ice.snout().x - @he.ice.snout().x < parting_distance
+    if @year > parting_year and is_near { @draw_back() } else { @court(lead) }
+    if contact.find(@he.ice, @she.ice) is some(place) { @touch(place) }
   }
 
   if @year == courting_years { @finish_deeds() }
@@ -106,6 +125,8 @@ pub fn Courtship.pass_year(edit self, lead: Point?) {
 fn Courtship.cue(edit self, beat: Beat) { @cues.push(Cue { year: @year, beat }) }
 
 fn Courtship.court(edit self, lead: Point?) {
+  claim is_year_of_moving(old self, self, :he)
+
   her = @she.ice.snout()
   @he.pass_year(@year, lead, her, if @she.is_willing() { 60.0 } else { 150.0 })
   if @he.is_rushing(@year, her) { @rush() }
@@ -116,19 +137,34 @@ fn Courtship.court(edit self, lead: Point?) {
 
   @push_boulders(her)
   @let_her_respond()
-  if contact.find(@he.ice, @she.ice) is some(place) { @touch(place) }
 }
 
 fn Courtship.draw_back(edit self) {
+  claim is_year_of_moving(old self, self, :he)
+
   @she.finish(@year, edit @chronicle)
   drape.creep(edit @he.ice, Point { x: -parting_speed })
   drape.creep(edit @she.ice, Point { x: parting_speed })
   speed = @he.ice.velocity.length()
   _ = @watcher.watch(@year, @he.ice.snout(), speed, @she.ice.snout(), edit @chronicle)
-  if contact.find(@he.ice, @she.ice) is some(place) { @touch(place) }
 }
 
 fn Courtship.touch(edit self, place: Point) {
+  claim moves_nothing(old self, self) and @chronicle.continues(old @chronicle)
+  claim if old @chronicle.first_touch() is none {
+    @chronicle.first_touch() is some(touch)
+      and touch.year == @year
+      and identical(touch.place, place)
+  }
+
+  claim every past: History {
+    if (old self).fits_as_of(past, :he, @year)
+        and past.has_still(@year, @he.ice, @she.ice)
+        and identical(contact.find(@he.ice, @she.ice), some(place)) {
+      @fits_as_of(past, :both, @year)
+    }
+  }
+
   @finish_deeds()
   @chronicle.record(Event { year: @year, who: :both, place, deed: :touched })
   @watcher = Watcher(:both, @front())
@@ -136,19 +172,23 @@ fn Courtship.touch(edit self, place: Point) {
 }
 
 fn Courtship.flow_together(edit self, years_together: Int, lead: Point?) {
+  proved require @chronicle.first_touch() is not none
+  claim is_year_of_moving(old self, self, :both)
+
   couple.pass_year(edit @he.ice, edit @she.ice, years_together, lead)
   front = @front()
   _ = @watcher.watch(@year, front, couple.speed(@he.ice, @she.ice), front, edit @chronicle)
 }
 
 fn Courtship.offer(edit self, overture: Overture) {
+  claim is_deed_of_his(old self, self)
+
   @she.notice(overture)
   @cue(:made(overture.gesture))
 }
 
 fn Courtship.rush(edit self) {
-  claim @chronicle.continues(old @chronicle)
-  claim identical(@chronicle.first_touch(), old @chronicle.first_touch())
+  claim is_deed_of_his(old self, self)
 
   deed = Deed.rushed(@he.shed_icebergs(@year))
   @chronicle.record(Event { year: @year, who: :he, place: @he.ice.snout(), deed })
@@ -157,10 +197,11 @@ fn Courtship.rush(edit self) {
 }
 
 fn Courtship.push_boulders(edit self, her: Point) {
-  claim @chronicle.continues(old @chronicle)
-  claim identical(@chronicle.first_touch(), old @chronicle.first_touch())
+  claim is_deed_of_his(old self, self)
 
   for i in 0..@boulders.size {
+    invariant is_deed_of_his(old self, self)
+
     if not @boulders[i].push(@year, @he.ice.snout(), @he.ice.velocity, @he.ice.side.girth) {
       continue
     }
@@ -174,8 +215,13 @@ fn Courtship.push_boulders(edit self, her: Point) {
 }
 
 fn Courtship.let_her_respond(edit self) {
-  claim @chronicle.continues(old @chronicle)
-  claim identical(@chronicle.first_touch(), old @chronicle.first_touch())
+  claim adds_no_touch(old self, self) and has_moved_with_weight(old @she.ice, @she.ice)
+  claim identical(@he, old @he) and identical(@watcher, old @watcher)
+  claim every past: History {
+    if (old self).is_her_turn(past) and past.was_at(:she, @year, @she.ice.snout()) {
+      past.bears_out(@chronicle) and @she.fits(past, @year)
+    }
+  }
 
   (mood, was_willing) = (@she.mood, @she.is_willing())
   @she.pass_year(@year, @he.ice.snout(), edit @chronicle)
@@ -193,8 +239,15 @@ fn change_of_mood(was: Mood, now: Mood) -> Beat? {
 }
 
 fn Courtship.finish_deeds(edit self) {
-  claim @chronicle.continues(old @chronicle)
-  claim identical(@chronicle.first_touch(), old @chronicle.first_touch())
+  claim moves_nothing(old self, self) and adds_no_touch(old self, self)
+  claim @she.mood is not :answering(_)
+  claim every past: History {
+    every who: Who {
+      if (old self).fits_as_of(past, who, @year) and past.has_still(@year, @he.ice, @she.ice) {
+        past.bears_out(@chronicle) and @she.fits(past, @year)
+      }
+    }
+  }
 
   @watcher.finish(edit @chronicle)
   @she.finish(@year, edit @chronicle)
@@ -205,4 +258,56 @@ fn Courtship.withdraw(edit self) {
   her_way = drape.homeward(@she.ice, thawing_speed)
   drape.creep(edit @he.ice, his_way)
   drape.creep(edit @she.ice, her_way)
+}
+
+// The rest says what each part of a year does, for the proof of `pass_year`.
+
+// The watcher is following `who`, and both it and she are up to date as of this year.
+spec fn Courtship.fits_as_of(self, past: History, who: Who, year: Int) -> Bool {
+  past.bears_out(@chronicle)
+    and @watcher.fits(past, who, year)
+    and @she.fits(past, year)
+    and (who == :he or @she.mood is not :answering(_))
+}
+
+// He has moved this year, and she hasn't yet.
+spec fn Courtship.is_her_turn(self, past: History) -> Bool {
+  past.bears_out(@chronicle)
+    and past.was_at(:he, @year, @he.ice.snout())
+    and past.was_at(:she, @year - 1, @she.ice.snout())
+    and @she.fits(past, @year - 1)
+}
+
+spec fn adds_no_touch(before: Courtship, after: Courtship) -> Bool {
+  after.year == before.year
+    and after.chronicle.continues(before.chronicle)
+    and identical(after.chronicle.first_touch(), before.chronicle.first_touch())
+}
+
+spec fn moves_nothing(before: Courtship, after: Courtship) -> Bool {
+  after.year == before.year
+    and identical(after.he.ice, before.he.ice)
+    and identical(after.she.ice, before.she.ice)
+}
+
+spec fn is_deed_of_his(before: Courtship, after: Courtship) -> Bool {
+  moves_nothing(before, after)
+    and adds_no_touch(before, after)
+    and identical(after.watcher, before.watcher)
+    and every past: History {
+      if before.is_her_turn(past) { after.is_her_turn(past) }
+    }
+}
+
+spec fn is_year_of_moving(before: Courtship, after: Courtship, who: Who) -> Bool {
+  adds_no_touch(before, after)
+    and has_moved_with_weight(before.he.ice, after.he.ice)
+    and has_moved_with_weight(before.she.ice, after.she.ice)
+    and every past: History {
+      if before.fits_as_of(past, who, after.year - 1)
+          and past.has_still(after.year - 1, before.he.ice, before.she.ice)
+          and past.has_still(after.year, after.he.ice, after.she.ice) {
+        after.fits_as_of(past, who, after.year)
+      }
+    }
 }

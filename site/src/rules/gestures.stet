@@ -1,6 +1,7 @@
 // Watchers that are shown a snout once a year, and say what it has been doing.
 import ./chronicle { Deed, Event, Who }
 import ./geometry { Point }
+import ./history { History }
 
 pub type Gesture = linger | sway | nudge
 
@@ -14,8 +15,22 @@ pub type Pause { since: Int = 0, pub readonly years: Int = 0, place: Point = Poi
 pub fn Pause.new() -> Pause { Pause {} }
 pub fn Pause.is_lingering(self) -> Bool { @years >= linger_years }
 
+// What it has seen up to this year is what really happened.
+pub spec fn Pause.fits(self, past: History, who: Who, year: Int) -> Bool {
+  @years == 0
+    or (@years > 0
+      and @since + @years == year + 1
+      and past.was_at(who, @since + min(@years, linger_years) - 1, @place))
+}
+
 // Returns a hesitation in the year that it ends.
 pub fn Pause.watch(edit self, year: Int, who: Who, place: Point, speed: F64) -> Event? {
+  claim every past: History {
+    if (old self).fits(past, who, year - 1) and past.was_at(who, year, place) {
+      @fits(past, who, year) and if result is some(event) { past.shows(event) }
+    }
+  }
+
   if speed > still_speed { return @finish(who) }
   if @years == 0 { @since = year }
   if not @is_lingering() { @place = place }
@@ -25,6 +40,11 @@ pub fn Pause.watch(edit self, year: Int, who: Who, place: Point, speed: F64) -> 
 
 pub fn Pause.finish(edit self, who: Who) -> Event? {
   claim (result is not none) == old @is_lingering()
+  claim every past: History {
+    if result is some(event) and past.was_at(who, @since + linger_years - 1, @place) {
+      past.shows(event)
+    }
+  }
 
   years = replace(edit @years, 0)
   if years < linger_years { return none }
@@ -76,8 +96,19 @@ pub fn Journey.new(who: Who, place: Point) -> Journey { Journey { who, path: [pl
 
 fn Journey.end(self) -> Point { @path[@path.size - 1] }
 
+pub spec fn Journey.fits(self, past: History, who: Who) -> Bool {
+  @who == who and past.shows_path(who, @since, @path)
+}
+
 // Returns a journey in the year that it ends.
 pub fn Journey.watch(edit self, year: Int, place: Point, speed: F64, other: Point) -> Event? {
+  claim @who == old @who
+  claim every past: History {
+    if (old self).fits(past, @who) and past.was_at(@who, year, place) {
+      @fits(past, @who) and if result is some(event) { past.shows(event) }
+    }
+  }
+
   from = @end()
   if from.distance_to(place) < stride {
     has_arrived = speed < still_speed / 4.0 and @path.size > strides_in_a_journey
@@ -93,6 +124,12 @@ pub fn Journey.watch(edit self, year: Int, place: Point, speed: F64, other: Poin
 }
 
 pub fn Journey.finish(edit self) -> Event? {
+  claim every past: History {
+    if (old self).fits(past, @who) {
+      @fits(past, @who) and if result is some(event) { past.shows(event) }
+    }
+  }
+
   path = copy @path
   @path = [@end()]
   if path.size <= strides_in_a_journey { return none }

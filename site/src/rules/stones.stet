@@ -20,6 +20,11 @@ pub fn Stone.is_rolling(self, year: Int) -> Bool { @progress(year) < 1.0 }
 
 // Sets the stone rolling if a snout is pushing into it, and says whether it did.
 pub fn Stone.push(edit self, year: Int, snout: Point, velocity: Point, girth: F64) -> Bool {
+  claim if result { identical(@from, old @to) }
+  claim if result and 0.0 <= girth <= 58.0 and 0.0 <= @radius <= 22.0 {
+    not (snout.distance_to(@from) > 80.0)
+  }
+
   if @is_rolling(year) or snout.distance_to(@to) > girth + @radius { return false }
   away = snout.direction_to(@to)
   if velocity.dot(away) < 0.1 { return false }
@@ -37,6 +42,8 @@ pub fn Stone.is_bound_for(self, place: Point) -> Bool {
 }
 
 pub fn scatter_boulders(seed: Int) -> List<Stone> {
+  claim every boulder in result { 17.0 <= boulder.radius <= 22.0 }
+
   var chance = random.stream(seed, 1)
   [point(455.0, 520.0), point(330.0, 645.0), point(590.0, 635.0)].map(spot => {
     place = spot + point(chance.float() - 0.5, chance.float() - 0.5) * 44.0

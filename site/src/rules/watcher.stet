@@ -3,6 +3,7 @@ import ./beloved { Overture }
 import ./chronicle { Chronicle, Event, Who }
 import ./geometry { Point, point }
 import ./gestures { Journey, Pause, Swing, linger_years }
+import ./history { History }
 
 pub type Watcher {
   who: Who,
@@ -22,6 +23,10 @@ pub fn Watcher.new(who: Who, place: Point) -> Watcher {
   }
 }
 
+pub spec fn Watcher.fits(self, past: History, who: Who, year: Int) -> Bool {
+  @who == who and @pause.fits(past, who, year) and @journey.fits(past, who)
+}
+
 // Returns a linger or a sway in the year that it becomes one.
 pub fn Watcher.watch(
   edit self,
@@ -31,6 +36,14 @@ pub fn Watcher.watch(
   her: Point,
   edit chronicle: Chronicle,
 ) -> Overture? {
+  claim every past: History {
+    if (old self).fits(past, @who, year - 1)
+        and past.was_at(@who, year, place)
+        and past.bears_out(old chronicle) {
+      @fits(past, @who, year) and past.bears_out(chronicle)
+    }
+  }
+
   if @journey.watch(year, place, speed, her) is some(event) { chronicle.record(event) }
   if @pause.watch(year, @who, place, speed) is some(event) { chronicle.record(event) }
   if @sway(place) is some(reach) {
