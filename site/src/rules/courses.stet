@@ -1,7 +1,7 @@
 // Routes for the rivers, which follow the ways that the glaciers took.
 import math { pi }
 import ./chronicle { Chronicle, Who }
-import ./geometry { Point, point }
+import ./geometry { Area, Point, point }
 import ./valley { Side, middle }
 
 // A river leaves the picture at this height.
@@ -23,14 +23,21 @@ pub fn lonely_track(chronicle: Chronicle, side: Side) -> List<Point> {
   track(chronicle, side) + [point(middle - 220.0 * side.inward, mouth_y)]
 }
 
+// Where the joined river may leave the picture.
+pub fn mouths(meeting: Point) -> Area {
+  Area { left: meeting.x - 70.0, top: mouth_y, right: meeting.x + 70.0, bottom: mouth_y }
+}
+
 pub fn shared_track(chronicle: Chronicle, meeting: Point) -> List<Point> {
+  claim result.size >= 2
+  claim if valley.frame.has(meeting) { mouths(meeting).has(result[result.size - 1]) }
+
   var places: List<Point> = [meeting]
   for place in travels(chronicle, :both) {
     if place.y > places[places.size - 1].y + 3.0 { places.push(place) }
   }
 
-  drift = (places[places.size - 1].x - meeting.x).clamp(-70.0, 70.0)
-  places + [point(meeting.x + drift, mouth_y)]
+  places + [mouths(meeting).nearest(places[places.size - 1])]
 }
 
 fn travels(chronicle: Chronicle, who: Who) -> List<Point> {
@@ -45,7 +52,7 @@ fn travels(chronicle: Chronicle, who: Who) -> List<Point> {
   places
 }
 
-// A river from the first place in a track to the last, by way of those others that are allowed.
+// The bends of a river between the two ends of a track, by way of those places that are allowed.
 pub fn river_along(track: [Point], is_allowed: pure fn(Point) -> Bool) -> List<Point> {
   aside = point(margin, 0.0)
   between = track[1..track.size - 1].filter(
@@ -94,5 +101,5 @@ fn meandering(line: [Point]) -> List<Point> {
     }
   }
 
-  river
+  river[min(1, river.size)..]
 }

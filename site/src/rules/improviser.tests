@@ -45,3 +45,9 @@ fn Improviser.choose_move(edit self, film: Courtship) {
 
   @move_ends = film.year + @chance.between(60, 600)
 }
+
+pub fn whole_film(seed: Int) -> Courtship {
+  var film = Courtship(seed), player = Improviser(seed)
+  while not film.is_over() { player.play_year(edit film) }
+  film
+}

@@ -1,5 +1,6 @@
 import ./chronicle { Event, Who }
 import ./courtship { Courtship }
+import ./improviser { whole_film }
 import ./players { coax, play_out, touch, woo }
 
 // The least distance between two rivers, leaving out the surroundings of one place.
@@ -35,6 +36,15 @@ test "his river follows his valley, and if they never touched it leaves alone" {
   expect gap(water.his, [point(190.0, 525.0)], Point {}) < 15.0
   expect water.joined.is_empty()
   for river in [water.his, water.hers] { expect river[river.size - 1].y > valley.height }
+}
+
+test "every touch is on the ground for which the rivers are proved to run the whole way" (
+  seed: u16,
+) {
+  set_time_limit(300s)
+  if whole_film(seed).chronicle.first_touch() is some(touch) {
+    expect meeting_ground.has(touch.place)
+  }
 }
 
 fn spot(x: u8, y: u8) -> Point { point(150.0 + F64(x) * 3.8, 375.0 + F64(y) * 1.2) }
