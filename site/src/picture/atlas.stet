@@ -4,8 +4,9 @@ import /site/src/rules/geometry { Area, Point, point }
 import /site/src/rules/landscape { Landform, heft }
 import /site/src/rules/valley
 import /site/src/words/gazetteer { Entry }
+import ./ground { offset_from, slant }
 import ./strokes { Pen, apart, ink, line, stroke }
-import ./terrain { offset_from, slant }
+import ./terrain
 
 // The ground that a landform covers: all that's within `reach` of these lines.
 data Footprint { lines: List<(Point, Point)>, reach: F64 }

@@ -101,7 +101,7 @@ fn lit(color: Color, light: F64) -> Color {
 // Lakes darken toward the middle, and are pale over a drowned ridge. Meltwater is milky, so a river
 // can be followed across one.
 fn watered(land: Color, terrain: Terrain, column: Int, row: Int) -> Color {
-  wetness = terrain.wetness(column, row)
+  wetness = terrain.water.wetness(column, row)
   if wetness < -5.0 { return land }
   shore =
     land.mix(gravel, ramp(wetness, -5.0, -2.5) * 0.6).mix(shadow, ramp(wetness, -2.2, -0.2) * 0.6)
@@ -110,7 +110,7 @@ fn watered(land: Color, terrain: Terrain, column: Int, row: Int) -> Color {
   still = shallows.mix(deeps, depth).mix(sunshine, glint)
   water = still.mix(
     rock_flour,
-    ramp(terrain.river.get(column, row), -2.0, 5.0) * ramp(wetness, 50.0, -8.0),
+    ramp(terrain.water.river.get(column, row), -2.0, 5.0) * ramp(wetness, 50.0, -8.0),
   )
   shore.mix(water, ramp(wetness, -0.5, 0.7))
 }
@@ -119,7 +119,7 @@ fn watered(land: Color, terrain: Terrain, column: Int, row: Int) -> Color {
 fn is_wooded(terrain: Terrain, site: Site) -> Bool {
   is_clear = [site.place, site.place - point(0.0, site.height * 0.7)].all(place => {
     marks = terrain.depth.at(place) + terrain.heap.at(place)
-    marks < 0.1 and max(terrain.lake.at(place), terrain.river.at(place)) < -9.0
+    marks < 0.1 and max(terrain.water.lake.at(place), terrain.water.river.at(place)) < -9.0
   })
 
   is_clear and bumps(site.place.x / 170.0 + 9.0, site.place.y / 90.0) > site.need * 0.9 - 0.05

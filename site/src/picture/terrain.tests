@@ -1,5 +1,7 @@
 import /site/src/rules/chronicle { Chronicle, Deed, Event }
+import /site/src/rules/geometry { point }
 import /site/src/rules/meltwater
+import ./raster { column_at, row_at }
 
 fn terrain_after(deeds: [(Point, Deed)]) -> Terrain {
   var chronicle = Chronicle()
@@ -7,7 +9,7 @@ fn terrain_after(deeds: [(Point, Deed)]) -> Terrain {
   Terrain(landscape.survey(chronicle), meltwater.rivers(chronicle))
 }
 
-fn Terrain.is_wet(self, x: F64, y: F64) -> Bool { @wetness(column_at(x), row_at(y)) > 0.0 }
+fn Terrain.is_wet(self, x: F64, y: F64) -> Bool { @water.wetness(column_at(x), row_at(y)) > 0.0 }
 
 test "each deed marks the ground where it was done, and nowhere else" {
   set_time_limit(120s)
