@@ -30,6 +30,11 @@ pub fn raise(edit grid: Grid, path: [Point], reach: F64, level: fn(Point, Point)
   }
 }
 
+pub fn distance(from: Point, to: Point) -> F64 {
+  (across, back) = (to.x - from.x, (to.y - from.y) / slant)
+  (across * across + back * back).sqrt()
+}
+
 // How far a place is from the nearest point of a line, measured along the ground.
 pub fn offset_from(from: Point, to: Point, place: Point) -> Point {
   along = point(to.x - from.x, (to.y - from.y) / slant)

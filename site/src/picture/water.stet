@@ -2,6 +2,7 @@
 import /site/src/rules/geometry { Point, mix }
 import /site/src/rules/landscape { Landform }
 import /site/src/rules/meltwater { Rivers }
+import ./drainage { Pool, Shore }
 import ./ground { raise }
 import ./noise { scatter }
 import ./raster { Grid }
@@ -19,10 +20,6 @@ pub fn Water.new(landforms: [Landform], rivers: Rivers, roughness: Grid) -> Wate
   water.run_river(rivers.joined, 6.5, 9.0)
   for landform in landforms {
     match landform.form {
-      :lake(center, radius) => water.flood(center, radius, roughness)
-      :kettles(places) => for i, place in places {
-        water.flood(place, 8.0 + 4.0 * scatter(i, landform.cause.year), roughness)
-      }
       :standing_stone(place) =>
         raise(edit water.island, [place], 50.0, (_, offset) => island_radius - offset.length())
       :confluence(place) => water.run_river([place, place], 9.0, 9.0)
@@ -30,7 +27,29 @@ pub fn Water.new(landforms: [Landform], rivers: Rivers, roughness: Grid) -> Wate
     }
   }
 
+  reaches = drainage.reaches(rivers)
+  var lakes = still_waters(landforms)
+  for edit pool in lakes {
+    // One that's under a gift's island has to show around it.
+    if water.island.at(pool.center) > 0.0 {
+      pool.radius = max(pool.radius, water.island.at(pool.center) + 9.0)
+    }
+  }
+
+  drainage.drain(edit lakes, reaches)
+  pools = lakes + reaches
+  for pool in lakes { water.flood(pool, pools, rivers.joined.first(), roughness) }
   water
+}
+
+fn still_waters(landforms: [Landform]) -> List<Pool> {
+  landforms.flat_map(landform => match landform.form {
+    :lake(center, radius) => [Pool { center, radius }]
+    :kettles(places) => List.filled_by(places.size, i => {
+      Pool { center: places[i], radius: 8.0 + 4.0 * scatter(i, landform.cause.year) }
+    })
+    else => []
+  })
 }
 
 // How far into the water a pixel is. It's negative on land.
@@ -38,9 +57,13 @@ pub fn Water.wetness(self, column: Int, row: Int) -> F64 {
   max(@river.get(column, row), min(@lake.get(column, row), -@island.get(column, row)))
 }
 
-fn Water.flood(edit self, center: Point, radius: F64, roughness: Grid) {
-  raise(edit @lake, [center], radius * 1.4 + 14.0, (place, offset) => {
-    radius + min(radius * 0.22, 10.0) * roughness.at(place) - offset.length()
+fn Water.flood(edit self, pool: Pool, others: [Pool], meeting: Point?, roughness: Grid) {
+  reach = pool.radius * 1.4 + 14.0
+  shore = Shore(pool, reach, others, meeting)
+  raise(edit @lake, [pool.center], reach, (place, offset) => {
+    bay = roughness.at(place)
+    natural = pool.radius + min(pool.radius * 0.22, 10.0) * bay - offset.length()
+    if natural < -10.0 { natural } else { min(natural, shore.room(place) - 2.5 * bay.abs()) }
   })
 }
 

@@ -1,0 +1,123 @@
+// Looks at the carved water as a player would, without asking whose it's meant to be.
+import math { tau }
+import /site/src/rules/chronicle { Chronicle, Deed, Event, Who }
+import /site/src/rules/courtship { Courtship }
+import /site/src/rules/geometry { at_angle, point }
+import /site/src/rules/improviser { whole_film }
+import /site/src/rules/players { coax, play_out }
+import /site/src/rules/valley { refuge }
+import ./raster { column_at, columns, place_of, row_at, rows }
+
+fn pixel(place: Point) -> Int { row_at(place.y) * columns + column_at(place.x) }
+
+fn Water.is_wet(self, place: Point) -> Bool { @wetness(column_at(place.x), row_at(place.y)) > -0.5 }
+
+// The pixels that a frog can reach by swimming, and by hopping this far over land, while it keeps
+// a distance from the meeting place.
+fn Water.reached(self, from: Point, hop: F64, meeting: Point?, berth: F64) -> List<Bool> {
+  moves =
+    List.filled_by(8, i => at_angle(F64(i) * tau / 8.0)).flat_map(way => [way * 0.8, way * hop])
+  var is_reached = List.filled(columns * rows, false), waiting: List<Int> = [pixel(from)]
+  while waiting.pop() is some(at) {
+    for move in moves {
+      place = place_of(at % columns, at / columns) + move
+      if is_reached[pixel(place)] or not @is_wet(place) { continue }
+      if meeting is some(center) and place.distance_to(center) < berth { continue }
+      is_reached[pixel(place)] = true
+      waiting.push(pixel(place))
+    }
+  }
+
+  is_reached
+}
+
+// How many pixels of still water there are within 30 units.
+fn Water.lake_pixels_near(self, center: Point) -> Int {
+  var count = 0
+  for row in row_at(center.y - 30.0)..=row_at(center.y + 30.0) {
+    for column in column_at(center.x - 30.0)..=column_at(center.x + 30.0) {
+      if @wetness(column, row) > 0.0 and @lake.get(column, row) > 0.0 { count += 1 }
+    }
+  }
+
+  count
+}
+
+// Returns the water, once it's seen to join at the first touch, and nowhere else.
+fn checked_water(chronicle: Chronicle, roughness: Grid) -> Water {
+  rivers = meltwater.rivers(chronicle)
+  water = Water(landscape.survey(chronicle), rivers, roughness)
+  meeting = chronicle.first_touch()?.place
+  courses = [rivers.his, rivers.hers, rivers.joined]
+  for i, side in [valley.Side.his, :hers] {
+    reached = water.reached(refuge(side), 8.0, meeting, 60.0)
+    for j, course in courses {
+      expect course.any(place => reached[pixel(place)]) == (i == j)
+    }
+
+    swum = water.reached(refuge(side), 0.8, none, 0.0)
+    expect courses[i].all(place => place.y > 799.0 or swum[pixel(place)])
+    expect rivers.joined.all(place => place.y > 799.0 or swum[pixel(place)])
+  }
+
+  for event in chronicle.events {
+    if event.deed is :hesitated(_) { expect water.lake_pixels_near(event.place) > 150 }
+    if event.deed is :rushed(icebergs) {
+      for place in icebergs { expect water.lake_pixels_near(place) > 50 }
+    }
+  }
+
+  water
+}
+
+fn expect_to_cross_and_keep_apart(stride: F64) {
+  var film = Courtship(57051), x = 340.0
+  while x < 952.0 {
+    coax(edit film, point(x, 480.0), (stride * 10.0).to_int_clamped())
+    x += stride
+  }
+
+  play_out(edit film)
+  expect film.chronicle.first_touch() is none
+  water = checked_water(film.chronicle, ground.roughness())
+  hesitations = film.chronicle.events.filter(it => it.who == :he and it.deed is :hesitated(_))
+  expect hesitations.size >= 14 and hesitations.all(event => water.is_wet(event.place))
+}
+
+test "hesitating all the way across leaves every lake, but no chain from his river to hers" {
+  set_time_limit(120s)
+  expect_to_cross_and_keep_apart(each(47.0, 30.0))
+}
+
+test "in whole films, the waters join at the first touch and nowhere else" {
+  set_time_limit(300s)
+  roughness = ground.roughness()
+  for seed in 0..30 { _ = checked_water(whole_film(seed).chronicle, roughness) }
+}
+
+fn chronicle_of(deeds: [(Who, Point, Deed)]) -> Chronicle {
+  var chronicle = Chronicle()
+  for (who, place, deed) in deeds { chronicle.record(Event { year: 1, who, place, deed }) }
+  chronicle
+}
+
+test "a ring of lakes around the meeting place doesn't join the rivers again" {
+  set_time_limit(300s)
+  (meeting, roughness) = (point(600.0, 500.0), ground.roughness())
+  for radius in [0.0, 20.0, 45.0, 80.0, 150.0] {
+    for who in Who.all {
+      ring = List.filled_by(
+        20,
+        i => (who, meeting + at_angle(F64(i) * tau / 20.0) * radius, Deed.hesitated(500)),
+      )
+      _ = checked_water(chronicle_of(ring + [(Who.both, meeting, Deed.touched)]), roughness)
+    }
+  }
+}
+
+test "a gift's island doesn't fill a small lake" {
+  set_time_limit(120s)
+  place = point(560.0, 560.0)
+  chronicle = chronicle_of([(:she, place, :hesitated(140)), (:she, place, :gave(place))])
+  expect not checked_water(chronicle, ground.roughness()).is_wet(place)
+}
