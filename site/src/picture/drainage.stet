@@ -76,7 +76,8 @@ pub fn Shore.room(self, place: Point) -> F64 {
   own = ground.distance(@center, place)
   var room = 99.0
   for other in @neighbors {
-    room = min(room, (ground.distance(other.center, place) - own + other.distance) / 2.0 - other.berth)
+    room =
+      min(room, (ground.distance(other.center, place) - own + other.distance) / 2.0 - other.berth)
   }
 
   meeting = @meeting else return room

@@ -18,6 +18,7 @@ pub fn row_at(y: F64) -> Int { (y * scale + 0.5).to_int_clamped(0, rows - 1) }
 
 // A number for each pixel.
 pub type Grid { values: List<F32> }
+  claim @values.size == columns * rows
 
 pub fn Grid.new(value: F64) -> Grid { Grid { values: List.filled(columns * rows, F32(value)) } }
 pub fn Grid.get(self, column: Int, row: Int) -> F64 { F64(@values[row * columns + column]) }

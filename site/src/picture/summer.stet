@@ -11,6 +11,7 @@ import ./props
 import ./raster { Color, rgb }
 import ./strokes { Pen, fill, oval, pen_of, ready, sheet_of }
 import ./terrain { Terrain }
+import ./water { waterline }
 
 const heath = rgb(204.0, 184.0, 120.0)
 const pasture = rgb(168.0, 172.0, 104.0)
@@ -112,7 +113,7 @@ fn watered(land: Color, terrain: Terrain, column: Int, row: Int) -> Color {
     rock_flour,
     ramp(terrain.water.river.get(column, row), -2.0, 5.0) * ramp(wetness, 50.0, -8.0),
   )
-  shore.mix(water, ramp(wetness, -0.5, 0.7))
+  shore.mix(water, ramp(wetness, waterline, 0.7))
 }
 
 // The woods keep off the landforms, so that nothing hides them.

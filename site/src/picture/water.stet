@@ -1,28 +1,45 @@
 // All the water on the finished map, a pixel at a time.
 import /site/src/rules/geometry { Point, mix }
 import /site/src/rules/landscape { Landform }
-import /site/src/rules/meltwater { Rivers }
+import /site/src/rules/meltwater { Basin, Rivers }
 import ./drainage { Pool, Shore }
 import ./ground { raise }
 import ./noise { scatter }
-import ./raster { Grid }
+import ./raster { Grid, column_at, row_at }
+import ./watershed { Pixel, Watershed, are_near }
+
+// Water begins to show at this wetness, since its edge is soft.
+pub const waterline = -0.5
 
 // A lake covers any ridge, but it leaves this much dry ground around a gift.
 const island_radius = 19.0
 
 // `lake` and `river` are distances from the bank, and are positive in the water.
-pub type Water { pub readonly lake: Grid, pub readonly river: Grid, island: Grid }
+pub type Water {
+  pub readonly lake: Grid,
+  pub readonly river: Grid,
+  island: Grid,
+  watershed: Watershed,
+}
 
 pub fn Water.new(landforms: [Landform], rivers: Rivers, roughness: Grid) -> Water {
-  var water = Water { lake: Grid(-99.0), river: Grid(-99.0), island: Grid(-99.0) }
-  water.run_river(rivers.his, 2.0, 4.2)
-  water.run_river(rivers.hers, 2.0, 3.8)
-  water.run_river(rivers.joined, 6.5, 9.0)
+  claim identical(result.watershed.meeting, rivers.joined.first())
+
+  var water = Water {
+    lake: Grid(-99.0),
+    river: Grid(-99.0),
+    island: Grid(-99.0),
+    watershed: Watershed(rivers.joined.first()),
+  }
+
+  water.run_river(rivers.his, :his, 2.0, 4.2)
+  water.run_river(rivers.hers, :hers, 2.0, 3.8)
+  water.run_river(rivers.joined, :joined, 6.5, 9.0)
   for landform in landforms {
     match landform.form {
       :standing_stone(place) =>
         raise(edit water.island, [place], 50.0, (_, offset) => island_radius - offset.length())
-      :confluence(place) => water.run_river([place, place], 9.0, 9.0)
+      :confluence(place) => water.run_river([place, place], :joined, 9.0, 9.0)
       else => {}
     }
   }
@@ -38,7 +55,7 @@ pub fn Water.new(landforms: [Landform], rivers: Rivers, roughness: Grid) -> Wate
 
   drainage.drain(edit lakes, reaches)
   pools = lakes + reaches
-  for pool in lakes { water.flood(pool, pools, rivers.joined.first(), roughness) }
+  for pool in lakes { water.flood(pool, pools, roughness) }
   water
 }
 
@@ -54,22 +71,70 @@ fn still_waters(landforms: [Landform]) -> List<Pool> {
 
 // How far into the water a pixel is. It's negative on land.
 pub fn Water.wetness(self, column: Int, row: Int) -> F64 {
-  max(@river.get(column, row), min(@lake.get(column, row), -@island.get(column, row)))
+  claim if result > waterline { @watershed.may_be_wet(Pixel { column, row }) }
+
+  level = max(@river.get(column, row), min(@lake.get(column, row), -@island.get(column, row)))
+  if level > waterline and not @watershed.may_be_wet(Pixel { column, row }) {
+    waterline
+  } else {
+    level
+  }
 }
 
-fn Water.flood(edit self, pool: Pool, others: [Pool], meeting: Point?, roughness: Grid) {
+// Nothing can swim from one basin to another, even by hopping two pixels, but through the
+// confluence.
+pub proof fn no_way_across(water: Water, way: [Pixel]) {
+  require way.size > 0
+  require every pixel in way {
+    water.wetness(pixel.column, pixel.row) > waterline and not water.watershed.is_confluence(pixel)
+  }
+
+  require every i in 1..way.size { are_near(way[i - 1], way[i]) }
+  claim water.watershed.owner(way[0]) is some(basin)
+    and water.watershed.owner(way[way.size - 1]) == basin
+
+  if way.size > 1 { no_way_across(water, way[..way.size - 1]) }
+}
+
+fn Water.flood(edit self, pool: Pool, others: [Pool], roughness: Grid) {
   reach = pool.radius * 1.4 + 14.0
-  shore = Shore(pool, reach, others, meeting)
-  raise(edit @lake, [pool.center], reach, (place, offset) => {
+  shore = Shore(pool, reach, others, @watershed.meeting)
+  pour(edit @lake, edit @watershed, pool.basin, [pool.center], reach, (place, offset) => {
     bay = roughness.at(place)
     natural = pool.radius + min(pool.radius * 0.22, 10.0) * bay - offset.length()
     if natural < -10.0 { natural } else { min(natural, shore.room(place) - 2.5 * bay.abs()) }
   })
 }
 
-fn Water.run_river(edit self, course: [Point], first_width: F64, last_width: F64) {
+fn Water.run_river(edit self, course: [Point], basin: Basin, first_width: F64, last_width: F64) {
   for i in 1..course.size {
     width = mix(first_width, last_width, F64(i) / F64(course.size))
-    raise(edit @river, course[i - 1..=i], width + 12.0, (_, offset) => width - offset.length())
+    pour(
+      edit @river,
+      edit @watershed,
+      basin,
+      course[i - 1..=i],
+      width + 12.0,
+      (_, offset) => width - offset.length(),
+    )
   }
+}
+
+// Like `raise`, but it also asks the watershed for each pixel that it wets.
+fn pour(
+  edit grid: Grid,
+  edit watershed: Watershed,
+  basin: Basin,
+  path: [Point],
+  reach: F64,
+  level: fn(Point, Point) -> F64,
+) {
+  raise(edit grid, path, reach, (place, offset) => {
+    wetness = level(place, offset)
+    if wetness > waterline {
+      watershed.admit(Pixel { column: column_at(place.x), row: row_at(place.y) }, basin)
+    }
+
+    wetness
+  })
 }

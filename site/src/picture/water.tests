@@ -50,9 +50,12 @@ fn checked_water(chronicle: Chronicle, roughness: Grid) -> Water {
   meeting = chronicle.first_touch()?.place
   courses = [rivers.his, rivers.hers, rivers.joined]
   for i, side in [valley.Side.his, :hers] {
-    reached = water.reached(refuge(side), 8.0, meeting, 60.0)
-    for j, course in courses {
-      expect course.any(place => reached[pixel(place)]) == (i == j)
+    // Close to the meeting place the banks may be thin, but farther off they're plain to see.
+    for (hop, berth) in [(0.8, 23.0), (8.0, 60.0)] {
+      reached = water.reached(refuge(side), hop, meeting, berth)
+      for j, course in courses {
+        expect course.any(place => reached[pixel(place)]) == (i == j)
+      }
     }
 
     swum = water.reached(refuge(side), 0.8, none, 0.0)

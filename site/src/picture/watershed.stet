@@ -1,0 +1,96 @@
+// Whose water is in each pixel. drainage.stet proposes shores that keep well apart, and the code
+// here refuses any pixel that would still bring two basins together.
+import /site/src/rules/geometry { Point }
+import /site/src/rules/meltwater { Basin }
+import ./raster { columns, place_of, rows }
+
+const narrowest_bank = 3
+
+pub data Pixel { column: Int, row: Int } where 0 <= column < columns and 0 <= row < rows
+
+// There are fewer than three pixels between them.
+pub spec fn are_near(one: Pixel, other: Pixel) -> Bool {
+  -3 <= one.column - other.column <= 3 and -3 <= one.row - other.row <= 3
+}
+
+pub type Watershed { pub readonly meeting: Point?, owners: List<Basin?> }
+  claim @owners.size == columns * rows
+  claim every one: Pixel {
+    every other: Pixel {
+      if are_near(one, other) and @owners[index(one)] is some(basin) {
+        is_own_or_dry(@owners[index(other)], basin)
+      }
+    }
+  }
+
+fn index(pixel: Pixel) -> Int { pixel.row * columns + pixel.column }
+fn is_own_or_dry(owner: Basin?, basin: Basin) -> Bool { owner is none or owner == basin }
+
+pub fn Watershed.new(meeting: Point?) -> Watershed {
+  Watershed { meeting, owners: List.filled(columns * rows, none) }
+}
+
+pub fn Watershed.owner(self, pixel: Pixel) -> Basin? { @owners[index(pixel)] }
+
+// Rivers have width, so they mingle for 16 units around the point where they meet.
+pub fn Watershed.is_confluence(self, pixel: Pixel) -> Bool {
+  @meeting is some(meeting) and meeting.surroundings(16.0).has(place_of(pixel.column, pixel.row))
+}
+
+pub fn Watershed.may_be_wet(self, pixel: Pixel) -> Bool {
+  @owner(pixel) is not none or @is_confluence(pixel)
+}
+
+// Gives a dry pixel to a basin, unless another basin's water is near.
+pub fn Watershed.admit(edit self, pixel: Pixel, basin: Basin) {
+  claim if every other: Pixel {
+    if are_near(pixel, other) { is_own_or_dry((old self).owner(other), basin) }
+  } {
+    @may_be_wet(pixel)
+  }
+
+  claim every other: Pixel {
+    if (old self).owner(other) is some(owner) { @owner(other) == owner }
+  }
+
+  if not @may_be_wet(pixel) and @is_clear_for(pixel, basin) { @owners[index(pixel)] = basin }
+}
+
+fn Watershed.is_clear_for(self, pixel: Pixel, basin: Basin) -> Bool {
+  claim result == every other: Pixel {
+    if are_near(pixel, other) { is_own_or_dry(@owner(other), basin) }
+  }
+
+  for row in max(pixel.row - narrowest_bank, 0)..min(pixel.row + narrowest_bank + 1, rows) {
+    invariant every other: Pixel {
+      if are_near(pixel, other) and other.row < row { is_own_or_dry(@owner(other), basin) }
+    }
+
+    for column in max(pixel.column - narrowest_bank, 0)..min(
+      pixel.column + narrowest_bank + 1,
+      columns,
+    ) {
+      invariant every other: Pixel {
+        if are_near(pixel, other) and other.row == row and other.column < column {
+          is_own_or_dry(@owner(other), basin)
+        }
+      }
+
+      if not is_own_or_dry(@owner(Pixel { column, row }), basin) { return false }
+    }
+  }
+
+  true
+}
+
+test "two basins keep three dry pixels between them, except where they meet" {
+  has_met = each(false, true)
+  var watershed = Watershed(if has_met { place_of(10, 0) } else { none })
+  line = List.filled_by(20, column => Pixel { column, row: 0 })
+  for pixel in line {
+    watershed.admit(pixel, if pixel.column < 10 { :his } else { :hers })
+  }
+
+  dry = line.filter(pixel => not watershed.may_be_wet(pixel)).map(pixel => pixel.column)
+  expect dry == if has_met { [] } else { [10, 11, 12] }
+}
