@@ -1,6 +1,8 @@
 import test_tabs { becomes_true, css, open_blank_tab, open_tab, wait }
+import ./rules/geometry { point }
+import ./rules/stones
 import ./rules/temperament { Temperament }
-import ./seats { color_at, has_ice_at, lead_to, remark, take_seat, year }
+import ./seats { color_at, colors_along, has_ice_at, is_ink, lead_to, remark, take_seat, year }
 
 with test_tabs
 
@@ -9,6 +11,23 @@ test "the valley is painted under a dark sky" {
   tab = open_tab("/")
   expect tab.color_at(css("canvas"), 500.0, 3.0).r < 90
   expect tab.color_at(css("canvas"), 500.0, 500.0).r > 130
+}
+
+test "the glaciers have faces, boulders lie in the valley, and forests come and go" {
+  set_time_limit(120s)
+  tab = take_seat()
+  for brow in [point(278.0, 400.0), point(1027.0, 390.0)] {
+    expect colors_along(tab, brow, point(0.0, 1.0), 25).any(is_ink)
+  }
+
+  for boulder in stones.scatter_boulders(1) {
+    expect color_at(tab, boulder.to.x + 7.0, boulder.to.y + 7.0).r < 125
+  }
+
+  before = colors_along(tab, point(650.0, 600.0), point(3.0, 0.0), 150).map(is_ink)
+  wait(7s)
+  after = colors_along(tab, point(650.0, 600.0), point(3.0, 0.0), 150).map(is_ink)
+  expect List.filled_by(150, i => i).count(i => before[i] != after[i]) > 6
 }
 
 test "he takes his time to follow the pointer, and stays on his peak" {
@@ -60,6 +79,7 @@ test "no years pass before it begins, in an intermission or in a hidden tab" {
   paused_in = year(tab)
   wait(2s)
   expect year(tab) == paused_in and remark(tab) == "Intermission"
+  expect tab.attribute(css("progress"), "value") == "{paused_in}"
   tab.click("Resume")
   tab.hide()
   wait(1m)

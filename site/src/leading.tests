@@ -13,6 +13,21 @@ test "an arrow key leads him for as long as it's held" {
   expect has_ice_at(tab, 290.0, 540.0) and not has_ice_at(tab, 290.0, 640.0)
 }
 
+test "an arrow doesn't lead him if it's part of a shortcut, or after the window is left" {
+  set_time_limit(120s)
+  tab = take_seat()
+  is_shortcut = each(true, false)
+  if is_shortcut { tab.key_down("ctrl") }
+  tab.key_down("down")
+  if not is_shortcut {
+    tab.hide()
+    tab.show()
+  }
+
+  wait(4s)
+  expect has_ice_at(tab, 290.0, 440.0) and not has_ice_at(tab, 290.0, 540.0)
+}
+
 test "with Shift he hurries, and can rush" {
   set_time_limit(120s)
   tab = take_seat()

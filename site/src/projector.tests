@@ -47,4 +47,7 @@ test "the postcard is a PNG of the picture, with a border and a caption" {
   expect becomes_true(30s, () => tab.downloads().size == 1)
   png = tab.downloads()[0].body
   expect png[1..4] == "PNG".bytes and png.be32(16) == 1680 and png.be32(20) == 1190
+
+  // A card with no picture on it would pack much smaller.
+  expect png.size > 500_000
 }

@@ -1,5 +1,6 @@
 // Helpers for the page tests, which work in the valley's own units.
 import test_tabs { BrowserTab, TestColor, css, open_tab, wait }
+import ./rules/geometry { Point, point }
 
 // The projector keeps time at four frames a second, and the tests are much quicker.
 pub fn take_seat(address: Str = "/?glacier=1") -> BrowserTab {
@@ -31,15 +32,37 @@ pub fn year(tab: BrowserTab) -> Int {
 
 pub fn remark(tab: BrowserTab) -> Text { tab.texts(css(".remark p")).join(" ") }
 
+pub fn is_water(color: TestColor) -> Bool { color.b > color.r + 30 and color.b > 130 }
+pub fn is_ink(color: TestColor) -> Bool { color.r < 100 and color.g < 100 and color.b < 100 }
+
 pub fn has_water_at(tab: BrowserTab, x: F64, y: F64) -> Bool {
-  [-2.0, 0.0, 2.0].any(aside => {
-    color = color_at(tab, x + aside, y + aside)
-    color.b > color.r + 30 and color.b > 130
-  })
+  [-2.0, 0.0, 2.0].any(aside => is_water(color_at(tab, x + aside, y + aside)))
 }
 
 pub fn see_the_end(tab: BrowserTab) {
   tab.click("Skip to the thaw")
   wait(19s)
   expect remark(tab) == "The End"
+}
+
+// The colors at every `step` from one place, to the right or downward.
+pub fn colors_along(tab: BrowserTab, from: Point, step: Point, count: Int) -> List<TestColor> {
+  scale = zoom(tab)
+  List.filled_by(count, i => {
+    place = (from + step * F64(i)) * scale
+    tab.color_at(css("canvas"), place.x, place.y)
+  })
+}
+
+pub fn rivers_leaving(tab: BrowserTab) -> Int {
+  var rivers = 0, last_water = -9
+  for i, color in colors_along(tab, point(200.0, 790.0), point(3.0, 0.0), 300) {
+    if not is_water(color) { continue }
+
+    // A glint may run down the middle.
+    if i - last_water > 3 { rivers += 1 }
+    last_water = i
+  }
+
+  rivers
 }

@@ -1,6 +1,8 @@
 import test_tabs { BrowserTab, becomes_true, css, wait }
 import ./rules/temperament { Temperament }
-import ./seats { color_at, has_ice_at, has_water_at, lead_to, remark, see_the_end, take_seat, year }
+import ./seats {
+  color_at, has_ice_at, has_water_at, lead_to, remark, rivers_leaving, see_the_end, take_seat, year,
+}
 
 with test_tabs
 
@@ -67,6 +69,7 @@ test "a patient suitor gets to touch her, and their rivers join at his nose" {
   // He waited at (290, 440), and she came to about 145 from him. Her edge was 50 nearer.
   see_the_end(tab)
   expect has_water_at(tab, 385.0, 440.0) and tab.has_text(css(".summary"), "that become one.")
+  expect rivers_leaving(tab) == 1
   lead_to(tab, 385.0, 440.0)
   expect remark(tab) == "The Meeting of the Waters"
 }
