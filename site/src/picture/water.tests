@@ -104,6 +104,18 @@ fn chronicle_of(deeds: [(Who, Point, Deed)]) -> Chronicle {
   chronicle
 }
 
+test "even long hesitations that are only a few units apart leave the rivers apart" {
+  set_time_limit(120s)
+  roughness = ground.roughness()
+  for (stride, years) in [(5.0, 150), (12.0, 150), (40.0, 3000)] {
+    chain = List.filled_by((560.0 / stride).to_int_clamped(), i => {
+      (Who.he, point(360.0 + stride * F64(i), 680.0), Deed.hesitated(years))
+    })
+
+    _ = checked_water(chronicle_of(chain), roughness)
+  }
+}
+
 test "a ring of lakes around the meeting place doesn't join the rivers again" {
   set_time_limit(300s)
   (meeting, roughness) = (point(600.0, 500.0), ground.roughness())
