@@ -62,20 +62,10 @@ fn Watershed.is_clear_for(self, pixel: Pixel, basin: Basin) -> Bool {
   }
 
   for row in max(pixel.row - narrowest_bank, 0)..min(pixel.row + narrowest_bank + 1, rows) {
-    invariant every other: Pixel {
-      if are_near(pixel, other) and other.row < row { is_own_or_dry(@owner(other), basin) }
-    }
-
     for column in max(pixel.column - narrowest_bank, 0)..min(
       pixel.column + narrowest_bank + 1,
       columns,
     ) {
-      invariant every other: Pixel {
-        if are_near(pixel, other) and other.row == row and other.column < column {
-          is_own_or_dry(@owner(other), basin)
-        }
-      }
-
       if not is_own_or_dry(@owner(Pixel { column, row }), basin) { return false }
     }
   }

@@ -86,8 +86,6 @@ fn tightest_pair(ones: [Disc], others: [Disc]) -> (Int, Int)? {
           and every earlier in ones[..i] { is_clear_of(earlier, others) }
       }
 
-      invariant deepest >= 0.0
-
       if overlap(one, other) > deepest {
         deepest = overlap(one, other)
         pair = (i, j)

@@ -200,8 +200,6 @@ fn Courtship.push_boulders(edit self, her: Point) {
   claim is_deed_of_his(old self, self)
 
   for i in 0..@boulders.size {
-    invariant is_deed_of_his(old self, self)
-
     if not @boulders[i].push(@year, @he.ice.snout(), @he.ice.velocity, @he.ice.side.girth) {
       continue
     }

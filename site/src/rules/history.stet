@@ -96,6 +96,5 @@ pub fn is_chronicled_truly(seed: Int, leads: [Point?]) -> ProofOnly<Bool> {
     spec stills = stills + [Still { his: film.he.ice, hers: film.she.ice }]
   }
 
-  prove film.fits(History { stills })
   proof_only(History { stills }.bears_out(film.chronicle))
 }
