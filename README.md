@@ -28,17 +28,39 @@ At the end, point at a landform to read how it got there, or save the picture as
 
 ## The rules that it keeps
 
-**Both glaciers stay attached to their peaks.** It's proved that each one's middle line always starts at its own peak and stays in the picture. That the body never stretches apart is only tested.
+The picture is 1,280 units wide. Below, "whole films" are played by a seeded improviser, who waits, sways, creeps and hurries.
 
-**They always move with weight.** It's proved that in every year, whatever the player does, a snout's velocity changes by at most 1/32 of a unit along each axis, and no part of a middle line moves more than 1.5. The picture is 1,280 units wide. That they get where they're led is only tested.
+**Both glaciers stay attached to their peaks.** It's proved that each one's middle line always starts at its own peak and stays in the picture. That the body never stretches apart is only tested, in every year of whole films: alone, as a couple and in the thaw.
 
-**Every landform comes from something that happened.** What the glaciers do is recorded in a chronicle. It's proved that there's exactly one landform for each event in it, of the right kind and in the same place. So each recorded hesitation is a lake, and each recorded approach is a valley. Recognizing the gestures and recording them is only tested.
+**They always move with weight.** It's proved that in every year, whatever the player does, a snout's velocity changes by at most 1/32 of a unit along each axis, and no part of a middle line moves more than 1.5 along each axis. That they get where they're led is only tested.
+
+**Every landform comes from something that happened.** What the glaciers do is recorded in a chronicle. It's proved that:
+
+- The chronicle starts empty, a year only adds to it, and the thaw adds nothing.
+- In any film, each event is at a place where that glacier's snout really was, in the event's year or while the deed lasted. A journey's every point is one that the snout passed, and it's dated by its first stride. A pushed boulder was within his reach in that year.
+- There's exactly one landform for each event, of the right kind and in the same place. So each recorded hesitation is a lake, and each recorded approach is a valley.
+
+That each gesture is recognized for what it is, and that none of his hesitations, straight journeys, pushes or rushes is left out, is only tested, against an onlooker's notes of whole films. Where stones and icebergs end up is only tested too, and so is carving the landforms into the picture.
 
 **Her gift stands on his side.** It's proved that each gift is sent to a spot in his half of the picture. That it arrives, and is drawn there, is only tested.
 
-**Their meltwater joins exactly where they first touched, if they did.** It's proved that the touch is recorded the first time that the check for contact finds one, at the place that it finds, and never changes. It's also proved that both rivers end at that point, that the joined river starts there, and that every other point of the three is in its own part of the map. With no touch, there's no joined river, and the other two keep to opposite sides. The check for contact is only tested, and so is that the rivers start at the glaciers and keep clear of each other.
+**A touch is recorded when their ice first meets.** The rules take each glacier as 32 discs along its middle line, from peak to snout. It's proved that, up to year 10,000, the touch is recorded in the first year that one of his discs overlaps one of hers, where those two meet, and that it never changes. Two things are only tested:
 
-Her answers, the six centuries, the seam, the words and the main drawings are only tested. The piano's notes are tested, but nobody has listened to it.
+- The discs match the ice that's drawn. The drawn tops overlap by less than 10 units before a touch, and are less than 6 apart at one.
+- Two who never touched stay apart in the thaw.
+
+**Their meltwater joins exactly where they first touched, if they did.** Of the rivers' lines, it's proved that:
+
+- With no touch, each runs from its own mountain and out of the picture, on its own side, and there's no joined river.
+- With a touch, both end at that point, the joined river starts there, and every other point of the three is in its own part of the map.
+- If the touch is between y = 300 and y = 720, the two start on their own mountains, and the joined one leaves the picture. That every touch is in that band is only tested.
+
+All the carved water, lakes and ponds included, belongs to one of those three rivers. It's proved that two rivers' waters always have at least three dry pixels between them, except within 16 units of the first touch along each axis. That holds because each pixel is checked as it's carved, and is left dry if it would break the rule. The proof doesn't say that any water is carved, or that it's given to the right river. So these are only tested, by following the wet pixels of whole films and of chains and rings of lakes:
+
+- Each river is unbroken, they do join at a touch, and each hesitation and iceberg leaves its water.
+- The land between two rivers' waters is too wide for a hop of 8 units, except within 60 of the touch.
+
+Her answers, the six centuries, the seam, the words and the painting are only tested. Of 24 mistakes that were planted in the page, its tests catch 23, and the other changed nothing. The postcard's picture is only checked by the file's size. The piano's notes are tested, but nobody has listened to it.
 
 ## Choices where the brief is silent
 
@@ -47,15 +69,17 @@ Her answers, the six centuries, the seam, the words and the main drawings are on
 - Only her answering lingers leave tarns. Waiting for him doesn't.
 - She answers nothing until she has looked up, or while she's up her mountain, but she remembers. If he repeats a gesture that's still waiting, one answer does for both.
 - A second rush starts the six centuries again, and the thaw can cut them short.
-- A lake is kept too small to reach both rivers, down to a radius of 12 units. The smallest lakes, or a chain of them, can still lie between the two. The meltwater is the pale current, which joins nowhere else.
+- A lake is kept too small to reach both rivers, down to a radius of 12 units. A chain of lakes from one river to another is broken by a strip of land, where two hesitations were farthest apart. If even those two were within about 20 units, the strip may cover their very spots, with their water on either side.
+- A gift that stands in a lake has an island, and a small lake grows to show around it.
+- If they're near each other in the last 60 years, and haven't touched, both draw back a little. Otherwise their weight could carry them together in the thaw.
 - "Skip to the thaw" has him keep still for the years that are left, which makes a large lake.
 
 ## The code
 
 | In site/src | |
 |-|-|
-| rules/ | The film as plain values, with all the claims. Start at courtship.stet, and then read landscape.stet. |
-| picture/ | The drawing. scene.stet puts a frame together. |
+| rules/ | The film as plain values, with most of the claims. Start at courtship.stet, and then read landscape.stet. history.stet says what makes a chronicle true. |
+| picture/ | The drawing. scene.stet puts a frame together, and water.stet and watershed.stet have the claims about the carved water. |
 | words/ | The title cards, and the landforms' names. |
 | music/ | The score and the piano. |
 | the rest | The page's state and views. projector.stet has the clock. |

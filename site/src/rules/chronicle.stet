@@ -16,7 +16,7 @@ pub type Deed =
   | retreated(to: Point, years: Int)
   | touched
 
-// The year and the place are those in which the deed began.
+// history.stet says just what the year and the place are, for each kind of deed.
 pub data Event { year: Int, who: Who, place: Point, deed: Deed }
 
 pub type Chronicle { pub readonly events: List<Event> }

@@ -14,8 +14,8 @@ const meeting_ground = Area { left: 0.0, top: 300.0, right: valley.width, bottom
 pub data Rivers { his: List<Point>, hers: List<Point>, joined: List<Point> }
 
 // The meeting place cuts the map in three, like a cake: a piece for each of them, and a wedge
-// below it for the river that they become. Each piece is convex, so a line between two of its
-// points stays in it.
+// below it for the river that they become. Unless they meet at the very edge of the valley, each
+// piece is convex, so a line between two of its points stays in it.
 pub type Basin = his | hers | joined
 
 pub fn basin(meeting: Point, place: Point) -> Basin? {
