@@ -28,6 +28,18 @@ test "three hesitations and two approaches leave three lakes and two valleys" {
   expect far[far.size - 1].distance_to(third) < 10.0
 }
 
+test "tapping Right and Down by turns still carves a valley" {
+  var film = Courtship(1)
+  for year in 0..500 {
+    way = if year / 25 % 2 == 0 { point(105.0, 0.0) } else { point(0.0, 105.0) }
+    film.pass_year(film.he.ice.snout() + way)
+  }
+
+  expect film.he.ice.snout().x > 410.0
+  play_out(edit film)
+  expect forms_left_by(:he, film).any(form => form is :valley(_))
+}
+
 test "an approach that the thaw cuts short is still a valley" {
   var film = Courtship(1)
   hold(edit film, none, 9900)
