@@ -100,9 +100,23 @@ pub spec fn Journey.fits(self, past: History, who: Who) -> Bool {
   @who == who and past.shows_path(who, @since, @path)
 }
 
+spec fn is_along(deed: Deed, way: [Point]) -> Bool {
+  deed is :approached(path) | :wandered(path) | :flowed_together(path) and identical(path[..], way)
+}
+
 // Returns a journey in the year that it ends.
 pub fn Journey.watch(edit self, year: Int, place: Point, speed: F64, other: Point) -> Event? {
   claim @who == old @who
+
+  // No ground is left out. It keeps up with the snout, and only forgets where it set off once it has
+  // reported the way from there.
+  claim identical(@end(), place) or @end().distance_to(place) < 10.0
+  claim if result is some(event) {
+    is_along(event.deed, old @path) and identical(@path[0], old @end())
+  } else {
+    identical(@path[0], old @path[0])
+  }
+
   claim every past: History {
     if (old self).fits(past, @who) and past.was_at(@who, year, place) {
       @fits(past, @who) and if result is some(event) { past.shows(event) }

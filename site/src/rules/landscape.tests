@@ -1,5 +1,6 @@
+import math { tau }
 import ./courtship { Courtship }
-import ./geometry { point }
+import ./geometry { at_angle, point }
 import ./players { coax, hold, play_out }
 
 fn forms_left_by(who: Who, film: Courtship) -> List<Form> {
@@ -38,6 +39,26 @@ test "tapping Right and Down by turns still carves a valley" {
   expect film.he.ice.snout().x > 410.0
   play_out(edit film)
   expect forms_left_by(:he, film).any(form => form is :valley(_))
+}
+
+test "however he zigzags, all the ground that he crosses is carved" {
+  set_time_limit(300s)
+  (heading, turn, years) = (each(0..8), each(1..4), each(20, 25, 28, 35))
+  var film = Courtship(1), passed = List<Point>()
+  coax(edit film, point(400.0, 540.0), 400)
+  for year in 0..600 {
+    way = at_angle(F64(heading + turn * (year / years % 2)) * tau / 8.0)
+    film.pass_year(film.he.ice.snout() + way * 105.0)
+    passed.push(film.he.ice.snout())
+  }
+
+  hold(edit film, none, 50)
+  marks = forms_left_by(:he, film).flat_map(form => {
+    if form is :valley(path) | :scoured_ground(path) { path } else { [] }
+  })
+
+  // Scoured rock, which is the narrower, is carved for 40 units around its path.
+  for place in passed { expect distance_from(marks, place) < 40.0 }
 }
 
 test "an approach that the thaw cuts short is still a valley" {
