@@ -84,8 +84,11 @@ fn Onlooker.expect_journey(self, event: Event, path: [Point]) {
   for i in 1..path.size {
     while year < @era(event.who).1 and @at(event.who, year) != path[i] { year += 1 }
     expect @at(event.who, year) == path[i] and path[i].distance_to(path[i - 1]) < 12.0
-    if event.who != :both {
-      expect (event.deed is :approached(_)) == (@aim(event.who, path[i - 1], year) > 0.35)
+
+    // The first two strides are judged together.
+    if event.who != :both and i >= 2 {
+      from = path[if i == 2 { 0 } else { i - 1 }]
+      expect (event.deed is :approached(_)) == (@aim(event.who, from, year) > 0.35)
     }
   }
 }

@@ -123,14 +123,22 @@ pub fn Journey.watch(edit self, year: Int, place: Point, speed: F64, other: Poin
     }
   }
 
-  from = @end()
-  if from.distance_to(place) < stride {
+  if @end().distance_to(place) < stride {
     has_arrived = speed < still_speed / 4.0 and @path.size > strides_in_a_journey
     return if has_arrived { @finish() } else { none }
   }
 
+  // One stride isn't a journey, so the first two are judged together. That way a zigzag adds up, and
+  // a step there and back doesn't.
+  is_under_way = @path.size > strides_in_a_journey
+  from = if is_under_way { @end() } else { @path[0] }
+  if from.distance_to(place) < stride {
+    @path = [from]
+    return none
+  }
+
   is_nearing = @who != :both and from.direction_to(place).dot(from.direction_to(other)) > 0.35
-  ended = if is_nearing != @is_nearing { @finish() } else { none }
+  ended = if is_under_way and is_nearing != @is_nearing { @finish() } else { none }
   if @path.size == 1 { @since = year }
   @is_nearing = is_nearing
   @path.push(place)
