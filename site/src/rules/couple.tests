@@ -56,3 +56,22 @@ test "he can't steal a touch by creeping or by rushing" (seed: u8, moves: [(u8, 
 
   expect film.chronicle.first_touch() is none
 }
+
+// Herds her into the lower corner, where her body lies across his way, and goes up beside it.
+fn cornered(seed: Int, height: F64) -> Courtship {
+  var film = Courtship(seed)
+  for (x, years) in [(300.0, 800), (650.0, 1000), (1000.0, 1200)] {
+    coax(edit film, point(x, 700.0), years)
+  }
+
+  coax(edit film, point(1000.0, height), 650)
+  film
+}
+
+test "rushing at her in a corner doesn't win her, and she's gone for all six centuries" {
+  var film = cornered(1, 420.0)
+  hold(edit film, point(1170.0, 705.0), 100)
+  hold(edit film, none, 700)
+  expect film.chronicle.first_touch() is none
+  expect film.chronicle.events.any(event => event.deed is :retreated(_, 600))
+}
