@@ -7,13 +7,17 @@ fn expect_apart_unless_touched(film: Courtship) {
   if film.chronicle.first_touch() is none { expect find(film.he.ice, film.she.ice) is none }
 }
 
-test "two who never touched are apart in every year of a film, and of its thaw" (seed: u16) {
+test "they're apart in every year of a film and its thaw, until she lets him touch her" (
+  seed: u16,
+) {
   set_time_limit(300s)
   var film = Courtship(seed), player = Improviser(seed)
   while not film.is_over() and film.chronicle.first_touch() is none {
     player.play_year(edit film)
     expect_apart_unless_touched(film)
   }
+
+  expect film.chronicle.first_touch() is none or film.she.is_willing()
 }
 
 test "a last step that comes too late to count doesn't carry him into her in the thaw" {

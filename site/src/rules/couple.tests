@@ -1,4 +1,5 @@
 import ./courtship { Courtship }
+import ./geometry { at_angle }
 import ./players { beats, coax, hold, play_out, touch, woo }
 
 test "every temperament can be won with thousands of years to spare" {
@@ -74,4 +75,43 @@ test "rushing at her in a corner doesn't win her, and she's gone for all six cen
   hold(edit film, none, 700)
   expect film.chronicle.first_touch() is none
   expect film.chronicle.events.any(event => event.deed is :retreated(_, 600))
+}
+
+// He hurries one way for a while, and then keeps still. A touch is only allowed if she's willing.
+fn lunge(edit film: Courtship, angle: F64, years: Int) {
+  for year in 0..years + 200 {
+    film.pass_year(if year < years { film.he.ice.snout() + at_angle(angle) * 600.0 } else { none })
+    if film.chronicle.first_touch() is not none {
+      expect film.she.is_willing()
+      return
+    }
+  }
+}
+
+test "no lunge at her flank touches her before she's willing" {
+  set_time_limit(300s)
+  waiting = cornered(each(1, 2), 380.0 + 40.0 * F64(each(0..9)))
+  expect not waiting.she.is_willing()
+  for angle in -4..=4 {
+    for years in [20, 60, 400] {
+      var film = copy waiting
+      lunge(edit film, F64(angle) * 0.3, years)
+    }
+  }
+}
+
+test "however near he is when he lunges, he either frightens her or touches her, but not both" {
+  set_time_limit(300s)
+  var creeping = Courtship(1), rushes = 0
+  woo(edit creeping)
+  hold(edit creeping, none, 1000)
+  while creeping.chronicle.first_touch() is none {
+    var film = copy creeping
+    lunge(edit film, 0.0, 100)
+    expect beats(film).has(:rushed) != beats(film).has(:touched)
+    if beats(film).has(:rushed) { rushes += 1 }
+    coax(edit creeping, creeping.she.ice.snout(), 1)
+  }
+
+  expect rushes > 10
 }
