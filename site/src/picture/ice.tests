@@ -59,5 +59,5 @@ test "a touch is recorded when and where the ice that's drawn meets" (seed: u16)
 
 test "he can't sink into the bulge of her flank without touching her" {
   set_time_limit(120s)
-  expect_touch_to_look_like_one(each(742, 937, 1188, 1855))
+  expect_touch_to_look_like_one(each(55, 742, 937, 1188, 1855, 2398))
 }

@@ -1,6 +1,6 @@
 // Whether two glaciers are touching, and where. Each is taken as a disc of ice around every joint.
 import ./geometry { Point }
-import ./glacier { Glacier, joint_count }
+import ./glacier { Glacier, joint_count, last_joint }
 import ./valley { frame }
 
 // Two discs can't reach each other from this far apart, so most pairs needn't be measured.
@@ -48,6 +48,14 @@ pub fn find(his: Glacier, hers: Glacier) -> Point? {
   (ones, others) = (discs(his), discs(hers))
   (i, j) = try tightest_pair(ones, others)
   kiss(ones[i], others[j])
+}
+
+// How far his snout is from the nearest of her ice.
+pub fn room_ahead(his: Glacier, hers: Glacier) -> F64 {
+  snout = Disc { center: his.snout(), radius: his.bulk_at(last_joint) }
+  var room = F64.infinity()
+  for other in discs(hers) { room = min(room, -overlap(snout, other)) }
+  room
 }
 
 fn tightest_pair(ones: [Disc], others: [Disc]) -> (Int, Int)? {

@@ -128,7 +128,7 @@ fn Courtship.court(edit self, lead: Point?) {
   claim is_year_of_moving(old self, self, :he)
 
   her = @she.ice.snout()
-  @he.pass_year(@year, lead, her, if @she.is_willing() { 60.0 } else { 150.0 })
+  @he.pass_year(@year, lead, @she)
   if @he.is_rushing(@year, her) { @rush() }
   speed = @he.ice.velocity.length()
   if @watcher.watch(@year, @he.ice.snout(), speed, her, edit @chronicle) is some(overture) {

@@ -54,7 +54,7 @@ test "neither body tears in any year of a film, apart, together or in the thaw" 
 
 test "when he touches her flank, her body doesn't leave her snout behind to join him" {
   set_time_limit(120s)
-  expect_whole_throughout(each(55, 131, 1389, 1707))
+  expect_whole_throughout(each(55, 131, 1389, 1707, 2398, 2606))
 }
 
 test "neither body tears when the thaw finds the couple in a far corner" {

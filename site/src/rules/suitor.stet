@@ -1,4 +1,6 @@
 // The glacier whom the player leads.
+import ./beloved { Beloved }
+import ./contact
 import ./drape
 import ./geometry { Point, at_angle, mix, ramp }
 import ./glacier { Glacier }
@@ -64,15 +66,24 @@ pub fn Suitor.shed_icebergs(edit self, year: Int) -> List<Point> {
   shed.map(iceberg => iceberg.to)
 }
 
-// Unless he's rushing, he doesn't dare come within `berth` to the west of her.
-pub fn Suitor.pass_year(edit self, year: Int, lead: Point?, her: Point, berth: F64) {
-  snout = @ice.snout()
+pub fn Suitor.pass_year(edit self, year: Int, lead: Point?, she: Beloved) {
+  (snout, her) = (@ice.snout(), she.ice.snout())
   var wanted = following(snout, lead)
   if @is_embarrassed(year) {
     wanted = following(snout, snout - snout.direction_to(her) * 8.0)
   } else if not @is_alarming(wanted, her) {
+    // Unless he's rushing, he keeps this far to the west of her.
+    berth = if she.is_willing() { 60.0 } else { 150.0 }
     wanted.x = min(wanted.x, (her.x - berth - snout.x) * 0.025)
   }
 
+  wanted.x = min(wanted.x, @fastest_advance(she))
   drape.creep(edit @ice, wanted)
+}
+
+// Even in a rush, he slows in time to stop short of her ice, and he gives way if it comes at him.
+// Only when she's willing may he creep the rest of the way.
+fn Suitor.fastest_advance(self, she: Beloved) -> F64 {
+  braking = (contact.room_ahead(@ice, she.ice) - 15.0) * 0.07
+  if she.is_willing() { max(braking, creeping_speed) } else { braking }
 }
