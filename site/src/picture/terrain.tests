@@ -1,6 +1,8 @@
 import /site/src/rules/chronicle { Chronicle, Deed, Event }
+import /site/src/rules/courtship { Courtship }
 import /site/src/rules/geometry { point }
 import /site/src/rules/meltwater
+import /site/src/rules/players { hold, play_out }
 import ./raster { column_at, row_at }
 
 fn terrain_after(deeds: [(Point, Deed)]) -> Terrain {
@@ -31,4 +33,40 @@ test "each deed marks the ground where it was done, and nowhere else" {
 
   // A gift that's in a lake has an island to stand on.
   expect not terrain.is_wet(930.0, 650.0)
+}
+
+// The most ridges that a straight walk from a place crosses, leaving out any that her snout hides.
+fn Terrain.ridges_in_sight(self, start: Point, her: Point) -> Int {
+  var most = 0
+  for turn in 0..180 {
+    var crossed = 0, was_high = false
+    for step in 0..1000 {
+      place = start + at_angle(F64(turn) * pi / 90.0) * F64(step)
+      is_high = @heap.at(place) > 2.5 and place.distance_to(her) > 66.0
+      if is_high and not was_high { crossed += 1 }
+      was_high = is_high
+    }
+
+    most = max(most, crossed)
+  }
+
+  most
+}
+
+fn expect_ridges_for_each_retreat(film: Courtship, edit terrain: Terrain) {
+  for landform in landscape.survey(film.chronicle) {
+    :retreated(to, years) = landform.cause.deed else continue
+    terrain.heap = Grid(0.0)
+    terrain.carve(landform)
+    expect terrain.ridges_in_sight(to, film.she.ice.snout()) == max(1, years / 100)
+  }
+}
+
+test "a second rush leaves its ridges too, though she's already up her mountain" {
+  set_time_limit(120s)
+  var film = Courtship(1), terrain = terrain_after([])
+  hold(edit film, point(1010.0, 380.0), 1000)
+  play_out(edit film)
+  expect film.he.icebergs.size >= 8
+  expect_ridges_for_each_retreat(film, edit terrain)
 }
