@@ -1,6 +1,7 @@
 import /site/src/rules/chronicle { Chronicle, Deed, Event }
 import /site/src/rules/courtship { Courtship }
 import /site/src/rules/geometry { point }
+import /site/src/rules/improviser { whole_film }
 import /site/src/rules/meltwater
 import /site/src/rules/players { hold, play_out }
 import ./raster { column_at, row_at }
@@ -69,4 +70,12 @@ test "a second rush leaves its ridges too, though she's already up her mountain"
   play_out(edit film)
   expect film.he.icebergs.size >= 8
   expect_ridges_for_each_retreat(film, edit terrain)
+}
+
+test "in whole films, each century of each retreat leaves a ridge that can be seen" {
+  set_time_limit(300s)
+  var terrain = terrain_after([])
+  for seed in 0..30 {
+    expect_ridges_for_each_retreat(whole_film(seed), edit terrain)
+  }
 }
