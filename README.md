@@ -69,7 +69,7 @@ Her answers, the six centuries, the seam, the words and the painting are only te
 - Only her answering lingers leave tarns. Waiting for him doesn't.
 - She answers nothing until she has looked up, or while she's up her mountain, but she remembers. If he repeats a gesture that's still waiting, one answer does for both.
 - Even in a rush he stops short of her. If she's willing and he's already within about 30 units, he has no room to rush, and the step is a touch.
-- A second rush starts the six centuries again, and the thaw can cut them short.
+- A second rush starts the six centuries again, and the thaw can cut them short. If she was already up her mountain, the ridges lie just below her, and such retreats share them.
 - A lake is kept too small to reach both rivers, down to a radius of 12 units. A chain of lakes from one river to another is broken by a strip of land, where two hesitations were farthest apart. If even those two were within about 20 units, the strip may cover their very spots, with their water on either side.
 - A gift that stands in a lake has an island, and a small lake grows to show around it.
 - If they're near each other in the last 60 years, and haven't touched, both draw back a little. Otherwise their weight could carry them together in the thaw.

@@ -1,7 +1,7 @@
 // Carves the landforms and the rivers into the ground, a pixel at a time.
 import math { pi }
 import /site/src/rules/geometry { Point, at_angle, ramp }
-import /site/src/rules/landscape { Landform, heft }
+import /site/src/rules/landscape { Landform, heft, ridges }
 import /site/src/rules/meltwater { Rivers }
 import ./ground { raise }
 import ./noise { bumps, scatter }
@@ -40,9 +40,7 @@ fn Terrain.carve(edit self, landform: Landform) {
       @pile(wriggle(center, reach, size, landform.cause.year), 10.0 * size.sqrt(), 7.0)
     :furrow(from, to) => @plow(from, to)
     :standing_stone(place) => @pile([place], 27.0, 6.0)
-    :moraines(from, to, count) => for i in 0..count {
-      @pile(crescent(from.mix(to, F64(i) / 9.0), to.direction_to(from)), 7.0, 6.0)
-    }
+    :moraines(from, to, count) => for crest in ridges(from, to, count) { @pile(crest, 7.0, 6.0) }
     :lake(_, _) | :kettles(_) | :confluence(_) => {}
   }
 }
@@ -82,13 +80,5 @@ pub fn wriggle(center: Point, reach: Point, size: F64, year: Int) -> List<Point>
   List.filled_by(33, i => {
     share = F64(i) / 16.0 - 1.0
     center + (swing.across() * (share * 46.0) + swing * ((share * pi * 1.5).sin() * 11.0)) * size
-  })
-}
-
-// The arc of rubble that a snout leaves in front of it.
-fn crescent(snout: Point, forward: Point) -> List<Point> {
-  List.filled_by(13, i => {
-    angle = F64(i - 6) * 0.19
-    snout + forward * (angle.cos() * 36.0) + forward.across() * (angle.sin() * 50.0)
   })
 }

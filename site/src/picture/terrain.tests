@@ -43,7 +43,10 @@ fn Terrain.ridges_in_sight(self, start: Point, her: Point) -> Int {
     var crossed = 0, was_high = false
     for step in 0..1000 {
       place = start + at_angle(F64(turn) * pi / 90.0) * F64(step)
-      is_high = @heap.at(place) > 2.5 and place.distance_to(her) > 66.0
+
+      // A walk that grazes one ridge's lumps mustn't count it twice.
+      is_high =
+        @heap.at(place) > (if was_high { 1.5 } else { 3.0 }) and place.distance_to(her) > 66.0
       if is_high and not was_high { crossed += 1 }
       was_high = is_high
     }

@@ -2,6 +2,7 @@
 import ./chronicle { Chronicle, Event, Who }
 import ./geometry { Point }
 import ./meltwater { Rivers }
+import ./valley { doorstep, refuge }
 
 pub type Form =
   | lake(center: Point, radius: F64)
@@ -79,6 +80,23 @@ pub table heft(who: Who) -> F64 {
   :he   => 1.0
   :she  => 0.62
   :both => 1.35
+}
+
+// The crest of each ridge of a retreat. If she was already up her mountain, the rubble comes to rest
+// below her, where her ice won't hide it.
+pub fn ridges(from: Point, to: Point, count: Int) -> List<List<Point>> {
+  (home, clearance) = (refuge(:hers), 120.0)
+  below = home + home.direction_to(doorstep(:hers)) * clearance
+  first = if from.distance_to(home) < clearance { below } else { from }
+  List.filled_by(count, i => crescent(first.mix(to, F64(i) / 9.0), to.direction_to(first)))
+}
+
+// The arc of rubble that a snout leaves in front of it.
+fn crescent(snout: Point, forward: Point) -> List<Point> {
+  List.filled_by(13, i => {
+    angle = F64(i - 6) * 0.19
+    snout + forward * (angle.cos() * 36.0) + forward.across() * (angle.sin() * 50.0)
+  })
 }
 
 // The point by which a landform is found and labeled.
