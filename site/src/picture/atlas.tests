@@ -42,3 +42,11 @@ test "any whole film ends with both at home, two rivers, and a map that can be r
   lettered = labels(entries)
   for i, label in lettered { expect not lettered[..i].any(other => label.overlaps(other)) }
 }
+
+test "pointing at a lake names the lake, and not the ground that it has drowned" {
+  var film = Courtship(1)
+  coax(edit film, point(150.0, 600.0), 600)
+  play_out(edit film)
+  entries = gazetteer.entries(film.chronicle, "Eira")
+  expect entry_at(entries, point(150.0, 600.0)).map(at => entries[at].name) == "Lake Um"
+}
