@@ -1,4 +1,5 @@
 import /site/src/rules/courtship { Courtship }
+import /site/src/rules/improviser { whole_film }
 import /site/src/rules/meltwater
 import /site/src/rules/players { coax, hold, play_out, sway, touch }
 import /site/src/words/gazetteer
@@ -49,4 +50,42 @@ test "pointing at a lake names the lake, and not the ground that it has drowned"
   play_out(edit film)
   entries = gazetteer.entries(film.chronicle, "Eira")
   expect entry_at(entries, point(150.0, 600.0)).map(at => entries[at].name) == "Lake Um"
+}
+
+// Where it's plain what has been carved at a place, that's the kind of landform that's named.
+fn expect_to_name_what_shows(entries: [Entry], carved: terrain.Terrain, place: Point) {
+  named = entry_at(entries, place).map(at => entries[at].landform.form)
+  if named is some(:standing_stone(spot) | :confluence(spot)) {
+    expect spot.distance_to(place) < 30.0
+    return
+  }
+
+  lake = carved.water.lake.at(place)
+  is_smooth =
+    [-8.0, 0.0, 8.0].all(x => [-6.0, 0.0, 6.0].all(y => carved.heap.at(place + point(x, y)) == 0.0))
+  if lake > 8.0 { expect named is some(:lake(_, _) | :kettles(_)) }
+  if lake > -99.0 { return }
+  if carved.heap.at(place) > 3.5 { expect named is some(:esker(_, _) | :moraines(_, _, _)) }
+  if not is_smooth { return }
+  if carved.depth.at(place) >= 26.0 { expect named is some(:valley(_) | :vale(_)) }
+  if carved.depth.at(place) == 5.0 {
+    expect named is some(:scoured_ground(_) | :valley(_) | :vale(_))
+  }
+}
+
+test "in whole films, pointing anywhere names what's to be seen there" {
+  set_time_limit(300s)
+  chronicle = whole_film(each(0..10)).chronicle
+  entries = gazetteer.entries(chronicle, "Eira")
+  carved = terrain.Terrain(landscape.survey(chronicle), meltwater.rivers(chronicle))
+  for x in 0..1280 by 9 {
+    for y in 300..800 by 7 {
+      expect_to_name_what_shows(entries, carved, point(F64(x), F64(y)))
+    }
+  }
+
+  // A label for moraines points to one of the ridges.
+  for entry in entries.filter(it => it.landform.form is :moraines(_, _, _)) {
+    expect carved.heap.at(entry.landform.form.place()) > 3.0
+  }
 }
