@@ -66,6 +66,7 @@ Her answers, the six centuries, the seam, the words and the painting are only te
 
 - The mountains, the woods and any boulder that nobody moved are scenery. They were there before.
 - A movement of less than about 20 units isn't a journey, and leaves no valley. Hesitations on the same spot share their water.
+- Where landforms overlap, pointing names the one on top. One that's drowned can still be chosen from the list.
 - Only her answering lingers leave tarns. Waiting for him doesn't.
 - She answers nothing until she has looked up, or while she's up her mountain, but she remembers. If he repeats a gesture that's still waiting, one answer does for both.
 - Even in a rush he stops short of her. If she's willing and he's already within about 30 units, he has no room to rush, and the step is a touch.

@@ -1,7 +1,7 @@
 // Turns the summer picture into a map, with lettering and a way to point at a landform.
 import browser
 import /site/src/rules/geometry { Area, Point, point }
-import /site/src/rules/landscape { Landform, heft }
+import /site/src/rules/landscape { Form, Landform, heft, ridges }
 import /site/src/rules/valley
 import /site/src/words/gazetteer { Entry }
 import ./ground { offset_from, slant }
@@ -15,13 +15,17 @@ fn footprint(landform: Landform) -> Footprint {
   size = heft(landform.cause.who)
   match landform.form {
     :lake(center, radius) => around([center], radius + 4.0)
-    :valley(path) | :vale(path) => along(path, 54.0 * size)
-    :scoured_ground(path) => along(path, 34.0 * size)
+    :valley(path) => along(path, terrain.valley_reach * size)
+    :vale(path) => along(path, terrain.vale_reach * size)
+    :scoured_ground(path) => along(path, terrain.scouring_reach * size)
     :esker(center, reach) => along(terrain.wriggle(center, reach, size, landform.cause.year), 10.0)
     :furrow(from, to) => along([from, to], 15.0)
     :standing_stone(place) | :confluence(place) => around([place - point(0.0, 7.0)], 25.0)
     :kettles(places) => around(places, 15.0)
-    :moraines(from, to, _) => along([from.mix(to, -0.1), from.mix(to, 0.35)], 48.0)
+    :moraines(from, to, count) => Footprint {
+      lines: ridges(from, to, count).flat_map(crest => legs(crest)),
+      reach: 10.0,
+    }
   }
 }
 
@@ -29,25 +33,41 @@ fn around(places: [Point], reach: F64) -> Footprint {
   Footprint { lines: places.map(place => (place, place)), reach }
 }
 
-fn along(path: [Point], reach: F64) -> Footprint {
-  Footprint { lines: List.filled_by(path.size - 1, i => (path[i], path[i + 1])), reach }
+fn along(path: [Point], reach: F64) -> Footprint { Footprint { lines: legs(path), reach } }
+
+fn legs(path: [Point]) -> List<(Point, Point)> {
+  List.filled_by(path.size - 1, i => (path[i], path[i + 1]))
 }
 
-// Where landforms overlap, a gift or the meeting place wins, and after those the narrowest.
+fn Footprint.distance_to(self, place: Point) -> F64 {
+  var least = F64.infinity()
+  for (from, to) in @lines { least = min(least, offset_from(from, to, place).length()) }
+  least
+}
+
+// Where landforms overlap, the one that's on top wins, and after that the nearest.
 pub fn entry_at(entries: [Entry], place: Point) -> Int? {
-  under = entries.filter(entry => {
+  under = entries.filter_map(entry => {
     ground = footprint(entry.landform)
-    ground.lines.any(((from, to)) => offset_from(from, to, place).length() <= ground.reach)
+    distance = ground.distance_to(place)
+    if distance > ground.reach { return none }
+    (layer(entry.landform.form), distance.to_int_clamped(), entry.number)
   })
 
-  under.min_by(entry => if is_landmark(entry) {
-    0
-  } else {
-    footprint(entry.landform).reach.to_int_clamped()
-  })?.number
+  under.min().map(((_, _, number)) => number)
 }
 
-fn is_landmark(entry: Entry) -> Bool { entry.landform.form is :confluence(_) | :standing_stone(_) }
+// In the picture, each layer hides those that have higher numbers.
+fn layer(form: Form) -> Int {
+  match form {
+    :standing_stone(_) | :confluence(_) => 0
+    :lake(_, _) | :kettles(_) => 1
+    :esker(_, _) | :moraines(_, _, _) => 2
+    :furrow(_, _) => 3
+    :valley(_) | :vale(_) => 4
+    :scoured_ground(_) => 5
+  }
+}
 
 pub fn draw_highlight(pen: Pen, entry: Entry) {
   ground = footprint(entry.landform)

@@ -61,12 +61,13 @@ fn expect_to_name_what_shows(entries: [Entry], carved: terrain.Terrain, place: P
   }
 
   lake = carved.water.lake.at(place)
-  is_smooth =
-    [-8.0, 0.0, 8.0].all(x => [-6.0, 0.0, 6.0].all(y => carved.heap.at(place + point(x, y)) == 0.0))
   if lake > 8.0 { expect named is some(:lake(_, _) | :kettles(_)) }
   if lake > -99.0 { return }
   if carved.heap.at(place) > 3.5 { expect named is some(:esker(_, _) | :moraines(_, _, _)) }
-  if not is_smooth { return }
+
+  // A ridge or a furrow is thin, so it may be pointed at from a little way off.
+  nearby = [-12.0, -6.0, 0.0, 6.0, 12.0]
+  if nearby.any(x => nearby.any(y => carved.heap.at(place + point(x, y * slant)) > 0.0)) { return }
   if carved.depth.at(place) >= 26.0 { expect named is some(:valley(_) | :vale(_)) }
   if carved.depth.at(place) == 5.0 {
     expect named is some(:scoured_ground(_) | :valley(_) | :vale(_))

@@ -8,6 +8,11 @@ import ./noise { bumps, scatter }
 import ./raster { Grid }
 import ./water { Water }
 
+// The ground is carved for this far on either side of a journey, times the traveler's heft.
+pub const valley_reach = 62.0
+pub const scouring_reach = 40.0
+pub const vale_reach = 70.0
+
 pub type Terrain {
   pub readonly roughness: Grid,
   pub readonly depth: Grid,
@@ -33,9 +38,9 @@ pub fn Terrain.new(landforms: [Landform], rivers: Rivers) -> Terrain {
 fn Terrain.carve(edit self, landform: Landform) {
   size = heft(landform.cause.who)
   match landform.form {
-    :valley(path) => @dig(path, 62.0 * size, 26.0 * size)
-    :scoured_ground(path) => @scour(path, 40.0 * size)
-    :vale(path) => @dig(path, 70.0 * size, 28.0)
+    :valley(path) => @dig(path, valley_reach * size, 26.0 * size)
+    :scoured_ground(path) => @scour(path, scouring_reach * size)
+    :vale(path) => @dig(path, vale_reach * size, 28.0)
     :esker(center, reach) =>
       @pile(wriggle(center, reach, size, landform.cause.year), 10.0 * size.sqrt(), 7.0)
     :furrow(from, to) => @plow(from, to)

@@ -103,8 +103,10 @@ fn crescent(snout: Point, forward: Point) -> List<Point> {
 pub fn Form.place(self) -> Point {
   match self {
     :lake(place, _) | :esker(place, _) | :standing_stone(place) | :confluence(place) => place
-    :valley(path) | :scoured_ground(path) | :vale(path) | :kettles(path) => path[path.size / 2]
+    :valley(path) | :scoured_ground(path) | :vale(path) | :kettles(path) => midway(path)
     :furrow(from, to) => from.mix(to, 0.6)
-    :moraines(from, to, _) => from.mix(to, 0.3)
+    :moraines(from, to, count) => midway(ridges(from, to, count)[0])
   }
 }
+
+fn midway(path: [Point]) -> Point { path[path.size / 2] }
