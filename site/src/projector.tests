@@ -39,6 +39,16 @@ test "a second courtship starts afresh, and keeps nothing of the first one's lan
   expect tab.address().starts_with("/?glacier=") and tab.address() != "/?glacier=1"
 }
 
+test "a link that's copied after Court another introduces the glacier who's on the card" {
+  set_time_limit(180s)
+  tab = take_seat()
+  see_the_end(tab)
+  tab.click("Court another")
+  introduction = tab.texts(css(".opening p"))
+  tab.reload()
+  expect tab.texts(css(".opening p")) == introduction
+}
+
 test "the postcard is a PNG of the picture, with a border and a caption" {
   set_time_limit(120s)
   tab = take_seat()
