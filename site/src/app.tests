@@ -2,7 +2,9 @@ import test_tabs { becomes_true, css, open_blank_tab, open_tab, wait }
 import ./rules/geometry { point }
 import ./rules/stones
 import ./rules/temperament { Temperament }
-import ./seats { color_at, colors_along, has_ice_at, is_ink, lead_to, remark, take_seat, year }
+import ./seats {
+  begin_film, color_at, colors_along, has_ice_at, is_ink, lead_to, remark, take_seat, year,
+}
 
 with test_tabs
 
@@ -59,7 +61,7 @@ test "the picture flickers, unless the device asks for less motion" {
   tab.set_reduced_motion(is_steady)
   tab.visit("/")
   tab.set_frame_rate(4)
-  tab.click("Begin")
+  begin_film(tab)
   before = [700.0, 800.0, 900.0].map(x => color_at(tab, x, 750.0))
   wait(2s)
   expect (before == [700.0, 800.0, 900.0].map(x => color_at(tab, x, 750.0))) == is_steady
@@ -71,7 +73,7 @@ test "no years pass before it begins, in an intermission or in a hidden tab" {
   tab.set_frame_rate(4)
   wait(2s)
   expect year(tab) == 0
-  tab.click("Begin")
+  begin_film(tab)
   wait(2s)
   expect 100 <= year(tab) <= 120
 
@@ -106,7 +108,7 @@ test "a link names the glacier, and a garbled one still opens" {
   her = Temperament(1)
   expect tab.has_text(css(".opening"), "{her.name}, who is said to be {her.nature.name}.")
   tab.visit(each("/?glacier=ice", "/?glacier=-9223372036854775808"))
-  expect tab.is_visible("Begin")
+  begin_film(tab)
 }
 
 test "the piano is off until it's asked for, and plays on through a skip" {

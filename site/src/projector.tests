@@ -1,5 +1,5 @@
 import test_tabs { becomes_true, css, wait }
-import ./seats { has_ice_at, has_water_at, lead_to, see_the_end, take_seat, year }
+import ./seats { begin_film, has_ice_at, has_water_at, lead_to, see_the_end, take_seat, year }
 
 with test_tabs
 
@@ -26,7 +26,7 @@ test "a second courtship starts afresh, and keeps nothing of the first one's lan
   wait(1s)
   expect year(tab) == 0 and tab.count(css(".gazetteer")) == 0 and has_ice_at(tab, 290.0, 440.0)
 
-  tab.click("Begin")
+  begin_film(tab)
   expect tab.address() == "/?glacier=1"
   lead_to(tab, 150.0, 650.0)
   wait(9s)
@@ -35,7 +35,7 @@ test "a second courtship starts afresh, and keeps nothing of the first one's lan
   expect has_water_at(tab, 120.0, 650.0) and not has_water_at(tab, 250.0, 430.0)
 
   tab.click("Court another")
-  tab.click("Begin")
+  begin_film(tab)
   expect tab.address().starts_with("/?glacier=") and tab.address() != "/?glacier=1"
 }
 

@@ -1,13 +1,22 @@
 // Helpers for the page tests, which work in the valley's own units.
 import test_tabs { BrowserTab, TestColor, css, open_tab, wait }
 import ./rules/geometry { Point, point }
+import ./rules/temperament { Temperament }
 
 // The projector keeps time at four frames a second, and the tests are much quicker.
 pub fn take_seat(address: Str = "/?glacier=1") -> BrowserTab {
   tab = open_tab(address)
   tab.set_frame_rate(4)
-  tab.click("Begin")
+  begin_film(tab)
   tab
+}
+
+// However a test came to the opening card, the address has to name the glacier who's on it.
+pub fn begin_film(tab: BrowserTab) {
+  seed = tab.address().replace("/?glacier=", "").to_int() else panic("{tab.address()} names nobody")
+  her = Temperament(seed)
+  expect tab.has_text(css(".opening"), "{her.name}, who is said to be {her.nature.name}.")
+  tab.click("Begin")
 }
 
 fn zoom(tab: BrowserTab) -> F64 { tab.bounding_box(css("canvas")).width / 1280.0 }
