@@ -24,11 +24,13 @@ fn first_seed() -> Int {
   (router.query("glacier") else "").to_int() else Random.below(seed_count)
 }
 
-pub fn begin() {
-  @motor = :running
+task keep_address {
+  restart on @reel
+
   router.replace("?glacier={@film.seed}")
 }
 
+pub fn begin() { @motor = :running }
 pub fn court_again() { load(@film.seed) }
 pub fn court_another() { load(Random.below(seed_count)) }
 
