@@ -36,6 +36,16 @@ test "with Shift he hurries, and can rush" {
   expect becomes_true(7s, () => remark(tab).starts_with("It was all too sudden."))
 }
 
+test "Shift hurries him even if it was pressed in an intermission" {
+  set_time_limit(120s)
+  tab = take_seat()
+  tab.click("Pause")
+  tab.key_down("shift")
+  tab.click("Resume")
+  tab.key_down("right")
+  expect becomes_true(7s, () => remark(tab).starts_with("It was all too sudden."))
+}
+
 test "he stops when the pointer leaves, a finger lifts or a touch is interrupted" {
   set_time_limit(120s)
   tab = take_seat()
