@@ -1,5 +1,5 @@
-import test_tabs { becomes_true, css, wait }
-import ./seats { has_ice_at, lead_to, remark, take_seat }
+import test_tabs { becomes_true, css, open_tab, wait }
+import ./seats { begin_film, has_ice_at, lead_to, remark, take_seat }
 
 with test_tabs
 
@@ -36,13 +36,22 @@ test "with Shift he hurries, and can rush" {
   expect becomes_true(7s, () => remark(tab).starts_with("It was all too sudden."))
 }
 
-test "Shift hurries him even if it was pressed in an intermission" {
-  set_time_limit(120s)
-  tab = take_seat()
-  tab.click("Pause")
-  tab.key_down("shift")
-  tab.click("Resume")
-  tab.key_down("right")
+test "a held key counts whenever it was pressed: before the film, in an intermission or after" {
+  set_time_limit(300s)
+  (shift_at, arrow_at) = each((0, 2), (1, 2), (2, 0), (2, 1))
+  tab = open_tab("/?glacier=1")
+  tab.set_frame_rate(4)
+  for moment in 0..3 {
+    if moment == 1 {
+      begin_film(tab)
+      tab.click("Pause")
+    }
+
+    if moment == 2 { tab.click("Resume") }
+    if moment == shift_at { tab.key_down("shift") }
+    if moment == arrow_at { tab.key_down("right") }
+  }
+
   expect becomes_true(7s, () => remark(tab).starts_with("It was all too sudden."))
 }
 
