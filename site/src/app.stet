@@ -8,7 +8,7 @@ import ./tour { Gazetteer }
 view Page() {
   <main
     class="theater dark"
-    on.keydown={if projector.is_leading { leading.press(event) }}
+    on.keydown={leading.press(event, projector.is_leading)}
     on.keyup={leading.release(event)}
   >
     <div id="stage" class="stage">

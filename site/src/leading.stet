@@ -26,10 +26,11 @@ fn axis(backward: Str, forward: Str) -> F64 {
     - (if @held_keys.has(backward) { 1.0 } else { 0.0 })
 }
 
-pub fn press(event: KeyEvent) {
+// A key is noted even while he can't be led, but then the arrows still scroll the page.
+pub fn press(event: KeyEvent, is_leading: Bool) {
   if event.alt or event.ctrl or event.meta { return }
   @held_keys.add(event.key)
-  if event.key.starts_with("Arrow") {
+  if is_leading and event.key.starts_with("Arrow") {
     event.prevent_default()
     let_go()
   }
