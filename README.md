@@ -8,6 +8,14 @@ It's a web page on a 2D canvas, written in Stet. Stet's pages are experimental, 
     stet test           # needs Node 22.15 or later, and Chromium
     stet prove
 
+## Questions for the owner
+
+- **Should a film be kept?** A reload, "Court her again" and "Court another" each discard it without asking, and only a postcard survives. The page could ask first, or store the last landscape.
+- **Should a last-second step count?** Two who haven't touched draw back from year 9,940, so a last step that begins after about 9,860 fails, even if she's willing. A touch could count in the first years of the thaw instead.
+- **Should bouncing off her count as a sway?** A pointer that's left on her makes him rush and recoil, again and again. That can leave an esker, and she answers it and grows fonder. His recoils could be left out.
+- **Should moraines follow her curve?** They lie on the straight line between the ends of a retreat, which can be about 75 units from where her snout went. The chronicle could record her path.
+- **Should a landform that's chosen from the list stay lit?** The picture scrolls into view, and the next move of the mouse over it replaces the choice. It could last until a click.
+
 ## How to play
 
 He follows the pointer, a finger or the arrow keys. Lead him from just in front of his nose. From farther off, or with Shift and an arrow, the thread turns red and he hurries.
@@ -38,14 +46,20 @@ The picture is 1,280 units wide. Below, "whole films" are played by a seeded imp
 
 - The chronicle starts empty, a year only adds to it, and the thaw adds nothing.
 - In any film, each event is at a place where that glacier's snout really was, in the event's year or while the deed lasted. A journey's every point is one that the snout passed, and it's dated by its first stride. A pushed boulder was within his reach in that year.
-- There's exactly one landform for each event, of the right kind and in the same place. So each recorded hesitation is a lake, and each recorded approach is a valley.
+- While a snout is being followed, each journey begins where the last one ended, so no ground is skipped.
+- There's exactly one landform for each event, of the right kind and at the event's own places. So each recorded hesitation is a lake, and each recorded approach is a valley.
 
-That each gesture is recognized for what it is, and that none of his hesitations, straight journeys, pushes or rushes is left out, is only tested, against an onlooker's notes of whole films. Where stones and icebergs end up is only tested too, and so is carving the landforms into the picture.
+Apart from the touch, the proofs don't say that a deed reaches the chronicle, or that its landform can be seen. So these are only tested:
+
+- Each gesture is recognized for what it is, and none of his hesitations, journeys, zigzags, pushes or rushes is left out.
+- Where stones and icebergs end up, how large a lake is, and where a retreat's ridges lie and how many there are.
+- The landforms are carved into the picture, and pointing names the kind that shows there.
 
 **Her gift stands on his side.** It's proved that each gift is sent to a spot in his half of the picture. That it arrives, and is drawn there, is only tested.
 
-**A touch is recorded when their ice first meets.** The rules take each glacier as 32 discs along its middle line, from peak to snout. It's proved that, up to year 10,000, the touch is recorded in the first year that one of his discs overlaps one of hers, where those two meet, and that it never changes. Two things are only tested:
+**A touch is recorded when their ice first meets.** The rules take each glacier as 32 discs along its middle line, from peak to snout. It's proved that, up to year 10,000, the touch is recorded in the first year that one of his discs overlaps one of hers, where those two meet, and that it never changes. These are only tested:
 
+- They touch only when she's willing.
 - The discs match the ice that's drawn. The drawn tops overlap by less than 10 units before a touch, and are less than 6 apart at one.
 - Two who never touched stay apart in the thaw.
 
