@@ -108,8 +108,8 @@ spec fn is_along(deed: Deed, way: [Point]) -> Bool {
 pub fn Journey.watch(edit self, year: Int, place: Point, speed: F64, other: Point) -> Event? {
   claim @who == old @who
 
-  // No ground is left out. It keeps up with the snout, and only forgets where it set off once it has
-  // reported the way from there.
+  // No ground is left out. It keeps up with the snout, and only forgets where it set off once it
+  // has reported the way from there.
   claim identical(@end(), place) or @end().distance_to(place) < 10.0
   claim if result is some(event) {
     is_along(event.deed, old @path) and identical(@path[0], old @end())
@@ -128,8 +128,8 @@ pub fn Journey.watch(edit self, year: Int, place: Point, speed: F64, other: Poin
     return if has_arrived { @finish() } else { none }
   }
 
-  // One stride isn't a journey, so the first two are judged together. That way a zigzag adds up, and
-  // a step there and back doesn't.
+  // One stride isn't a journey, so the first two are judged together. That way a zigzag adds up,
+  // and a step there and back doesn't.
   is_under_way = @path.size > strides_in_a_journey
   from = if is_under_way { @end() } else { @path[0] }
   if from.distance_to(place) < stride {

@@ -82,8 +82,8 @@ pub table heft(who: Who) -> F64 {
   :both => 1.35
 }
 
-// The crest of each ridge of a retreat. If she was already up her mountain, the rubble comes to rest
-// below her, where her ice won't hide it.
+// The crest of each ridge of a retreat. If she was already up her mountain, the rubble comes to
+// rest below her, where her ice won't hide it.
 pub fn ridges(from: Point, to: Point, count: Int) -> List<List<Point>> {
   (home, clearance) = (refuge(:hers), 120.0)
   below = home + home.direction_to(doorstep(:hers)) * clearance
