@@ -46,7 +46,7 @@ The picture is 1,280 units wide. Below, "whole films" are played by a seeded imp
 
 - The chronicle starts empty, a year only adds to it, and the thaw adds nothing.
 - In any film, each event is at a place where that glacier's snout really was, in the event's year or while the deed lasted. A journey's every point is one that the snout passed, and it's dated by its first stride. A pushed boulder was within his reach in that year.
-- While a snout is being followed, each journey begins where the last one ended, so no ground is skipped.
+- Each journey begins where the last one ended, so no ground is skipped. That leaves out her retreats, and the moments of the touch and the ending.
 - There's exactly one landform for each event, of the right kind and at the event's own places. So each recorded hesitation is a lake, and each recorded approach is a valley.
 
 Apart from the touch, the proofs don't say that a deed reaches the chronicle, or that its landform can be seen. So these are only tested:
