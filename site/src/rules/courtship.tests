@@ -67,3 +67,14 @@ test "a lead that's far outside the picture, or isn't a number, keeps him on the
   snout = film.he.ice.snout()
   expect valley.floor.nearest(snout).distance_to(snout) < 1.0
 }
+
+test "a pointer that's left beyond her makes him rush, and neither of them sway" {
+  set_time_limit(120s)
+  var film = Courtship(1)
+  hold(edit film, each(point(1100.0, 500.0), point(1010.0, 410.0)), last_year)
+  expect not film.chronicle.events.any(event => event.deed is :swayed(_))
+  expect not beats(film).any(beat => beat is :made(:sway) | :answered(:sway))
+
+  rush = film.chronicle.events.first_where(it => it.deed is :rushed(_)) else panic("he didn't rush")
+  expect 300 < rush.year < 330 and rush.deed is :rushed(icebergs) and icebergs.size == 4
+}
