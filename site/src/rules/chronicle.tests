@@ -8,6 +8,7 @@ data Onlooker {
   film: Courtship,
   his: List<Point>,
   hers: List<Point>,
+  leads: List<Point?> = [none],
   pushes: List<(Int, Point, Point)> = [],
   touch: (Int, Point)? = none,
 }
@@ -19,6 +20,7 @@ fn watch_film(seed: Int) -> Onlooker {
   while seen.film.is_courting() {
     resting = seen.film.boulders.map(boulder => boulder.to)
     player.play_year(edit seen.film)
+    seen.leads.push(player.lead)
     seen.his.push(seen.film.he.ice.snout())
     seen.hers.push(seen.film.she.ice.snout())
     for i, boulder in seen.film.boulders {
@@ -78,6 +80,21 @@ fn Onlooker.turns(self, who: Who, along: Point, first: Int, last: Int) -> Int {
   turns
 }
 
+// The turns up to this year between steps that went toward the lead, since he last recoiled.
+fn Onlooker.led_turns(self, who: Who, along: Point, last: Int) -> Int {
+  rush = @film.cues.last_where(cue => cue.beat == :rushed and cue.year <= last)
+  var turns = 0, heading = 0.0
+  for year in max(@era(who).0, rush.map(cue => cue.year + 240) else 0)..=last {
+    lead = @leads[year] else continue
+    step = (@at(who, year) - @at(who, year - 1)).dot(along)
+    if step * (lead - @at(who, year - 1)).dot(along) <= 0.0 { continue }
+    if step * heading < 0.0 { turns += 1 }
+    heading = step
+  }
+
+  turns
+}
+
 fn Onlooker.expect_journey(self, event: Event, path: [Point]) {
   expect path[0] == event.place and path[1] == @at(event.who, event.year)
   var year = event.year
@@ -110,6 +127,7 @@ fn Onlooker.expect_to_have_seen(self, event: Event) {
       axis = if reach.x > 0.0 { Point { x: 1.0 } } else { Point { y: 1.0 } }
       expect distance == 0.0 and @turns(who, axis, @era(who).0, year) >= 3
       expect @turns(who, axis, year - 400, year) >= 2
+      expect @led_turns(who, axis, year) >= 3
     }
     :nudged(_) | :bumped(_) => expect who == :he and distance <= 80.0
     :gave(_) => expect who == :she and distance < 2.0

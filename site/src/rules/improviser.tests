@@ -12,6 +12,7 @@ pub type Improviser {
   patient_until: Int,
   move: Move = :wait,
   move_ends: Int = 0,
+  pub readonly lead: Point? = none,
 }
 
 pub fn Improviser.new(seed: Int) -> Improviser {
@@ -23,12 +24,14 @@ pub fn Improviser.new(seed: Int) -> Improviser {
 pub fn Improviser.play_year(edit self, edit film: Courtship) {
   if film.year >= @move_ends { @choose_move(film) }
   front = film.front()
-  film.pass_year(match @move {
+  @lead = match @move {
     :wait => none
     :sway(center, reach) => if film.year / 50 % 2 == 0 { center + reach } else { center - reach }
     :creep(goal) => front + front.direction_to(goal) * min(100.0, front.distance_to(goal))
     :hurry(goal) => goal
-  })
+  }
+
+  film.pass_year(@lead)
 }
 
 fn Improviser.choose_move(edit self, film: Courtship) {
