@@ -12,7 +12,6 @@ It's a web page on a 2D canvas, written in Stet. Stet's pages are experimental, 
 
 - **Should a film be kept?** A reload, "Court her again" and "Court another" each discard it without asking, and only a postcard survives. The page could ask first, or store the last landscape.
 - **Should a last-second step count?** Two who haven't touched draw back from year 9,940, so a last step that begins after about 9,860 fails, even if she's willing. A touch could count in the first years of the thaw instead.
-- **Should bouncing off her count as a sway?** A pointer that's left on her makes him rush and recoil, again and again. That can leave an esker, and she answers it and grows fonder. His recoils could be left out.
 - **Should moraines follow her curve?** They lie on the straight line between the ends of a retreat, which can be about 75 units from where her snout went. The chronicle could record her path.
 - **Should a landform that's chosen from the list stay lit?** The picture scrolls into view, and the next move of the mouse over it replaces the choice. It could last until a click.
 
@@ -23,7 +22,7 @@ He follows the pointer, a finger or the arrow keys. Lead him from just in front 
 | When he | She | It leaves |
 |-|-|-|
 | keeps still for 150 years | lingers a little too | a lake, and her tarn |
-| goes to and fro | sways back, less widely | an esker each |
+| is led to and fro | sways back, less widely | an esker each |
 | pushes a boulder her way | sends over a pink pebble | a furrow, and her standing stone |
 | goes toward her | keeps her distance, until she's willing | a valley |
 | goes anywhere else | | scoured rock |
@@ -55,6 +54,12 @@ Apart from the touch, the proofs don't say that a deed reaches the chronicle, or
 - Where stones and icebergs end up, how large a lake is, and where a retreat's ridges lie and how many there are.
 - The landforms are carved into the picture, and pointing names the kind that shows there.
 
+**Only a to and fro that the player leads is a sway.** It's proved that the code that looks for sways finds none, however he's thrown about, if the only lead that it's ever shown keeps still. These are only tested:
+
+- It's shown the player's lead, and a pointer that comes to rest later in a film makes no sway either.
+- Rushing, recoiling and giving way to her never count toward a sway.
+- A sway that's led does count, by key or by pointer, alone or as a couple.
+
 **Her gift stands on his side.** It's proved that each gift is sent to a spot in his half of the picture. That it arrives, and is drawn there, is only tested.
 
 **A touch is recorded when their ice first meets.** The rules take each glacier as 32 discs along its middle line, from peak to snout. It's proved that, up to year 10,000, the touch is recorded in the first year that one of his discs overlaps one of hers, where those two meet, and that it never changes. These are only tested:
@@ -81,6 +86,8 @@ Her answers, the six centuries, the seam, the words and the painting are only te
 - The mountains, the woods and any boulder that nobody moved are scenery. They were there before.
 - A movement of less than about 20 units isn't a journey, and leaves no valley. Hesitations on the same spot share their water.
 - Where landforms overlap, pointing names the one on top. One that's drowned can still be chosen from the list.
+- A rush wipes out a sway that's half done. A lunge that's called off in time counts as a stroke, and so does hurrying toward her from too far off to frighten her.
+- Cards that give advice, such as "To sway, lead him to and fro.", show whether or not he has swayed.
 - Only her answering lingers leave tarns. Waiting for him doesn't.
 - She answers nothing until she has looked up, or while she's up her mountain, but she remembers. If he repeats a gesture that's still waiting, one answer does for both.
 - Even in a rush he stops short of her. If she's willing and he's already within about 30 units, he has no room to rush, and the step is a touch.

@@ -4,6 +4,7 @@ import ./geometry { Area, Point, mix, point }
 import ./glacier { Glacier, joint_count }
 import ./suitor
 import ./valley { middle }
+import ./watcher { Urge }
 
 // Their trunk needs room behind it, so they keep to the lower valley.
 const ground = Area { left: 300.0, top: 540.0, right: 980.0, bottom: 700.0 }
@@ -17,13 +18,15 @@ pub fn center(his: Glacier, hers: Glacier) -> Point { his.snout().mix(hers.snout
 
 pub fn speed(his: Glacier, hers: Glacier) -> F64 { his.velocity.mix(hers.velocity, 0.5).length() }
 
-pub fn pass_year(edit his: Glacier, edit hers: Glacier, years_together: Int, lead: Point?) {
+pub fn pass_year(edit his: Glacier, edit hers: Glacier, years_together: Int, lead: Point?) -> Urge {
   front = center(his, hers)
-  goal = if years_together < oblivious_years { front + point(0.0, 100.0) } else { lead else front }
+  is_oblivious = years_together < oblivious_years
+  goal = if is_oblivious { front + point(0.0, 100.0) } else { lead else front }
   shared = suitor.following(front, ground.nearest(goal)) * 0.75
   trunk = trunk_behind(front, years_together)
   drape.creep_beside(edit his, shared, trunk)
   drape.creep_beside(edit hers, shared, trunk)
+  :following(if is_oblivious { none } else { lead })
 }
 
 // The trunk points back toward the gap between the peaks, and lengthens as the seam closes.

@@ -128,10 +128,10 @@ fn Courtship.court(edit self, lead: Point?) {
   claim is_year_of_moving(old self, self, :he)
 
   her = @she.ice.snout()
-  @he.pass_year(@year, lead, @she)
+  urge = @he.pass_year(@year, lead, @she)
   if @he.is_rushing(@year, her) { @rush() }
   speed = @he.ice.velocity.length()
-  if @watcher.watch(@year, @he.ice.snout(), speed, her, edit @chronicle) is some(overture) {
+  if @watcher.watch(@year, @he.ice.snout(), speed, urge, her, edit @chronicle) is some(overture) {
     @offer(overture)
   }
 
@@ -146,7 +146,14 @@ fn Courtship.draw_back(edit self) {
   drape.creep(edit @he.ice, Point { x: -parting_speed })
   drape.creep(edit @she.ice, Point { x: parting_speed })
   speed = @he.ice.velocity.length()
-  _ = @watcher.watch(@year, @he.ice.snout(), speed, @she.ice.snout(), edit @chronicle)
+  _ = @watcher.watch(
+    @year,
+    @he.ice.snout(),
+    speed,
+    :following(none),
+    @she.ice.snout(),
+    edit @chronicle,
+  )
 }
 
 fn Courtship.touch(edit self, place: Point) {
@@ -175,9 +182,9 @@ fn Courtship.flow_together(edit self, years_together: Int, lead: Point?) {
   proved require @chronicle.first_touch() is not none
   claim is_year_of_moving(old self, self, :both)
 
-  couple.pass_year(edit @he.ice, edit @she.ice, years_together, lead)
+  urge = couple.pass_year(edit @he.ice, edit @she.ice, years_together, lead)
   front = @front()
-  _ = @watcher.watch(@year, front, couple.speed(@he.ice, @she.ice), front, edit @chronicle)
+  _ = @watcher.watch(@year, front, couple.speed(@he.ice, @she.ice), urge, front, edit @chronicle)
 }
 
 fn Courtship.offer(edit self, overture: Overture) {

@@ -2,6 +2,7 @@
 import ./chronicle { Deed, Event, Who }
 import ./geometry { Point }
 import ./history { History }
+import ./valley
 
 pub type Gesture = linger | sway | nudge
 
@@ -51,11 +52,67 @@ pub fn Pause.finish(edit self, who: Who) -> Event? {
   Event { year: @since, who, place: @place, deed: :hesitated(years) }
 }
 
+// Adds up, along one axis, just those of a snout's steps that the player leads.
+pub type Leash {
+  position: F64,
+  lead: F64? = none,
+  // This is how far ahead of the snout the lead was when it last moved.
+  pull: F64 = 0.0,
+  last_step: F64 = 0.0,
+  pub readonly progress: F64 = 0.0,
+}
+
+pub fn Leash.new(position: F64) -> Leash { Leash { position } }
+
+// It has been shown no lead but this one, so it has only been pulled one way.
+pub spec fn Leash.knows_only(self, lead: F64) -> Bool {
+  (@lead == lead or (@lead is none and @pull == 0.0))
+    and (@last_step == 0.0 or agree(@last_step, @pull))
+    and 0.0 <= @position <= valley.width
+    and is_modest(@progress)
+}
+
+// Beyond this size a step is lost in the rounding, so a sum of steps is never infinite.
+spec fn is_modest(progress: F64) -> Bool { -1e30 <= progress <= 1e30 }
+
+pub fn Leash.watch(edit self, position: F64, lead: F64?) {
+  claim every still: F64 {
+    if (old self).knows_only(still)
+        and (lead else still) == still
+        and 0.0 <= position <= valley.width {
+      @knows_only(still)
+        and (if old @pull > 0.0 { @pull > 0.0 })
+        and (if old @pull < 0.0 { @pull < 0.0 })
+        and (@pull < 0.0 or @progress >= old @progress)
+        and (@pull > 0.0 or @progress <= old @progress)
+    }
+  }
+
+  from = replace(edit @position, position)
+  step = position - from
+  if lead is some(goal) and lead != @lead {
+    @lead = goal
+    @pull = goal - from
+  }
+
+  // If he's pushed past a lead that keeps still, his way back to it is none of the player's doing.
+  is_following = lead is some(goal) and agree(step, goal - from) and agree(step, @pull)
+
+  // His weight carries a led step on for a while, after the lead has turned.
+  is_coasting = agree(step, @last_step) and step.abs() < @last_step.abs()
+  @last_step = if is_following or is_coasting { step } else { 0.0 }
+  @progress += @last_step
+}
+
+fn agree(one: F64, other: F64) -> Bool {
+  (one > 0.0 and other > 0.0) or (one < 0.0 and other < 0.0)
+}
+
 const turns_in_a_sway = 3
 const slowest_swing_years = 190
 const smallest_swing = 4.0
 
-// Watches one coordinate of a snout for swaying. With one for each axis, a zigzag counts too.
+// Watches the progress along one leash for swaying. With one for each axis, a zigzag counts too.
 pub type Swing {
   direction: F64 = 0.0,
   farthest: F64,
@@ -66,12 +123,32 @@ pub type Swing {
 
 pub fn Swing.new(position: F64) -> Swing { Swing { farthest: position, last_turn: position } }
 
-// Returns the length of the last swing, in the year that a sway is complete.
-pub fn Swing.watch(edit self, position: F64) -> F64? {
+// It has seen no step against the leash's pull.
+pub spec fn Swing.is_one_way(self, leash: Leash) -> Bool {
+  @turns == 0
+    and is_modest(@farthest)
+    and (@direction == 0.0
+      or (@direction == 1.0 and leash.pull > 0.0)
+      or (@direction == -1.0 and leash.pull < 0.0))
+    and (leash.pull < 0.0 or @farthest <= leash.progress)
+    and (leash.pull > 0.0 or @farthest >= leash.progress)
+}
+
+// Returns the length of the last swing, in the year that a sway is complete. A lunge may yet be a
+// rush, so a turn into one isn't counted until it has been called off.
+pub fn Swing.watch(edit self, position: F64, is_lunging: Bool = false) -> F64? {
+  claim every leash: Leash {
+    if (old self).is_one_way(leash)
+        and identical(position, leash.progress)
+        and is_modest(position) {
+      result is none and @is_one_way(leash)
+    }
+  }
+
   @years_since_turn += 1
   if @years_since_turn > slowest_swing_years { @turns = 0 }
   if (position - @farthest) * @direction > 0.0 { @farthest = position }
-  if (position - @farthest).abs() < smallest_swing { return none }
+  if is_lunging or (position - @farthest).abs() < smallest_swing { return none }
 
   // Setting off for the first time isn't a turn.
   if @direction != 0.0 { @turns += 1 }

@@ -6,6 +6,7 @@ import ./geometry { Point, at_angle, mix, ramp }
 import ./glacier { Glacier }
 import ./stones { Stone }
 import ./valley
+import ./watcher { Urge }
 
 // He creeps after a lead that's within this distance of his snout, and hurries after any other.
 pub const gentle_reach = 150.0
@@ -66,7 +67,7 @@ pub fn Suitor.shed_icebergs(edit self, year: Int) -> List<Point> {
   shed.map(iceberg => iceberg.to)
 }
 
-pub fn Suitor.pass_year(edit self, year: Int, lead: Point?, she: Beloved) {
+pub fn Suitor.pass_year(edit self, year: Int, lead: Point?, she: Beloved) -> Urge {
   (snout, her) = (@ice.snout(), she.ice.snout())
   var wanted = following(snout, lead)
   if @is_embarrassed(year) {
@@ -79,6 +80,9 @@ pub fn Suitor.pass_year(edit self, year: Int, lead: Point?, she: Beloved) {
 
   wanted.x = min(wanted.x, @fastest_advance(she))
   drape.creep(edit @ice, wanted)
+  if @is_embarrassed(year) { return :recoiling }
+  is_lunging = @is_alarming(wanted, her) or @is_alarming(@ice.velocity, her)
+  if is_lunging { :lunging(lead) } else { :following(lead) }
 }
 
 // Even in a rush, he slows in time to stop short of her ice, and he gives way if it comes at him.
