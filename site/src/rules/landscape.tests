@@ -1,7 +1,7 @@
 import math { tau }
 import ./courtship { Courtship }
 import ./geometry { at_angle, point }
-import ./players { coax, hold, play_out }
+import ./players { coax, frightened_at, hold, play_out }
 
 fn forms_left_by(who: Who, film: Courtship) -> List<Form> {
   survey(film.chronicle)
@@ -94,4 +94,26 @@ test "a lake between the two rivers doesn't join them" {
 
   chronicle.record(Event { year: 2, who: :he, place: point(640.0, 550.0), deed: :hesitated(9000) })
   expect survey(chronicle)[2].form is :lake(_, radius) and 35.0 < radius < 55.0
+}
+
+// The spot that a ridge curves around is 36 behind the middle of its crest.
+fn hub_of(crest: [Point]) -> Point {
+  middle = crest[crest.size / 2]
+  middle + middle.direction_to(crest[0].mix(crest[crest.size - 1], 0.5)) * 36.0
+}
+
+fn crests_of(form: Form) -> List<List<Point>> {
+  if form is :moraines(from, to, count) { ridges(from, to, count) } else { [] }
+}
+
+test "frightened far from home, she leaves six ridges along the bent way that she took" {
+  var film = frightened_at(point(760.0, 420.0)), passed = List<Point>()
+  while film.she.mood is :retreating(_) {
+    passed.push(film.she.ice.snout())
+    film.pass_year(none)
+  }
+
+  crests = forms_left_by(:she, film).flat_map(form => crests_of(form))
+  expect crests.size == 6
+  for crest in crests { expect distance_from(passed, hub_of(crest)) < 1.5 }
 }

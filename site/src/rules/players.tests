@@ -42,3 +42,15 @@ pub fn play_out(edit film: Courtship) {
 }
 
 pub fn beats(film: Courtship) -> List<Beat> { film.cues.map(cue => cue.beat) }
+
+// Brings her to this place by wooing her, and then rushes at her once.
+pub fn frightened_at(place: Point) -> Courtship {
+  var film = Courtship(1)
+  beside = place - point(145.0, 0.0)
+  coax(edit film, beside, 1500)
+  woo(edit film, place: beside)
+  coax(edit film, beside, 1200)
+  expect film.she.ice.snout().distance_to(place) < 5.0
+  while film.he.icebergs.is_empty() { film.pass_year(point(1170.0, place.y)) }
+  film
+}
