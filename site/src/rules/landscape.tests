@@ -1,6 +1,7 @@
 import math { tau }
 import ./courtship { Courtship }
 import ./geometry { at_angle, point }
+import ./improviser { Improviser }
 import ./players { coax, frightened_at, hold, play_out }
 
 fn forms_left_by(who: Who, film: Courtship) -> List<Form> {
@@ -116,4 +117,30 @@ test "frightened far from home, she leaves six ridges along the bent way that sh
   crests = forms_left_by(:she, film).flat_map(form => crests_of(form))
   expect crests.size == 6
   for crest in crests { expect distance_from(passed, hub_of(crest)) < 1.5 }
+}
+
+test "in whole films, each ridge marks a spot that she passed, unless she was up her mountain" {
+  set_time_limit(300s)
+  seed = each(0..60)
+  var film = Courtship(seed), player = Improviser(seed)
+  var hers: List<Point> = [film.she.ice.snout()]
+  while film.is_courting() {
+    player.play_year(edit film)
+    hers.push(film.she.ice.snout())
+  }
+
+  for landform in survey(film.chronicle) {
+    :retreated(_, years) = landform.cause.deed else continue
+    passed = hers[landform.cause.year - 1..=landform.cause.year + years]
+    hubs = crests_of(landform.form).map(crest => hub_of(crest))
+    expect hubs.size == max(1, years / 100)
+    if passed[0].distance_to(refuge(:hers)) < 120.0 {
+      expect hubs[0].distance_to(point(1026.0, 355.0)) < 1.0
+      for hub in hubs {
+        expect hub.y > 285.0 and hub.distance_to(refuge(:hers)) < 121.0
+      }
+    } else {
+      for hub in hubs { expect distance_from(passed, hub) < 0.001 }
+    }
+  }
 }
