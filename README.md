@@ -12,7 +12,6 @@ It's a web page on a 2D canvas, written in Stet. Stet's pages are experimental, 
 
 - **Should a film be kept?** A reload, "Court her again" and "Court another" each discard it without asking, and only a postcard survives. The page could ask first, or store the last landscape.
 - **Should a last-second step count?** Two who haven't touched draw back from year 9,940, so a last step that begins after about 9,860 fails, even if she's willing. A touch could count in the first years of the thaw instead.
-- **Should moraines follow her curve?** They lie on the straight line between the ends of a retreat, which can be about 75 units from where her snout went. The chronicle could record her path.
 - **Should a landform that's chosen from the list stay lit?** The picture scrolls into view, and the next move of the mouse over it replaces the choice. It could last until a click.
 
 ## How to play
@@ -44,14 +43,15 @@ The picture is 1,280 units wide. Below, "whole films" are played by a seeded imp
 **Every landform comes from something that happened.** What the glaciers do is recorded in a chronicle. It's proved that:
 
 - The chronicle starts empty, a year only adds to it, and the thaw adds nothing.
-- In any film, each event is at a place where that glacier's snout really was, in the event's year or while the deed lasted. A journey's every point is one that the snout passed, and it's dated by its first stride. A pushed boulder was within his reach in that year.
+- In any film, each event is at a place where that glacier's snout really was, in the event's year or while the deed lasted. A journey's every point is one that the snout passed, and it's dated by its first stride. A retreat's every point is one that her snout passed in it. A pushed boulder was within his reach in that year.
 - Each journey begins where the last one ended, so no ground is skipped. That leaves out her retreats, and the moments of the touch and the ending.
 - There's exactly one landform for each event, of the right kind and at the event's own places. So each recorded hesitation is a lake, and each recorded approach is a valley.
+- A retreat has a ridge for each whole century, or one if it was shorter. Unless she was already up her mountain, each ridge is placed at a spot that her snout passed in that retreat.
 
 Apart from the touch, the proofs don't say that a deed reaches the chronicle, or that its landform can be seen. So these are only tested:
 
 - Each gesture is recognized for what it is, and none of his hesitations, journeys, zigzags, pushes or rushes is left out.
-- Where stones and icebergs end up, how large a lake is, and where a retreat's ridges lie and how many there are.
+- Where stones and icebergs end up, how large a lake is, and that a retreat's ridges curve around their spots, apart from each other and clear of her ice.
 - The landforms are carved into the picture, and pointing names the kind that shows there.
 
 **Only a to and fro that the player leads is a sway.** It's proved that the code that looks for sways finds none, however he's thrown about, if the only lead that it's ever shown keeps still. These are only tested:
@@ -91,7 +91,7 @@ Her answers, the six centuries, the seam, the words and the painting are only te
 - Only her answering lingers leave tarns. Waiting for him doesn't.
 - She answers nothing until she has looked up, or while she's up her mountain, but she remembers. If he repeats a gesture that's still waiting, one answer does for both.
 - Even in a rush he stops short of her. If she's willing and he's already within about 30 units, he has no room to rush, and the step is a touch.
-- A second rush starts the six centuries again, and the thaw can cut them short. If she was already up her mountain, the ridges lie just below her, and such retreats share them.
+- A second rush starts the six centuries again, and the thaw can cut them short. If she was already up her mountain, within 120 units of her refuge, the ridges lie just below her, and such retreats share them. Otherwise they're a ninth of her way apart. A lake can drown a ridge, as it can any other landform.
 - A lake is kept too small to reach both rivers, down to a radius of 12 units. A chain of lakes from one river to another is broken by a strip of land, where two hesitations were farthest apart. If even those two were within about 20 units, the strip may cover their very spots, with their water on either side.
 - A gift that stands in a lake has an island, and a small lake grows to show around it.
 - If they're near each other in the last 60 years, and haven't touched, both draw back a little. Otherwise their weight could carry them together in the thaw.

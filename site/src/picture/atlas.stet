@@ -1,7 +1,7 @@
 // Turns the summer picture into a map, with lettering and a way to point at a landform.
 import browser
 import /site/src/rules/geometry { Area, Point, point }
-import /site/src/rules/landscape { Form, Landform, heft, ridges }
+import /site/src/rules/landscape { Form, Landform, heft }
 import /site/src/rules/valley
 import /site/src/words/gazetteer { Entry }
 import ./ground { offset_from, slant }
@@ -22,10 +22,7 @@ fn footprint(landform: Landform) -> Footprint {
     :furrow(from, to) => along([from, to], 15.0)
     :standing_stone(place) | :confluence(place) => around([place - point(0.0, 7.0)], 25.0)
     :kettles(places) => around(places, 15.0)
-    :moraines(from, to, count) => Footprint {
-      lines: ridges(from, to, count).flat_map(crest => legs(crest)),
-      reach: 10.0,
-    }
+    :moraines(ridges) => Footprint { lines: ridges.flat_map(it => legs(it.crest())), reach: 10.0 }
   }
 }
 
@@ -62,7 +59,7 @@ fn layer(form: Form) -> Int {
   match form {
     :standing_stone(_) | :confluence(_) => 0
     :lake(_, _) | :kettles(_) => 1
-    :esker(_, _) | :moraines(_, _, _) => 2
+    :esker(_, _) | :moraines(_) => 2
     :furrow(_, _) => 3
     :valley(_) | :vale(_) => 4
     :scoured_ground(_) => 5
@@ -114,7 +111,7 @@ fn notable(entries: [Entry]) -> List<Entry> {
     entries.find_where(it => it.landform.form is :lake(_, _) and it.landform.cause.who == :she),
     entries.find_where(it => it.landform.form is :lake(_, _) and it.landform.cause.who == :both),
     entries.find_where(it => it.landform.form is :valley(_)),
-    entries.find_where(it => it.landform.form is :moraines(_, _, _)),
+    entries.find_where(it => it.landform.form is :moraines(_)),
     entries.find_where(it => it.landform.form is :kettles(_)),
     entries.find_where(it => it.landform.form is :esker(_, _)),
   ].filter_map(found => found.map(at => entries[at]))

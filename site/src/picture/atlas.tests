@@ -1,7 +1,7 @@
 import /site/src/rules/courtship { Courtship }
 import /site/src/rules/improviser { whole_film }
 import /site/src/rules/meltwater
-import /site/src/rules/players { coax, hold, play_out, sway, touch }
+import /site/src/rules/players { coax, frightened_at, hold, play_out, sway, touch }
 import /site/src/words/gazetteer
 
 type Move = creep(u8, u8) | hurry(u8, u8) | dance | reach_out
@@ -52,6 +52,20 @@ test "pointing at a lake names the lake, and not the ground that it has drowned"
   expect entry_at(entries, point(150.0, 600.0)).map(at => entries[at].name) == "Lake Um"
 }
 
+test "each of the six ridges on her bent way home shows, and pointing at it names the moraines" {
+  set_time_limit(120s)
+  var film = frightened_at(point(760.0, 420.0))
+  play_out(edit film)
+  entries = gazetteer.entries(film.chronicle, "Eira")
+  carved = terrain.Terrain(landscape.survey(film.chronicle), meltwater.rivers(film.chronicle))
+  [moraines] = entries.filter(it => it.landform.form is :moraines(_)) else panic("she fled once")
+  expect moraines.landform.form is :moraines(ridges) and ridges.size == 6 and ridges.all(ridge => {
+    showing = ridge.crest()
+      .filter(place => carved.heap.at(place) > 3.0 and carved.water.lake.at(place) < 0.0)
+    showing.count(place => entry_at(entries, place) == moraines.number) >= 7
+  })
+}
+
 // Where it's plain what has been carved at a place, that's the kind of landform that's named.
 fn expect_to_name_what_shows(entries: [Entry], carved: terrain.Terrain, place: Point) {
   named = entry_at(entries, place).map(at => entries[at].landform.form)
@@ -63,7 +77,7 @@ fn expect_to_name_what_shows(entries: [Entry], carved: terrain.Terrain, place: P
   lake = carved.water.lake.at(place)
   if lake > 8.0 { expect named is some(:lake(_, _) | :kettles(_)) }
   if lake > -99.0 { return }
-  if carved.heap.at(place) > 3.5 { expect named is some(:esker(_, _) | :moraines(_, _, _)) }
+  if carved.heap.at(place) > 3.5 { expect named is some(:esker(_, _) | :moraines(_)) }
 
   // A ridge or a furrow is thin, so it may be pointed at from a little way off.
   nearby = [-12.0, -6.0, 0.0, 6.0, 12.0]
@@ -86,7 +100,7 @@ test "in whole films, pointing anywhere names what's to be seen there" {
   }
 
   // A label for moraines points to one of the ridges.
-  for entry in entries.filter(it => it.landform.form is :moraines(_, _, _)) {
+  for entry in entries.filter(it => it.landform.form is :moraines(_)) {
     expect carved.heap.at(entry.landform.form.place()) > 3.0
   }
 }

@@ -1,7 +1,7 @@
 // Carves the landforms and the rivers into the ground, a pixel at a time.
 import math { pi }
 import /site/src/rules/geometry { Point, at_angle, ramp }
-import /site/src/rules/landscape { Landform, heft, ridges }
+import /site/src/rules/landscape { Landform, heft }
 import /site/src/rules/meltwater { Rivers }
 import ./ground { raise }
 import ./noise { bumps, scatter }
@@ -45,7 +45,7 @@ fn Terrain.carve(edit self, landform: Landform) {
       @pile(wriggle(center, reach, size, landform.cause.year), 10.0 * size.sqrt(), 7.0)
     :furrow(from, to) => @plow(from, to)
     :standing_stone(place) => @pile([place], 27.0, 6.0)
-    :moraines(from, to, count) => for crest in ridges(from, to, count) { @pile(crest, 7.0, 6.0) }
+    :moraines(ridges) => for ridge in ridges { @pile(ridge.crest(), 7.0, 6.0) }
     :lake(_, _) | :kettles(_) | :confluence(_) => {}
   }
 }

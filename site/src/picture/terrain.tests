@@ -59,7 +59,8 @@ fn Terrain.ridges_in_sight(self, start: Point, her: Point) -> Int {
 
 fn expect_ridges_for_each_retreat(film: Courtship, edit terrain: Terrain) {
   for landform in landscape.survey(film.chronicle) {
-    :retreated(to, years) = landform.cause.deed else continue
+    :retreated(path, years) = landform.cause.deed else continue
+    to = path[path.size - 1]
     terrain.heap = Grid(0.0)
     terrain.carve(landform)
     expect terrain.ridges_in_sight(to, film.she.ice.snout()) == max(1, years / 100)

@@ -42,6 +42,8 @@ pub type Beloved {
   // This is where she means to stand.
   spot: Point,
   journey: Journey,
+  // While she's retreating, this is where her snout has been at the end of each year.
+  trail: List<Point> = [],
 }
 
 pub fn Beloved.new(seed: Int) -> Beloved {
@@ -61,7 +63,10 @@ pub fn Beloved.is_willing(self) -> Bool { @fondness >= @temperament.reserve }
 // Whatever she's in the middle of, as of this year, really happened.
 pub spec fn Beloved.fits(self, past: History, year: Int) -> Bool {
   @journey.fits(past, :she) and match @mood {
-    :retreating(from) => past.was_at_in(:she, @mood_since, from)
+    :retreating(from) => @mood_since <= year + 1
+      and past.was_at_in(:she, @mood_since, from)
+      and past.was_along(:she, @mood_since, year, @trail)
+      and identical(@trail.last() else from, @ice.snout())
     :answering(_) => year - @mood_since < 200
     else => true
   }
@@ -76,7 +81,7 @@ spec fn keeps_true(
   year: Int,
 ) -> Bool {
   identical(after.ice, before.ice) and every past: History {
-    if before.fits(past, year - 1)
+    if (before.fits(past, year - 1) or before.fits(past, year))
         and past.was_at_in(:she, year, before.ice.snout())
         and past.bears_out(written) {
       after.fits(past, year) and past.bears_out(rewritten)
@@ -97,6 +102,7 @@ pub fn Beloved.take_fright(edit self, year: Int, edit chronicle: Chronicle) {
   @finish(year, edit chronicle)
   @fondness = max(0, min(@fondness, @temperament.reserve) - 3)
   @spot = @spot.mix(valley.doorstep(:hers), 0.6)
+  @trail = []
   @become(year, :retreating(@ice.snout()))
 }
 
@@ -124,8 +130,9 @@ pub fn Beloved.pass_year(edit self, year: Int, him: Point, edit chronicle: Chron
   @choose_spot(him)
   wanted = @wanted_velocity(year)
   drape.creep(edit @ice, wanted)
-  if @mood is :retreating(_) { return }
-  if @journey.watch(year, @ice.snout(), @ice.velocity.length(), him) is some(event) {
+  if @mood is :retreating(_) {
+    @trail.push(@ice.snout())
+  } else if @journey.watch(year, @ice.snout(), @ice.velocity.length(), him) is some(event) {
     chronicle.record(event)
   }
 }
@@ -180,7 +187,7 @@ fn Beloved.give(edit self, year: Int, him: Point) -> Event {
 // Records as much of a linger, a sway or a retreat as she has really performed.
 fn Beloved.record_mood(self, year: Int, edit chronicle: Chronicle) {
   claim every past: History {
-    if @fits(past, year - 1)
+    if (@fits(past, year - 1) or @fits(past, year))
         and past.was_at_in(:she, year, @ice.snout())
         and past.bears_out(old chronicle) {
       past.bears_out(chronicle)
@@ -189,7 +196,7 @@ fn Beloved.record_mood(self, year: Int, edit chronicle: Chronicle) {
 
   (here, years) = (@ice.snout(), year - @mood_since)
   (place, deed) = match @mood {
-    :retreating(from) => (from, Deed.retreated(here, years))
+    :retreating(from) => (from, Deed.retreated([from] + @trail, years))
     :answering(his) if his.gesture == :linger => (here, Deed.hesitated(years))
     :answering(his) if his.gesture == :sway => (here, Deed.swayed(small_swing(his.reach)))
     else => return

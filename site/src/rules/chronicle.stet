@@ -13,7 +13,7 @@ pub type Deed =
   | bumped(to: Point)
   | gave(to: Point)
   | rushed(icebergs: List<Point>)
-  | retreated(to: Point, years: Int)
+  | retreated(path: List<Point>, years: Int)
   | touched
 
 // history.stet says just what the year and the place are, for each kind of deed.

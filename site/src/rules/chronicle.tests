@@ -132,8 +132,10 @@ fn Onlooker.expect_to_have_seen(self, event: Event) {
     :nudged(_) | :bumped(_) => expect who == :he and distance <= 80.0
     :gave(_) => expect who == :she and distance < 2.0
     :rushed(_) => expect who == :he and distance == 0.0 and @aim(:he, @his[year - 1], year) > 0.0
-    :retreated(to, years) => {
-      expect who == :she and distance < 2.0 and @hers[year + years].distance_to(to) < 2.0
+    :retreated(path, years) => {
+      expect who == :she and distance < 2.0 and path.size >= years
+      expect path == @hers[year - 1..year - 1 + path.size]
+      expect @hers[year + years].distance_to(path[path.size - 1]) < 2.0
     }
     :touched => expect @touch == (year, event.place)
   }

@@ -245,7 +245,7 @@ fn change_of_mood(was: Mood, now: Mood) -> Beat? {
 
 fn Courtship.finish_deeds(edit self) {
   claim moves_nothing(old self, self) and adds_no_touch(old self, self)
-  claim @she.mood is not :answering(_)
+  claim @she.mood is :aloof | :attentive
   claim every past: History {
     every who: Who {
       if (old self).fits_as_of(past, who, @year) and past.has_still(@year, @he.ice, @she.ice) {
@@ -272,7 +272,7 @@ spec fn Courtship.fits_as_of(self, past: History, who: Who, year: Int) -> Bool {
   past.bears_out(@chronicle)
     and @watcher.fits(past, who, year)
     and @she.fits(past, year)
-    and (who == :he or @she.mood is not :answering(_))
+    and (who == :he or @she.mood is :aloof | :attentive)
 }
 
 // He has moved this year, and she hasn't yet.

@@ -33,6 +33,10 @@ pub spec fn History.was_at_between(self, who: Who, first: Int, last: Int, place:
   any year in first..=last { @was_at(who, year, place) }
 }
 
+pub spec fn History.was_along(self, who: Who, first: Int, last: Int, path: [Point]) -> Bool {
+  every place in path { @was_at_between(who, first, last, place) }
+}
+
 pub spec fn History.was_ever_at(self, who: Who, place: Point) -> Bool {
   @was_at_between(who, 0, @stills.size, place)
 }
@@ -62,8 +66,12 @@ pub spec fn History.shows(self, event: Event) -> Bool {
       who == :he and @has_year(year) and not (@stills[year].his.snout().distance_to(place) > 80.0)
     :gave(_) => who == :she and @was_at_in(who, year, place)
     :rushed(_) => who == :he and @was_at(who, year, place)
-    :retreated(to, years) =>
-      who == :she and @was_at_in(who, year, place) and @was_at_in(who, year + years, to)
+    :retreated(path, years) => who == :she
+      and path.size > 0
+      and identical(place, path[0])
+      and @was_at_in(who, year, place)
+      and @was_along(who, year, year + years, path[1..])
+      and @was_at_in(who, year + years, path[path.size - 1])
     :touched => @has_year(year)
       and identical(contact.find(@stills[year].his, @stills[year].hers), some(place))
   }

@@ -13,8 +13,11 @@ pub type Form =
   | furrow(from: Point, to: Point)
   | standing_stone(place: Point)
   | kettles(places: List<Point>)
-  | moraines(from: Point, to: Point, count: Int)
+  | moraines(ridges: List<Ridge>)
   | confluence(place: Point)
+
+// An arc of rubble, which curves around the front of a snout that was at `spot`.
+pub data Ridge { spot: Point, forward: Point }
 
 pub data Landform { form: Form, cause: Event }
 
@@ -39,7 +42,10 @@ spec fn is_left_by(form: Form, event: Event) -> Bool {
     (:nudged(end) | :bumped(end), :furrow(from, to)) => identical((from, to), (event.place, end))
     (:gave(end), :standing_stone(place)) => identical(place, end)
     (:rushed(icebergs), :kettles(places)) => identical(places, icebergs)
-    (:retreated(end, _), :moraines(from, to, _)) => identical((from, to), (event.place, end))
+    (:retreated(path, years), :moraines(ridges)) => ridges.size == max(1, years / 100)
+      and (is_up_her_mountain(event.place) or every ridge in ridges {
+        any place in path { identical(place, ridge.spot) }
+      })
     (:touched, :confluence(place)) => identical(place, event.place)
     else => false
   }
@@ -57,7 +63,7 @@ fn carved(event: Event, rivers: Rivers) -> Form {
     :nudged(to) | :bumped(to) => :furrow(event.place, to)
     :gave(to) => :standing_stone(to)
     :rushed(icebergs) => :kettles(icebergs)
-    :retreated(to, years) => :moraines(event.place, to, max(1, years / 100))
+    :retreated(path, years) => :moraines(ridges_along(event.place, path, max(1, years / 100)))
     :touched => :confluence(event.place)
   }
 }
@@ -82,20 +88,45 @@ pub table heft(who: Who) -> F64 {
   :both => 1.35
 }
 
-// The crest of each ridge of a retreat. If she was already up her mountain, the rubble comes to
-// rest below her, where her ice won't hide it.
-pub fn ridges(from: Point, to: Point, count: Int) -> List<List<Point>> {
-  (home, clearance) = (refuge(:hers), 120.0)
-  below = home + home.direction_to(doorstep(:hers)) * clearance
-  first = if from.distance_to(home) < clearance { below } else { from }
-  List.filled_by(count, i => crescent(first.mix(to, F64(i) / 9.0), to.direction_to(first)))
+// From nearer than this to her refuge, her ice would hide the ridges of a retreat.
+const clearance = 120.0
+
+fn is_up_her_mountain(place: Point) -> Bool { place.distance_to(refuge(:hers)) < clearance }
+
+// The ridges are a ninth of her way apart, so that the last is still clear of her ice. If she was
+// already up her mountain, the rubble comes to rest below her.
+fn ridges_along(from: Point, path: [Point], count: Size) -> List<Ridge> {
+  if is_up_her_mountain(from) {
+    (home, to) = (refuge(:hers), path[path.size - 1])
+    below = home + home.direction_to(doorstep(:hers)) * clearance
+    forward = to.direction_to(below)
+    return List.filled_by(count, i => Ridge { spot: below.mix(to, F64(i) / 9.0), forward })
+  }
+
+  List.filled_by(count, i => {
+    spot = part_way(path, F64(i) / 9.0)
+    Ridge { spot, forward: part_way(path, F64(i + 1) / 9.0).direction_to(spot) }
+  })
 }
 
-// The arc of rubble that a snout leaves in front of it.
-fn crescent(snout: Point, forward: Point) -> List<Point> {
+// The first of a path's places that's at least this share of the way along it.
+fn part_way(path: [Point], share: F64) -> Point {
+  claim any place in path { identical(place, result) }
+
+  var left = 0.0, at = 0
+  for i in 1..path.size { left += path[i - 1].distance_to(path[i]) * share }
+  while left > 0.0 and at < path.size - 1 {
+    left -= path[at].distance_to(path[at + 1])
+    at += 1
+  }
+
+  path[at]
+}
+
+pub fn Ridge.crest(self) -> List<Point> {
   List.filled_by(13, i => {
     angle = F64(i - 6) * 0.19
-    snout + forward * (angle.cos() * 36.0) + forward.across() * (angle.sin() * 50.0)
+    @spot + @forward * (angle.cos() * 36.0) + @forward.across() * (angle.sin() * 50.0)
   })
 }
 
@@ -105,7 +136,7 @@ pub fn Form.place(self) -> Point {
     :lake(place, _) | :esker(place, _) | :standing_stone(place) | :confluence(place) => place
     :valley(path) | :scoured_ground(path) | :vale(path) | :kettles(path) => midway(path)
     :furrow(from, to) => from.mix(to, 0.6)
-    :moraines(from, to, count) => midway(ridges(from, to, count)[0])
+    :moraines(ridges) => midway(ridges[0].crest())
   }
 }
 

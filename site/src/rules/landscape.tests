@@ -74,7 +74,7 @@ test "a rush leaves a pond for each iceberg, and a ridge for each century of her
   while film.he.icebergs.is_empty() { film.pass_year(point(1010.0, 380.0)) }
   play_out(edit film)
   expect forms_left_by(:he, film).has(:kettles(film.he.icebergs.map(iceberg => iceberg.to)))
-  expect forms_left_by(:she, film)[0] is :moraines(_, _, 6)
+  expect forms_left_by(:she, film)[0] is :moraines(ridges) and ridges.size == 6
 }
 
 test "her gift still stands where it came to rest, though he drives over it" {
@@ -104,7 +104,7 @@ fn hub_of(crest: [Point]) -> Point {
 }
 
 fn crests_of(form: Form) -> List<List<Point>> {
-  if form is :moraines(from, to, count) { ridges(from, to, count) } else { [] }
+  if form is :moraines(ridges) { ridges.map(ridge => ridge.crest()) } else { [] }
 }
 
 test "frightened far from home, she leaves six ridges along the bent way that she took" {
