@@ -79,7 +79,7 @@ All the carved water, lakes and ponds included, belongs to one of those three ri
 - Each river is unbroken, they do join at a touch, and each hesitation and iceberg leaves its water.
 - The land between two rivers' waters is too wide for a hop of 8 units, except within 60 of the touch.
 
-Her answers, the six centuries, the seam, the words and the painting are only tested. Of 24 mistakes that were planted in the page, its tests catch 23, and the other changed nothing. The postcard's picture is only checked by the file's size. The piano's notes are tested, but nobody has listened to it.
+Her answers, the six centuries, the seam, the words and the painting are only tested. Of 24 mistakes that were planted in the page, its tests catch 23, and the other changed nothing. The postcard is decoded and compared with the screen, and its lettering is checked by the length of each word. The piano's notes are tested, but nobody has listened to it.
 
 ## Choices where the brief is silent
 

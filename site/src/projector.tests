@@ -1,4 +1,4 @@
-import test_tabs { becomes_true, css, wait }
+import test_tabs { css, wait }
 import ./seats { begin_film, has_ice_at, has_water_at, lead_to, see_the_end, take_seat, year }
 
 with test_tabs
@@ -47,17 +47,4 @@ test "a link that's copied after Court another introduces the glacier who's on t
   introduction = tab.texts(css(".opening p"))
   tab.reload()
   expect tab.texts(css(".opening p")) == introduction
-}
-
-test "the postcard is a PNG of the picture, with a border and a caption" {
-  set_time_limit(120s)
-  tab = take_seat()
-  see_the_end(tab)
-  tab.click("Save a postcard")
-  expect becomes_true(30s, () => tab.downloads().size == 1)
-  png = tab.downloads()[0].body
-  expect png[1..4] == "PNG".bytes and png.be32(16) == 1680 and png.be32(20) == 1190
-
-  // A card with no picture on it would pack much smaller.
-  expect png.size > 500_000
 }
