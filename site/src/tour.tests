@@ -27,6 +27,25 @@ test "doing nothing leaves his lake and her tarn, and pointing at one tells its 
   expect remark(tab) == "Perhaps Tarn"
 }
 
+test "a choice from the list stays lit while the mouse moves over the picture" {
+  set_time_limit(120s)
+  tab = take_seat()
+  see_the_end(tab)
+  tab.click(css(".gazetteer button", showing: "Perhaps Tarn"))
+  lead_to(tab, 640.0, 700.0)
+  lead_to(tab, 250.0, 445.0)
+  expect remark(tab) == "Perhaps Tarn"
+
+  tab.pointer_down()
+  tab.pointer_up()
+  expect remark(tab) == "Lake Um"
+  lead_to(tab, 640.0, 700.0)
+  expect remark(tab) == "The End"
+  tab.click(css(".gazetteer button", showing: "Perhaps Tarn"))
+  tab.press("escape")
+  expect remark(tab) == "The End"
+}
+
 test "a nudged boulder brings a pink stone, which still stands on his side at the end" {
   set_time_limit(120s)
   tab = take_seat()
