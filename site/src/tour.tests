@@ -46,6 +46,71 @@ test "a choice from the list stays lit while the mouse moves over the picture" {
   expect remark(tab) == "The End"
 }
 
+type Step =
+  | choose_tarn
+  | choose_lake
+  | point_at_lake
+  | point_at_grass
+  | click_lake
+  | tap_grass
+  | escape
+  | other_key
+  | leave
+  | save
+
+// What the card should say, and whether that was chosen from the list.
+data Showing { name: Text = "The End", is_held: Bool = false }
+
+fn Showing.after(self, step: Step) -> Showing {
+  match step {
+    :choose_tarn => Showing { name: "Perhaps Tarn", is_held: true }
+    :choose_lake => Showing { name: "Lake Um", is_held: true }
+    :click_lake => Showing { name: "Lake Um" }
+    :tap_grass => Showing {}
+    :point_at_lake if not @is_held => Showing { name: "Lake Um" }
+    :point_at_grass if not @is_held => Showing {}
+    :escape if @is_held => Showing {}
+    else => self
+  }
+}
+
+fn perform(tab: BrowserTab, step: Step) {
+  match step {
+    :choose_tarn => tab.click(css(".gazetteer button", showing: "Perhaps Tarn"))
+    :choose_lake => tab.click(css(".gazetteer button", showing: "Lake Um"))
+    :point_at_lake => lead_to(tab, 250.0, 445.0)
+    :point_at_grass => lead_to(tab, 640.0, 700.0)
+    :click_lake => {
+      lead_to(tab, 250.0, 445.0)
+      tab.pointer_down()
+      tab.pointer_up()
+    }
+    :tap_grass => tab.tap(css("canvas"))
+    :escape => tab.press("escape")
+    :other_key => tab.press("a")
+    :leave => tab.hover(css(".year"))
+    :save => tab.click("Save a postcard")
+  }
+}
+
+test "a choice lasts until another, a click, a tap or Escape, and then pointing works again" {
+  set_time_limit(300s)
+  tab = take_seat()
+  see_the_end(tab)
+  (lake, tarn) = (color_at(tab, 250.0, 445.0), color_at(tab, 1003.0, 412.0))
+  var showing = Showing {}
+  for second in Step.all {
+    for step in [:choose_tarn, second, :point_at_lake, :escape, :point_at_grass] {
+      perform(tab, step)
+      showing = showing.after(step)
+      wait(500ms)
+      expect remark(tab) == showing.name
+      expect (color_at(tab, 250.0, 445.0) != lake) == (showing.name == "Lake Um")
+      expect (color_at(tab, 1003.0, 412.0) != tarn) == (showing.name == "Perhaps Tarn")
+    }
+  }
+}
+
 test "a nudged boulder brings a pink stone, which still stands on his side at the end" {
   set_time_limit(120s)
   tab = take_seat()
