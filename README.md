@@ -12,7 +12,6 @@ It's a web page on a 2D canvas, written in Stet. Stet's pages are experimental, 
 
 - **Should a film be kept?** A reload, "Court her again" and "Court another" each discard it without asking, and only a postcard survives. The page could ask first, or store the last landscape.
 - **Should a last-second step count?** Two who haven't touched draw back from year 9,940, so a last step that begins after about 9,860 fails, even if she's willing. A touch could count in the first years of the thaw instead.
-- **Should a landform that's chosen from the list stay lit?** The picture scrolls into view, and the next move of the mouse over it replaces the choice. It could last until a click.
 
 ## How to play
 
@@ -30,7 +29,7 @@ He follows the pointer, a finger or the arrow keys. Lead him from just in front 
 
 Each answer makes her fonder. When she's fond enough she comes to his side, and the last step is his. Her name, her favorite gesture and her patience come from the seed in the address, so a link introduces a friend to the same glacier.
 
-At the end, point at a landform to read how it got there, or save the picture as a postcard. The piano is off until you ask for it. If your device asks for less motion, the grain, the sky and the forests keep still.
+At the end, point at a landform to read how it got there, or save the picture as a postcard. A landform that's chosen from the list stays lit until you choose another, click or tap the picture, or press Escape. The postcard shows it unlit. The piano is off until you ask for it. If your device asks for less motion, the grain, the sky and the forests keep still.
 
 ## The rules that it keeps
 

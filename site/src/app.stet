@@ -9,6 +9,7 @@ view Page() {
   <main
     class="theater dark"
     on.keydown={leading.press(event, projector.is_leading)}
+    on.keydown.escape={tour.let_go()}
     on.keyup={leading.release(event)}
   >
     <div id="stage" class="stage">

@@ -1,10 +1,13 @@
 // Saves the finished landscape as a picture to send to someone.
 import browser
+import ./picture/acting
 import ./picture/atlas
 import ./picture/raster
-import ./picture/strokes { pen_of, sheet }
+import ./picture/scene
+import ./picture/strokes { pen_of, ready, sheet }
 import ./projector
 import ./rules/geometry { point }
+import ./screen
 import ./tour
 import ./words/gazetteer
 
@@ -14,15 +17,20 @@ const caption_height = 110
 pub fn save() {
   name = projector.film.she.temperament.name
   caption = gazetteer.summary(tour.entries)
-
-  // The screen needs a frame in which to be painted without a highlight.
-  tour.choose(none)
-  for _ in 0..2 { _ = await Window.next_frame() }
-
-  picture = document.element("canvas#screen")
-  card = mounted(picture, "A Very Slow Courtship of {name}", caption)
+  card = mounted(landscape(), "A Very Slow Courtship of {name}", caption)
   png = await card.blob("image/png") else panic("the browser couldn't make the postcard")
   Files.download(File([png], "a-very-slow-courtship.png"))
+}
+
+// It's painted afresh, since the screen may have a landform lit.
+fn landscape() -> HTMLCanvasElement {
+  ending = screen.ending else panic("the film is over")
+  picture = sheet()
+  pen = pen_of(picture)
+  ready(pen)
+  scene.draw_landscape(pen, ending, projector.film, acting.faces(projector.film), 0.0)
+  atlas.draw_labels(pen, tour.labels)
+  picture
 }
 
 fn mounted(picture: HTMLCanvasElement, title: Str, caption: Str) -> HTMLCanvasElement {

@@ -10,6 +10,9 @@ import ./picture/strokes { Pen, pen_of, ready }
 import ./projector
 import ./tour
 
+// This is made when the ten thousand years are up.
+pub var ending: Ending? = none
+
 fn project(canvas: HTMLCanvasElement) {
   scenery = Scenery(Window.matches_media("(prefers-reduced-motion: reduce)"))
   loop { await show_reel(pen_of(canvas), scenery) }
@@ -18,17 +21,17 @@ fn project(canvas: HTMLCanvasElement) {
 // Paints each frame of one film, and returns when another is put in the projector.
 fn show_reel(pen: Pen, scenery: Scenery) {
   reel = projector.reel
-  var faces = acting.faces(projector.film), year = projector.film.year
-  var ending: Ending? = none, now = 0.0
+  var faces = acting.faces(projector.film), year = projector.film.year, now = 0.0
+  @ending = none
   while projector.reel == reel {
     faces = faces.eased_toward(acting.faces(projector.film), projector.film.year - year)
     year = projector.film.year
-    if ending is none and not projector.film.is_courting() {
-      ending = Ending(scenery, projector.film)
+    if @ending is none and not projector.film.is_courting() {
+      @ending = Ending(scenery, projector.film)
     }
 
     ready(pen)
-    if ending is some(summer) {
+    if @ending is some(summer) {
       scene.draw_ending(pen, scenery, summer, projector.film, faces, now / 1000.0)
       if tour.chosen is some(entry) { atlas.draw_highlight(pen, entry) }
       atlas.draw_labels(pen, tour.labels)
@@ -76,7 +79,10 @@ pub view Screen() {
       }
     }
     on.mount={await project(element)}
-    on.pointerdown={follow_pointer(event)}
+    on.pointerdown={
+      tour.let_go()
+      follow_pointer(event)
+    }
     on.pointermove={follow_pointer(event)}
     on.pointerleave={leading.let_go()}
     on.pointercancel={leading.let_go()}

@@ -4,8 +4,11 @@ import ./projector
 import ./rules/geometry { Point }
 import ./words/gazetteer { Entry }
 
-// The film's reel and the entry's number, so that a choice doesn't outlast its landscape.
-var choice: (Int, Int)? = none
+// The reel keeps a choice from outlasting its landscape. One that's made from the list `is_held`,
+// and pointing doesn't replace it.
+data Choice { reel: Int, number: Int, is_held: Bool }
+
+var choice: Choice? = none
 
 pub live entries: List<Entry> = if projector.film.is_over() {
   gazetteer.entries(projector.film.chronicle, projector.film.she.temperament.name)
@@ -15,15 +18,20 @@ pub live entries: List<Entry> = if projector.film.is_over() {
 
 pub live labels = atlas.labels(@entries)
 
-pub live chosen: Entry? = if @choice is some((reel, number)) and reel == projector.reel {
-  @entries[number]
-} else {
-  none
+live current: Choice? = if @choice?.reel == projector.reel { @choice } else { none }
+pub live chosen: Entry? = if @current is some(current) { @entries[current.number] } else { none }
+
+fn choose(number: Int?, is_held: Bool) {
+  @choice = number.map(it => Choice { reel: projector.reel, number: it, is_held })
 }
 
-pub fn choose(number: Int?) { @choice = number.map(it => (projector.reel, it)) }
+pub fn point_at(place: Point) {
+  if @current?.is_held != true { choose(atlas.entry_at(@entries, place), false) }
+}
 
-pub fn point_at(place: Point) { choose(atlas.entry_at(@entries, place)) }
+pub fn let_go() {
+  if @current?.is_held == true { @choice = none }
+}
 
 pub view Gazetteer() {
   <section class="gazetteer">
@@ -36,7 +44,7 @@ pub view Gazetteer() {
             class="plain"
             aria-current={@chosen?.number == entry.number}
             on.click={
-              choose(entry.number)
+              choose(entry.number, true)
               Window.scroll_into_view("stage")
             }
           >

@@ -97,7 +97,7 @@ test "a choice lasts until another, a click, a tap or Escape, and then pointing 
   set_time_limit(300s)
   tab = take_seat()
   see_the_end(tab)
-  (lake, tarn) = (color_at(tab, 250.0, 445.0), color_at(tab, 1003.0, 412.0))
+  (lake, tarn) = (color_at(tab, 250.0, 445.0), color_at(tab, 1022.0, 416.0))
   var showing = Showing {}
   for second in Step.all {
     for step in [:choose_tarn, second, :point_at_lake, :escape, :point_at_grass] {
@@ -106,7 +106,7 @@ test "a choice lasts until another, a click, a tap or Escape, and then pointing 
       wait(500ms)
       expect remark(tab) == showing.name
       expect (color_at(tab, 250.0, 445.0) != lake) == (showing.name == "Lake Um")
-      expect (color_at(tab, 1003.0, 412.0) != tarn) == (showing.name == "Perhaps Tarn")
+      expect (color_at(tab, 1022.0, 416.0) != tarn) == (showing.name == "Perhaps Tarn")
     }
   }
 }

@@ -71,13 +71,17 @@ pub fn draw_ending(
   faces: Faces,
   seconds: F64,
 ) {
-  drift = if scenery.is_steady { 0.0 } else { seconds }
+  draw_landscape(pen, ending, film, faces, if scenery.is_steady { 0.0 } else { seconds })
+  draw_weather(pen, scenery, film.year)
+}
+
+// The clouds and the currents have drifted for this many seconds.
+pub fn draw_landscape(pen: Pen, ending: Ending, film: Courtship, faces: Faces, drift: F64) {
   sky.draw_summer(pen, drift)
   lay(pen, ending.land)
   thaw.draw_currents(pen, ending.rivers, drift)
   thaw.draw_ice_sheet(pen, ending.buried, film.year)
   draw_players(pen, film, faces)
-  draw_weather(pen, scenery, film.year)
 }
 
 fn draw_weather(pen: Pen, scenery: Scenery, year: Int) {
