@@ -3,6 +3,7 @@ import browser
 import ./leading
 import ./picture/acting { Faces }
 import ./picture/atlas
+import ./picture/lettering
 import ./picture/props
 import ./picture/raster
 import ./picture/scene { Ending, Scenery }
@@ -34,7 +35,7 @@ fn show_reel(pen: Pen, scenery: Scenery) {
     if @ending is some(summer) {
       scene.draw_ending(pen, scenery, summer, projector.film, faces, now / 1000.0)
       if tour.chosen is some(entry) { atlas.draw_highlight(pen, entry) }
-      atlas.draw_labels(pen, tour.labels)
+      lettering.draw_labels(pen, tour.labels)
     } else {
       draw_courtship(pen, scenery, faces)
     }

@@ -1,6 +1,6 @@
 // What's painted on the finished map.
 import test_tabs { wait }
-import ./picture/atlas
+import ./picture/lettering
 import ./rules/courtship { Courtship }
 import ./rules/geometry { point }
 import ./rules/meltwater
@@ -41,11 +41,11 @@ test "the finished map has its lettering, its boulders and running water" {
   play_out(edit film)
   tab = take_seat()
   see_the_end(tab)
-  labels = atlas.labels(gazetteer.entries(film.chronicle, film.she.temperament.name))
+  labels = lettering.labels(gazetteer.entries(film.chronicle, film.she.temperament.name))
   expect labels.size == 3
   for label in labels {
-    lettering = colors_along(tab, label.center - point(25.0, 0.0), point(1.0, 0.0), 50)
-    expect lettering.any(is_ink) and lettering.count(color => color.r > 225) > 10
+    letters = colors_along(tab, label.center - point(25.0, 0.0), point(1.0, 0.0), 50)
+    expect letters.any(is_ink) and letters.count(color => color.r > 225) > 10
   }
 
   for boulder in film.boulders {

@@ -1,5 +1,6 @@
 // Looking around the landscape, once the film is over.
 import ./picture/atlas
+import ./picture/lettering
 import ./projector
 import ./rules/geometry { Point }
 import ./words/gazetteer { Entry }
@@ -16,7 +17,7 @@ pub live entries: List<Entry> = if projector.film.is_over() {
   []
 }
 
-pub live labels = atlas.labels(@entries)
+pub live labels = lettering.labels(@entries)
 
 live current: Choice? = if @choice?.reel == projector.reel { @choice } else { none }
 pub live chosen: Entry? = if @current is some(current) { @entries[current.number] } else { none }

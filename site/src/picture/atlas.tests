@@ -2,7 +2,9 @@ import /site/src/rules/courtship { Courtship }
 import /site/src/rules/improviser { whole_film }
 import /site/src/rules/meltwater
 import /site/src/rules/players { coax, frightened_at, hold, play_out, sway, touch }
+import /site/src/rules/valley
 import /site/src/words/gazetteer
+import ./lettering { labels }
 
 type Move = creep(u8, u8) | hurry(u8, u8) | dance | reach_out
 
