@@ -1,8 +1,10 @@
 import /site/src/rules/courtship { Courtship }
-import /site/src/rules/landscape
+import /site/src/rules/improviser { whole_film }
+import /site/src/rules/landscape { Landform, heft }
 import /site/src/rules/meltwater
 import /site/src/rules/players { play_out, sway }
 import /site/src/words/gazetteer
+import ./ground
 import ./raster { column_at, row_at }
 import ./terrain { Terrain }
 
@@ -29,4 +31,96 @@ test "an esker that a lake has drowned isn't lettered, but hers is, and his is s
   eskers = map.labels().filter(label => label.name.ends_with("Esker"))
   expect eskers.map(label => label.name) == ["Curtsy Esker"]
   expect not map.is_wet(eskers[0].target)
+}
+
+fn is_near_any(places: [Point], place: Point, reach: F64) -> Bool {
+  places.any(other => ground.distance(other, place) < reach)
+}
+
+// This landform is what's carved at the place, and no other kind of landform is on top of it.
+fn Finished.shows(self, landform: Landform, place: Point) -> Bool {
+  (is_wet, heap) = (@is_wet(place), @carved.heap.at(place))
+  is_in_other_lake = @entries.any(it => {
+    it.landform.form is :lake(center, radius)
+      and ground.distance(center, place) < radius
+      and (landform.form is not :lake(_, _) or it.landform.cause.who != landform.cause.who)
+  })
+
+  match landform.form {
+    :standing_stone(foot) => place.distance_to(foot - point(0.0, 9.0)) < 8.0
+    :confluence(meeting) => is_wet and place.distance_to(meeting) < 9.0
+    :lake(center, radius) =>
+      is_wet and not is_in_other_lake and is_near_any([center], place, radius)
+    :kettles(ponds) => is_wet and not is_in_other_lake and is_near_any(ponds, place, 8.0)
+    :esker(center, reach) => {
+      crest = terrain.wriggle(center, reach, heft(landform.cause.who), landform.cause.year)
+      not is_wet and heap > 3.0 and is_near_any(crest, place, 4.0)
+    }
+    :moraines(ridges) =>
+      not is_wet and heap > 3.0 and ridges.any(ridge => is_near_any(ridge.crest(), place, 4.0))
+    :valley(path) => not is_wet
+      and heap < 1.0
+      and @carved.depth.at(place) > 10.0
+      and is_near_any(path, place, 40.0)
+    else => false
+  }
+}
+
+fn Finished.expect_true_names(self, lettered: [Label]) {
+  for label in lettered {
+    named = @entries.first_where(it => it.name == label.name) else panic("{label.name} is unlisted")
+    expect @shows(named.landform, label.target)
+    if named.landform.form is :standing_stone(_) { continue }
+    expect @film.boulders.all(boulder => boulder.to.distance_to(label.target) > boulder.radius)
+    for ice in [@film.he.ice, @film.she.ice] { expect ice.snout().distance_to(label.target) > 66.0 }
+  }
+}
+
+// A dot for each unit of a name's line.
+fn dots_of(label: Label) -> List<Point> {
+  start = label.center + point(0.0, (label.target.y - label.center.y).sign() * 11.0)
+  count = start.distance_to(label.target).to_int_clamped(1, 2000)
+  List.filled_by(count + 1, i => start.mix(label.target, F64(i) / F64(count)))
+}
+
+// Half the width and height of a name's letters.
+fn extent_of(label: Label) -> Point { point(F64(label.name.char_count()) * 0.23 + 0.4, 0.6) * 18.0 }
+
+fn covers(label: Label, place: Point, margin: Point = Point {}) -> Bool {
+  (gap, extent) = (place - label.center, extent_of(label) + margin)
+  gap.x.abs() < extent.x and gap.y.abs() < extent.y
+}
+
+fn expect_no_clutter(lettered: [Label], landforms: [Landform]) {
+  for i, label in lettered {
+    for side in [-1.0, 1.0] {
+      expect valley.frame.has(label.center + extent_of(label) * side)
+    }
+
+    expect not covers(label, label.target)
+    for landform in landforms {
+      if landform.form is :standing_stone(foot) {
+        expect not covers(label, foot - point(0.0, 9.0), margin: point(10.0, 14.0))
+      } else if landform.form is :confluence(meeting) {
+        expect not covers(label, meeting, margin: point(9.0, 9.0))
+      }
+    }
+
+    for j, other in lettered {
+      if i == j { continue }
+      expect not covers(label, other.center, margin: extent_of(other))
+      dots = dots_of(other)
+      expect not dots.any(dot => covers(label, dot))
+      expect not dots_of(label).any(dot => dots.any(it => it.distance_to(dot) < 1.0))
+    }
+  }
+}
+
+test "in whole films, each name points at what it names, and none is in another's way" {
+  set_time_limit(300s)
+  map = finished(whole_film(each(0..24)))
+  lettered = map.labels()
+  map.expect_true_names(lettered)
+  expect_no_clutter(lettered, map.entries.map(entry => entry.landform))
+  expect lettered.size >= 5
 }
