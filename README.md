@@ -78,6 +78,12 @@ All the carved water, lakes and ponds included, belongs to one of those three ri
 - Each river is unbroken, they do join at a touch, and each hesitation and iceberg leaves its water.
 - The land between two rivers' waters is too wide for a hop of 8 units, except within 60 of the touch.
 
+**A name on the map points at the kind of landform that it names.** Each kind is given a few places where it shows, by looking at the carved pixels and at what stands on them. It's proved that each name's line ends at one of that landform's own places, and that each name has passed the checks for covering another name, another's line, a gift or the meeting, and for crossing lines. These are only tested, on whole films and on crowds of long names:
+
+- A landform really shows at the places that were found for it.
+- Those checks are right, and no name runs off the picture.
+- Each kind that shows is lettered if there's room, and the meeting and her gift are kept longest.
+
 Her answers, the six centuries, the seam, the words and the painting are only tested. Of 24 mistakes that were planted in the page, its tests catch 23, and the other changed nothing. The postcard is decoded and compared with the screen, and its lettering is checked by the length of each word. The piano's notes are tested, but nobody has listened to it.
 
 ## Choices where the brief is silent
@@ -85,6 +91,7 @@ Her answers, the six centuries, the seam, the words and the painting are only te
 - The mountains, the woods and any boulder that nobody moved are scenery. They were there before.
 - A movement of less than about 20 units isn't a journey, and leaves no valley. Hesitations on the same spot share their water.
 - Where landforms overlap, pointing names the one on top. One that's drowned can still be chosen from the list.
+- The map letters one each of the meeting, her gift, his lake, her tarn, their lake, a valley, moraines, ponds and an esker, and drops the last of those first if there's no room. Of each kind it takes the earliest that shows and has room. A pond or a tarn that lies within another's lake doesn't show. Names keep off the glaciers' faces too.
 - A rush wipes out a sway that's half done. A lunge that's called off in time counts as a stroke, and so does hurrying toward her from too far off to frighten her.
 - Cards that give advice, such as "To sway, lead him to and fro.", show whether or not he has swayed.
 - Only her answering lingers leave tarns. Waiting for him doesn't.
@@ -101,7 +108,7 @@ Her answers, the six centuries, the seam, the words and the painting are only te
 | In site/src | |
 |-|-|
 | rules/ | The film as plain values, with most of the claims. Start at courtship.stet, and then read landscape.stet. history.stet says what makes a chronicle true. |
-| picture/ | The drawing. scene.stet puts a frame together, and water.stet and watershed.stet have the claims about the carved water. |
+| picture/ | The drawing. scene.stet puts a frame together, sights.stet and lettering.stet place the names, and water.stet and watershed.stet have the claims about the carved water. |
 | words/ | The title cards, and the landforms' names. |
 | music/ | The score and the piano. |
 | the rest | The page's state and views. projector.stet has the clock. |

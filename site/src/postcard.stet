@@ -29,7 +29,7 @@ fn landscape() -> HTMLCanvasElement {
   pen = pen_of(picture)
   ready(pen)
   scene.draw_landscape(pen, ending, projector.film, acting.faces(projector.film), 0.0)
-  lettering.draw_labels(pen, tour.labels)
+  lettering.draw_labels(pen, lettering.labels(ending.sights, tour.entries))
   picture
 }
 
@@ -41,7 +41,7 @@ fn mounted(picture: HTMLCanvasElement, title: Str, caption: Str) -> HTMLCanvasEl
   pen.fill_rect(0, 0, card.width, card.height)
   pen.draw_image(picture, border, border)
   beneath = point(F64(card.width / 2), F64(border + raster.rows))
-  lettering.letter(pen, title, beneath + point(0.0, 54.0), 46)
-  lettering.letter(pen, caption, beneath + point(0.0, 106.0), 27)
+  lettering.letter(pen, title, beneath + point(0.0, 54.0), 46, F64(raster.columns))
+  lettering.letter(pen, caption, beneath + point(0.0, 106.0), 27, F64(raster.columns))
   card
 }

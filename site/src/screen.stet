@@ -3,7 +3,7 @@ import browser
 import ./leading
 import ./picture/acting { Faces }
 import ./picture/atlas
-import ./picture/lettering
+import ./picture/lettering { Label }
 import ./picture/props
 import ./picture/raster
 import ./picture/scene { Ending, Scenery }
@@ -13,6 +13,12 @@ import ./tour
 
 // This is made when the ten thousand years are up.
 pub var ending: Ending? = none
+
+live labels: List<Label> = if projector.film.is_over() and @ending is some(ending) {
+  lettering.labels(ending.sights, tour.entries)
+} else {
+  []
+}
 
 fn project(canvas: HTMLCanvasElement) {
   scenery = Scenery(Window.matches_media("(prefers-reduced-motion: reduce)"))
@@ -35,7 +41,7 @@ fn show_reel(pen: Pen, scenery: Scenery) {
     if @ending is some(summer) {
       scene.draw_ending(pen, scenery, summer, projector.film, faces, now / 1000.0)
       if tour.chosen is some(entry) { atlas.draw_highlight(pen, entry) }
-      lettering.draw_labels(pen, tour.labels)
+      lettering.draw_labels(pen, @labels)
     } else {
       draw_courtship(pen, scenery, faces)
     }

@@ -9,7 +9,6 @@ import ./seats {
   color_at, colors_along, has_water_at, is_ink, is_water, lead_to, rivers_leaving, see_the_end,
   take_seat,
 }
-import ./words/gazetteer
 
 with test_tabs
 
@@ -41,9 +40,9 @@ test "the finished map has its lettering, its boulders and running water" {
   play_out(edit film)
   tab = take_seat()
   see_the_end(tab)
-  labels = lettering.labels(gazetteer.entries(film.chronicle, film.she.temperament.name))
-  expect labels.size == 3
-  for label in labels {
+  lettered = lettering.finished(film).labels()
+  expect lettered.size == 3
+  for label in lettered {
     letters = colors_along(tab, label.center - point(25.0, 0.0), point(1.0, 0.0), 50)
     expect letters.any(is_ink) and letters.count(color => color.r > 225) > 10
   }

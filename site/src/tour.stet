@@ -1,6 +1,5 @@
 // Looking around the landscape, once the film is over.
 import ./picture/atlas
-import ./picture/lettering
 import ./projector
 import ./rules/geometry { Point }
 import ./words/gazetteer { Entry }
@@ -16,8 +15,6 @@ pub live entries: List<Entry> = if projector.film.is_over() {
 } else {
   []
 }
-
-pub live labels = lettering.labels(@entries)
 
 live current: Choice? = if @choice?.reel == projector.reel { @choice } else { none }
 pub live chosen: Entry? = if @current is some(current) { @entries[current.number] } else { none }

@@ -132,6 +132,15 @@ fn hold_key(tab: BrowserTab, key: Str, time: Duration) {
   tab.key_up(key)
 }
 
+test "an esker that his lake has drowned can still be chosen from the list" {
+  set_time_limit(120s)
+  tab = take_seat()
+  for key in ["down", "up", "down", "up"] { hold_key(tab, key, 750ms) }
+  see_the_end(tab)
+  tab.click(css(".gazetteer button", showing: "Foxtrot Esker"))
+  expect remark(tab) == "Foxtrot Esker"
+}
+
 test "a patient suitor gets to touch her, and their rivers join at his nose" {
   set_time_limit(300s)
   tab = take_seat()

@@ -1,6 +1,6 @@
 // Turns the summer picture into a map, with a way to point at a landform.
 import browser
-import /site/src/rules/geometry { Point, point }
+import /site/src/rules/geometry { Area, Point, point }
 import /site/src/rules/landscape { Form, Landform, heft }
 import /site/src/words/gazetteer { Entry }
 import ./ground { offset_from, slant }
@@ -51,6 +51,24 @@ pub fn entry_at(entries: [Entry], place: Point) -> Int? {
   })
 
   under.min().map(((_, _, number)) => number)
+}
+
+// How much there is to see in an area. The smaller landforms, which lie on top, count for more.
+pub fn clutter_in(entries: [Entry], area: Area) -> Int {
+  entries.sum(entry => {
+    ground = footprint(entry.landform)
+    is_in = ground.lines.any(
+      ((from, _)) => offset_from(from, from, area.nearest(from)).length() < ground.reach
+    )
+    if is_in { 6 - layer(entry.landform.form) } else { 0 }
+  })
+}
+
+// A shore or a wall is ragged, so this allows a little more than the footprint.
+pub fn may_hide(upper: Landform, lower: Landform, place: Point) -> Bool {
+  if layer(upper.form) > layer(lower.form) { return false }
+  ground = footprint(upper)
+  ground.distance_to(place) < ground.reach * 1.15
 }
 
 // In the picture, each layer hides those that have higher numbers.

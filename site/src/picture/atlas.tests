@@ -4,7 +4,6 @@ import /site/src/rules/meltwater
 import /site/src/rules/players { coax, frightened_at, hold, play_out, sway, touch }
 import /site/src/rules/valley
 import /site/src/words/gazetteer
-import ./lettering { labels }
 
 type Move = creep(u8, u8) | hurry(u8, u8) | dance | reach_out
 
@@ -41,9 +40,6 @@ test "any whole film ends with both at home, two rivers, and a map that can be r
     place = entry.landform.form.place()
     expect valley.frame.has(place) and entry_at([entry], place) == entry.number
   }
-
-  lettered = labels(entries)
-  for i, label in lettered { expect not lettered[..i].any(other => label.overlaps(other)) }
 }
 
 test "pointing at a lake names the lake, and not the ground that it has drowned" {

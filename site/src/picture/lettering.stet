@@ -3,88 +3,179 @@ import browser
 import /site/src/rules/geometry { Area, Point, point }
 import /site/src/rules/valley
 import /site/src/words/gazetteer { Entry }
-import ./atlas { entry_at }
+import ./atlas
+import ./ground { offset_from }
+import ./sights { Sight, Sights }
 import ./strokes { Pen, ink, line, stroke }
 
-// A name, the place where it's lettered, and the landform that it points to.
+const size = 18
+
+// Names keep below the faces, and below the title card that's laid over the sky.
+const page = Area { left: 8.0, top: 200.0, right: valley.width - 8.0, bottom: valley.height - 8.0 }
+const faces = [valley.refuge(:his).surroundings(66.0), valley.refuge(:hers).surroundings(66.0)]
+
+// A name, the place where it's lettered, and the place where its line ends.
 pub data Label { name: Text, center: Point, target: Point }
 
-fn Label.half_width(self) -> F64 { F64(@name.char_count()) * 4.2 + 8.0 }
-
-pub fn Label.overlaps(self, other: Label) -> Bool {
-  gap = @center - other.center
-  gap.x.abs() < @half_width() + other.half_width() and gap.y.abs() < 26.0
+// Half the width and height of the room that a name is given. It's squeezed if it needs more.
+fn extent(name: Str) -> Point {
+  point(F64(name.char_count()) * 0.235 + 0.45, 0.65) * F64(size)
 }
 
-// Letters the first landform of each kind, wherever nearby its name hides the least.
-pub fn labels(entries: [Entry]) -> List<Label> {
+fn Label.box(self) -> Area {
+  (low, high) = (@center - extent(@name), @center + extent(@name))
+  Area { left: low.x, top: low.y, right: high.x, bottom: high.y }
+}
+
+data Line { from: Point, to: Point }
+
+fn Label.line(self) -> Line {
+  Line { from: @center + point(0.0, (@target.y - @center.y).sign() * F64(size) * 0.6), to: @target }
+}
+
+// They cross, or come near enough to seem to.
+fn Line.meets(self, other: Line) -> Bool {
+  (@parts(other) and other.parts(self)) or @grazes_end_of(other) or other.grazes_end_of(self)
+}
+
+fn Line.parts(self, other: Line) -> Bool {
+  aside = (@to - @from).across()
+  aside.dot(other.from - @from) * aside.dot(other.to - @from) < 0.0
+}
+
+fn Line.grazes_end_of(self, other: Line) -> Bool {
+  min(offset_from(@from, @to, other.from).length(), offset_from(@from, @to, other.to).length())
+    < 4.0
+}
+
+fn Line.enters(self, area: Area) -> Bool {
+  area.has(@from)
+    or area.has(@to)
+    or @meets(Line { from: point(area.left, area.top), to: point(area.right, area.bottom) })
+    or @meets(Line { from: point(area.left, area.bottom), to: point(area.right, area.top) })
+}
+
+fn Label.is_clear_of(self, other: Label) -> Bool {
+  not (@box().overlaps(other.box())
+    or @line().enters(other.box())
+    or other.line().enters(@box())
+    or @line().meets(other.line()))
+}
+
+fn Label.fits(self, placed: [Label], treasures: [Area]) -> Bool {
+  (@target.y - @center.y).abs() > extent(@name).y + 6.0
+    and not faces.any(face => @box().overlaps(face))
+    and not treasures.any(treasure => @box().overlaps(treasure))
+    and placed.all(other => @is_clear_of(other))
+}
+
+// Letters one landform of each kind that shows, if there's room.
+pub fn labels(sights: Sights, entries: [Entry]) -> List<Label> {
+  claim are_fair(result, sights)
+
   var placed = List<Label>()
-  for entry in notable(entries) {
-    free = spots_for(entry).filter(label => not placed.any(other => label.overlaps(other)))
-    if free.min_by(label => hidden_by(label, entries)) is some(label) { placed.push(label) }
+  for i, kind in sights.kinds {
+    invariant are_fair(placed, sights)
+
+    // If it can, a name leaves room for the next, so the meeting's never crowds out her gift's.
+    next: List<Sight> = sights.kinds.get(i + 1) else []
+    label = best_label(kind, next, placed, sights.treasures, entries)
+      else best_label(kind, [], placed, sights.treasures, entries)
+      else continue
+    placed.push(label)
   }
 
   placed
 }
 
-fn notable(entries: [Entry]) -> List<Entry> {
-  [
-    entries.find_where(it => it.landform.form is :confluence(_)),
-    entries.find_where(it => it.landform.form is :standing_stone(_)),
-    entries.find_where(it => it.landform.form is :lake(_, _) and it.landform.cause.who == :he),
-    entries.find_where(it => it.landform.form is :lake(_, _) and it.landform.cause.who == :she),
-    entries.find_where(it => it.landform.form is :lake(_, _) and it.landform.cause.who == :both),
-    entries.find_where(it => it.landform.form is :valley(_)),
-    entries.find_where(it => it.landform.form is :moraines(_)),
-    entries.find_where(it => it.landform.form is :kettles(_)),
-    entries.find_where(it => it.landform.form is :esker(_, _)),
-  ].filter_map(found => found.map(at => entries[at]))
+// Each name points at one of its own sights, and keeps off the treasures and the other names.
+spec fn are_fair(all: [Label], sights: Sights) -> Bool {
+  every i, label in all {
+    (any kind in sights.kinds { is_for_one_of(label, kind) })
+      and (every treasure in sights.treasures { not label.box().overlaps(treasure) })
+      and every earlier in all[..i] { label.is_clear_of(earlier) }
+  }
 }
 
-const label_offsets = [
-  point(0.0, -44.0), point(0.0, 44.0), point(-95.0, -26.0), point(95.0, -26.0), point(-95.0, 26.0),
-  point(95.0, 26.0), point(0.0, -78.0), point(0.0, 78.0),
-]
+spec fn is_for_one_of(label: Label, kind: [Sight]) -> Bool {
+  any sight in kind {
+    label.name == sight.name and identical(label.target, sight.place)
+  }
+}
 
-fn spots_for(entry: Entry) -> List<Label> {
-  target = entry.landform.form.place()
-  margins = Area {
-    left: 120.0,
-    top: 0.0,
-    right: valley.width - 120.0,
-    bottom: valley.height - 24.0,
+// It's for the first sight that has room, and goes wherever nearby it hides the least.
+fn best_label(
+  kind: [Sight],
+  next: [Sight],
+  placed: [Label],
+  treasures: [Area],
+  entries: [Entry],
+) -> Label? {
+  claim if result is some(label) { is_for_one_of(label, kind) and label.fits(placed, treasures) }
+
+  later = next
+    .flat_map(sight => spots_for(sight, near_gaps[..] + far_gaps))
+    .filter(it => it.fits(placed, treasures))
+  for gaps in [near_gaps, far_gaps] {
+    for sight in kind {
+      free = spots_for(sight, gaps).filter(label => {
+        label.fits(placed, treasures)
+          and (later.is_empty() or later.any(it => it.is_clear_of(label)))
+      })
+
+      if free.min_by(label => atlas.clutter_in(entries, label.box())) is some(label) {
+        return label
+      }
+    }
   }
 
-  label_offsets.map(offset => Label {
-    name: entry.name,
-    center: margins.nearest(target + offset),
-    target,
-  })
+  none
 }
 
-fn hidden_by(label: Label, entries: [Entry]) -> Int {
-  [-0.9, -0.45, 0.0, 0.45, 0.9].count(share => {
-    entry_at(entries, label.center + point(label.half_width() * share, 0.0)) is not none
-  })
+// How far above or below its sight a name may be.
+const near_gaps = [30.0, 13.0, 65.0]
+const far_gaps = [100.0, 150.0, 210.0]
+
+fn spots_for(sight: Sight, gaps: [F64]) -> List<Label> {
+  claim every label in result {
+    label.name == sight.name and identical(label.target, sight.place)
+  }
+
+  half = extent(sight.name)
+  centers = Area {
+    left: page.left + half.x,
+    top: page.top + half.y,
+    right: page.right - half.x,
+    bottom: page.bottom - half.y,
+  }
+
+  gaps.flat_map(gap => [0.0, -1.3, 1.3].flat_map(aside => [-1.0, 1.0].map(down => Label {
+    name: sight.name,
+    center: centers.nearest(sight.place + point(half.x * aside, (half.y + gap) * down)),
+    target: sight.place,
+  })))
 }
 
 pub fn draw_labels(pen: Pen, all: [Label]) {
   for label in all {
-    edge = label.center + point(0.0, (label.target.y - label.center.y).sign() * 11.0)
-    line(pen, [edge, label.target + label.target.direction_to(edge) * 10.0])
+    line(pen, [label.line().from, label.target])
     stroke(pen, "rgb(33 28 26 / 0.7)", 1.0)
   }
 
-  for label in all { letter(pen, label.name, label.center, 18) }
+  for label in all {
+    letter(pen, label.name, label.center, size, extent(label.name).x * 2.0)
+  }
 }
 
-pub fn letter(pen: Pen, text: Str, center: Point, size: Int) {
-  pen.font = "italic {size}px 'Iowan Old Style', Palatino, Georgia, 'Liberation Serif', serif"
+// Devices have different fonts, so the text is squeezed if it would be wider than `room`.
+pub fn letter(pen: Pen, text: Str, center: Point, height: Int, room: F64) {
+  halo = 4.0
+  pen.font = "italic {height}px 'Iowan Old Style', Palatino, Georgia, 'Liberation Serif', serif"
   pen.text_align = :center
   pen.text_baseline = :middle
   pen.stroke_style = "rgb(250 242 218 / 0.85)"
-  pen.line_width = 4
-  pen.stroke_text(text, center.x, center.y)
+  pen.line_width = halo
+  pen.stroke_text(text, center.x, center.y, room - halo)
   pen.fill_style = ink
-  pen.fill_text(text, center.x, center.y)
+  pen.fill_text(text, center.x, center.y, room - halo)
 }

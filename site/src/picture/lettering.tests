@@ -1,21 +1,22 @@
 import /site/src/rules/courtship { Courtship }
 import /site/src/rules/improviser { whole_film }
-import /site/src/rules/landscape { Landform, heft }
+import /site/src/rules/landscape { Form, Landform, heft }
 import /site/src/rules/meltwater
 import /site/src/rules/players { play_out, sway }
 import /site/src/words/gazetteer
-import ./ground
+import ./mountains { Mountains }
 import ./raster { column_at, row_at }
 import ./terrain { Terrain }
 
-data Finished { film: Courtship, entries: List<Entry>, carved: Terrain }
+pub data Finished { film: Courtship, entries: List<Entry>, carved: Terrain, sights: Sights }
 
-fn finished(film: Courtship) -> Finished {
+pub fn finished(film: Courtship) -> Finished {
   carved = Terrain(landscape.survey(film.chronicle), meltwater.rivers(film.chronicle))
-  Finished { entries: gazetteer.entries(film.chronicle, "Eira"), film, carved }
+  entries = gazetteer.entries(film.chronicle, film.she.temperament.name)
+  Finished { sights: Sights(Mountains(), film, carved), entries, film, carved }
 }
 
-fn Finished.labels(self) -> List<Label> { labels(@entries) }
+pub fn Finished.labels(self) -> List<Label> { labels(@sights, @entries) }
 
 fn Finished.is_wet(self, place: Point) -> Bool {
   @carved.water.wetness(column_at(place.x), row_at(place.y)) > 0.0
@@ -91,17 +92,17 @@ fn covers(label: Label, place: Point, margin: Point = Point {}) -> Bool {
   gap.x.abs() < extent.x and gap.y.abs() < extent.y
 }
 
-fn expect_no_clutter(lettered: [Label], landforms: [Landform]) {
+fn expect_no_clutter(lettered: [Label], forms: [Form]) {
   for i, label in lettered {
     for side in [-1.0, 1.0] {
       expect valley.frame.has(label.center + extent_of(label) * side)
     }
 
     expect not covers(label, label.target)
-    for landform in landforms {
-      if landform.form is :standing_stone(foot) {
+    for form in forms {
+      if form is :standing_stone(foot) {
         expect not covers(label, foot - point(0.0, 9.0), margin: point(10.0, 14.0))
-      } else if landform.form is :confluence(meeting) {
+      } else if form is :confluence(meeting) {
         expect not covers(label, meeting, margin: point(9.0, 9.0))
       }
     }
@@ -121,6 +122,56 @@ test "in whole films, each name points at what it names, and none is in another'
   map = finished(whole_film(each(0..24)))
   lettered = map.labels()
   map.expect_true_names(lettered)
-  expect_no_clutter(lettered, map.entries.map(entry => entry.landform))
-  expect lettered.size >= 5
+  expect_no_clutter(lettered, map.entries.map(entry => entry.landform.form))
+
+  // In these films every kind shows somewhere, and there's room for all their names.
+  expect lettered.size == Set.of(map.entries.filter_map(entry => kind_of(entry.landform))).size
+}
+
+fn kind_of(landform: Landform) -> Text? {
+  match landform.form {
+    :lake(_, _) => "lake {landform.cause.who.name}"
+    :confluence(_) => "meeting"
+    :standing_stone(_) => "gift"
+    :valley(_) => "valley"
+    :moraines(_) => "moraines"
+    :kettles(_) => "ponds"
+    :esker(_, _) => "esker"
+    else => none
+  }
+}
+
+test "the meeting's line leaves room for the name of a gift that stands just above it" {
+  expect_room_for_two([point(120.0, 352.1)] + List.filled(8, point(120.0, 340.0)))
+}
+
+const longest_names: List<Text> = [
+  "The Meeting of the Waters", "Malaspina’s Gift No. 12", "Second Thoughts Water No. 2",
+  "Malaspina’s Mirror", "Lake Contentment", "Good Intentions Valley", "Good Day Sir Moraines",
+  "The Mortification Pools", "Two Left Feet Ridge",
+]
+
+test "however they crowd, names keep clear, and the meeting and her gift are kept" (
+  corner: (u8, u8),
+  offsets: [(u8, u8); 9],
+) {
+  set_time_limit(120s)
+  origin = point(120.0 + F64(corner.0) * 3.5, 340.0 + F64(corner.1))
+  var places = offsets.map(((x, y)) => origin + point(F64(x), F64(y)) * 0.55)
+
+  // A gift that stood any nearer would hide the meeting.
+  if places[0].distance_to(places[1]) < 12.0 { places[1] = places[0] + point(12.0, 0.0) }
+  expect_room_for_two(places)
+}
+
+fn expect_room_for_two(places: [Point]) {
+  foot = places[1] + point(0.0, 14.0)
+  sights = Sights {
+    kinds: List.filled_by(9, i => [Sight { name: longest_names[i], place: places[i] }]),
+    treasures: [places[0].surroundings(14.0), (foot - point(0.0, 9.0)).surroundings(16.0)],
+  }
+
+  lettered = labels(sights, [])
+  expect_no_clutter(lettered, [:confluence(places[0]), :standing_stone(foot)])
+  expect lettered[..2].map(label => label.name) == longest_names[..2]
 }

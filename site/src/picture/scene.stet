@@ -1,6 +1,7 @@
 // Puts one frame of the film together, from back to front.
 import browser
 import /site/src/rules/courtship { Courtship }
+import /site/src/rules/landscape
 import /site/src/rules/meltwater { Rivers }
 import ./acting { Faces }
 import ./celluloid
@@ -10,8 +11,10 @@ import ./ice
 import ./mountains { Mountains }
 import ./strokes { Pen, apart, lay, pen_of, ready, sheet, sheet_of }
 import ./props
+import ./sights { Sights }
 import ./sky
 import ./summer
+import ./terrain { Terrain }
 import ./thaw
 import ./winter
 
@@ -52,7 +55,7 @@ fn draw_wintry_valley(pen: Pen, scenery: Scenery, film: Courtship) {
 }
 
 // The parts of the picture that are made when the ten thousand years are up.
-pub type Ending { buried: HTMLCanvasElement, land: HTMLCanvasElement, rivers: Rivers }
+pub type Ending { buried: HTMLCanvasElement, land: HTMLCanvasElement, rivers: Rivers, pub readonly sights: Sights }
 
 pub fn Ending.new(scenery: Scenery, film: Courtship) -> Ending {
   buried = sheet()
@@ -60,7 +63,9 @@ pub fn Ending.new(scenery: Scenery, film: Courtship) -> Ending {
   ready(pen)
   draw_wintry_valley(pen, scenery, film)
   rivers = meltwater.rivers(film.chronicle)
-  Ending { buried, land: summer.paint(scenery.mountains, film, rivers), rivers }
+  terrain = Terrain(landscape.survey(film.chronicle), rivers)
+  land = summer.paint(scenery.mountains, film, terrain)
+  Ending { buried, land, rivers, sights: Sights(scenery.mountains, film, terrain) }
 }
 
 pub fn draw_ending(

@@ -1,9 +1,9 @@
 // The land that the ice uncovers. It's the only part of the film that's in color.
 import browser
 import /site/src/rules/courtship { Courtship }
-import /site/src/rules/geometry { Point, point, ramp }
+import /site/src/rules/geometry { Area, Point, point, ramp }
 import /site/src/rules/landscape
-import /site/src/rules/meltwater { Rivers }
+import /site/src/rules/valley { refuge }
 import ./forest { Site }
 import ./mountains { Mountains, under_firn }
 import ./noise { bumps, jitter, scatter }
@@ -25,16 +25,12 @@ const shadow = rgb(48.0, 54.0, 82.0)
 const sunshine = rgb(255.0, 240.0, 200.0)
 const haze = rgb(186.0, 196.0, 208.0)
 
-pub fn paint(mountains: Mountains, film: Courtship, rivers: Rivers) -> HTMLCanvasElement {
+pub fn paint(mountains: Mountains, film: Courtship, terrain: Terrain) -> HTMLCanvasElement {
   landforms = landscape.survey(film.chronicle)
-  terrain = Terrain(landforms, rivers)
   sheet = sheet_of(raster.pixels((column, row) => color_at(mountains, terrain, column, row)))
   pen = pen_of(sheet)
   ready(pen)
-  for site in forest.sites(mountains, 3600) {
-    if is_wooded(terrain, site) { draw_tree(pen, site) }
-  }
-
+  for site in trees(mountains, terrain) { draw_tree(pen, site) }
   for boulder in film.boulders {
     props.draw_stone(pen, boulder, courtship.last_year, props.granite)
   }
@@ -44,6 +40,19 @@ pub fn paint(mountains: Mountains, film: Courtship, rivers: Rivers) -> HTMLCanva
   }
 
   sheet
+}
+
+// The parts of the finished picture where the ground is hidden by ice, a boulder or a tree.
+pub fn hidden_ground(mountains: Mountains, film: Courtship, terrain: Terrain) -> List<Area> {
+  [refuge(:his), refuge(:hers)].map(snout => snout.surroundings(80.0))
+    + film.boulders.map(boulder => boulder.to.surroundings(boulder.radius * 1.15 + 2.0))
+    + trees(mountains, terrain).map(site => {
+      (site.place - point(0.0, site.height * 0.45)).surroundings(site.height * 0.45)
+    })
+}
+
+fn trees(mountains: Mountains, terrain: Terrain) -> List<Site> {
+  forest.sites(mountains, 3600).filter(site => is_wooded(terrain, site))
 }
 
 fn color_at(mountains: Mountains, terrain: Terrain, column: Int, row: Int) -> Color? {

@@ -40,6 +40,10 @@ pub fn Area.has(self, place: Point) -> Bool {
   @left <= place.x <= @right and @top <= place.y <= @bottom
 }
 
+pub fn Area.overlaps(self, other: Area) -> Bool {
+  @left < other.right and other.left < @right and @top < other.bottom and other.top < @bottom
+}
+
 // The nearest point that's in the area. Even a coordinate that isn't a number ends up inside.
 pub fn Area.nearest(self, place: Point) -> Point {
   claim if @left <= @right and @top <= @bottom { @has(result) }
