@@ -131,3 +131,12 @@ test "it fits a phone, upright or on its side" {
     expect button.y + button.height < F64(height) and not tab.overflows_horizontally(css("html"))
   }
 }
+
+test "only on an upright phone does the opening card suggest turning it" {
+  set_time_limit(120s)
+  tab = open_tab("/?glacier=8")
+  for (width, height) in [(1280, 800), (390, 800), (800, 390), (320, 568)] {
+    tab.resize(width, height)
+    expect tab.is_visible("Turn your phone: the picture is larger sideways.") == (width < height)
+  }
+}

@@ -1,13 +1,13 @@
 // What's painted on the finished map.
-import test_tabs { wait }
-import ./picture/lettering
+import test_tabs { BrowserTab, becomes_true, css, open_tab, wait }
+import ./picture/lettering { Finished }
 import ./rules/courtship { Courtship }
 import ./rules/geometry { point }
 import ./rules/meltwater
-import ./rules/players { play_out }
+import ./rules/players { hold, play_out }
 import ./seats {
-  color_at, colors_along, has_water_at, is_ink, is_water, lead_to, rivers_leaving, see_the_end,
-  take_seat,
+  begin_film, remark, color_at, colors_along, has_water_at, is_ink, is_water, lead_to,
+  rivers_leaving, see_the_end, take_seat,
 }
 
 with test_tabs
@@ -56,4 +56,40 @@ test "the finished map has its lettering, its boulders and running water" {
   before = stream.map(place => color_at(tab, place.x, place.y))
   wait(500ms)
   expect before.any(is_water) and before != stream.map(place => color_at(tab, place.x, place.y))
+}
+
+// He's led to (430, 510) and waits there for her gift, both on the page and in the film returned.
+fn wait_for_her_gift(tab: BrowserTab) -> Courtship {
+  begin_film(tab)
+  lead_to(tab, 430.0, 510.0)
+  expect becomes_true(40s, () => remark(tab) == "She let fall a pebble, quite by accident.")
+  see_the_end(tab)
+  var film = Courtship(8)
+  hold(edit film, point(430.0, 510.0), 2000)
+  play_out(edit film)
+  film
+}
+
+// It measures the name by its pale halo. In the narrowest of the fonts, it's six ems long.
+fn expect_gift_to_be_legible(tab: BrowserTab, map: Finished) {
+  width = tab.bounding_box(css("canvas")).width
+  label = map.labels()[0]
+  expect label.name == "Rosalind’s Gift"
+  row = colors_along(tab, label.center - point(170.0, 0.0), point(2.0, 0.0), 171)
+  is_halo = row.map(color => color.r > 215 and color.g > 215 and color.b > 190)
+  letters = (is_halo.find_last_where(it => it) else 0) - (is_halo.find_where(it => it) else 0)
+  expect F64(letters) * 2.0 * width / 1280.0 / 6.0 >= 11.0
+}
+
+fn open_on_a_phone() -> BrowserTab {
+  tab = open_tab("/?glacier=8")
+  tab.set_frame_rate(4)
+  tab.resize(390, 800)
+  tab
+}
+
+test "on an upright phone, her gift's name is lettered at 11 pixels or more" {
+  set_time_limit(300s)
+  tab = open_on_a_phone()
+  expect_gift_to_be_legible(tab, lettering.finished(wait_for_her_gift(tab)))
 }
