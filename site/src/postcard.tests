@@ -78,3 +78,12 @@ test "the postcard shows the landscape unlit, with her name and the summary bene
   expect color_at(tab, 1010.0, 410.0).r > unlit[2].r + 40
   expect saved_postcard(tab) == plain
 }
+
+test "the postcard is lettered as on a wide screen, wherever it's saved" {
+  set_time_limit(300s)
+  tab = finished_film()
+  wide = saved_postcard(tab)
+  tab.resize(320, 568)
+  wait(1s)
+  expect saved_postcard(tab) == wide
+}

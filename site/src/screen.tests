@@ -93,3 +93,16 @@ test "on an upright phone, her gift's name is lettered at 11 pixels or more" {
   tab = open_on_a_phone()
   expect_gift_to_be_legible(tab, lettering.finished(wait_for_her_gift(tab)))
 }
+
+test "the names stay legible as the window changes, or the phone is turned" {
+  set_time_limit(300s)
+  tab = open_on_a_phone()
+  map = lettering.finished(wait_for_her_gift(tab))
+  for (width, height) in [
+    (800, 390), (320, 568), (568, 320), (1280, 800), (600, 960), (1280, 300), (390, 800),
+  ] {
+    tab.resize(width, height)
+    wait(1s)
+    expect_gift_to_be_legible(tab, map)
+  }
+}
