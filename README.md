@@ -29,7 +29,7 @@ He follows the pointer, a finger or the arrow keys. Lead him from just in front 
 
 Each answer makes her fonder. When she's fond enough she comes to his side, and the last step is his. Her name, her favorite gesture and her patience come from the seed in the address, so a link introduces a friend to the same glacier.
 
-At the end, point at a landform to read how it got there, or save the picture as a postcard. A landform that's chosen from the list stays lit until you choose another, click or tap the picture, or press Escape. The postcard shows it unlit. The piano is off until you ask for it. If your device asks for less motion, the grain, the sky and the forests keep still.
+At the end, point at a landform to read how it got there, or save the picture as a postcard. A landform that's chosen from the list stays lit until you choose another, click or tap the picture, or press Escape. The postcard shows it unlit, and is lettered as on a wide screen wherever it's saved. The piano is off until you ask for it. If your device asks for less motion, the grain, the sky and the forests keep still.
 
 ## The rules that it keeps
 
@@ -83,6 +83,8 @@ All the carved water, lakes and ponds included, belongs to one of those three ri
 - A landform really shows at the places that were found for it.
 - Those checks are right, and no name runs off the picture.
 - Each kind that shows is lettered if there's room, and the meeting and her gift are kept longest.
+
+**Names can be read on a phone.** It's proved that the size that's chosen for any width of picture comes to 11 CSS pixels or more. That the page measures the picture, and letters it at that size, is only tested, in windows from 320 wide.
 
 Her answers, the six centuries, the seam, the words and the painting are only tested. Of 24 mistakes that were planted in the page, its tests catch 23, and the other changed nothing. The postcard is decoded and compared with the screen, and its lettering is checked by the length of each word. The piano's notes are tested, but nobody has listened to it.
 

@@ -134,6 +134,7 @@ canvas {
 .opening dl div { display: block }
 .opening dt { color: var(--rose); font-size: 0.85em }
 .opening dd { margin: 0; line-height: 1.25 }
+.opening .turn { display: none; color: var(--faded) }
 .opening button { padding-inline: 2.4em; font-size: 1.1em }
 
 .remarks {
@@ -254,6 +255,7 @@ canvas {
       min-height: 9rem;
     }
 
+    .opening .turn { display: block }
     .opening + .remarks { min-height: 0 }
     .remark { font-size: 19px }
   }

@@ -22,14 +22,14 @@ pub fn save() {
   Files.download(File([png], "a-very-slow-courtship.png"))
 }
 
-// It's painted afresh, since the screen may have a landform lit.
+// It's painted afresh, since the screen may have a landform lit, or be lettered for a phone.
 fn landscape() -> HTMLCanvasElement {
   ending = screen.ending else panic("the film is over")
   picture = sheet()
   pen = pen_of(picture)
   ready(pen)
   scene.draw_landscape(pen, ending, projector.film, acting.faces(projector.film), 0.0)
-  lettering.draw_labels(pen, lettering.labels(ending.sights, tour.entries))
+  lettering.draw_labels(pen, lettering.labels(ending.sights, tour.entries, lettering.usual_size))
   picture
 }
 

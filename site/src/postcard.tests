@@ -54,7 +54,7 @@ fn expect_lettering(card: Image, middle: Int, size: Int, text: Str) {
 test "the postcard shows the landscape unlit, with her name and the summary beneath" {
   set_time_limit(300s)
   tab = finished_film()
-  places = [(250, 445), (300, 420), (1010, 410), (960, 425), (640, 700), (640, 60), (232, 232)]
+  places = [(250, 445), (300, 420), (1016, 413), (960, 425), (640, 700), (640, 60), (232, 232)]
   unlit = places.map(((x, y)) => color_at(tab, F64(x) + 0.4, F64(y) + 0.4))
   plain = saved_postcard(tab)
 
@@ -75,7 +75,7 @@ test "the postcard shows the landscape unlit, with her name and the summary bene
   tab.click(css("canvas"))
   lead_to(tab, 1010.0, 410.0)
   wait(500ms)
-  expect color_at(tab, 1010.0, 410.0).r > unlit[2].r + 40
+  expect color_at(tab, 1016.0, 413.0).r > unlit[2].r + 40
   expect saved_postcard(tab) == plain
 }
 

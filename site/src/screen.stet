@@ -14,15 +14,28 @@ import ./tour
 // This is made when the ten thousand years are up.
 pub var ending: Ending? = none
 
+// This is in CSS pixels.
+var shown_width = raster.columns
+
+live label_size = lettering.size_at(@shown_width)
+
 live labels: List<Label> = if projector.film.is_over() and @ending is some(ending) {
-  lettering.labels(ending.sights, tour.entries)
+  lettering.labels(ending.sights, tour.entries, @label_size)
 } else {
   []
 }
 
 fn project(canvas: HTMLCanvasElement) {
+  ResizeObserver(_ => measure(canvas)).observe(canvas)
   scenery = Scenery(Window.matches_media("(prefers-reduced-motion: reduce)"))
   loop { await show_reel(pen_of(canvas), scenery) }
+}
+
+fn measure(canvas: HTMLCanvasElement) {
+  width = canvas.get_bounding_client_rect().width.floor().to_int_clamped()
+
+  // A picture that isn't shown has no width.
+  if width > 0 { @shown_width = width }
 }
 
 // Paints each frame of one film, and returns when another is put in the projector.

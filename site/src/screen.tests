@@ -70,12 +70,18 @@ fn wait_for_her_gift(tab: BrowserTab) -> Courtship {
   film
 }
 
-// It measures the name by its pale halo. In the narrowest of the fonts, it's six ems long.
+// It measures the name by its pale halo, at the foot of the letters. In the narrowest of the fonts,
+// it's six ems long.
 fn expect_gift_to_be_legible(tab: BrowserTab, map: Finished) {
   width = tab.bounding_box(css("canvas")).width
-  label = map.labels()[0]
+  label = map.labels(width: width.to_int_clamped())[0]
   expect label.name == "Rosalind’s Gift"
-  row = colors_along(tab, label.center - point(170.0, 0.0), point(2.0, 0.0), 171)
+  row = colors_along(
+    tab,
+    label.center + point(-170.0, F64(label.size) * 0.25),
+    point(2.0, 0.0),
+    171,
+  )
   is_halo = row.map(color => color.r > 215 and color.g > 215 and color.b > 190)
   letters = (is_halo.find_last_where(it => it) else 0) - (is_halo.find_where(it => it) else 0)
   expect F64(letters) * 2.0 * width / 1280.0 / 6.0 >= 11.0

@@ -20,6 +20,7 @@ pub view Opening() {
     <p>
       "He follows your pointer, or the arrow keys." <br/> <em>"Whatever you do, don’t rush."</em>
     </p>
+    <p class="turn">"Turn your phone: the picture is larger sideways."</p>
     <button class="primary" autofocus on.click={projector.begin()}>"Begin"</button>
   </section>
 }

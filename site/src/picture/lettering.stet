@@ -8,29 +8,42 @@ import ./ground { offset_from }
 import ./sights { Sight, Sights }
 import ./strokes { Pen, ink, line, stroke }
 
-const size = 18
+// Names are this size on a wide screen, in the picture's units.
+pub const usual_size = 18
+const least_css_pixels = 11
+
+// The size at which names can be read, in a picture that's shown this many CSS pixels wide.
+pub fn size_at(shown_width: Int) -> Int {
+  require shown_width > 0
+  claim result * shown_width >= 11 * 1280 and result >= 18
+
+  max(usual_size, (least_css_pixels * 1280).ceil_div(shown_width))
+}
 
 // Names keep below the faces, and below the title card that's laid over the sky.
-const page = Area { left: 8.0, top: 200.0, right: valley.width - 8.0, bottom: valley.height - 8.0 }
+const page = Area { left: 8.0, top: 220.0, right: valley.width - 8.0, bottom: valley.height - 8.0 }
 const faces = [valley.refuge(:his).surroundings(66.0), valley.refuge(:hers).surroundings(66.0)]
 
 // A name, the place where it's lettered, and the place where its line ends.
-pub data Label { name: Text, center: Point, target: Point }
+pub data Label { name: Text, center: Point, target: Point, size: Int }
 
 // Half the width and height of the room that a name is given. It's squeezed if it needs more.
-fn extent(name: Str) -> Point {
-  point(F64(name.char_count()) * 0.235 + 0.45, 0.65) * F64(size)
+fn extent(name: Str, size: Int) -> Point {
+  point(F64(name.char_count()) * 0.235 + 0.45, 0.75) * F64(size)
 }
 
 fn Label.box(self) -> Area {
-  (low, high) = (@center - extent(@name), @center + extent(@name))
+  (low, high) = (@center - extent(@name, @size), @center + extent(@name, @size))
   Area { left: low.x, top: low.y, right: high.x, bottom: high.y }
 }
 
 data Line { from: Point, to: Point }
 
+// It leaves from above or below the part of the name that's nearest.
 fn Label.line(self) -> Line {
-  Line { from: @center + point(0.0, (@target.y - @center.y).sign() * F64(size) * 0.6), to: @target }
+  (gap, leeway) = (@target - @center, extent(@name, @size).x * 0.6)
+  start = point(min(max(gap.x, -leeway), leeway), gap.y.sign() * F64(@size) * 0.6)
+  Line { from: @center + start, to: @target }
 }
 
 // They cross, or come near enough to seem to.
@@ -63,14 +76,14 @@ fn Label.is_clear_of(self, other: Label) -> Bool {
 }
 
 fn Label.fits(self, placed: [Label], treasures: [Area]) -> Bool {
-  (@target.y - @center.y).abs() > extent(@name).y + 6.0
+  (@target.y - @center.y).abs() > extent(@name, @size).y + 6.0
     and not faces.any(face => @box().overlaps(face))
     and not treasures.any(treasure => @box().overlaps(treasure))
     and placed.all(other => @is_clear_of(other))
 }
 
 // Letters one landform of each kind that shows, if there's room.
-pub fn labels(sights: Sights, entries: [Entry]) -> List<Label> {
+pub fn labels(sights: Sights, entries: [Entry], size: Int) -> List<Label> {
   claim are_fair(result, sights)
 
   var placed = List<Label>()
@@ -79,8 +92,8 @@ pub fn labels(sights: Sights, entries: [Entry]) -> List<Label> {
 
     // If it can, a name leaves room for the next, so the meeting's never crowds out her gift's.
     next: List<Sight> = sights.kinds.get(i + 1) else []
-    label = best_label(kind, next, placed, sights.treasures, entries)
-      else best_label(kind, [], placed, sights.treasures, entries)
+    label = best_label(kind, next, size, placed, sights.treasures, entries)
+      else best_label(kind, [], size, placed, sights.treasures, entries)
       else continue
     placed.push(label)
   }
@@ -107,41 +120,40 @@ spec fn is_for_one_of(label: Label, kind: [Sight]) -> Bool {
 fn best_label(
   kind: [Sight],
   next: [Sight],
+  size: Int,
   placed: [Label],
   treasures: [Area],
   entries: [Entry],
 ) -> Label? {
   claim if result is some(label) { is_for_one_of(label, kind) and label.fits(placed, treasures) }
 
-  later = next
-    .flat_map(sight => spots_for(sight, near_gaps[..] + far_gaps))
-    .filter(it => it.fits(placed, treasures))
-  for gaps in [near_gaps, far_gaps] {
-    for sight in kind {
-      free = spots_for(sight, gaps).filter(label => {
-        label.fits(placed, treasures)
-          and (later.is_empty() or later.any(it => it.is_clear_of(label)))
-      })
+  later = next.flat_map(sight => spots_for(sight, size)).filter(it => it.fits(placed, treasures))
+  for sight in kind {
+    free = spots_for(sight, size).filter(label => {
+      label.fits(placed, treasures) and (later.is_empty() or later.any(it => it.is_clear_of(label)))
+    })
 
-      if free.min_by(label => atlas.clutter_in(entries, label.box())) is some(label) {
-        return label
-      }
-    }
+    if free.min_by(label => label.awkwardness(entries)) is some(label) { return label }
   }
 
   none
 }
 
-// How far above or below its sight a name may be.
-const near_gaps = [30.0, 13.0, 65.0]
-const far_gaps = [100.0, 150.0, 210.0]
+// A name would rather have a longer line than lie across a landform.
+fn Label.awkwardness(self, entries: [Entry]) -> Int {
+  ems = @line().from.distance_to(@target) / F64(@size)
+  2 * atlas.clutter_in(entries, @box()) + (ems / 2.0).to_int_clamped(0, 100)
+}
 
-fn spots_for(sight: Sight, gaps: [F64]) -> List<Label> {
+// How far above or below its sight a name may be, in ems.
+const gaps = [1.7, 0.7, 3.6, 5.5, 8.0]
+
+fn spots_for(sight: Sight, size: Int) -> List<Label> {
   claim every label in result {
     label.name == sight.name and identical(label.target, sight.place)
   }
 
-  half = extent(sight.name)
+  half = extent(sight.name, size)
   centers = Area {
     left: page.left + half.x,
     top: page.top + half.y,
@@ -151,25 +163,26 @@ fn spots_for(sight: Sight, gaps: [F64]) -> List<Label> {
 
   gaps.flat_map(gap => [0.0, -1.3, 1.3].flat_map(aside => [-1.0, 1.0].map(down => Label {
     name: sight.name,
-    center: centers.nearest(sight.place + point(half.x * aside, (half.y + gap) * down)),
+    center: centers.nearest(sight.place + point(half.x * aside, (half.y + gap * F64(size)) * down)),
     target: sight.place,
+    size,
   })))
 }
 
 pub fn draw_labels(pen: Pen, all: [Label]) {
   for label in all {
     line(pen, [label.line().from, label.target])
-    stroke(pen, "rgb(33 28 26 / 0.7)", 1.0)
+    stroke(pen, "rgb(33 28 26 / 0.7)", F64(label.size) / F64(usual_size))
   }
 
   for label in all {
-    letter(pen, label.name, label.center, size, extent(label.name).x * 2.0)
+    letter(pen, label.name, label.center, label.size, extent(label.name, label.size).x * 2.0)
   }
 }
 
 // Devices have different fonts, so the text is squeezed if it would be wider than `room`.
 pub fn letter(pen: Pen, text: Str, center: Point, height: Int, room: F64) {
-  halo = 4.0
+  halo = F64(height) / 4.5
   pen.font = "italic {height}px 'Iowan Old Style', Palatino, Georgia, 'Liberation Serif', serif"
   pen.text_align = :center
   pen.text_baseline = :middle

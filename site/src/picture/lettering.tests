@@ -16,7 +16,9 @@ pub fn finished(film: Courtship) -> Finished {
   Finished { sights: Sights(Mountains(), film, carved), entries, film, carved }
 }
 
-pub fn Finished.labels(self) -> List<Label> { labels(@sights, @entries) }
+pub fn Finished.labels(self, width: Int = 1152) -> List<Label> {
+  labels(@sights, @entries, size_at(width))
+}
 
 fn Finished.is_wet(self, place: Point) -> Bool {
   @carved.water.wetness(column_at(place.x), row_at(place.y)) > 0.0
@@ -79,13 +81,15 @@ fn Finished.expect_true_names(self, lettered: [Label]) {
 
 // A dot for each unit of a name's line.
 fn dots_of(label: Label) -> List<Point> {
-  start = label.center + point(0.0, (label.target.y - label.center.y).sign() * 11.0)
+  start = label.line().from
   count = start.distance_to(label.target).to_int_clamped(1, 2000)
   List.filled_by(count + 1, i => start.mix(label.target, F64(i) / F64(count)))
 }
 
 // Half the width and height of a name's letters.
-fn extent_of(label: Label) -> Point { point(F64(label.name.char_count()) * 0.23 + 0.4, 0.6) * 18.0 }
+fn extent_of(label: Label) -> Point {
+  point(F64(label.name.char_count()) * 0.23 + 0.4, 0.6) * F64(label.size)
+}
 
 fn covers(label: Label, place: Point, margin: Point = Point {}) -> Bool {
   (gap, extent) = (place - label.center, extent_of(label) + margin)
@@ -120,12 +124,18 @@ fn expect_no_clutter(lettered: [Label], forms: [Form]) {
 test "in whole films, each name points at what it names, and none is in another's way" {
   set_time_limit(300s)
   map = finished(whole_film(each(0..24)))
-  lettered = map.labels()
-  map.expect_true_names(lettered)
-  expect_no_clutter(lettered, map.entries.map(entry => entry.landform.form))
+  for width in [305, 390, 496, 1152] {
+    lettered = map.labels(width: width)
+    map.expect_true_names(lettered)
+    expect_no_clutter(lettered, map.entries.map(entry => entry.landform.form))
+    expect lettered.all(label => label.size * width >= 11 * 1280)
+    expect lettered.any(it => it.name.starts_with("The Meeting"))
+      == (map.film.chronicle.first_touch() is not none)
+    expect lettered.any(it => it.name.contains("’s Gift")) == (map.film.she.gifts.size > 0)
+  }
 
-  // In these films every kind shows somewhere, and there's room for all their names.
-  expect lettered.size == Set.of(map.entries.filter_map(entry => kind_of(entry.landform))).size
+  // In these films every kind shows somewhere, and a wide screen has room for all their names.
+  expect map.labels().size == Set.of(map.entries.filter_map(entry => kind_of(entry.landform))).size
 }
 
 fn kind_of(landform: Landform) -> Text? {
@@ -171,7 +181,9 @@ fn expect_room_for_two(places: [Point]) {
     treasures: [places[0].surroundings(14.0), (foot - point(0.0, 9.0)).surroundings(16.0)],
   }
 
-  lettered = labels(sights, [])
-  expect_no_clutter(lettered, [:confluence(places[0]), :standing_stone(foot)])
-  expect lettered[..2].map(label => label.name) == longest_names[..2]
+  for width in [305, 390, 496, 1152] {
+    lettered = labels(sights, [], size_at(width))
+    expect_no_clutter(lettered, [:confluence(places[0]), :standing_stone(foot)])
+    expect lettered[..2].map(label => label.name) == longest_names[..2]
+  }
 }
