@@ -30,3 +30,15 @@ test "no two landforms share a name, however many there are" {
   found = entries_for(List.filled_by(60, year => (year, Who.all[year % 3], Deed.hesitated(200))))
   expect Set.of(found.map(entry => entry.name)).size == 60
 }
+
+// A story, with its year taken out.
+fn wording(entry: Entry) -> Text {
+  entry.story.replace(entry.landform.cause.year.with_commas(), "")
+}
+
+test "nine approaches of hers have nine entries, and no wording comes twice in any four" {
+  found = entries_for(List.filled_by(9, i => (1000 + i, Who.she, Deed.approached([Point {}]))))
+  expect found.size == 9
+  for i, entry in found { expect entry.story.starts_with("In the year 1,00{i}, she ") }
+  for i in 0..6 { expect Set.of(found[i..i + 4].map(wording)).size == 4 }
+}
