@@ -42,3 +42,32 @@ test "nine approaches of hers have nine entries, and no wording comes twice in a
   for i, entry in found { expect entry.story.starts_with("In the year 1,00{i}, she ") }
   for i in 0..6 { expect Set.of(found[i..i + 4].map(wording)).size == 4 }
 }
+
+const way: List<Point> = [Point {}]
+
+const told_often: List<(Who, Deed)> = [
+  (:he, :hesitated(777)), (:she, :hesitated(777)), (:both, :hesitated(777)),
+  (:he, :swayed(Point {})), (:she, :swayed(Point {})), (:both, :swayed(Point {})),
+  (:he, :approached(way)), (:she, :approached(way)), (:he, :wandered(way)), (:she, :wandered(way)),
+  (:both, :flowed_together(way)),
+]
+
+test "each kind of journey, hesitation and sway takes its own four wordings in turn" (
+  kinds: [u8; 60],
+) {
+  deeds = List.filled_by(60, i => told_often[kinds[i] % told_often.size])
+
+  // They're recorded out of order, as long deeds are.
+  found = entries_for(List.filled_by(60, i => (9000 - i, deeds[i].0, deeds[i].1)))
+  for (who, deed) in told_often {
+    alike = found.filter(it => it.landform.cause.who == who and it.landform.cause.deed == deed)
+    for i, entry in alike {
+      pronoun = ["he", "she", "they"][Int(who)]
+      expect entry.story.starts_with(
+        "In the year {entry.landform.cause.year.with_commas()}, {pronoun} "
+      )
+      expect entry.story.contains("777 years") == (deed is :hesitated(_))
+      expect not alike[max(0, i - 3)..i].any(earlier => wording(earlier) == wording(entry))
+    }
+  }
+}
