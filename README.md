@@ -93,6 +93,7 @@ Her answers, the six centuries, the seam, the words and the painting are only te
 - The mountains, the woods and any boulder that nobody moved are scenery. They were there before.
 - A movement of less than about 20 units isn't a journey, and leaves no valley. Hesitations on the same spot share their water.
 - Where landforms overlap, pointing names the one on top. One that's drowned can still be chosen from the list.
+- The list has four wordings for each kind of journey, hesitation and sway, and his, hers and theirs each take them in turn.
 - The map letters one each of the meeting, her gift, his lake, her tarn, their lake, a valley, moraines, ponds and an esker, and drops the last of those first if there's no room. Of each kind it takes the earliest that shows and has room. A pond or a tarn that lies within another's lake doesn't show. Names keep off the glaciers' faces too.
 - A rush wipes out a sway that's half done. A lunge that's called off in time counts as a stroke, and so does hurrying toward her from too far off to frighten her.
 - Cards that give advice, such as "To sway, lead him to and fro.", show whether or not he has swayed.

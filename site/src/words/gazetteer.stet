@@ -6,14 +6,18 @@ pub data Entry { key number: Int, name: Text, story: Text, landform: Landform }
 
 // The entries are in the order in which their deeds began.
 pub fn entries(chronicle: Chronicle, her_name: Str) -> List<Entry> {
-  var found = List<Entry>(), uses = Map<Text, Int>()
+  var found = List<Entry>(), uses = Map<Text, Int>(), tellings = Map<(Text, Who), Int>()
   for number, landform in landscape.survey(chronicle).sorted_by(it => it.cause.year) {
     choices = names(landform.cause, her_name)
     edit used = uses.get_or_insert(choices[0], 0)
     round = used / choices.size + 1
     name = "{choices[used % choices.size]}{if round > 1 { " No. {round}" } else { "" }}"
     used += 1
-    found.push(Entry { number, name, story: story(landform.cause), landform })
+
+    // His sways and theirs share their names, but each has its own wordings.
+    edit told = tellings.get_or_insert((choices[0], landform.cause.who), 0)
+    found.push(Entry { number, name, story: story(landform.cause, told), landform })
+    told += 1
   }
 
   found
@@ -75,27 +79,94 @@ table subject(who: Who) -> Str {
   :both => "they"
 }
 
-fn story(event: Event) -> Text {
-  deed: Text = match event.deed {
-    :hesitated(years) =>
-      "{if event.who == :he { "hesitated" } else { "lingered" }} here for {years.with_noun("year")}"
-    :approached(_) => if event.who == :he { "came toward her" } else { "came a little closer" }
-    :wandered(_) => if event.who == :he {
-      "pretended to be going somewhere else"
-    } else {
-      "moved aside"
-    }
-    :flowed_together(_) => "flowed this way together"
-    :swayed(_) => if event.who == :she { "swayed back, a little" } else { "swayed" }
-    :nudged(_) => "nudged a boulder her way"
-    :bumped(_) => "bumped into a boulder"
-    :gave(_) => "sent this stone over to his side"
-    :rushed(icebergs) => "rushed at her, and shed {icebergs.size.with_noun("iceberg")}"
-    :retreated(_, years) => "retreated for {years.with_noun("year")}"
-    :touched => "first touched, exactly here"
-  }
+// `told` is how many such deeds came before it.
+fn story(event: Event, told: Int) -> Text {
+  choices = wordings(event)
+  "In the year {event.year.with_commas()}, {subject(event.who)} {choices[told % choices.size]}."
+}
 
-  "In the year {event.year.with_commas()}, {subject(event.who)} {deed}."
+// Each has to be true of any such deed, however long or short. A wandering may be a recoil.
+fn wordings(event: Event) -> List<Text> {
+  match (event.deed, event.who) {
+    (:hesitated(years), who) => pauses(who, years.with_noun("year"))
+    (:approached(_), :she) => [
+      "came toward him",
+      "happened to move in his direction",
+      "drifted his way, and offered no explanation",
+      "crept toward him, as if by chance",
+    ]
+    (:approached(_), _) => [
+      "came toward her",
+      "headed her way, eyebrows first",
+      "advanced upon her, at the pace of a glacier",
+      "brought his whole weight her way",
+    ]
+    (:wandered(_), :she) => [
+      "had business in another direction",
+      "swept by, on a course of her own",
+      "changed her position, and gave no reason",
+      "went somewhere other than straight to him",
+    ]
+    (:wandered(_), _) => [
+      "passed this way, which was not the way to her",
+      "made a detour of geological importance",
+      "went off course, and scuffed the floor",
+      "went somewhere other than straight to her",
+    ]
+    (:flowed_together(_), _) => [
+      "flowed this way together",
+      "came through here as one",
+      "took a stroll of some tonnage",
+      "went this way, side by side",
+    ]
+    (:swayed(_), :he) => [
+      "swayed",
+      "went to and fro, with feeling",
+      "danced, after a fashion",
+      "shifted his weight, all of it, back and forth",
+    ]
+    (:swayed(_), :she) => [
+      "swayed back, a little",
+      "returned his sway, in miniature",
+      "answered with a small dance of her own",
+      "allowed herself a little to and fro",
+    ]
+    (:swayed(_), :both) => [
+      "swayed",
+      "danced cheek to cheek",
+      "rocked to and fro as one",
+      "had the dance floor to themselves",
+    ]
+    (:nudged(_), _) => ["nudged a boulder her way"]
+    (:bumped(_), _) => ["bumped into a boulder"]
+    (:gave(_), _) => ["sent this stone over to his side"]
+    (:rushed(icebergs), _) => ["rushed at her, and shed {icebergs.size.with_noun("iceberg")}"]
+    (:retreated(_, years), _) => ["retreated for {years.with_noun("year")}"]
+    (:touched, _) => ["first touched, exactly here"]
+  }
+}
+
+fn pauses(who: Who, time: Str) -> List<Text> {
+  match who {
+    :he => [
+      "hesitated here for {time}",
+      "stood here for {time}, on the point of speaking",
+      "thought it over here for {time}",
+      "spent {time} here, gathering his courage",
+    ]
+    :she => [
+      "lingered here for {time}",
+      "kept still here for {time}, meaningfully",
+      "let {time} go by here, without a word",
+      "stayed here for {time}, and did not say why",
+    ]
+    :both => [
+      "lingered here for {time}",
+      "rested here together for {time}",
+      "spent {time} here, in no hurry at all",
+      "let {time} go by here, and did not miss them",
+    ]
+  }
 }
 
 pub fn summary(found: [Entry]) -> Text {

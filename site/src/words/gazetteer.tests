@@ -20,7 +20,7 @@ test "landforms are named, told and counted in the order in which they began" {
     "Lake Um: In the year 20, he hesitated here for 2,400 years.",
     "Eira’s Gift: In the year 1,500, she sent this stone over to his side.",
     "Hopeful Valley: In the year 2,420, he came toward her.",
-    "Lake Nearly: In the year 3,000, he hesitated here for 150 years.",
+    "Lake Nearly: In the year 3,000, he stood here for 150 years, on the point of speaking.",
     "The Meeting of the Waters: In the year 4,000, they first touched, exactly here.",
   ]
   expect summary(found) == "2 lakes, 1 valley, 1 gift, and two rivers that become one."
