@@ -8,11 +8,6 @@ It's a web page on a 2D canvas, written in Stet. Stet's pages are experimental, 
     stet test           # needs Node 22.15 or later, and Chromium
     stet prove
 
-## Questions for the owner
-
-- **Should a film be kept?** A reload, "Court her again" and "Court another" each discard it without asking, and only a postcard survives. The page could ask first, or store the last landscape.
-- **Should a last-second step count?** Two who haven't touched draw back from year 9,940, so a last step that begins after about 9,860 fails, even if she's willing. A touch could count in the first years of the thaw instead.
-
 ## How to play
 
 He follows the pointer, a finger or the arrow keys. Lead him from just in front of his nose. From farther off, or with Shift and an arrow, the thread turns red and he hurries.
@@ -86,7 +81,7 @@ All the carved water, lakes and ponds included, belongs to one of those three ri
 
 **Names can be read on a phone.** It's proved that the size that's chosen for any width of picture comes to 11 CSS pixels or more. That the page measures the picture, and letters it at that size, is only tested, in windows from 320 wide.
 
-Her answers, the six centuries, the seam, the words and the painting are only tested. Of 24 mistakes that were planted in the page, its tests catch 23, and the other changed nothing. The postcard is decoded and compared with the screen, and its lettering is checked by the length of each word. The piano's notes are tested, but nobody has listened to it.
+Her answers, the six centuries, the seam, the words and the painting are only tested. Of 24 mistakes that were once planted in the page, its tests caught 23, and the other changed nothing. The postcard is decoded and compared with the screen, and its lettering is checked by the length of each word. The piano's notes are tested, but nobody has listened to it.
 
 ## Choices where the brief is silent
 
@@ -103,7 +98,8 @@ Her answers, the six centuries, the seam, the words and the painting are only te
 - A second rush starts the six centuries again, and the thaw can cut them short. If she was already up her mountain, within 120 units of her refuge, the ridges lie just below her, and such retreats share them. Otherwise they're a ninth of her way apart. A lake can drown a ridge, as it can any other landform.
 - A lake is kept too small to reach both rivers, down to a radius of 12 units. A chain of lakes from one river to another is broken by a strip of land, where two hesitations were farthest apart. If even those two were within about 20 units, the strip may cover their very spots, with their water on either side.
 - A gift that stands in a lake has an island, and a small lake grows to show around it.
-- If they're near each other in the last 60 years, and haven't touched, both draw back a little. Otherwise their weight could carry them together in the thaw.
+- If they're near each other after year 9,940, and haven't touched, both draw back a little, even if she's willing. Otherwise their weight could carry them together in the thaw. So a last step has to begin by about year 9,860.
+- A reload, "Court her again" and "Court another" each discard the film without asking. Only a postcard survives.
 - "Skip to the thaw" has him keep still for the years that are left, which makes a large lake.
 
 ## The code
@@ -120,5 +116,5 @@ The page uses Stet's look and icons. It leaves these parts:
 
 - dialog, since the opening card mustn't be modal, and moves below the picture on a phone.
 - tooltips, since the landforms are pixels and not elements.
-- shortcuts, since the only keys are held ones.
+- shortcuts, since the only keys are held ones and Escape.
 - data_table, since the list of landforms is a story in order, with no columns to sort or filter.
