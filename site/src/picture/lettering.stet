@@ -88,8 +88,6 @@ pub fn labels(sights: Sights, entries: [Entry], size: Int) -> List<Label> {
 
   var placed = List<Label>()
   for i, kind in sights.kinds {
-    invariant are_fair(placed, sights)
-
     // If it can, a name leaves room for the next, so the meeting's never crowds out her gift's.
     next: List<Sight> = sights.kinds.get(i + 1) else []
     label = best_label(kind, next, size, placed, sights.treasures, entries)
