@@ -45,7 +45,7 @@ The picture is 1,280 units wide. Below, "whole films" are played by a seeded imp
 Apart from the touch, the proofs don't say that a deed reaches the chronicle, or that its landform can be seen. So these are only tested:
 
 - Each gesture is recognized for what it is, and none of his hesitations, journeys, zigzags, pushes or rushes is left out.
-- Where stones and icebergs end up, how large a lake is, and that a retreat's ridges curve around their spots, apart from each other and clear of her ice.
+- Where stones and icebergs end up, how large a lake is, and that a retreat's ridges curve around their spots, apart from each other and clear of her ice. So is telling whether she was already up her mountain.
 - The landforms are carved into the picture, and pointing names the kind that shows there.
 
 **Only a to and fro that the player leads is a sway.** It's proved that the code that looks for sways finds none, however he's thrown about, if the only lead that it's ever shown keeps still. These are only tested:

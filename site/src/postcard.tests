@@ -1,5 +1,9 @@
 import test_tabs { BrowserTab, becomes_true, css, open_blank_tab, wait }
+import ./picture/lettering
+import ./picture/raster
 import ./png { Image }
+import ./rules/courtship { Courtship }
+import ./rules/players { play_out }
 import ./seats { begin_film, color_at, is_ink, is_water, lead_to, see_the_end }
 
 with test_tabs
@@ -83,6 +87,18 @@ test "the postcard is lettered as on a wide screen, wherever it's saved" {
   set_time_limit(300s)
   tab = finished_film()
   wide = saved_postcard(tab)
+  card = png.decode(wide)
+  var film = Courtship(1)
+  play_out(edit film)
+  for label in lettering.finished(film).labels() {
+    row = raster.row_at(label.center.y)
+    columns = List.filled_by(60, i => raster.column_at(label.center.x) - 30 + i)
+    printed = columns.map(column => card.color_at(40 + column, 40 + row))
+    expect printed.any(is_ink)
+    expect printed
+      == columns.map(column => color_at(tab, (F64(column) + 0.5) * 0.8, (F64(row) + 0.5) * 0.8))
+  }
+
   tab.resize(320, 568)
   wait(1s)
   expect saved_postcard(tab) == wide
