@@ -48,6 +48,7 @@ fn guess(filter: u8, left: Int, up: Int, corner: Int) -> Int {
     1 => left
     2 => up
     3 => (left + up) / 2
-    else => [left, up, corner].min_by(it => (left + up - corner - it).abs()) else panic("it has three")
+    else =>
+      [left, up, corner].min_by(it => (left + up - corner - it).abs()) else panic("it has three")
   }
 }

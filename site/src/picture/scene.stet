@@ -55,7 +55,12 @@ fn draw_wintry_valley(pen: Pen, scenery: Scenery, film: Courtship) {
 }
 
 // The parts of the picture that are made when the ten thousand years are up.
-pub type Ending { buried: HTMLCanvasElement, land: HTMLCanvasElement, rivers: Rivers, pub readonly sights: Sights }
+pub type Ending {
+  buried: HTMLCanvasElement,
+  land: HTMLCanvasElement,
+  rivers: Rivers,
+  pub readonly sights: Sights,
+}
 
 pub fn Ending.new(scenery: Scenery, film: Courtship) -> Ending {
   buried = sheet()

@@ -111,7 +111,8 @@ fn is_carved(kind: Kind, carved: Terrain, place: Point) -> Bool {
   match kind {
     :gift => true
     :meeting => wetness > 1.0
-    :his_lake | :her_tarn | :their_lake | :ponds => wetness > 3.0 and carved.water.lake.at(place) > 3.0
+    :his_lake | :her_tarn | :their_lake | :ponds =>
+      wetness > 3.0 and carved.water.lake.at(place) > 3.0
     :moraines | :esker => is_dry and heap > 4.0
     :valley => is_dry and heap == 0.0 and carved.depth.at(place) > 14.0
   }
