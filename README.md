@@ -24,6 +24,16 @@ He follows the pointer, a finger or the arrow keys. Lead him from just in front 
 
 Each answer makes her fonder. When she's fond enough she comes to his side, and the last step is his. Her name, her favorite gesture and her patience come from the seed in the address, so a link introduces a friend to the same glacier.
 
+After the touch, she does the asking. Her first wish comes 400 years on. Each later one comes 300 years after the last wish or tiff ended, and none after year 9,000. A wish lasts 1,000 years, and shows in a thought bubble. She takes these in turn, beginning with her favorite gesture's:
+
+| She wishes for | It's granted when they |
+|-|-|
+| a picnic (linger) | keep still for 150 years, within 50 units of a spot that's marked 120 to 180 units away |
+| a dance (sway) | sway together |
+| a boulder moved (nudge) | push any boulder, with either snout |
+
+Each granted wish leaves a garden, and she wears one more flower. If they're hurried for 150 years running they have a tiff, which leaves a crag. Any wish lapses, and they stand and ignore the lead for 300 years.
+
 At the end, point at a landform to read how it got there, or save the picture as a postcard. A landform that's chosen from the list stays lit until you choose another, click or tap the picture, or press Escape. The postcard shows it unlit, and is lettered as on a wide screen wherever it's saved. The piano is off until you ask for it. If your device asks for less motion, the grain, the sky and the forests keep still.
 
 ## The rules that it keeps
@@ -89,7 +99,7 @@ Her answers, the six centuries, the seam, the words and the painting are only te
 - A movement of less than about 20 units isn't a journey, and leaves no valley. Hesitations on the same spot share their water.
 - Where landforms overlap, pointing names the one on top. One that's drowned can still be chosen from the list.
 - The list has four wordings for each kind of journey, hesitation and sway, and his, hers and theirs each take them in turn.
-- The map letters one each of the meeting, her gift, his lake, her tarn, their lake, a valley, moraines, ponds and an esker, and drops the last of those first if there's no room. Of each kind it takes the earliest that shows and has room. A pond or a tarn that lies within another's lake doesn't show. Names keep off the glaciers' faces too.
+- The map letters one each of the meeting, her gift, a garden, his lake, her tarn, their lake, a valley, moraines, ponds, an esker and a crag, and drops the last of those first if there's no room. Of each kind it takes the earliest that shows and has room. A pond or a tarn that lies within another's lake doesn't show. Names keep off the glaciers' faces too.
 - A rush wipes out a sway that's half done. A lunge that's called off in time counts as a stroke, and so does hurrying toward her from too far off to frighten her.
 - Cards that give advice, such as "To sway, lead him to and fro.", show whether or not he has swayed.
 - Only her answering lingers leave tarns. Waiting for him doesn't.
@@ -99,8 +109,13 @@ Her answers, the six centuries, the seam, the words and the painting are only te
 - A lake is kept too small to reach both rivers, down to a radius of 12 units. A chain of lakes from one river to another is broken by a strip of land, where two hesitations were farthest apart. If even those two were within about 20 units, the strip may cover their very spots, with their water on either side.
 - A gift that stands in a lake has an island, and a small lake grows to show around it.
 - If they're near each other after year 9,940, and haven't touched, both draw back a little, even if she's willing. Otherwise their weight could carry them together in the thaw. So a last step has to begin by about year 9,860.
+- She wishes, and a wish lapses, at the end of a year. So a deed in the year that she wishes is too early, and one in the wish's 1,000th year is in time. A sway may begin before the wish.
+- She asks for a boulder only if a creep in one steady direction would push one within 900 years. That leaves a century to read the card and get going.
+- Hurrying is judged by the couple's real speed. Their first 300 years, when they take no notice of the lead, don't count.
+- A tiff wipes out a sway that's half done, and hides the thread. A boulder that they slide into as they halt is still pushed.
+- A granting, a lapse and making up get their cards at once too, but a wish that a tiff ends waits for the tiff's card. The couple's own deeds wait their turn, and lose it if her news comes first. So the granting's card does for the deed that granted it. While a wish lasts, their cards repeat what to do.
 - A reload, "Court her again" and "Court another" each discard the film without asking. Only a postcard survives.
-- "Skip to the thaw" has him keep still for the years that are left, which makes a large lake.
+- "Skip to the thaw" has him, or both of them, keep still for the years that are left. That makes a large lake, and may grant a picnic or let wishes lapse.
 
 ## The code
 
