@@ -129,6 +129,8 @@ fn Onlooker.expect_to_have_seen(self, event: Event) {
       expect @turns(who, axis, year - 400, year) >= 2
       expect @led_turns(who, axis, year) >= 3
     }
+    :nudged(_) if who == :both =>
+      expect [@his[year], @hers[year]].any(snout => snout.distance_to(event.place) <= 80.0)
     :nudged(_) | :bumped(_) => expect who == :he and distance <= 80.0
     :gave(_) => expect who == :she and distance < 2.0
     :rushed(_) => expect who == :he and distance == 0.0 and @aim(:he, @his[year - 1], year) > 0.0

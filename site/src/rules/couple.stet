@@ -2,6 +2,7 @@
 import ./drape { Trunk, first_trunk_joint }
 import ./geometry { Area, Point, mix, point }
 import ./glacier { Glacier, joint_count }
+import ./stones { Stone }
 import ./suitor
 import ./valley { middle }
 import ./watcher { Urge }
@@ -27,6 +28,12 @@ pub fn pass_year(edit his: Glacier, edit hers: Glacier, years_together: Int, lea
   drape.creep_beside(edit his, shared, trunk)
   drape.creep_beside(edit hers, shared, trunk)
   :following(if is_oblivious { none } else { lead })
+}
+
+// Sets a boulder rolling if either snout is pushing into it, and says whether it did.
+pub fn push(edit boulder: Stone, year: Int, his: Glacier, hers: Glacier) -> Bool {
+  boulder.push(year, his.snout(), his.velocity, his.side.girth)
+    or boulder.push(year, hers.snout(), hers.velocity, hers.side.girth)
 }
 
 // The trunk points back toward the gap between the peaks, and lengthens as the seam closes.

@@ -1,6 +1,7 @@
 import ./courtship { Courtship }
 import ./geometry { at_angle }
-import ./players { beats, coax, hold, play_out, touch, woo }
+import ./landscape
+import ./players { beats, coax, hold, play_out, stroll, touch, wedded, woo }
 
 test "every temperament can be won with thousands of years to spare" {
   var film = Courtship(each(0..12))
@@ -45,6 +46,37 @@ test "the two of them follow the lead together" {
   touch(edit film)
   hold(edit film, point(800.0, 600.0), 2000)
   expect center(film.he.ice, film.she.ice).distance_to(point(800.0, 600.0)) < 5.0
+}
+
+test "either snout alone pushes a boulder, and the furrow is theirs" {
+  var film = wedded(1, place: point(290.0, 440.0))
+  stroll(edit film, point(450.0, 545.0), 900)
+  (side, i) = each((valley.Side.his, 1), (valley.Side.hers, 2))
+  boulder = copy film.boulders[i]
+  goal = boulder.to + point(60.0 * side.inward, 0.0)
+  while film.is_courting() and film.boulders[i] == boulder { stroll(edit film, goal, 1) }
+
+  in_reach = [film.he.ice, film.she.ice].filter(ice => ice.snout().distance_to(boulder.to) <= 80.0)
+  expect in_reach.map(ice => ice.side) == [side]
+  expect film.boulders[i].is_rolling(film.year + 50)
+  expect landscape.survey(film.chronicle).any(it => {
+    it.form == :furrow(boulder.to, film.boulders[i].to) and it.cause.who == :both
+  })
+}
+
+test "her gift stays where it was, though they're led across it" {
+  var film = Courtship(10)
+  coax(edit film, point(440.0, 520.0), 1500)
+  woo(edit film)
+  touch(edit film)
+  gifts = copy film.she.gifts
+  for aside in [-110.0, 110.0] {
+    goal = ground.nearest(gifts[0].to + point(aside, 0.0))
+    stroll(edit film, goal, 900)
+    expect film.front().distance_to(goal) < 5.0 and goal.y == gifts[0].to.y
+  }
+
+  expect film.she.gifts == gifts
 }
 
 test "he can't steal a touch by creeping or by rushing" (seed: u8, moves: [(u8, u8, Bool); 6]) {

@@ -185,6 +185,20 @@ fn Courtship.flow_together(edit self, years_together: Int, lead: Point?) {
   urge = couple.pass_year(edit @he.ice, edit @she.ice, years_together, lead)
   front = @front()
   _ = @watcher.watch(@year, front, couple.speed(@he.ice, @she.ice), urge, front, edit @chronicle)
+  @push_together()
+}
+
+fn Courtship.push_together(edit self) {
+  for i in 0..@boulders.size {
+    if not couple.push(edit @boulders[i], @year, @he.ice, @she.ice) { continue }
+    boulder = @boulders[i]
+    @chronicle.record(Event {
+      year: @year,
+      who: :both,
+      place: boulder.from,
+      deed: :nudged(boulder.to),
+    })
+  }
 }
 
 fn Courtship.offer(edit self, overture: Overture) {

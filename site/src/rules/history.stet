@@ -47,6 +47,10 @@ pub spec fn History.shows_path(self, who: Who, year: Int, path: [Point]) -> Bool
     and (path.size < 2 or @was_at(who, year, path[1]))
 }
 
+spec fn is_in_reach(ice: Glacier, place: Point) -> Bool {
+  not (ice.snout().distance_to(place) > 80.0)
+}
+
 pub spec fn History.shows(self, event: Event) -> Bool {
   opaque
 
@@ -61,9 +65,11 @@ pub spec fn History.shows(self, event: Event) -> Bool {
     } else {
       @was_at(who, year, place)
     }
-    // The place is the boulder's, which was within his reach.
-    :nudged(_) | :bumped(_) =>
-      who == :he and @has_year(year) and not (@stills[year].his.snout().distance_to(place) > 80.0)
+    // The place is the boulder's, which was within his reach, or for the couple, his or hers.
+    :nudged(_) | :bumped(_) => who != :she
+      and @has_year(year)
+      and (is_in_reach(@stills[year].his, place)
+        or (who == :both and is_in_reach(@stills[year].hers, place)))
     :gave(_) => who == :she and @was_at_in(who, year, place)
     :rushed(_) => who == :he and @was_at(who, year, place)
     :retreated(path, years) => who == :she

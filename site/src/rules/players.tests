@@ -37,6 +37,23 @@ pub fn touch(edit film: Courtship) {
   }
 }
 
+// He woos her from this place, and the film stops in the year that they touch.
+pub fn wedded(seed: Int, place: Point = point(480.0, 420.0)) -> Courtship {
+  var film = Courtship(seed)
+  woo(edit film, place: place)
+  touch(edit film)
+  expect film.chronicle.first_touch() is not none
+  film
+}
+
+// Like `coax`, but it leads the couple's front.
+pub fn stroll(edit film: Courtship, goal: Point, years: Int) {
+  for _ in 0..years {
+    front = film.front()
+    film.pass_year(front + front.direction_to(goal) * min(100.0, front.distance_to(goal)))
+  }
+}
+
 pub fn play_out(edit film: Courtship) {
   while not film.is_over() { film.pass_year(none) }
 }

@@ -1,4 +1,4 @@
-// The boulders that he can nudge, and the small stones that she sends back.
+// The boulders that he or the couple can nudge, and the small stones that she sends back.
 import random
 import ./geometry { Area, Point, point }
 import ./valley { floor, middle }

@@ -64,6 +64,7 @@ fn names(event: Event, her_name: Str) -> List<Text> {
     (:flowed_together(_), _) => ["The Vale of Us", "Arm-in-Arm Vale", "The Promenade"]
     (:swayed(_), :she) => ["Curtsy Esker", "The Little Shimmy", "Ripple Ridge"]
     (:swayed(_), _) => ["Foxtrot Esker", "Two Left Feet Ridge", "The Great Wiggle", "Waltz Bank"]
+    (:nudged(_), :both) => ["Left a Bit Furrow", "Joint Effort Groove", "Spring Cleaning Cut"]
     (:nudged(_), _) => ["Present Furrow", "It’s Nothing Really Groove", "Keepsake Cut"]
     (:bumped(_), _) => ["Clumsy Furrow", "Oops Groove"]
     (:gave(_), _) => ["{her_name}’s Gift"]
@@ -136,6 +137,11 @@ fn wordings(event: Event) -> List<Text> {
       "danced cheek to cheek",
       "rocked to and fro as one",
       "had the dance floor to themselves",
+    ]
+    (:nudged(_), :both) => [
+      "moved a boulder",
+      "pushed a boulder out of their way",
+      "rearranged the furniture, by one boulder",
     ]
     (:nudged(_), _) => ["nudged a boulder her way"]
     (:bumped(_), _) => ["bumped into a boulder"]

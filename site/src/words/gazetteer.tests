@@ -71,3 +71,11 @@ test "each kind of journey, hesitation and sway takes its own four wordings in t
     }
   }
 }
+
+test "a furrow of the couple's is told as theirs" {
+  found = entries_for([(700, :he, :nudged(Point {})), (7000, :both, :nudged(Point {}))])
+  expect found.map(entry => "{entry.name}: {entry.story}") == [
+    "Present Furrow: In the year 700, he nudged a boulder her way.",
+    "Left a Bit Furrow: In the year 7,000, they moved a boulder.",
+  ]
+}
