@@ -1,14 +1,14 @@
 // After they touch, the two flow on as one: two tributaries, and a trunk with a seam down it.
 import ./drape { Trunk, first_trunk_joint }
 import ./geometry { Area, Point, mix, point }
-import ./glacier { Glacier, joint_count }
+import ./glacier { Glacier, joint_count, last_joint }
 import ./stones { Stone }
 import ./suitor
-import ./valley { middle }
+import ./valley { Side, middle }
 import ./watcher { Urge }
 
 // Their trunk needs room behind it, so they keep to the lower valley.
-const ground = Area { left: 300.0, top: 540.0, right: 980.0, bottom: 700.0 }
+pub const ground = Area { left: 300.0, top: 540.0, right: 980.0, bottom: 700.0 }
 const highest_fork = 470.0
 const longest_trunk = 85.0
 
@@ -19,11 +19,21 @@ pub fn center(his: Glacier, hers: Glacier) -> Point { his.snout().mix(hers.snout
 
 pub fn speed(his: Glacier, hers: Glacier) -> F64 { his.velocity.mix(hers.velocity, 0.5).length() }
 
+// The velocity at which their front would like to follow a lead.
+pub fn following(front: Point, lead: Point) -> Point {
+  suitor.following(front, ground.nearest(lead)) * 0.75
+}
+
+// Where a snout settles, once their seam has closed.
+pub fn snout_beside(front: Point, side: Side) -> Point {
+  drape.on_trunk(side, trunk_behind(front, 0), last_joint)
+}
+
 pub fn pass_year(edit his: Glacier, edit hers: Glacier, years_together: Int, lead: Point?) -> Urge {
   front = center(his, hers)
   is_oblivious = years_together < oblivious_years
   goal = if is_oblivious { front + point(0.0, 100.0) } else { lead else front }
-  shared = suitor.following(front, ground.nearest(goal)) * 0.75
+  shared = following(front, goal)
   trunk = trunk_behind(front, years_together)
   drape.creep_beside(edit his, shared, trunk)
   drape.creep_beside(edit hers, shared, trunk)

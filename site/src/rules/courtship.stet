@@ -8,9 +8,11 @@ import ./geometry { Point }
 import ./gestures { Gesture }
 import ./glacier { has_moved_with_weight }
 import ./history { History }
+import ./marriage { Marriage, News }
 import ./stones { Stone }
 import ./suitor { Suitor }
 import ./watcher { Watcher }
+import ./wishes
 
 pub const courting_years = 10_000
 pub const thawing_years = 1_100
@@ -33,6 +35,7 @@ pub type Beat =
   | returned
   | relented
   | touched
+  | married(News)
 
 pub data Cue { year: Int, beat: Beat }
 
@@ -41,6 +44,7 @@ pub type Courtship {
   pub readonly year: Int = 0,
   pub readonly he: Suitor,
   pub readonly she: Beloved,
+  pub readonly marriage: Marriage,
   pub readonly boulders: List<Stone>,
   pub readonly chronicle: Chronicle,
   pub readonly cues: List<Cue> = [],
@@ -58,7 +62,9 @@ pub fn Courtship.new(seed: Int) -> Courtship {
   he = Suitor()
   watcher = Watcher(:he, he.ice.snout())
   boulders = stones.scatter_boulders(seed)
-  Courtship { seed, he, she: Beloved(seed), boulders, chronicle: Chronicle(), watcher }
+  she = Beloved(seed)
+  marriage = Marriage(she.temperament.nature.favorite)
+  Courtship { seed, he, she, marriage, boulders, chronicle: Chronicle(), watcher }
 }
 
 pub fn Courtship.is_courting(self) -> Bool { @year < courting_years }
@@ -175,6 +181,7 @@ fn Courtship.touch(edit self, place: Point) {
   @finish_deeds()
   @chronicle.record(Event { year: @year, who: :both, place, deed: :touched })
   @watcher = Watcher(:both, @front())
+  @marriage.begin(@year)
   @cue(:touched)
 }
 
@@ -186,6 +193,8 @@ fn Courtship.flow_together(edit self, years_together: Int, lead: Point?) {
   front = @front()
   _ = @watcher.watch(@year, front, couple.speed(@he.ice, @she.ice), urge, front, edit @chronicle)
   @push_together()
+  news = @marriage.pass_year(@year, turn => wishes.choose(turn, @year, @he.ice, @she.ice, @boulders))
+  if news is some(it) { @cue(:married(it)) }
 }
 
 fn Courtship.push_together(edit self) {

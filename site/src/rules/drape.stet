@@ -22,23 +22,23 @@ pub const first_trunk_joint = 26
 
 // Lets a year pass for a glacier that keeps to its own half of a trunk.
 pub fn creep_beside(edit ice: Glacier, shared: Point, trunk: Trunk) {
-  ice.flow(shared + ice.heading_for(on_trunk(ice, trunk, last_joint), 0.35), joined(ice, trunk))
+  ice.flow(shared + ice.heading_for(on_trunk(ice.side, trunk, last_joint), 0.35), joined(ice, trunk))
 }
 
 fn joined(ice: Glacier, trunk: Trunk) -> Spine {
   // The body waits for a snout that's still on its way to the trunk, or it would tear at the neck.
-  astray = ice.snout() - on_trunk(ice, trunk, last_joint)
-  fork = on_trunk(ice, trunk, first_trunk_joint) + astray
+  astray = ice.snout() - on_trunk(ice.side, trunk, last_joint)
+  fork = on_trunk(ice.side, trunk, first_trunk_joint) + astray
   arriving = fork - trunk.direction * (trunk.length * 1.9) - point(35.0 * ice.side.inward, 0.0)
   List.filled_by(joint_count, i => {
-    if i >= first_trunk_joint { return on_trunk(ice, trunk, i) + astray }
+    if i >= first_trunk_joint { return on_trunk(ice.side, trunk, i) + astray }
     descent(ice.side, arriving, fork, bunched(F64(i) / F64(first_trunk_joint), ice.traveled))
   })
 }
 
-fn on_trunk(ice: Glacier, trunk: Trunk, joint: Int) -> Point {
+pub fn on_trunk(side: Side, trunk: Trunk, joint: Int) -> Point {
   behind = F64(last_joint - joint) / F64(last_joint - first_trunk_joint)
-  aside = trunk.direction.across() * (mix(50.0, 48.0, behind) * -ice.side.inward)
+  aside = trunk.direction.across() * (mix(50.0, 48.0, behind) * -side.inward)
   trunk.front - trunk.direction * (trunk.length * behind) + aside
 }
 

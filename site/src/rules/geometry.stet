@@ -19,6 +19,13 @@ pub fn Point.direction_to(self, other: Point) -> Point {
   if distance > 0.0 { (other - self) / distance } else { Point {} }
 }
 
+// How far a place is from the nearest of some others.
+pub fn distance_from(others: [Point], place: Point) -> F64 {
+  var least = F64.infinity()
+  for other in others { least = min(least, other.distance_to(place)) }
+  least
+}
+
 pub fn mix(from: F64, to: F64, share: F64) -> F64 { from + (to - from) * share }
 
 // Rises smoothly from 0 to 1 as the value goes from `from` to `to`, which may be in either order.

@@ -1,6 +1,6 @@
 // What the ice leaves behind: one landform for each event in the chronicle, and no others.
 import ./chronicle { Chronicle, Event, Who }
-import ./geometry { Point }
+import ./geometry { Point, distance_from }
 import ./meltwater { Rivers }
 import ./valley { doorstep, refuge }
 
@@ -73,12 +73,6 @@ fn lake_radius(event: Event, years: Int, rivers: Rivers) -> F64 {
   natural = 7.5 * F64(years).sqrt().sqrt() * heft(event.who)
   room = 0.65 * max(distance_from(rivers.his, event.place), distance_from(rivers.hers, event.place))
   min(natural, room).max_ignoring_nan(12.0)
-}
-
-fn distance_from(river: [Point], place: Point) -> F64 {
-  var least = F64.infinity()
-  for bend in river { least = min(least, bend.distance_to(place)) }
-  least
 }
 
 // How large a mark each of them makes, compared with his.

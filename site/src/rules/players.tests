@@ -1,6 +1,7 @@
 // Ways of playing, which several files of tests share.
 import ./courtship { Beat, Courtship }
 import ./geometry { Point, point }
+import ./wishes { Wish }
 
 pub fn hold(edit film: Courtship, lead: Point?, years: Int) {
   for _ in 0..years { film.pass_year(lead) }
@@ -56,6 +57,16 @@ pub fn stroll(edit film: Courtship, goal: Point, years: Int) {
 
 pub fn play_out(edit film: Courtship) {
   while not film.is_over() { film.pass_year(none) }
+}
+
+pub fn touch_year(film: Courtship) -> Int {
+  film.chronicle.first_touch()?.year else panic("they haven't touched")
+}
+
+// Keeps still until she wishes for something.
+pub fn await_wish(edit film: Courtship) -> Wish {
+  while film.is_courting() and film.marriage.wish() is none { film.pass_year(none) }
+  film.marriage.wish() else panic("she has made her last wish")
 }
 
 pub fn beats(film: Courtship) -> List<Beat> { film.cues.map(cue => cue.beat) }

@@ -25,16 +25,21 @@ pub fn Stone.push(edit self, year: Int, snout: Point, velocity: Point, girth: F6
     not (snout.distance_to(@from) > 80.0)
   }
 
-  if @is_rolling(year) or snout.distance_to(@to) > girth + @radius { return false }
+  self = @pushed(year, snout, velocity, girth) else return false
+  true
+}
+
+// The stone as this snout would set it rolling, or none if it would stay put.
+pub fn Stone.pushed(self, year: Int, snout: Point, velocity: Point, girth: F64) -> Stone? {
+  if @is_rolling(year) or snout.distance_to(@to) > girth + @radius { return none }
   away = snout.direction_to(@to)
-  if velocity.dot(away) < 0.1 { return false }
+  if velocity.dot(away) < 0.1 { return none }
 
   // It mostly goes the way that it's pushed, so a nudge doesn't need careful aim.
   direction = Point {}.direction_to(Point {}.direction_to(velocity) * 2.0 + away)
   to = floor.nearest(@to + direction * nudge_distance)
-  if @to.distance_to(to) < nudge_distance / 3.0 { return false }
-  self = Stone { from: @to, to, since: year, radius: @radius }
-  true
+  if @to.distance_to(to) < nudge_distance / 3.0 { return none }
+  Stone { from: @to, to, since: year, radius: @radius }
 }
 
 pub fn Stone.is_bound_for(self, place: Point) -> Bool {

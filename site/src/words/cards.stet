@@ -1,6 +1,7 @@
 // The title cards, which remark on what has just happened.
 import /site/src/rules/courtship { Beat, Courtship, Cue, courting_years }
 import /site/src/rules/gestures { Gesture }
+import /site/src/rules/marriage { News }
 
 const showing_years = 330
 const reading_years = 180
@@ -31,7 +32,7 @@ pub fn showing(film: Courtship) -> Card? {
 // While a card is being read, a shock interrupts it, her news waits and a small matter is dropped.
 fn turn_of(cue: Cue, free_from: Int) -> Int? {
   match cue.beat {
-    :rushed | :touched => cue.year
+    :rushed | :touched | :married(_) => cue.year
     :looked_up | :answered(_) | :returned | :relented => max(cue.year, free_from)
     :made(_) | :bumped => if cue.year >= free_from { cue.year } else { none }
   }
@@ -44,6 +45,8 @@ fn remark(film: Courtship, at: Int, since: Int) -> Card {
   is_favorite = cue.beat == :answered(film.she.temperament.nature.favorite)
   aside = if is_favorite and times == 0 {
     "She seemed especially fond of that."
+  } else if film.marriage.wish() is some(wish) {
+    how_to_grant(wish.gesture())
   } else {
     advice(cue.beat, times)
   }
@@ -68,6 +71,7 @@ fn lines(beat: Beat, year: Int) -> List<Text> {
     ]
     :relented => ["Something in her had begun, very slightly, to melt."]
     :touched => ["They touched. It was heard in three countries."]
+    :married(news) => married_lines(news)
   }
 }
 
@@ -112,6 +116,37 @@ fn her_lines(gesture: Gesture) -> List<Text> {
       "She had picked out the pink one specially.",
     ]
   }
+}
+
+fn married_lines(news: News) -> List<Text> {
+  match news {
+    :wished(:linger) => [
+      "She thought a picnic might be nice.",
+      "It was picnic weather, for an ice age.",
+      "She had seen just the spot for a picnic.",
+    ]
+    :wished(:sway) => [
+      "She wondered if he still knew how to dance.",
+      "They were playing their song. She wished to dance.",
+      "It had been ages since he took her dancing.",
+    ]
+    :wished(:nudge) => [
+      "She felt that a boulder was in the wrong place.",
+      "That boulder would look better somewhere else.",
+      "She had never liked that boulder there.",
+    ]
+    :lapsed => [
+      "She said that it didn’t matter.",
+      "Never mind. It had only been a thought.",
+      "She let it go, with a very small avalanche.",
+    ]
+  }
+}
+
+table how_to_grant(gesture: Gesture) -> Str {
+  :linger => "Creep to the blanket, and keep still there."
+  :sway   => "To dance, lead them to and fro."
+  :nudge  => "Creep up to any boulder, and push it."
 }
 
 table advice(beat: Beat, times: Int) -> Str {
