@@ -1,7 +1,7 @@
 // Turns the summer picture into a map, with a way to point at a landform.
 import browser
 import /site/src/rules/geometry { Area, Point, point }
-import /site/src/rules/landscape { Form, Landform, heft }
+import /site/src/rules/landscape { Form, Landform, garden_radius, heft }
 import /site/src/words/gazetteer { Entry }
 import ./ground { offset_from, slant }
 import ./strokes { Pen, apart, stroke }
@@ -20,6 +20,7 @@ fn footprint(landform: Landform) -> Footprint {
     :esker(center, reach) => along(terrain.wriggle(center, reach, size, landform.cause.year), 10.0)
     :furrow(from, to) => along([from, to], 15.0)
     :standing_stone(place) | :confluence(place) => around([place - point(0.0, 7.0)], 25.0)
+    :garden(place) => around([place], garden_radius)
     :kettles(places) => around(places, 15.0)
     :moraines(ridges) => Footprint { lines: ridges.flat_map(it => legs(it.crest())), reach: 10.0 }
   }
@@ -74,7 +75,7 @@ pub fn may_hide(upper: Landform, lower: Landform, place: Point) -> Bool {
 // In the picture, each layer hides those that have higher numbers.
 fn layer(form: Form) -> Int {
   match form {
-    :standing_stone(_) | :confluence(_) => 0
+    :standing_stone(_) | :confluence(_) | :garden(_) => 0
     :lake(_, _) | :kettles(_) => 1
     :esker(_, _) | :moraines(_) => 2
     :furrow(_, _) => 3

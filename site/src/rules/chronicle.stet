@@ -1,5 +1,6 @@
 // The record of all that the glaciers did. The landscape is made from this and nothing else.
 import ./geometry { Point }
+import ./gestures { Gesture }
 
 pub type Who = he | she | both
 
@@ -15,6 +16,7 @@ pub type Deed =
   | rushed(icebergs: List<Point>)
   | retreated(path: List<Point>, years: Int)
   | touched
+  | granted(wish: Gesture)
 
 // history.stet says just what the year and the place are, for each kind of deed.
 pub data Event { year: Int, who: Who, place: Point, deed: Deed }

@@ -140,6 +140,7 @@ fn Onlooker.expect_to_have_seen(self, event: Event) {
       expect @hers[year + years].distance_to(path[path.size - 1]) < 2.0
     }
     :touched => expect @touch == (year, event.place)
+    :granted(_) => expect who == :both and distance == 0.0
   }
 }
 

@@ -8,7 +8,7 @@ import ./geometry { Point }
 import ./gestures { Gesture }
 import ./glacier { has_moved_with_weight }
 import ./history { History }
-import ./marriage { Marriage, News }
+import ./marriage { Doings, Marriage, News }
 import ./stones { Stone }
 import ./suitor { Suitor }
 import ./watcher { Watcher }
@@ -190,24 +190,36 @@ fn Courtship.flow_together(edit self, years_together: Int, lead: Point?) {
   claim is_year_of_moving(old self, self, :both)
 
   urge = couple.pass_year(edit @he.ice, edit @she.ice, years_together, lead)
-  front = @front()
-  _ = @watcher.watch(@year, front, couple.speed(@he.ice, @she.ice), urge, front, edit @chronicle)
-  @push_together()
-  news = @marriage.pass_year(@year, turn => wishes.choose(turn, @year, @he.ice, @she.ice, @boulders))
-  if news is some(it) { @cue(:married(it)) }
+  (front, speed) = (@front(), couple.speed(@he.ice, @she.ice))
+  overture = @watcher.watch(@year, front, speed, urge, front, edit @chronicle)
+  has_pushed = @push_together()
+  @let_her_ask(Doings { front, speed, has_swayed: overture?.gesture == :sway, has_pushed })
 }
 
-fn Courtship.push_together(edit self) {
+fn Courtship.let_her_ask(edit self, doings: Doings) {
+  news = @marriage.pass_year(@year, doings, turn => {
+    wishes.choose(turn, @year, @he.ice, @she.ice, @boulders)
+  }) else return
+
+  if news is :granted(wish) { @record_together(doings.front, :granted(wish)) }
+  @cue(:married(news))
+}
+
+fn Courtship.record_together(edit self, place: Point, deed: Deed) {
+  @chronicle.record(Event { year: @year, who: :both, place, deed })
+}
+
+// Says whether they set any boulder rolling.
+fn Courtship.push_together(edit self) -> Bool {
+  var has_pushed = false
   for i in 0..@boulders.size {
     if not couple.push(edit @boulders[i], @year, @he.ice, @she.ice) { continue }
     boulder = @boulders[i]
-    @chronicle.record(Event {
-      year: @year,
-      who: :both,
-      place: boulder.from,
-      deed: :nudged(boulder.to),
-    })
+    @record_together(boulder.from, :nudged(boulder.to))
+    has_pushed = true
   }
+
+  has_pushed
 }
 
 fn Courtship.offer(edit self, overture: Overture) {

@@ -22,7 +22,10 @@ pub const first_trunk_joint = 26
 
 // Lets a year pass for a glacier that keeps to its own half of a trunk.
 pub fn creep_beside(edit ice: Glacier, shared: Point, trunk: Trunk) {
-  ice.flow(shared + ice.heading_for(on_trunk(ice.side, trunk, last_joint), 0.35), joined(ice, trunk))
+  ice.flow(
+    shared + ice.heading_for(on_trunk(ice.side, trunk, last_joint), 0.35),
+    joined(ice, trunk),
+  )
 }
 
 fn joined(ice: Glacier, trunk: Trunk) -> Spine {

@@ -8,7 +8,7 @@ pub type Gesture = linger | sway | nudge
 
 // Keeping still for this long is a hesitation.
 pub const linger_years = 150
-const still_speed = 0.07
+pub const still_speed = 0.07
 
 // Watches for hesitations.
 pub type Pause { since: Int = 0, pub readonly years: Int = 0, place: Point = Point {} }

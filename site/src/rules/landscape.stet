@@ -15,9 +15,12 @@ pub type Form =
   | kettles(places: List<Point>)
   | moraines(ridges: List<Ridge>)
   | confluence(place: Point)
+  | garden(place: Point)
 
 // An arc of rubble, which curves around the front of a snout that was at `spot`.
 pub data Ridge { spot: Point, forward: Point }
+
+pub const garden_radius = 24.0
 
 pub data Landform { form: Form, cause: Event }
 
@@ -47,6 +50,7 @@ spec fn is_left_by(form: Form, event: Event) -> Bool {
         any place in path { identical(place, ridge.spot) }
       })
     (:touched, :confluence(place)) => identical(place, event.place)
+    (:granted(_), :garden(place)) => identical(place, event.place)
     else => false
   }
 }
@@ -65,6 +69,7 @@ fn carved(event: Event, rivers: Rivers) -> Form {
     :rushed(icebergs) => :kettles(icebergs)
     :retreated(path, years) => :moraines(ridges_along(event.place, path, max(1, years / 100)))
     :touched => :confluence(event.place)
+    :granted(_) => :garden(event.place)
   }
 }
 
@@ -128,6 +133,7 @@ pub fn Ridge.crest(self) -> List<Point> {
 pub fn Form.place(self) -> Point {
   match self {
     :lake(place, _) | :esker(place, _) | :standing_stone(place) | :confluence(place) => place
+    :garden(place) => place
     :valley(path) | :scoured_ground(path) | :vale(path) | :kettles(path) => midway(path)
     :furrow(from, to) => from.mix(to, 0.6)
     :moraines(ridges) => midway(ridges[0].crest())

@@ -1,11 +1,25 @@
 import ./courtship { Courtship }
-import ./players { hold, play_out, touch, touch_year, wedded, woo }
+import ./geometry { point }
+import ./landscape { Landform }
+import ./players { await_wish, grant, hold, play_out, stroll, sway, touch, touch_year, wedded, woo }
 
 // All their news, dated from the touch.
 fn news_of(film: Courtship) -> List<(Int, News)> {
   film.cues.filter_map(cue => {
     if cue.beat is :married(news) { (cue.year - touch_year(film), news) } else { none }
   })
+}
+
+fn left_by_both(film: Courtship) -> List<Landform> {
+  landscape.survey(film.chronicle).filter(landform => landform.cause.who == :both)
+}
+
+fn gardens(film: Courtship) -> List<Landform> {
+  left_by_both(film).filter(it => it.form is :garden(_))
+}
+
+fn eskers(film: Courtship) -> List<Landform> {
+  left_by_both(film).filter(it => it.form is :esker(_, _))
 }
 
 test "left alone, she wishes for each thing in turn, and each wish lapses" {
@@ -16,6 +30,7 @@ test "left alone, she wishes for each thing in turn, and each wish lapses" {
     (400, :wished(:linger)), (1400, :lapsed), (1700, :wished(:sway)), (2700, :lapsed),
     (3000, :wished(:nudge)), (4000, :lapsed), (4300, :wished(:linger)), (5300, :lapsed),
   ]
+  expect gardens(film).is_empty()
 }
 
 test "she begins with her favorite gesture's wish" {
@@ -48,4 +63,109 @@ test "with no touch she wishes for nothing" {
   var film = Courtship(1)
   play_out(edit film)
   expect not film.cues.any(cue => cue.beat is :married(_))
+}
+
+fn await_picnic(edit film: Courtship) -> Point {
+  :picnic(spot) = await_wish(edit film) else panic("she wishes for something else")
+  spot
+}
+
+test "a picnic is granted in the 150th year of stillness, and leaves a garden on their lake" {
+  var film = wedded(1)
+  grant(edit film)
+  (granted_in, front) = (film.year, film.front())
+  expect await_wish(edit film) == :dance and film.year == granted_in + 300
+  play_out(edit film)
+
+  [garden] = gardens(film) else panic("there are {gardens(film).size} gardens")
+  expect garden.form == :garden(front) and garden.cause.deed == :granted(:linger)
+  expect garden.cause.year == granted_in
+  expect left_by_both(film).any(it => {
+    it.form is :lake(center, _) and center == front and it.cause.year + 149 == granted_in
+  })
+}
+
+test "a picnic has to be within 50 units of the mark, and keeping still to the thaw will do" {
+  var film = wedded(1)
+  spot = await_picnic(edit film)
+  distance = each(47.0, 53.0)
+  stroll(edit film, spot + spot.direction_to(film.front()) * distance, 420)
+  expect film.marriage.wish() is not none
+  play_out(edit film)
+  expect gardens(film).size == if distance < 50.0 { 1 } else { 0 }
+}
+
+test "a picnic that's interrupted begins again" {
+  var film = wedded(1)
+  spot = await_picnic(edit film)
+  stroll(edit film, spot, 520)
+  stroll(edit film, spot + point(20.0, 0.0), 10)
+  hold(edit film, none, 150)
+  expect gardens(film).is_empty()
+  hold(edit film, none, 20)
+  expect gardens(film).size == 1
+}
+
+test "a sway, and a linger 80 units from the mark, leave their landforms but grant no picnic" {
+  var film = wedded(1)
+  spot = await_picnic(edit film)
+  sway(edit film)
+  stroll(edit film, spot + spot.direction_to(film.front()) * 80.0, 600)
+  expect film.is_lingering() and film.front().distance_to(spot).is_near(80.0, 0.5)
+  front = film.front()
+  play_out(edit film)
+  expect news_of(film)[1] == (1400, :lapsed) and gardens(film).is_empty()
+  expect eskers(film).size == 1
+  expect left_by_both(film)
+    .any(it => it.form is :lake(center, _) and center.distance_to(front) < 1.0)
+}
+
+// Keeps still, and then leads a sway that's complete in just this year.
+fn sway_in(edit film: Courtship, year: Int) {
+  hold(edit film, none, max(0, year - 100 - film.year))
+  var rehearsal = copy film, leads = List<Point>()
+  while eskers(rehearsal).size == eskers(film).size {
+    leads.push(
+      film.front() + point(if (leads.size + 12) / 24 % 2 == 0 { 90.0 } else { -90.0 }, 0.0)
+    )
+    rehearsal.pass_year(leads[leads.size - 1])
+  }
+
+  hold(edit film, none, year - leads.size - film.year)
+  for lead in leads { film.pass_year(lead) }
+  expect eskers(film).last()?.cause.year == year
+}
+
+test "only a sway that's completed while the wish lasts grants a dance" {
+  set_time_limit(120s)
+  var film = wedded(2)
+  touched_in = film.year
+  hold(edit film, none, 300)
+  years = each(-1, 0, 1, 900, 1000, 1001, 1050)
+  sway_in(edit film, touched_in + 400 + years)
+  play_out(edit film)
+  expect news_of(film)[0] == (400, :wished(:sway))
+  expect gardens(film).map(it => it.cause.year - touched_in - 400)
+    == if 1 <= years <= 1000 { [years] } else { [] }
+}
+
+test "a second sway, 200 years after the one that granted a dance, leaves only an esker" {
+  set_time_limit(120s)
+  var film = wedded(2)
+  expect await_wish(edit film) == :dance
+  sway_in(edit film, film.year + 900)
+  sway_in(edit film, film.year + 200)
+  play_out(edit film)
+  expect eskers(film).size == 2
+    and gardens(film).map(it => it.form) == [:garden(eskers(film)[0].cause.place)]
+}
+
+test "a boulder that's pushed with her snout alone grants her wish" {
+  var film = wedded(10, place: point(290.0, 440.0))
+  expect await_wish(edit film) == :boulder
+  boulder = copy film.boulders[2]
+  while film.marriage.wish() is not none { stroll(edit film, boulder.to, 1) }
+  expect film.boulders[2].since == film.year and film.he.ice.snout().distance_to(boulder.to) > 120.0
+  expect gardens(film).map(it => (it.form, it.cause.deed))
+    == [(:garden(film.front()), :granted(:nudge))]
 }

@@ -16,7 +16,7 @@ pub fn coax(edit film: Courtship, goal: Point, years: Int) {
 }
 
 pub fn sway(edit film: Courtship) {
-  center = film.he.ice.snout()
+  center = film.front()
   for _ in 0..2 {
     hold(edit film, center + point(0.0, 60.0), 50)
     hold(edit film, center - point(0.0, 60.0), 50)
@@ -67,6 +67,24 @@ pub fn touch_year(film: Courtship) -> Int {
 pub fn await_wish(edit film: Courtship) -> Wish {
   while film.is_courting() and film.marriage.wish() is none { film.pass_year(none) }
   film.marriage.wish() else panic("she has made her last wish")
+}
+
+// The lead that a doting player gives, for whatever she's wishing.
+pub fn doting_lead(film: Courtship) -> Point? {
+  front = film.front()
+  goal = match try film.marriage.wish() {
+    :picnic(spot) => spot
+    :dance => front + point(0.0, if film.year / 50 % 2 == 0 { 60.0 } else { -60.0 })
+    :boulder => (try film.boulders.min_by(it => it.to.distance_to(front))).to
+  }
+
+  front + front.direction_to(goal) * min(100.0, front.distance_to(goal))
+}
+
+// Waits for her next wish, and does as she asks until it ends.
+pub fn grant(edit film: Courtship) {
+  _ = await_wish(edit film)
+  while film.marriage.wish() is not none { film.pass_year(doting_lead(film)) }
 }
 
 pub fn beats(film: Courtship) -> List<Beat> { film.cues.map(cue => cue.beat) }

@@ -135,6 +135,11 @@ fn married_lines(news: News) -> List<Text> {
       "That boulder would look better somewhere else.",
       "She had never liked that boulder there.",
     ]
+    :granted(_) => [
+      "It was just what she had wanted.",
+      "She was so pleased that something bloomed.",
+      "She was delighted, and put a flower in her hair.",
+    ]
     :lapsed => [
       "She said that it didn’t matter.",
       "Never mind. It had only been a thought.",

@@ -71,6 +71,9 @@ fn names(event: Event, her_name: Str) -> List<Text> {
     (:rushed(_), _) => ["The Blunder Ponds", "The Mortification Pools", "The Cringes"]
     (:retreated(_, _), _) => ["The Cold Shoulders", "Good Day Sir Moraines"]
     (:touched, _) => ["The Meeting of the Waters"]
+    (:granted(:linger), _) => ["Sandwich Gardens", "Crumb Lawn", "Just the Spot"]
+    (:granted(:sway), _) => ["The Ballroom Beds", "May I Have This Garden", "Last Waltz Green"]
+    (:granted(:nudge), _) => ["The Rockery", "Much Better Gardens", "Yes Dear Bower"]
   }
 }
 
@@ -149,6 +152,9 @@ fn wordings(event: Event) -> List<Text> {
     (:rushed(icebergs), _) => ["rushed at her, and shed {icebergs.size.with_noun("iceberg")}"]
     (:retreated(_, years), _) => ["retreated for {years.with_noun("year")}"]
     (:touched, _) => ["first touched, exactly here"]
+    (:granted(:linger), _) => ["had the picnic that she had wished for"]
+    (:granted(:sway), _) => ["had the dance that she had wished for"]
+    (:granted(:nudge), _) => ["moved a boulder, as she had wished"]
   }
 }
 
@@ -179,6 +185,8 @@ pub fn summary(found: [Entry]) -> Text {
   lakes = found.count(entry => entry.landform.form is :lake(_, _)).with_noun("lake")
   valleys = found.count(entry => entry.landform.form is :valley(_) | :vale(_)).with_noun("valley")
   gifts = found.count(entry => entry.landform.form is :standing_stone(_)).with_noun("gift")
+  gardens = found.count(entry => entry.landform.form is :garden(_))
+  keepsakes = if gardens == 0 { gifts } else { "{gifts}, {gardens.with_noun("garden")}" }
   have_met = found.any(entry => entry.landform.form is :confluence(_))
-  "{lakes}, {valleys}, {gifts}, and two rivers that {if have_met { "become one" } else { "never meet" }}."
+  "{lakes}, {valleys}, {keepsakes}, and two rivers that {if have_met { "become one" } else { "never meet" }}."
 }

@@ -79,3 +79,21 @@ test "a furrow of the couple's is told as theirs" {
     "Left a Bit Furrow: In the year 7,000, they moved a boulder.",
   ]
 }
+
+test "a garden's story has her wish, and the summary counts gardens after the gifts" {
+  found = entries_for([
+    (1500, :she, :gave(Point {})),
+    (4000, :both, :touched),
+    (5000, :both, :granted(:linger)),
+    (6000, :both, :granted(:sway)),
+    (7000, :both, :granted(:nudge)),
+  ])
+
+  expect found[2..].map(entry => "{entry.name}: {entry.story}") == [
+    "Sandwich Gardens: In the year 5,000, they had the picnic that she had wished for.",
+    "The Ballroom Beds: In the year 6,000, they had the dance that she had wished for.",
+    "The Rockery: In the year 7,000, they moved a boulder, as she had wished.",
+  ]
+  expect summary(found) == "0 lakes, 0 valleys, 1 gift, 3 gardens, and two rivers that become one."
+  expect summary(found[..3]).contains("1 gift, 1 garden, and")
+}
