@@ -65,7 +65,7 @@ fn phrase(beat: Beat, bar: Bar) -> List<Int> {
     :bumped => [bar.bass + 1]
     :rushed => [73, 68, 63, 58, 51, 44, 37]
     :relented | :touched => List.filled_by(9, i => bar.chord[i % 3] + 12 * (i / 3))
-    :married(_) => []
+    :shared(_) | :married(_) => []
   }
 }
 

@@ -21,6 +21,7 @@ fn footprint(landform: Landform) -> Footprint {
     :furrow(from, to) => along([from, to], 15.0)
     :standing_stone(place) | :confluence(place) => around([place - point(0.0, 7.0)], 25.0)
     :garden(place) => around([place], garden_radius)
+    :crag(foot) => around([foot - point(0.0, 12.0)], 27.0)
     :kettles(places) => around(places, 15.0)
     :moraines(ridges) => Footprint { lines: ridges.flat_map(it => legs(it.crest())), reach: 10.0 }
   }
@@ -75,7 +76,7 @@ pub fn may_hide(upper: Landform, lower: Landform, place: Point) -> Bool {
 // In the picture, each layer hides those that have higher numbers.
 fn layer(form: Form) -> Int {
   match form {
-    :standing_stone(_) | :confluence(_) | :garden(_) => 0
+    :standing_stone(_) | :confluence(_) | :garden(_) | :crag(_) => 0
     :lake(_, _) | :kettles(_) => 1
     :esker(_, _) | :moraines(_) => 2
     :furrow(_, _) => 3

@@ -25,7 +25,7 @@ fn kind_of(landform: Landform) -> Kind? {
     (:moraines(_), _) => :moraines
     (:kettles(_), _) => :ponds
     (:esker(_, _), _) => :esker
-    (:vale(_) | :scoured_ground(_) | :furrow(_, _) | :garden(_), _) => none
+    (:vale(_) | :scoured_ground(_) | :furrow(_, _) | :garden(_) | :crag(_), _) => none
   }
 }
 
@@ -90,7 +90,7 @@ fn places_on(landform: Landform) -> List<Point> {
     :moraines(ridges) => ridges.flat_map(ridge => ridge.crest())
     // A river often runs down the middle.
     :valley(path) => path + path.flat_map(place => ring(place, 18.0))
-    :vale(_) | :scoured_ground(_) | :furrow(_, _) | :garden(_) => []
+    :vale(_) | :scoured_ground(_) | :furrow(_, _) | :garden(_) | :crag(_) => []
   }
 
   middle = landform.form.place()

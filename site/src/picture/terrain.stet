@@ -46,7 +46,7 @@ fn Terrain.carve(edit self, landform: Landform) {
     :furrow(from, to) => @plow(from, to)
     :standing_stone(place) => @pile([place], 27.0, 6.0)
     :moraines(ridges) => for ridge in ridges { @pile(ridge.crest(), 7.0, 6.0) }
-    :lake(_, _) | :kettles(_) | :confluence(_) | :garden(_) => {}
+    :lake(_, _) | :kettles(_) | :confluence(_) | :garden(_) | :crag(_) => {}
   }
 }
 

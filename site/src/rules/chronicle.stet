@@ -17,6 +17,7 @@ pub type Deed =
   | retreated(path: List<Point>, years: Int)
   | touched
   | granted(wish: Gesture)
+  | quarreled
 
 // history.stet says just what the year and the place are, for each kind of deed.
 pub data Event { year: Int, who: Who, place: Point, deed: Deed }

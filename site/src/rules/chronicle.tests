@@ -49,12 +49,36 @@ fn Onlooker.era(self, who: Who) -> (Int, Int) {
   if who == :both { (met + 1, 10_000) } else { (1, met) }
 }
 
-// Each stretch of 150 years or more with hardly a movement, as its first year and its length.
+// A tiff begins in the 150th year running that the lead has had them above their creep of 0.39.
+fn Onlooker.tiffs(self) -> List<Int> {
+  var found = List<Int>(), since = @era(:both).0 + 299
+  for year in since..=10_000 {
+    if year < since { continue }
+    if @step(:both, year) <= 0.391 {
+      since = year + 1
+    } else if year - since + 1 == 150 {
+      found.push(year)
+      since = year + 301
+    }
+  }
+
+  found
+}
+
+fn Onlooker.step(self, who: Who, year: Int) -> F64 {
+  @at(who, year).distance_to(@at(who, year - 1))
+}
+
+fn is_in_any(tiffs: [Int], year: Int) -> Bool { tiffs.any(start => start <= year <= start + 300) }
+
+// Each stretch of 150 years or more with hardly a movement, and no tiff, as its first year and its
+// length.
 fn Onlooker.rests(self, who: Who) -> List<(Int, Int)> {
   (first, last) = @era(who)
+  tiffs = @tiffs()
   var found = List<(Int, Int)>(), since = first
   for year in first..=last + 1 {
-    if year <= last and @at(who, year).distance_to(@at(who, year - 1)) <= 0.07 { continue }
+    if year <= last and @step(who, year) <= 0.07 and not is_in_any(tiffs, year) { continue }
     if year - since >= 150 { found.push((since, year - since)) }
     since = year + 1
   }
@@ -140,7 +164,7 @@ fn Onlooker.expect_to_have_seen(self, event: Event) {
       expect @hers[year + years].distance_to(path[path.size - 1]) < 2.0
     }
     :touched => expect @touch == (year, event.place)
-    :granted(_) => expect who == :both and distance == 0.0
+    :granted(_) | :quarreled => expect who == :both and distance == 0.0
   }
 }
 
@@ -186,6 +210,10 @@ fn Onlooker.expect_nothing_left_out(self) {
   expect @film.he.icebergs.map(iceberg => iceberg.to) == events.flat_map(event => {
     if event.deed is :rushed(icebergs) { icebergs } else { [] }
   })
+
+  tiffs = @tiffs()
+  expect tiffs == events.filter(event => event.deed is :quarreled).map(event => event.year)
+  expect not events.any(event => event.deed is :swayed(_) and is_in_any(tiffs, event.year))
 
   for cue in @film.cues.filter(it => it.beat == :returned) {
     expect events.any(event => event.year == cue.year - 600 and event.deed is :retreated(_, 600))

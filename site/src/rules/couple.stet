@@ -3,7 +3,7 @@ import ./drape { Trunk, first_trunk_joint }
 import ./geometry { Area, Point, mix, point }
 import ./glacier { Glacier, joint_count, last_joint }
 import ./stones { Stone }
-import ./suitor
+import ./suitor { creeping_speed }
 import ./valley { Side, middle }
 import ./watcher { Urge }
 
@@ -12,6 +12,9 @@ pub const ground = Area { left: 300.0, top: 540.0, right: 980.0, bottom: 700.0 }
 const highest_fork = 470.0
 const longest_trunk = 85.0
 
+// They go at this share of the speed that he would alone.
+const pace = 0.75
+
 // At first they take no notice of the lead, and drift downhill.
 const oblivious_years = 300
 
@@ -19,9 +22,14 @@ pub fn center(his: Glacier, hers: Glacier) -> Point { his.snout().mix(hers.snout
 
 pub fn speed(his: Glacier, hers: Glacier) -> F64 { his.velocity.mix(hers.velocity, 0.5).length() }
 
+// They're really going faster than a creep, by more than rounding, and not of their own accord.
+pub fn is_hurried(his: Glacier, hers: Glacier, years_together: Int) -> Bool {
+  years_together >= oblivious_years and speed(his, hers) > creeping_speed * pace + 0.001
+}
+
 // The velocity at which their front would like to follow a lead.
 pub fn following(front: Point, lead: Point) -> Point {
-  suitor.following(front, ground.nearest(lead)) * 0.75
+  suitor.following(front, ground.nearest(lead)) * pace
 }
 
 // Where a snout settles, once their seam has closed.
@@ -29,11 +37,17 @@ pub fn snout_beside(front: Point, side: Side) -> Point {
   drape.on_trunk(side, trunk_behind(front, 0), last_joint)
 }
 
-pub fn pass_year(edit his: Glacier, edit hers: Glacier, years_together: Int, lead: Point?) -> Urge {
+pub fn pass_year(
+  edit his: Glacier,
+  edit hers: Glacier,
+  years_together: Int,
+  lead: Point?,
+  is_sulking: Bool = false,
+) -> Urge {
   front = center(his, hers)
   is_oblivious = years_together < oblivious_years
   goal = if is_oblivious { front + point(0.0, 100.0) } else { lead else front }
-  shared = following(front, goal)
+  shared = if is_sulking { Point {} } else { following(front, goal) }
   trunk = trunk_behind(front, years_together)
   drape.creep_beside(edit his, shared, trunk)
   drape.creep_beside(edit hers, shared, trunk)

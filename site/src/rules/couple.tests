@@ -36,7 +36,7 @@ test "after they touch, no lead can part them, and they touch only once" {
   }
 
   play_out(edit film)
-  expect beats(film).last_where(beat => beat is not :married(_)) == :touched
+  expect beats(film).last_where(beat => beat is not :shared(_) | :married(_)) == :touched
   expect film.chronicle.events.count(event => event.deed is :touched) == 1
 }
 

@@ -11,7 +11,7 @@ import ./history { History }
 import ./marriage { Doings, Marriage, News }
 import ./stones { Stone }
 import ./suitor { Suitor }
-import ./watcher { Watcher }
+import ./watcher { Urge, Watcher }
 import ./wishes
 
 pub const courting_years = 10_000
@@ -35,6 +35,7 @@ pub type Beat =
   | returned
   | relented
   | touched
+  | shared(Gesture)
   | married(News)
 
 pub data Cue { year: Int, beat: Beat }
@@ -69,6 +70,7 @@ pub fn Courtship.new(seed: Int) -> Courtship {
 
 pub fn Courtship.is_courting(self) -> Bool { @year < courting_years }
 pub fn Courtship.is_lingering(self) -> Bool { @watcher.pause.is_lingering() }
+pub fn Courtship.is_sulking(self) -> Bool { @marriage.mood == :sulking }
 pub fn Courtship.is_over(self) -> Bool { @year >= last_year }
 
 // The point that follows the lead.
@@ -189,19 +191,34 @@ fn Courtship.flow_together(edit self, years_together: Int, lead: Point?) {
   proved require @chronicle.first_touch() is not none
   claim is_year_of_moving(old self, self, :both)
 
-  urge = couple.pass_year(edit @he.ice, edit @she.ice, years_together, lead)
+  led = couple.pass_year(edit @he.ice, edit @she.ice, years_together, lead, @is_sulking())
+  @mind_the_pace(couple.is_hurried(@he.ice, @she.ice, years_together))
+  urge: Urge = if @is_sulking() { :sulking } else { led }
   (front, speed) = (@front(), couple.speed(@he.ice, @she.ice))
   overture = @watcher.watch(@year, front, speed, urge, front, edit @chronicle)
+  if overture is some(theirs) { @cue(:shared(theirs.gesture)) }
   has_pushed = @push_together()
   @let_her_ask(Doings { front, speed, has_swayed: overture?.gesture == :sway, has_pushed })
 }
 
+fn Courtship.mind_the_pace(edit self, is_hurried: Bool) {
+  was_wishing = @marriage.wish() is not none
+  if not @marriage.mind_the_pace(@year, is_hurried) { return }
+  @record_together(@front(), :quarreled)
+  @cue(:married(:quarreled))
+  if was_wishing { @cue(:married(:lapsed)) }
+}
+
 fn Courtship.let_her_ask(edit self, doings: Doings) {
+  wished = @marriage.wish()
   news = @marriage.pass_year(@year, doings, turn => {
     wishes.choose(turn, @year, @he.ice, @she.ice, @boulders)
   }) else return
 
-  if news is :granted(wish) { @record_together(doings.front, :granted(wish)) }
+  if news == :granted and wished is some(wish) {
+    @record_together(doings.front, :granted(wish.gesture()))
+  }
+
   @cue(:married(news))
 }
 
@@ -216,6 +233,7 @@ fn Courtship.push_together(edit self) -> Bool {
     if not couple.push(edit @boulders[i], @year, @he.ice, @she.ice) { continue }
     boulder = @boulders[i]
     @record_together(boulder.from, :nudged(boulder.to))
+    @cue(:shared(:nudge))
     has_pushed = true
   }
 

@@ -80,7 +80,7 @@ pub spec fn History.shows(self, event: Event) -> Bool {
       and @was_at_in(who, year + years, path[path.size - 1])
     :touched => @has_year(year)
       and identical(contact.find(@stills[year].his, @stills[year].hers), some(place))
-    :granted(_) => who == :both and @was_at(who, year, place)
+    :granted(_) | :quarreled => who == :both and @was_at(who, year, place)
   }
 }
 

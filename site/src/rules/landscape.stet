@@ -16,6 +16,7 @@ pub type Form =
   | moraines(ridges: List<Ridge>)
   | confluence(place: Point)
   | garden(place: Point)
+  | crag(place: Point)
 
 // An arc of rubble, which curves around the front of a snout that was at `spot`.
 pub data Ridge { spot: Point, forward: Point }
@@ -51,6 +52,7 @@ spec fn is_left_by(form: Form, event: Event) -> Bool {
       })
     (:touched, :confluence(place)) => identical(place, event.place)
     (:granted(_), :garden(place)) => identical(place, event.place)
+    (:quarreled, :crag(place)) => identical(place, event.place)
     else => false
   }
 }
@@ -70,6 +72,7 @@ fn carved(event: Event, rivers: Rivers) -> Form {
     :retreated(path, years) => :moraines(ridges_along(event.place, path, max(1, years / 100)))
     :touched => :confluence(event.place)
     :granted(_) => :garden(event.place)
+    :quarreled => :crag(event.place)
   }
 }
 
@@ -133,7 +136,7 @@ pub fn Ridge.crest(self) -> List<Point> {
 pub fn Form.place(self) -> Point {
   match self {
     :lake(place, _) | :esker(place, _) | :standing_stone(place) | :confluence(place) => place
-    :garden(place) => place
+    :garden(place) | :crag(place) => place
     :valley(path) | :scoured_ground(path) | :vale(path) | :kettles(path) => midway(path)
     :furrow(from, to) => from.mix(to, 0.6)
     :moraines(ridges) => midway(ridges[0].crest())

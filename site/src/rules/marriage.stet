@@ -8,11 +8,13 @@ const resting_years = 300
 const wishing_years = 1000
 const last_wishing_year = 9000
 pub const picnic_reach = 50.0
+const patient_years = 150
+const sulking_years = 300
 
-pub type Mood = unwed | content | wishing(Wish)
+pub type Mood = unwed | content | wishing(Wish) | sulking
 
 // A turn in their life together.
-pub type News = wished(Gesture) | granted(Gesture) | lapsed
+pub type News = wished(Gesture) | granted | lapsed | quarreled | made_up
 
 // What the couple did in one year.
 pub data Doings { front: Point, speed: F64, has_swayed: Bool, has_pushed: Bool }
@@ -25,6 +27,7 @@ pub type Marriage {
   turn: Gesture,
   // They have kept still at her picnic's spot for this many years running.
   picnic_years: Int = 0,
+  hurried_years: Int = 0,
 }
 
 pub fn Marriage.new(favorite: Gesture) -> Marriage { Marriage { turn: favorite } }
@@ -34,6 +37,14 @@ pub fn Marriage.wish(self) -> Wish? {
 }
 
 pub fn Marriage.begin(edit self, year: Int) { @become(:content, year + honeymoon_years) }
+
+// Says whether a tiff begins in this year. It ends any wish.
+pub fn Marriage.mind_the_pace(edit self, year: Int, is_hurried: Bool) -> Bool {
+  @hurried_years = if is_hurried and @mood != :sulking { @hurried_years + 1 } else { 0 }
+  if @hurried_years < patient_years { return false }
+  @become(:sulking, year + sulking_years)
+  true
+}
 
 // `choose` is asked for a wish in the year that she makes one.
 pub fn Marriage.pass_year(
@@ -50,8 +61,9 @@ pub fn Marriage.pass_year(
       @become(:wishing(wish), year + wishing_years)
       :wished(wish.gesture())
     }
-    :wishing(wish) if @is_granted(wish, doings) => @settle(year, :granted(wish.gesture()))
+    :wishing(wish) if @is_granted(wish, doings) => @settle(year, :granted)
     :wishing(_) if year == @ends_in => @settle(year, :lapsed)
+    :sulking if year == @ends_in => @settle(year, :made_up)
     else => none
   }
 }

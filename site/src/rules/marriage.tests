@@ -1,7 +1,11 @@
+import ./contact
+import ./couple
 import ./courtship { Courtship }
-import ./geometry { point }
+import ./geometry { at_angle, point }
 import ./landscape { Landform }
-import ./players { await_wish, grant, hold, play_out, stroll, sway, touch, touch_year, wedded, woo }
+import ./players {
+  await_wish, grant, hold, hurry, play_out, stroll, sway, touch, touch_year, wedded, woo,
+}
 
 // All their news, dated from the touch.
 fn news_of(film: Courtship) -> List<(Int, News)> {
@@ -168,4 +172,89 @@ test "a boulder that's pushed with her snout alone grants her wish" {
   expect film.boulders[2].since == film.year and film.he.ice.snout().distance_to(boulder.to) > 120.0
   expect gardens(film).map(it => (it.form, it.cause.deed))
     == [(:garden(film.front()), :granted(:nudge))]
+}
+
+const right = point(1.0, 0.0)
+
+fn crags(film: Courtship) -> List<Landform> { left_by_both(film).filter(it => it.form is :crag(_)) }
+
+// She's wishing for a picnic, and their front is west of x = 500.
+fn wishing_in_the_west() -> Courtship {
+  var film = wedded(1, place: point(290.0, 440.0))
+  _ = await_wish(edit film)
+  expect film.front().x < 500.0
+  film
+}
+
+test "four seconds of hurrying make one tiff, in which the wish lapses and no lead counts" {
+  var film = wishing_in_the_west()
+  while not film.is_sulking() and film.is_courting() { hurry(edit film, right, 1) }
+  (began, place) = (film.year, film.front())
+
+  // They take 12 years to get up to a creep.
+  expect news_of(film)[1..] == [(562, :quarreled), (562, :lapsed)] and film.marriage.wish() is none
+  var unled = copy film
+  for year in 1..=300 {
+    expect film.is_sulking()
+    hurry(edit film, if year < 78 or year / 30 % 2 == 0 { right } else { -right }, 1)
+    unled.pass_year(none)
+    expect film.he.ice == unled.he.ice and film.she.ice == unled.she.ice
+    expect couple.seam(film.he.ice, film.she.ice).size == 6
+    expect contact.find(film.he.ice, film.she.ice) is not none
+    expect (couple.speed(film.he.ice, film.she.ice) < 0.02) == (year >= 29)
+  }
+
+  halted_at = film.front()
+  stroll(edit film, point(900.0, 600.0), 300)
+  expect film.front().distance_to(halted_at) > 100.0
+  expect news_of(film)[3..] == [(862, :made_up), (1162, :wished(:sway))]
+  play_out(edit film)
+  expect crags(film).map(it => (it.form, it.cause.year)) == [(:crag(place), began)]
+  expect eskers(film).is_empty() and gardens(film).is_empty()
+  expect not left_by_both(film)
+    .any(it => it.form is :lake(center, _) and center.distance_to(place) < 60.0)
+}
+
+test "stillness after a tiff is counted from when they make up" {
+  var film = wishing_in_the_west()
+  hurry(edit film, right, 240)
+  play_out(edit film)
+  made_up_in = crags(film)[0].cause.year + 300
+  expect left_by_both(film).last_where(it => it.form is :lake(_, _))?.cause.year == made_up_in + 1
+}
+
+test "a tiff between wishes puts off the next one" {
+  var film = wishing_in_the_west()
+  hold(edit film, none, 1000)
+  hurry(edit film, right, 240)
+  hold(edit film, none, 600)
+  expect news_of(film)[1..]
+    == [(1400, :lapsed), (1562, :quarreled), (1862, :made_up), (2162, :wished(:sway))]
+}
+
+test "short bursts of hurrying make no tiff, and nor does any amount of creeping" {
+  var film = wishing_in_the_west()
+  for way in [right, right, right, -right, -right] {
+    hurry(edit film, way, 90)
+    hold(edit film, none, 30)
+  }
+
+  for turn in 0..12 {
+    for _ in 0..300 {
+      film.pass_year(film.front() + at_angle(F64(turn) * 2.4) * 150.0)
+    }
+  }
+
+  expect crags(film).is_empty()
+}
+
+test "a red thread makes no tiff at the edge of their ground, or before they heed the lead" {
+  var at_the_edge = wedded(1)
+  stroll(edit at_the_edge, point(980.0, 600.0), 1600)
+  hurry(edit at_the_edge, right, 1000)
+  expect crags(at_the_edge).is_empty()
+
+  var oblivious = wedded(1, place: point(290.0, 440.0))
+  hurry(edit oblivious, right, 470)
+  expect news_of(oblivious) == [(400, :wished(:linger)), (461, :quarreled), (461, :lapsed)]
 }

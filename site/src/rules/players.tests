@@ -59,6 +59,11 @@ pub fn play_out(edit film: Courtship) {
   while not film.is_over() { film.pass_year(none) }
 }
 
+// Holds Shift and an arrow.
+pub fn hurry(edit film: Courtship, way: Point, years: Int) {
+  for _ in 0..years { film.pass_year(film.front() + way * 270.0) }
+}
+
 pub fn touch_year(film: Courtship) -> Int {
   film.chronicle.first_touch()?.year else panic("they haven't touched")
 }

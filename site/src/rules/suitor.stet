@@ -10,7 +10,7 @@ import ./watcher { Urge }
 
 // He creeps after a lead that's within this distance of his snout, and hurries after any other.
 pub const gentle_reach = 150.0
-const creeping_speed = 0.52
+pub const creeping_speed = 0.52
 const hurrying_speed = 1.2
 
 // To come at her faster than this, from nearer than this, is a rush.

@@ -7,8 +7,8 @@ import ./history { History }
 import ./valley { frame }
 
 // What the player has to do with a year's movement. A lunge becomes a rush if it's kept up, and
-// then he recoils.
-pub type Urge = following(lead: Point?) | lunging(lead: Point?) | recoiling
+// then he recoils. A couple who are sulking take no lead.
+pub type Urge = following(lead: Point?) | lunging(lead: Point?) | recoiling | sulking
 
 fn Urge.lead(self) -> Point? {
   if self is :following(lead) | :lunging(lead) { lead } else { none }
@@ -59,7 +59,15 @@ pub fn Watcher.watch(
   }
 
   if @journey.watch(year, place, speed, her) is some(event) { chronicle.record(event) }
-  if @pause.watch(year, @who, place, speed) is some(event) { chronicle.record(event) }
+
+  // Standing in a tiff is no hesitation.
+  pause = if urge == :sulking {
+    @pause.finish(@who)
+  } else {
+    @pause.watch(year, @who, place, speed)
+  }
+
+  if pause is some(event) { chronicle.record(event) }
   if @sway(place, urge) is some(reach) {
     chronicle.record(Event { year, who: @who, place, deed: :swayed(reach) })
     return Overture { gesture: :sway, reach }
@@ -71,7 +79,7 @@ pub fn Watcher.watch(
 fn Watcher.sway(edit self, place: Point, urge: Urge) -> Point? {
   @across.watch(place.x, urge.lead()?.x)
   @along.watch(place.y, urge.lead()?.y)
-  if urge == :recoiling {
+  if urge is :recoiling | :sulking {
     @forget_swings()
     return none
   }

@@ -9,38 +9,60 @@ const reading_years = 180
 // The aside, in smaller letters, is advice for the player.
 pub data Card { since: Int, line: Text, aside: Text = "" }
 
+// A cue's card takes its turn on the screen in this year.
+data Turn { cue: Cue, number: Int, since: Int }
+
 pub fn showing(film: Courtship) -> Card? {
   if not film.is_courting() { return epilogue(film) }
-  var latest: Int? = none, since = 0, free_from = showing_years
-  for i, cue in film.cues {
-    start = turn_of(cue, free_from) else continue
-    free_from = start + reading_years
-    if start <= film.year {
-      latest = i
-      since = start
-    }
-  }
-
-  at = latest else return interlude(film, 0)
-  if film.year < since + showing_years {
-    remark(film, at, since)
+  turns = running_order(film.cues)
+  at = turns.find_last_where(turn => turn.since <= film.year) else return interlude(film, 0)
+  free_from = turns[at].since + showing_years
+  if film.year < free_from {
+    remark(film, turns[at], turns[..at])
   } else {
-    interlude(film, since + showing_years)
+    interlude(film, free_from)
   }
 }
 
+fn running_order(cues: [Cue]) -> List<Turn> {
+  var turns = List<Turn>()
+  for number, cue in cues {
+    since = turn_of(cue, turns) else continue
+
+    // An interruption does away with the cards that were waiting.
+    while turns.last() is some(last) and last.since >= since { _ = turns.pop() }
+    turns.push(Turn { cue, number, since })
+  }
+
+  turns
+}
+
 // While a card is being read, a shock interrupts it, her news waits and a small matter is dropped.
-fn turn_of(cue: Cue, free_from: Int) -> Int? {
+// Once they've touched, it's her news that interrupts, and their own deeds that wait.
+fn turn_of(cue: Cue, earlier: [Turn]) -> Int? {
+  free_from = earlier.last().map(turn => turn.since + reading_years) else showing_years
   match cue.beat {
+    // A wish that a tiff has ended waits for the tiff's card.
+    :married(:lapsed) if earlier.last()?.cue.beat == :married(:quarreled) => free_from
     :rushed | :touched | :married(_) => cue.year
-    :looked_up | :answered(_) | :returned | :relented => max(cue.year, free_from)
+
+    // If they repeat a deed that's still waiting, one card does for both.
+    :shared(_) if earlier.any(turn => turn.cue.beat == cue.beat and turn.since > cue.year) => none
+    :looked_up | :answered(_) | :returned | :relented | :shared(_) => max(cue.year, free_from)
     :made(_) | :bumped => if cue.year >= free_from { cue.year } else { none }
   }
 }
 
-fn remark(film: Courtship, at: Int, since: Int) -> Card {
-  cue = film.cues[at]
-  times = film.cues[..at].count(earlier => earlier.beat == cue.beat)
+fn remark(film: Courtship, turn: Turn, earlier: [Turn]) -> Card {
+  (cue, since) = (turn.cue, turn.since)
+
+  // After the touch, a card that wasn't shown doesn't use up a wording.
+  times = if cue.beat is :married(_) | :shared(_) {
+    earlier.count(other => other.cue.beat == cue.beat)
+  } else {
+    film.cues[..turn.number].count(other => other.beat == cue.beat)
+  }
+
   choices = lines(cue.beat, cue.year)
   is_favorite = cue.beat == :answered(film.she.temperament.nature.favorite)
   aside = if is_favorite and times == 0 {
@@ -71,6 +93,7 @@ fn lines(beat: Beat, year: Int) -> List<Text> {
     ]
     :relented => ["Something in her had begun, very slightly, to melt."]
     :touched => ["They touched. It was heard in three countries."]
+    :shared(gesture) => their_lines(gesture)
     :married(news) => married_lines(news)
   }
 }
@@ -118,6 +141,26 @@ fn her_lines(gesture: Gesture) -> List<Text> {
   }
 }
 
+fn their_lines(gesture: Gesture) -> List<Text> {
+  match gesture {
+    :linger => [
+      "They stayed in for a century or two.",
+      "They had nothing to say, and said it together.",
+      "They sat and watched the forests go by.",
+    ]
+    :sway => [
+      "They danced. The whole valley felt it.",
+      "They swayed, and nobody’s toes were crushed.",
+      "They still had their old sense of rhythm.",
+    ]
+    :nudge => [
+      "They rearranged the furniture.",
+      "A boulder made way for them.",
+      "Between them, they moved a rock.",
+    ]
+  }
+}
+
 fn married_lines(news: News) -> List<Text> {
   match news {
     :wished(:linger) => [
@@ -135,7 +178,7 @@ fn married_lines(news: News) -> List<Text> {
       "That boulder would look better somewhere else.",
       "She had never liked that boulder there.",
     ]
-    :granted(_) => [
+    :granted => [
       "It was just what she had wanted.",
       "She was so pleased that something bloomed.",
       "She was delighted, and put a flower in her hair.",
@@ -144,6 +187,16 @@ fn married_lines(news: News) -> List<Text> {
       "She said that it didn’t matter.",
       "Never mind. It had only been a thought.",
       "She let it go, with a very small avalanche.",
+    ]
+    :quarreled => [
+      "She would not be hurried. A frost set in.",
+      "“Is there a fire?” she asked, and stopped.",
+      "She had been rushed off her foothills.",
+    ]
+    :made_up => [
+      "Three centuries later, they made up.",
+      "He said he was sorry. She had missed him.",
+      "Neither could remember what it had been about.",
     ]
   }
 }
@@ -155,12 +208,13 @@ table how_to_grant(gesture: Gesture) -> Str {
 }
 
 table advice(beat: Beat, times: Int) -> Str {
-  :rushed      | _ => "Keep the thread slack when he goes her way."
-  :looked_up   | _ => "Linger, sway, or nudge a boulder her way."
-  :bumped      | _ => "Get behind one, and push it toward her."
-  :answered(_) | 2 => "She likes a little variety."
-  :relented    | _ => "The last step is his. Gently."
-  _            | _ => ""
+  :rushed              | _ => "Keep the thread slack when he goes her way."
+  :married(:quarreled) | _ => "Wait until they make up, and then keep the thread slack."
+  :looked_up           | _ => "Linger, sway, or nudge a boulder her way."
+  :bumped              | _ => "Get behind one, and push it toward her."
+  :answered(_)         | 2 => "She likes a little variety."
+  :relented            | _ => "The last step is his. Gently."
+  _                    | _ => ""
 }
 
 // When there's nothing else to say, a few cards mark the time.

@@ -1,5 +1,5 @@
-import /site/src/rules/geometry { point }
-import /site/src/rules/players { hold, sway }
+import /site/src/rules/geometry { Point, point }
+import /site/src/rules/players { await_wish, doting_lead, hold, hurry, sway, wedded }
 import /site/src/rules/temperament { Temperament }
 
 expect [9, 10, 19, 23, 100].map(in_words) == [
@@ -45,4 +45,92 @@ test "a small matter doesn't interrupt the first card" {
   sway(edit film)
   expect film.cues.size == 1
   expect showing(film)?.line == "He had admired her since the Pleistocene."
+}
+
+test "a wish's card says what to do, at once, and so does any other card while the wish lasts" {
+  (seed, line, aside) = each(
+    (1, "She thought a picnic might be nice.", "Creep to the blanket, and keep still there."),
+    (2, "She wondered if he still knew how to dance.", "To dance, lead them to and fro."),
+    (
+      10,
+      "She felt that a boulder was in the wrong place.",
+      "Creep up to any boulder, and push it.",
+    ),
+  )
+
+  var film = wedded(seed)
+  _ = await_wish(edit film)
+  expect showing(film) == Card { since: film.year, line, aside }
+  hold(edit film, none, 200)
+  expect showing(film)?.line == "They stayed in for a century or two."
+  expect showing(film)?.aside == aside
+  hold(edit film, none, 800)
+  expect showing(film) == Card { since: film.year, line: "She said that it didn’t matter." }
+}
+
+test "a tiff's card interrupts a wish's, and is followed by the lapse's and by making up" {
+  var film = wedded(1, place: point(290.0, 440.0))
+  _ = await_wish(edit film)
+  hurry(edit film, point(1.0, 0.0), 162)
+  expect showing(film)?.line == "She would not be hurried. A frost set in."
+  hold(edit film, none, 180)
+  expect showing(film)?.line == "She said that it didn’t matter."
+  hold(edit film, none, 120)
+  expect showing(film)?.line == "Three centuries later, they made up."
+}
+
+// The cards that are shown from now until this year, while the player gives these leads.
+fn watch(edit film: Courtship, until: Int, lead: fn(Courtship) -> Point?) -> List<Card> {
+  var seen = List<Card>()
+  while film.year < until {
+    film.pass_year(lead(film))
+    if showing(film) is some(card) and card.since == film.year { seen.push(card) }
+  }
+
+  seen
+}
+
+test "a sway and a linger that grant nothing each have their card, however soon they come" {
+  var film = wedded(1)
+  _ = await_wish(edit film)
+  (wished_in, front) = (film.year, film.front())
+  seen = watch(edit film, wished_in + 900, now => {
+    years = now.year - wished_in
+    if years >= 130 { return none }
+    front + point(0.0, if years / 35 % 2 == 0 { -60.0 } else { 60.0 })
+  })
+
+  expect seen[..2].map(card => card.line) == [their_lines(:sway)[0], their_lines(:linger)[0]]
+}
+
+test "every kind of card of theirs has three wordings of its own" {
+  news = Gesture.all.map(it => News.wished(it)) + [News.granted, :lapsed, :quarreled, :made_up]
+  all = news.flat_map(it => married_lines(it)) + Gesture.all.flat_map(it => their_lines(it))
+  expect Set.of(all).size == 30
+}
+
+type Husband = doting | idle | restless | hasty
+
+fn lead_of(husband: Husband, film: Courtship) -> Point? {
+  match husband {
+    :doting => doting_lead(film)
+    :idle => none
+    :restless => film.front() + point(0.0, if film.year / 30 % 2 == 0 { 90.0 } else { -90.0 })
+    :hasty => point(if film.year / 700 % 2 == 0 { 1280.0 } else { 0.0 }, 640.0)
+  }
+}
+
+test "all her news is shown, and the wordings come in turn, even when cards are crowded out" {
+  set_time_limit(120s)
+  var film = wedded(2)
+  husband = each(Husband.all)
+  seen = watch(edit film, 9999, now => lead_of(husband, now)).map(card => card.line)
+  for beat in Set.of(film.cues.map(cue => cue.beat).filter(it => it is :married(_) | :shared(_))) {
+    choices = lines(beat, 0)
+    shown = seen.filter(line => choices.has(line))
+    expect shown == List.filled_by(shown.size, i => choices[i % 3])
+    if beat is :married(_) {
+      expect shown.size == film.cues.count(cue => cue.beat == beat)
+    }
+  }
 }

@@ -74,6 +74,7 @@ fn names(event: Event, her_name: Str) -> List<Text> {
     (:granted(:linger), _) => ["Sandwich Gardens", "Crumb Lawn", "Just the Spot"]
     (:granted(:sway), _) => ["The Ballroom Beds", "May I Have This Garden", "Last Waltz Green"]
     (:granted(:nudge), _) => ["The Rockery", "Much Better Gardens", "Yes Dear Bower"]
+    (:quarreled, _) => ["Huff Crag", "The Sulks", "Not Speaking Scar", "Nothing’s the Matterhorn"]
   }
 }
 
@@ -155,6 +156,11 @@ fn wordings(event: Event) -> List<Text> {
     (:granted(:linger), _) => ["had the picnic that she had wished for"]
     (:granted(:sway), _) => ["had the dance that she had wished for"]
     (:granted(:nudge), _) => ["moved a boulder, as she had wished"]
+    (:quarreled, _) => [
+      "were hurried, and had a tiff",
+      "had words about the pace",
+      "went too fast, and fell out over it",
+    ]
   }
 }
 
