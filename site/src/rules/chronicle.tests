@@ -1,7 +1,10 @@
 // Compares the chronicle of a whole film with what an onlooker saw, year by year.
 import ./contact
+import ./couple
 import ./courtship { Courtship }
 import ./improviser { Improviser }
+import ./landscape
+import ./wishes { Wish }
 
 // `his` and `hers` are where the snouts were at the end of each year, from year 0.
 data Onlooker {
@@ -9,6 +12,7 @@ data Onlooker {
   his: List<Point>,
   hers: List<Point>,
   leads: List<Point?> = [none],
+  bubbles: List<Wish?> = [none],
   pushes: List<(Int, Point, Point)> = [],
   touch: (Int, Point)? = none,
 }
@@ -21,6 +25,7 @@ fn watch_film(seed: Int) -> Onlooker {
     resting = seen.film.boulders.map(boulder => boulder.to)
     player.play_year(edit seen.film)
     seen.leads.push(player.lead)
+    seen.bubbles.push(seen.film.marriage.wish())
     seen.his.push(seen.film.he.ice.snout())
     seen.hers.push(seen.film.she.ice.snout())
     for i, boulder in seen.film.boulders {
@@ -30,9 +35,17 @@ fn watch_film(seed: Int) -> Onlooker {
     if seen.touch is none and contact.find(seen.film.he.ice, seen.film.she.ice) is some(place) {
       seen.touch = (seen.film.year, place)
     }
+
+    if seen.touch is some((year, _)) { expect_together(seen.film, seen.film.year - year) }
   }
 
   seen
+}
+
+// The seam takes a century or two to close along its whole length.
+fn expect_together(film: Courtship, years: Int) {
+  expect contact.find(film.he.ice, film.she.ice) is not none
+  if years >= 300 { expect couple.seam(film.he.ice, film.she.ice).size == 6 }
 }
 
 fn Onlooker.at(self, who: Who, year: Int) -> Point {
@@ -222,6 +235,50 @@ fn Onlooker.expect_nothing_left_out(self) {
   expect events.count(event => event.deed is :touched) == if @touch is none { 0 } else { 1 }
 }
 
+fn Onlooker.has_done(self, wish: Wish, wished_in: Int, year: Int) -> Bool {
+  match wish {
+    :picnic(spot) => year - wished_in >= 150 and List.filled_by(150, i => year - i).all(it => {
+      @step(:both, it) <= 0.07 and @at(:both, it).distance_to(spot) <= 50.0
+    })
+    :dance => @film.chronicle.events.any(it => it.year == year and it.deed is :swayed(_))
+    :boulder => @pushes.any(push => push.0 == year)
+  }
+}
+
+// Works out from what the couple did when each wish should come and go, and which leave gardens.
+fn Onlooker.expect_wishes_by_the_rules(self) {
+  order = [Gesture.linger, :sway, :nudge, :linger]
+  tiffs = @tiffs()
+  var turn = @film.she.temperament.nature.favorite, due = @era(:both).0 + 399
+  var wishing: Wish? = none, wished_in = 0, gardens = List<(Int, Deed)>()
+  for year in 1..=10_000 {
+    if tiffs.has(year) {
+      wishing = none
+      due = year + 600
+    } else if copy wishing is some(wish) {
+      is_granted = @has_done(wish, wished_in, year)
+      if is_granted { gardens.push((year, :granted(wish.gesture()))) }
+      if is_granted or year == wished_in + 1000 {
+        wishing = none
+        due = year + 300
+      }
+    } else if year == due and year <= 9000 {
+      wish = @bubbles[year] else panic("she made no wish in {year}")
+      expect wish.gesture() == turn or (turn == :nudge and wish is :picnic(_))
+      if wish is :picnic(spot) { expect 120.0 <= @at(:both, year).distance_to(spot) <= 180.0 }
+      wishing = wish
+      wished_in = year
+      turn = order[(order.find(wish.gesture()) else panic("all are in order")) + 1]
+    }
+
+    expect @bubbles[year] == wishing
+  }
+
+  expect gardens == landscape.survey(@film.chronicle).filter_map(it => {
+    if it.form is :garden(_) { (it.cause.year, it.cause.deed) } else { none }
+  })
+}
+
 test "the chronicle of a whole film has all that an onlooker saw, and nothing else" (seed: u16) {
   set_time_limit(300s)
   seen = watch_film(seed)
@@ -231,4 +288,5 @@ test "the chronicle of a whole film has all that an onlooker saw, and nothing el
   }
 
   seen.expect_nothing_left_out()
+  seen.expect_wishes_by_the_rules()
 }

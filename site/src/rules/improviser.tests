@@ -1,10 +1,12 @@
 // A player who makes up a whole film from a seed, for tests that look at every year of one.
 import random { Rng }
+import ./chronicle { Deed }
 import ./courtship { Courtship }
 import ./geometry { Point, point }
+import ./players { doting_lead }
 import ./valley
 
-type Move = wait | sway(center: Point, reach: Point) | creep(Point) | hurry(Point)
+type Move = wait | sway(center: Point, reach: Point) | creep(Point) | hurry(Point) | dote
 
 pub type Improviser {
   chance: Rng,
@@ -29,6 +31,7 @@ pub fn Improviser.play_year(edit self, edit film: Courtship) {
     :sway(center, reach) => if film.year / 50 % 2 == 0 { center + reach } else { center - reach }
     :creep(goal) => front + front.direction_to(goal) * min(100.0, front.distance_to(goal))
     :hurry(goal) => goal
+    :dote => doting_lead(film)
   }
 
   film.pass_year(@lead)
@@ -47,10 +50,26 @@ fn Improviser.choose_move(edit self, film: Courtship) {
   }
 
   @move_ends = film.year + @chance.between(60, 600)
+
+  // As often as not, he does what she wishes for a while.
+  if film.marriage.wish() is not none and @chance.chance(0.5) {
+    @move = :dote
+    @move_ends += 300
+  }
 }
 
 pub fn whole_film(seed: Int) -> Courtship {
   var film = Courtship(seed), player = Improviser(seed)
   while not film.is_over() { player.play_year(edit film) }
   film
+}
+
+test "among his films are some with each kind of garden, and some with a tiff" {
+  set_time_limit(120s)
+  deeds = List
+    .filled_by(24, seed => whole_film(seed))
+    .flat_map(film => film.chronicle.events.map(event => event.deed))
+  for deed in [Deed.granted(:linger), :granted(:sway), :granted(:nudge), :quarreled] {
+    expect deeds.count(it => it == deed) >= 3
+  }
 }
