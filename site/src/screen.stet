@@ -72,7 +72,9 @@ fn next_change(painted_year: Int) -> F64 {
 fn draw_courtship(pen: Pen, scenery: Scenery, faces: Faces) {
   scene.draw_winter(pen, scenery, projector.film, faces)
   front = projector.film.front()
-  if projector.is_leading and leading.lead(front) is some(lead) {
+  if projector.is_leading
+      and not projector.film.is_sulking()
+      and leading.lead(front) is some(lead) {
     props.draw_thread(pen, front, lead)
   }
 }

@@ -1,5 +1,5 @@
 // Helpers for the page tests, which work in the valley's own units.
-import test_tabs { BrowserTab, TestColor, css, open_tab, wait }
+import test_tabs { BrowserTab, TestColor, becomes_true, css, open_tab, wait }
 import ./rules/geometry { Point, point }
 import ./rules/temperament { Temperament }
 
@@ -74,4 +74,24 @@ pub fn rivers_leaving(tab: BrowserTab) -> Int {
   }
 
   rivers
+}
+
+pub fn hold_key(tab: BrowserTab, key: Str, time: Duration) {
+  tab.key_down(key)
+  wait(time)
+  tab.key_up(key)
+}
+
+// He sways and lingers at home until she comes to him, and then they touch near (385, 440).
+pub fn win_her(tab: BrowserTab) {
+  while year(tab) < 8000 and not remark(tab).starts_with("Something in her had begun") {
+    for key in ["down", "up", "down", "up"] { hold_key(tab, key, 750ms) }
+    _ = becomes_true(5s, () => remark(tab).starts_with("Something in her had begun"))
+  }
+
+  lead_to(tab, 290.0, 440.0)
+  wait(15s)
+  tab.key_down("right")
+  expect becomes_true(5s, () => remark(tab).starts_with("They touched."))
+  tab.key_up("right")
 }

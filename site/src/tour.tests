@@ -1,7 +1,8 @@
 import test_tabs { BrowserTab, becomes_true, css, wait }
 import ./rules/temperament { Temperament }
 import ./seats {
-  color_at, has_ice_at, has_water_at, lead_to, remark, rivers_leaving, see_the_end, take_seat, year,
+  color_at, has_ice_at, has_water_at, hold_key, lead_to, remark, rivers_leaving, see_the_end,
+  take_seat, win_her,
 }
 
 with test_tabs
@@ -126,12 +127,6 @@ test "a nudged boulder brings a pink stone, which still stands on his side at th
   expect remark(tab) == "{Temperament(1).name}’s Gift"
 }
 
-fn hold_key(tab: BrowserTab, key: Str, time: Duration) {
-  tab.key_down(key)
-  wait(time)
-  tab.key_up(key)
-}
-
 test "an esker that his lake has drowned can still be chosen from the list" {
   set_time_limit(120s)
   tab = take_seat()
@@ -144,16 +139,7 @@ test "an esker that his lake has drowned can still be chosen from the list" {
 test "a patient suitor gets to touch her, and their rivers join at his nose" {
   set_time_limit(300s)
   tab = take_seat()
-  while year(tab) < 8000 and not remark(tab).starts_with("Something in her had begun") {
-    for key in ["down", "up", "down", "up"] { hold_key(tab, key, 750ms) }
-    _ = becomes_true(5s, () => remark(tab).starts_with("Something in her had begun"))
-  }
-
-  lead_to(tab, 290.0, 440.0)
-  wait(15s)
-  tab.key_down("right")
-  expect becomes_true(5s, () => remark(tab).starts_with("They touched."))
-  tab.key_up("right")
+  win_her(tab)
   lead_to(tab, 640.0, 620.0)
   wait(20s)
   expect [638.0, 642.0, 646.0].any(x => color_at(tab, x, 630.0).r < 70)

@@ -65,6 +65,8 @@ fn phrase(beat: Beat, bar: Bar) -> List<Int> {
     :bumped => [bar.bass + 1]
     :rushed => [73, 68, 63, 58, 51, 44, 37]
     :relented | :touched => List.filled_by(9, i => bar.chord[i % 3] + 12 * (i / 3))
+    :married(:granted) => [0, 1, 2, 1, 2].map(step => bar.chord[step] + 24) + [bar.chord[0] + 36]
+    :married(:quarreled) => [86, 85, 86, 85, 50, 44, 38]
     :shared(_) | :married(_) => []
   }
 }

@@ -1,4 +1,5 @@
-import /site/src/rules/players { hold, touch, woo }
+import /site/src/rules/geometry { point }
+import /site/src/rules/players { grant, hold, hurry, touch, wedded, woo }
 
 fn right_hand(film: Courtship, from: Int, to: Int) -> List<Int> {
   notes = List.filled_by(to - from, i => from + i).flat_map(year => notes_in(film, year))
@@ -17,4 +18,16 @@ test "the tune is played once they've touched" {
   expect right_hand(film, 8640, 8800).is_empty()
   touch(edit film)
   expect right_hand(film, 8640, 8800) == [69, 72, 76]
+}
+
+test "a granting and a tiff each have a phrase, which goes higher than the tune" {
+  var film = wedded(2)
+  grant(edit film)
+  granted_in = film.year
+  expect right_hand(film, granted_in - 200, granted_in).all(pitch => pitch <= 81)
+  expect right_hand(film, granted_in, granted_in + 130).any(pitch => pitch >= 88)
+
+  while film.is_courting() and not film.is_sulking() { hurry(edit film, point(1.0, 0.0), 1) }
+  phrase = right_hand(film, film.year, film.year + 130).filter(pitch => not (67 <= pitch <= 81))
+  expect phrase == [86, 85, 86, 85, 50, 44, 38]
 }

@@ -13,6 +13,7 @@ pub data Expression {
   sweat: F64 = 0.0,
   sigh: F64 = 0.0,
   love: F64 = 0.0,
+  delight: F64 = 0.0,
   tilt: F64 = 0.0,
 }
 
@@ -31,8 +32,10 @@ pub fn faces(film: Courtship) -> Faces {
   has_touched = film.chronicle.first_touch() is not none
   if not film.is_courting() {
     Faces { his: remembering(toward_her, has_touched), hers: remembering(-toward_her, has_touched) }
+  } else if film.is_sulking() {
+    Faces { his: wretched(toward_her), hers: offended(toward_her) }
   } else if has_touched {
-    Faces { his: blissful(toward_her, film.year), hers: blissful(-toward_her, film.year + 130) }
+    Faces { his: blissful(toward_her, film.year), hers: her_married_face(film, -toward_her) }
   } else {
     Faces { his: his_face(film, toward_her), hers: her_face(film, -toward_her) }
   }
@@ -98,6 +101,50 @@ fn her_face(film: Courtship, toward_him: Point) -> Expression {
       smile: -0.7,
       tilt: 0.4,
     }
+  }
+}
+
+const delighted_years = 250
+
+fn her_married_face(film: Courtship, toward_him: Point) -> Expression {
+  bliss = blissful(toward_him, film.year + 130)
+  if film.marriage.wish() is not none {
+    return Expression {
+      ..bliss,
+      gaze: point(0.6, -0.8),
+      eyelids: 0.1,
+      yearning: 0.9,
+      smile: 0.4,
+      love: 0.0,
+    }
+  }
+
+  granting = film.chronicle.events.last_where(event => event.deed is :granted(_)) else return bliss
+  years = film.year - granting.year
+  if years >= delighted_years { return bliss }
+  Expression {
+    ..bliss,
+    eyelids: 0.0,
+    surprise: 1.0,
+    smile: 1.0,
+    blush: 1.0,
+    delight: 1.0,
+    tilt: (F64(years) / 9.0).sin(),
+  }
+}
+
+fn offended(away: Point) -> Expression {
+  Expression { gaze: away + point(0.3, -0.3), eyelids: 0.5, smile: -0.9, tilt: 0.6 }
+}
+
+fn wretched(toward_her: Point) -> Expression {
+  Expression {
+    gaze: toward_her * 0.5 + point(0.0, 0.8),
+    eyelids: 0.4,
+    yearning: 1.0,
+    smile: -1.0,
+    sweat: 1.0,
+    tilt: -0.3,
   }
 }
 

@@ -1,7 +1,7 @@
 // A glacier's face. It's drawn around the origin, and turns by sliding its features sideways.
 import browser
 import math { pi }
-import /site/src/rules/geometry { Point, mix, point }
+import /site/src/rules/geometry { Point, at_angle, mix, point }
 import /site/src/rules/glacier { Glacier }
 import /site/src/rules/valley { Side }
 import ./acting { Expression }
@@ -10,7 +10,8 @@ import ./noise { scatter }
 import ./strokes { Pen, apart, curve, fill, ink, line, oval, stroke }
 import ./signs
 
-pub fn draw(pen: Pen, glacier: Glacier, look: Expression, year: Int) {
+// She wears her own edelweiss, and as many more `flowers` as she has had wishes granted.
+pub fn draw(pen: Pen, glacier: Glacier, look: Expression, year: Int, flowers: Int = 0) {
   center = glacier.snout() + lift + look.gaze * 5.0
   size = glacier.side.girth / 52.0
   is_blinking = (year + 140 * Int(glacier.side)) % 310 > 300
@@ -27,7 +28,8 @@ pub fn draw(pen: Pen, glacier: Glacier, look: Expression, year: Int) {
 
     draw_mouth(pen, glacier.side, look)
     draw_nose(pen, glacier.side, look.gaze)
-    if glacier.side == :hers { draw_edelweiss(pen, point(34.0, -33.0)) }
+    for number in reverse 0..flowers { draw_flower(pen, wreath_place(number), 0.72, "#f7d774") }
+    if glacier.side == :hers { draw_flower(pen, point(34.0, -33.0), 1.0, "#fffdf4") }
     signs.draw(pen, look, glacier.side.inward, year)
   })
 }
@@ -132,24 +134,23 @@ fn draw_mouth(pen: Pen, side: Side, look: Expression) {
   }
 }
 
-fn draw_edelweiss(pen: Pen, center: Point) {
+// The wreath grows across her brow, and then in rows behind that.
+fn wreath_place(number: Int) -> Point {
+  (row, column) = (number / 3, number % 3)
+  point(13.0 - 21.0 * F64(column) + 10.0 * F64(row % 2), -48.0 - 18.0 * F64(row))
+}
+
+fn draw_flower(pen: Pen, center: Point, size: F64, color: Str) {
   for petal in 0..7 {
     angle = F64(petal) * pi / 3.5
+    middle = center + at_angle(angle) * (8.0 * size)
     pen.begin_path()
-    pen.ellipse(
-      center.x + 8.0 * angle.cos(),
-      center.y + 8.0 * angle.sin(),
-      7,
-      3.4,
-      angle,
-      0,
-      2.0 * pi,
-    )
-    fill(pen, "#fffdf4")
+    pen.ellipse(middle.x, middle.y, 7.0 * size, 3.4 * size, angle, 0, 2.0 * pi)
+    fill(pen, color)
     stroke(pen, ink, 1.3)
   }
 
-  oval(pen, center, 4.0, 4.0)
+  oval(pen, center, 4.0 * size, 4.0 * size)
   fill(pen, "#d9b96a")
   stroke(pen, ink, 1.3)
 }

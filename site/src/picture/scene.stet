@@ -16,6 +16,7 @@ import ./sky
 import ./summer
 import ./terrain { Terrain }
 import ./thaw
+import ./thoughts
 import ./winter
 
 // The parts of the picture that are made once. If it `is_steady`, nothing in it flickers.
@@ -41,7 +42,14 @@ pub fn Scenery.new(is_steady: Bool) -> Scenery {
 
 pub fn draw_winter(pen: Pen, scenery: Scenery, film: Courtship, faces: Faces) {
   draw_wintry_valley(pen, scenery, film)
+  if film.marriage.wish() is some(:picnic(spot)) {
+    // It lies on the last winter's snow, but under any stone.
+    thoughts.draw_blanket(pen, spot, 1.0)
+    props.draw_stones(pen, film, stone => stone.place(film.year).distance_to(spot) < 70.0)
+  }
+
   draw_players(pen, film, faces)
+  if film.marriage.wish() is some(wish) { thoughts.draw_bubble(pen, wish, film.she.ice.snout()) }
   draw_weather(pen, scenery, film.year)
 }
 
@@ -106,13 +114,15 @@ fn draw_weather(pen: Pen, scenery: Scenery, year: Int) {
 fn draw_players(pen: Pen, film: Courtship, faces: Faces) {
   ice.draw(pen, film.he.ice, film.she.ice)
 
-  // A stone that's under the ice shows faintly through it.
+  // A stone or a blanket that's under the ice shows faintly through it.
   apart(pen, () => {
     pen.global_alpha = 0.2
     props.draw_stones(pen, film, _ => film.is_courting())
+    if film.marriage.wish() is some(:picnic(spot)) { thoughts.draw_blanket(pen, spot, 1.0) }
   })
 
-  face.draw(pen, film.she.ice, faces.hers, film.year)
+  if film.marriage.wish() is some(:picnic(spot)) { thoughts.draw_ring(pen, spot) }
+  face.draw(pen, film.she.ice, faces.hers, film.year, flowers: film.chronicle.grantings())
   face.draw(pen, film.he.ice, faces.his, film.year)
   props.draw_stones(pen, film, stone => stone.is_rolling(film.year))
   for iceberg in film.he.icebergs { props.draw_iceberg(pen, iceberg, film.year) }

@@ -1,9 +1,9 @@
-// The signs that a cartoon uses in place of speech: sighs, sweat and hearts.
+// The signs that a cartoon uses in place of speech: sighs, sweat, hearts and sparkles.
 import browser
 import math { pi, tau }
 import /site/src/rules/geometry { Point, at_angle, point }
 import ./acting { Expression }
-import ./strokes { Pen, fill, ink, oval, stroke }
+import ./strokes { Pen, fill, ink, line, oval, stroke }
 
 // They're drawn around a face that's at the origin, and that looks the way of `inward`.
 pub fn draw(pen: Pen, look: Expression, inward: F64, year: Int) {
@@ -28,6 +28,12 @@ pub fn draw(pen: Pen, look: Expression, inward: F64, year: Int) {
       point(inward * 36.0 + 10.0 * (age * 7.0 + F64(i)).sin(), -52.0 - 70.0 * age),
       5.0 + 5.0 * age,
     )
+  })
+
+  stream(pen, look.delight, F64(year) / 70.0, (i, age) => {
+    for turn in [-1.9, -0.4] {
+      draw_sparkle(pen, at_angle(turn + F64(i) * 0.5) * (56.0 + 34.0 * age), 8.0 + 7.0 * age)
+    }
   })
 }
 
@@ -56,6 +62,16 @@ fn draw_puff(pen: Pen, center: Point, size: F64) {
 
   pen.close_path()
   fill(pen, "#fffdf4")
+  stroke(pen, ink, 1.2)
+}
+
+fn draw_sparkle(pen: Pen, center: Point, size: F64) {
+  line(pen, List.filled_by(8, i => {
+    center + at_angle(F64(i) * tau / 8.0) * (if i % 2 == 0 { size } else { size * 0.35 })
+  }))
+
+  pen.close_path()
+  fill(pen, "#ffe9a0")
   stroke(pen, ink, 1.2)
 }
 

@@ -54,6 +54,8 @@ pub fn Chronicle.first_touch(self) -> Event? {
   @events[try @events.find_where(event => event.deed is :touched)]
 }
 
+pub fn Chronicle.grantings(self) -> Int { @events.count(event => event.deed is :granted(_)) }
+
 test "a second touch doesn't replace the first" {
   var chronicle = Chronicle()
   chronicle.record(Event { year: 5, who: :he, place: Point {}, deed: :hesitated(200) })

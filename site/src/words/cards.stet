@@ -175,8 +175,8 @@ fn married_lines(news: News) -> List<Text> {
     ]
     :wished(:nudge) => [
       "She felt that a boulder was in the wrong place.",
-      "That boulder would look better somewhere else.",
-      "She had never liked that boulder there.",
+      "One of the boulders would look better elsewhere.",
+      "She had never liked the way the boulders were.",
     ]
     :granted => [
       "It was just what she had wanted.",
