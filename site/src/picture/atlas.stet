@@ -21,7 +21,7 @@ fn footprint(landform: Landform) -> Footprint {
     :furrow(from, to) => along([from, to], 15.0)
     :standing_stone(place) | :confluence(place) => around([place - point(0.0, 7.0)], 25.0)
     :garden(place) => around([place], garden_radius)
-    :crag(foot) => around([foot - point(0.0, 12.0)], 27.0)
+    :crag(foot) => along([foot - point(0.0, 6.0), foot - point(0.0, 26.0)], 20.0)
     :kettles(places) => around(places, 15.0)
     :moraines(ridges) => Footprint { lines: ridges.flat_map(it => legs(it.crest())), reach: 10.0 }
   }
@@ -49,10 +49,21 @@ pub fn entry_at(entries: [Entry], place: Point) -> Int? {
     ground = footprint(entry.landform)
     distance = ground.distance_to(place)
     if distance > ground.reach { return none }
-    (layer(entry.landform.form), distance.to_int_clamped(), entry.number)
+    form = entry.landform.form
+    (layer(form), precedence(form, distance), distance.to_int_clamped(), entry.number)
   })
 
-  under.min().map(((_, _, number)) => number)
+  under.min().map(((_, _, _, number)) => number)
+}
+
+// A gift or the meeting may be in the middle of a garden. Then it's named only from close by.
+fn precedence(form: Form, distance: F64) -> Int {
+  match form {
+    :standing_stone(_) | :confluence(_) if distance < 15.0 => 0
+    :crag(_) => 1
+    :garden(_) => 2
+    else => 3
+  }
 }
 
 // How much there is to see in an area. The smaller landforms, which lie on top, count for more.

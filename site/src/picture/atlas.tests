@@ -1,9 +1,11 @@
+import /site/src/rules/chronicle { Chronicle, Deed, Event }
 import /site/src/rules/courtship { Courtship }
 import /site/src/rules/improviser { whole_film }
 import /site/src/rules/meltwater
-import /site/src/rules/players { coax, frightened_at, hold, play_out, sway, touch }
+import /site/src/rules/players { coax, frightened_at, grant, hold, play_out, sway, touch, wedded }
 import /site/src/rules/valley
 import /site/src/words/gazetteer
+import ./keepsakes
 
 type Move = creep(u8, u8) | hurry(u8, u8) | dance | reach_out
 
@@ -72,6 +74,11 @@ fn expect_to_name_what_shows(entries: [Entry], carved: terrain.Terrain, place: P
     return
   }
 
+  if named is some(:garden(spot) | :crag(spot)) {
+    expect spot.distance_to(place) < 42.0
+    return
+  }
+
   lake = carved.water.lake.at(place)
   if lake > 8.0 { expect named is some(:lake(_, _) | :kettles(_)) }
   if lake > -99.0 { return }
@@ -101,4 +108,30 @@ test "in whole films, pointing anywhere names what's to be seen there" {
   for entry in entries.filter(it => it.landform.form is :moraines(_)) {
     expect carved.heap.at(entry.landform.form.place()) > 3.0
   }
+}
+
+test "pointing at a picnic's lilies names the garden, and at the open water, the lake" {
+  var film = wedded(1)
+  grant(edit film)
+  center = film.front()
+  play_out(edit film)
+  entries = gazetteer.entries(film.chronicle, "Eira")
+  for lily in keepsakes.blooms(center) {
+    expect entry_at(entries, lily).map(at => entries[at].name) == "Sandwich Gardens"
+  }
+
+  expect entry_at(entries, center + point(32.0, 0.0)).map(at => entries[at].name)
+    == "Lake Contentment"
+}
+
+test "a gift, a crag or the meeting in the middle of a garden can be told from its flowers" {
+  place = point(500.0, 560.0)
+  var chronicle = Chronicle()
+  for deed in [each(Deed.gave(place), Deed.quarreled, Deed.touched), :granted(:sway)] {
+    chronicle.record(Event { year: 1, who: :both, place, deed })
+  }
+
+  entries = gazetteer.entries(chronicle, "Eira")
+  for height in [0.0, 7.0, 14.0, 20.0] { expect entry_at(entries, place - point(0.0, height)) == 0 }
+  expect keepsakes.blooms(place).count(bloom => entry_at(entries, bloom) == 1) >= 2
 }

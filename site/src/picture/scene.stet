@@ -8,6 +8,7 @@ import ./celluloid
 import ./face
 import ./forest { Site }
 import ./ice
+import ./keepsakes
 import ./mountains { Mountains }
 import ./strokes { Pen, apart, lay, pen_of, ready, sheet, sheet_of }
 import ./props
@@ -97,7 +98,14 @@ pub fn draw_ending(
 pub fn draw_landscape(pen: Pen, ending: Ending, film: Courtship, faces: Faces, drift: F64) {
   sky.draw_summer(pen, drift)
   lay(pen, ending.land)
-  thaw.draw_currents(pen, ending.rivers, drift)
+  apart(pen, () => {
+    for event in film.chronicle.events {
+      if event.deed is :quarreled { keepsakes.mask_crag(pen, event.place) }
+    }
+
+    thaw.draw_currents(pen, ending.rivers, drift)
+  })
+
   thaw.draw_ice_sheet(pen, ending.buried, film.year)
   draw_players(pen, film, faces)
 }

@@ -1,10 +1,11 @@
 // The land that the ice uncovers. It's the only part of the film that's in color.
 import browser
 import /site/src/rules/courtship { Courtship }
-import /site/src/rules/geometry { Area, Point, point, ramp }
+import /site/src/rules/geometry { Area, Point, distance_from, point, ramp }
 import /site/src/rules/landscape
 import /site/src/rules/valley { refuge }
 import ./forest { Site }
+import ./keepsakes
 import ./mountains { Mountains, under_firn }
 import ./noise { bumps, jitter, scatter }
 import ./props
@@ -31,6 +32,14 @@ pub fn paint(mountains: Mountains, film: Courtship, terrain: Terrain) -> HTMLCan
   pen = pen_of(sheet)
   ready(pen)
   for site in trees(mountains, terrain) { draw_tree(pen, site) }
+  for landform in landforms {
+    if landform.form is :garden(center) { keepsakes.draw_garden(pen, center, terrain.water) }
+  }
+
+  for landform in landforms.sorted_by(it => it.form.place().y) {
+    if landform.form is :crag(foot) { keepsakes.draw_crag(pen, foot) }
+  }
+
   for boulder in film.boulders {
     props.draw_stone(pen, boulder, courtship.last_year, props.granite)
   }
@@ -132,7 +141,9 @@ fn is_wooded(terrain: Terrain, site: Site) -> Bool {
     marks < 0.1 and max(terrain.water.lake.at(place), terrain.water.river.at(place)) < -9.0
   })
 
-  is_clear and bumps(site.place.x / 170.0 + 9.0, site.place.y / 90.0) > site.need * 0.9 - 0.05
+  is_clear
+    and distance_from(terrain.clearings, site.place) > 55.0
+    and bumps(site.place.x / 170.0 + 9.0, site.place.y / 90.0) > site.need * 0.9 - 0.05
 }
 
 fn draw_tree(pen: Pen, site: Site) {

@@ -19,6 +19,8 @@ pub type Terrain {
   pub readonly heap: Grid,
   pub readonly scouring: Grid,
   pub readonly water: Water,
+  // Gardens and crags carve nothing, but the woods keep off them too.
+  pub readonly clearings: List<Point> = [],
 }
 
 pub fn Terrain.new(landforms: [Landform], rivers: Rivers) -> Terrain {
@@ -46,7 +48,8 @@ fn Terrain.carve(edit self, landform: Landform) {
     :furrow(from, to) => @plow(from, to)
     :standing_stone(place) => @pile([place], 27.0, 6.0)
     :moraines(ridges) => for ridge in ridges { @pile(ridge.crest(), 7.0, 6.0) }
-    :lake(_, _) | :kettles(_) | :confluence(_) | :garden(_) | :crag(_) => {}
+    :garden(place) | :crag(place) => @clearings.push(place)
+    :lake(_, _) | :kettles(_) | :confluence(_) => {}
   }
 }
 

@@ -136,3 +136,20 @@ test "a gift's island doesn't fill a small lake" {
   chronicle = chronicle_of([(:she, place, :hesitated(140)), (:she, place, :gave(place))])
   expect not checked_water(chronicle, ground.roughness()).is_wet(place)
 }
+
+test "a garden or a crag neither adds nor dries any water, on a lake, on a river or on land" {
+  set_time_limit(120s)
+  (meeting, lake) = (point(600.0, 500.0), point(800.0, 620.0))
+  plain = [(Who.both, meeting, Deed.touched), (Who.both, lake, Deed.hesitated(150))]
+  deed = each(Deed.granted(:linger), Deed.quarreled)
+  planted =
+    [meeting, lake, point(600.0, 640.0), point(400.0, 680.0)].map(it => (Who.both, it, deed))
+  roughness = ground.roughness()
+  before = checked_water(chronicle_of(plain), roughness)
+  after = checked_water(chronicle_of(planted + plain), roughness)
+  for row in 0..rows {
+    for column in 0..columns {
+      expect after.wetness(column, row) == before.wetness(column, row)
+    }
+  }
+}
