@@ -88,9 +88,11 @@ pub fn labels(sights: Sights, entries: [Entry], size: Int) -> List<Label> {
 
   var placed = List<Label>()
   for i, kind in sights.kinds {
-    // If it can, a name leaves room for the next, so the meeting's never crowds out her gift's.
-    next: List<Sight> = sights.kinds.get(i + 1) else []
+    // If it can, a name leaves room for the next, and for the rest of the foremost. So the
+    // meeting's never crowds out her gift's, and seldom a garden's.
+    next = sights.kinds[i + 1..min(max(i + 2, sights.foremost), sights.kinds.size)]
     label = best_label(kind, next, size, placed, sights.treasures, entries)
+      else best_label(kind, next[..min(1, next.size)], size, placed, sights.treasures, entries)
       else best_label(kind, [], size, placed, sights.treasures, entries)
       else continue
     placed.push(label)
@@ -117,7 +119,7 @@ spec fn is_for_one_of(label: Label, kind: [Sight]) -> Bool {
 // It's for the first sight that has room, and goes wherever nearby it hides the least.
 fn best_label(
   kind: [Sight],
-  next: [Sight],
+  next: [List<Sight>],
   size: Int,
   placed: [Label],
   treasures: [Area],
@@ -125,10 +127,14 @@ fn best_label(
 ) -> Label? {
   claim if result is some(label) { is_for_one_of(label, kind) and label.fits(placed, treasures) }
 
-  later = next.flat_map(sight => spots_for(sight, size)).filter(it => it.fits(placed, treasures))
+  later = next.map(others => {
+    others.flat_map(sight => spots_for(sight, size)).filter(it => it.fits(placed, treasures))
+  })
+
   for sight in kind {
     free = spots_for(sight, size).filter(label => {
-      label.fits(placed, treasures) and (later.is_empty() or later.any(it => it.is_clear_of(label)))
+      label.fits(placed, treasures)
+        and later.all(spots => spots.is_empty() or spots.any(it => it.is_clear_of(label)))
     })
 
     if free.min_by(label => label.awkwardness(entries)) is some(label) { return label }

@@ -2,8 +2,9 @@ import /site/src/rules/courtship { Courtship }
 import /site/src/rules/improviser { whole_film }
 import /site/src/rules/landscape { Form, Landform, heft }
 import /site/src/rules/meltwater
-import /site/src/rules/players { play_out, sway }
+import /site/src/rules/players { grant, hurry, play_out, sway, wedded }
 import /site/src/words/gazetteer
+import ./keepsakes
 import ./mountains { Mountains }
 import ./raster { column_at, row_at }
 import ./terrain { Terrain }
@@ -36,6 +37,20 @@ test "an esker that a lake has drowned isn't lettered, but hers is, and his is s
   expect not map.is_wet(eskers[0].target)
 }
 
+test "a garden and a crag are lettered, though both are in lakes, and the garden comes first" {
+  set_time_limit(120s)
+  var film = wedded(1)
+  grant(edit film)
+  hurry(edit film, point(-1.0, 0.0), 240)
+  play_out(edit film)
+  map = finished(film)
+  names = map.labels().map(label => label.name)
+  expect names[..2] == ["The Meeting of the Waters", "Sandwich Gardens"]
+    and names.last() == "Huff Crag"
+  expect map.is_wet(map.labels()[1].target) and names.has("Lake Contentment")
+  map.expect_true_names(map.labels())
+}
+
 fn is_near_any(places: [Point], place: Point, reach: F64) -> Bool {
   places.any(other => ground.distance(other, place) < reach)
 }
@@ -47,6 +62,12 @@ fn Finished.shows(self, landform: Landform, place: Point) -> Bool {
     it.landform.form is :lake(center, radius)
       and ground.distance(center, place) < radius
       and (landform.form is not :lake(_, _) or it.landform.cause.who != landform.cause.who)
+  })
+
+  is_behind_a_rock = @entries.any(it => match it.landform.form {
+    :crag(foot) => place.distance_to(foot - point(0.0, 10.0)) < 17.0
+    :standing_stone(foot) => place.distance_to(foot - point(0.0, 9.0)) < 11.0
+    else => false
   })
 
   match landform.form {
@@ -61,6 +82,8 @@ fn Finished.shows(self, landform: Landform, place: Point) -> Bool {
     }
     :moraines(ridges) =>
       not is_wet and heap > 3.0 and ridges.any(ridge => is_near_any(ridge.crest(), place, 4.0))
+    :garden(center) => is_near_any([center], place, 24.0) and not is_behind_a_rock
+    :crag(foot) => (place.x - foot.x).abs() < 16.0 and foot.y - 30.0 < place.y < foot.y
     :valley(path) => not is_wet
       and heap < 1.0
       and @carved.depth.at(place) > 10.0
@@ -132,6 +155,8 @@ test "in whole films, each name points at what it names, and none is in another'
     expect lettered.any(it => it.name.starts_with("The Meeting"))
       == (map.film.chronicle.first_touch() is not none)
     expect lettered.any(it => it.name.contains("’s Gift")) == (map.film.she.gifts.size > 0)
+    gardens = map.entries.filter(entry => entry.landform.form is :garden(_))
+    expect lettered.count(label => gardens.any(it => it.name == label.name)) == min(gardens.size, 1)
   }
 
   // In these films every kind shows somewhere, and a wide screen has room for all their names.
@@ -147,6 +172,8 @@ fn kind_of(landform: Landform) -> Text? {
     :moraines(_) => "moraines"
     :kettles(_) => "ponds"
     :esker(_, _) => "esker"
+    :garden(_) => "garden"
+    :crag(_) => "crag"
     else => none
   }
 }
@@ -185,5 +212,33 @@ fn expect_room_for_two(places: [Point]) {
     lettered = labels(sights, [], size_at(width))
     expect_no_clutter(lettered, [:confluence(places[0]), :standing_stone(foot)])
     expect lettered[..2].map(label => label.name) == longest_names[..2]
+  }
+}
+
+test "however the meeting, her gift and a garden crowd, a wide screen letters all three" (
+  corner: (u8, u8),
+  offsets: [(u8, u8); 3],
+) {
+  set_time_limit(120s)
+  origin = point(300.0 + F64(corner.0) * 2.3, 480.0 + F64(corner.1) * 0.5)
+  var places = offsets.map(((x, y)) => origin + point(F64(x), F64(y)) * 0.4)
+  if places[0].distance_to(places[1]) < 12.0 { places[1] = places[0] + point(12.0, 0.0) }
+  foot = places[1] + point(0.0, 14.0)
+  treasures = [places[0].surroundings(14.0), (foot - point(0.0, 9.0)).surroundings(16.0)]
+  blooms = keepsakes.blooms(places[2]).filter(bloom => not treasures.any(it => it.has(bloom)))
+  names = longest_names[..2] + ["May I Have This Garden No. 2"]
+  kinds: List<List<Sight>> = [
+    [Sight { name: names[0], place: places[0] }],
+    [Sight { name: names[1], place: places[1] }],
+    [Sight { name: names[2], place: blooms.first() else return }],
+  ]
+
+  for width in [305, 390, 496, 1152] {
+    lettered = labels(Sights { kinds, treasures, foremost: 3 }, [], size_at(width))
+    expect_no_clutter(lettered, [:confluence(places[0]), :standing_stone(foot)])
+    kept = lettered.map(label => label.name)
+
+    // On a phone, three long names can't always point into one small patch.
+    expect kept == names or (width < 1152 and kept == names[..2])
   }
 }

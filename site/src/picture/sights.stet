@@ -6,13 +6,25 @@ import /site/src/rules/landscape { Landform, heft }
 import /site/src/words/gazetteer { Entry }
 import ./atlas
 import ./ground { slant }
+import ./keepsakes
 import ./mountains { Mountains }
 import ./raster { column_at, row_at }
 import ./summer
 import ./terrain { Terrain }
 
 // The kinds that are lettered. Where there's too little room, the first are kept longest.
-type Kind = meeting | gift | his_lake | her_tarn | their_lake | valley | moraines | ponds | esker
+type Kind =
+  | meeting
+  | gift
+  | garden
+  | his_lake
+  | her_tarn
+  | their_lake
+  | valley
+  | moraines
+  | ponds
+  | esker
+  | crag
 
 fn kind_of(landform: Landform) -> Kind? {
   match (landform.form, landform.cause.who) {
@@ -25,7 +37,9 @@ fn kind_of(landform: Landform) -> Kind? {
     (:moraines(_), _) => :moraines
     (:kettles(_), _) => :ponds
     (:esker(_, _), _) => :esker
-    (:vale(_) | :scoured_ground(_) | :furrow(_, _) | :garden(_) | :crag(_), _) => none
+    (:garden(_), _) => :garden
+    (:crag(_), _) => :crag
+    (:vale(_) | :scoured_ground(_) | :furrow(_, _), _) => none
   }
 }
 
@@ -33,8 +47,8 @@ fn kind_of(landform: Landform) -> Kind? {
 pub data Sight { name: Text, place: Point }
 
 // Each kind has a few sights to choose from, and the earliest landform's come first. No name may
-// cover a treasure.
-pub data Sights { kinds: List<List<Sight>>, treasures: List<Area> }
+// cover a treasure. The `foremost` kinds are the meeting, her gift and, if there's one, a garden.
+pub data Sights { kinds: List<List<Sight>>, treasures: List<Area>, foremost: Int = 2 }
 
 const choices_of_a_kind = 8
 const distance_between_choices = 25.0
@@ -50,8 +64,11 @@ pub fn Sights.new(mountains: Mountains, film: Courtship, carved: Terrain) -> Sig
   })
 
   hidden = summer.hidden_ground(mountains, film, carved) + gifts
-  kinds = Kind.all.map(kind => sights_of(kind, entries, carved, hidden))
-  Sights { kinds, treasures: gifts + meetings }
+  has_garden = film.chronicle.grantings() > 0
+  kinds = Kind.all
+    .filter(kind => kind != :garden or has_garden)
+    .map(kind => sights_of(kind, entries, carved, hidden))
+  Sights { kinds, treasures: gifts + meetings, foremost: if has_garden { 3 } else { 2 } }
 }
 
 fn stone_at(foot: Point) -> Area {
@@ -59,8 +76,9 @@ fn stone_at(foot: Point) -> Area {
 }
 
 fn sights_of(kind: Kind, entries: [Entry], carved: Terrain, hidden: [Area]) -> List<Sight> {
-  // A gift and the meeting are on top of any other landform, and a gift is in front of the trees.
-  rivals = entries.filter(it => kind is not :meeting | :gift and kind_of(it.landform) != kind)
+  // These four are on top of any other landform, and a gift is in front of the trees.
+  is_on_top = kind is :meeting | :gift | :garden | :crag
+  rivals = entries.filter(it => not is_on_top and kind_of(it.landform) != kind)
   var found = List<Sight>()
   for entry in entries {
     if kind_of(entry.landform) != kind { continue }
@@ -90,7 +108,9 @@ fn places_on(landform: Landform) -> List<Point> {
     :moraines(ridges) => ridges.flat_map(ridge => ridge.crest())
     // A river often runs down the middle.
     :valley(path) => path + path.flat_map(place => ring(place, 18.0))
-    :vale(_) | :scoured_ground(_) | :furrow(_, _) | :garden(_) | :crag(_) => []
+    :garden(center) => keepsakes.blooms(center)
+    :crag(foot) => [point(-9.0, -8.0), point(10.0, -8.0), point(-12.0, -26.0)].map(it => foot + it)
+    :vale(_) | :scoured_ground(_) | :furrow(_, _) => []
   }
 
   middle = landform.form.place()
@@ -109,7 +129,7 @@ fn is_carved(kind: Kind, carved: Terrain, place: Point) -> Bool {
   wetness = carved.water.wetness(column_at(place.x), row_at(place.y))
   (is_dry, heap) = (wetness < -5.0, carved.heap.at(place))
   match kind {
-    :gift => true
+    :gift | :garden | :crag => true
     :meeting => wetness > 1.0
     :his_lake | :her_tarn | :their_lake | :ponds =>
       wetness > 3.0 and carved.water.lake.at(place) > 3.0
