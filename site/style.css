@@ -113,6 +113,7 @@ canvas {
 
 .billing,
 .opening dt,
+.gazetteer h3,
 .year {
   text-transform: uppercase;
   letter-spacing: 0.16em;
@@ -201,6 +202,13 @@ canvas {
   font-size: 2rem;
   font-style: italic;
   font-weight: 400;
+}
+
+.gazetteer h3 {
+  margin: 2.5rem 0 0;
+  font-size: 1rem;
+  font-weight: 400;
+  color: var(--rose);
 }
 
 .summary { color: var(--faded) }

@@ -3,7 +3,10 @@ import test_tabs { BrowserTab, TestColor, becomes_true, css, wait }
 import ./picture/thoughts
 import ./rules/couple
 import ./rules/geometry { Point, point }
-import ./seats { color_at, colors_along, hold_key, is_ink, lead_to, remark, take_seat, win_her }
+import ./rules/valley
+import ./seats {
+  color_at, colors_along, hold_key, is_ink, lead_to, remark, see_the_end, take_seat, win_her,
+}
 
 with test_tabs
 
@@ -74,7 +77,7 @@ fn have_a_picnic(tab: BrowserTab) -> Point {
   spot
 }
 
-test "on an upright phone they have a picnic, a dance and a tiff" {
+test "on an upright phone they have a picnic, a dance and a tiff, and the ending remembers them" {
   set_time_limit(600s)
   tab = take_seat()
   tab.resize(390, 800)
@@ -85,21 +88,65 @@ test "on an upright phone they have a picnic, a dance and a tiff" {
   wait(1s)
   one_flower = wreath(tab, couple.snout_beside(picnic, :hers))
   expect thought(tab, picnic) == "notes" and one_flower > 0
-  ballroom = point(450.0, 580.0)
+  ballroom = point(660.0, 550.0)
   lead_to(tab, ballroom.x, ballroom.y)
   wait(7s)
   for key in ["right", "left", "right", "left"] { hold_key(tab, key, 750ms) }
   await_remark(tab, 1s, "She was so pleased that something bloomed.")
 
-  lead_to(tab, ballroom.x, ballroom.y)
+  // They move on, so that no lake covers the dance's garden.
+  doorstep = point(540.0, 545.0)
+  lead_to(tab, doorstep.x, doorstep.y)
   await_remark(tab, 6s, "She felt that a boulder was in the wrong place.")
-  wait(1s)
-  expect thought(tab, ballroom) == "a boulder"
-  expect wreath(tab, couple.snout_beside(ballroom, :hers)) > one_flower
+  wait(3s)
+  expect thought(tab, doorstep) == "a boulder"
+  expect wreath(tab, couple.snout_beside(doorstep, :hers)) > one_flower
 
   tab.key_down("shift")
-  hold_key(tab, "right", 4s)
+  hold_key(tab, "left", 4s)
   tab.key_up("shift")
   expect remark(tab) == "She would not be hurried. A frost set in."
   await_remark(tab, 4s, "Three centuries later, they made up.")
+
+  see_the_end(tab)
+  tab.resize(1280, 800)
+  wait(1s)
+  expect tab.has_text(css(".summary"), " gifts, 2 gardens, and two rivers that become one.")
+  expect wreath(tab, valley.refuge(:hers)) > one_flower
+  expect_two_parts(tab)
+  expect flowers_at(tab, picnic) == "lilies" and flowers_at(tab, ballroom) == "daisies"
+  for (place, name) in [
+    (picnic, "Sandwich Gardens"),
+    (picnic + point(0.0, 24.0), "Lake Contentment"),
+    (ballroom, "The Ballroom Beds"),
+  ] {
+    lead_to(tab, place.x, place.y)
+    expect remark(tab) == name
+  }
+
+  tab.click(css(".gazetteer button", showing: "Huff Crag"))
+  expect remark(tab) == "Huff Crag"
+}
+
+fn expect_two_parts(tab: BrowserTab) {
+  expect tab.texts(css(".gazetteer h3")) == ["The courtship", "Ever after"]
+  ever_after = tab.texts(css(".gazetteer ol:last-of-type span"))
+  expect ever_after[0].ends_with("they first touched, exactly here.")
+  expect ever_after.all(story => story.contains(", they "))
+  expect not tab.texts(css(".gazetteer ol:first-of-type span"))
+    .any(story => story.contains(", they "))
+}
+
+fn flowers_at(tab: BrowserTab, center: Point) -> Text {
+  colors =
+    [-4.0, 0.0, 4.0].flat_map(y => colors_along(tab, center + point(-12.0, y), point(1.0, 0.0), 25))
+  (pink, white) =
+    (colors.count(it => it.r > 240 and it.g < 200 and it.b > 190), colors.count(is_paper))
+  if pink > 10 and white == 0 {
+    "lilies"
+  } else if white > 10 and pink == 0 {
+    "daisies"
+  } else {
+    "{pink} pink, {white} white"
+  }
 }

@@ -35,22 +35,33 @@ pub view Gazetteer() {
   <section class="gazetteer">
     <h2>"What the ice left behind"</h2>
     <p class="summary">{gazetteer.summary(@entries)}</p>
-    <ol>
-      for entry in @entries {
-        <li>
-          <button
-            class="plain"
-            aria-current={@chosen?.number == entry.number}
-            on.click={
-              choose(entry.number, true)
-              Window.scroll_into_view("stage")
-            }
-          >
-            <strong>{entry.name}</strong>
-            <span>{entry.story}</span>
-          </button>
-        </li>
-      }
-    </ol>
+    if @entries.find_where(entry => entry.landform.form is :confluence(_)) is some(meeting) {
+      <h3>"The courtship"</h3>
+      <Landforms part={@entries[..meeting]}/>
+      <h3>"Ever after"</h3>
+      <Landforms part={@entries[meeting..]}/>
+    } else {
+      <Landforms part={@entries}/>
+    }
   </section>
+}
+
+view Landforms(part: [Entry]) {
+  <ol>
+    for entry in part {
+      <li>
+        <button
+          class="plain"
+          aria-current={@chosen?.number == entry.number}
+          on.click={
+            choose(entry.number, true)
+            Window.scroll_into_view("stage")
+          }
+        >
+          <strong>{entry.name}</strong>
+          <span>{entry.story}</span>
+        </button>
+      </li>
+    }
+  </ol>
 }

@@ -15,6 +15,7 @@ test "doing nothing leaves his lake and her tarn, and pointing at one tells its 
     == ["Lake Um", "Perhaps Tarn", "{Temperament(1).name}’s Glen"]
   expect tab.texts(css(".summary"))
     == ["2 lakes, 1 valley, 0 gifts, and two rivers that never meet."]
+  expect tab.count(css(".gazetteer h3")) == 0
 
   unlit = color_at(tab, 250.0, 445.0)
   lead_to(tab, 250.0, 445.0)
@@ -148,6 +149,8 @@ test "a patient suitor gets to touch her, and their rivers join at his nose" {
   // He waited at (290, 440), and she came to about 145 from him. Her edge was 50 nearer.
   see_the_end(tab)
   expect has_water_at(tab, 385.0, 440.0) and tab.has_text(css(".summary"), "that become one.")
+  expect tab.texts(css(".gazetteer h3")) == ["The courtship", "Ever after"]
+  expect not tab.has_text(css(".summary"), "garden")
   expect rivers_leaving(tab) == 1
   lead_to(tab, 385.0, 440.0)
   expect remark(tab) == "The Meeting of the Waters"
