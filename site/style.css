@@ -278,5 +278,9 @@ canvas {
     .opening dl { padding-block: 0.4em }
     .remarks { inset: 0.5cqw 14% auto }
     .remark { padding-block: 0.9em }
+
+    /* At the end their faces are high on their mountains, so the cards fit between them. */
+    .remarks.ending { inset-inline: 24.5% 23% }
+    .ending .remark { padding-inline: 1em }
   }
 }

@@ -2,9 +2,10 @@
 import test_tabs { BrowserTab, becomes_true, css, open_tab, wait }
 import ./picture/lettering { Finished }
 import ./rules/courtship { Courtship }
-import ./rules/geometry { point }
+import ./rules/geometry { Area, point }
 import ./rules/meltwater
 import ./rules/players { hold, play_out }
+import ./rules/valley
 import ./seats {
   begin_film, remark, color_at, colors_along, has_water_at, is_ink, is_water, lead_to,
   rivers_leaving, see_the_end, take_seat,
@@ -110,5 +111,39 @@ test "the names stay legible as the window changes, or the phone is turned" {
     tab.resize(width, height)
     wait(1s)
     expect_gift_to_be_legible(tab, map)
+  }
+}
+
+// The part of the picture that the card covers, in the valley's units.
+fn card_area(tab: BrowserTab) -> Area {
+  (card, picture) = (tab.bounding_box(css(".remark")), tab.bounding_box(css("canvas")))
+  scale = 1280.0 / picture.width
+  (left, top) = ((card.x - picture.x) * scale, (card.y - picture.y) * scale)
+  Area { left, top, right: left + card.width * scale, bottom: top + card.height * scale }
+}
+
+fn expect_card_off_the_faces(tab: BrowserTab) {
+  for side in valley.Side.all {
+    expect not card_area(tab).overlaps(valley.refuge(side).surroundings(side.girth + 15.0))
+  }
+}
+
+test "on a phone that's held sideways, the ending's cards keep off both faces" {
+  set_time_limit(300s)
+  tab = take_seat()
+  see_the_end(tab)
+  for (width, height) in [
+    (640, 320), (844, 390), (568, 320), (932, 430), (1024, 560), (1280, 800),
+  ] {
+    tab.resize(width, height)
+    wait(500ms)
+    expect remark(tab) == "The End" and card_area(tab).bottom < 230.0
+    expect_card_off_the_faces(tab)
+    tab.click(css(".gazetteer button", showing: "Lake Um"))
+    wait(500ms)
+    expect remark(tab) == "Lake Um"
+    expect_card_off_the_faces(tab)
+    tab.press("escape")
+    tab.hover(css(".year"))
   }
 }
