@@ -33,6 +33,7 @@ pub fn Chronicle.new() -> Chronicle {
 // This is the only way to change a chronicle, so what has happened stays as it happened.
 pub fn Chronicle.record(edit self, take event: Event) {
   claim identical(@events[..], old @events + [event])
+  claim @grantings() == old @grantings() + (if event.deed is :granted(_) { 1 } else { 0 })
   claim if old @first_touch() is none and event.deed is :touched {
     identical(@first_touch(), some(event))
   } else {

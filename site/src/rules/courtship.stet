@@ -12,7 +12,7 @@ import ./marriage { Doings, Marriage, News }
 import ./stones { Stone }
 import ./suitor { Suitor }
 import ./watcher { Urge, Watcher }
-import ./wishes
+import ./wishes { Wish }
 
 pub const courting_years = 10_000
 pub const thawing_years = 1_100
@@ -115,6 +115,8 @@ pub fn Courtship.pass_year(edit self, lead: Point?) {
     contact.are_apart(@he.ice, @she.ice)
   }
 
+  claim gardens_follow_wishes(old self, self)
+
   if @is_over() { return }
   @year += 1
   if @year > courting_years {
@@ -133,7 +135,7 @@ pub fn Courtship.pass_year(edit self, lead: Point?) {
 fn Courtship.cue(edit self, beat: Beat) { @cues.push(Cue { year: @year, beat }) }
 
 fn Courtship.court(edit self, lead: Point?) {
-  claim is_year_of_moving(old self, self, :he)
+  claim is_year_of_moving(old self, self, :he) and plants_nothing(old self, self)
 
   her = @she.ice.snout()
   urge = @he.pass_year(@year, lead, @she)
@@ -148,7 +150,7 @@ fn Courtship.court(edit self, lead: Point?) {
 }
 
 fn Courtship.draw_back(edit self) {
-  claim is_year_of_moving(old self, self, :he)
+  claim is_year_of_moving(old self, self, :he) and plants_nothing(old self, self)
 
   @she.finish(@year, edit @chronicle)
   drape.creep(edit @he.ice, Point { x: -parting_speed })
@@ -166,6 +168,7 @@ fn Courtship.draw_back(edit self) {
 
 fn Courtship.touch(edit self, place: Point) {
   claim moves_nothing(old self, self) and @chronicle.continues(old @chronicle)
+  claim plants_nothing(old self, self)
   claim if old @chronicle.first_touch() is none {
     @chronicle.first_touch() is some(touch)
       and touch.year == @year
@@ -190,6 +193,7 @@ fn Courtship.touch(edit self, place: Point) {
 fn Courtship.flow_together(edit self, years_together: Int, lead: Point?) {
   proved require @chronicle.first_touch() is not none
   claim is_year_of_moving(old self, self, :both)
+  claim gardens_follow_wishes(old self, self)
 
   led = couple.pass_year(edit @he.ice, edit @she.ice, years_together, lead, @is_sulking())
   @mind_the_pace(couple.is_hurried(@he.ice, @she.ice, years_together))
@@ -202,6 +206,11 @@ fn Courtship.flow_together(edit self, years_together: Int, lead: Point?) {
 }
 
 fn Courtship.mind_the_pace(edit self, is_hurried: Bool) {
+  proved require @chronicle.first_touch() is not none
+  claim is_deed_of_theirs(old self, self) and plants_nothing(old self, self)
+  claim @is_sulking()
+    or identical((@marriage.mood, @marriage.ends_in), old (@marriage.mood, @marriage.ends_in))
+
   was_wishing = @marriage.wish() is not none
   if not @marriage.mind_the_pace(@year, is_hurried) { return }
   @record_together(@front(), :quarreled)
@@ -210,6 +219,11 @@ fn Courtship.mind_the_pace(edit self, is_hurried: Bool) {
 }
 
 fn Courtship.let_her_ask(edit self, doings: Doings) {
+  proved require identical(doings.front, @front()) and @chronicle.first_touch() is not none
+  proved require if doings.has_swayed { @has_just_done(:dance) }
+  proved require if doings.has_pushed { @has_just_done(:boulder) }
+  claim is_deed_of_theirs(old self, self) and gardens_follow_wishes(old self, self)
+
   wished = @marriage.wish()
   news = @marriage.pass_year(@year, doings, turn => {
     wishes.choose(turn, @year, @he.ice, @she.ice, @boulders)
@@ -228,6 +242,10 @@ fn Courtship.record_together(edit self, place: Point, deed: Deed) {
 
 // Says whether they set any boulder rolling.
 fn Courtship.push_together(edit self) -> Bool {
+  claim is_deed_of_theirs(old self, self) and plants_nothing(old self, self)
+  claim identical(@marriage, old @marriage)
+  claim if result { @has_just_done(:boulder) }
+
   var has_pushed = false
   for i in 0..@boulders.size {
     if not couple.push(edit @boulders[i], @year, @he.ice, @she.ice) { continue }
@@ -275,6 +293,7 @@ fn Courtship.push_boulders(edit self, her: Point) {
 fn Courtship.let_her_respond(edit self) {
   claim adds_no_touch(old self, self) and has_moved_with_weight(old @she.ice, @she.ice)
   claim identical(@he, old @he) and identical(@watcher, old @watcher)
+  claim plants_nothing(old self, self)
   claim every past: History {
     if (old self).is_her_turn(past) and past.was_at(:she, @year, @she.ice.snout()) {
       past.bears_out(@chronicle) and @she.fits(past, @year)
@@ -298,6 +317,7 @@ fn change_of_mood(was: Mood, now: Mood) -> Beat? {
 
 fn Courtship.finish_deeds(edit self) {
   claim moves_nothing(old self, self) and adds_no_touch(old self, self)
+  claim plants_nothing(old self, self) and identical(@marriage, old @marriage)
   claim @she.mood is :aloof | :attentive
   claim every past: History {
     every who: Who {
@@ -316,6 +336,32 @@ fn Courtship.withdraw(edit self) {
   her_way = drape.homeward(@she.ice, thawing_speed)
   drape.creep(edit @he.ice, his_way)
   drape.creep(edit @she.ice, her_way)
+}
+
+// A year leaves a garden only by granting the wish that was open, and then it closes that wish.
+// Without a garden, a wish can only be closed by a tiff, or by running out of time.
+spec fn gardens_follow_wishes(before: Courtship, after: Courtship) -> Bool {
+  if before.chronicle.first_touch() is none { return plants_nothing(before, after) }
+  wish = before.marriage.wish() else return plants_nothing(before, after)
+  if plants_nothing(before, after) {
+    after.marriage.wish() is not none or after.is_sulking() or after.year == before.marriage.ends_in
+  } else {
+    after.chronicle.grantings() == before.chronicle.grantings() + 1
+      and after.grantings_cued() == before.grantings_cued() + 1
+      and after.marriage.wish() is none
+      and after.has_just_done(wish)
+  }
+}
+
+spec fn Courtship.grantings_cued(self) -> Int { @cues.count(cue => cue.beat == :married(:granted)) }
+
+// The chronicle has the sway or the push in this very year. marriage.stet has the rest of a picnic.
+spec fn Courtship.has_just_done(self, wish: Wish) -> Bool {
+  match wish {
+    :picnic(spot) => @front().distance_to(spot) <= 50.0
+    :dance => any event in @chronicle.events { event.year == @year and event.deed is :swayed(_) }
+    :boulder => any event in @chronicle.events { event.year == @year and event.deed is :nudged(_) }
+  }
 }
 
 // The rest says what each part of a year does, for the proof of `pass_year`.
@@ -351,10 +397,28 @@ spec fn moves_nothing(before: Courtship, after: Courtship) -> Bool {
 spec fn is_deed_of_his(before: Courtship, after: Courtship) -> Bool {
   moves_nothing(before, after)
     and adds_no_touch(before, after)
+    and plants_nothing(before, after)
     and identical(after.watcher, before.watcher)
     and every past: History {
       if before.is_her_turn(past) { after.is_her_turn(past) }
     }
+}
+
+spec fn is_deed_of_theirs(before: Courtship, after: Courtship) -> Bool {
+  moves_nothing(before, after)
+    and adds_no_touch(before, after)
+    and identical((after.watcher, after.she), (before.watcher, before.she))
+    and every past: History {
+      if past.bears_out(before.chronicle)
+          and past.has_still(after.year, after.he.ice, after.she.ice) {
+        past.bears_out(after.chronicle)
+      }
+    }
+}
+
+spec fn plants_nothing(before: Courtship, after: Courtship) -> Bool {
+  after.chronicle.grantings() == before.chronicle.grantings()
+    and after.grantings_cued() == before.grantings_cued()
 }
 
 spec fn is_year_of_moving(before: Courtship, after: Courtship, who: Who) -> Bool {

@@ -40,6 +40,13 @@ pub fn Marriage.begin(edit self, year: Int) { @become(:content, year + honeymoon
 
 // Says whether a tiff begins in this year. It ends any wish.
 pub fn Marriage.mind_the_pace(edit self, year: Int, is_hurried: Bool) -> Bool {
+  claim result == (is_hurried and old @mood != :sulking and old @hurried_years >= 149)
+  claim if result {
+    @mood == :sulking and @ends_in == year + 300
+  } else {
+    identical((@mood, @ends_in), old (@mood, @ends_in))
+  }
+
   @hurried_years = if is_hurried and @mood != :sulking { @hurried_years + 1 } else { 0 }
   if @hurried_years < patient_years { return false }
   @become(:sulking, year + sulking_years)
@@ -53,6 +60,19 @@ pub fn Marriage.pass_year(
   doings: Doings,
   choose: fn(Gesture) -> Wish,
 ) -> News? {
+  // She wishes just when one is due, and a wish or a tiff that ends puts the next 300 years on.
+  claim (result is some(:wished(_)))
+    == (old @mood == :content and year == old @ends_in and year <= 9000)
+  claim match result {
+    some(:wished(gesture)) => @wish()?.gesture() == gesture and @ends_in == year + 1000
+    some(_) => @mood == :content and @ends_in == year + 300
+    none => identical((@mood, @ends_in), old (@mood, @ends_in))
+  }
+
+  // The deed is never passed over.
+  claim if old @mood == :wishing(:dance) { (result == :granted) == doings.has_swayed }
+  claim if old @mood == :wishing(:boulder) { (result == :granted) == doings.has_pushed }
+
   @picnic_years = if @is_picnicking(doings) { @picnic_years + 1 } else { 0 }
   match copy @mood {
     :content if year == @ends_in and year <= last_wishing_year => {
@@ -96,4 +116,67 @@ fn Marriage.settle(edit self, year: Int, news: News) -> News {
 fn Marriage.become(edit self, mood: Mood, ends_in: Int) {
   @mood = mood
   @ends_in = ends_in
+}
+
+// What an onlooker knows of one year: whether they were hurried, what they did, and what she would
+// wish for if she made a wish in it.
+pub data Year { is_hurried: Bool, doings: Doings, wish: Wish }
+
+// They completed the deed in the year `last`. A picnic's 150 years all came after she `wished`.
+spec fn was_done(wish: Wish, years: [Year], wished: Int, last: Int) -> Bool {
+  match wish {
+    :picnic(spot) => last - wished >= 150 and was_still_near(spot, years, last - 149, last)
+    :dance => years[last].doings.has_swayed
+    :boulder => years[last].doings.has_pushed
+  }
+}
+
+spec fn was_still_near(spot: Point, years: [Year], first: Int, last: Int) -> Bool {
+  every at, year in years {
+    if first <= at <= last {
+      year.doings.speed <= 0.07 and year.doings.front.distance_to(spot) <= 50.0
+    }
+  }
+}
+
+// Plays any life together. A wish is granted only once, only by what she asked for, and only within
+// 1,000 years of her asking, with no tiff between.
+pub fn grants_fairly(favorite: Gesture, touched_in: u16, years: [Year]) -> ProofOnly<Bool> {
+  claim result
+
+  var marriage = Marriage(favorite)
+  marriage.begin(touched_in)
+
+  // This is when she made the wish that's still open.
+  var open: Int? = none
+  spec var is_fair = true
+  for at, year in years {
+    invariant is_fair and 0 <= marriage.picnic_years
+    invariant if marriage.mood is :wishing(wish) {
+      open is some(wished)
+        and 0 <= wished < at <= wished + 1000
+        and identical(wish, years[wished].wish)
+        and marriage.ends_in == touched_in + 1 + wished + 1000
+        and marriage.picnic_years < at - wished
+        and if wish is :picnic(spot) {
+          was_still_near(spot, years, at - marriage.picnic_years, at - 1)
+        }
+    }
+
+    now = at + touched_in + 1
+    if marriage.mind_the_pace(now, year.is_hurried) { open = none }
+    match marriage.pass_year(now, year.doings, _ => year.wish) {
+      some(:wished(_)) => open = at
+      some(:granted) => {
+        wished = open.take() else return proof_only(false)
+        spec is_fair = is_fair
+          and wished < at <= wished + 1000
+          and was_done(years[wished].wish, years, wished, at)
+      }
+      some(_) => open = none
+      none => {}
+    }
+  }
+
+  proof_only(is_fair)
 }

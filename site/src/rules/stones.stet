@@ -31,6 +31,11 @@ pub fn Stone.push(edit self, year: Int, snout: Point, velocity: Point, girth: F6
 
 // The stone as this snout would set it rolling, or none if it would stay put.
 pub fn Stone.pushed(self, year: Int, snout: Point, velocity: Point, girth: F64) -> Stone? {
+  claim if result is some(rolling) {
+    identical((rolling.from, rolling.radius), (@to, @radius))
+      and not (snout.distance_to(@to) > girth + @radius)
+  }
+
   if @is_rolling(year) or snout.distance_to(@to) > girth + @radius { return none }
   away = snout.direction_to(@to)
   if velocity.dot(away) < 0.1 { return none }

@@ -50,6 +50,7 @@ pub fn Watcher.watch(
   her: Point,
   edit chronicle: Chronicle,
 ) -> Overture? {
+  claim chronicle.grantings() == old chronicle.grantings()
   claim every past: History {
     if (old self).fits(past, @who, year - 1)
         and past.was_at(@who, year, place)

@@ -19,6 +19,13 @@ pub fn Wish.gesture(self) -> Gesture {
 
 // The wish for this gesture, or else the next in order that can be granted. They can always dance.
 pub fn choose(turn: Gesture, year: Int, his: Glacier, hers: Glacier, boulders: [Stone]) -> Wish {
+  claim (result == :boulder and turn == :nudge)
+    or (result is :picnic(_) and turn != :sway)
+    or result == :dance
+  claim if result is :picnic(spot) {
+    couple.ground.has(spot) and 120.0 <= couple.center(his, hers).distance_to(spot) <= 180.0
+  }
+
   front = couple.center(his, hers)
   if turn == :nudge and compass().any(way => leads_to_a_push(front, way, year, boulders)) {
     return :boulder
