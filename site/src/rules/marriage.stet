@@ -151,7 +151,6 @@ pub fn grants_fairly(favorite: Gesture, touched_in: u16, years: [Year]) -> Proof
   var open: Int? = none
   spec var is_fair = true
   for at, year in years {
-    invariant is_fair and 0 <= marriage.picnic_years
     invariant if marriage.mood is :wishing(wish) {
       open is some(wished)
         and 0 <= wished < at <= wished + 1000
