@@ -1,6 +1,7 @@
 import ./courtship { Courtship }
 import ./geometry { point }
-import ./players { await_wish, coax, hold, stroll, touch, wedded, woo }
+import ./improviser { Improviser }
+import ./players { await_wish, coax, grant, hold, stroll, touch, wedded, woo }
 
 // The couple at rest, somewhere on their ground.
 fn settled_at(place: Point) -> Courtship {
@@ -31,7 +32,7 @@ fn really_pushes(film: Courtship, way: Point, boulder: Stone, years: Int) -> Boo
   var his = copy film.he.ice, hers = copy film.she.ice, stone = boulder
   for year in 1..=years {
     _ = couple.pass_year(edit his, edit hers, 1000, couple.center(his, hers) + way * 100.0)
-    if couple.push(edit stone, year, his, hers) { return true }
+    if couple.push(edit stone, film.year + year, his, hers) { return true }
   }
 
   false
@@ -43,7 +44,7 @@ test "she asks for a boulder that the real ice can push in time, and for no othe
   for x in [110.0, 215.0, 400.0, 640.0, 850.0, 1090.0] {
     for y in [375.0, 450.0, 480.0, 600.0, 705.0] {
       boulder = Stone { from: point(x, y), to: point(x, y), radius: 19.0 }
-      wish = choose(:nudge, 0, film.he.ice, film.she.ice, [boulder])
+      wish = choose(:nudge, film.year, film.he.ice, film.she.ice, [boulder])
       if wish == :boulder {
         expect compass().any(way => really_pushes(film, way, boulder, 1000))
       } else {
@@ -75,4 +76,26 @@ test "with all three boulders pushed far away, she wishes for a picnic, and then
   expect await_wish(edit film) is :picnic(_)
   hold(edit film, none, 1000)
   expect await_wish(edit film) == :dance
+}
+
+// A creep in one direction, or to the mark, grants her wish from wherever the film has got to.
+fn can_be_granted(film: Courtship, wish: Wish) -> Bool {
+  if wish != :boulder {
+    var doting = copy film
+    grant(edit doting)
+    return doting.chronicle.grantings() > film.chronicle.grantings()
+  }
+
+  compass().any(way => film.boulders.any(it => really_pushes(film, way, it, 1000)))
+}
+
+test "in whole films, every wish can be granted at a creep, whatever they were doing when it came" {
+  set_time_limit(300s)
+  seed = each(0..40)
+  var film = Courtship(seed), player = Improviser(seed)
+  while film.is_courting() {
+    earlier = film.marriage.wish()
+    player.play_year(edit film)
+    if earlier is none and film.marriage.wish() is some(wish) { expect can_be_granted(film, wish) }
+  }
 }
