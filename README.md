@@ -38,7 +38,7 @@ At the end, point at a landform to read how it got there, or save the picture as
 
 ## The rules that it keeps
 
-The picture is 1,280 units wide. Below, "whole films" are played by a seeded improviser, who waits, sways, creeps and hurries.
+The picture is 1,280 units wide. Below, "whole films" are played by a seeded improviser, who waits, sways, creeps, hurries and sometimes does what she wishes.
 
 **Both glaciers stay attached to their peaks.** It's proved that each one's middle line always starts at its own peak and stays in the picture. That the body never stretches apart is only tested, in every year of whole films: alone, as a couple and in the thaw.
 
@@ -47,30 +47,46 @@ The picture is 1,280 units wide. Below, "whole films" are played by a seeded imp
 **Every landform comes from something that happened.** What the glaciers do is recorded in a chronicle. It's proved that:
 
 - The chronicle starts empty, a year only adds to it, and the thaw adds nothing.
-- In any film, each event is at a place where that glacier's snout really was, in the event's year or while the deed lasted. A journey's every point is one that the snout passed, and it's dated by its first stride. A retreat's every point is one that her snout passed in it. A pushed boulder was within his reach in that year.
+- In any film, each event is at a place where that glacier's snout really was, in the event's year or while the deed lasted. A journey's every point is one that the snout passed, and it's dated by its first stride. A retreat's every point is one that her snout passed in it. A pushed boulder was within his reach in that year, or after the touch, within his or hers.
 - Each journey begins where the last one ended, so no ground is skipped. That leaves out her retreats, and the moments of the touch and the ending.
-- There's exactly one landform for each event, of the right kind and at the event's own places. So each recorded hesitation is a lake, and each recorded approach is a valley.
+- There's exactly one landform for each event, of the right kind and at the event's own places. So each recorded hesitation is a lake, each recorded approach is a valley, each granting is a garden and each tiff is a crag.
 - A retreat has a ridge for each whole century, or one if it was shorter. Unless she was already up her mountain, each ridge is placed at a spot that her snout passed in that retreat.
 
-Apart from the touch, the proofs don't say that a deed reaches the chronicle, or that its landform can be seen. So these are only tested:
+Apart from the touch and a granting, the proofs don't say that a deed reaches the chronicle, or that its landform can be seen. So these are only tested:
 
-- Each gesture is recognized for what it is, and none of his hesitations, journeys, zigzags, pushes or rushes is left out.
+- Each gesture is recognized for what it is, and none of his hesitations, journeys, zigzags, pushes or rushes is left out, nor any of the couple's lingers, pushes or tiffs.
 - Where stones and icebergs end up, how large a lake is, and that a retreat's ridges curve around their spots, apart from each other and clear of her ice. So is telling whether she was already up her mountain.
 - The landforms are carved into the picture, and pointing names the kind that shows there.
 
 **Only a to and fro that the player leads is a sway.** It's proved that the code that looks for sways finds none, however he's thrown about, if the only lead that it's ever shown keeps still. These are only tested:
 
 - It's shown the player's lead, and a pointer that comes to rest later in a film makes no sway either.
-- Rushing, recoiling and giving way to her never count toward a sway.
+- Rushing, recoiling, giving way to her and halting in a tiff never count toward a sway.
 - A sway that's led does count, by key or by pointer, alone or as a couple.
 
-**Her gift stands on his side.** It's proved that each gift is sent to a spot in his half of the picture. That it arrives, and is drawn there, is only tested.
+**Her gift stands on his side.** It's proved that each gift is sent to a spot in his half of the picture. That it arrives, stays there and is drawn there is only tested.
 
 **A touch is recorded when their ice first meets.** The rules take each glacier as 32 discs along its middle line, from peak to snout. It's proved that, up to year 10,000, the touch is recorded in the first year that one of his discs overlaps one of hers, where those two meet, and that it never changes. These are only tested:
 
 - They touch only when she's willing.
 - The discs match the ice that's drawn. The drawn tops overlap by less than 10 units before a touch, and are less than 6 apart at one.
 - Two who never touched stay apart in the thaw.
+
+**There's one garden for each granted wish, and only what she asked for grants it.** It's proved that:
+
+- In any year of a film, a granting is cued if and only if one garden is recorded. That takes an open wish, and closes it. A wish can otherwise close only in a tiff, or in the year that it runs out.
+- A dance's garden comes in a year in which a sway is recorded, and a boulder's in a year in which a push is. A picnic's comes with their front within 50 units of the spot.
+- Whatever the code that keeps her wishes is shown, year by year, it grants one at most once, within 1,000 years of her asking and with no tiff between. For a picnic, it was shown 150 years running of keeping still within 50 units, all after she asked. It never passes over a sway or a push that she's waiting for.
+- A picnic's spot is on the couple's ground, 120 to 180 units from their front.
+
+These are only tested, mostly by an onlooker who works out whole films' wishes and tiffs from where the ice went:
+
+- That code is shown what the couple really did, once in each year, and a picnic that's earned is granted.
+- The wishes come in the right years and order, and a tiff comes after 150 years of hurrying.
+- Every wish can be granted at a creep, and she passes over the boulder only when none is in easy reach.
+- The bubble, the blanket, her flowers, the gardens and the crags are drawn, and the last two change no water.
+
+**Once they've touched, they stay together.** This is only tested, in every year of whole films, tiffs included. Their ice always meets, and the seam is closed along its whole length within 300 years of the touch.
 
 **Their meltwater joins exactly where they first touched, if they did.** Of the rivers' lines, it's proved that:
 
@@ -87,16 +103,17 @@ All the carved water, lakes and ponds included, belongs to one of those three ri
 
 - A landform really shows at the places that were found for it.
 - Those checks are right, and no name runs off the picture.
-- Each kind that shows is lettered if there's room, and the meeting and her gift are kept longest.
+- Each kind that shows is lettered if there's room, and the meeting, her gift and a garden are kept longest.
 
-**Names can be read on a phone.** It's proved that the size that's chosen for any width of picture comes to 11 CSS pixels or more. That the page measures the picture, and letters it at that size, is only tested, in windows from 320 wide.
+**Names can be read on a phone.** It's proved that the size that's chosen for any width of picture comes to 11 CSS pixels or more. That the page measures the picture, and letters it at that size, is only tested, in windows from 320 wide. So is that the ending's cards keep off both faces.
 
-Her answers, the six centuries, the seam, the words and the painting are only tested. Of 24 mistakes that were once planted in the page, its tests caught 23, and the other changed nothing. The postcard is decoded and compared with the screen, and its lettering is checked by the length of each word. The piano's notes are tested, but nobody has listened to it.
+Her answers, the six centuries, the words and the painting are only tested. Of 24 mistakes that were once planted in the page, its tests caught 23, and the other changed nothing. The postcard is decoded and compared with the screen, and its lettering is checked by the length of each word. The piano's notes are tested, but nobody has listened to it.
 
 ## Choices where the brief is silent
 
 - The mountains, the woods and any boulder that nobody moved are scenery. They were there before.
 - A movement of less than about 20 units isn't a journey, and leaves no valley. Hesitations on the same spot share their water.
+- Gardens and crags are painted over the water, so a crag can stand in a lake. A gift, a boulder or a crag can hide part of a garden. Boulders don't collide with each other.
 - Where landforms overlap, pointing names the one on top. One that's drowned can still be chosen from the list.
 - The list has four wordings for each kind of journey, hesitation and sway, and his, hers and theirs each take them in turn.
 - The map letters one each of the meeting, her gift, a garden, his lake, her tarn, their lake, a valley, moraines, ponds, an esker and a crag, and drops the last of those first if there's no room. Of each kind it takes the earliest that shows and has room. A pond or a tarn that lies within another's lake doesn't show. Names keep off the glaciers' faces too.
@@ -121,7 +138,7 @@ Her answers, the six centuries, the seam, the words and the painting are only te
 
 | In site/src | |
 |-|-|
-| rules/ | The film as plain values, with most of the claims. Start at courtship.stet, and then read landscape.stet. history.stet says what makes a chronicle true. |
+| rules/ | The film as plain values, with most of the claims. Start at courtship.stet, and then read landscape.stet. marriage.stet and wishes.stet have their life after the touch. history.stet says what makes a chronicle true. |
 | picture/ | The drawing. scene.stet puts a frame together, sights.stet and lettering.stet place the names, and water.stet and watershed.stet have the claims about the carved water. |
 | words/ | The title cards, and the landforms' names. |
 | music/ | The score and the piano. |
