@@ -34,6 +34,8 @@ After the touch, she does the asking. Her first wish comes 400 years on. Each la
 
 Each granted wish leaves a garden, and she wears one more flower. If they're hurried for 150 years running they have a tiff, which leaves a crag. Any wish lapses, and they stand and ignore the lead for 300 years.
 
+A lake or a tarn whose water reaches no river has a brook, which runs from its shore to a river. The brook is part of its lake: it isn't named, listed or counted, pointing at it names a lake that it drains, and it's lit when that lake is. An iceberg's pond has none.
+
 At the end, point at a landform to read how it got there, or save the picture as a postcard. A landform that's chosen from the list stays lit until you choose another, click or tap the picture, or press Escape. The postcard shows it unlit, and is lettered as on a wide screen wherever it's saved. The piano is off until you ask for it. If your device asks for less motion, the grain, the sky and the forests keep still.
 
 ## The rules that it keeps
@@ -98,6 +100,8 @@ All the carved water, lakes and ponds included, belongs to one of those three ri
 
 - Each river is unbroken, they do join at a touch, and each hesitation and iceberg leaves its water.
 - The land between two rivers' waters is too wide for a hop of 8 units, except within 60 of the touch.
+
+**A brook is unbroken water from its lake to its river, and every brook comes from a stranded lake.** So a map with no stranded lake has none. A brook never joins two rivers' waters, cuts through a gift's island or has a tree in it.
 
 **A name on the map points at the kind of landform that it names.** Each kind is given a few places where it shows, by looking at the carved pixels and at what stands on them. It's proved that each name's line ends at one of that landform's own places, and that each name has passed the checks for covering another name, another's line, a gift or the meeting, and for crossing lines. These are only tested, on whole films and on crowds of long names:
 
