@@ -2,11 +2,13 @@
 // here refuses any pixel that would still bring two basins together.
 import /site/src/rules/geometry { Point }
 import /site/src/rules/meltwater { Basin }
-import ./raster { columns, place_of, rows }
+import ./raster { column_at, columns, place_of, row_at, rows }
 
 const narrowest_bank = 3
 
 pub data Pixel { column: Int, row: Int } where 0 <= column < columns and 0 <= row < rows
+
+pub fn pixel_at(place: Point) -> Pixel { Pixel { column: column_at(place.x), row: row_at(place.y) } }
 
 // There are fewer than three pixels between them.
 pub spec fn are_near(one: Pixel, other: Pixel) -> Bool {
@@ -23,7 +25,7 @@ pub type Watershed { pub readonly meeting: Point?, owners: List<Basin?> }
     }
   }
 
-fn index(pixel: Pixel) -> Int { pixel.row * columns + pixel.column }
+pub fn index(pixel: Pixel) -> Int { pixel.row * columns + pixel.column }
 fn is_own_or_dry(owner: Basin?, basin: Basin) -> Bool { owner is none or owner == basin }
 
 pub fn Watershed.new(meeting: Point?) -> Watershed {
