@@ -85,7 +85,7 @@ fn rounded(line: [Point]) -> List<Point> {
 }
 
 // Walks the line in short steps, and swings from side to side except near its ends.
-fn meandering(line: [Point]) -> List<Point> {
+pub fn meandering(line: [Point]) -> List<Point> {
   var total = 0.0, walked = 0.0, river = List<Point>()
   for i in 1..line.size { total += line[i - 1].distance_to(line[i]) }
   for i in 1..line.size {
