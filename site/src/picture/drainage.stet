@@ -1,12 +1,20 @@
 // Decides which river each lake belongs to, and shapes its shore to keep clear of the other waters.
 import /site/src/rules/geometry { Point, ramp }
+import /site/src/rules/landscape { Landform }
 import /site/src/rules/meltwater { Basin, Rivers }
 import ./ground
 
 // This much land is left between a lake and any water that isn't of its own basin.
 const isthmus = 16.0
 
-pub data Pool { center: Point, radius: F64, basin: Basin = :his, is_river: Bool = false }
+// A pond, or a reach of a river, has no `lake`.
+pub data Pool {
+  center: Point,
+  radius: F64,
+  basin: Basin = :his,
+  is_river: Bool = false,
+  lake: Landform? = none,
+}
 
 // The rivers, as strings of small pools.
 pub fn reaches(rivers: Rivers) -> List<Pool> {

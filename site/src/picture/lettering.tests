@@ -12,7 +12,11 @@ import ./terrain { Terrain }
 pub data Finished { film: Courtship, entries: List<Entry>, carved: Terrain, sights: Sights }
 
 pub fn finished(film: Courtship) -> Finished {
-  carved = Terrain(landscape.survey(film.chronicle), meltwater.rivers(film.chronicle))
+  carved = Terrain(
+    landscape.survey(film.chronicle),
+    meltwater.rivers(film.chronicle),
+    boulders: film.boulders,
+  )
   entries = gazetteer.entries(film.chronicle, film.she.temperament.name)
   Finished { sights: Sights(Mountains(), film, carved), entries, film, carved }
 }

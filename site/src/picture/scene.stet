@@ -77,7 +77,7 @@ pub fn Ending.new(scenery: Scenery, film: Courtship) -> Ending {
   ready(pen)
   draw_wintry_valley(pen, scenery, film)
   rivers = meltwater.rivers(film.chronicle)
-  terrain = Terrain(landscape.survey(film.chronicle), rivers)
+  terrain = Terrain(landscape.survey(film.chronicle), rivers, boulders: film.boulders)
   land = summer.paint(scenery.mountains, film, terrain)
   Ending { buried, land, rivers, sights: Sights(scenery.mountains, film, terrain) }
 }

@@ -3,6 +3,7 @@ import math { pi }
 import /site/src/rules/geometry { Point, at_angle, ramp }
 import /site/src/rules/landscape { Landform, heft }
 import /site/src/rules/meltwater { Rivers }
+import /site/src/rules/stones { Stone }
 import ./ground { raise }
 import ./noise { bumps, scatter }
 import ./raster { Grid }
@@ -23,10 +24,10 @@ pub type Terrain {
   pub readonly clearings: List<Point> = [],
 }
 
-pub fn Terrain.new(landforms: [Landform], rivers: Rivers) -> Terrain {
+pub fn Terrain.new(landforms: [Landform], rivers: Rivers, boulders: [Stone] = []) -> Terrain {
   roughness = ground.roughness()
   var terrain = Terrain {
-    water: Water(landforms, rivers, roughness),
+    water: Water(landforms, rivers, roughness, boulders: boulders),
     roughness,
     depth: Grid(0.0),
     heap: Grid(0.0),

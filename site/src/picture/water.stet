@@ -2,32 +2,46 @@
 import /site/src/rules/geometry { Point, mix }
 import /site/src/rules/landscape { Landform }
 import /site/src/rules/meltwater { Basin, Rivers }
+import /site/src/rules/stones { Stone }
+import ./brooks { Brook, Lake, Survey }
+import ./chart { Chart, Obstacle }
 import ./drainage { Pool, Shore }
 import ./ground { raise }
 import ./noise { scatter }
 import ./raster { Grid, column_at, row_at }
-import ./watershed { Pixel, Watershed, are_near }
+import ./watershed { Pixel, Watershed, are_near, pixel_at }
 
 // Water begins to show at this wetness, since its edge is soft.
 pub const waterline = -0.5
 
 // A lake covers any ridge, but it leaves this much dry ground around a gift.
-const island_radius = 19.0
+pub const island_radius = 19.0
 
-// `lake` and `river` are distances from the bank, and are positive in the water.
+// This is from the middle to the bank, as the rivers' widths are.
+const brook_width = 1.3
+
+// `lake`, `river` and `brook` are distances from the bank, and are positive in the water.
 pub type Water {
   pub readonly lake: Grid,
   pub readonly river: Grid,
+  pub readonly brook: Grid,
+  pub readonly brooks: List<Brook> = [],
   island: Grid,
   watershed: Watershed,
 }
 
-pub fn Water.new(landforms: [Landform], rivers: Rivers, roughness: Grid) -> Water {
+pub fn Water.new(
+  landforms: [Landform],
+  rivers: Rivers,
+  roughness: Grid,
+  boulders: [Stone] = [],
+) -> Water {
   claim identical(result.watershed.meeting, rivers.joined.first())
 
   var water = Water {
     lake: Grid(-99.0),
     river: Grid(-99.0),
+    brook: Grid(-99.0),
     island: Grid(-99.0),
     watershed: Watershed(rivers.joined.first()),
   }
@@ -55,13 +69,21 @@ pub fn Water.new(landforms: [Landform], rivers: Rivers, roughness: Grid) -> Wate
 
   drainage.drain(edit lakes, reaches)
   pools = lakes + reaches
-  for pool in lakes { water.flood(pool, pools, roughness) }
+  var flooded = List<Lake>()
+  for pool in lakes {
+    heart = water.flood(pool, pools, roughness)
+    if pool.lake is some(landform) { flooded.push(Lake { landform, heart }) }
+  }
+
+  survey = Survey(water, flooded, reaches)
+  obstacles = brooks.obstacles(landforms, boulders)
+  for group in survey.stranded(flooded) { water.drain(group, survey, obstacles) }
   water
 }
 
 fn still_waters(landforms: [Landform]) -> List<Pool> {
   landforms.flat_map(landform => match landform.form {
-    :lake(center, radius) => [Pool { center, radius }]
+    :lake(center, radius) => [Pool { center, radius, lake: landform }]
     :kettles(places) => List.filled_by(places.size, i => {
       Pool { center: places[i], radius: 8.0 + 4.0 * scatter(i, landform.cause.year) }
     })
@@ -73,13 +95,17 @@ fn still_waters(landforms: [Landform]) -> List<Pool> {
 pub fn Water.wetness(self, column: Int, row: Int) -> F64 {
   claim if result > waterline { @watershed.may_be_wet(Pixel { column, row }) }
 
-  level = max(@river.get(column, row), min(@lake.get(column, row), -@island.get(column, row)))
+  lake_or_brook = max(@lake.get(column, row), @brook.get(column, row))
+  level = max(@river.get(column, row), min(lake_or_brook, -@island.get(column, row)))
   if level > waterline and not @watershed.may_be_wet(Pixel { column, row }) {
     waterline
   } else {
     level
   }
 }
+
+pub fn Water.is_wet_at(self, pixel: Pixel) -> Bool { @wetness(pixel.column, pixel.row) > waterline }
+pub fn Water.basin_at(self, pixel: Pixel) -> Basin? { @watershed.owner(pixel) }
 
 // Nothing can swim from one basin to another, even by hopping two pixels, but through the
 // confluence.
@@ -96,14 +122,48 @@ pub proof fn no_way_across(water: Water, way: [Pixel]) {
   if way.size > 1 { no_way_across(water, way[..way.size - 1]) }
 }
 
-fn Water.flood(edit self, pool: Pool, others: [Pool], roughness: Grid) {
+// Returns the pool's deepest pixel.
+fn Water.flood(edit self, pool: Pool, others: [Pool], roughness: Grid) -> Pixel {
   reach = pool.radius * 1.4 + 14.0
   shore = Shore(pool, reach, others, @watershed.meeting)
+  var heart = pool.center, deepest = -F64.infinity()
   pour(edit @lake, edit @watershed, pool.basin, [pool.center], reach, (place, offset) => {
     bay = roughness.at(place)
     natural = pool.radius + min(pool.radius * 0.22, 10.0) * bay - offset.length()
-    if natural < -10.0 { natural } else { min(natural, shore.room(place) - 2.5 * bay.abs()) }
+    if natural < -10.0 { return natural }
+    level = min(natural, shore.room(place) - 2.5 * bay.abs())
+    depth = min(level, -@island.at(place))
+    if depth > deepest { (heart, deepest) = (place, depth) }
+    level
   })
+
+  pixel_at(heart)
+}
+
+// Gives one brook to these lakes, which share their water. Each course is tried on a copy, and is
+// only kept if it turns out unbroken.
+fn Water.drain(edit self, lakes: [Lake], survey: Survey, obstacles: [Obstacle]) {
+  basin = @basin_at(lakes[0].heart) else return
+  for course in survey.courses(self, lakes[0], basin, Chart(@watershed, basin, obstacles)) {
+    var trial = self
+    pour(edit trial.brook, edit trial.watershed, basin, course, brook_width + 12.0, (_, offset) => {
+      brook_width - offset.length()
+    })
+
+    trial.brooks.extend(lakes.map(lake => Brook(lake.landform, course)))
+    if trial.brooks.all(brook => trial.carries(brook)) {
+      self = trial
+      return
+    }
+  }
+}
+
+// The brook's bed is wet all the way, from a lake's water to a river's.
+fn Water.carries(self, brook: Brook) -> Bool {
+  (source, mouth) = (brook.bed.first() else return false, brook.bed.last() else return false)
+  @lake.get(source.column, source.row) > waterline
+    and @river.get(mouth.column, mouth.row) > waterline
+    and brook.bed.all(pixel => @is_wet_at(pixel))
 }
 
 fn Water.run_river(edit self, course: [Point], basin: Basin, first_width: F64, last_width: F64) {

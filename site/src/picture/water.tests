@@ -43,10 +43,75 @@ fn Water.lake_pixels_near(self, center: Point) -> Int {
   count
 }
 
-// Returns the water, once it's seen to join at the first touch, and nowhere else.
-fn checked_water(chronicle: Chronicle, roughness: Grid) -> Water {
-  rivers = meltwater.rivers(chronicle)
-  water = Water(landscape.survey(chronicle), rivers, roughness)
+// The pixels that a fish can swim to from any of these places.
+fn Water.swum_from(self, places: [Point]) -> List<Bool> {
+  var is_reached = List.filled(columns * rows, false), waiting = places.map(pixel)
+  while waiting.pop() is some(at) {
+    if not (0 <= at < columns * rows) or is_reached[at] { continue }
+    if not @is_wet(place_of(at % columns, at / columns)) { continue }
+    is_reached[at] = true
+    for down in [-columns, 0, columns] { waiting.extend([at + down - 1, at + down, at + down + 1]) }
+  }
+
+  is_reached
+}
+
+// The nearest place that's well out in still water, or the deepest if it's all shallow.
+fn Water.open_water_near(self, center: Point) -> Point {
+  around = List.filled_by(61 * 61, i => center + point(F64(i % 61 - 30), F64(i / 61 - 30)))
+  around.filter(place => @is_wet(place)).min_by(place => {
+    depth = min(@lake.at(place), @wetness(column_at(place.x), row_at(place.y)))
+    (-min(depth, 2.0), place.distance_to(center))
+  }) else panic("there's no water near {center.x}, {center.y}")
+}
+
+// Just the stranded lakes have brooks, which take their water to a river and leave the ponds alone.
+fn Water.expect_true_brooks(self, landforms: [Landform], rivers: Rivers) {
+  on_rivers = (rivers.his + rivers.hers + rivers.joined).filter(place => place.y < 799.0)
+  without = Water { ..self, brook: Grid(-99.0), brooks: [] }
+  (before, after) = (without.swum_from(on_rivers), @swum_from(on_rivers))
+  var lakes = List<Point>(), stranded = 0
+  for landform in landforms {
+    :lake(center, _) = landform.form else continue
+    spot = @open_water_near(center)
+    lakes.push(spot)
+    expect after[pixel(spot)]
+    expect @brooks.any(brook => brook.lake == landform) == not before[pixel(spot)]
+    if not before[pixel(spot)] { stranded += 1 }
+  }
+
+  expect @brooks.size == stranded
+  in_lakes = without.swum_from(lakes)
+  for landform in landforms {
+    if landform.form is :kettles(ponds) {
+      for pond in ponds.map(place => pixel(@open_water_near(place))) {
+        expect after[pond] == (before[pond] or in_lakes[pond])
+      }
+    } else if landform.form is :standing_stone(foot) {
+      expect @brooks.all(brook => brook.course.all(place => ground.distance(foot, place) > 19.0))
+    }
+  }
+
+  for brook in @brooks {
+    expect in_lakes[pixel(brook.course[0])] and not before[pixel(brook.course[0])]
+    expect brook.course.all(place => after[pixel(place)])
+    expect @river.at(brook.course[brook.course.size - 1]) > 0.0
+  }
+
+  // No brook is carved but those that are known by their lakes.
+  courses = @brooks.flat_map(brook => brook.course)
+  for at in 0..columns * rows {
+    place = place_of(at % columns, at / columns)
+    if @brook.at(place) > -0.5 { expect geometry.distance_from(courses, place) < 6.0 }
+  }
+}
+
+// Returns the water, once it's seen to join at the first touch and nowhere else, and to have the
+// right brooks.
+pub fn checked_water(chronicle: Chronicle, roughness: Grid, boulders: [Stone] = []) -> Water {
+  (landforms, rivers) = (landscape.survey(chronicle), meltwater.rivers(chronicle))
+  water = Water(landforms, rivers, roughness, boulders: boulders)
+  water.expect_true_brooks(landforms, rivers)
   meeting = chronicle.first_touch()?.place
   courses = [rivers.his, rivers.hers, rivers.joined]
   for i, side in [valley.Side.his, :hers] {
@@ -92,13 +157,16 @@ test "hesitating all the way across leaves every lake, but no chain from his riv
   expect_to_cross_and_keep_apart(each(47.0, 30.0))
 }
 
-test "in whole films, the waters join at the first touch and nowhere else" {
+test "in whole films, the waters join at the first touch and nowhere else, and no lake is stranded" {
   set_time_limit(300s)
   roughness = ground.roughness()
-  for seed in 0..30 { _ = checked_water(whole_film(seed).chronicle, roughness) }
+  for seed in 0..30 {
+    film = whole_film(seed)
+    _ = checked_water(film.chronicle, roughness, boulders: film.boulders)
+  }
 }
 
-fn chronicle_of(deeds: [(Who, Point, Deed)]) -> Chronicle {
+pub fn chronicle_of(deeds: [(Who, Point, Deed)]) -> Chronicle {
   var chronicle = Chronicle()
   for (who, place, deed) in deeds { chronicle.record(Event { year: 1, who, place, deed }) }
   chronicle

@@ -8,7 +8,11 @@ const narrowest_bank = 3
 
 pub data Pixel { column: Int, row: Int } where 0 <= column < columns and 0 <= row < rows
 
-pub fn pixel_at(place: Point) -> Pixel { Pixel { column: column_at(place.x), row: row_at(place.y) } }
+pub fn pixel_at(place: Point) -> Pixel {
+  Pixel { column: column_at(place.x), row: row_at(place.y) }
+}
+
+pub fn Pixel.place(self) -> Point { place_of(@column, @row) }
 
 // There are fewer than three pixels between them.
 pub spec fn are_near(one: Pixel, other: Pixel) -> Bool {

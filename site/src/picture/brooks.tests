@@ -1,0 +1,117 @@
+import /site/src/rules/chronicle { Deed, Who }
+import /site/src/rules/courtship { Courtship }
+import /site/src/rules/players { coax, hold, play_out, stroll, wedded }
+import /site/src/words/gazetteer
+import ./chart { length_of }
+import ./water { checked_water, chronicle_of }
+
+fn water_of(film: Courtship) -> Water {
+  checked_water(film.chronicle, ground.roughness(), boulders: film.boulders)
+}
+
+fn summary_of(film: Courtship) -> Text { gazetteer.summary(gazetteer.entries(film.chronicle, "")) }
+
+fn Brook.mouth(self) -> Point { @course[@course.size - 1] }
+
+// He creeps to each place and keeps still there for 300 years, and then he goes home for good.
+pub fn after_pausing_at(places: [Point]) -> Courtship {
+  var film = Courtship(1)
+  for place in places {
+    while film.he.ice.snout().distance_to(place) > 3.0 { coax(edit film, place, 1) }
+    coax(edit film, place, 300)
+  }
+
+  coax(edit film, point(290.0, 440.0), 600)
+  play_out(edit film)
+  film
+}
+
+test "lakes that lie on their rivers have no brook" {
+  set_time_limit(120s)
+  var film = Courtship(1)
+  play_out(edit film)
+  expect water_of(film).brooks.is_empty()
+  expect summary_of(film) == "2 lakes, 1 valley, 0 gifts, and two rivers that never meet."
+}
+
+test "a stranded lake has one brook, which runs east into his river" {
+  set_time_limit(120s)
+  film = after_pausing_at([point(150.0, 560.0)])
+  [brook] = water_of(film).brooks else panic("there's just one brook")
+  expect brook.lake.form.place().distance_to(point(150.0, 560.0)) < 5.0
+  expect brook.course[0].x > 170.0 and brook.mouth().distance_to(point(300.0, 530.0)) < 30.0
+  expect length_of(brook.course) < 160.0
+  expect summary_of(film).starts_with("4 lakes, 3 valleys")
+}
+
+test "two stranded lakes that overlap share a brook" {
+  set_time_limit(120s)
+  film = after_pausing_at([point(150.0, 560.0), point(150.0, 590.0)])
+  [one, other] = water_of(film).brooks else panic("each of the two has it")
+  expect one.course == other.course and one.lake != other.lake
+  expect distance_from(meltwater.rivers(film.chronicle).his, one.mouth()) < 5.0
+  expect summary_of(film).starts_with("5 lakes")
+}
+
+test "the couple's stranded lake has a brook into the joined river" {
+  set_time_limit(120s)
+  var film = wedded(1, place: point(290.0, 475.0))
+  expect film.chronicle.first_touch() is some(touch)
+    and touch.place.distance_to(point(500.0, 515.0)) < 5.0
+  stroll(edit film, point(400.0, 690.0), 800)
+  stroll(edit film, point(600.0, 690.0), 900)
+  stroll(edit film, point(400.0, 690.0), 600)
+  play_out(edit film)
+  brook = water_of(film).brooks
+      .first_where(it => it.lake.form.place().distance_to(point(600.0, 690.0)) < 10.0)
+    else panic("their lake has no brook")
+  expect brook.lake.cause.who == :both
+  expect distance_from(meltwater.rivers(film.chronicle).joined, brook.mouth()) < 9.0
+  expect 80.0 < length_of(brook.course) < 135.0
+}
+
+test "the ponds of a rush stay stranded" {
+  set_time_limit(120s)
+  var film = Courtship(1)
+  hold(edit film, none, 1200)
+  for _ in 0..500 { film.pass_year(film.she.ice.snout()) }
+  coax(edit film, point(290.0, 440.0), 1500)
+  play_out(edit film)
+  water = water_of(film)
+  expect film.he.icebergs.size == 4 and water.brooks.is_empty()
+}
+
+fn brooks_after(deeds: [(Point, Deed)], boulders: [Stone] = []) -> List<Brook> {
+  chronicle = chronicle_of(deeds.map(((place, deed)) => (Who.he, place, deed)))
+  checked_water(chronicle, ground.roughness(), boulders: boulders).brooks
+}
+
+test "lakes that lie along one way are strung on one brook" {
+  set_time_limit(120s)
+  (far, near) = (point(120.0, 690.0), point(240.0, 650.0))
+  [lower, upper] = brooks_after([(far, :hesitated(150)), (near, :hesitated(150))])
+    else panic("there are two lakes")
+  expect lower.lake.form.place() == near and distance_from(upper.course, near) < 20.0
+  expect upper.course.ends_with(lower.course[5..])
+}
+
+test "a brook goes around a gift, a pond or a boulder that's in its way" {
+  set_time_limit(120s)
+  lake = (point(130.0, 680.0), Deed.hesitated(150))
+  plain = brooks_after([lake])[0].course
+  spot = plain[plain.size / 2]
+  for brooks in [
+    brooks_after([lake, (spot, :gave(spot))]),
+    brooks_after([lake, (spot, :rushed([spot]))]),
+    brooks_after([lake], boulders: [Stone { from: spot, to: spot, radius: 17.0 }]),
+  ] {
+    expect brooks[0].course.all(place => ground.distance(spot, place) > 19.0)
+    expect length_of(brooks[0].course) < length_of(plain) * 1.2
+  }
+}
+
+test "a lake that only shows around a gift's island has a brook from its outer shore" {
+  set_time_limit(120s)
+  place = point(560.0, 560.0)
+  expect brooks_after([(place, :hesitated(12)), (place, :gave(place))]).size == 1
+}
