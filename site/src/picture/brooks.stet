@@ -70,27 +70,29 @@ pub fn Survey.stranded(self, lakes: [Lake]) -> List<List<Lake>> {
     .values()
 }
 
-// Courses from a lake's shore to a river of the basin. The second is plainer, but never cuts a
-// corner.
-pub fn Survey.courses(
-  self,
-  water: Water,
-  lake: Lake,
-  basin: Basin,
-  chart: Chart,
-) -> List<List<Point>> {
-  way = chart.cheapest_way(
+pub fn Survey.nearest_basin(self, pixel: Pixel) -> Basin? {
+  @reaches.min_by(reach => reach.center.distance_to(pixel.place()))?.basin
+}
+
+// Two courses along one way. The second is plainer, but never cuts a corner.
+pub data Plan { courses: List<List<Point>>, cost: F64 }
+
+// The cheapest way from a lake's shore to the basin's river.
+pub fn Survey.plan(self, water: Water, lake: Lake, basin: Basin, chart: Chart) -> Plan? {
+  way = try chart.cheapest_way(
     lake.heart.place(),
     place => @share(water, place),
     place => water.river.at(place) > 0.0 and water.basin_at(pixel_at(place)) == basin,
-  ) else return []
+  )
 
   (own, _) = up_to_running_water(water, way.places)
   line = chart.smoothed(@from_shore(lake, own), place => @share(water, place))
-  [chart.winding(line), own].map(start => {
+  courses = [chart.winding(line), own].map(start => {
     (upper, lower) = up_to_running_water(water, start)
     @from_shore(lake, upper + lower)
   })
+
+  Plan { courses, cost: way.cost }
 }
 
 fn Survey.share(self, water: Water, place: Point) -> F64 {

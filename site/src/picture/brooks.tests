@@ -1,5 +1,6 @@
 import /site/src/rules/chronicle { Deed, Who }
 import /site/src/rules/courtship { Courtship }
+import /site/src/rules/improviser { whole_film }
 import /site/src/rules/players { coax, hold, play_out, stroll, wedded }
 import /site/src/words/gazetteer
 import ./chart { length_of }
@@ -114,4 +115,34 @@ test "a lake that only shows around a gift's island has a brook from its outer s
   set_time_limit(120s)
   place = point(560.0, 560.0)
   expect brooks_after([(place, :hesitated(12)), (place, :gave(place))]).size == 1
+}
+
+test "a lake at the end of a trail of ponds from his river drains to hers, which is nearer" {
+  set_time_limit(120s)
+  ponds = List.filled_by(6, i => point(420.0 + 60.0 * F64(i), 680.0))
+  brooks = brooks_after([(ponds[0], :rushed(ponds)), (point(780.0, 680.0), :hesitated(150))])
+  expect brooks[0].mouth().x > 860.0 and length_of(brooks[0].course) < 110.0
+}
+
+test "in whole films, brooks take short ways, and as a rule run to the nearest river" {
+  set_time_limit(300s)
+  roughness = ground.roughness()
+  var count = 0, to_nearest = 0
+  for seed in 30..60 {
+    film = whole_film(seed)
+    rivers = meltwater.rivers(film.chronicle)
+    courses = [rivers.his, rivers.hers, rivers.joined]
+    water = Water(landscape.survey(film.chronicle), rivers, roughness, boulders: film.boulders)
+    for brook in water.brooks {
+      (source, mouth) = (brook.course[0], brook.mouth())
+      expect length_of(brook.course) < 1.7 * distance_from(courses.flatten(), source) + 30.0
+      count += 1
+      if courses.find_min_by(it => distance_from(it, source))
+          == courses.find_min_by(it => distance_from(it, mouth)) {
+        to_nearest += 1
+      }
+    }
+  }
+
+  expect count > 100 and to_nearest * 100 >= count * 95
 }

@@ -140,11 +140,34 @@ fn Water.flood(edit self, pool: Pool, others: [Pool], roughness: Grid) -> Pixel 
   pixel_at(heart)
 }
 
-// Gives one brook to these lakes, which share their water. Each course is tried on a copy, and is
-// only kept if it turns out unbroken.
+// Gives one brook to these lakes, which share their water. They may have been given to a far river,
+// by way of other pools, so the nearest river is tried as well.
 fn Water.drain(edit self, lakes: [Lake], survey: Survey, obstacles: [Obstacle]) {
-  basin = @basin_at(lakes[0].heart) else return
-  for course in survey.courses(self, lakes[0], basin, Chart(@watershed, basin, obstacles)) {
+  var best = @with_brook(lakes, survey, obstacles)
+  heart = lakes[0].heart
+  if survey.nearest_basin(heart) is some(nearest) and @basin_at(heart) != nearest {
+    var ceded = copy self
+    if ceded.watershed.hand_over(heart, nearest, pixel => @is_running_at(pixel))
+        and ceded.with_brook(lakes, survey, obstacles) is some(other)
+        and other.cost < (best?.cost else F64.infinity()) {
+      best = other
+    }
+  }
+
+  if take best is some(drained) { self = drained.water }
+}
+
+fn Water.is_running_at(self, pixel: Pixel) -> Bool {
+  max(@river.get(pixel.column, pixel.row), @brook.get(pixel.column, pixel.row)) > waterline
+}
+
+data Drained { water: Water, cost: F64 }
+
+// Each course is tried on a copy of the water, which is only kept if every brook is unbroken.
+fn Water.with_brook(self, lakes: [Lake], survey: Survey, obstacles: [Obstacle]) -> Drained? {
+  basin = try @basin_at(lakes[0].heart)
+  plan = try survey.plan(self, lakes[0], basin, Chart(@watershed, basin, obstacles))
+  for course in plan.courses {
     var trial = self
     pour(edit trial.brook, edit trial.watershed, basin, course, brook_width + 12.0, (_, offset) => {
       brook_width - offset.length()
@@ -152,10 +175,11 @@ fn Water.drain(edit self, lakes: [Lake], survey: Survey, obstacles: [Obstacle]) 
 
     trial.brooks.extend(lakes.map(lake => Brook(lake.landform, course)))
     if trial.brooks.all(brook => trial.carries(brook)) {
-      self = trial
-      return
+      return Drained { water: trial, cost: plan.cost }
     }
   }
+
+  none
 }
 
 // The brook's bed is wet all the way, from a lake's water to a river's.

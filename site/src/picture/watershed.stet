@@ -6,6 +6,9 @@ import ./raster { column_at, columns, place_of, row_at, rows }
 
 const narrowest_bank = 3
 
+// Waters that are this many pixels apart, or fewer, look as if they belong together.
+const longest_hop = 12
+
 pub data Pixel { column: Int, row: Int } where 0 <= column < columns and 0 <= row < rows
 
 pub fn pixel_at(place: Point) -> Pixel {
@@ -62,6 +65,31 @@ pub fn Watershed.admit(edit self, pixel: Pixel, basin: Basin) {
   if not @may_be_wet(pixel) and @is_clear_for(pixel, basin) { @owners[index(pixel)] = basin }
 }
 
+// Gives the water at a pixel to another basin, with all that's within a hop of it. It does nothing,
+// and returns false, if any of that `is_fixed`.
+pub fn Watershed.hand_over(edit self, start: Pixel, basin: Basin, is_fixed: fn(Pixel) -> Bool) -> Bool {
+  former = @owner(start) else return false
+  var patch: List<Pixel> = [start], done = 0
+  @owners[index(start)] = none
+  while done < patch.size and not is_fixed(patch[done]) {
+    here = patch[done]
+    for row in max(here.row - longest_hop, 0)..min(here.row + longest_hop + 1, rows) {
+      for column in max(here.column - longest_hop, 0)..min(here.column + longest_hop + 1, columns) {
+        pixel = Pixel { column, row }
+        if @owner(pixel) != former { continue }
+        @owners[index(pixel)] = none
+        patch.push(pixel)
+      }
+    }
+
+    done += 1
+  }
+
+  is_free = done == patch.size
+  for pixel in patch { @admit(pixel, if is_free { basin } else { former }) }
+  is_free
+}
+
 fn Watershed.is_clear_for(self, pixel: Pixel, basin: Basin) -> Bool {
   claim result == every other: Pixel {
     if are_near(pixel, other) { is_own_or_dry(@owner(other), basin) }
@@ -89,4 +117,14 @@ test "two basins keep three dry pixels between them, except where they meet" {
 
   dry = line.filter(pixel => not watershed.may_be_wet(pixel)).map(pixel => pixel.column)
   expect dry == if has_met { [] } else { [10, 11, 12] }
+}
+
+test "water is handed over with all that's within a hop of it, unless some of that is fixed" {
+  fixed = each(22, 35)
+  var watershed = Watershed(none)
+  pools = [9, 10, 22, 35].map(column => Pixel { column, row: 0 })
+  for pixel in pools { watershed.admit(pixel, :his) }
+  expect watershed.hand_over(pools[0], :hers, pixel => pixel.column == fixed) == (fixed == 35)
+  expect pools.map(pixel => watershed.owner(pixel))
+    == if fixed == 35 { [:hers, :hers, :hers, :his] } else { [:his, :his, :his, :his] }
 }
