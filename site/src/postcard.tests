@@ -19,7 +19,7 @@ fn finished_film() -> BrowserTab {
   tab
 }
 
-fn saved_postcard(tab: BrowserTab) -> List<u8> {
+pub fn saved_postcard(tab: BrowserTab) -> List<u8> {
   earlier = tab.downloads().size
   tab.click("Save a postcard")
   expect becomes_true(30s, () => tab.downloads().size == earlier + 1)

@@ -12,7 +12,7 @@ import ./props
 import ./raster { Color, rgb }
 import ./strokes { Pen, fill, oval, pen_of, ready, sheet_of }
 import ./terrain { Terrain }
-import ./water { waterline }
+import ./water { Water, waterline }
 
 const heath = rgb(204.0, 184.0, 120.0)
 const pasture = rgb(168.0, 172.0, 104.0)
@@ -127,11 +127,15 @@ fn watered(land: Color, terrain: Terrain, column: Int, row: Int) -> Color {
   glint = ramp(bumps(F64(column) / 13.0, F64(row) / 1.7), 0.7, 0.9) * 0.25
   depth = ramp(wetness, -6.0, 20.0) * ramp(terrain.heap.get(column, row), 13.0, 0.0)
   still = shallows.mix(deeps, depth).mix(sunshine, glint)
-  water = still.mix(
-    rock_flour,
-    ramp(terrain.water.river.get(column, row), -2.0, 5.0) * ramp(wetness, 50.0, -8.0),
-  )
+  water = still.mix(rock_flour, milkiness(terrain.water, column, row) * ramp(wetness, 50.0, -8.0))
   shore.mix(water, ramp(wetness, waterline, 0.7))
+}
+
+// A brook is as milky as a river, though it's shallower. It's lost in a lake.
+fn milkiness(water: Water, column: Int, row: Int) -> F64 {
+  in_brook =
+    ramp(water.brook.get(column, row), -2.0, 2.2) * ramp(water.lake.get(column, row), 5.0, 0.0)
+  max(ramp(water.river.get(column, row), -2.0, 5.0), in_brook)
 }
 
 // The woods keep off the landforms, so that nothing hides them.
@@ -141,7 +145,13 @@ fn is_wooded(terrain: Terrain, site: Site) -> Bool {
     marks < 0.1 and max(terrain.water.lake.at(place), terrain.water.river.at(place)) < -9.0
   })
 
+  // A brook is thin enough to pass behind a tree, between its foot and its crown.
+  is_by_brook = [0.0, 0.3, 0.6, 0.9].any(share => {
+    terrain.water.brook.at(site.place - point(0.0, site.height * share)) > -10.0
+  })
+
   is_clear
+    and not is_by_brook
     and distance_from(terrain.clearings, site.place) > 55.0
     and bumps(site.place.x / 170.0 + 9.0, site.place.y / 90.0) > site.need * 0.9 - 0.05
 }

@@ -17,8 +17,8 @@ pub const waterline = -0.5
 // A lake covers any ridge, but it leaves this much dry ground around a gift.
 pub const island_radius = 19.0
 
-// This is from the middle to the bank, as the rivers' widths are.
-const brook_width = 1.3
+// A brook's banks are this many times as steep as a river's. Wider ones would swamp it.
+const steepness = 2.0
 
 // `lake`, `river` and `brook` are distances from the bank, and are positive in the water.
 pub type Water {
@@ -95,7 +95,7 @@ fn still_waters(landforms: [Landform]) -> List<Pool> {
 pub fn Water.wetness(self, column: Int, row: Int) -> F64 {
   claim if result > waterline { @watershed.may_be_wet(Pixel { column, row }) }
 
-  lake_or_brook = max(@lake.get(column, row), @brook.get(column, row))
+  lake_or_brook = max(@lake.get(column, row), @brook.get(column, row) * steepness)
   level = max(@river.get(column, row), min(lake_or_brook, -@island.get(column, row)))
   if level > waterline and not @watershed.may_be_wet(Pixel { column, row }) {
     waterline
@@ -169,10 +169,7 @@ fn Water.with_brook(self, lakes: [Lake], survey: Survey, obstacles: [Obstacle]) 
   plan = try survey.plan(self, lakes[0], basin, Chart(@watershed, basin, obstacles))
   for course in plan.courses {
     var trial = self
-    pour(edit trial.brook, edit trial.watershed, basin, course, brook_width + 12.0, (_, offset) => {
-      brook_width - offset.length()
-    })
-
+    trial.run_brook(course, basin)
     trial.brooks.extend(lakes.map(lake => Brook(lake.landform, course)))
     if trial.brooks.all(brook => trial.carries(brook)) {
       return Drained { water: trial, cost: plan.cost }
@@ -180,6 +177,21 @@ fn Water.with_brook(self, lakes: [Lake], survey: Survey, obstacles: [Obstacle]) 
   }
 
   none
+}
+
+// Its width goes by the river's at its mouth, up to a limit.
+fn Water.run_brook(edit self, course: [Point], basin: Basin) {
+  mouth = course[course.size - 1]
+  var width = 0.0
+  for row in row_at(mouth.y - 4.0)..=row_at(mouth.y + 4.0) {
+    for column in column_at(mouth.x - 4.0)..=column_at(mouth.x + 4.0) {
+      width = max(width, min(@river.get(column, row) * 0.6, 2.4))
+    }
+  }
+
+  pour(edit @brook, edit @watershed, basin, course, width + 12.0, (_, offset) => {
+    width - offset.length()
+  })
 }
 
 // The brook's bed is wet all the way, from a lake's water to a river's.

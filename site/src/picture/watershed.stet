@@ -67,7 +67,12 @@ pub fn Watershed.admit(edit self, pixel: Pixel, basin: Basin) {
 
 // Gives the water at a pixel to another basin, with all that's within a hop of it. It does nothing,
 // and returns false, if any of that `is_fixed`.
-pub fn Watershed.hand_over(edit self, start: Pixel, basin: Basin, is_fixed: fn(Pixel) -> Bool) -> Bool {
+pub fn Watershed.hand_over(
+  edit self,
+  start: Pixel,
+  basin: Basin,
+  is_fixed: fn(Pixel) -> Bool,
+) -> Bool {
   former = @owner(start) else return false
   var patch: List<Pixel> = [start], done = 0
   @owners[index(start)] = none
@@ -86,7 +91,10 @@ pub fn Watershed.hand_over(edit self, start: Pixel, basin: Basin, is_fixed: fn(P
   }
 
   is_free = done == patch.size
-  for pixel in patch { @admit(pixel, if is_free { basin } else { former }) }
+  for pixel in patch {
+    @admit(pixel, if is_free { basin } else { former })
+  }
+
   is_free
 }
 
