@@ -57,3 +57,31 @@ test "the thaw uncovers a brook from Lake Um, which is on the postcard and shows
   wait(1s)
   expect crossings.count(x => brook_at(tab, x) is not none) >= crossings.size - 1
 }
+
+test "pointing at the brook names Lake Um, and the two are lit together" {
+  set_time_limit(300s)
+  tab = strand_lake_um()
+  wait(19s)
+  halfway = brook_at(tab, 240.0) else panic("there's no brook")
+  places = [point(140.0, 560.0), halfway, brook_at(tab, 280.0) else panic("there's no brook")]
+  unlit = places.map(it => color_at(tab, it.x, it.y))
+
+  lead_to(tab, halfway.x, halfway.y)
+  expect remark(tab) == "Lake Um" and count_lit(tab, places, unlit) == 3
+  for aside in [-30.0, 30.0] {
+    lead_to(tab, halfway.x, halfway.y + aside)
+    expect remark(tab) != "Lake Um"
+  }
+
+  tab.click(css(".gazetteer button", showing: "Lake Nearly"))
+  expect count_lit(tab, places, unlit) == 0
+  tab.click(css(".gazetteer button", showing: "Lake Um"))
+  expect count_lit(tab, places, unlit) == 3
+}
+
+fn count_lit(tab: BrowserTab, places: [Point], unlit: [TestColor]) -> Int {
+  wait(500ms)
+  List
+    .filled_by(places.size, i => Int(color_at(tab, places[i].x, places[i].y).r) - unlit[i].r)
+    .count(gain => gain > 20)
+}

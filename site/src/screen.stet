@@ -53,7 +53,7 @@ fn show_reel(pen: Pen, scenery: Scenery) {
     ready(pen)
     if @ending is some(summer) {
       scene.draw_ending(pen, scenery, summer, projector.film, faces, now / 1000.0)
-      if tour.chosen is some(entry) { atlas.draw_highlight(pen, entry) }
+      if tour.chosen is some(entry) { atlas.draw_highlight(pen, entry, summer.sights.brooks) }
       lettering.draw_labels(pen, @labels)
     } else {
       draw_courtship(pen, scenery, faces)
@@ -81,7 +81,7 @@ fn draw_courtship(pen: Pen, scenery: Scenery, faces: Faces) {
 
 fn follow_pointer(event: PointerEvent) {
   if projector.film.is_over() {
-    tour.point_at(leading.place_of(event))
+    if @ending is some(summer) { tour.point_at(leading.place_of(event), summer.sights.brooks) }
   } else {
     leading.follow(event)
   }

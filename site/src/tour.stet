@@ -1,5 +1,6 @@
 // Looking around the landscape, once the film is over.
 import ./picture/atlas
+import ./picture/brooks { Brook }
 import ./projector
 import ./rules/geometry { Point }
 import ./words/gazetteer { Entry }
@@ -23,8 +24,8 @@ fn choose(number: Int?, is_held: Bool) {
   @choice = number.map(it => Choice { reel: projector.reel, number: it, is_held })
 }
 
-pub fn point_at(place: Point) {
-  if @current?.is_held != true { choose(atlas.entry_at(@entries, place), false) }
+pub fn point_at(place: Point, brooks: [Brook]) {
+  if @current?.is_held != true { choose(atlas.entry_at(@entries, place, brooks: brooks), false) }
 }
 
 pub fn let_go() {

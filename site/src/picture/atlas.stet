@@ -3,6 +3,7 @@ import browser
 import /site/src/rules/geometry { Area, Point, point }
 import /site/src/rules/landscape { Form, Landform, garden_radius, heft }
 import /site/src/words/gazetteer { Entry }
+import ./brooks { Brook }
 import ./ground { offset_from, slant }
 import ./strokes { Pen, apart, stroke }
 import ./terrain
@@ -27,6 +28,17 @@ fn footprint(landform: Landform) -> Footprint {
   }
 }
 
+fn brook_footprint(brook: Brook) -> Footprint { around(brook.overland, 8.0) }
+
+// A brook is part of its lake.
+fn footprints(entry: Entry, brooks: [Brook]) -> List<Footprint> {
+  [footprint(entry.landform)] + brooks.filter_map(brook => if brook.lake == entry.landform {
+    brook_footprint(brook)
+  } else {
+    none
+  })
+}
+
 fn around(places: [Point], reach: F64) -> Footprint {
   Footprint { lines: places.map(place => (place, place)), reach }
 }
@@ -43,8 +55,28 @@ fn Footprint.distance_to(self, place: Point) -> F64 {
   least
 }
 
+fn Footprint.has(self, place: Point) -> Bool { @distance_to(place) <= @reach }
+
+fn Footprint.enters(self, area: Area) -> Bool {
+  @lines.any(((from, _)) => offset_from(from, from, area.nearest(from)).length() < @reach)
+}
+
+// A brook stands for its lake. It's under the ponds and the top layer, and over all the rest.
+pub fn entry_at(entries: [Entry], place: Point, brooks: [Brook] = []) -> Int? {
+  top = topmost(entries, place)
+  if top is some(entry)
+      and (layer(entry.landform.form) == 0 or entry.landform.form is :kettles(_)) {
+    return entry.number
+  }
+
+  // Where a brook is shared, it stands for the lake that's last on it.
+  brook = brooks.filter(it => brook_footprint(it).has(place)).min_by(it => it.bed.size)
+    else return top?.number
+  entries.first_where(entry => entry.landform == brook.lake)?.number
+}
+
 // Where landforms overlap, the one that's on top wins, and after that the nearest.
-pub fn entry_at(entries: [Entry], place: Point) -> Int? {
+fn topmost(entries: [Entry], place: Point) -> read Entry? {
   under = entries.filter_map(entry => {
     ground = footprint(entry.landform)
     distance = ground.distance_to(place)
@@ -53,7 +85,8 @@ pub fn entry_at(entries: [Entry], place: Point) -> Int? {
     (layer(form), precedence(form, distance), distance.to_int_clamped(), entry.number)
   })
 
-  under.min().map(((_, _, _, number)) => number)
+  (_, _, _, number) = try under.min()
+  entries.first_where(entry => entry.number == number)
 }
 
 // A gift or the meeting may be in the middle of a garden. Then it's named only from close by.
@@ -67,12 +100,9 @@ fn precedence(form: Form, distance: F64) -> Int {
 }
 
 // How much there is to see in an area. The smaller landforms, which lie on top, count for more.
-pub fn clutter_in(entries: [Entry], area: Area) -> Int {
+pub fn clutter_in(entries: [Entry], brooks: [Brook], area: Area) -> Int {
   entries.sum(entry => {
-    ground = footprint(entry.landform)
-    is_in = ground.lines.any(
-      ((from, _)) => offset_from(from, from, area.nearest(from)).length() < ground.reach
-    )
+    is_in = footprints(entry, brooks).any(ground => ground.enters(area))
     if is_in { 6 - layer(entry.landform.form) } else { 0 }
   })
 }
@@ -96,8 +126,11 @@ fn layer(form: Form) -> Int {
   }
 }
 
-pub fn draw_highlight(pen: Pen, entry: Entry) {
-  ground = footprint(entry.landform)
+pub fn draw_highlight(pen: Pen, entry: Entry, brooks: [Brook]) {
+  for ground in footprints(entry, brooks) { light(pen, ground) }
+}
+
+fn light(pen: Pen, ground: Footprint) {
   apart(pen, () => {
     pen.scale(1, slant)
     pen.begin_path()

@@ -1,11 +1,14 @@
 import /site/src/rules/chronicle { Chronicle, Deed, Event }
 import /site/src/rules/courtship { Courtship }
+import /site/src/rules/geometry { distance_from }
 import /site/src/rules/improviser { whole_film }
 import /site/src/rules/meltwater
 import /site/src/rules/players { coax, frightened_at, grant, hold, play_out, sway, touch, wedded }
 import /site/src/rules/valley
 import /site/src/words/gazetteer
 import ./keepsakes
+import ./lettering
+import ./water
 
 type Move = creep(u8, u8) | hurry(u8, u8) | dance | reach_out
 
@@ -68,7 +71,8 @@ test "each of the six ridges on her bent way home shows, and pointing at it name
 
 // Where it's plain what has been carved at a place, that's the kind of landform that's named.
 fn expect_to_name_what_shows(entries: [Entry], carved: terrain.Terrain, place: Point) {
-  named = entry_at(entries, place).map(at => entries[at].landform.form)
+  brooks = carved.water.brooks
+  named = entry_at(entries, place, brooks: brooks).map(at => entries[at].landform.form)
   if named is some(:standing_stone(spot) | :confluence(spot)) {
     expect spot.distance_to(place) < 30.0
     return
@@ -82,6 +86,9 @@ fn expect_to_name_what_shows(entries: [Entry], carved: terrain.Terrain, place: P
   lake = carved.water.lake.at(place)
   if lake > 8.0 { expect named is some(:lake(_, _) | :kettles(_)) }
   if lake > -99.0 { return }
+
+  // A brook is thin, so it may be pointed at from a little way off.
+  if carved.water.brook.at(place) > -8.0 and named is some(:lake(_, _)) { return }
   if carved.heap.at(place) > 3.5 { expect named is some(:esker(_, _) | :moraines(_)) }
 
   // A ridge or a furrow is thin, so it may be pointed at from a little way off.
@@ -108,6 +115,39 @@ test "in whole films, pointing anywhere names what's to be seen there" {
   for entry in entries.filter(it => it.landform.form is :moraines(_)) {
     expect carved.heap.at(entry.landform.form.place()) > 3.0
   }
+}
+
+test "in whole films, pointing at a brook names a lake that it drains, or what's on top of it" {
+  set_time_limit(300s)
+  film = whole_film(each(0..10))
+  map = lettering.finished(film)
+  water = map.carved.water
+  for place in water.brooks.flat_map(brook => brook.course).filter(it => water.lake.at(it) < -1.0) {
+    number = entry_at(map.entries, place, brooks: water.brooks) else panic("nothing is named")
+    named = map.entries[number].landform
+    expect match named.form {
+      :standing_stone(spot) | :confluence(spot) | :garden(spot) | :crag(spot) =>
+        spot.distance_to(place) < 42.0
+      :kettles(ponds) => distance_from(ponds, place) <= 15.0
+      else => water.brooks.any(it => it.lake == named and distance_from(it.course, place) < 10.0)
+    }
+  }
+}
+
+test "on a shared brook each lake names itself, and the brook names the last lake above" {
+  set_time_limit(120s)
+  (far, near, garden) = (point(120.0, 690.0), point(240.0, 650.0), point(320.0, 630.0))
+  chronicle = water.chronicle_of([
+    (:he, far, :hesitated(150)),
+    (:he, near, :hesitated(150)),
+    (:both, garden, :granted(:sway)),
+  ])
+
+  entries = gazetteer.entries(chronicle, "Eira")
+  brooks = terrain.Terrain(landscape.survey(chronicle), meltwater.rivers(chronicle)).water.brooks
+  named = brooks[1].course.map(place => entry_at(entries, place, brooks: brooks))
+  expect named.chunks_by(it => it).map(run => run[0])[..3] == [0, 1, 2]
+  expect entry_at(entries, near, brooks: brooks) == 1
 }
 
 test "pointing at a picnic's lilies names the garden, and at the open water, the lake" {

@@ -16,11 +16,11 @@ const sharing = 0.6
 // Its `heart` is its deepest pixel.
 pub data Lake { landform: Landform, heart: Pixel }
 
-// The course runs from the lake's shore to a river, and the bed is the pixels along it. Lakes that
-// share a brook each have their own record of it.
-pub data Brook { lake: Landform, course: List<Point>, bed: List<Pixel> }
+// The course runs from the lake's shore to a river, and the bed is the pixels along it. It's lost in
+// any lake on the way, and only shows `overland`. Lakes that share a brook each have a copy of it.
+pub data Brook { lake: Landform, course: List<Point>, bed: List<Pixel>, overland: List<Point> }
 
-pub fn Brook.new(lake: Landform, course: [Point]) -> Brook {
+pub fn Brook.new(lake: Landform, course: [Point], water: Water) -> Brook {
   var bed = List<Pixel>()
   for i in 1..course.size {
     steps = (course[i - 1].distance_to(course[i]) * 2.0).to_int_clamped() + 1
@@ -30,7 +30,8 @@ pub fn Brook.new(lake: Landform, course: [Point]) -> Brook {
     }
   }
 
-  Brook { lake, course, bed }
+  overland = bed.map(pixel => pixel.place()).filter(place => water.lake.at(place) <= 0.0)
+  Brook { lake, course, bed, overland }
 }
 
 // A brook keeps off a gift's island. If it can, it leaves the ponds stranded, and doesn't go where

@@ -4,6 +4,7 @@ import /site/src/rules/geometry { Area, Point, point }
 import /site/src/rules/valley
 import /site/src/words/gazetteer { Entry }
 import ./atlas
+import ./brooks { Brook }
 import ./ground { offset_from }
 import ./sights { Sight, Sights }
 import ./strokes { Pen, ink, line, stroke }
@@ -91,9 +92,9 @@ pub fn labels(sights: Sights, entries: [Entry], size: Int) -> List<Label> {
     // If it can, a name leaves room for the next, and for the rest of the foremost. So the
     // meeting's never crowds out her gift's, and seldom a garden's.
     next = sights.kinds[i + 1..min(max(i + 2, sights.foremost), sights.kinds.size)]
-    label = best_label(kind, next, size, placed, sights.treasures, entries)
-      else best_label(kind, next[..min(1, next.size)], size, placed, sights.treasures, entries)
-      else best_label(kind, [], size, placed, sights.treasures, entries)
+    label = best_label(kind, next, size, placed, sights, entries)
+      else best_label(kind, next[..min(1, next.size)], size, placed, sights, entries)
+      else best_label(kind, [], size, placed, sights, entries)
       else continue
     placed.push(label)
   }
@@ -122,31 +123,35 @@ fn best_label(
   next: [List<Sight>],
   size: Int,
   placed: [Label],
-  treasures: [Area],
+  sights: Sights,
   entries: [Entry],
 ) -> Label? {
-  claim if result is some(label) { is_for_one_of(label, kind) and label.fits(placed, treasures) }
+  claim if result is some(label) {
+    is_for_one_of(label, kind) and label.fits(placed, sights.treasures)
+  }
 
   later = next.map(others => {
-    others.flat_map(sight => spots_for(sight, size)).filter(it => it.fits(placed, treasures))
+    others.flat_map(sight => spots_for(sight, size)).filter(it => it.fits(placed, sights.treasures))
   })
 
   for sight in kind {
     free = spots_for(sight, size).filter(label => {
-      label.fits(placed, treasures)
+      label.fits(placed, sights.treasures)
         and later.all(spots => spots.is_empty() or spots.any(it => it.is_clear_of(label)))
     })
 
-    if free.min_by(label => label.awkwardness(entries)) is some(label) { return label }
+    if free.min_by(label => label.awkwardness(entries, sights.brooks)) is some(label) {
+      return label
+    }
   }
 
   none
 }
 
 // A name would rather have a longer line than lie across a landform.
-fn Label.awkwardness(self, entries: [Entry]) -> Int {
+fn Label.awkwardness(self, entries: [Entry], brooks: [Brook]) -> Int {
   ems = @line().from.distance_to(@target) / F64(@size)
-  2 * atlas.clutter_in(entries, @box()) + (ems / 2.0).to_int_clamped(0, 100)
+  2 * atlas.clutter_in(entries, brooks, @box()) + (ems / 2.0).to_int_clamped(0, 100)
 }
 
 // How far above or below its sight a name may be, in ems.

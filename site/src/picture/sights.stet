@@ -5,6 +5,7 @@ import /site/src/rules/geometry { Area, Point, at_angle, point }
 import /site/src/rules/landscape { Landform, heft }
 import /site/src/words/gazetteer { Entry }
 import ./atlas
+import ./brooks { Brook }
 import ./ground { slant }
 import ./keepsakes
 import ./mountains { Mountains }
@@ -48,7 +49,7 @@ pub data Sight { name: Text, place: Point }
 
 // Each kind has a few sights to choose from, and the earliest landform's come first. No name may
 // cover a treasure. The `foremost` kinds are the meeting, her gift and, if there's one, a garden.
-pub data Sights { kinds: List<List<Sight>>, treasures: List<Area>, foremost: Int = 2 }
+pub data Sights { kinds: List<List<Sight>>, treasures: List<Area>, foremost: Int = 2, brooks: List<Brook> = [] }
 
 const choices_of_a_kind = 8
 const distance_between_choices = 25.0
@@ -68,7 +69,7 @@ pub fn Sights.new(mountains: Mountains, film: Courtship, carved: Terrain) -> Sig
   kinds = Kind.all
     .filter(kind => kind != :garden or has_garden)
     .map(kind => sights_of(kind, entries, carved, hidden))
-  Sights { kinds, treasures: gifts + meetings, foremost: if has_garden { 3 } else { 2 } }
+  Sights { kinds, treasures: gifts + meetings, foremost: if has_garden { 3 } else { 2 }, brooks: carved.water.brooks }
 }
 
 fn stone_at(foot: Point) -> Area {
@@ -87,7 +88,7 @@ fn sights_of(kind: Kind, entries: [Entry], carved: Terrain, hidden: [Area]) -> L
       if not is_carved(kind, carved, place) { continue }
       if kind != :gift and hidden.any(area => area.has(place)) { continue }
       if rivals.any(rival => atlas.may_hide(rival.landform, entry.landform, place)) { continue }
-      if atlas.entry_at(entries, place) != entry.number { continue }
+      if atlas.entry_at(entries, place, brooks: carved.water.brooks) != entry.number { continue }
       found.push(Sight { name: entry.name, place })
       if found.size == choices_of_a_kind { return found }
     }

@@ -170,7 +170,7 @@ fn Water.with_brook(self, lakes: [Lake], survey: Survey, obstacles: [Obstacle]) 
   for course in plan.courses {
     var trial = self
     trial.run_brook(course, basin)
-    trial.brooks.extend(lakes.map(lake => Brook(lake.landform, course)))
+    trial.brooks.extend(lakes.map(lake => Brook(lake.landform, course, self)))
     if trial.brooks.all(brook => trial.carries(brook)) {
       return Drained { water: trial, cost: plan.cost }
     }
