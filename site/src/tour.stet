@@ -25,7 +25,9 @@ fn choose(number: Int?, is_held: Bool) {
 }
 
 pub fn point_at(place: Point, brooks: [Brook]) {
-  if @current?.is_held != true { choose(atlas.entry_at(@entries, place, brooks: brooks), false) }
+  if @current?.is_held != true {
+    choose(atlas.entry_at(@entries, place, brooks: brooks), false)
+  }
 }
 
 pub fn let_go() {

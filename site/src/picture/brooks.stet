@@ -16,8 +16,9 @@ const sharing = 0.6
 // Its `heart` is its deepest pixel.
 pub data Lake { landform: Landform, heart: Pixel }
 
-// The course runs from the lake's shore to a river, and the bed is the pixels along it. It's lost in
-// any lake on the way, and only shows `overland`. Lakes that share a brook each have a copy of it.
+// The course runs from the lake's shore to a river, and the bed is the pixels along it. It's lost
+// in any lake on the way, and only shows `overland`. Lakes that share a brook each have a copy of
+// it.
 pub data Brook { lake: Landform, course: List<Point>, bed: List<Pixel>, overland: List<Point> }
 
 pub fn Brook.new(lake: Landform, course: [Point], water: Water) -> Brook {
@@ -61,14 +62,20 @@ pub fn Survey.is_stranded(self, pixel: Pixel) -> Bool {
   @bodies.number_at(pixel) is some(number) and number >= @reaches.size
 }
 
-// The stranded lakes, grouped by the water that they share. Those nearest a river come first.
-pub fn Survey.stranded(self, lakes: [Lake]) -> List<List<Lake>> {
+// Those that are nearest a river come first.
+pub fn Survey.stranded(self, lakes: [Lake]) -> List<Lake> {
+  claim every lake in result {
+    any given in lakes { identical(given, lake) }
+  }
+
   rivers = @reaches.map(reach => reach.center)
   lakes
     .filter(lake => @is_stranded(lake.heart))
     .sorted_by(lake => distance_from(rivers, lake.heart.place()))
-    .group_by(lake => @bodies.number_at(lake.heart))
-    .values()
+}
+
+pub fn Survey.share_water(self, one: Lake, other: Lake) -> Bool {
+  @bodies.number_at(one.heart) == @bodies.number_at(other.heart)
 }
 
 pub fn Survey.nearest_basin(self, pixel: Pixel) -> Basin? {

@@ -36,6 +36,10 @@ fn beads(course: [Point], basin: Basin, radius: F64) -> List<Pool> {
 // The basins spread from their rivers, always to the nearest lake that's left. So a chain of lakes
 // from one river to another is broken at its widest gap.
 pub fn drain(edit lakes: [Pool], reaches: [Pool]) {
+  claim every i, pool in lakes {
+    identical(pool, Pool { ..(old lakes)[i], basin: pool.basin })
+  }
+
   var distances = List.filled(lakes.size, F64.infinity())
   var waiting = List.filled_by(lakes.size, i => i), sources: List<Pool> = reaches
   while not waiting.is_empty() {

@@ -49,7 +49,12 @@ pub data Sight { name: Text, place: Point }
 
 // Each kind has a few sights to choose from, and the earliest landform's come first. No name may
 // cover a treasure. The `foremost` kinds are the meeting, her gift and, if there's one, a garden.
-pub data Sights { kinds: List<List<Sight>>, treasures: List<Area>, foremost: Int = 2, brooks: List<Brook> = [] }
+pub data Sights {
+  kinds: List<List<Sight>>,
+  treasures: List<Area>,
+  foremost: Int = 2,
+  brooks: List<Brook> = [],
+}
 
 const choices_of_a_kind = 8
 const distance_between_choices = 25.0
@@ -69,7 +74,12 @@ pub fn Sights.new(mountains: Mountains, film: Courtship, carved: Terrain) -> Sig
   kinds = Kind.all
     .filter(kind => kind != :garden or has_garden)
     .map(kind => sights_of(kind, entries, carved, hidden))
-  Sights { kinds, treasures: gifts + meetings, foremost: if has_garden { 3 } else { 2 }, brooks: carved.water.brooks }
+  Sights {
+    kinds,
+    treasures: gifts + meetings,
+    foremost: if has_garden { 3 } else { 2 },
+    brooks: carved.water.brooks,
+  }
 }
 
 fn stone_at(foot: Point) -> Area {

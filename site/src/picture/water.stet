@@ -37,6 +37,9 @@ pub fn Water.new(
   boulders: [Stone] = [],
 ) -> Water {
   claim identical(result.watershed.meeting, rivers.joined.first())
+  claim every brook in result.brooks { result.is_unbroken(brook) }
+  claim every brook in result.brooks { is_lake_among(landforms, brook.lake) }
+  claim if result.brooks.is_empty() { identical(result.brook, Grid(-99.0)) }
 
   var water = Water {
     lake: Grid(-99.0),
@@ -71,17 +74,46 @@ pub fn Water.new(
   pools = lakes + reaches
   var flooded = List<Lake>()
   for pool in lakes {
+    invariant every lake in flooded { is_lake_among(landforms, lake.landform) }
+
     heart = water.flood(pool, pools, roughness)
     if pool.lake is some(landform) { flooded.push(Lake { landform, heart }) }
   }
 
   survey = Survey(water, flooded, reaches)
-  obstacles = brooks.obstacles(landforms, boulders)
-  for group in survey.stranded(flooded) { water.drain(group, survey, obstacles) }
+  (stranded, obstacles) = (survey.stranded(flooded), brooks.obstacles(landforms, boulders))
+  for lake in stranded {
+    invariant every brook in water.brooks { is_lake_among(landforms, brook.lake) }
+
+    if water.brooks.any(brook => brook.lake == lake.landform) { continue }
+    water.drain(stranded.filter(other => survey.share_water(lake, other)), survey, obstacles)
+  }
+
   water
 }
 
+// A fish could swim along the brook's bed, from a lake's water to a river's.
+spec fn Water.is_unbroken(self, brook: Brook) -> Bool {
+  brook.bed.size > 0
+    and @lake.get(brook.bed[0].column, brook.bed[0].row) > waterline
+    and @river.get(brook.bed[brook.bed.size - 1].column, brook.bed[brook.bed.size - 1].row)
+      > waterline
+    and (every pixel in brook.bed { @wetness(pixel.column, pixel.row) > waterline })
+    and every i in 1..brook.bed.size {
+      -1 <= brook.bed[i].column - brook.bed[i - 1].column <= 1
+        and -1 <= brook.bed[i].row - brook.bed[i - 1].row <= 1
+    }
+}
+
+spec fn is_lake_among(landforms: [Landform], lake: Landform) -> Bool {
+  lake.form is :lake(_, _) and any landform in landforms { identical(landform, lake) }
+}
+
 fn still_waters(landforms: [Landform]) -> List<Pool> {
+  claim every pool in result {
+    if pool.lake is some(lake) { is_lake_among(landforms, lake) }
+  }
+
   landforms.flat_map(landform => match landform.form {
     :lake(center, radius) => [Pool { center, radius, lake: landform }]
     :kettles(places) => List.filled_by(places.size, i => {
@@ -94,6 +126,11 @@ fn still_waters(landforms: [Landform]) -> List<Pool> {
 // How far into the water a pixel is. It's negative on land.
 pub fn Water.wetness(self, column: Int, row: Int) -> F64 {
   claim if result > waterline { @watershed.may_be_wet(Pixel { column, row }) }
+
+  // Only a river crosses a gift's island.
+  claim if result > waterline and @island.get(column, row) >= 0.5 {
+    @river.get(column, row) > waterline
+  }
 
   lake_or_brook = max(@lake.get(column, row), @brook.get(column, row) * steepness)
   level = max(@river.get(column, row), min(lake_or_brook, -@island.get(column, row)))
@@ -143,6 +180,8 @@ fn Water.flood(edit self, pool: Pool, others: [Pool], roughness: Grid) -> Pixel 
 // Gives one brook to these lakes, which share their water. They may have been given to a far river,
 // by way of other pools, so the nearest river is tried as well.
 fn Water.drain(edit self, lakes: [Lake], survey: Survey, obstacles: [Obstacle]) {
+  claim identical(self, old self) or @adds_brooks_to(old self, lakes)
+
   var best = @with_brook(lakes, survey, obstacles)
   heart = lakes[0].heart
   if survey.nearest_basin(heart) is some(nearest) and @basin_at(heart) != nearest {
@@ -157,6 +196,19 @@ fn Water.drain(edit self, lakes: [Lake], survey: Survey, obstacles: [Obstacle]) 
   if take best is some(drained) { self = drained.water }
 }
 
+// Only these lakes have gained brooks, all are unbroken, and no lake, river or island has been
+// reshaped.
+spec fn Water.adds_brooks_to(self, earlier: Water, lakes: [Lake]) -> Bool {
+  identical((@lake, @river, @island), (earlier.lake, earlier.river, earlier.island))
+    and identical(@watershed.meeting, earlier.watershed.meeting)
+    and @brooks.size > 0
+    and every brook in @brooks {
+      @is_unbroken(brook)
+        and ((any older in earlier.brooks { identical(older.lake, brook.lake) })
+          or any lake in lakes { identical(lake.landform, brook.lake) })
+    }
+}
+
 fn Water.is_running_at(self, pixel: Pixel) -> Bool {
   max(@river.get(pixel.column, pixel.row), @brook.get(pixel.column, pixel.row)) > waterline
 }
@@ -165,13 +217,16 @@ data Drained { water: Water, cost: F64 }
 
 // Each course is tried on a copy of the water, which is only kept if every brook is unbroken.
 fn Water.with_brook(self, lakes: [Lake], survey: Survey, obstacles: [Obstacle]) -> Drained? {
+  claim if result is some(drained) { drained.water.adds_brooks_to(self, lakes) }
+
   basin = try @basin_at(lakes[0].heart)
   plan = try survey.plan(self, lakes[0], basin, Chart(@watershed, basin, obstacles))
   for course in plan.courses {
     var trial = self
     trial.run_brook(course, basin)
-    trial.brooks.extend(lakes.map(lake => Brook(lake.landform, course, self)))
-    if trial.brooks.all(brook => trial.carries(brook)) {
+    brook = Brook(lakes[0].landform, course, self)
+    trial.brooks.extend(lakes.map(lake => Brook { ..brook, lake: lake.landform }))
+    if trial.brooks.all(it => trial.carries(it)) {
       return Drained { water: trial, cost: plan.cost }
     }
   }
@@ -194,12 +249,20 @@ fn Water.run_brook(edit self, course: [Point], basin: Basin) {
   })
 }
 
-// The brook's bed is wet all the way, from a lake's water to a river's.
 fn Water.carries(self, brook: Brook) -> Bool {
-  (source, mouth) = (brook.bed.first() else return false, brook.bed.last() else return false)
-  @lake.get(source.column, source.row) > waterline
-    and @river.get(mouth.column, mouth.row) > waterline
-    and brook.bed.all(pixel => @is_wet_at(pixel))
+  claim result == @is_unbroken(brook)
+
+  var last = brook.bed.first() else return false
+  if not (@lake.get(last.column, last.row) > waterline) { return false }
+  for i, pixel in brook.bed {
+    invariant last == brook.bed[max(i - 1, 0)]
+
+    is_beside = (pixel.column - last.column).abs() <= 1 and (pixel.row - last.row).abs() <= 1
+    if not (is_beside and @is_wet_at(pixel)) { return false }
+    last = pixel
+  }
+
+  @river.get(last.column, last.row) > waterline
 }
 
 fn Water.run_river(edit self, course: [Point], basin: Basin, first_width: F64, last_width: F64) {

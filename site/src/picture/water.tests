@@ -76,8 +76,12 @@ fn Water.expect_true_brooks(self, landforms: [Landform], rivers: Rivers) {
     spot = @open_water_near(center)
     lakes.push(spot)
     expect after[pixel(spot)]
-    expect @brooks.any(brook => brook.lake == landform) == not before[pixel(spot)]
-    if not before[pixel(spot)] { stranded += 1 }
+    own = @brooks.first_where(brook => brook.lake == landform)
+    expect (own is none) == before[pixel(spot)]
+    if own is some(brook) {
+      expect without.swum_from([spot])[pixel(brook.course[0])]
+      stranded += 1
+    }
   }
 
   expect @brooks.size == stranded
@@ -93,7 +97,6 @@ fn Water.expect_true_brooks(self, landforms: [Landform], rivers: Rivers) {
   }
 
   for brook in @brooks {
-    expect in_lakes[pixel(brook.course[0])] and not before[pixel(brook.course[0])]
     expect brook.course.all(place => after[pixel(place)])
     expect @river.at(brook.course[brook.course.size - 1]) > 0.0
   }
