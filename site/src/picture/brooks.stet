@@ -83,7 +83,7 @@ pub fn Survey.nearest_basin(self, pixel: Pixel) -> Basin? {
 }
 
 // Two courses along one way. The second is plainer, but never cuts a corner.
-pub data Plan { courses: List<List<Point>>, cost: F64 }
+pub data Plan { basin: Basin, courses: List<List<Point>>, cost: F64 }
 
 // The cheapest way from a lake's shore to the basin's river.
 pub fn Survey.plan(self, water: Water, lake: Lake, basin: Basin, chart: Chart) -> Plan? {
@@ -100,7 +100,7 @@ pub fn Survey.plan(self, water: Water, lake: Lake, basin: Basin, chart: Chart) -
     @from_shore(lake, upper + lower)
   })
 
-  Plan { courses, cost: way.cost }
+  Plan { basin, courses, cost: way.cost }
 }
 
 fn Survey.share(self, water: Water, place: Point) -> F64 {

@@ -3,7 +3,7 @@ import /site/src/rules/geometry { Point, mix }
 import /site/src/rules/landscape { Landform }
 import /site/src/rules/meltwater { Basin, Rivers }
 import /site/src/rules/stones { Stone }
-import ./brooks { Brook, Lake, Survey }
+import ./brooks { Brook, Lake, Plan, Survey }
 import ./chart { Chart, Obstacle }
 import ./drainage { Pool, Shore }
 import ./ground { raise }
@@ -182,18 +182,20 @@ fn Water.flood(edit self, pool: Pool, others: [Pool], roughness: Grid) -> Pixel 
 fn Water.drain(edit self, lakes: [Lake], survey: Survey, obstacles: [Obstacle]) {
   claim identical(self, old self) or @adds_brooks_to(old self, lakes)
 
-  var best = @with_brook(lakes, survey, obstacles)
-  heart = lakes[0].heart
-  if survey.nearest_basin(heart) is some(nearest) and @basin_at(heart) != nearest {
-    var ceded = copy self
-    if ceded.watershed.hand_over(heart, nearest, pixel => @is_running_at(pixel))
-        and ceded.with_brook(lakes, survey, obstacles) is some(other)
-        and other.cost < (best?.cost else F64.infinity()) {
-      best = other
+  lake = lakes[0]
+  basin = @basin_at(lake.heart) else return
+  plan = survey.plan(self, lake, basin, Chart(@watershed, basin, obstacles)) else return
+  if survey.nearest_basin(lake.heart) is some(nearest) and nearest != basin {
+    var ceded = copy @watershed
+    if ceded.hand_over(lake.heart, nearest, pixel => @is_running_at(pixel))
+        and survey.plan(self, lake, nearest, Chart(ceded, nearest, obstacles)) is some(other)
+        and other.cost < plan.cost
+        and @try_brook(lakes, other, ceded) {
+      return
     }
   }
 
-  if take best is some(drained) { self = drained.water }
+  _ = @try_brook(lakes, plan, none)
 }
 
 // Only these lakes have gained brooks, all are unbroken, and no lake, river or island has been
@@ -213,25 +215,23 @@ fn Water.is_running_at(self, pixel: Pixel) -> Bool {
   max(@river.get(pixel.column, pixel.row), @brook.get(pixel.column, pixel.row)) > waterline
 }
 
-data Drained { water: Water, cost: F64 }
+// Carves the first of a plan's courses that leaves every brook unbroken, and says whether one did.
+// If the lakes have to change their basin for it, `ceded` is the watershed in which they have.
+fn Water.try_brook(edit self, lakes: [Lake], plan: Plan, ceded: Watershed?) -> Bool {
+  proved require if ceded is some(it) { identical(it.meeting, @watershed.meeting) }
+  claim if result { @adds_brooks_to(old self, lakes) } else { identical(self, old self) }
 
-// Each course is tried on a copy of the water, which is only kept if every brook is unbroken.
-fn Water.with_brook(self, lakes: [Lake], survey: Survey, obstacles: [Obstacle]) -> Drained? {
-  claim if result is some(drained) { drained.water.adds_brooks_to(self, lakes) }
-
-  basin = try @basin_at(lakes[0].heart)
-  plan = try survey.plan(self, lakes[0], basin, Chart(@watershed, basin, obstacles))
   for course in plan.courses {
-    var trial = self
-    trial.run_brook(course, basin)
+    earlier = (@brook, @watershed, @brooks)
+    if ceded is some(watershed) { @watershed = watershed }
+    @run_brook(course, plan.basin)
     brook = Brook(lakes[0].landform, course, self)
-    trial.brooks.extend(lakes.map(lake => Brook { ..brook, lake: lake.landform }))
-    if trial.brooks.all(it => trial.carries(it)) {
-      return Drained { water: trial, cost: plan.cost }
-    }
+    @brooks.extend(lakes.map(lake => Brook { ..brook, lake: lake.landform }))
+    if @brooks.all(it => @carries(it)) { return true }
+    (@brook, @watershed, @brooks) = earlier
   }
 
-  none
+  false
 }
 
 // Its width goes by the river's at its mouth, up to a limit.
