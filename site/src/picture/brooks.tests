@@ -1,3 +1,4 @@
+import math
 import /site/src/rules/chronicle { Deed, Who }
 import /site/src/rules/courtship { Courtship }
 import /site/src/rules/improviser { whole_film }
@@ -145,4 +146,21 @@ test "in whole films, brooks take short ways, and as a rule run to the nearest r
   }
 
   expect count > 100 and to_nearest * 100 >= count * 95
+}
+
+test "a brook finds the gap in a ring of islands, and a lake that's quite walled in has none" {
+  set_time_limit(120s)
+  (lake, gifts) = (point(560.0, 600.0), each(11, 12))
+  ring = List.filled_by(gifts, i => {
+    way = geometry.at_angle(F64(i) * math.tau / 12.0)
+    foot = lake + point(way.x, way.y * slant) * 56.0
+    (Who.she, foot, Deed.gave(foot))
+  })
+
+  chronicle = chronicle_of(ring + [(Who.he, lake, Deed.hesitated(150))])
+  water = Water(landscape.survey(chronicle), meltwater.rivers(chronicle), ground.roughness())
+  expect water.brooks.size == 12 - gifts
+  expect ring.all(
+    ((_, foot, _)) => water.brook.at(foot) < 0.0 and not water.is_wet_at(pixel_at(foot))
+  )
 }
