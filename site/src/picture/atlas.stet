@@ -28,7 +28,9 @@ fn footprint(landform: Landform) -> Footprint {
   }
 }
 
-fn brook_footprint(brook: Brook) -> Footprint { around(brook.overland, 8.0) }
+const brook_reach = 8.0
+
+fn brook_footprint(brook: Brook) -> Footprint { around(brook.overland, brook_reach) }
 
 // A brook is part of its lake.
 fn footprints(entry: Entry, brooks: [Brook]) -> List<Footprint> {
@@ -55,8 +57,6 @@ fn Footprint.distance_to(self, place: Point) -> F64 {
   least
 }
 
-fn Footprint.has(self, place: Point) -> Bool { @distance_to(place) <= @reach }
-
 fn Footprint.enters(self, area: Area) -> Bool {
   @lines.any(((from, _)) => offset_from(from, from, area.nearest(from)).length() < @reach)
 }
@@ -69,8 +69,13 @@ pub fn entry_at(entries: [Entry], place: Point, brooks: [Brook] = []) -> Int? {
     return entry.number
   }
 
-  // Where a brook is shared, it stands for the lake that's last on it.
-  brook = brooks.filter(it => brook_footprint(it).has(place)).min_by(it => it.bed.size)
+  // At a lake, only the brook's very water counts. A shared one stands for the last lake above.
+  is_at_lake = top?.landform.form is some(:lake(_, _))
+  brook = brooks
+      .filter(
+        it => brook_footprint(it).distance_to(place) <= if is_at_lake { 3.0 } else { brook_reach }
+      )
+      .min_by(it => it.bed.size)
     else return top?.number
   entries.first_where(entry => entry.landform == brook.lake)?.number
 }
