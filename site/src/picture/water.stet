@@ -1,12 +1,12 @@
 // All the water on the finished map, a pixel at a time.
-import /site/src/rules/geometry { Point, mix }
+import /site/src/rules/geometry { Point, mix, point }
 import /site/src/rules/landscape { Landform }
 import /site/src/rules/meltwater { Basin, Rivers }
 import /site/src/rules/stones { Stone }
 import ./brooks { Brook, Lake, Plan, Survey }
 import ./chart { Chart, Obstacle }
 import ./drainage { Pool, Shore }
-import ./ground { raise }
+import ./ground { raise, slant }
 import ./noise { scatter }
 import ./raster { Grid, column_at, row_at }
 import ./watershed { Pixel, Watershed, are_near, pixel_at }
@@ -234,18 +234,19 @@ fn Water.try_brook(edit self, lakes: [Lake], plan: Plan, ceded: Watershed?) -> B
   false
 }
 
-// Its width goes by the river's at its mouth, up to a limit.
+// Its width goes by the river's at its mouth, up to a limit. It isn't foreshortened as a river is,
+// or it would be too faint running across the picture, and too like the river running down it.
 fn Water.run_brook(edit self, course: [Point], basin: Basin) {
   mouth = course[course.size - 1]
   var width = 0.0
   for row in row_at(mouth.y - 4.0)..=row_at(mouth.y + 4.0) {
     for column in column_at(mouth.x - 4.0)..=column_at(mouth.x + 4.0) {
-      width = max(width, min(@river.get(column, row) * 0.6, 2.4))
+      width = max(width, min(@river.get(column, row) * 0.43, 1.8))
     }
   }
 
-  pour(edit @brook, edit @watershed, basin, course, width + 12.0, (_, offset) => {
-    width - offset.length()
+  pour(edit @brook, edit @watershed, basin, course, width + 16.0, (_, offset) => {
+    width - point(offset.x, offset.y * slant).length()
   })
 }
 
