@@ -136,11 +136,12 @@ pub fn Chart.smoothed(self, way: [Point], share: fn(Point) -> F64) -> List<Point
   line
 }
 
-// Where there's room, a brook winds like a river of half the size.
+// Where there's room, a brook winds like a river of half the size, or less if it's short.
 pub fn Chart.winding(self, line: [Point]) -> List<Point> {
   line.chunks_by(place => @going_at(place) == :open).flat_map(part => {
-    if part.size < 8 or @going_at(part[0]) != :open { return part.list() }
-    bends = courses.meandering(part.map(place => place * 2.0)).map(place => place / 2.0)
+    if part.size < 4 or @going_at(part[0]) != :open { return part.list() }
+    zoom = max(2.0, 24.0 / F64(part.size))
+    bends = courses.meandering(part.map(place => place * zoom)).map(place => place / zoom)
     [part[0]] + bends + [part[part.size - 1]]
   })
 }

@@ -49,3 +49,9 @@ test "a brook that's hemmed in leaves by cramped ground, and not by barred" {
   course = course_over(Watershed(none), ring)
   expect ring.all(it => course.all(place => ground.distance(it.center, place) > it.barred - 3.0))
 }
+
+test "even a short brook has a bend, in proportion" {
+  line = List.filled_by(7, i => point(100.0 + 3.2 * F64(i), 500.0))
+  swings = Chart(Watershed(none), :his, []).winding(line).map(place => (place.y - 500.0).abs())
+  expect swings.max() is some(widest) and 1.5 < widest < 4.0
+}
