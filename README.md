@@ -96,12 +96,22 @@ These are only tested, mostly by an onlooker who works out whole films' wishes a
 - With a touch, both end at that point, the joined river starts there, and every other point of the three is in its own part of the map.
 - If the touch is between y = 300 and y = 720, the two start on their own mountains, and the joined one leaves the picture. That every touch is in that band is only tested.
 
-All the carved water, lakes and ponds included, belongs to one of those three rivers. It's proved that two rivers' waters always have at least three dry pixels between them, except within 16 units of the first touch along each axis. That holds because each pixel is checked as it's carved, and is left dry if it would break the rule. The proof doesn't say that any water is carved, or that it's given to the right river. So these are only tested, by following the wet pixels of whole films and of chains and rings of lakes:
+All the carved water, lakes, brooks and ponds included, belongs to one of those three rivers. It's proved that two rivers' waters always have at least three dry pixels between them, except within 16 units of the first touch along each axis. That holds because each pixel is checked as it's carved, and is left dry if it would break the rule. The proof doesn't say that any water is carved, or that it's given to the right river. So these are only tested, by following the wet pixels of whole films and of chains and rings of lakes:
 
 - Each river is unbroken, they do join at a touch, and each hesitation and iceberg leaves its water.
 - The land between two rivers' waters is too wide for a hop of 8 units, except within 60 of the touch.
 
-**A brook is unbroken water from its lake to its river, and every brook comes from a stranded lake.** So a map with no stranded lake has none. A brook never joins two rivers' waters, cuts through a gift's island or has a tree in it.
+**A brook is unbroken water from its lake to its river, and every brook comes from a stranded lake.** It's proved that:
+
+- Each brook has a line of touching wet pixels, from still water to a river's. That holds because it's checked as each brook is carved, and a broken one is undone.
+- Each brook belongs to one of the map's lakes or tarns, and never to a pond. A map that has no brooks on record has none carved.
+- Carving a brook reshapes no lake, river or island, and no water but a river's crosses a gift's island.
+
+The proofs don't say that any lake gets a brook. So these are only tested, by following the wet pixels of whole films and of made-up maps:
+
+- Just the stranded lakes get one, it starts in that lake's own water, and the ponds stay stranded.
+- It's short, winds, is thinner than its river and of the same color, and has no tree in it. At least 19 in 20 run to the nearest river.
+- The thaw uncovers it, it's on the postcard and on a phone, and it's named and lit with its lake.
 
 **A name on the map points at the kind of landform that it names.** Each kind is given a few places where it shows, by looking at the carved pixels and at what stands on them. It's proved that each name's line ends at one of that landform's own places, and that each name has passed the checks for covering another name, another's line, a gift or the meeting, and for crossing lines. These are only tested, on whole films and on crowds of long names:
 
@@ -120,7 +130,7 @@ Her answers, the six centuries, the words and the painting are only tested. Of 2
 - Gardens and crags are painted over the water, so a crag can stand in a lake. A gift, a boulder or a crag can hide part of a garden. Boulders don't collide with each other.
 - Where landforms overlap, pointing names the one on top. One that's drowned can still be chosen from the list.
 - The list has four wordings for each kind of journey, hesitation and sway, and his, hers and theirs each take them in turn.
-- The map letters one each of the meeting, her gift, a garden, his lake, her tarn, their lake, a valley, moraines, ponds, an esker and a crag, and drops the last of those first if there's no room. Of each kind it takes the earliest that shows and has room. A pond or a tarn that lies within another's lake doesn't show. Names keep off the glaciers' faces too.
+- The map letters one each of the meeting, her gift, a garden, his lake, her tarn, their lake, a valley, moraines, ponds, an esker and a crag, and drops the last of those first if there's no room. Of each kind it takes the earliest that shows and has room. A pond or a tarn that lies within another's lake doesn't show. Names keep off the glaciers' faces too, and would rather not lie across a brook.
 - A rush wipes out a sway that's half done. A lunge that's called off in time counts as a stroke, and so does hurrying toward her from too far off to frighten her.
 - Cards that give advice, such as "To sway, lead him to and fro.", show whether or not he has swayed.
 - Only her answering lingers leave tarns. Waiting for him doesn't.
@@ -128,6 +138,10 @@ Her answers, the six centuries, the words and the painting are only tested. Of 2
 - Even in a rush he stops short of her. If she's willing and he's already within about 30 units, he has no room to rush, and the step is a touch.
 - A second rush starts the six centuries again, and the thaw can cut them short. If she was already up her mountain, within 120 units of her refuge, the ridges lie just below her, and such retreats share them. Otherwise they're a ninth of her way apart. A lake can drown a ridge, as it can any other landform.
 - A lake is kept too small to reach both rivers, down to a radius of 12 units. A chain of lakes from one river to another is broken by a strip of land, where two hesitations were farthest apart. If even those two were within about 20 units, the strip may cover their very spots, with their water on either side.
+- A lake reaches a river if wet pixels lead there from its deepest part, even through other lakes or ponds, or where two shores barely touch.
+- A brook goes around gifts and other rivers' waters, and if it can, around ponds and boulders. It takes no notice of gardens, crags or ridges. It runs to a farther river if the way to the nearest is blocked, or if it can share another's brook. A pond that overlaps a stranded lake is drained with it.
+- A lake that gifts' islands wall in on every side has no brook, since one would have to cut through them. No whole film has had one.
+- A brook is lost in any lake that it runs through, so pointing there names that lake. Where it's shared, it names the last lake above.
 - A gift that stands in a lake has an island, and a small lake grows to show around it.
 - If they're near each other after year 9,940, and haven't touched, both draw back a little, even if she's willing. Otherwise their weight could carry them together in the thaw. So a last step has to begin by about year 9,860.
 - She wishes, and a wish lapses, at the end of a year. So a deed in the year that she wishes is too early, and one in the wish's 1,000th year is in time. A sway may begin before the wish.
@@ -143,7 +157,7 @@ Her answers, the six centuries, the words and the painting are only tested. Of 2
 | In site/src | |
 |-|-|
 | rules/ | The film as plain values, with most of the claims. Start at courtship.stet, and then read landscape.stet. marriage.stet and wishes.stet have their life after the touch. history.stet says what makes a chronicle true. |
-| picture/ | The drawing. scene.stet puts a frame together, sights.stet and lettering.stet place the names, and water.stet and watershed.stet have the claims about the carved water. |
+| picture/ | The drawing. scene.stet puts a frame together, sights.stet and lettering.stet place the names, and water.stet and watershed.stet have the claims about the carved water. brooks.stet and chart.stet propose the brooks' courses. |
 | words/ | The title cards, and the landforms' names. |
 | music/ | The score and the piano. |
 | the rest | The page's state and views. projector.stet has the clock. |
