@@ -40,7 +40,9 @@ At the end, point at a landform to read how it got there, or save the picture as
 
 ## The rules that it keeps
 
-The picture is 1,280 units wide. Below, "whole films" are played by a seeded improviser, who waits, sways, creeps, hurries and sometimes does what she wishes.
+The picture is 1,280 units wide. A glacier's "snout" is its front end, and the couple's "front" is midway between their snouts. The "lead" is where the player is leading him. "Whole films" are tests in which a seeded improviser waits, sways, creeps, hurries and sometimes does what she wishes.
+
+The proofs are about movements, records and where the water may lie. None says that a landform can be seen: all the painting is only tested. REVIEWS.md has two known bugs, which are mentioned below.
 
 **Both glaciers stay attached to their peaks.** It's proved that each one's middle line always starts at its own peak and stays in the picture. That the body never stretches apart is only tested, in every year of whole films: alone, as a couple and in the thaw.
 
@@ -49,20 +51,21 @@ The picture is 1,280 units wide. Below, "whole films" are played by a seeded imp
 **Every landform comes from something that happened.** What the glaciers do is recorded in a chronicle. It's proved that:
 
 - The chronicle starts empty, a year only adds to it, and the thaw adds nothing.
-- In any film, each event is at a place where that glacier's snout really was, in the event's year or while the deed lasted. A journey's every point is one that the snout passed, and it's dated by its first stride. A retreat's every point is one that her snout passed in it. A pushed boulder was within his reach in that year, or after the touch, within his or hers.
-- Each journey begins where the last one ended, so no ground is skipped. That leaves out her retreats, and the moments of the touch and the ending.
+- Each event is recorded where that glacier's snout really was, in that year or while the deed lasted. A journey or a retreat has only points that the snout passed. A pushed boulder was within his reach, or after the touch, within his or hers.
+- Each journey begins where the last one ended, so no ground is skipped, except at a retreat, the touch or the ending.
 - There's exactly one landform for each event, of the right kind and at the event's own places. So each recorded hesitation is a lake, each recorded approach is a valley, each granting is a garden and each tiff is a crag.
-- A retreat has a ridge for each whole century, or one if it was shorter. Unless she was already up her mountain, each ridge is placed at a spot that her snout passed in that retreat.
+- A recorded retreat has a ridge for each whole century, and at least one. Unless she was already up her mountain, each ridge is placed at a spot that her snout passed in that retreat.
 
-Apart from the touch and a granting, the proofs don't say that a deed reaches the chronicle, or that its landform can be seen. So these are only tested:
+Only the touch and a granted wish are proved to reach the chronicle. A retreat, a linger or a sway of hers that's cut short within 40 years doesn't reach it, and leaves nothing. These are only tested:
 
 - Each gesture is recognized for what it is, and none of his hesitations, journeys, zigzags, pushes or rushes is left out, nor any of the couple's lingers, pushes or tiffs.
-- Where stones and icebergs end up, how large a lake is, and that a retreat's ridges curve around their spots, apart from each other and clear of her ice. So is telling whether she was already up her mountain.
+- Where stones and icebergs end up, and how large a lake is.
+- Whether she was already up her mountain, and that a retreat's ridges are apart from each other and clear of her ice.
 - The landforms are carved into the picture, and pointing names the kind that shows there.
 
-**Only a to and fro that the player leads is a sway.** It's proved that the code that looks for sways finds none, however he's thrown about, if the only lead that it's ever shown keeps still. These are only tested:
+**Only a to and fro that the player leads is a sway.** It's proved that no sway is found, however he's thrown about, if the lead has never moved. These are only tested:
 
-- It's shown the player's lead, and a pointer that comes to rest later in a film makes no sway either.
+- The code that looks for sways is given the player's real lead, and a pointer that comes to rest later in a film makes no sway either.
 - Rushing, recoiling, giving way to her and halting in a tiff never count toward a sway.
 - A sway that's led does count, by key or by pointer, alone or as a couple.
 
@@ -76,14 +79,15 @@ Apart from the touch and a granting, the proofs don't say that a deed reaches th
 
 **There's one garden for each granted wish, and only what she asked for grants it.** It's proved that:
 
-- In any year of a film, a granting is cued if and only if one garden is recorded. That takes an open wish, and closes it. A wish can otherwise close only in a tiff, or in the year that it runs out.
+- Granting a wish ends it and records exactly one garden, and nothing else records one. A wish can otherwise end only in a tiff, or in the year that it runs out.
 - A dance's garden comes in a year in which a sway is recorded, and a boulder's in a year in which a push is. A picnic's comes with their front within 50 units of the spot.
-- Whatever the code that keeps her wishes is shown, year by year, it grants one at most once, within 1,000 years of her asking and with no tiff between. For a picnic, it was shown 150 years running of keeping still within 50 units, all after she asked. It never passes over a sway or a push that she's waiting for.
+- A wish is granted at most once, within 1,000 years of her asking, and with no tiff between.
+- Going by what's reported of the couple each year, a picnic takes 150 years running of keeping still within 50 units, all after she asked. A reported sway or push always grants the wish that's waiting for it.
 - A picnic's spot is on the couple's ground, 120 to 180 units from their front.
 
 These are only tested, mostly by an onlooker who works out whole films' wishes and tiffs from where the ice went:
 
-- That code is shown what the couple really did, once in each year, and a picnic that's earned is granted.
+- Those reports say what the couple really did, and a picnic that's earned is granted.
 - The wishes come in the right years and order, and a tiff comes after 150 years of hurrying.
 - Every wish can be granted at a creep, and she passes over the boulder only when none is in easy reach.
 - The bubble, the blanket, her flowers, the gardens and the crags are drawn, and the last two change no water.
@@ -98,30 +102,32 @@ These are only tested, mostly by an onlooker who works out whole films' wishes a
 
 All the carved water, lakes, brooks and ponds included, belongs to one of those three rivers. It's proved that two rivers' waters always have at least three dry pixels between them, except within 16 units of the first touch along each axis. That holds because each pixel is checked as it's carved, and is left dry if it would break the rule. The proof doesn't say that any water is carved, or that it's given to the right river. So these are only tested, by following the wet pixels of whole films and of chains and rings of lakes:
 
-- Each river is unbroken, they do join at a touch, and each hesitation and iceberg leaves its water.
-- The land between two rivers' waters is too wide for a hop of 8 units, except within 60 of the touch.
+- Each river is unbroken, and they do join at a touch.
+- Each hesitation and iceberg leaves its water. That has a known bug: one in the fork just below the meeting can be left dry.
+- The land between two rivers' waters is more than 8 units wide, except within 60 of the touch.
 
 **A brook is unbroken water from its lake to its river, and every brook comes from a stranded lake.** It's proved that:
 
 - Each brook has a line of touching wet pixels, from still water to a river's. That holds because it's checked as each brook is carved, and a broken one is undone.
 - Each brook belongs to one of the map's lakes or tarns, and never to a pond. A map that has no brooks on record has none carved.
-- Carving a brook reshapes no lake, river or island, and no water but a river's crosses a gift's island.
+- Carving a brook changes no lake's, river's or island's outline, and no water but a river's crosses a gift's island.
 
-The proofs don't say that any lake gets a brook. So these are only tested, by following the wet pixels of whole films and of made-up maps:
+The proofs don't say that any lake gets a brook, or that a lake keeps its water when it does. So these are only tested, by following the wet pixels of whole films and of made-up maps:
 
-- Just the stranded lakes get one, it starts in that lake's own water, and the ponds stay stranded.
+- Each stranded lake gets one, and no other lake does. That has a known bug: a lake just above the meeting can be left without one.
+- The lake still has its water, its brook starts in that water, and the ponds stay stranded.
 - It's short, winds, is thinner than its river and of the same color, and has no tree in it. At least 19 in 20 run to the nearest river.
 - The thaw uncovers it, it's on the postcard and on a phone, and it's named and lit with its lake.
 
-**A name on the map points at the kind of landform that it names.** Each kind is given a few places where it shows, by looking at the carved pixels and at what stands on them. It's proved that each name's line ends at one of that landform's own places, and that each name has passed the checks for covering another name, another's line, a gift or the meeting, and for crossing lines. These are only tested, on whole films and on crowds of long names:
+**A name on the map points at the kind of landform that it names.** Each kind is given a few places where it shows, by looking at the carved pixels and at what stands on them. It's proved that each name's line ends at one of that landform's own places. It's also proved that each name has passed these checks: it covers no other name, line, gift or meeting, and its line crosses no other. These are only tested, on whole films and on crowds of long names:
 
 - A landform really shows at the places that were found for it.
 - Those checks are right, and no name runs off the picture.
 - Each kind that shows is lettered if there's room, and the meeting, her gift and a garden are kept longest.
 
-**Names can be read on a phone.** It's proved that the size that's chosen for any width of picture comes to 11 CSS pixels or more. That the page measures the picture, and letters it at that size, is only tested, in windows from 320 wide. So is that the ending's cards keep off both faces.
+**Names can be read on a phone.** It's proved that, for any width of picture, the lettering's chosen size is 11 CSS pixels or more. That the page measures the picture, and letters it at that size, is only tested, in windows from 320 wide. So is that the ending's cards keep off both faces.
 
-Her answers, the six centuries, the words and the painting are only tested. Of 24 mistakes that were once planted in the page, its tests caught 23, and the other changed nothing. The postcard is decoded and compared with the screen, and its lettering is checked by the length of each word. The piano's notes are tested, but nobody has listened to it.
+Her answers, the six centuries and the words are only tested. Of 24 mistakes that were once planted in the page, its tests caught 23, and the other changed nothing. The postcard is decoded and compared with the screen, and its lettering is checked by the length of each word. The piano's notes are tested, but nobody has listened to it.
 
 ## Choices where the brief is silent
 
