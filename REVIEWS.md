@@ -26,7 +26,7 @@ Two bugs, both rare, and both beside the meeting of the rivers. The inputs use t
 - **A lake can look stranded, and count as reaching its river.** In `whole_film(21)`, an unbroken dark shoreline parts Lake Um, at (785, 376), from the river, and it has no brook. README.md allows that. About one map in six had such a lake (106 of 600).
 - **They can have a tiff with a white thread.** A lead that's kept 155 to 165 units ahead of the couple for 300 years makes one, and leaves a crag. The thread turns red only from about 168, so the player gets no red warning.
 - **A retreat of under 40 years leaves no moraines.** With glacier 1, keep still until year 9,700, and then point at her. He rushes in 9,966, and the list has his ponds but not her retreat. README.md promised a ridge for any short retreat.
-- **A gift can stand in a river, and hide the meeting.** One stood in a river in 73 of 1,500 films. In one film of 600 it covered the meeting, whose name was then left off the map.
+- **A gift can stand in a river, and hide the meeting.** One stood in a river in 66 of 1,500 films. In one film of 600 it covered the meeting, whose name was then left off the map.
 - **A reload, "Court her again" and "Court another" discard the film without asking,** as README.md says. Only a postcard survives.
 
 ### What I tried, and found right
