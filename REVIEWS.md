@@ -37,3 +37,46 @@ Two bugs, both rare, and both beside the meeting of the rivers. The inputs use t
 - On the page: seeds that are negative, huge, blank or not numbers; the keys; a finger at 390 by 800; pausing in the film and in the thaw; skipping while paused, and twice; the list and Escape; courting again with the piano on; and saving a postcard twice, with "Court another" straight after.
 
 I didn't try a real phone or another browser, or listen to the piano.
+
+## 2027-01-08, second review, at 9e04e34
+
+The first review looked hardest at the water, so this one looked at the courtship, the list's stories and the page. It found three more bugs. I saw each on the built page in Chromium, with real key and pointer events. A second is 60 years. The two bugs above are still open.
+
+### Bugs
+
+**1. The list can date a valley thousands of years before it was made.**
+
+- Input: glacier 1. Begin, hold Right for 30 years, and let go. Keep still until year 5,000. Then hold Right for 600 years, and skip to the thaw.
+- Right answer: the long valley is from about year 5,000, and is listed after the lake where he waited. Until then he had moved 16 units, and README.md says that less than about 20 isn't a journey.
+- What it did: its entry and its card say "Hopeful Valley. In the year 28, he came toward her." It's listed before "Lake Um. In the year 45, he hesitated here for 4,958 years."
+- It's common, and happens to her too. In 236 of `whole_film(0)` to `whole_film(299)`, some journey had hardly begun 300 years after its date. In 37 that was over 1,000 years, and the worst was 3,125. The claims allow it, since they tie the date only to a journey's first 10 units.
+
+**2. She can walk into him while he keeps still, and that's their touch.**
+
+- Input: glacier 3. Hold Down, Up, Down and Up for 50 years each, and keep still for 300. Do that eight times. In year 4,000 the card says "The last step is his. Gently." Hold Right for 90 years, which leaves him far short of her, and let go.
+- Right answer: she comes to his side and waits. README.md says "she comes to his side, and the last step is his". A player who stops short hasn't chosen to touch, and can't undo it.
+- What it did: he stood still from year 4,105, and she kept coming until they touched in 4,668. The list has him hesitating for all 564 of those years.
+- In 7 of the 199 touches in those 300 whole films, he had been still for 60 years or more.
+
+**3. A rush can frighten her and win her at once.**
+
+- Input: `var film = Courtship(1)`, `woo(edit film)`, `coax(edit film, point(480.0, 705.0), 1500)`, `hold(edit film, point(545.0, 705.0), 200)` and `hold(edit film, point(1000.0, 400.0), 60)`. So she's willing, he's close by and below her, and the pointer jumps past her. On the page I wooed her with the keys, and got the same years.
+- Right answer: either a rush or a touch. SPEC.md says that after a rush "she retreats for six centuries". README.md says "Even in a rush he stops short of her", and "They touch only when she's willing".
+- What it did: he shed four icebergs in year 6,218, to "It was all too sudden. Parts of him fell off." In 6,221 they touched, though she was frightened and no longer willing, and they flowed on as a couple. The list has The Blunder Ponds and then the meeting, with no retreat.
+- It happened in 7 of 1,024 touches by a player who lunges at her from all sides.
+
+### For the owner to decide
+
+- **A slow sway counts for nothing, and so does a quick one.** Holding Right and Left by turns for 2,000 years left 15 eskers, his and hers, at 60 years a stroke. It left none at 200 years (3.3 seconds), or at 25. The limits look deliberate, but no card gives them, and README.md says "A sway that's led does count".
+- **On a short phone the page opens scrolled past the picture.** At 375 by 553, 375 by 635 and 360 by 640, no part of the glaciers shows until Begin is pressed, though the card says "You are the glacier on the left."
+- **A second finger's tap drops the lead.** He stopped, though the first finger was still held down in front of him.
+- **The couple's discs can part just after the touch,** though README.md says that their ice always meets. That happened in 7 of the 1,024 touches, for up to 42 years. I saw it only in the rules, and didn't look for a gap in the picture.
+
+### What I tried, and found right
+
+- In 9,000 films, the lunging player wooed her from the corners and elsewhere, and then used the keys, Shift and the pointer. She was willing at every touch but those of bug 3, every touch was between y = 360 and y = 660, and an arrow without Shift never made a tiff.
+- In the 300 whole films, both glaciers were back up their mountains by the end of the thaw.
+- A map with 26 lakes and several brooks took 2.5 seconds to carve, and a plain one 1.3. Over eight films in a row, the page's JavaScript heap stayed under 5 MB.
+- The ending didn't scroll sideways in six windows, from 320 by 568 to 2,560 by 1,080. A double tap on Begin neither paused nor skipped the film, at ten phone sizes.
+
+I didn't try a real phone or another browser, or listen to the piano.
