@@ -1,7 +1,9 @@
+import /site/src/words/gazetteer
+import ./contact
 import ./courtship { Courtship }
 import ./geometry { at_angle }
 import ./landscape
-import ./players { beats, coax, hold, play_out, stroll, touch, wedded, woo }
+import ./players { beats, coax, hold, hold_key, play_out, stroll, touch, wedded, woo }
 
 test "every temperament can be won with thousands of years to spare" {
   var film = Courtship(each(0..12))
@@ -21,6 +23,37 @@ test "once she's willing she waits beside him, and the last step is his" {
   expect meeting.year == film.year
   expect meeting.place.distance_to(film.he.ice.snout()).is_near(58.0, 1.0)
   expect meeting.place.distance_to(film.she.ice.snout()).is_near(50.0, 1.0)
+}
+
+// It's year 4,000, and she has just become willing.
+fn wooed_by_the_keys() -> Courtship {
+  var film = Courtship(3)
+  for _ in 0..8 {
+    for way in [1.0, -1.0, 1.0, -1.0] { hold_key(edit film, point(0.0, way), 50) }
+    hold(edit film, none, 300)
+  }
+
+  film
+}
+
+test "if he takes a small step and stops, she comes to his side and waits there for good" {
+  var film = wooed_by_the_keys()
+  hold_key(edit film, point(1.0, 0.0), 90)
+  hold(edit film, none, 1910)
+  expect film.chronicle.first_touch() is none
+  expect film.he.ice.snout().distance_to(point(337.0, 509.0)) < 1.0
+  expect film.he.ice.snout().distance_to(film.she.ice.snout()) <= 150.0
+  expect film.she.ice.velocity.length() < 0.001 and contact.find(film.he.ice, film.she.ice) is none
+  play_out(edit film)
+  expect gazetteer.summary(gazetteer.entries(film.chronicle, "")).contains("rivers that never meet")
+}
+
+test "with or without a small step before it, his last step touches her" {
+  var film = wooed_by_the_keys()
+  hold_key(edit film, point(1.0, 0.0), each(0, 90))
+  hold(edit film, none, 6000 - film.year)
+  hold_key(edit film, point(1.0, 0.0), 200)
+  expect film.chronicle.first_touch()?.year == 6079 and film.he.icebergs.is_empty()
 }
 
 test "after they touch, no lead can part them, and they touch only once" {

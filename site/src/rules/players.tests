@@ -7,6 +7,10 @@ pub fn hold(edit film: Courtship, lead: Point?, years: Int) {
   for _ in 0..years { film.pass_year(lead) }
 }
 
+pub fn hold_key(edit film: Courtship, way: Point, years: Int) {
+  for _ in 0..years { film.pass_year(film.front() + way * 105.0) }
+}
+
 // Keeps the lead just ahead of his nose, so that he never hurries.
 pub fn coax(edit film: Courtship, goal: Point, years: Int) {
   for _ in 0..years {

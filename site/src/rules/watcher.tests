@@ -2,7 +2,7 @@
 import math { tau }
 import ./courtship { Courtship }
 import ./geometry { at_angle }
-import ./players { coax, hold, touch, woo }
+import ./players { coax, hold, hold_key, touch, woo }
 
 type Setting = at_home | after_a_rush | nose_to_nose | willing | together
 
@@ -29,10 +29,6 @@ fn sways_since(film: Courtship, year: Int) -> Int {
 }
 
 const with_shift = 270.0 / 105.0
-
-fn hold_key(edit film: Courtship, way: Point, years: Int) {
-  for _ in 0..years { film.pass_year(film.front() + way * 105.0) }
-}
 
 test "a pointer that keeps still never makes a sway, wherever it's left" {
   set_time_limit(300s)
