@@ -1,0 +1,78 @@
+// Whatever he does beside a willing glacier, only a step of his makes the touch.
+import random { Rng }
+import ./contact
+import ./courtship { Courtship }
+import ./geometry { Point, at_angle, point }
+import ./players { coax, woo }
+
+// The film, and the last year in which he was going anywhere or being pulled.
+data Tryst { film: Courtship, stepped_in: Int = 0 }
+
+fn Tryst.is_open(self) -> Bool {
+  @film.is_courting() and @film.chronicle.first_touch() is none
+}
+
+// Leads him this far from his snout, or not at all.
+fn Tryst.pass_year(edit self, pull: Point?) {
+  if not @is_open() { return }
+  @film.pass_year(pull.map(it => @film.he.ice.snout() + it))
+  if pull is not none or @film.he.ice.velocity.length() > 0.07 { @stepped_in = @film.year }
+  if @film.chronicle.first_touch() is none { return }
+  expect @film.year - @stepped_in <= 30
+}
+
+// He creeps for up to this many years, and is let go once he's within `room` of her ice.
+fn Tryst.creep(edit self, way: Point, years: Int, room: F64) {
+  for _ in 0..years {
+    if contact.room_ahead(@film.he.ice, @film.she.ice) < room { return }
+    @pass_year(way * 105.0)
+  }
+}
+
+fn Tryst.wait(edit self, years: Int) {
+  for _ in 0..years { @pass_year(none) }
+}
+
+// She has just become willing, and is still on her way to him.
+fn tryst_at(place: Point) -> Tryst {
+  var film = Courtship(1)
+  coax(edit film, place, 1500)
+  woo(edit film, place: place)
+  expect film.she.is_willing()
+  Tryst { film }
+}
+
+fn any_way(edit chance: Rng) -> Point { at_angle(chance.float() * 6.283) }
+
+const places = [point(290.0, 440.0), point(480.0, 620.0), point(700.0, 380.0), point(990.0, 560.0)]
+
+test "wherever he stops she waits beside him, whatever she has to answer, and he can still touch her" {
+  set_time_limit(300s)
+  start = tryst_at(each(places))
+  var waits = 0
+  for seed in 0..24 {
+    var tryst = copy start, chance = random.new(seed)
+    tryst.wait(chance.below(500))
+
+    // She owes him a sway in any direction, and a nudge.
+    courtship.offer_unseen(edit tryst.film, any_way(edit chance) * 40.0)
+    for _ in 0..3 {
+      tryst.creep(any_way(edit chance), chance.below(200), 30.0)
+      toward_her = tryst.film.he.ice.snout().direction_to(tryst.film.she.ice.snout())
+      tryst.creep(toward_her, chance.below(200), 5.0 + 15.0 * chance.float())
+      tryst.wait(chance.below(200))
+    }
+
+    tryst.wait(2200)
+    if not tryst.is_open() { continue }
+    waits += 1
+
+    // She keeps farther from the valley's edges than he does.
+    (him, her) = (tryst.film.he.ice.snout(), tryst.film.she.ice.snout())
+    if him.x > 190.0 and him.y < 650.0 { expect him.distance_to(her) <= 150.0 }
+    coax(edit tryst.film, her, 400)
+    expect tryst.film.chronicle.first_touch() is not none and tryst.film.he.icebergs.is_empty()
+  }
+
+  expect waits >= 15
+}
