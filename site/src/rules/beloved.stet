@@ -1,9 +1,10 @@
 // The glacier across the valley, and how she makes up her mind.
 import math { tau }
+import ./braking
 import ./chronicle { Chronicle, Deed, Event }
 import ./drape
 import ./geometry { Area, Point, mix, point }
-import ./gestures { Gesture, Journey }
+import ./gestures { Gesture, Journey, still_speed }
 import ./glacier { Glacier }
 import ./history { History }
 import ./stones { Stone }
@@ -116,7 +117,7 @@ pub fn Beloved.finish(edit self, year: Int, edit chronicle: Chronicle) {
   @become(year, if @has_looked_up { :attentive } else { :aloof })
 }
 
-pub fn Beloved.pass_year(edit self, year: Int, him: Point, edit chronicle: Chronicle) {
+pub fn Beloved.pass_year(edit self, year: Int, his: Glacier, edit chronicle: Chronicle) {
   claim every past: History {
     if (old self).fits(past, year - 1)
         and past.bears_out(old chronicle)
@@ -126,10 +127,19 @@ pub fn Beloved.pass_year(edit self, year: Int, him: Point, edit chronicle: Chron
     }
   }
 
+  him = his.snout()
   @think(year, him, edit chronicle)
-  @choose_spot(him)
+
+  // She goes to meet a step of his. Whatever else she does, she stops short of him.
+  is_meeting = @is_willing() and his.velocity.dot(him.direction_to(@ice.snout())) > still_speed
+  @choose_spot(him, is_meeting)
   wanted = @wanted_velocity(year)
-  drape.creep(edit @ice, wanted)
+  if is_meeting {
+    drape.creep(edit @ice, wanted)
+  } else {
+    braking.creep_short_of(his, edit @ice, wanted)
+  }
+
   if @mood is :retreating(_) {
     @trail.push(@ice.snout())
   } else if @journey.watch(year, @ice.snout(), @ice.velocity.length(), him) is some(event) {
@@ -219,12 +229,13 @@ fn Beloved.grow_fonder(edit self, gesture: Gesture, him: Point) {
   @spot += @spot.direction_to(ideal) * min(@spot.distance_to(ideal), 55.0)
 }
 
-// Even when she's willing, she stops just short of him. The last step has to be his.
-fn Beloved.choose_spot(edit self, him: Point) {
+// When she's willing she comes to his side, or waits where she is if he has come nearer than that.
+// She only keeps on toward where he was for as long as she's meeting him.
+fn Beloved.choose_spot(edit self, him: Point, is_meeting: Bool) {
   if not @is_willing() {
     @spot.x = max(@spot.x, him.x + personal_space)
   } else {
-    @spot = point(min(@spot.x, him.x + 145.0), him.y)
+    @spot = point(min(if is_meeting { @spot.x } else { @ice.snout().x }, him.x + 145.0), him.y)
   }
 
   @spot = ground.nearest(@spot)

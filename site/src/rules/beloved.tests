@@ -1,4 +1,8 @@
-const him = point(400.0, 500.0)
+import ./glacier
+
+const him = Glacier(:his, List.filled_by(glacier.joint_count, joint => {
+  valley.peak(:his).mix(point(400.0, 500.0), glacier.share_at(joint))
+}))
 
 data Scene { she: Beloved, chronicle: Chronicle = Chronicle(), year: Int = 0 }
 

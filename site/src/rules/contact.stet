@@ -58,6 +58,23 @@ pub fn room_ahead(his: Glacier, hers: Glacier) -> F64 {
   room
 }
 
+// How far any of one's ice is from any of the other's, or `limit` if that's less.
+pub fn gap(one: Glacier, other: Glacier, limit: F64) -> F64 {
+  if one.side == :hers and other.side == :his { return gap(other, one, limit) }
+  var west = frame.right, least = limit
+  for joint in other.spine { west = min(west, joint.x) }
+  for i, joint in one.spine {
+    if west - joint.x > farthest_reach + least { continue }
+    radius = one.bulk_at(i)
+    for j, opposite in other.spine {
+      if opposite.x - joint.x > farthest_reach + least { continue }
+      least = min(least, joint.distance_to(opposite) - radius - other.bulk_at(j))
+    }
+  }
+
+  least
+}
+
 fn tightest_pair(ones: [Disc], others: [Disc]) -> (Int, Int)? {
   claim if result is some(pair) {
     is_overlapping(ones, others, pair)

@@ -1,5 +1,6 @@
 // The whole film, a year at a time. It depends only on the seed and on where he's led.
 import ./beloved { Beloved, Mood, Overture }
+import ./braking
 import ./chronicle { Chronicle, Deed, Event, Who }
 import ./contact
 import ./couple
@@ -153,8 +154,8 @@ fn Courtship.draw_back(edit self) {
   claim is_year_of_moving(old self, self, :he) and plants_nothing(old self, self)
 
   @she.finish(@year, edit @chronicle)
-  drape.creep(edit @he.ice, Point { x: -parting_speed })
-  drape.creep(edit @she.ice, Point { x: parting_speed })
+  braking.creep_short_of(@she.ice, edit @he.ice, Point { x: -parting_speed })
+  braking.creep_short_of(@he.ice, edit @she.ice, Point { x: parting_speed })
   speed = @he.ice.velocity.length()
   _ = @watcher.watch(
     @year,
@@ -301,7 +302,7 @@ fn Courtship.let_her_respond(edit self) {
   }
 
   (mood, was_willing) = (@she.mood, @she.is_willing())
-  @she.pass_year(@year, @he.ice.snout(), edit @chronicle)
+  @she.pass_year(@year, @he.ice, edit @chronicle)
   if change_of_mood(mood, @she.mood) is some(beat) { @cue(beat) }
   if @she.is_willing() and not was_willing { @cue(:relented) }
 }

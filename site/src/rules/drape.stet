@@ -15,6 +15,12 @@ pub fn creep(edit ice: Glacier, wanted: Point) {
   ice.flow(wanted, alone(ice.side, ice.snout(), ice.traveled))
 }
 
+// Lets a year pass for a glacier that's stopping as fast as it can. Once its snout has stopped, its
+// body doesn't even settle.
+pub fn halt(edit ice: Glacier) {
+  if ice.is_moving() { creep(edit ice, Point {}) } else { ice.flow(Point {}, copy ice.spine) }
+}
+
 // The straight stretch that two joined glaciers share. It runs in `direction`, and ends at `front`.
 pub data Trunk { front: Point, direction: Point, length: F64 }
 

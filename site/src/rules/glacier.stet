@@ -9,7 +9,7 @@ pub const last_joint = joint_count - 1
 // These limits are for a year, along each axis. The first two are the snout's. The body may take a
 // slightly longer step, so that it can catch up.
 pub const top_speed = 1.25
-const top_acceleration = 0.03125
+pub const top_acceleration = 0.03125
 const longest_step = 1.5
 
 // The ice near the peak takes about this long to follow the snout.
@@ -38,6 +38,7 @@ pub fn Glacier.new(side: Side, shape: Spine) -> Glacier {
 }
 
 pub fn Glacier.snout(self) -> Point { @spine[last_joint] }
+pub fn Glacier.is_moving(self) -> Bool { @velocity != Point {} }
 
 // How far down the glacier a joint is, from 0 at the peak to 1 at the snout.
 pub fn share_at(joint: Int) -> F64 { F64(joint) / F64(last_joint) }

@@ -1,8 +1,10 @@
 // The glacier whom the player leads.
 import ./beloved { Beloved }
+import ./braking
 import ./contact
 import ./drape
 import ./geometry { Point, at_angle, mix, ramp }
+import ./gestures { still_speed }
 import ./glacier { Glacier }
 import ./stones { Stone }
 import ./valley
@@ -69,7 +71,8 @@ pub fn Suitor.shed_icebergs(edit self, year: Int) -> List<Point> {
 
 pub fn Suitor.pass_year(edit self, year: Int, lead: Point?, she: Beloved) -> Urge {
   (snout, her) = (@ice.snout(), she.ice.snout())
-  var wanted = following(snout, lead)
+  led = following(snout, lead)
+  var wanted = copy led
   if @is_embarrassed(year) {
     wanted = following(snout, snout - snout.direction_to(her) * 8.0)
   } else if not @is_alarming(wanted, her) {
@@ -79,7 +82,15 @@ pub fn Suitor.pass_year(edit self, year: Int, lead: Point?, she: Beloved) -> Urg
   }
 
   wanted.x = min(wanted.x, @fastest_advance(she))
-  drape.creep(edit @ice, wanted)
+
+  // He stops short of her, unless he's being led and she's willing.
+  is_stepping = min(led.length(), wanted.length()) > still_speed
+  if is_stepping and she.is_willing() {
+    drape.creep(edit @ice, wanted)
+  } else {
+    braking.creep_short_of(she.ice, edit @ice, wanted)
+  }
+
   if @is_embarrassed(year) { return :recoiling }
   is_lunging = @is_alarming(wanted, her) or @is_alarming(@ice.velocity, her)
   if is_lunging { :lunging(lead) } else { :following(lead) }
@@ -88,6 +99,6 @@ pub fn Suitor.pass_year(edit self, year: Int, lead: Point?, she: Beloved) -> Urg
 // Even in a rush, he slows in time to stop short of her ice, and he gives way if it comes at him.
 // Only when she's willing may he creep the rest of the way.
 fn Suitor.fastest_advance(self, she: Beloved) -> F64 {
-  braking = (contact.room_ahead(@ice, she.ice) - 15.0) * 0.07
-  if she.is_willing() { max(braking, creeping_speed) } else { braking }
+  slowing = (contact.room_ahead(@ice, she.ice) - 15.0) * 0.07
+  if she.is_willing() { max(slowing, creeping_speed) } else { slowing }
 }
