@@ -180,3 +180,14 @@ test "however near he is when he lunges, he either frightens her or touches her,
 
   expect rushes > 10
 }
+
+test "a lunge from close below her, with no room to stop short, is a touch and no rush" {
+  var film = Courtship(1)
+  woo(edit film)
+  expect film.year == 4500
+  coax(edit film, point(480.0, 705.0), 1500)
+  hold(edit film, point(545.0, 705.0), 200)
+  hold(edit film, point(1000.0, 400.0), 60)
+  expect film.chronicle.first_touch() is not none
+  expect film.he.icebergs.is_empty() and film.she.is_willing()
+}

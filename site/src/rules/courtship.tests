@@ -23,6 +23,14 @@ test "pointing straight at her is a rush, and she's gone for six centuries" {
   expect film.cues.has(Cue { year: rushed_in + 600, beat: :returned })
 }
 
+test "a rush from afar comes as he gets near enough to frighten her" {
+  var film = Courtship(1)
+  hold(edit film, none, 1200)
+  for _ in 0..500 { film.pass_year(film.she.ice.snout()) }
+  hold(edit film, none, 500)
+  expect film.cues.filter(cue => cue.beat is :rushed | :returned).map(it => it.year) == [1498, 2098]
+}
+
 test "creeping up on her isn't a rush, but she keeps her distance" {
   var film = Courtship(1)
   coax(edit film, point(1170.0, 410.0), 3000)
