@@ -1,4 +1,5 @@
-// Whatever he does beside a willing glacier, only a step of his makes the touch.
+// Whatever he does beside a willing glacier, only a step of his makes the touch, and a rush never
+// does.
 import random { Rng }
 import ./contact
 import ./courtship { Courtship }
@@ -19,6 +20,8 @@ fn Tryst.pass_year(edit self, pull: Point?) {
   if pull is not none or @film.he.ice.velocity.length() > 0.07 { @stepped_in = @film.year }
   if @film.chronicle.first_touch() is none { return }
   expect @film.year - @stepped_in <= 30
+  expect @film.she.is_willing()
+  expect @film.cues.all(cue => cue.beat != :rushed or @film.year > cue.year + 600)
 }
 
 // He creeps for up to this many years, and is let go once he's within `room` of her ice.
@@ -75,4 +78,36 @@ test "wherever he stops she waits beside him, whatever she has to answer, and he
   }
 
   expect waits >= 15
+}
+
+test "from any side and any distance, a lunge may touch her or send her off, but never both" {
+  set_time_limit(300s)
+  var start = tryst_at(each(places)), touches = 0, rushes = 0
+  start.wait(1500)
+  for seed in 0..30 {
+    var beside = copy start, chance = random.new(seed)
+
+    // He hurries up or down the valley, and comes at her before she has caught up.
+    aside = point(0.0, if chance.chance(0.5) { 270.0 } else { -270.0 })
+    for _ in 0..chance.below(200) { beside.pass_year(aside) }
+    beside.creep(point(1.0, 0.0), chance.below(200), 5.0 + 30.0 * chance.float())
+    for turn in -3..=3 {
+      var tryst = copy beside
+      way = tryst.film.he.ice.snout().direction_to(tryst.film.she.ice.snout())
+      for _ in 0..120 {
+        tryst.pass_year((way + way.across() * (F64(turn) * 0.25)) * 400.0)
+      }
+
+      if tryst.film.he.icebergs.is_empty() {
+        if not tryst.is_open() { touches += 1 }
+        continue
+      }
+
+      rushes += 1
+      tryst.creep(way, 600, -99.0)
+      expect tryst.film.chronicle.events.any(event => event.deed is :retreated(_, 600))
+    }
+  }
+
+  expect touches >= 20 and rushes >= 20
 }
