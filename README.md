@@ -74,6 +74,7 @@ Only the touch and a granted wish are proved to reach the chronicle. A retreat, 
 **A touch is recorded when their ice first meets.** The rules take each glacier as 32 discs along its middle line, from peak to snout. It's proved that, up to year 10,000, the touch is recorded in the first year that one of his discs overlaps one of hers, where those two meet, and that it never changes. These are only tested:
 
 - They touch only when she's willing, and only by a step of his. Once he has stopped, her weight may carry her on for 30 years. After that nothing that she does makes the touch, and he can still creep up to her.
+- A rush is never a touch. Once he has shed icebergs she retreats, and they can't touch until she's back and willing again.
 - The discs match the ice that's drawn. The drawn tops overlap by less than 10 units before a touch, and are less than 6 apart at one.
 - Two who never touched stay apart in the thaw.
 
@@ -142,7 +143,7 @@ Her answers, the six centuries and the words are only tested. Of 24 mistakes tha
 - Only her answering lingers leave tarns. Waiting for him doesn't.
 - She answers nothing until she has looked up, or while she's up her mountain, but she remembers. If he repeats a gesture that's still waiting, one answer does for both.
 - When she's willing she waits 145 units to the east of him, or where she is if he has come nearer, though she keeps farther from the valley's edges than he can. She goes to meet a step of his. Otherwise she doesn't close the last 10 units between their ice, even if that cuts a sway or a nudge short. Nor does he, if he's being led too slowly to end a hesitation.
-- Even in a rush he stops short of her. If she's willing and he's already within about 30 units, he has no room to rush, and the step is a touch.
+- Even in a rush he stops short of her. If she's willing and he has no room to stop short, from whichever side he comes, the step is a touch, with no icebergs and no fright.
 - A second rush starts the six centuries again, and the thaw can cut them short. If she was already up her mountain, within 120 units of her refuge, the ridges lie just below her, and such retreats share them. Otherwise they're a ninth of her way apart. A lake can drown a ridge, as it can any other landform.
 - A lake is kept too small to reach both rivers, down to a radius of 12 units. A chain of lakes from one river to another is broken by a strip of land, where two hesitations were farthest apart. If even those two were within about 20 units, the strip may cover their very spots, with their water on either side.
 - A lake reaches a river if wet pixels lead there from its deepest part, even through other lakes or ponds, or where two shores barely touch.

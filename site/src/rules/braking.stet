@@ -21,7 +21,7 @@ pub fn creep_short_of(other: Glacier, edit ice: Glacier, wanted: Point) {
 
 // How narrow the gap would get, up to `elbow_room`, if both halted from now on. They move by turns,
 // and it's the turn of `next`. It's negative if they would touch.
-fn room_to_stop(moved: Glacier, next: Glacier) -> F64 {
+pub fn room_to_stop(moved: Glacier, next: Glacier) -> F64 {
   horizon = elbow_room + longest_slide(moved) + longest_slide(next)
   var room = contact.gap(moved, next, horizon)
   if room >= horizon { return elbow_room }

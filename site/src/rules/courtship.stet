@@ -140,7 +140,7 @@ fn Courtship.court(edit self, lead: Point?) {
 
   her = @she.ice.snout()
   urge = @he.pass_year(@year, lead, @she)
-  if @he.is_rushing(@year, her) { @rush() }
+  if @he.is_rushing(@year, @she.ice) { @rush() }
   speed = @he.ice.velocity.length()
   if @watcher.watch(@year, @he.ice.snout(), speed, urge, her, edit @chronicle) is some(overture) {
     @offer(overture)

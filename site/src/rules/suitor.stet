@@ -44,8 +44,11 @@ pub fn Suitor.is_embarrassed(self, year: Int) -> Bool {
   @rushed_in is some(since) and year - since < embarrassed_years
 }
 
-pub fn Suitor.is_rushing(self, year: Int, her: Point) -> Bool {
-  not @is_embarrassed(year) and @is_alarming(@ice.velocity, her)
+// He only has no room to stop short of her if she's willing, and then the step is a touch.
+pub fn Suitor.is_rushing(self, year: Int, hers: Glacier) -> Bool {
+  not @is_embarrassed(year)
+    and @is_alarming(@ice.velocity, hers.snout())
+    and braking.room_to_stop(@ice, hers) >= 0.0
 }
 
 fn Suitor.is_alarming(self, velocity: Point, her: Point) -> Bool {
