@@ -1,5 +1,7 @@
 import /site/src/rules/chronicle { Deed }
-import /site/src/rules/geometry { Point }
+import /site/src/rules/courtship { Courtship }
+import /site/src/rules/geometry { Point, point }
+import /site/src/rules/players { hold, hold_key, play_out }
 
 fn entries_for(deeds: [(Int, Who, Deed)]) -> List<Entry> {
   var chronicle = Chronicle()
@@ -96,4 +98,27 @@ test "a garden's story has her wish, and the summary counts gardens after the gi
   ]
   expect summary(found) == "0 lakes, 0 valleys, 1 gift, 3 gardens, and two rivers that become one."
   expect summary(found[..3]).contains("1 gift, 1 garden, and")
+}
+
+test "a valley is dated by the journey that made it, and not by a small step long before" {
+  var film = Courtship(1)
+  hold_key(edit film, point(1.0, 0.0), 30)
+  hold(edit film, none, 4970)
+  hold_key(edit film, point(1.0, 0.0), 600)
+  play_out(edit film)
+  found = entries(film.chronicle, film.she.temperament.name)
+  expect found[..5].map(entry => entry.name)
+    == ["Lake Um", "Perhaps Tarn", "Nevada’s Glen", "Hopeful Valley", "Lake Nearly"]
+  year = found[3].landform.cause.year
+  expect 5000 <= year <= 5060
+  expect found[3].story == "In the year {year.with_commas()}, he came toward her."
+  expect summary(found).starts_with("4 lakes, 2 valleys, 0 gifts")
+}
+
+test "a valley that he begins at once is dated in the first 60 years" {
+  var film = Courtship(1)
+  hold_key(edit film, point(1.0, 0.0), 600)
+  play_out(edit film)
+  first = entries(film.chronicle, "Eira")[0]
+  expect first.name == "Hopeful Valley" and first.landform.cause.year <= 60
 }
