@@ -133,11 +133,17 @@ fn Onlooker.led_turns(self, who: Who, along: Point, last: Int) -> Int {
 }
 
 fn Onlooker.expect_journey(self, event: Event, path: [Point]) {
-  expect path[0] == event.place and path[1] == @at(event.who, event.year)
+  expect path[0] == event.place
+
+  // The first stride may have been taken long before the date.
   var year = event.year
+  while year > @era(event.who).0 and @at(event.who, year) != path[1] { year -= 1 }
   for i in 1..path.size {
     while year < @era(event.who).1 and @at(event.who, year) != path[i] { year += 1 }
-    expect @at(event.who, year) == path[i] and path[i].distance_to(path[i - 1]) < 12.0
+    expect @at(event.who, year) == path[i] and 10.0 <= path[i].distance_to(path[i - 1]) < 12.0
+
+    // By now it has covered 20 units, and is a journey.
+    if i == 2 { expect year - 100 <= event.year <= year }
 
     // The first two strides are judged together.
     if event.who != :both and i >= 2 {

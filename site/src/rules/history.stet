@@ -41,10 +41,11 @@ pub spec fn History.was_ever_at(self, who: Who, place: Point) -> Bool {
   @was_at_between(who, 0, @stills.size, place)
 }
 
-// A path is dated by the end of its first stride.
+// It takes two strides, about 20 units, to make a journey. A path's date is in the 100 years up to
+// when it had covered those.
 pub spec fn History.shows_path(self, who: Who, year: Int, path: [Point]) -> Bool {
   (every place in path { @was_ever_at(who, place) })
-    and (path.size < 2 or @was_at(who, year, path[1]))
+    and (path.size < 3 or @was_at_between(who, year, year + 100, path[2]))
 }
 
 spec fn is_in_reach(ice: Glacier, place: Point) -> Bool {
