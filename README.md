@@ -52,6 +52,7 @@ The proofs are about movements, records and where the water may lie. None says t
 
 - The chronicle starts empty, a year only adds to it, and the thaw adds nothing.
 - Each event is recorded where that glacier's snout really was, in that year or while the deed lasted. A journey or a retreat has only points that the snout passed. A pushed boulder was within his reach, or after the touch, within his or hers.
+- A journey's date is in the 100 years up to the end of its second stride. That two strides are about 20 units, and that the list goes by the dates, is only tested.
 - Each journey begins where the last one ended, so no ground is skipped, except at a retreat, the touch or the ending.
 - There's exactly one landform for each event, of the right kind and at the event's own places. So each recorded hesitation is a lake, each recorded approach is a valley, each granting is a garden and each tiff is a crag.
 - A recorded retreat has a ridge for each whole century, and at least one. Unless she was already up her mountain, each ridge is placed at a spot that her snout passed in that retreat.
@@ -133,7 +134,7 @@ Her answers, the six centuries and the words are only tested. Of 24 mistakes tha
 ## Choices where the brief is silent
 
 - The mountains, the woods and any boulder that nobody moved are scenery. They were there before.
-- A movement of less than about 20 units isn't a journey, and leaves no valley. Hesitations on the same spot share their water.
+- A movement of less than about 20 units isn't a journey, and leaves no valley. So a journey is dated by the year in which it had covered that much. Hesitations on the same spot share their water.
 - Gardens and crags are painted over the water, so a crag can stand in a lake. A gift, a boulder or a crag can hide part of a garden. Boulders don't collide with each other.
 - Where landforms overlap, pointing names the one on top. One that's drowned can still be chosen from the list.
 - The list has four wordings for each kind of journey, hesitation and sway, and his, hers and theirs each take them in turn.

@@ -216,9 +216,11 @@ pub fn Journey.watch(edit self, year: Int, place: Point, speed: F64, other: Poin
 
   is_nearing = @who != :both and from.direction_to(place).dot(from.direction_to(other)) > 0.35
   ended = if is_under_way and is_nearing != @is_nearing { @finish() } else { none }
-  if @path.size == 1 { @since = year }
   @is_nearing = is_nearing
   @path.push(place)
+
+  // It's dated by the stride that makes it a journey, which may come long after the first.
+  if @path.size == strides_in_a_journey + 1 { @since = year }
   ended
 }
 
