@@ -1,0 +1,106 @@
+// Each hesitation and iceberg leaves water that can be seen and pointed at.
+import /site/src/rules/chronicle { Chronicle, Deed, Who }
+import /site/src/rules/courtship { Courtship }
+import /site/src/rules/geometry { Point, point }
+import /site/src/rules/players { coax, hold, play_out, sway, touch }
+import /site/src/rules/stones { Stone }
+import /site/src/words/gazetteer { Entry }
+import ./atlas
+import ./ground
+import ./raster { column_at, row_at }
+import ./water { Water, checked_water, chronicle_of }
+
+data Lakeland { water: Water, entries: List<Entry>, boulders: List<Stone> }
+
+// Its rivers are unbroken, and join only at the meeting.
+fn lakeland(chronicle: Chronicle, boulders: [Stone] = []) -> Lakeland {
+  water = checked_water(chronicle, ground.roughness(), boulders: boulders)
+  Lakeland { water, entries: gazetteer.entries(chronicle, "Eira"), boulders }
+}
+
+fn Lakeland.name_at(self, place: Point) -> Text? {
+  atlas.entry_at(@entries, place, brooks: @water.brooks).map(at => @entries[at].name)
+}
+
+fn Lakeland.wetness(self, place: Point) -> F64 {
+  @water.wetness(column_at(place.x), row_at(place.y))
+}
+
+// A place for each square unit within this distance.
+fn places_near(spot: Point, reach: Int) -> List<Point> {
+  side = 2 * reach + 1
+  List
+    .filled_by(side * side, i => spot + point(F64(i % side - reach), F64(i / side - reach)))
+    .filter(place => place.distance_to(spot) <= F64(reach))
+}
+
+// Well out in still water, and well away from any river, the landform is named. It isn't named on
+// the grass.
+fn Lakeland.expect_plain_water(self, name: Str, spot: Point, depth: F64) {
+  open = places_near(spot, 25)
+    .filter(place => { @wetness(place) > depth and @water.river.at(place) < -depth })
+
+  expect open.count(place => @name_at(place) == name) > 10
+  for place in places_near(spot, 40).filter(it => @wetness(it) < -5.0) {
+    expect @name_at(place) != name or @water.brook.at(place) > -9.0
+  }
+}
+
+test "a hesitation just below the meeting is plainly a lake" {
+  set_time_limit(120s)
+  var film = Courtship(1)
+  coax(edit film, point(605.0, 530.0), 700)
+  hold(edit film, none, 300)
+  coax(edit film, point(480.0, 440.0), 500)
+  for _ in 0..8 {
+    sway(edit film)
+    hold(edit film, none, 300)
+  }
+
+  touch(edit film)
+  play_out(edit film)
+  expect film.chronicle.first_touch() is some(touch)
+    and touch.place.distance_to(point(575.0, 509.0)) < 2.0
+  lakeland(film.chronicle, boulders: film.boulders)
+    .expect_plain_water("Lake Um", point(604.0, 530.0), 8.0)
+}
+
+// Just enough of a journey to give a river its course.
+fn journey(who: Who, places: [(Int, Int)]) -> (Who, Point, Deed) {
+  path = places.map(((x, y)) => point(F64(x), F64(y)))
+  (who, path[0], if who == :both { :flowed_together(path) } else { :wandered(path) })
+}
+
+test "a tarn in the narrow fork below the meeting has its water" {
+  set_time_limit(120s)
+  chronicle = chronicle_of([
+    (:she, point(1010.0, 410.0), :hesitated(140)),
+    (:she, point(901.0, 411.0), :hesitated(140)),
+    (:he, point(962.0, 548.0), :hesitated(600)),
+    (:he, point(1000.0, 532.0), :hesitated(540)),
+    journey(:he, [
+      (579, 406), (825, 429), (858, 451), (880, 474), (908, 436), (911, 396), (937, 383),
+    ]),
+    journey(:she, [(1060, 417), (1053, 409)]),
+    (:both, point(995.4, 381.1), :touched),
+    journey(:both, [(992, 426), (988, 466), (985, 506), (978, 549), (980, 671)]),
+  ])
+
+  lakeland(chronicle).expect_plain_water("Perhaps Tarn", point(1010.0, 410.0), 5.0)
+}
+
+test "an iceberg in the fork below the meeting leaves a pond" {
+  set_time_limit(120s)
+  icebergs = [point(763.9, 458.9), point(734.1, 543.6), point(672.0, 591.4), point(575.2, 656.6)]
+  chronicle = chronicle_of([
+    (:he, point(601.0, 498.0), :rushed(icebergs)),
+    (:she, point(799.0, 458.0), :hesitated(120)),
+    journey(:he, [(315, 471), (564, 485), (601, 498), (639, 483), (651, 516)]),
+    journey(:she, [(903, 473), (925, 513), (948, 550), (916, 569), (878, 581), (839, 591)]),
+    journey(:she, [(810, 569), (783, 539), (773, 537)]),
+    (:both, point(712.9, 521.2), :touched),
+    journey(:both, [(710, 571), (710, 612), (712, 657), (749, 672), (787, 688)]),
+  ])
+
+  lakeland(chronicle).expect_plain_water("The Blunder Ponds", icebergs[1], 5.0)
+}
