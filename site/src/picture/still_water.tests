@@ -1,7 +1,9 @@
 // Each hesitation and iceberg leaves water that can be seen and pointed at.
+import random
 import /site/src/rules/chronicle { Chronicle, Deed, Who }
 import /site/src/rules/courtship { Courtship }
-import /site/src/rules/geometry { Point, point }
+import /site/src/rules/geometry { Point, at_angle, point }
+import /site/src/rules/improviser { whole_film }
 import /site/src/rules/players { coax, hold, play_out, sway, touch }
 import /site/src/rules/stones { Stone }
 import /site/src/words/gazetteer { Entry }
@@ -103,4 +105,74 @@ test "an iceberg in the fork below the meeting leaves a pond" {
   ])
 
   lakeland(chronicle).expect_plain_water("The Blunder Ponds", icebergs[1], 5.0)
+}
+
+// Still water shows here, and isn't lost in a river or behind a boulder.
+fn Lakeland.shows_water(self, place: Point) -> Bool {
+  @wetness(place) > 0.0
+    and @water.lake.at(place) > 0.0
+    and @water.river.at(place) < 0.0
+    and @boulders.all(boulder => boulder.to.distance_to(place) > boulder.radius)
+}
+
+// Returns the places at which each lake and pond shows, once it's seen that there are enough, and
+// that none is named on the grass.
+fn Lakeland.checked_pools(self) -> List<(Text, List<Point>)> {
+  @entries.flat_map(entry => {
+    (spots, least): (List<Point>, Int) = match entry.landform.form {
+      :lake(center, _) => ([center], 100)
+      :kettles(places) => (places, 35)
+      else => return []
+    }
+
+    spots.map(spot => {
+      around = places_near(spot, 35)
+      for place in around.filter(it => @wetness(it) < -5.0 and @water.brook.at(it) < -9.0) {
+        expect @name_at(place) != entry.name
+      }
+
+      shown = around.filter(place => @shows_water(place))
+      expect shown.size >= least
+      (entry.name, shown)
+    })
+  })
+}
+
+test "anywhere around the meeting, even under a boulder, a lone lake or pond shows and is named" {
+  set_time_limit(300s)
+  var chance = random.new(each(0..60))
+  meeting = point(450.0 + 400.0 * chance.float(), 420.0 + 180.0 * chance.float())
+  spot = meeting + at_angle(chance.float() * 3.8 - 0.3) * (50.0 * chance.float())
+  (who, deed) = match chance.below(3) {
+    0 => (Who.he, Deed.hesitated(chance.between(150, 3000)))
+    1 => (Who.she, Deed.hesitated(140))
+    else => (Who.he, Deed.rushed([spot]))
+  }
+
+  // Each river comes in from above or from below.
+  banks = [(Who.he, -90.0), (Who.she, 90.0)].map(((traveler, aside)) => {
+    bend = meeting + point(aside, 130.0 * chance.float() - 65.0)
+    (traveler, bend, Deed.wandered([bend]))
+  })
+
+  stone = spot + at_angle(chance.float() * 6.3) * (15.0 * chance.float())
+  boulders: List<Stone> = if chance.chance(0.2) {
+    [Stone { from: stone, to: stone, radius: 20.0 }]
+  } else {
+    []
+  }
+
+  map = lakeland(
+    chronicle_of(banks + [(who, spot, deed), (:both, meeting, :touched)]),
+    boulders: boulders,
+  )
+  for (name, shown) in map.checked_pools() {
+    expect shown.count(place => map.name_at(place) == name) >= 20
+  }
+}
+
+test "in whole films, each hesitation and iceberg leaves water that shows" {
+  set_time_limit(300s)
+  film = whole_film(each(0..10))
+  _ = lakeland(film.chronicle, boulders: film.boulders).checked_pools()
 }
