@@ -105,8 +105,10 @@ These are only tested, mostly by an onlooker who works out whole films' wishes a
 All the carved water, lakes, brooks and ponds included, belongs to one of those three rivers. It's proved that two rivers' waters always have at least three dry pixels between them, except within 16 units of the first touch along each axis. That holds because each pixel is checked as it's carved, and is left dry if it would break the rule. The proof doesn't say that any water is carved, or that it's given to the right river. So these are only tested, by following the wet pixels of whole films and of chains and rings of lakes:
 
 - Each river is unbroken, and they do join at a touch.
-- Each hesitation and iceberg leaves its water. That has a known bug: one in the fork just below the meeting can be left dry.
+- Each hesitation and iceberg leaves water that shows, clear of the rivers and the boulders. Pointing names a lake or a pond at its water, and not on dry grass.
 - The land between two rivers' waters is more than 8 units wide, except within 60 of the touch.
+
+If a lake or a pond has no room at its own spot, its water lies up to 25 units off. It's proved that the middle of the place that's found for it is no farther than that.
 
 **A brook is unbroken water from its lake to its river, and every brook comes from a stranded lake.** It's proved that:
 
@@ -147,6 +149,8 @@ Her answers, the six centuries and the words are only tested. Of 24 mistakes tha
 - Even in a rush he stops short of her. If she's willing and he has no room to stop short, from whichever side he comes, the step is a touch, with no icebergs and no fright.
 - A second rush starts the six centuries again, and the thaw can cut them short. If she was already up her mountain, within 120 units of her refuge, the ridges lie just below her, and such retreats share them. Otherwise they're a ninth of her way apart. A lake can drown a ridge, as it can any other landform.
 - A lake is kept too small to reach both rivers, down to a radius of 12 units. A chain of lakes from one river to another is broken by a strip of land, where two hesitations were farthest apart. If even those two were within about 20 units, the strip may cover their very spots, with their water on either side.
+- A lake or a pond has no room if little of it would show, because of another river's water, its own river, a gift's island or a boulder. It's then a round pool, with a radius of 6 to 15 units, at the nearest place where it shows well, which may be on one river. It's named, lit and lettered there. If other waters leave no such place within 25 units, it stays where it was.
+- The meeting is named from a little way off, but not across a lake or a pond that lies beside it.
 - A lake reaches a river if wet pixels lead there from its deepest part, even through other lakes or ponds, or where two shores barely touch.
 - A brook goes around gifts and other rivers' waters, and if it can, around ponds and boulders. It takes no notice of gardens, crags or ridges. It runs to a farther river if the way to the nearest is blocked, or if it can share another's brook. A pond that overlaps a stranded lake is drained with it.
 - A lake that gifts' islands wall in on every side has no brook, since one would have to cut through them. No whole film has had one.
@@ -166,7 +170,7 @@ Her answers, the six centuries and the words are only tested. Of 24 mistakes tha
 | In site/src | |
 |-|-|
 | rules/ | The film as plain values, with most of the claims. Start at courtship.stet, and then read landscape.stet. marriage.stet and wishes.stet have their life after the touch. history.stet says what makes a chronicle true. |
-| picture/ | The drawing. scene.stet puts a frame together, sights.stet and lettering.stet place the names, and water.stet and watershed.stet have the claims about the carved water. brooks.stet and chart.stet propose the brooks' courses. |
+| picture/ | The drawing. scene.stet puts a frame together, sights.stet and lettering.stet place the names, and water.stet and watershed.stet have the claims about the carved water. resettling.stet finds room for a lake that has none. brooks.stet and chart.stet propose the brooks' courses. |
 | words/ | The title cards, and the landforms' names. |
 | music/ | The score and the piano. |
 | the rest | The page's state and views. projector.stet has the clock. |

@@ -29,7 +29,10 @@ fn landscape() -> HTMLCanvasElement {
   pen = pen_of(picture)
   ready(pen)
   scene.draw_landscape(pen, ending, projector.film, acting.faces(projector.film), 0.0)
-  lettering.draw_labels(pen, lettering.labels(ending.sights, tour.entries, lettering.usual_size))
+  lettering.draw_labels(
+    pen,
+    lettering.labels(ending.sights, ending.atlas.entries, lettering.usual_size),
+  )
   picture
 }
 

@@ -2,7 +2,6 @@
 import browser
 import ./leading
 import ./picture/acting { Faces }
-import ./picture/atlas
 import ./picture/lettering { Label }
 import ./picture/props
 import ./picture/raster
@@ -20,7 +19,7 @@ var shown_width = raster.columns
 live label_size = lettering.size_at(@shown_width)
 
 live labels: List<Label> = if projector.film.is_over() and @ending is some(ending) {
-  lettering.labels(ending.sights, tour.entries, @label_size)
+  lettering.labels(ending.sights, ending.atlas.entries, @label_size)
 } else {
   []
 }
@@ -53,7 +52,7 @@ fn show_reel(pen: Pen, scenery: Scenery) {
     ready(pen)
     if @ending is some(summer) {
       scene.draw_ending(pen, scenery, summer, projector.film, faces, now / 1000.0)
-      if tour.chosen is some(entry) { atlas.draw_highlight(pen, entry, summer.sights.brooks) }
+      if tour.chosen is some(entry) { summer.atlas.draw_highlight(pen, entry.number) }
       lettering.draw_labels(pen, @labels)
     } else {
       draw_courtship(pen, scenery, faces)
@@ -81,7 +80,7 @@ fn draw_courtship(pen: Pen, scenery: Scenery, faces: Faces) {
 
 fn follow_pointer(event: PointerEvent) {
   if projector.film.is_over() {
-    if @ending is some(summer) { tour.point_at(leading.place_of(event), summer.sights.brooks) }
+    if @ending is some(summer) { tour.point_at(leading.place_of(event), summer.atlas) }
   } else {
     leading.follow(event)
   }

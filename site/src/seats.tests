@@ -82,14 +82,14 @@ pub fn hold_key(tab: BrowserTab, key: Str, time: Duration) {
   tab.key_up(key)
 }
 
-// He sways and lingers at home until she comes to him, and then they touch near (385, 440).
-pub fn win_her(tab: BrowserTab) {
+// He sways and lingers until she's willing, and waits for her. They touch 95 units to the east.
+pub fn win_her(tab: BrowserTab, waiting_at: Point = point(290.0, 440.0)) {
   while year(tab) < 8000 and not remark(tab).starts_with("Something in her had begun") {
     for key in ["down", "up", "down", "up"] { hold_key(tab, key, 750ms) }
     _ = becomes_true(5s, () => remark(tab).starts_with("Something in her had begun"))
   }
 
-  lead_to(tab, 290.0, 440.0)
+  lead_to(tab, waiting_at.x, waiting_at.y)
   wait(15s)
   tab.key_down("right")
   expect becomes_true(5s, () => remark(tab).starts_with("They touched."))

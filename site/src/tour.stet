@@ -1,6 +1,5 @@
 // Looking around the landscape, once the film is over.
-import ./picture/atlas
-import ./picture/brooks { Brook }
+import ./picture/atlas { Atlas }
 import ./projector
 import ./rules/geometry { Point }
 import ./words/gazetteer { Entry }
@@ -24,10 +23,8 @@ fn choose(number: Int?, is_held: Bool) {
   @choice = number.map(it => Choice { reel: projector.reel, number: it, is_held })
 }
 
-pub fn point_at(place: Point, brooks: [Brook]) {
-  if @current?.is_held != true {
-    choose(atlas.entry_at(@entries, place, brooks: brooks), false)
-  }
+pub fn point_at(place: Point, map: Atlas) {
+  if @current?.is_held != true { choose(map.entry_at(place), false) }
 }
 
 pub fn let_go() {

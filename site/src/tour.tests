@@ -1,8 +1,9 @@
 import test_tabs { BrowserTab, becomes_true, css, wait }
+import ./rules/geometry { point }
 import ./rules/temperament { Temperament }
 import ./seats {
-  color_at, has_ice_at, has_water_at, hold_key, lead_to, remark, rivers_leaving, see_the_end,
-  take_seat, win_her,
+  color_at, has_ice_at, has_water_at, hold_key, is_water, lead_to, remark, rivers_leaving,
+  see_the_end, take_seat, win_her,
 }
 
 with test_tabs
@@ -154,4 +155,28 @@ test "a patient suitor gets to touch her, and their rivers join at his nose" {
   expect rivers_leaving(tab) == 1
   lead_to(tab, 385.0, 440.0)
   expect remark(tab) == "The Meeting of the Waters"
+}
+
+test "a lake just below the meeting shows, and is named and lit at its water, and not on the grass" {
+  set_time_limit(600s)
+  tab = take_seat()
+  for (x, y, time) in [(598.0, 526.0, 14s), (480.0, 509.0, 7s)] {
+    lead_to(tab, x, y)
+    wait(time)
+  }
+
+  win_her(tab, waiting_at: point(480.0, 509.0))
+  see_the_end(tab)
+
+  // There's no room where he stood, so its water is 20 units lower.
+  lead_to(tab, 604.0, 526.0)
+  wait(500ms)
+  expect remark(tab) != "Lake Um" and not has_water_at(tab, 604.0, 526.0)
+  lead_to(tab, 640.0, 60.0)
+  wait(500ms)
+  unlit = color_at(tab, 604.0, 550.0)
+  lead_to(tab, 604.0, 550.0)
+  wait(500ms)
+  expect is_water(unlit) and remark(tab) == "Lake Um"
+  expect color_at(tab, 604.0, 550.0).r > unlit.r + 40
 }

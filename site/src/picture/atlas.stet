@@ -5,8 +5,26 @@ import /site/src/rules/landscape { Form, Landform, garden_radius, heft }
 import /site/src/words/gazetteer { Entry }
 import ./brooks { Brook }
 import ./ground { offset_from, slant }
+import ./raster { Grid }
 import ./strokes { Pen, apart, stroke }
 import ./terrain
+import ./water { Water }
+
+// The landforms as they lie on the finished map, which for a lake or a pond may not be quite where
+// its deed was done.
+pub type Atlas { pub readonly entries: List<Entry>, pub readonly brooks: List<Brook>, lake: Grid }
+
+pub fn Atlas.new(entries: [Entry], water: Water) -> Atlas {
+  carved = entries.map(entry => Entry { ..entry, landform: water.as_carved(entry.landform) })
+  Atlas { entries: carved, brooks: water.brooks, lake: water.lake }
+}
+
+// The gravel of a shore is this wide.
+const beach = 5.0
+
+pub fn Atlas.entry_at(self, place: Point) -> Int? {
+  entry_at(@entries, place, brooks: @brooks, is_inland: @lake.at(place) < -beach)
+}
 
 // The ground that a landform covers: all that's within `reach` of these lines.
 data Footprint { lines: List<(Point, Point)>, reach: F64 }
@@ -34,11 +52,12 @@ fn brook_footprint(brook: Brook) -> Footprint { around(brook.overland, brook_rea
 
 // A brook is part of its lake.
 fn footprints(entry: Entry, brooks: [Brook]) -> List<Footprint> {
-  [footprint(entry.landform)] + brooks.filter_map(brook => if brook.lake == entry.landform {
-    brook_footprint(brook)
-  } else {
-    none
-  })
+  [footprint(entry.landform)]
+    + brooks.filter_map(brook => if brook.lake.cause == entry.landform.cause {
+      brook_footprint(brook)
+    } else {
+      none
+    })
 }
 
 fn around(places: [Point], reach: F64) -> Footprint {
@@ -62,8 +81,8 @@ fn Footprint.enters(self, area: Area) -> Bool {
 }
 
 // A brook stands for its lake. It's under the ponds and the top layer, and over all the rest.
-pub fn entry_at(entries: [Entry], place: Point, brooks: [Brook] = []) -> Int? {
-  top = topmost(entries, place)
+fn entry_at(entries: [Entry], place: Point, brooks: [Brook] = [], is_inland: Bool = false) -> Int? {
+  top = topmost(entries, place, is_inland)
   if top is some(entry)
       and (layer(entry.landform.form) == 0 or entry.landform.form is :kettles(_)) {
     return entry.number
@@ -77,21 +96,41 @@ pub fn entry_at(entries: [Entry], place: Point, brooks: [Brook] = []) -> Int? {
       )
       .min_by(it => it.bed.size)
     else return top?.number
-  entries.first_where(entry => entry.landform == brook.lake)?.number
+  entries.first_where(entry => entry.landform.cause == brook.lake.cause)?.number
 }
 
-// Where landforms overlap, the one that's on top wins, and after that the nearest.
-fn topmost(entries: [Entry], place: Point) -> read Entry? {
+// Where landforms overlap, the one that's on top wins, and after that the nearest. A lake or a pond
+// may not fill its footprint, so it isn't named inland.
+fn topmost(entries: [Entry], place: Point, is_inland: Bool) -> read Entry? {
   under = entries.filter_map(entry => {
     ground = footprint(entry.landform)
     distance = ground.distance_to(place)
     if distance > ground.reach { return none }
     form = entry.landform.form
+    if is_still_water(form) and is_inland { return none }
+    if form is :confluence(meeting)
+        and not is_inland
+        and is_nearer_a_pool(entries, place, meeting) {
+      return none
+    }
+
     (layer(form), precedence(form, distance), distance.to_int_clamped(), entry.number)
   })
 
   (_, _, _, number) = try under.min()
   entries.first_where(entry => entry.number == number)
+}
+
+fn is_still_water(form: Form) -> Bool { form is :lake(_, _) | :kettles(_) }
+
+// The meeting is pointed at from a little way off, but not across a pool that lies beside it.
+fn is_nearer_a_pool(entries: [Entry], place: Point, meeting: Point) -> Bool {
+  from_meeting = offset_from(meeting, meeting, place).length()
+  from_meeting > 10.0 and entries.any(entry => {
+    ground = footprint(entry.landform)
+    is_still_water(entry.landform.form)
+      and ground.distance_to(place) < min(ground.reach, from_meeting)
+  })
 }
 
 // A gift or the meeting may be in the middle of a garden. Then it's named only from close by.
@@ -131,8 +170,8 @@ fn layer(form: Form) -> Int {
   }
 }
 
-pub fn draw_highlight(pen: Pen, entry: Entry, brooks: [Brook]) {
-  for ground in footprints(entry, brooks) { light(pen, ground) }
+pub fn Atlas.draw_highlight(self, pen: Pen, number: Int) {
+  for ground in footprints(@entries[number], @brooks) { light(pen, ground) }
 }
 
 fn light(pen: Pen, ground: Footprint) {

@@ -70,9 +70,8 @@ test "each of the six ridges on her bent way home shows, and pointing at it name
 }
 
 // Where it's plain what has been carved at a place, that's the kind of landform that's named.
-fn expect_to_name_what_shows(entries: [Entry], carved: terrain.Terrain, place: Point) {
-  brooks = carved.water.brooks
-  named = entry_at(entries, place, brooks: brooks).map(at => entries[at].landform.form)
+fn expect_to_name_what_shows(map: Atlas, carved: terrain.Terrain, place: Point) {
+  named = map.entry_at(place).map(at => map.entries[at].landform.form)
   if named is some(:standing_stone(spot) | :confluence(spot)) {
     expect spot.distance_to(place) < 30.0
     return
@@ -105,9 +104,10 @@ test "in whole films, pointing anywhere names what's to be seen there" {
   chronicle = whole_film(each(0..10)).chronicle
   entries = gazetteer.entries(chronicle, "Eira")
   carved = terrain.Terrain(landscape.survey(chronicle), meltwater.rivers(chronicle))
+  map = Atlas(entries, carved.water)
   for x in 0..1280 by 9 {
     for y in 300..800 by 7 {
-      expect_to_name_what_shows(entries, carved, point(F64(x), F64(y)))
+      expect_to_name_what_shows(map, carved, point(F64(x), F64(y)))
     }
   }
 
@@ -122,14 +122,17 @@ test "in whole films, pointing at a brook names a lake that it drains, or what's
   film = whole_film(each(0..10))
   map = lettering.finished(film)
   water = map.carved.water
+  atlas = Atlas(gazetteer.entries(film.chronicle, "Eira"), water)
   for place in water.brooks.flat_map(brook => brook.course).filter(it => water.lake.at(it) < -1.0) {
-    number = entry_at(map.entries, place, brooks: water.brooks) else panic("nothing is named")
+    number = atlas.entry_at(place) else panic("nothing is named")
     named = map.entries[number].landform
     expect match named.form {
       :standing_stone(spot) | :confluence(spot) | :garden(spot) | :crag(spot) =>
         spot.distance_to(place) < 42.0
       :kettles(ponds) => distance_from(ponds, place) <= 15.0
-      else => water.brooks.any(it => it.lake == named and distance_from(it.course, place) < 10.0)
+      else => water.brooks.any(
+        it => it.lake.cause == named.cause and distance_from(it.course, place) < 10.0
+      )
     }
   }
 }

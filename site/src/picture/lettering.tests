@@ -18,8 +18,8 @@ pub fn finished(film: Courtship) -> Finished {
     meltwater.rivers(film.chronicle),
     boulders: film.boulders,
   )
-  entries = gazetteer.entries(film.chronicle, film.she.temperament.name)
-  Finished { sights: Sights(Mountains(), film, carved), entries, film, carved }
+  map = atlas.Atlas(gazetteer.entries(film.chronicle, film.she.temperament.name), carved.water)
+  Finished { sights: Sights(Mountains(), film, carved, map), entries: map.entries, film, carved }
 }
 
 pub fn Finished.labels(self, width: Int = 1152) -> List<Label> {

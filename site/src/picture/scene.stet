@@ -3,7 +3,9 @@ import browser
 import /site/src/rules/courtship { Courtship }
 import /site/src/rules/landscape
 import /site/src/rules/meltwater { Rivers }
+import /site/src/words/gazetteer
 import ./acting { Faces }
+import ./atlas { Atlas }
 import ./celluloid
 import ./face
 import ./forest { Site }
@@ -68,6 +70,7 @@ pub type Ending {
   buried: HTMLCanvasElement,
   land: HTMLCanvasElement,
   rivers: Rivers,
+  pub readonly atlas: Atlas,
   pub readonly sights: Sights,
 }
 
@@ -79,7 +82,8 @@ pub fn Ending.new(scenery: Scenery, film: Courtship) -> Ending {
   rivers = meltwater.rivers(film.chronicle)
   terrain = Terrain(landscape.survey(film.chronicle), rivers, boulders: film.boulders)
   land = summer.paint(scenery.mountains, film, terrain)
-  Ending { buried, land, rivers, sights: Sights(scenery.mountains, film, terrain) }
+  map = Atlas(gazetteer.entries(film.chronicle, film.she.temperament.name), terrain.water)
+  Ending { buried, land, rivers, sights: Sights(scenery.mountains, film, terrain, map), atlas: map }
 }
 
 pub fn draw_ending(

@@ -3,8 +3,7 @@ import math { tau }
 import /site/src/rules/courtship { Courtship }
 import /site/src/rules/geometry { Area, Point, at_angle, point }
 import /site/src/rules/landscape { Landform, heft }
-import /site/src/words/gazetteer { Entry }
-import ./atlas
+import ./atlas { Atlas }
 import ./brooks { Brook }
 import ./ground { slant }
 import ./keepsakes
@@ -59,8 +58,8 @@ pub data Sights {
 const choices_of_a_kind = 8
 const distance_between_choices = 25.0
 
-pub fn Sights.new(mountains: Mountains, film: Courtship, carved: Terrain) -> Sights {
-  entries = gazetteer.entries(film.chronicle, film.she.temperament.name)
+pub fn Sights.new(mountains: Mountains, film: Courtship, carved: Terrain, map: Atlas) -> Sights {
+  entries = map.entries
   gifts = entries.filter_map(entry => {
     if entry.landform.form is :standing_stone(foot) { stone_at(foot) } else { none }
   })
@@ -73,7 +72,7 @@ pub fn Sights.new(mountains: Mountains, film: Courtship, carved: Terrain) -> Sig
   has_garden = film.chronicle.grantings() > 0
   kinds = Kind.all
     .filter(kind => kind != :garden or has_garden)
-    .map(kind => sights_of(kind, entries, carved, hidden))
+    .map(kind => sights_of(kind, map, carved, hidden))
   Sights {
     kinds,
     treasures: gifts + meetings,
@@ -86,19 +85,19 @@ fn stone_at(foot: Point) -> Area {
   Area { left: foot.x - 12.0, top: foot.y - 25.0, right: foot.x + 12.0, bottom: foot.y + 7.0 }
 }
 
-fn sights_of(kind: Kind, entries: [Entry], carved: Terrain, hidden: [Area]) -> List<Sight> {
+fn sights_of(kind: Kind, map: Atlas, carved: Terrain, hidden: [Area]) -> List<Sight> {
   // These four are on top of any other landform, and a gift is in front of the trees.
   is_on_top = kind is :meeting | :gift | :garden | :crag
-  rivals = entries.filter(it => not is_on_top and kind_of(it.landform) != kind)
+  rivals = map.entries.filter(it => not is_on_top and kind_of(it.landform) != kind)
   var found = List<Sight>()
-  for entry in entries {
+  for entry in map.entries {
     if kind_of(entry.landform) != kind { continue }
     for place in places_on(entry.landform) {
       if found.any(sight => sight.place.distance_to(place) < distance_between_choices) { continue }
       if not is_carved(kind, carved, place) { continue }
       if kind != :gift and hidden.any(area => area.has(place)) { continue }
       if rivals.any(rival => atlas.may_hide(rival.landform, entry.landform, place)) { continue }
-      if atlas.entry_at(entries, place, brooks: carved.water.brooks) != entry.number { continue }
+      if map.entry_at(place) != entry.number { continue }
       found.push(Sight { name: entry.name, place })
       if found.size == choices_of_a_kind { return found }
     }

@@ -7,21 +7,22 @@ import /site/src/rules/improviser { whole_film }
 import /site/src/rules/players { coax, hold, play_out, sway, touch }
 import /site/src/rules/stones { Stone }
 import /site/src/words/gazetteer { Entry }
-import ./atlas
+import ./atlas { Atlas }
 import ./ground
 import ./raster { column_at, row_at }
 import ./water { Water, checked_water, chronicle_of }
 
-data Lakeland { water: Water, entries: List<Entry>, boulders: List<Stone> }
+data Lakeland { water: Water, entries: List<Entry>, map: Atlas, boulders: List<Stone> }
 
 // Its rivers are unbroken, and join only at the meeting.
 fn lakeland(chronicle: Chronicle, boulders: [Stone] = []) -> Lakeland {
   water = checked_water(chronicle, ground.roughness(), boulders: boulders)
-  Lakeland { water, entries: gazetteer.entries(chronicle, "Eira"), boulders }
+  entries = gazetteer.entries(chronicle, "Eira")
+  Lakeland { map: Atlas(entries, water), water, entries, boulders }
 }
 
 fn Lakeland.name_at(self, place: Point) -> Text? {
-  atlas.entry_at(@entries, place, brooks: @water.brooks).map(at => @entries[at].name)
+  @map.entry_at(place).map(at => @entries[at].name)
 }
 
 fn Lakeland.wetness(self, place: Point) -> F64 {

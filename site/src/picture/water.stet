@@ -1,6 +1,6 @@
 // All the water on the finished map, a pixel at a time.
 import /site/src/rules/geometry { Point, mix, point }
-import /site/src/rules/landscape { Landform }
+import /site/src/rules/landscape { Form, Landform }
 import /site/src/rules/meltwater { Basin, Rivers }
 import /site/src/rules/stones { Stone }
 import ./brooks { Brook, Lake, Plan, Survey }
@@ -9,6 +9,7 @@ import ./drainage { Pool, Shore }
 import ./ground { raise, slant }
 import ./noise { scatter }
 import ./raster { Grid, column_at, row_at }
+import ./resettling
 import ./watershed { Pixel, Watershed, are_near, pixel_at }
 
 // Water begins to show at this wetness, since its edge is soft.
@@ -26,8 +27,10 @@ pub type Water {
   pub readonly river: Grid,
   pub readonly brook: Grid,
   pub readonly brooks: List<Brook> = [],
-  island: Grid,
-  watershed: Watershed,
+  pub readonly island: Grid,
+  pub readonly watershed: Watershed,
+  // Each pool that had no room at its own spot, and the pool that was carved for it nearby.
+  resettled: List<(Pool, Pool)> = [],
 }
 
 pub fn Water.new(
@@ -72,16 +75,38 @@ pub fn Water.new(
 
   drainage.drain(edit lakes, reaches)
   pools = lakes + reaches
-  var flooded = List<Lake>()
+  var flooded = List<Lake>(), crowded = List<Pool>()
   for pool in lakes {
     invariant every lake in flooded { is_lake_among(landforms, lake.landform) }
+    invariant are_among(landforms, crowded)
 
-    heart = water.flood(pool, pools, roughness)
+    shore = Shore(pool, reach_of(pool), pools, water.watershed.meeting)
+    if resettling.has_room(pool, water, boulders, it => level_at(it, pool, shore, roughness)) {
+      heart = water.flood(pool, it => level_at(it, pool, shore, roughness))
+      if pool.lake is some(landform) { flooded.push(Lake { landform, heart }) }
+    } else {
+      crowded.push(pool)
+    }
+  }
+
+  // These come last, so that they take nothing from the others.
+  for pool in crowded {
+    invariant every lake in flooded { is_lake_among(landforms, lake.landform) }
+
+    heart = if resettling.resettled(pool, water, boulders) is some(moved) {
+      water.resettled.push((pool, moved))
+      water.flood(moved, it => moved.radius - ground.distance(moved.center, it))
+    } else {
+      shore = Shore(pool, reach_of(pool), pools, water.watershed.meeting)
+      water.flood(pool, it => level_at(it, pool, shore, roughness))
+    }
+
     if pool.lake is some(landform) { flooded.push(Lake { landform, heart }) }
   }
 
   survey = Survey(water, flooded, reaches)
-  (stranded, obstacles) = (survey.stranded(flooded), brooks.obstacles(landforms, boulders))
+  stranded = survey.stranded(flooded)
+  obstacles = brooks.obstacles(landforms.map(landform => water.as_carved(landform)), boulders)
   for lake in stranded {
     invariant every brook in water.brooks { is_lake_among(landforms, brook.lake) }
 
@@ -109,10 +134,14 @@ spec fn is_lake_among(landforms: [Landform], lake: Landform) -> Bool {
   lake.form is :lake(_, _) and any landform in landforms { identical(landform, lake) }
 }
 
-fn still_waters(landforms: [Landform]) -> List<Pool> {
-  claim every pool in result {
+spec fn are_among(landforms: [Landform], pools: [Pool]) -> Bool {
+  every pool in pools {
     if pool.lake is some(lake) { is_lake_among(landforms, lake) }
   }
+}
+
+fn still_waters(landforms: [Landform]) -> List<Pool> {
+  claim are_among(landforms, result)
 
   landforms.flat_map(landform => match landform.form {
     :lake(center, radius) => [Pool { center, radius, lake: landform }]
@@ -121,6 +150,21 @@ fn still_waters(landforms: [Landform]) -> List<Pool> {
     })
     else => []
   })
+}
+
+// A lake, or a rush's ponds, where their water really lies. Any other landform is as it was.
+pub fn Water.as_carved(self, landform: Landform) -> Landform {
+  form: Form = match landform.form {
+    :lake(_, _) if @resettled.first_where(((own, _)) => own.lake == landform) is some((_, moved)) =>
+      :lake(moved.center, moved.radius)
+    :kettles(places) => :kettles(places.map(place => {
+      @resettled.first_where(((own, _)) => own.lake is none and own.center == place)?.1.center
+        else place
+    }))
+    else => landform.form
+  }
+
+  Landform { ..landform, form }
 }
 
 // How far into the water a pixel is. It's negative on land.
@@ -159,16 +203,21 @@ pub proof fn no_way_across(water: Water, way: [Pixel]) {
   if way.size > 1 { no_way_across(water, way[..way.size - 1]) }
 }
 
+// A pool has no effect on the ground beyond this distance.
+fn reach_of(pool: Pool) -> F64 { pool.radius * 1.4 + 14.0 }
+
+// How far into a pool's water a place would be.
+fn level_at(place: Point, pool: Pool, shore: Shore, roughness: Grid) -> F64 {
+  bay = roughness.at(place)
+  natural = pool.radius + min(pool.radius * 0.22, 10.0) * bay - ground.distance(pool.center, place)
+  if natural < -10.0 { natural } else { min(natural, shore.room(place) - 2.5 * bay.abs()) }
+}
+
 // Returns the pool's deepest pixel.
-fn Water.flood(edit self, pool: Pool, others: [Pool], roughness: Grid) -> Pixel {
-  reach = pool.radius * 1.4 + 14.0
-  shore = Shore(pool, reach, others, @watershed.meeting)
+fn Water.flood(edit self, pool: Pool, level_of: fn(Point) -> F64) -> Pixel {
   var heart = pool.center, deepest = -F64.infinity()
-  pour(edit @lake, edit @watershed, pool.basin, [pool.center], reach, (place, offset) => {
-    bay = roughness.at(place)
-    natural = pool.radius + min(pool.radius * 0.22, 10.0) * bay - offset.length()
-    if natural < -10.0 { return natural }
-    level = min(natural, shore.room(place) - 2.5 * bay.abs())
+  pour(edit @lake, edit @watershed, pool.basin, [pool.center], reach_of(pool), (place, _) => {
+    level = level_of(place)
     depth = min(level, -@island.at(place))
     if depth > deepest { (heart, deepest) = (place, depth) }
     level

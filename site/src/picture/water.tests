@@ -72,7 +72,7 @@ fn Water.expect_true_brooks(self, landforms: [Landform], rivers: Rivers) {
   (before, after) = (without.swum_from(on_rivers), @swum_from(on_rivers))
   var lakes = List<Point>(), stranded = 0
   for landform in landforms {
-    :lake(center, _) = landform.form else continue
+    :lake(center, _) = @as_carved(landform).form else continue
     spot = @open_water_near(center)
     lakes.push(spot)
     expect after[pixel(spot)]
@@ -87,7 +87,7 @@ fn Water.expect_true_brooks(self, landforms: [Landform], rivers: Rivers) {
   expect @brooks.size == stranded
   in_lakes = without.swum_from(lakes)
   for landform in landforms {
-    if landform.form is :kettles(ponds) {
+    if @as_carved(landform).form is :kettles(ponds) {
       for pond in ponds.map(place => pixel(@open_water_near(place))) {
         expect after[pond] == (before[pond] or in_lakes[pond])
       }

@@ -50,6 +50,10 @@ pub fn Watershed.may_be_wet(self, pixel: Pixel) -> Bool {
   @owner(pixel) is not none or @is_confluence(pixel)
 }
 
+pub fn Watershed.would_admit(self, pixel: Pixel, basin: Basin) -> Bool {
+  @is_confluence(pixel) or @is_clear_for(pixel, basin)
+}
+
 // Gives a dry pixel to a basin, unless another basin's water is near.
 pub fn Watershed.admit(edit self, pixel: Pixel, basin: Basin) {
   claim if every other: Pixel {

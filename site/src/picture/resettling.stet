@@ -1,0 +1,113 @@
+// A lake or a pond can be crowded out by another river's water, or lost in its own river or under a
+// stone. This finds it a place nearby where it shows.
+import /site/src/rules/geometry { Point, mix, ramp }
+import /site/src/rules/meltwater { Basin }
+import /site/src/rules/stones { Stone }
+import ./drainage { Pool }
+import ./ground { slant }
+import ./raster { column_at, row_at }
+import ./water { Water, waterline }
+import ./watershed { Pixel }
+
+const farthest_move = 25.0
+const smallest_radius = 6.0
+const largest_radius = 15.0
+
+// This much ground is left between a pool that has moved and any other river's water. Where the
+// rivers are about to meet, less has to do.
+const widest_bank = 12.0
+
+fn bank_at(place: Point, meeting: Point?) -> F64 {
+  mix(7.0, widest_bank, ramp(place.distance_to(meeting else return widest_bank), 30.0, 45.0))
+}
+
+// This many of a pool's pixels have to show. A lake that's crowded off its own spot needs more, or
+// what's left of it is only a sliver.
+table enough(is_lake: Bool, is_on_its_spot: Bool) -> Int {
+  false | _     => 40
+  true  | true  => 220
+  true  | false => 550
+}
+
+// Whether enough of a pool would show, if each place were this far into its water.
+pub fn has_room(pool: Pool, water: Water, boulders: [Stone], level: fn(Point) -> F64) -> Bool {
+  var missing = enough(pool.lake is not none, level(pool.center) > smallest_radius)
+  for pixel in pixels_around(pool.center, pool.radius * 1.25) {
+    place = pixel.place()
+    if level(place) > 0.0
+        and is_bare(water, boulders, place)
+        and water.watershed.would_admit(pixel, pool.basin) {
+      missing -= 1
+      if missing == 0 { return true }
+    }
+  }
+
+  false
+}
+
+// The nearest round pool that shows well, or else the one that shows most.
+pub fn resettled(pool: Pool, water: Water, boulders: [Stone]) -> Pool? {
+  claim if result is some(moved) { pool.center.distance_to(moved.center) <= 25.0 }
+
+  // At the confluence the water is in no basin, and only the rivers have to be kept clear of.
+  wet = pixels_around(pool.center, farthest_move / slant + largest_radius + widest_bank)
+    .filter(pixel => (pixel.column + pixel.row) % 2 == 0 and water.is_wet_at(pixel))
+    .filter(pixel => water.basin_at(pixel) is not none or water.river.at(pixel.place()) > waterline)
+    .map(pixel => (pixel.place(), water.basin_at(pixel)))
+  size = min(pool.radius, largest_radius)
+  var best: Pool? = none, best_score = (0.0, 0.0)
+  for pixel in pixels_around(pool.center, farthest_move / slant) {
+    invariant if best is some(moved) { pool.center.distance_to(moved.center) <= 25.0 }
+
+    (center, distance) = (pixel.place(), pool.center.distance_to(pixel.place()))
+    if pixel.column % 3 != 0 or pixel.row % 3 != 0 or not (distance <= farthest_move) { continue }
+
+    // A lake that's in no basin can't have a brook.
+    if water.watershed.is_confluence(pixel) { continue }
+    basin = wet.min_by(((place, _)) => ground.distance(center, place))?.1 else pool.basin
+    room = distance_from_others(wet, basin, center) - bank_at(center, water.watershed.meeting)
+    radius = min(size, room)
+    if radius < smallest_radius { continue }
+    shown = (radius / size).powi(2) * bare_share(water, boulders, center, radius)
+    score = (min(shown, 0.8), -distance)
+    if score > best_score {
+      (best, best_score) = (Pool { ..pool, center, radius, basin }, score)
+    }
+  }
+
+  best
+}
+
+fn distance_from_others(wet: [(Point, Basin?)], basin: Basin, center: Point) -> F64 {
+  var least = F64.infinity()
+  for (place, owner) in wet {
+    if owner != basin { least = min(least, ground.distance(center, place)) }
+  }
+
+  least
+}
+
+fn bare_share(water: Water, boulders: [Stone], center: Point, radius: F64) -> F64 {
+  places = pixels_around(center, radius).map(pixel => pixel.place())
+  F64(places.count(place => is_bare(water, boulders, place))) / F64(max(places.size, 1))
+}
+
+// Still water would show here, and wouldn't be taken for the edge of a river.
+fn is_bare(water: Water, boulders: [Stone], place: Point) -> Bool {
+  water.river.at(place) < -1.5
+    and water.island.at(place) < 0.0
+    and boulders.all(boulder => boulder.to.distance_to(place) > boulder.radius + 1.0)
+}
+
+// The pixels within this distance along the ground.
+fn pixels_around(center: Point, reach: F64) -> List<Pixel> {
+  var found = List<Pixel>()
+  for row in row_at(center.y - reach * slant)..=row_at(center.y + reach * slant) {
+    for column in column_at(center.x - reach)..=column_at(center.x + reach) {
+      pixel = Pixel { column, row }
+      if ground.distance(center, pixel.place()) <= reach { found.push(pixel) }
+    }
+  }
+
+  found
+}
