@@ -150,3 +150,20 @@ fn flowers_at(tab: BrowserTab, center: Point) -> Text {
     "{pink} pink, {white} white"
   }
 }
+
+test "after the touch, the thread is red for any lead that would bring a tiff" {
+  set_time_limit(600s)
+  tab = take_seat()
+  win_her(tab)
+  front = point(320.0, 600.0)
+
+  // In the quarter of a second before the thread is drawn, they creep 3 units toward the lead.
+  for (reach, is_red) in [(143.0, false), (156.0, true), (163.0, true)] {
+    lead_to(tab, front.x, front.y)
+    wait(12s)
+    lead_to(tab, front.x + reach, front.y)
+    wait(250ms)
+    color = color_at(tab, front.x + reach + 8.0, front.y)
+    expect if is_red { color.r > color.g + 60 } else { color.g > 180 }
+  }
+}
