@@ -74,7 +74,7 @@ fn draw_courtship(pen: Pen, scenery: Scenery, faces: Faces) {
   if projector.is_leading
       and not projector.film.is_sulking()
       and leading.lead(front) is some(lead) {
-    props.draw_thread(pen, front, lead)
+    props.draw_thread(pen, projector.film.thread(lead))
   }
 }
 

@@ -4,8 +4,7 @@ import math { pi, tau }
 import /site/src/rules/courtship { Courtship }
 import /site/src/rules/geometry { Point, at_angle, point, ramp }
 import /site/src/rules/stones { Stone }
-import /site/src/rules/suitor
-import /site/src/rules/valley
+import /site/src/rules/thread { Thread }
 import ./noise { scatter }
 import ./strokes { Pen, apart, curve, fill, ink, line, oval, stroke }
 
@@ -72,12 +71,10 @@ pub fn draw_solid(pen: Pen, corners: [Point], color: Str, shade: Point, shade_si
   })
 }
 
-// The thread hangs slack while he creeps, and is taut and red when it's making him hurry.
-pub fn draw_thread(pen: Pen, snout: Point, lead: Point) {
+pub fn draw_thread(pen: Pen, thread: Thread) {
+  (snout, lead, tension) = (thread.front, thread.lead, thread.tension)
   distance = snout.distance_to(lead)
-  pull = snout.distance_to(valley.floor.nearest(lead))
-  tension = ramp(pull, suitor.gentle_reach - 20.0, suitor.gentle_reach + 40.0)
-  color = if tension > 0.7 { "#9c2f2a" } else { "#fffaf0" }
+  color = if thread.is_red() { "#9c2f2a" } else { "#fffaf0" }
   if distance > 70.0 {
     nose = snout + snout.direction_to(lead) * 64.0
     curve(pen, [

@@ -12,6 +12,7 @@ import ./history { History }
 import ./marriage { Doings, Marriage, News }
 import ./stones { Stone }
 import ./suitor { Suitor }
+import ./thread { Thread }
 import ./watcher { Urge, Watcher }
 import ./wishes { Wish }
 
@@ -78,6 +79,8 @@ pub fn Courtship.is_over(self) -> Bool { @year >= last_year }
 pub fn Courtship.front(self) -> Point {
   if @chronicle.first_touch() is none { @he.ice.snout() } else { couple.center(@he.ice, @she.ice) }
 }
+
+pub fn Courtship.thread(self, lead: Point) -> Thread { Thread(@front(), lead) }
 
 // All that's recorded, or is waiting to be, really happened. history.stet says what that means.
 pub spec fn Courtship.fits(self, past: History) -> Bool {
