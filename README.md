@@ -32,7 +32,7 @@ After the touch, she does the asking. Her first wish comes 400 years on. Each la
 | a dance (sway) | sway together |
 | a boulder moved (nudge) | push any boulder, with either snout |
 
-Each granted wish leaves a garden, and she wears one more flower. If they're hurried for 150 years running they have a tiff, which leaves a crag. Any wish lapses, and they stand and ignore the lead for 300 years.
+Each granted wish leaves a garden, and she wears one more flower. If they're hurried for 150 years running they have a tiff, which leaves a crag. As a warning, their thread turns red sooner than his did, from about 145 units. Any wish lapses, and they stand and ignore the lead for 300 years.
 
 A lake or a tarn whose water reaches no river has a brook, which runs from its shore to a river. The brook is part of its lake: it isn't named, listed or counted, pointing at it names a lake that it drains, and it's lit when that lake is. An iceberg's pond has none.
 

@@ -80,7 +80,9 @@ pub fn Courtship.front(self) -> Point {
   if @chronicle.first_touch() is none { @he.ice.snout() } else { couple.center(@he.ice, @she.ice) }
 }
 
-pub fn Courtship.thread(self, lead: Point) -> Thread { Thread(@front(), lead) }
+pub fn Courtship.thread(self, lead: Point) -> Thread {
+  Thread(@front(), lead, @chronicle.first_touch() is not none)
+}
 
 // All that's recorded, or is waiting to be, really happened. history.stet says what that means.
 pub spec fn Courtship.fits(self, past: History) -> Bool {

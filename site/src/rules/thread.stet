@@ -6,9 +6,12 @@ import ./valley
 // Its `tension` is from 0 to 1.
 pub data Thread { front: Point, lead: Point, tension: F64 }
 
-pub fn Thread.new(front: Point, lead: Point) -> Thread {
+// He can go a little faster than a creep without frightening her, but the couple can't without a
+// tiff. So his thread turns red at about 168 units, and theirs at about 145.
+pub fn Thread.new(front: Point, lead: Point, is_couple: Bool) -> Thread {
   pull = front.distance_to(valley.floor.nearest(lead))
-  Thread { front, lead, tension: ramp(pull, gentle_reach - 20.0, gentle_reach + 40.0) }
+  slack = gentle_reach - (if is_couple { 43.0 } else { 20.0 })
+  Thread { front, lead, tension: ramp(pull, slack, slack + 60.0) }
 }
 
 pub fn Thread.is_red(self) -> Bool { @tension > 0.7 }
