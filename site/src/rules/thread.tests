@@ -1,7 +1,7 @@
 import random
 import ./courtship { Courtship }
 import ./geometry { at_angle, point }
-import ./players { stroll, wedded }
+import ./players { hold_key, stroll, wedded }
 
 fn tiffs(film: Courtship) -> List<Int> {
   film.chronicle.events.filter(event => event.deed is :quarreled).map(event => event.year)
@@ -25,6 +25,17 @@ test "a lead that's kept 153 or 160 units ahead is red and brings a tiff, and on
   }
 
   expect tiffs(film).map(year => year - began) == expected
+}
+
+test "drumming on two arrows without Shift brings no tiff" {
+  var film = settled_in_the_west()
+  hold_key(edit film, at_angle(0.785), 30)
+  hold_key(edit film, point(1.0, 0.0), 3)
+  for _ in 0..100 {
+    for way in [point(0.0, 1.0), point(1.0, 0.0)] { hold_key(edit film, way, 1) }
+  }
+
+  expect tiffs(film).is_empty()
 }
 
 // The farthest lead in this direction that keeps the thread white, up to 400 units.
