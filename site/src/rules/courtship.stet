@@ -84,6 +84,10 @@ pub fn Courtship.thread(self, lead: Point) -> Thread {
   Thread(@front(), lead, @chronicle.first_touch() is not none)
 }
 
+pub fn Courtship.is_thread_red(self, lead: Point?) -> Bool {
+  lead is some(place) and @thread(place).is_red()
+}
+
 // All that's recorded, or is waiting to be, really happened. history.stet says what that means.
 pub spec fn Courtship.fits(self, past: History) -> Bool {
   past.has_still(@year, @he.ice, @she.ice)

@@ -1,4 +1,5 @@
 // The thread by which he's led. It hangs slack while he creeps, and turns red as a warning.
+import ./courtship { Courtship }
 import ./geometry { Point, ramp }
 import ./suitor { gentle_reach }
 import ./valley
@@ -15,3 +16,19 @@ pub fn Thread.new(front: Point, lead: Point, is_couple: Bool) -> Thread {
 }
 
 pub fn Thread.is_red(self) -> Bool { @tension > 0.7 }
+
+// Plays any film, for as long as the couple's thread stays white. They never have a tiff.
+pub fn warns_of_every_tiff(seed: Int, leads: [Point?]) -> ProofOnly<Bool> {
+  claim result
+
+  var film = Courtship(seed)
+  for lead in leads {
+    invariant not film.is_sulking()
+
+    if film.chronicle.first_touch() is not none and film.is_thread_red(lead) { break }
+    film.pass_year(lead)
+    if film.is_sulking() { return proof_only(false) }
+  }
+
+  proof_only(true)
+}

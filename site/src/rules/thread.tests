@@ -7,7 +7,7 @@ fn tiffs(film: Courtship) -> List<Int> {
   film.chronicle.events.filter(event => event.deed is :quarreled).map(event => event.year)
 }
 
-fn is_red(film: Courtship, way: Point) -> Bool { film.thread(film.front() + way).is_red() }
+fn is_red(film: Courtship, way: Point) -> Bool { film.is_thread_red(film.front() + way) }
 
 fn settled_in_the_west() -> Courtship {
   var film = wedded(1)
