@@ -94,6 +94,11 @@ These are only tested, mostly by an onlooker who works out whole films' wishes a
 - Every wish can be granted at a creep, and she passes over the boulder only when none is in easy reach.
 - The bubble, the blanket, her flowers, the gardens and the crags are drawn, and the last two change no water.
 
+**A lead that keeps the thread white never brings a tiff.** It's proved that a film has no tiff for as long as the rules find the couple's thread white. These are only tested:
+
+- The thread is drawn in that color.
+- It's white for an arrow without Shift and for a lead within 140 units, and it's red all the while for a steady lead that brings a tiff.
+
 **Once they've touched, they stay together.** This is only tested, in every year of whole films, tiffs included. Their ice always meets, and the seam is closed along its whole length within 300 years of the touch.
 
 **Their meltwater joins exactly where they first touched, if they did.** Of the rivers' lines, it's proved that:
@@ -159,7 +164,7 @@ Her answers, the six centuries and the words are only tested. Of 24 mistakes tha
 - If they're near each other after year 9,940, and haven't touched, both draw back a little, even if she's willing. Otherwise their weight could carry them together in the thaw. So a last step has to begin by about year 9,860.
 - She wishes, and a wish lapses, at the end of a year. So a deed in the year that she wishes is too early, and one in the wish's 1,000th year is in time. A sway may begin before the wish.
 - She asks for a boulder only if a creep in one steady direction would push one within 900 years. That leaves a century to read the card and get going.
-- Hurrying is judged by the couple's real speed. Their first 300 years, when they take no notice of the lead, don't count.
+- Hurrying is judged by the couple's real speed. Their first 300 years, when they take no notice of the lead, don't count. A gentle lead that's shaken fast enough can keep them just above a creep, so a tiff also needs the thread to have been red at some time in that spell of hurrying. One can still come as they slow down, just after the thread has turned white.
 - A tiff wipes out a sway that's half done, and hides the thread. A boulder that they slide into as they halt is still pushed.
 - A granting, a lapse and making up get their cards at once too, but a wish that a tiff ends waits for the tiff's card. The couple's own deeds wait their turn, and lose it if her news comes first. So the granting's card does for the deed that granted it. While a wish lasts, their cards repeat what to do.
 - A reload, "Court her again" and "Court another" each discard the film without asking. Only a postcard survives.

@@ -205,8 +205,9 @@ fn Courtship.flow_together(edit self, years_together: Int, lead: Point?) {
   claim is_year_of_moving(old self, self, :both)
   claim gardens_follow_wishes(old self, self)
 
+  is_red = @is_thread_red(lead)
   led = couple.pass_year(edit @he.ice, edit @she.ice, years_together, lead, @is_sulking())
-  @mind_the_pace(couple.is_hurried(@he.ice, @she.ice, years_together))
+  @mind_the_pace(couple.is_hurried(@he.ice, @she.ice, years_together), is_red)
   urge: Urge = if @is_sulking() { :sulking } else { led }
   (front, speed) = (@front(), couple.speed(@he.ice, @she.ice))
   overture = @watcher.watch(@year, front, speed, urge, front, edit @chronicle)
@@ -215,14 +216,14 @@ fn Courtship.flow_together(edit self, years_together: Int, lead: Point?) {
   @let_her_ask(Doings { front, speed, has_swayed: overture?.gesture == :sway, has_pushed })
 }
 
-fn Courtship.mind_the_pace(edit self, is_hurried: Bool) {
+fn Courtship.mind_the_pace(edit self, is_hurried: Bool, is_red: Bool) {
   proved require @chronicle.first_touch() is not none
   claim is_deed_of_theirs(old self, self) and plants_nothing(old self, self)
   claim @is_sulking()
     or identical((@marriage.mood, @marriage.ends_in), old (@marriage.mood, @marriage.ends_in))
 
   was_wishing = @marriage.wish() is not none
-  if not @marriage.mind_the_pace(@year, is_hurried) { return }
+  if not @marriage.mind_the_pace(@year, is_hurried, is_red) { return }
   @record_together(@front(), :quarreled)
   @cue(:married(:quarreled))
   if was_wishing { @cue(:married(:lapsed)) }

@@ -28,6 +28,8 @@ pub type Marriage {
   // They have kept still at her picnic's spot for this many years running.
   picnic_years: Int = 0,
   hurried_years: Int = 0,
+  // The thread was red in at least one of those years.
+  pub readonly is_warned: Bool = false,
 }
 
 pub fn Marriage.new(favorite: Gesture) -> Marriage { Marriage { turn: favorite } }
@@ -38,9 +40,14 @@ pub fn Marriage.wish(self) -> Wish? {
 
 pub fn Marriage.begin(edit self, year: Int) { @become(:content, year + honeymoon_years) }
 
-// Says whether a tiff begins in this year. It ends any wish.
-pub fn Marriage.mind_the_pace(edit self, year: Int, is_hurried: Bool) -> Bool {
-  claim result == (is_hurried and old @mood != :sulking and old @hurried_years >= 149)
+// Says whether a tiff begins in this year. It ends any wish. A gentle lead that's shaken fast
+// enough can keep them just above a creep, but there's no tiff without a red thread.
+pub fn Marriage.mind_the_pace(edit self, year: Int, is_hurried: Bool, is_red: Bool) -> Bool {
+  claim result
+    == (is_hurried
+      and old @mood != :sulking
+      and old @hurried_years >= 149
+      and (is_red or old @is_warned))
   claim if result {
     @mood == :sulking and @ends_in == year + 300
   } else {
@@ -48,7 +55,8 @@ pub fn Marriage.mind_the_pace(edit self, year: Int, is_hurried: Bool) -> Bool {
   }
 
   @hurried_years = if is_hurried and @mood != :sulking { @hurried_years + 1 } else { 0 }
-  if @hurried_years < patient_years { return false }
+  @is_warned = @hurried_years > 0 and (is_red or @is_warned)
+  if @hurried_years < patient_years or not @is_warned { return false }
   @become(:sulking, year + sulking_years)
   true
 }
@@ -118,9 +126,9 @@ fn Marriage.become(edit self, mood: Mood, ends_in: Int) {
   @ends_in = ends_in
 }
 
-// What an onlooker knows of one year: whether they were hurried, what they did, and what she would
-// wish for if she made a wish in it.
-pub data Year { is_hurried: Bool, doings: Doings, wish: Wish }
+// What an onlooker knows of one year: whether they were hurried, whether the thread was red, what
+// they did, and what she would wish for if she made a wish in it.
+pub data Year { is_hurried: Bool, is_red: Bool, doings: Doings, wish: Wish }
 
 // They completed the deed in the year `last`. A picnic's 150 years all came after she `wished`.
 spec fn was_done(wish: Wish, years: [Year], wished: Int, last: Int) -> Bool {
@@ -163,7 +171,7 @@ pub fn grants_fairly(favorite: Gesture, touched_in: u16, years: [Year]) -> Proof
     }
 
     now = at + touched_in + 1
-    if marriage.mind_the_pace(now, year.is_hurried) { open = none }
+    if marriage.mind_the_pace(now, year.is_hurried, year.is_red) { open = none }
     match marriage.pass_year(now, year.doings, _ => year.wish) {
       some(:wished(_)) => open = at
       some(:granted) => {

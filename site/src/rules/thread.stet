@@ -23,7 +23,7 @@ pub fn warns_of_every_tiff(seed: Int, leads: [Point?]) -> ProofOnly<Bool> {
 
   var film = Courtship(seed)
   for lead in leads {
-    invariant not film.is_sulking()
+    invariant not film.is_sulking() and not film.marriage.is_warned
 
     if film.chronicle.first_touch() is not none and film.is_thread_red(lead) { break }
     film.pass_year(lead)
