@@ -42,7 +42,7 @@ At the end, point at a landform to read how it got there, or save the picture as
 
 The picture is 1,280 units wide. A glacier's "snout" is its front end, and the couple's "front" is midway between their snouts. The "lead" is where the player is leading him. "Whole films" are tests in which a seeded improviser waits, sways, creeps, hurries and sometimes does what she wishes.
 
-The proofs are about movements, records and where the water may lie. None says that a landform can be seen: all the painting is only tested. REVIEWS.md has two known bugs, which are mentioned below.
+The proofs are about movements, records and where the water may lie. None says that a landform can be seen: all the painting is only tested. One bug in REVIEWS.md is still open, and is mentioned below.
 
 **Both glaciers stay attached to their peaks.** It's proved that each one's middle line always starts at its own peak and stays in the picture. That the body never stretches apart is only tested, in every year of whole films: alone, as a couple and in the thaw.
 
@@ -174,7 +174,7 @@ Her answers, the six centuries and the words are only tested. Of 24 mistakes tha
 
 | In site/src | |
 |-|-|
-| rules/ | The film as plain values, with most of the claims. Start at courtship.stet, and then read landscape.stet. marriage.stet and wishes.stet have their life after the touch. history.stet says what makes a chronicle true. |
+| rules/ | The film as plain values, with most of the claims. Start at courtship.stet, and then read landscape.stet. braking.stet keeps the two from touching by accident. marriage.stet, wishes.stet and thread.stet have their life after the touch. history.stet says what makes a chronicle true. |
 | picture/ | The drawing. scene.stet puts a frame together, sights.stet and lettering.stet place the names, and water.stet and watershed.stet have the claims about the carved water. resettling.stet finds room for a lake that has none. brooks.stet and chart.stet propose the brooks' courses. |
 | words/ | The title cards, and the landforms' names. |
 | music/ | The score and the piano. |

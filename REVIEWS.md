@@ -1,5 +1,7 @@
 # Reviews
 
+Each review describes the film as it was then. Of their bugs, only the first review's second is still open. The tiff with a white thread has been fixed too.
+
 ## 2027-01-08, at 11a1edf
 
 Two bugs, both rare, and both beside the meeting of the rivers. The inputs use the helpers in rules/players.tests and rules/improviser.tests. I replayed the leads of `whole_film(1000)`, `whole_film(1463)` and the `wedded` film as pointer events, a year at a time, on the built page in Chromium, and saw each bug there.
