@@ -99,7 +99,7 @@ These are only tested, mostly by an onlooker who works out whole films' wishes a
 - The thread is drawn in that color.
 - It's white for an arrow without Shift and for a lead within 140 units, and it's red all the while for a steady lead that brings a tiff.
 
-**Once they've touched, they stay together.** This is only tested, in every year of whole films, tiffs included. Their ice always meets, and the seam is closed along its whole length within 300 years of the touch.
+**Once they've touched, they stay together.** This is only tested, in every year of whole films, tiffs included. Their ice meets, and the seam is closed along its whole length within 300 years of the touch. In about one film in 1,000 their discs part for a few decades just after the touch, which REVIEWS.md raises.
 
 **Their meltwater joins exactly where they first touched, if they did.** Of the rivers' lines, it's proved that:
 
