@@ -32,7 +32,7 @@ After the touch, she does the asking. Her first wish comes 400 years on. Each la
 | a dance (sway) | sway together |
 | a boulder moved (nudge) | push any boulder, with either snout |
 
-Each granted wish leaves a garden, and she wears one more flower. If they're hurried for 150 years running they have a tiff, which leaves a crag. As a warning, their thread turns red sooner than his did, from about 145 units. Any wish lapses, and they stand and ignore the lead for 300 years.
+Each granted wish leaves a garden, and she wears one more flower. If they're hurried for 150 years running they have a tiff, which leaves a crag. Any wish lapses, and they stand and ignore the lead for 300 years. As a warning, their thread turns red sooner than his did, from about 145 units.
 
 A lake or a tarn whose water reaches no river has a brook, which runs from its shore to a river. The brook is part of its lake: it isn't named, listed or counted, pointing at it names a lake that it drains, and it's lit when that lake is. An iceberg's pond has none.
 
@@ -94,7 +94,7 @@ These are only tested, mostly by an onlooker who works out whole films' wishes a
 - Every wish can be granted at a creep, and she passes over the boulder only when none is in easy reach.
 - The bubble, the blanket, her flowers, the gardens and the crags are drawn, and the last two change no water.
 
-**A lead that keeps the thread white never brings a tiff.** It's proved that a film has no tiff for as long as the rules find the couple's thread white. These are only tested:
+**A lead that keeps the thread white never brings a tiff.** It's proved that a film in which the couple's thread has never been red has had no tiff, going by the color that the rules give it. These are only tested:
 
 - The thread is drawn in that color.
 - It's white for an arrow without Shift and for a lead within 140 units, and it's red all the while for a steady lead that brings a tiff.
