@@ -4,7 +4,7 @@ import random { Rng }
 import ./contact
 import ./courtship { Courtship }
 import ./geometry { Point, at_angle, point }
-import ./players { coax, woo }
+import ./players { coax, hold, hold_key, play_out, woo }
 
 // The film, and the last year in which he was going anywhere or being pulled.
 data Tryst { film: Courtship, stepped_in: Int = 0 }
@@ -110,4 +110,24 @@ test "from any side and any distance, a lunge may touch her or send her off, but
   }
 
   expect touches >= 20 and rushes >= 20
+}
+
+test "a last step that begins in year 9,860 touches her, and one in 9,870 is too late" {
+  (begins, touches): (Int, Int?) = each((9860, 9939), (9870, none))
+  var film = Courtship(1)
+  woo(edit film)
+  expect film.year == 4500
+  hold(edit film, none, begins - film.year)
+  hold_key(edit film, point(1.0, 0.0), courtship.last_year - begins)
+  expect film.chronicle.first_touch()?.year == touches
+}
+
+test "at the very bottom of the valley she waits farther off, and they never touch" {
+  var film = Courtship(1)
+  woo(edit film)
+  coax(edit film, point(480.0, 705.0), 1500)
+  hold(edit film, none, 9000 - film.year)
+  expect film.she.ice.snout().distance_to(point(625.0, 620.0)) < 0.5
+  play_out(edit film)
+  expect film.chronicle.first_touch() is none
 }

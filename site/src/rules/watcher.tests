@@ -2,7 +2,7 @@
 import math { tau }
 import ./courtship { Courtship }
 import ./geometry { at_angle }
-import ./players { coax, hold, hold_key, touch, woo }
+import ./players { coax, hold, hold_key, play_out, touch, woo }
 
 type Setting = at_home | after_a_rush | nose_to_nose | willing | together
 
@@ -100,4 +100,16 @@ test "a lunge that's called off in time is a stroke like any other" {
   hold_key(edit film, point(with_shift, 0.0), 36)
   hold(edit film, none, 100)
   expect film.he.icebergs.is_empty() and sways_since(film, 0) == 1
+}
+
+test "eight strokes of 30 or 180 years make two sways, but at 25 or 200 they make none" {
+  (years, dates): (Int, List<Int>) = each((25, []), (30, [123, 243]), (180, [573, 1113]), (200, []))
+  var film = Courtship(1)
+  for stroke in 0..8 {
+    hold_key(edit film, point(if stroke % 2 == 0 { 1.0 } else { -1.0 }, 0.0), years)
+  }
+
+  play_out(edit film)
+  his = film.chronicle.events.filter(it => it.who == :he and it.deed is :swayed(_))
+  expect his.map(event => event.year) == dates
 }

@@ -134,3 +134,22 @@ test "all her news is shown, and the wordings come in turn, even when cards are 
     }
   }
 }
+
+test "if he does nothing, the film has just these cards" {
+  var film = Courtship(1)
+  first = showing(film) else panic("the film opens with a card")
+  seen = [first] + watch(edit film, courtship.last_year, _ => none)
+  expect seen.map(card => (card.since, card.line)) == [
+    (0, "He had admired her since the Pleistocene."),
+    (1100, "Eleven hundred years later, she looked up."),
+    (1314, "She, too, said nothing. It was thrilling."),
+    (2500, "The mammoths had begun to gossip."),
+    (5000, "Half their time had gone. He did not like to hurry."),
+    (8000, "Only two thousand years remained."),
+    (9500, "Then came the last and longest winter."),
+    (10_000, "And then, all of a sudden, it was spring."),
+    (10_330, "The ground had remembered everything."),
+    (10_660, "Well. There would be other ice ages."),
+  ]
+  expect seen[2].aside == "She seemed especially fond of that."
+}

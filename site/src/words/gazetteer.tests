@@ -122,3 +122,52 @@ test "a valley that he begins at once is dated in the first 60 years" {
   first = entries(film.chronicle, "Eira")[0]
   expect first.name == "Hopeful Valley" and first.landform.cause.year <= 60
 }
+
+// Plays the rest of the film with no lead, and returns its list.
+fn list_at_the_end(edit film: Courtship) -> List<Entry> {
+  play_out(edit film)
+  entries(film.chronicle, film.she.temperament.name)
+}
+
+fn line_of(entry: Entry) -> Text { "{entry.name}. {entry.story}" }
+
+test "a second rush cuts her first retreat short, and both retreats are listed" {
+  var film = Courtship(1)
+  hold(edit film, none, 1200)
+  hold(edit film, point(1010.0, 380.0), 800)
+  found = list_at_the_end(edit film)
+  expect film.cues.filter(cue => cue.beat is :rushed | :returned).map(cue => (cue.year, cue.beat))
+    == [(1499, :rushed), (1864, :rushed), (2464, :returned)]
+  expect found.filter(entry => entry.landform.form is :moraines(_)).map(line_of) == [
+    "The Cold Shoulders. In the year 1,499, she retreated for 365 years.",
+    "Good Day Sir Moraines. In the year 1,864, she retreated for 600 years.",
+  ]
+  expect summary(found) == "4 lakes, 3 valleys, 0 gifts, and two rivers that never meet."
+}
+
+test "a rush in the last 40 years leaves its ponds, but no moraines" {
+  var film = Courtship(1)
+  hold(edit film, none, 9700)
+  while film.is_courting() { film.pass_year(film.she.ice.snout()) }
+  found = list_at_the_end(edit film)
+  expect found.last().map(line_of)
+    == "The Blunder Ponds. In the year 9,966, he rushed at her, and shed 4 icebergs."
+  expect not found.any(entry => entry.landform.form is :moraines(_))
+}
+
+test "after his tenth lake, the names begin again with a number" {
+  var film = Courtship(1)
+  for _ in 0..5 {
+    for down in [1.0, -1.0] {
+      hold(edit film, none, 300)
+      hold_key(edit film, point(0.0, down), 100)
+    }
+  }
+
+  found = list_at_the_end(edit film)
+  his = found.filter(it => it.landform.cause.who == :he and it.landform.form is :lake(_, _))
+  expect his[9].name == "Lake After You"
+  expect line_of(his[10])
+    == "Lake Um No. 2. In the year 4,015, he thought it over here for 5,986 years."
+  expect summary(found).starts_with("20 lakes, 9 valleys, 0 gifts")
+}
