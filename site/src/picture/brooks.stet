@@ -5,7 +5,7 @@ import /site/src/rules/meltwater { Basin }
 import /site/src/rules/stones { Stone }
 import ./bodies { Bodies }
 import ./chart { Chart, Obstacle }
-import ./drainage { Pool }
+import ./drainage { Reach }
 import ./ground { slant }
 import ./water { Water, island_radius }
 import ./watershed { Pixel, pixel_at }
@@ -49,9 +49,9 @@ pub fn obstacles(landforms: [Landform], boulders: [Stone]) -> List<Obstacle> {
 }
 
 // The water as it lay before there were any brooks.
-pub type Survey { bodies: Bodies, reaches: List<Pool> }
+pub type Survey { bodies: Bodies, reaches: List<Reach> }
 
-pub fn Survey.new(water: Water, lakes: [Lake], reaches: [Pool]) -> Survey {
+pub fn Survey.new(water: Water, lakes: [Lake], reaches: [Reach]) -> Survey {
   shown = reaches.filter(reach => water.river.at(reach.center) > 0.0)
   seeds = shown.map(reach => pixel_at(reach.center)) + lakes.map(lake => lake.heart)
   Survey { bodies: Bodies(seeds, pixel => water.is_wet_at(pixel)), reaches: shown }

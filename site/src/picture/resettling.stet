@@ -3,9 +3,9 @@
 import /site/src/rules/geometry { Point, mix, ramp }
 import /site/src/rules/meltwater { Basin }
 import /site/src/rules/stones { Stone }
-import ./drainage { Pool }
 import ./ground { slant }
-import ./raster { column_at, row_at }
+import ./pools { Kind, Pool }
+import ./raster { Grid, column_at, row_at }
 import ./water { Water, waterline }
 import ./watershed { Pixel }
 
@@ -23,18 +23,18 @@ fn bank_at(place: Point, meeting: Point?) -> F64 {
 
 // This many of a pool's pixels have to show. A lake that's crowded off its own spot needs more, or
 // what's left of it is only a sliver.
-table enough(is_lake: Bool, is_on_its_spot: Bool) -> Int {
-  false | _     => 40
-  true  | true  => 220
-  true  | false => 550
+table enough(kind: Kind, is_on_its_spot: Bool) -> Int {
+  :pond    | _     => 40
+  :lake(_) | true  => 220
+  :lake(_) | false => 550
 }
 
-// Whether enough of a pool would show, if each place were this far into its water.
-pub fn has_room(pool: Pool, water: Water, boulders: [Stone], level: fn(Point) -> F64) -> Bool {
-  var missing = enough(pool.lake is not none, level(pool.center) > smallest_radius)
+// Whether enough of a pool would show where it is.
+pub fn has_room(pool: Pool, water: Water, roughness: Grid, boulders: [Stone]) -> Bool {
+  var missing = enough(pool.kind, pool.level_at(pool.center, roughness) > smallest_radius)
   for pixel in pixels_around(pool.center, pool.radius * 1.25) {
     place = pixel.place()
-    if level(place) > 0.0
+    if pool.level_at(place, roughness) > 0.0
         and is_bare(water, boulders, place)
         and water.watershed.would_admit(pixel, pool.basin) {
       missing -= 1
@@ -48,6 +48,7 @@ pub fn has_room(pool: Pool, water: Water, boulders: [Stone], level: fn(Point) ->
 // The nearest round pool that shows well, or else the one that shows most.
 pub fn resettled(pool: Pool, water: Water, boulders: [Stone]) -> Pool? {
   claim if result is some(moved) { pool.center.distance_to(moved.center) <= 25.0 }
+  claim if result is some(moved) { identical(moved.kind, pool.kind) }
 
   // At the confluence the water is in no basin, and only the rivers have to be kept clear of.
   wet = pixels_around(pool.center, farthest_move / slant + largest_radius + widest_bank)
@@ -57,7 +58,9 @@ pub fn resettled(pool: Pool, water: Water, boulders: [Stone]) -> Pool? {
   size = min(pool.radius, largest_radius)
   var best: Pool? = none, best_score = (0.0, 0.0)
   for pixel in pixels_around(pool.center, farthest_move / slant) {
-    invariant if best is some(moved) { pool.center.distance_to(moved.center) <= 25.0 }
+    invariant if best is some(moved) {
+      pool.center.distance_to(moved.center) <= 25.0 and identical(moved.kind, pool.kind)
+    }
 
     (center, distance) = (pixel.place(), pool.center.distance_to(pixel.place()))
     if pixel.column % 3 != 0 or pixel.row % 3 != 0 or not (distance <= farthest_move) { continue }
@@ -71,7 +74,7 @@ pub fn resettled(pool: Pool, water: Water, boulders: [Stone]) -> Pool? {
     shown = (radius / size).powi(2) * bare_share(water, boulders, center, radius)
     score = (min(shown, 0.8), -distance)
     if score > best_score {
-      (best, best_score) = (Pool { ..pool, center, radius, basin }, score)
+      (best, best_score) = (Pool { kind: pool.kind, center, radius, basin, outline: :round }, score)
     }
   }
 

@@ -5,9 +5,9 @@ import /site/src/rules/meltwater { Basin, Rivers }
 import /site/src/rules/stones { Stone }
 import ./brooks { Brook, Lake, Plan, Survey }
 import ./chart { Chart, Obstacle }
-import ./drainage { Pool, Shore }
+import ./drainage
 import ./ground { raise, slant }
-import ./noise { scatter }
+import ./pools { Pool, are_among, is_lake_among }
 import ./raster { Grid, column_at, row_at }
 import ./resettling
 import ./watershed { Pixel, Watershed, are_near, pixel_at }
@@ -29,9 +29,11 @@ pub type Water {
   pub readonly brooks: List<Brook> = [],
   pub readonly island: Grid,
   pub readonly watershed: Watershed,
-  // Each pool that had no room at its own spot, and the pool that was carved for it nearby.
-  resettled: List<(Pool, Pool)> = [],
+  moves: List<Move> = [],
 }
+
+// A pool that had no room at its own spot, and the pool that was carved for it nearby.
+data Move { from: Pool, to: Pool }
 
 pub fn Water.new(
   landforms: [Landform],
@@ -52,58 +54,11 @@ pub fn Water.new(
     watershed: Watershed(rivers.joined.first()),
   }
 
-  water.run_river(rivers.his, :his, 2.0, 4.2)
-  water.run_river(rivers.hers, :hers, 2.0, 3.8)
-  water.run_river(rivers.joined, :joined, 6.5, 9.0)
-  for landform in landforms {
-    match landform.form {
-      :standing_stone(place) =>
-        raise(edit water.island, [place], 50.0, (_, offset) => island_radius - offset.length())
-      :confluence(place) => water.run_river([place, place], :joined, 9.0, 9.0)
-      else => {}
-    }
-  }
-
+  water.run_rivers(rivers, landforms)
+  water.raise_islands(landforms)
   reaches = drainage.reaches(rivers)
-  var lakes = still_waters(landforms)
-  for edit pool in lakes {
-    // One that's under a gift's island has to show around it.
-    if water.island.at(pool.center) > 0.0 {
-      pool.radius = max(pool.radius, water.island.at(pool.center) + 9.0)
-    }
-  }
-
-  drainage.drain(edit lakes, reaches)
-  pools = lakes + reaches
-  var flooded = List<Lake>(), crowded = List<Pool>()
-  for pool in lakes {
-    invariant every lake in flooded { is_lake_among(landforms, lake.landform) }
-    invariant are_among(landforms, crowded)
-
-    shore = Shore(pool, reach_of(pool), pools, water.watershed.meeting)
-    if resettling.has_room(pool, water, boulders, it => level_at(it, pool, shore, roughness)) {
-      heart = water.flood(pool, it => level_at(it, pool, shore, roughness))
-      if pool.lake is some(landform) { flooded.push(Lake { landform, heart }) }
-    } else {
-      crowded.push(pool)
-    }
-  }
-
-  // These come last, so that they take nothing from the others.
-  for pool in crowded {
-    invariant every lake in flooded { is_lake_among(landforms, lake.landform) }
-
-    heart = if resettling.resettled(pool, water, boulders) is some(moved) {
-      water.resettled.push((pool, moved))
-      water.flood(moved, it => moved.radius - ground.distance(moved.center, it))
-    } else {
-      shore = Shore(pool, reach_of(pool), pools, water.watershed.meeting)
-      water.flood(pool, it => level_at(it, pool, shore, roughness))
-    }
-
-    if pool.lake is some(landform) { flooded.push(Lake { landform, heart }) }
-  }
-
+  still = pools.lay_out(landforms, water.island, reaches, water.watershed.meeting)
+  flooded = water.flood_all(still, roughness, boulders)
   survey = Survey(water, flooded, reaches)
   stranded = survey.stranded(flooded)
   obstacles = brooks.obstacles(landforms.map(landform => water.as_carved(landform)), boulders)
@@ -130,41 +85,23 @@ spec fn Water.is_unbroken(self, brook: Brook) -> Bool {
     }
 }
 
-spec fn is_lake_among(landforms: [Landform], lake: Landform) -> Bool {
-  lake.form is :lake(_, _) and any landform in landforms { identical(landform, lake) }
-}
-
-spec fn are_among(landforms: [Landform], pools: [Pool]) -> Bool {
-  every pool in pools {
-    if pool.lake is some(lake) { is_lake_among(landforms, lake) }
-  }
-}
-
-fn still_waters(landforms: [Landform]) -> List<Pool> {
-  claim are_among(landforms, result)
-
-  landforms.flat_map(landform => match landform.form {
-    :lake(center, radius) => [Pool { center, radius, lake: landform }]
-    :kettles(places) => List.filled_by(places.size, i => {
-      Pool { center: places[i], radius: 8.0 + 4.0 * scatter(i, landform.cause.year) }
-    })
-    else => []
-  })
-}
-
 // A lake, or a rush's ponds, where their water really lies. Any other landform is as it was.
 pub fn Water.as_carved(self, landform: Landform) -> Landform {
   form: Form = match landform.form {
-    :lake(_, _) if @resettled.first_where(((own, _)) => own.lake == landform) is some((_, moved)) =>
-      :lake(moved.center, moved.radius)
-    :kettles(places) => :kettles(places.map(place => {
-      @resettled.first_where(((own, _)) => own.lake is none and own.center == place)?.1.center
-        else place
-    }))
+    :lake(_, _) if @moved_lake(landform) is some(pool) => :lake(pool.center, pool.radius)
+    :kettles(places) => :kettles(places.map(place => @moved_pond(place)?.center else place))
     else => landform.form
   }
 
   Landform { ..landform, form }
+}
+
+fn Water.moved_lake(self, landform: Landform) -> Pool? {
+  @moves.first_where(move => move.from.kind is :lake(own) and own == landform)?.to
+}
+
+fn Water.moved_pond(self, place: Point) -> Pool? {
+  @moves.first_where(move => move.from.kind is :pond and move.from.center == place)?.to
 }
 
 // How far into the water a pixel is. It's negative on land.
@@ -203,27 +140,81 @@ pub proof fn no_way_across(water: Water, way: [Pixel]) {
   if way.size > 1 { no_way_across(water, way[..way.size - 1]) }
 }
 
-// A pool has no effect on the ground beyond this distance.
-fn reach_of(pool: Pool) -> F64 { pool.radius * 1.4 + 14.0 }
-
-// How far into a pool's water a place would be.
-fn level_at(place: Point, pool: Pool, shore: Shore, roughness: Grid) -> F64 {
-  bay = roughness.at(place)
-  natural = pool.radius + min(pool.radius * 0.22, 10.0) * bay - ground.distance(pool.center, place)
-  if natural < -10.0 { natural } else { min(natural, shore.room(place) - 2.5 * bay.abs()) }
+fn Water.run_rivers(edit self, rivers: Rivers, landforms: [Landform]) {
+  @run_river(rivers.his, :his, 2.0, 4.2)
+  @run_river(rivers.hers, :hers, 2.0, 3.8)
+  @run_river(rivers.joined, :joined, 6.5, 9.0)
+  for landform in landforms {
+    if landform.form is :confluence(place) { @run_river([place, place], :joined, 9.0, 9.0) }
+  }
 }
 
-// Returns the pool's deepest pixel.
-fn Water.flood(edit self, pool: Pool, level_of: fn(Point) -> F64) -> Pixel {
+fn Water.run_river(edit self, course: [Point], basin: Basin, first_width: F64, last_width: F64) {
+  for i in 1..course.size {
+    width = mix(first_width, last_width, F64(i) / F64(course.size))
+    pour(
+      edit @river,
+      edit @watershed,
+      basin,
+      course[i - 1..=i],
+      width + 12.0,
+      (_, offset) => width - offset.length(),
+    )
+  }
+}
+
+fn Water.raise_islands(edit self, landforms: [Landform]) {
+  for landform in landforms {
+    :standing_stone(place) = landform.form else continue
+    raise(edit @island, [place], 50.0, (_, offset) => island_radius - offset.length())
+  }
+}
+
+// Returns the lakes among them. Pools that have no room come last, so that they take nothing from
+// the others.
+fn Water.flood_all(edit self, all: [Pool], roughness: Grid, boulders: [Stone]) -> List<Lake> {
+  claim every lake in result { has_lake(all, lake.landform) }
+
+  var lakes = List<Lake>(), crowded = List<Pool>()
+  for pool in all {
+    invariant every lake in lakes { has_lake(all, lake.landform) }
+    invariant every other in crowded {
+      any given in all { identical(given, other) }
+    }
+
+    if resettling.has_room(pool, self, roughness, boulders) {
+      @flood(pool, roughness, edit lakes)
+    } else {
+      crowded.push(pool)
+    }
+  }
+
+  for pool in crowded {
+    invariant every lake in lakes { has_lake(all, lake.landform) }
+
+    moved = resettling.resettled(pool, self, boulders)
+    if moved is some(to) { @moves.push(Move { from: pool, to }) }
+    @flood(moved else pool, roughness, edit lakes)
+  }
+
+  lakes
+}
+
+spec fn has_lake(all: [Pool], landform: Landform) -> Bool {
+  any pool in all { identical(pool.kind, :lake(landform)) }
+}
+
+// If the pool is a lake, it's added to `lakes`.
+fn Water.flood(edit self, pool: Pool, roughness: Grid, edit lakes: List<Lake>) {
   var heart = pool.center, deepest = -F64.infinity()
-  pour(edit @lake, edit @watershed, pool.basin, [pool.center], reach_of(pool), (place, _) => {
-    level = level_of(place)
+  pour(edit @lake, edit @watershed, pool.basin, [pool.center], pool.extent(), (place, _) => {
+    level = pool.level_at(place, roughness)
     depth = min(level, -@island.at(place))
     if depth > deepest { (heart, deepest) = (place, depth) }
     level
   })
 
-  pixel_at(heart)
+  if pool.kind is :lake(landform) { lakes.push(Lake { landform, heart: pixel_at(heart) }) }
 }
 
 // Gives one brook to these lakes, which share their water. They may have been given to a far river,
@@ -313,20 +304,6 @@ fn Water.carries(self, brook: Brook) -> Bool {
   }
 
   @river.get(last.column, last.row) > waterline
-}
-
-fn Water.run_river(edit self, course: [Point], basin: Basin, first_width: F64, last_width: F64) {
-  for i in 1..course.size {
-    width = mix(first_width, last_width, F64(i) / F64(course.size))
-    pour(
-      edit @river,
-      edit @watershed,
-      basin,
-      course[i - 1..=i],
-      width + 12.0,
-      (_, offset) => width - offset.length(),
-    )
-  }
 }
 
 // Like `raise`, but it also asks the watershed for each pixel that it wets.
