@@ -13,6 +13,12 @@ const farthest_move = 25.0
 const smallest_radius = 6.0
 const largest_radius = 15.0
 
+// Trying every pixel as a center would be slow, so only every third is tried, each way.
+const pixels_between_centers = 3
+
+// Once this share of a pool would show, being near its own spot matters more than showing better.
+const good_showing = 0.8
+
 // This much ground is left between a pool that has moved and any other river's water. Where the
 // rivers are about to meet, less has to do.
 const widest_bank = 12.0
@@ -50,11 +56,7 @@ pub fn resettled(pool: Pool, water: Water, boulders: [Stone]) -> Pool? {
   claim if result is some(moved) { pool.center.distance_to(moved.center) <= 25.0 }
   claim if result is some(moved) { identical(moved.kind, pool.kind) }
 
-  // At the confluence the water is in no basin, and only the rivers have to be kept clear of.
-  wet = pixels_around(pool.center, farthest_move / slant + largest_radius + widest_bank)
-    .filter(pixel => (pixel.column + pixel.row) % 2 == 0 and water.is_wet_at(pixel))
-    .filter(pixel => water.basin_at(pixel) is not none or water.river.at(pixel.place()) > waterline)
-    .map(pixel => (pixel.place(), water.basin_at(pixel)))
+  wet = waters_near(pool.center, water)
   size = min(pool.radius, largest_radius)
   var best: Pool? = none, best_score = (0.0, 0.0)
   for pixel in pixels_around(pool.center, farthest_move / slant) {
@@ -63,7 +65,7 @@ pub fn resettled(pool: Pool, water: Water, boulders: [Stone]) -> Pool? {
     }
 
     (center, distance) = (pixel.place(), pool.center.distance_to(pixel.place()))
-    if pixel.column % 3 != 0 or pixel.row % 3 != 0 or not (distance <= farthest_move) { continue }
+    if not is_worth_trying(pixel) or not (distance <= farthest_move) { continue }
 
     // A lake that's in no basin can't have a brook.
     if water.watershed.is_confluence(pixel) { continue }
@@ -72,13 +74,28 @@ pub fn resettled(pool: Pool, water: Water, boulders: [Stone]) -> Pool? {
     radius = min(size, room)
     if radius < smallest_radius { continue }
     shown = (radius / size).powi(2) * bare_share(water, boulders, center, radius)
-    score = (min(shown, 0.8), -distance)
+    score = (min(shown, good_showing), -distance)
     if score > best_score {
       (best, best_score) = (Pool { kind: pool.kind, center, radius, basin, outline: :round }, score)
     }
   }
 
   best
+}
+
+fn is_worth_trying(center: Pixel) -> Bool {
+  center.column % pixels_between_centers == 0 and center.row % pixels_between_centers == 0
+}
+
+// The water that a pool from this spot could come near, and whose it is. Every center is measured
+// against all of it, so it's thinned to a checkerboard, which halves the work and moves no shore by
+// more than a pixel.
+fn waters_near(spot: Point, water: Water) -> List<(Point, Basin?)> {
+  // At the confluence the water is in no basin, and only the rivers have to be kept clear of.
+  pixels_around(spot, farthest_move / slant + largest_radius + widest_bank)
+    .filter(pixel => (pixel.column + pixel.row) % 2 == 0 and water.is_wet_at(pixel))
+    .filter(pixel => water.basin_at(pixel) is not none or water.river.at(pixel.place()) > waterline)
+    .map(pixel => (pixel.place(), water.basin_at(pixel)))
 }
 
 fn distance_from_others(wet: [(Point, Basin?)], basin: Basin, center: Point) -> F64 {
