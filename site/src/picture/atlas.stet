@@ -3,12 +3,11 @@ import browser
 import /site/src/rules/geometry { Area, Point, point }
 import /site/src/rules/landscape { Form, Landform, garden_radius, heft }
 import /site/src/words/gazetteer { Entry }
-import ./brooks { Brook }
 import ./ground { offset_from, slant }
 import ./raster { Grid }
 import ./strokes { Pen, apart, stroke }
 import ./terrain
-import ./water { Water }
+import ./water { Brook, Water }
 
 // The landforms as they lie on the finished map, which for a lake or a pond may not be quite where
 // its deed was done.
@@ -16,7 +15,7 @@ pub type Atlas { pub readonly entries: List<Entry>, pub readonly brooks: List<Br
 
 pub fn Atlas.new(entries: [Entry], water: Water) -> Atlas {
   carved = entries.map(entry => Entry { ..entry, landform: water.as_carved(entry.landform) })
-  Atlas { entries: carved, brooks: water.brooks, lake: water.lake }
+  Atlas { entries: carved, brooks: water.brooks, lake: water.pool }
 }
 
 // The gravel of a shore is this wide.

@@ -64,7 +64,7 @@ test "each of the six ridges on her bent way home shows, and pointing at it name
   [moraines] = entries.filter(it => it.landform.form is :moraines(_)) else panic("she fled once")
   expect moraines.landform.form is :moraines(ridges) and ridges.size == 6 and ridges.all(ridge => {
     showing = ridge.crest()
-      .filter(place => carved.heap.at(place) > 3.0 and carved.water.lake.at(place) < 0.0)
+      .filter(place => carved.heap.at(place) > 3.0 and carved.water.pool.at(place) < 0.0)
     showing.count(place => entry_at(entries, place) == moraines.number) >= 7
   })
 }
@@ -82,7 +82,7 @@ fn expect_to_name_what_shows(map: Atlas, carved: terrain.Terrain, place: Point) 
     return
   }
 
-  lake = carved.water.lake.at(place)
+  lake = carved.water.pool.at(place)
   if lake > 8.0 { expect named is some(:lake(_, _) | :kettles(_)) }
   if lake > -99.0 { return }
 
@@ -123,7 +123,7 @@ test "in whole films, pointing at a brook names a lake that it drains, or what's
   map = lettering.finished(film)
   water = map.carved.water
   atlas = Atlas(gazetteer.entries(film.chronicle, "Eira"), water)
-  for place in water.brooks.flat_map(brook => brook.course).filter(it => water.lake.at(it) < -1.0) {
+  for place in water.brooks.flat_map(brook => brook.course).filter(it => water.pool.at(it) < -1.0) {
     number = atlas.entry_at(place) else panic("nothing is named")
     named = map.entries[number].landform
     expect match named.form {

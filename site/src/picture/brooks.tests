@@ -2,10 +2,9 @@ import math
 import /site/src/rules/chronicle { Deed, Who }
 import /site/src/rules/courtship { Courtship }
 import /site/src/rules/improviser { whole_film }
-import /site/src/rules/players { coax, hold, play_out, stroll, wedded }
+import /site/src/rules/players { after_pausing_at, coax, hold, play_out, stroll, wedded }
 import /site/src/words/gazetteer
 import ./chart { length_of }
-import ./water { checked_water, chronicle_of }
 
 fn water_of(film: Courtship) -> Water {
   checked_water(film.chronicle, ground.roughness(), boulders: film.boulders)
@@ -14,19 +13,6 @@ fn water_of(film: Courtship) -> Water {
 fn summary_of(film: Courtship) -> Text { gazetteer.summary(gazetteer.entries(film.chronicle, "")) }
 
 fn Brook.mouth(self) -> Point { @course[@course.size - 1] }
-
-// He creeps to each place and keeps still there for 300 years, and then he goes home for good.
-pub fn after_pausing_at(places: [Point]) -> Courtship {
-  var film = Courtship(1)
-  for place in places {
-    while film.he.ice.snout().distance_to(place) > 3.0 { coax(edit film, place, 1) }
-    coax(edit film, place, 300)
-  }
-
-  coax(edit film, point(290.0, 440.0), 600)
-  play_out(edit film)
-  film
-}
 
 test "lakes that lie on their rivers have no brook" {
   set_time_limit(120s)

@@ -4,10 +4,10 @@ import /site/src/rules/geometry { Area, Point, point }
 import /site/src/rules/valley
 import /site/src/words/gazetteer { Entry }
 import ./atlas
-import ./brooks { Brook }
 import ./ground { offset_from }
 import ./sights { Sight, Sights }
 import ./strokes { Pen, ink, line, stroke }
+import ./water { Brook }
 
 // Names are this size on a wide screen, in the picture's units.
 pub const usual_size = 18

@@ -2,9 +2,8 @@ import /site/src/rules/courtship { Courtship }
 import /site/src/rules/improviser { whole_film }
 import /site/src/rules/landscape { Form, Landform, heft }
 import /site/src/rules/meltwater
-import /site/src/rules/players { grant, hurry, play_out, sway, wedded }
+import /site/src/rules/players { after_pausing_at, grant, hurry, play_out, sway, wedded }
 import /site/src/words/gazetteer
-import ./brooks
 import ./keepsakes
 import ./mountains { Mountains }
 import ./raster { column_at, row_at }
@@ -58,7 +57,7 @@ test "a garden and a crag are lettered, though both are in lakes, and the garden
 
 test "at any width, the names keep off Lake Um's brook" {
   set_time_limit(120s)
-  map = finished(brooks.after_pausing_at([point(150.0, 560.0)]))
+  map = finished(after_pausing_at([point(150.0, 560.0)]))
   for width in [305, 375, 390, 496, 800, 1152] {
     for label in map.labels(width: width) {
       expect not map.carved.water.brooks[0].course.any(place => covers(label, place))

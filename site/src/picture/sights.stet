@@ -4,13 +4,13 @@ import /site/src/rules/courtship { Courtship }
 import /site/src/rules/geometry { Area, Point, at_angle, point }
 import /site/src/rules/landscape { Landform, heft }
 import ./atlas { Atlas }
-import ./brooks { Brook }
 import ./ground { slant }
 import ./keepsakes
 import ./mountains { Mountains }
 import ./raster { column_at, row_at }
 import ./summer
 import ./terrain { Terrain }
+import ./water { Brook }
 
 // The kinds that are lettered. Where there's too little room, the first are kept longest.
 type Kind =
@@ -142,7 +142,7 @@ fn is_carved(kind: Kind, carved: Terrain, place: Point) -> Bool {
     :gift | :garden | :crag => true
     :meeting => wetness > 1.0
     :his_lake | :her_tarn | :their_lake | :ponds =>
-      wetness > 3.0 and carved.water.lake.at(place) > 3.0
+      wetness > 3.0 and carved.water.pool.at(place) > 3.0
     :moraines | :esker => is_dry and heap > 4.0
     :valley => is_dry and heap == 0.0 and carved.depth.at(place) > 14.0
   }

@@ -111,7 +111,7 @@ test "an iceberg in the fork below the meeting leaves a pond" {
 // Still water shows here, and isn't lost in a river or behind a boulder.
 fn Lakeland.shows_water(self, place: Point) -> Bool {
   @wetness(place) > 0.0
-    and @water.lake.at(place) > 0.0
+    and @water.pool.at(place) > 0.0
     and @water.river.at(place) < 0.0
     and @boulders.all(boulder => boulder.to.distance_to(place) > boulder.radius)
 }

@@ -134,7 +134,7 @@ fn watered(land: Color, terrain: Terrain, column: Int, row: Int) -> Color {
 // A brook is as milky as a river, though it's shallower. It's lost in a lake.
 fn milkiness(water: Water, column: Int, row: Int) -> F64 {
   in_brook =
-    ramp(water.brook.get(column, row), -2.0, 2.2) * ramp(water.lake.get(column, row), 5.0, 0.0)
+    ramp(water.brook.get(column, row), -2.0, 2.2) * ramp(water.pool.get(column, row), 5.0, 0.0)
   max(ramp(water.river.get(column, row), -2.0, 5.0), in_brook)
 }
 
@@ -142,7 +142,7 @@ fn milkiness(water: Water, column: Int, row: Int) -> F64 {
 fn is_wooded(terrain: Terrain, site: Site) -> Bool {
   is_clear = [site.place, site.place - point(0.0, site.height * 0.7)].all(place => {
     marks = terrain.depth.at(place) + terrain.heap.at(place)
-    marks < 0.1 and max(terrain.water.lake.at(place), terrain.water.river.at(place)) < -9.0
+    marks < 0.1 and max(terrain.water.pool.at(place), terrain.water.river.at(place)) < -9.0
   })
 
   // A brook is thin enough to pass behind a tree, between its foot and its crown.

@@ -36,7 +36,7 @@ test "a brook is the color of a river, and is plainly thinner than the one that 
     around = List.filled_by(441, i => mouth + point(F64(i % 21 - 10), F64(i / 21 - 10)) * 0.8)
     deepest = around.max_by(place => water.river.at(place)) else panic("it has 441")
     river = color_at(mountains, terrain, column_at(deepest.x), row_at(deepest.y)) else panic("sky")
-    for place in brook.course.filter(it => water.lake.at(it) < -1.0) {
+    for place in brook.course.filter(it => water.pool.at(it) < -1.0) {
       expect 0.3 < water.brook.at(place) < water.river.at(deepest) * 0.45
       color = color_at(mountains, terrain, column_at(place.x), row_at(place.y)) else panic("sky")
       expect color.green.is_near(river.green, 20.0) and color.blue.is_near(river.blue, 20.0)

@@ -1,10 +1,10 @@
-// All the water on the finished map, a pixel at a time.
+// All the water on the finished map, a pixel at a time. brooks.stet has the making of the brooks.
+part brooks
+
 import /site/src/rules/geometry { Point, mix, point }
 import /site/src/rules/landscape { Form, Landform }
 import /site/src/rules/meltwater { Basin, Rivers }
 import /site/src/rules/stones { Stone }
-import ./brooks { Brook, Lake, Plan, Survey }
-import ./chart { Chart, Obstacle }
 import ./drainage
 import ./ground { raise, slant }
 import ./pools { Pool, are_among, is_lake_among }
@@ -16,14 +16,15 @@ import ./watershed { Pixel, Watershed, are_near, pixel_at }
 pub const waterline = -0.5
 
 // A lake covers any ridge, but it leaves this much dry ground around a gift.
-pub const island_radius = 19.0
+const island_radius = 19.0
 
 // A brook's banks are this many times as steep as a river's. Wider ones would swamp it.
 const steepness = 2.0
 
-// `lake`, `river` and `brook` are distances from the bank, and are positive in the water.
+// `pool`, `river` and `brook` are distances from the bank, and are positive in the water. A pool is
+// a lake or a pond.
 pub type Water {
-  pub readonly lake: Grid,
+  pub readonly pool: Grid,
   pub readonly river: Grid,
   pub readonly brook: Grid,
   pub readonly brooks: List<Brook> = [],
@@ -34,6 +35,9 @@ pub type Water {
 
 // A pool that had no room at its own spot, and the pool that was carved for it nearby.
 data Move { from: Pool, to: Pool }
+
+// Its `heart` is its deepest pixel.
+data Lake { landform: Landform, heart: Pixel }
 
 pub fn Water.new(
   landforms: [Landform],
@@ -47,7 +51,7 @@ pub fn Water.new(
   claim if result.brooks.is_empty() { identical(result.brook, Grid(-99.0)) }
 
   var water = Water {
-    lake: Grid(-99.0),
+    pool: Grid(-99.0),
     river: Grid(-99.0),
     brook: Grid(-99.0),
     island: Grid(-99.0),
@@ -58,31 +62,9 @@ pub fn Water.new(
   water.raise_islands(landforms)
   reaches = drainage.reaches(rivers)
   still = pools.lay_out(landforms, water.island, reaches, water.watershed.meeting)
-  flooded = water.flood_all(still, roughness, boulders)
-  survey = Survey(water, flooded, reaches)
-  stranded = survey.stranded(flooded)
-  obstacles = brooks.obstacles(landforms.map(landform => water.as_carved(landform)), boulders)
-  for lake in stranded {
-    invariant every brook in water.brooks { is_lake_among(landforms, brook.lake) }
-
-    if water.brooks.any(brook => brook.lake == lake.landform) { continue }
-    water.drain(stranded.filter(other => survey.share_water(lake, other)), survey, obstacles)
-  }
-
+  lakes = water.flood_all(still, roughness, boulders)
+  water.add_brooks(lakes, reaches, obstacles(landforms.map(it => water.as_carved(it)), boulders))
   water
-}
-
-// A fish could swim along the brook's bed, from a lake's water to a river's.
-spec fn Water.is_unbroken(self, brook: Brook) -> Bool {
-  brook.bed.size > 0
-    and @lake.get(brook.bed[0].column, brook.bed[0].row) > waterline
-    and @river.get(brook.bed[brook.bed.size - 1].column, brook.bed[brook.bed.size - 1].row)
-      > waterline
-    and (every pixel in brook.bed { @wetness(pixel.column, pixel.row) > waterline })
-    and every i in 1..brook.bed.size {
-      -1 <= brook.bed[i].column - brook.bed[i - 1].column <= 1
-        and -1 <= brook.bed[i].row - brook.bed[i - 1].row <= 1
-    }
 }
 
 // A lake, or a rush's ponds, where their water really lies. Any other landform is as it was.
@@ -113,8 +95,8 @@ pub fn Water.wetness(self, column: Int, row: Int) -> F64 {
     @river.get(column, row) > waterline
   }
 
-  lake_or_brook = max(@lake.get(column, row), @brook.get(column, row) * steepness)
-  level = max(@river.get(column, row), min(lake_or_brook, -@island.get(column, row)))
+  pool_or_brook = max(@pool.get(column, row), @brook.get(column, row) * steepness)
+  level = max(@river.get(column, row), min(pool_or_brook, -@island.get(column, row)))
   if level > waterline and not @watershed.may_be_wet(Pixel { column, row }) {
     waterline
   } else {
@@ -207,7 +189,7 @@ spec fn has_lake(all: [Pool], landform: Landform) -> Bool {
 // If the pool is a lake, it's added to `lakes`.
 fn Water.flood(edit self, pool: Pool, roughness: Grid, edit lakes: List<Lake>) {
   var heart = pool.center, deepest = -F64.infinity()
-  pour(edit @lake, edit @watershed, pool.basin, [pool.center], pool.extent(), (place, _) => {
+  pour(edit @pool, edit @watershed, pool.basin, [pool.center], pool.extent(), (place, _) => {
     level = pool.level_at(place, roughness)
     depth = min(level, -@island.at(place))
     if depth > deepest { (heart, deepest) = (place, depth) }
@@ -215,95 +197,6 @@ fn Water.flood(edit self, pool: Pool, roughness: Grid, edit lakes: List<Lake>) {
   })
 
   if pool.kind is :lake(landform) { lakes.push(Lake { landform, heart: pixel_at(heart) }) }
-}
-
-// Gives one brook to these lakes, which share their water. They may have been given to a far river,
-// by way of other pools, so the nearest river is tried as well.
-fn Water.drain(edit self, lakes: [Lake], survey: Survey, obstacles: [Obstacle]) {
-  claim identical(self, old self) or @adds_brooks_to(old self, lakes)
-
-  lake = lakes[0]
-  basin = @basin_at(lake.heart) else return
-  plan = survey.plan(self, lake, basin, Chart(@watershed, basin, obstacles)) else return
-  if survey.nearest_basin(lake.heart) is some(nearest) and nearest != basin {
-    var ceded = copy @watershed
-    if ceded.hand_over(lake.heart, nearest, pixel => @is_running_at(pixel))
-        and survey.plan(self, lake, nearest, Chart(ceded, nearest, obstacles)) is some(other)
-        and other.cost < plan.cost
-        and @try_brook(lakes, other, ceded) {
-      return
-    }
-  }
-
-  _ = @try_brook(lakes, plan, none)
-}
-
-// Only these lakes have gained brooks, all are unbroken, and no lake, river or island has been
-// reshaped.
-spec fn Water.adds_brooks_to(self, earlier: Water, lakes: [Lake]) -> Bool {
-  identical((@lake, @river, @island), (earlier.lake, earlier.river, earlier.island))
-    and identical(@watershed.meeting, earlier.watershed.meeting)
-    and @brooks.size > 0
-    and every brook in @brooks {
-      @is_unbroken(brook)
-        and ((any older in earlier.brooks { identical(older.lake, brook.lake) })
-          or any lake in lakes { identical(lake.landform, brook.lake) })
-    }
-}
-
-fn Water.is_running_at(self, pixel: Pixel) -> Bool {
-  max(@river.get(pixel.column, pixel.row), @brook.get(pixel.column, pixel.row)) > waterline
-}
-
-// Carves the first of a plan's courses that leaves every brook unbroken, and says whether one did.
-// If the lakes have to change their basin for it, `ceded` is the watershed in which they have.
-fn Water.try_brook(edit self, lakes: [Lake], plan: Plan, ceded: Watershed?) -> Bool {
-  proved require if ceded is some(it) { identical(it.meeting, @watershed.meeting) }
-  claim if result { @adds_brooks_to(old self, lakes) } else { identical(self, old self) }
-
-  for course in plan.courses {
-    earlier = (@brook, @watershed, @brooks)
-    if ceded is some(watershed) { @watershed = watershed }
-    @run_brook(course, plan.basin)
-    brook = Brook(lakes[0].landform, course, self)
-    @brooks.extend(lakes.map(lake => Brook { ..brook, lake: lake.landform }))
-    if @brooks.all(it => @carries(it)) { return true }
-    (@brook, @watershed, @brooks) = earlier
-  }
-
-  false
-}
-
-// Its width goes by the river's at its mouth, up to a limit. It isn't foreshortened as a river is,
-// or it would be too faint running across the picture, and too like the river running down it.
-fn Water.run_brook(edit self, course: [Point], basin: Basin) {
-  mouth = course[course.size - 1]
-  var width = 0.0
-  for row in row_at(mouth.y - 4.0)..=row_at(mouth.y + 4.0) {
-    for column in column_at(mouth.x - 4.0)..=column_at(mouth.x + 4.0) {
-      width = max(width, min(@river.get(column, row) * 0.43, 1.8))
-    }
-  }
-
-  pour(edit @brook, edit @watershed, basin, course, width + 16.0, (_, offset) => {
-    width - point(offset.x, offset.y * slant).length()
-  })
-}
-
-fn Water.carries(self, brook: Brook) -> Bool {
-  claim result == @is_unbroken(brook)
-
-  var last = brook.bed.first() else return false
-  if not (@lake.get(last.column, last.row) > waterline) { return false }
-  for i, pixel in brook.bed {
-    invariant last == brook.bed[max(i - 1, 0)]
-
-    is_beside = (pixel.column - last.column).abs() <= 1 and (pixel.row - last.row).abs() <= 1
-    if not (is_beside and @is_wet_at(pixel)) { return false }
-    last = pixel
-  }
-
-  @river.get(last.column, last.row) > waterline
 }
 
 // Like `raise`, but it also asks the watershed for each pixel that it wets.

@@ -36,7 +36,7 @@ fn Water.lake_pixels_near(self, center: Point) -> Int {
   var count = 0
   for row in row_at(center.y - 30.0)..=row_at(center.y + 30.0) {
     for column in column_at(center.x - 30.0)..=column_at(center.x + 30.0) {
-      if @wetness(column, row) > 0.0 and @lake.get(column, row) > 0.0 { count += 1 }
+      if @wetness(column, row) > 0.0 and @pool.get(column, row) > 0.0 { count += 1 }
     }
   }
 
@@ -60,7 +60,7 @@ fn Water.swum_from(self, places: [Point]) -> List<Bool> {
 fn Water.open_water_near(self, center: Point) -> Point {
   around = List.filled_by(61 * 61, i => center + point(F64(i % 61 - 30), F64(i / 61 - 30)))
   around.filter(place => @is_wet(place)).min_by(place => {
-    depth = min(@lake.at(place), @wetness(column_at(place.x), row_at(place.y)))
+    depth = min(@pool.at(place), @wetness(column_at(place.x), row_at(place.y)))
     (-min(depth, 2.0), place.distance_to(center))
   }) else panic("there's no water near {center.x}, {center.y}")
 }

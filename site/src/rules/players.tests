@@ -109,3 +109,16 @@ pub fn frightened_at(place: Point) -> Courtship {
   while film.he.icebergs.is_empty() { film.pass_year(point(1170.0, place.y)) }
   film
 }
+
+// He creeps to each place and keeps still there for 300 years, and then he goes home for good.
+pub fn after_pausing_at(places: [Point]) -> Courtship {
+  var film = Courtship(1)
+  for place in places {
+    while film.he.ice.snout().distance_to(place) > 3.0 { coax(edit film, place, 1) }
+    coax(edit film, place, 300)
+  }
+
+  coax(edit film, point(290.0, 440.0), 600)
+  play_out(edit film)
+  film
+}
