@@ -1,10 +1,10 @@
 import test_tabs { becomes_true, css, open_blank_tab, open_tab, wait }
+import ./helpers/seats {
+  begin_film, color_at, colors_along, has_ice_at, is_ink, lead_to, remark, take_seat, year,
+}
 import ./rules/geometry { point }
 import ./rules/stones
 import ./rules/temperament { Temperament }
-import ./seats {
-  begin_film, color_at, colors_along, has_ice_at, is_ink, lead_to, remark, take_seat, year,
-}
 
 with test_tabs
 

@@ -1,10 +1,11 @@
 // A stranded lake's brook, as it's seen on the page.
 import test_tabs { BrowserTab, TestColor, css, wait }
+import ./helpers/png
+import ./helpers/seats {
+  color_at, colors_along, is_water, lead_to, remark, saved_postcard, take_seat,
+}
 import ./picture/raster { column_at, row_at }
-import ./png
-import ./postcard { saved_postcard }
 import ./rules/geometry { Point, point }
-import ./seats { color_at, colors_along, is_water, lead_to, remark, take_seat }
 
 with test_tabs
 

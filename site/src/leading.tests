@@ -1,5 +1,5 @@
 import test_tabs { becomes_true, css, open_tab, wait }
-import ./seats { begin_film, has_ice_at, lead_to, remark, take_seat }
+import ./helpers/seats { begin_film, has_ice_at, lead_to, remark, take_seat }
 
 with test_tabs
 

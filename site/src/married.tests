@@ -1,12 +1,12 @@
 // Plays their life together on the page. Winning her takes a while, so it's all one film.
 import test_tabs { BrowserTab, TestColor, becomes_true, css, wait }
+import ./helpers/seats {
+  color_at, colors_along, hold_key, is_ink, lead_to, remark, see_the_end, take_seat, win_her,
+}
 import ./picture/thoughts
 import ./rules/couple
 import ./rules/geometry { Point, point }
 import ./rules/valley
-import ./seats {
-  color_at, colors_along, hold_key, is_ink, lead_to, remark, see_the_end, take_seat, win_her,
-}
 
 with test_tabs
 

@@ -1,10 +1,12 @@
 import test_tabs { BrowserTab, becomes_true, css, open_blank_tab, wait }
+import ./helpers/players { play_out }
+import ./helpers/png { Image }
+import ./helpers/seats {
+  begin_film, color_at, is_ink, is_water, lead_to, saved_postcard, see_the_end,
+}
 import ./picture/lettering
 import ./picture/raster
-import ./png { Image }
 import ./rules/courtship { Courtship }
-import ./rules/players { play_out }
-import ./seats { begin_film, color_at, is_ink, is_water, lead_to, see_the_end }
 
 with test_tabs
 
@@ -17,13 +19,6 @@ fn finished_film() -> BrowserTab {
   begin_film(tab)
   see_the_end(tab)
   tab
-}
-
-pub fn saved_postcard(tab: BrowserTab) -> List<u8> {
-  earlier = tab.downloads().size
-  tab.click("Save a postcard")
-  expect becomes_true(30s, () => tab.downloads().size == earlier + 1)
-  tab.downloads()[earlier].body
 }
 
 // The width of each word on a line of italics, in ems. It's read at the height of the small

@@ -1,5 +1,7 @@
 import test_tabs { css, wait }
-import ./seats { begin_film, has_ice_at, has_water_at, lead_to, see_the_end, take_seat, year }
+import ./helpers/seats {
+  begin_film, has_ice_at, has_water_at, lead_to, see_the_end, take_seat, year,
+}
 
 with test_tabs
 

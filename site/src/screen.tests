@@ -1,15 +1,15 @@
 // What's painted on the finished map.
 import test_tabs { BrowserTab, becomes_true, css, open_tab, wait }
+import ./helpers/players { hold, play_out }
+import ./helpers/seats {
+  begin_film, remark, color_at, colors_along, has_water_at, is_ink, is_water, lead_to,
+  rivers_leaving, see_the_end, take_seat,
+}
 import ./picture/lettering { Finished }
 import ./rules/courtship { Courtship }
 import ./rules/geometry { Area, point }
 import ./rules/meltwater
-import ./rules/players { hold, play_out }
 import ./rules/valley
-import ./seats {
-  begin_film, remark, color_at, colors_along, has_water_at, is_ink, is_water, lead_to,
-  rivers_leaving, see_the_end, take_seat,
-}
 
 with test_tabs
 

@@ -1,10 +1,10 @@
 import test_tabs { BrowserTab, becomes_true, css, wait }
-import ./rules/geometry { point }
-import ./rules/temperament { Temperament }
-import ./seats {
+import ./helpers/seats {
   color_at, has_ice_at, has_water_at, hold_key, is_water, lead_to, remark, rivers_leaving,
   see_the_end, take_seat, win_her,
 }
+import ./rules/geometry { point }
+import ./rules/temperament { Temperament }
 
 with test_tabs
 

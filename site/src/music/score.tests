@@ -1,5 +1,5 @@
+import /site/src/helpers/players { grant, hold, hurry, touch, wedded, woo }
 import /site/src/rules/geometry { point }
-import /site/src/rules/players { grant, hold, hurry, touch, wedded, woo }
 
 fn right_hand(film: Courtship, from: Int, to: Int) -> List<Int> {
   notes = List.filled_by(to - from, i => from + i).flat_map(year => notes_in(film, year))

@@ -1,4 +1,4 @@
-import /site/src/rules/players { await_wish, grant, hold, hurry, wedded }
+import /site/src/helpers/players { await_wish, grant, hold, hurry, wedded }
 
 test "her eyes are shut until she looks up, and then they're on him" {
   var film = Courtship(1)

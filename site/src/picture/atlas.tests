@@ -1,9 +1,11 @@
+import /site/src/helpers/improviser { whole_film }
+import /site/src/helpers/players {
+  creep, frightened_at, grant, hold, play_out, sway, touch, wedded,
+}
 import /site/src/rules/chronicle { Chronicle, Deed, Event }
 import /site/src/rules/courtship { Courtship }
 import /site/src/rules/geometry { distance_from }
-import /site/src/rules/improviser { whole_film }
 import /site/src/rules/meltwater
-import /site/src/rules/players { coax, frightened_at, grant, hold, play_out, sway, touch, wedded }
 import /site/src/rules/valley
 import /site/src/words/gazetteer
 import ./keepsakes
@@ -16,7 +18,7 @@ fn somewhere(x: u8, y: u8) -> Point { point(F64(x) * 5.0, F64(y) * 3.1) }
 
 fn perform(edit film: Courtship, move: Move) {
   match move {
-    :creep(x, y) => coax(edit film, somewhere(x, y), 700)
+    :creep(x, y) => creep(edit film, somewhere(x, y), 700)
     :hurry(x, y) => hold(edit film, somewhere(x, y), 300)
     :dance => sway(edit film)
     :reach_out => if film.she.is_willing() { touch(edit film) }
@@ -49,7 +51,7 @@ test "any whole film ends with both at home, two rivers, and a map that can be r
 
 test "pointing at a lake names the lake, and not the ground that it has drowned" {
   var film = Courtship(1)
-  coax(edit film, point(150.0, 600.0), 600)
+  creep(edit film, point(150.0, 600.0), 600)
   play_out(edit film)
   entries = gazetteer.entries(film.chronicle, "Eira")
   expect entry_at(entries, point(150.0, 600.0)).map(at => entries[at].name) == "Lake Um"

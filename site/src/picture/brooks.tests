@@ -1,8 +1,8 @@
 import math
+import /site/src/helpers/improviser { whole_film }
+import /site/src/helpers/players { after_pausing_at, creep, hold, play_out, wedded }
 import /site/src/rules/chronicle { Deed, Who }
 import /site/src/rules/courtship { Courtship }
-import /site/src/rules/improviser { whole_film }
-import /site/src/rules/players { after_pausing_at, coax, hold, play_out, stroll, wedded }
 import /site/src/words/gazetteer
 import ./chart { length_of }
 
@@ -46,9 +46,9 @@ test "the couple's stranded lake has a brook into the joined river" {
   var film = wedded(1, place: point(290.0, 475.0))
   expect film.chronicle.first_touch() is some(touch)
     and touch.place.distance_to(point(500.0, 515.0)) < 5.0
-  stroll(edit film, point(400.0, 690.0), 800)
-  stroll(edit film, point(600.0, 690.0), 900)
-  stroll(edit film, point(400.0, 690.0), 600)
+  creep(edit film, point(400.0, 690.0), 800)
+  creep(edit film, point(600.0, 690.0), 900)
+  creep(edit film, point(400.0, 690.0), 600)
   play_out(edit film)
   brook = water_of(film).brooks
       .first_where(it => it.lake.form.place().distance_to(point(600.0, 690.0)) < 10.0)
@@ -63,7 +63,7 @@ test "the ponds of a rush stay stranded" {
   var film = Courtship(1)
   hold(edit film, none, 1200)
   for _ in 0..500 { film.pass_year(film.she.ice.snout()) }
-  coax(edit film, point(290.0, 440.0), 1500)
+  creep(edit film, point(290.0, 440.0), 1500)
   play_out(edit film)
   water = water_of(film)
   expect film.he.icebergs.size == 4 and water.brooks.is_empty()

@@ -1,5 +1,5 @@
+import /site/src/helpers/improviser { Improviser }
 import /site/src/rules/courtship { Courtship }
-import /site/src/rules/improviser { Improviser }
 
 fn outline(ice: Glacier) -> List<Point> { edge(ribs(ice)).map(brink => brink.place) }
 

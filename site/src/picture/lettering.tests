@@ -1,8 +1,8 @@
+import /site/src/helpers/improviser { whole_film }
+import /site/src/helpers/players { after_pausing_at, grant, hurry, play_out, sway, wedded }
 import /site/src/rules/courtship { Courtship }
-import /site/src/rules/improviser { whole_film }
 import /site/src/rules/landscape { Form, Landform, heft }
 import /site/src/rules/meltwater
-import /site/src/rules/players { after_pausing_at, grant, hurry, play_out, sway, wedded }
 import /site/src/words/gazetteer
 import ./keepsakes
 import ./mountains { Mountains }

@@ -1,10 +1,10 @@
 // Each hesitation and iceberg leaves water that can be seen and pointed at.
 import random
+import /site/src/helpers/improviser { whole_film }
+import /site/src/helpers/players { creep, hold, play_out, sway, touch }
 import /site/src/rules/chronicle { Chronicle, Deed, Who }
 import /site/src/rules/courtship { Courtship }
 import /site/src/rules/geometry { Point, at_angle, point }
-import /site/src/rules/improviser { whole_film }
-import /site/src/rules/players { coax, hold, play_out, sway, touch }
 import /site/src/rules/stones { Stone }
 import /site/src/words/gazetteer { Entry }
 import ./atlas { Atlas }
@@ -52,9 +52,9 @@ fn Lakeland.expect_plain_water(self, name: Str, spot: Point, depth: F64) {
 test "a hesitation just below the meeting is plainly a lake" {
   set_time_limit(120s)
   var film = Courtship(1)
-  coax(edit film, point(605.0, 530.0), 700)
+  creep(edit film, point(605.0, 530.0), 700)
   hold(edit film, none, 300)
-  coax(edit film, point(480.0, 440.0), 500)
+  creep(edit film, point(480.0, 440.0), 500)
   for _ in 0..8 {
     sway(edit film)
     hold(edit film, none, 300)

@@ -1,9 +1,9 @@
+import /site/src/helpers/improviser { whole_film }
+import /site/src/helpers/players { hold, play_out }
 import /site/src/rules/chronicle { Chronicle, Deed, Event }
 import /site/src/rules/courtship { Courtship }
 import /site/src/rules/geometry { point }
-import /site/src/rules/improviser { whole_film }
 import /site/src/rules/meltwater
-import /site/src/rules/players { hold, play_out }
 import ./raster { column_at, row_at }
 
 fn terrain_after(deeds: [(Point, Deed)]) -> Terrain {

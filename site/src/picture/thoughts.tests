@@ -1,5 +1,5 @@
+import /site/src/helpers/improviser { Improviser }
 import /site/src/rules/courtship { Courtship }
-import /site/src/rules/improviser { Improviser }
 import ./ice { lift }
 
 test "in whole films, the bubble is in the picture and clear of both faces" {

@@ -1,10 +1,10 @@
 // Looks at the carved water as a player would, without asking whose it's meant to be.
 import math { tau }
+import /site/src/helpers/improviser { whole_film }
+import /site/src/helpers/players { creep, play_out }
 import /site/src/rules/chronicle { Chronicle, Deed, Event, Who }
 import /site/src/rules/courtship { Courtship }
 import /site/src/rules/geometry { at_angle, point }
-import /site/src/rules/improviser { whole_film }
-import /site/src/rules/players { coax, play_out }
 import /site/src/rules/valley { refuge }
 import ./raster { column_at, columns, place_of, row_at, rows }
 
@@ -144,7 +144,7 @@ pub fn checked_water(chronicle: Chronicle, roughness: Grid, boulders: [Stone] = 
 fn expect_to_cross_and_keep_apart(stride: F64) {
   var film = Courtship(57051), x = 340.0
   while x < 952.0 {
-    coax(edit film, point(x, 480.0), (stride * 10.0).to_int_clamped())
+    creep(edit film, point(x, 480.0), (stride * 10.0).to_int_clamped())
     x += stride
   }
 

@@ -1,8 +1,8 @@
 // Compares the chronicle of a whole film with what an onlooker saw, year by year.
+import /site/src/helpers/improviser { Improviser }
 import ./contact
 import ./couple
 import ./courtship { Courtship }
-import ./improviser { Improviser }
 import ./landscape
 import ./wishes { Wish }
 

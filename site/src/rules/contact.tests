@@ -1,7 +1,7 @@
+import /site/src/helpers/improviser { Improviser }
+import /site/src/helpers/players { creep, hold, woo }
 import ./courtship { Courtship, courting_years }
 import ./geometry { point }
-import ./improviser { Improviser }
-import ./players { coax, hold, woo }
 
 fn expect_apart_unless_touched(film: Courtship) {
   if film.chronicle.first_touch() is none { expect find(film.he.ice, film.she.ice) is none }
@@ -23,7 +23,7 @@ test "they're apart in every year of a film and its thaw, until she lets him tou
 test "a last step that comes too late to count doesn't carry him into her in the thaw" {
   set_time_limit(300s)
   var waiting = Courtship(1)
-  coax(edit waiting, each(point(480.0, 420.0), point(990.0, 400.0), point(200.0, 690.0)), 1800)
+  creep(edit waiting, each(point(480.0, 420.0), point(990.0, 400.0), point(200.0, 690.0)), 1800)
   woo(edit waiting, place: waiting.he.ice.snout())
   hold(edit waiting, none, courting_years - 260 - waiting.year)
 

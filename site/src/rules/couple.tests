@@ -1,9 +1,9 @@
+import /site/src/helpers/players { beats, creep, hold, hold_key, play_out, touch, wedded, woo }
 import /site/src/words/gazetteer
 import ./contact
 import ./courtship { Courtship }
 import ./geometry { at_angle }
 import ./landscape
-import ./players { beats, coax, hold, hold_key, play_out, stroll, touch, wedded, woo }
 
 test "every temperament can be won with thousands of years to spare" {
   var film = Courtship(each(0..12))
@@ -83,11 +83,11 @@ test "the two of them follow the lead together" {
 
 test "either snout alone pushes a boulder, and the furrow is theirs" {
   var film = wedded(1, place: point(290.0, 440.0))
-  stroll(edit film, point(450.0, 545.0), 900)
+  creep(edit film, point(450.0, 545.0), 900)
   (side, i) = each((valley.Side.his, 1), (valley.Side.hers, 2))
   boulder = copy film.boulders[i]
   goal = boulder.to + point(60.0 * side.inward, 0.0)
-  while film.is_courting() and film.boulders[i] == boulder { stroll(edit film, goal, 1) }
+  while film.is_courting() and film.boulders[i] == boulder { creep(edit film, goal, 1) }
 
   in_reach = [film.he.ice, film.she.ice].filter(ice => ice.snout().distance_to(boulder.to) <= 80.0)
   expect in_reach.map(ice => ice.side) == [side]
@@ -99,13 +99,13 @@ test "either snout alone pushes a boulder, and the furrow is theirs" {
 
 test "her gift stays where it was, though they're led across it" {
   var film = Courtship(10)
-  coax(edit film, point(440.0, 520.0), 1500)
+  creep(edit film, point(440.0, 520.0), 1500)
   woo(edit film)
   touch(edit film)
   gifts = copy film.she.gifts
   for aside in [-110.0, 110.0] {
     goal = ground.nearest(gifts[0].to + point(aside, 0.0))
-    stroll(edit film, goal, 900)
+    creep(edit film, goal, 900)
     expect film.front().distance_to(goal) < 5.0 and goal.y == gifts[0].to.y
   }
 
@@ -117,7 +117,7 @@ test "he can't steal a touch by creeping or by rushing" (seed: u8, moves: [(u8, 
   var film = Courtship(seed)
   for (x, y, is_gentle) in moves {
     goal = point(1280.0 - F64(x) * 3.0, F64(y) * 3.0)
-    if is_gentle { coax(edit film, goal, 400) } else { hold(edit film, goal, 400) }
+    if is_gentle { creep(edit film, goal, 400) } else { hold(edit film, goal, 400) }
   }
 
   expect film.chronicle.first_touch() is none
@@ -127,10 +127,10 @@ test "he can't steal a touch by creeping or by rushing" (seed: u8, moves: [(u8, 
 fn cornered(seed: Int, height: F64) -> Courtship {
   var film = Courtship(seed)
   for (x, years) in [(300.0, 800), (650.0, 1000), (1000.0, 1200)] {
-    coax(edit film, point(x, 700.0), years)
+    creep(edit film, point(x, 700.0), years)
   }
 
-  coax(edit film, point(1000.0, height), 650)
+  creep(edit film, point(1000.0, height), 650)
   film
 }
 
@@ -175,7 +175,7 @@ test "however near he is when he lunges, he either frightens her or touches her,
     lunge(edit film, 0.0, 100)
     expect beats(film).has(:rushed) != beats(film).has(:touched)
     if beats(film).has(:rushed) { rushes += 1 }
-    coax(edit creeping, creeping.she.ice.snout(), 1)
+    creep(edit creeping, creeping.she.ice.snout(), 1)
   }
 
   expect rushes > 10
@@ -185,7 +185,7 @@ test "a lunge from close below her, with no room to stop short, is a touch and n
   var film = Courtship(1)
   woo(edit film)
   expect film.year == 4500
-  coax(edit film, point(480.0, 705.0), 1500)
+  creep(edit film, point(480.0, 705.0), 1500)
   hold(edit film, point(545.0, 705.0), 200)
   hold(edit film, point(1000.0, 400.0), 60)
   expect film.chronicle.first_touch() is not none

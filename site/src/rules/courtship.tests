@@ -1,5 +1,5 @@
+import /site/src/helpers/players { beats, creep, hold, play_out, sway }
 import ./geometry { point }
-import ./players { beats, coax, hold, play_out, sway }
 import ./valley
 
 test "left alone, he hesitates for all ten thousand years, and both go home" {
@@ -33,7 +33,7 @@ test "a rush from afar comes as he gets near enough to frighten her" {
 
 test "creeping up on her isn't a rush, but she keeps her distance" {
   var film = Courtship(1)
-  coax(edit film, point(1170.0, 410.0), 3000)
+  creep(edit film, point(1170.0, 410.0), 3000)
   expect not beats(film).has(:rushed)
   expect film.he.ice.snout().x > 990.0
   expect film.she.ice.snout().x - film.he.ice.snout().x > 145.0
@@ -41,7 +41,7 @@ test "creeping up on her isn't a rush, but she keeps her distance" {
 
 test "hurrying away from her isn't a rush" {
   var film = Courtship(1)
-  coax(edit film, point(800.0, 410.0), 1200)
+  creep(edit film, point(800.0, 410.0), 1200)
   hold(edit film, point(0.0, 410.0), 200)
   expect film.he.haste() == 1.0 and film.he.icebergs.is_empty()
 }
@@ -56,8 +56,8 @@ test "she answers a sway with a sway" {
 test "a boulder that's nudged her way earns a gift" {
   var film = Courtship(each(0..4))
   boulder = film.boulders[0].to
-  coax(edit film, boulder - point(110.0, 0.0), 400)
-  coax(edit film, boulder - point(40.0, 0.0), 2400)
+  creep(edit film, boulder - point(110.0, 0.0), 400)
+  creep(edit film, boulder - point(40.0, 0.0), 2400)
   expect film.boulders[0].to.x > boulder.x + 100.0
   expect film.she.gifts.size == 1
 }
@@ -65,7 +65,7 @@ test "a boulder that's nudged her way earns a gift" {
 test "a boulder that's pushed any other way earns nothing" {
   var film = Courtship(1)
   boulder = film.boulders[1].to
-  coax(edit film, boulder - point(0.0, 60.0), 2800)
+  creep(edit film, boulder - point(0.0, 60.0), 2800)
   expect beats(film).has(:bumped) and film.she.gifts.is_empty()
 }
 

@@ -1,9 +1,9 @@
+import /site/src/helpers/improviser { Improviser }
+import /site/src/helpers/players { touch, woo }
 import ./contact
 import ./courtship { Courtship }
 import ./drape { at_home, creep }
 import ./geometry { point }
-import ./improviser { Improviser }
-import ./players { touch, woo }
 
 fn lead(edit ice: Glacier, goal: Point, years: Int) {
   for _ in 0..years { creep(edit ice, ice.heading_for(goal, 1.1)) }

@@ -1,8 +1,8 @@
 import math { tau }
+import /site/src/helpers/improviser { Improviser }
+import /site/src/helpers/players { creep, frightened_at, hold, play_out }
 import ./courtship { Courtship }
 import ./geometry { at_angle, point }
-import ./improviser { Improviser }
-import ./players { coax, frightened_at, hold, play_out }
 
 fn forms_left_by(who: Who, film: Courtship) -> List<Form> {
   survey(film.chronicle)
@@ -17,8 +17,8 @@ test "three hesitations and two approaches leave three lakes and two valleys" {
 
   // He takes a year to get going, which makes 256.
   hold(edit film, none, 255)
-  coax(edit film, point(420.0, 400.0), 800)
-  coax(edit film, point(600.0, 400.0), 800)
+  creep(edit film, point(420.0, 400.0), 800)
+  creep(edit film, point(600.0, 400.0), 800)
   play_out(edit film)
 
   [:lake(first, small), :valley(near), :lake(second, _), :valley(far), :lake(third, large)] =
@@ -46,7 +46,7 @@ test "however he zigzags, all the ground that he crosses is carved" {
   set_time_limit(300s)
   (heading, turn, years) = (each(0..8), each(1..4), each(20, 25, 28, 35))
   var film = Courtship(1), passed = List<Point>()
-  coax(edit film, point(400.0, 540.0), 400)
+  creep(edit film, point(400.0, 540.0), 400)
   for year in 0..600 {
     way = at_angle(F64(heading + turn * (year / years % 2)) * tau / 8.0)
     film.pass_year(film.he.ice.snout() + way * 105.0)
@@ -65,7 +65,7 @@ test "however he zigzags, all the ground that he crosses is carved" {
 test "an approach that the thaw cuts short is still a valley" {
   var film = Courtship(1)
   hold(edit film, none, 9900)
-  coax(edit film, point(900.0, 400.0), 1200)
+  creep(edit film, point(900.0, 400.0), 1200)
   expect forms_left_by(:he, film) is [:lake(_, _), :valley(_)]
 }
 
@@ -79,9 +79,9 @@ test "a rush leaves a pond for each iceberg, and a ridge for each century of her
 
 test "her gift still stands where it came to rest, though he drives over it" {
   var film = Courtship(1)
-  coax(edit film, point(440.0, 520.0), 2400)
+  creep(edit film, point(440.0, 520.0), 2400)
   gift = film.she.gifts[0].place(film.year)
-  coax(edit film, gift, 600)
+  creep(edit film, gift, 600)
   play_out(edit film)
   expect gift.x < 640.0 and forms_left_by(:she, film).has(:standing_stone(gift))
 }

@@ -1,10 +1,10 @@
 // Whatever he does beside a willing glacier, only a step of his makes the touch, and a rush never
 // does.
 import random { Rng }
+import /site/src/helpers/players { creep, hold, hold_key, play_out, woo }
 import ./contact
 import ./courtship { Courtship }
 import ./geometry { Point, at_angle, point }
-import ./players { coax, hold, hold_key, play_out, woo }
 
 // The film, and the last year in which he was going anywhere or being pulled.
 data Tryst { film: Courtship, stepped_in: Int = 0 }
@@ -39,7 +39,7 @@ fn Tryst.wait(edit self, years: Int) {
 // She has just become willing, and is still on her way to him.
 fn tryst_at(place: Point) -> Tryst {
   var film = Courtship(1)
-  coax(edit film, place, 1500)
+  creep(edit film, place, 1500)
   woo(edit film, place: place)
   expect film.she.is_willing()
   Tryst { film }
@@ -73,7 +73,7 @@ test "wherever he stops she waits beside him, whatever she has to answer, and he
     // She keeps farther from the valley's edges than he does.
     (him, her) = (tryst.film.he.ice.snout(), tryst.film.she.ice.snout())
     if him.x > 190.0 and him.y < 650.0 { expect him.distance_to(her) <= 150.0 }
-    coax(edit tryst.film, her, 400)
+    creep(edit tryst.film, her, 400)
     expect tryst.film.chronicle.first_touch() is not none and tryst.film.he.icebergs.is_empty()
   }
 
@@ -125,7 +125,7 @@ test "a last step that begins in year 9,860 touches her, and one in 9,870 is too
 test "at the very bottom of the valley she waits farther off, and they never touch" {
   var film = Courtship(1)
   woo(edit film)
-  coax(edit film, point(480.0, 705.0), 1500)
+  creep(edit film, point(480.0, 705.0), 1500)
   hold(edit film, none, 9000 - film.year)
   expect film.she.ice.snout().distance_to(point(625.0, 620.0)) < 0.5
   play_out(edit film)

@@ -1,11 +1,11 @@
+import /site/src/helpers/players {
+  await_wish, creep, grant, hold, hurry, play_out, sway, touch, touch_year, wedded, woo,
+}
 import ./contact
 import ./couple
 import ./courtship { Courtship }
 import ./geometry { at_angle, point }
 import ./landscape { Landform }
-import ./players {
-  await_wish, grant, hold, hurry, play_out, stroll, sway, touch, touch_year, wedded, woo,
-}
 
 // All their news, dated from the touch.
 fn news_of(film: Courtship) -> List<(Int, News)> {
@@ -93,7 +93,7 @@ test "a picnic has to be within 50 units of the mark, and keeping still to the t
   var film = wedded(1)
   spot = await_picnic(edit film)
   distance = each(47.0, 53.0)
-  stroll(edit film, spot + spot.direction_to(film.front()) * distance, 420)
+  creep(edit film, spot + spot.direction_to(film.front()) * distance, 420)
   expect film.marriage.wish() is not none
   play_out(edit film)
   expect gardens(film).size == if distance < 50.0 { 1 } else { 0 }
@@ -102,8 +102,8 @@ test "a picnic has to be within 50 units of the mark, and keeping still to the t
 test "a picnic that's interrupted begins again" {
   var film = wedded(1)
   spot = await_picnic(edit film)
-  stroll(edit film, spot, 520)
-  stroll(edit film, spot + point(20.0, 0.0), 10)
+  creep(edit film, spot, 520)
+  creep(edit film, spot + point(20.0, 0.0), 10)
   hold(edit film, none, 150)
   expect gardens(film).is_empty()
   hold(edit film, none, 20)
@@ -114,7 +114,7 @@ test "a sway, and a linger 80 units from the mark, leave their landforms but gra
   var film = wedded(1)
   spot = await_picnic(edit film)
   sway(edit film)
-  stroll(edit film, spot + spot.direction_to(film.front()) * 80.0, 600)
+  creep(edit film, spot + spot.direction_to(film.front()) * 80.0, 600)
   expect film.is_lingering() and film.front().distance_to(spot).is_near(80.0, 0.5)
   front = film.front()
   play_out(edit film)
@@ -168,7 +168,7 @@ test "a boulder that's pushed with her snout alone grants her wish" {
   var film = wedded(10, place: point(290.0, 440.0))
   expect await_wish(edit film) == :boulder
   boulder = copy film.boulders[2]
-  while film.marriage.wish() is not none { stroll(edit film, boulder.to, 1) }
+  while film.marriage.wish() is not none { creep(edit film, boulder.to, 1) }
   expect film.boulders[2].since == film.year and film.he.ice.snout().distance_to(boulder.to) > 120.0
   expect gardens(film).map(it => (it.form, it.cause.deed))
     == [(:garden(film.front()), :granted(:nudge))]
@@ -205,7 +205,7 @@ test "four seconds of hurrying make one tiff, in which the wish lapses and no le
   }
 
   halted_at = film.front()
-  stroll(edit film, point(900.0, 600.0), 300)
+  creep(edit film, point(900.0, 600.0), 300)
   expect film.front().distance_to(halted_at) > 100.0
   expect news_of(film)[3..] == [(862, :made_up), (1162, :wished(:sway))]
   play_out(edit film)
@@ -250,7 +250,7 @@ test "short bursts of hurrying make no tiff, and nor does any amount of creeping
 
 test "a red thread makes no tiff at the edge of their ground, or before they heed the lead" {
   var at_the_edge = wedded(1)
-  stroll(edit at_the_edge, point(980.0, 600.0), 1600)
+  creep(edit at_the_edge, point(980.0, 600.0), 1600)
   hurry(edit at_the_edge, right, 1000)
   expect crags(at_the_edge).is_empty()
 

@@ -1,7 +1,7 @@
+import /site/src/helpers/improviser { whole_film }
+import /site/src/helpers/players { creep, play_out, touch, woo }
 import ./chronicle { Event, Who }
 import ./courtship { Courtship }
-import ./improviser { whole_film }
-import ./players { coax, play_out, touch, woo }
 
 // The least distance between two rivers, leaving out the surroundings of one place.
 fn gap(one: [Point], other: [Point], except: Point) -> F64 {
@@ -18,7 +18,7 @@ test "the rivers run from the two mountains to the first touch, and on out of th
   woo(edit film)
   touch(edit film)
   meeting = film.he.ice.snout().mix(film.she.ice.snout(), 58.0 / 108.0)
-  coax(edit film, point(900.0, 700.0), 900)
+  creep(edit film, point(900.0, 700.0), 900)
   play_out(edit film)
 
   water = rivers(film.chronicle)
@@ -29,7 +29,7 @@ test "the rivers run from the two mountains to the first touch, and on out of th
 
 test "his river follows his valley, and if they never touched it leaves alone" {
   var film = Courtship(1)
-  coax(edit film, point(150.0, 560.0), 600)
+  creep(edit film, point(150.0, 560.0), 600)
   play_out(edit film)
 
   water = rivers(film.chronicle)

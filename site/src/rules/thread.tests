@@ -1,7 +1,7 @@
 import random
+import /site/src/helpers/players { creep, hold_key, wedded }
 import ./courtship { Courtship }
 import ./geometry { at_angle, point }
-import ./players { hold_key, stroll, wedded }
 
 fn tiffs(film: Courtship) -> List<Int> {
   film.chronicle.events.filter(event => event.deed is :quarreled).map(event => event.year)
@@ -11,7 +11,7 @@ fn is_red(film: Courtship, way: Point) -> Bool { film.is_thread_red(film.front()
 
 fn settled_in_the_west() -> Courtship {
   var film = wedded(1)
-  stroll(edit film, point(320.0, 600.0), 900)
+  creep(edit film, point(320.0, 600.0), 900)
   film
 }
 

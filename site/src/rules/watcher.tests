@@ -1,8 +1,8 @@
 // Which comings and goings are sways.
 import math { tau }
+import /site/src/helpers/players { creep, hold, hold_key, play_out, touch, woo }
 import ./courtship { Courtship }
 import ./geometry { at_angle }
-import ./players { coax, hold, hold_key, play_out, touch, woo }
 
 type Setting = at_home | after_a_rush | nose_to_nose | willing | together
 
@@ -12,7 +12,7 @@ fn film_in(setting: Setting) -> Courtship {
   match setting {
     :at_home => return film
     :after_a_rush => while film.he.icebergs.is_empty() { film.pass_year(film.she.ice.snout()) }
-    :nose_to_nose => coax(edit film, point(1170.0, 500.0), 3000)
+    :nose_to_nose => creep(edit film, point(1170.0, 500.0), 3000)
     :willing => woo(edit film)
     :together => {
       woo(edit film)
@@ -80,8 +80,8 @@ test "a to and fro that the player leads is a sway, in any direction and at any 
 // He's within rushing distance, and one more turn, to the east, would make a sway.
 fn two_turns_near_her() -> Courtship {
   var film = Courtship(1)
-  coax(edit film, point(800.0, 410.0), 1300)
-  coax(edit film, point(730.0, 410.0), 500)
+  creep(edit film, point(800.0, 410.0), 1300)
+  creep(edit film, point(730.0, 410.0), 500)
   for way in [1.0, -1.0] { hold_key(edit film, point(way, 0.0), 60) }
   film
 }

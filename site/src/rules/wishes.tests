@@ -1,12 +1,12 @@
+import /site/src/helpers/improviser { Improviser }
+import /site/src/helpers/players { await_wish, creep, grant, hold, touch, wedded, woo }
 import ./courtship { Courtship }
 import ./geometry { point }
-import ./improviser { Improviser }
-import ./players { await_wish, coax, grant, hold, stroll, touch, wedded, woo }
 
 // The couple at rest, somewhere on their ground.
 fn settled_at(place: Point) -> Courtship {
   var film = wedded(2)
-  stroll(edit film, place, 1800)
+  creep(edit film, place, 1800)
   expect film.front().distance_to(place) < 1.0
   film
 }
@@ -23,7 +23,7 @@ test "wherever they are, a picnic is clear of their ice, and a creep gets there 
     else panic("she passed over the picnic")
   expect 120.0 <= film.front().distance_to(spot) <= 180.0
   expect distance_from(film.he.ice.spine + film.she.ice.spine, spot) > 100.0
-  stroll(edit film, spot, 600)
+  creep(edit film, spot, 600)
   expect film.front().distance_to(spot) < 5.0
 }
 
@@ -67,7 +67,7 @@ test "with all three boulders pushed far away, she wishes for a picnic, and then
     (720.0, 420.0, 850), (720.0, 650.0, 480), (330.0, 650.0, 800), (470.0, 650.0, 320),
     (470.0, 470.0, 380),
   ] {
-    coax(edit film, point(x, y), years)
+    creep(edit film, point(x, y), years)
   }
 
   expect film.boulders.all(boulder => boulder.to.x < 250.0 or boulder.to.y < 400.0)

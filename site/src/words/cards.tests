@@ -1,5 +1,5 @@
+import /site/src/helpers/players { await_wish, doting_lead, hold, hurry, sway, wedded }
 import /site/src/rules/geometry { Point, point }
-import /site/src/rules/players { await_wish, doting_lead, hold, hurry, sway, wedded }
 import /site/src/rules/temperament { Temperament }
 
 expect [9, 10, 19, 23, 100].map(in_words) == [

@@ -1,7 +1,7 @@
+import /site/src/helpers/players { hold, hold_key, play_out }
 import /site/src/rules/chronicle { Deed }
 import /site/src/rules/courtship { Courtship }
 import /site/src/rules/geometry { Point, point }
-import /site/src/rules/players { hold, hold_key, play_out }
 
 fn entries_for(deeds: [(Int, Who, Deed)]) -> List<Entry> {
   var chronicle = Chronicle()

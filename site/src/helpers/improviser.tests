@@ -1,10 +1,10 @@
 // A player who makes up a whole film from a seed, for tests that look at every year of one.
 import random { Rng }
-import ./chronicle { Deed }
-import ./courtship { Courtship }
-import ./geometry { Point, point }
-import ./players { doting_lead }
-import ./valley
+import /site/src/rules/chronicle { Deed }
+import /site/src/rules/courtship { Courtship }
+import /site/src/rules/geometry { Point, point }
+import /site/src/rules/valley
+import ./players { creeping_lead, doting_lead }
 
 type Move = wait | sway(center: Point, reach: Point) | creep(Point) | hurry(Point) | dote
 
@@ -25,11 +25,10 @@ pub fn Improviser.new(seed: Int) -> Improviser {
 
 pub fn Improviser.play_year(edit self, edit film: Courtship) {
   if film.year >= @move_ends { @choose_move(film) }
-  front = film.front()
   @lead = match @move {
     :wait => none
     :sway(center, reach) => if film.year / 50 % 2 == 0 { center + reach } else { center - reach }
-    :creep(goal) => front + front.direction_to(goal) * min(100.0, front.distance_to(goal))
+    :creep(goal) => creeping_lead(film, goal)
     :hurry(goal) => goal
     :dote => doting_lead(film)
   }

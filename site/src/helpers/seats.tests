@@ -1,7 +1,7 @@
 // Helpers for the page tests, which work in the valley's own units.
 import test_tabs { BrowserTab, TestColor, becomes_true, css, open_tab, wait }
-import ./rules/geometry { Point, point }
-import ./rules/temperament { Temperament }
+import /site/src/rules/geometry { Point, point }
+import /site/src/rules/temperament { Temperament }
 
 // The projector keeps time at four frames a second, and the tests are much quicker.
 pub fn take_seat(address: Str = "/?glacier=1") -> BrowserTab {
@@ -94,4 +94,11 @@ pub fn win_her(tab: BrowserTab, waiting_at: Point = point(290.0, 440.0)) {
   tab.key_down("right")
   expect becomes_true(5s, () => remark(tab).starts_with("They touched."))
   tab.key_up("right")
+}
+
+pub fn saved_postcard(tab: BrowserTab) -> List<u8> {
+  earlier = tab.downloads().size
+  tab.click("Save a postcard")
+  expect becomes_true(30s, () => tab.downloads().size == earlier + 1)
+  tab.downloads()[earlier].body
 }

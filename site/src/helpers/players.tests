@@ -1,7 +1,7 @@
 // Ways of playing, which several files of tests share.
-import ./courtship { Beat, Courtship }
-import ./geometry { Point, point }
-import ./wishes { Wish }
+import /site/src/rules/courtship { Beat, Courtship }
+import /site/src/rules/geometry { Point, point }
+import /site/src/rules/wishes { Wish }
 
 pub fn hold(edit film: Courtship, lead: Point?, years: Int) {
   for _ in 0..years { film.pass_year(lead) }
@@ -11,12 +11,14 @@ pub fn hold_key(edit film: Courtship, way: Point, years: Int) {
   for _ in 0..years { film.pass_year(film.front() + way * 105.0) }
 }
 
-// Keeps the lead just ahead of his nose, so that he never hurries.
-pub fn coax(edit film: Courtship, goal: Point, years: Int) {
-  for _ in 0..years {
-    snout = film.he.ice.snout()
-    film.pass_year(snout + snout.direction_to(goal) * min(100.0, snout.distance_to(goal)))
-  }
+// It's just ahead of the front, so that he never hurries, or on the goal once that's nearer.
+pub fn creeping_lead(film: Courtship, goal: Point) -> Point {
+  front = film.front()
+  front + front.direction_to(goal) * min(100.0, front.distance_to(goal))
+}
+
+pub fn creep(edit film: Courtship, goal: Point, years: Int) {
+  for _ in 0..years { film.pass_year(creeping_lead(film, goal)) }
 }
 
 pub fn sway(edit film: Courtship) {
@@ -29,7 +31,7 @@ pub fn sway(edit film: Courtship) {
 
 // Sways and lingers by turns, until she's willing.
 pub fn woo(edit film: Courtship, place: Point = point(480.0, 420.0)) {
-  coax(edit film, place, 500)
+  creep(edit film, place, 500)
   while film.is_courting() and not film.she.is_willing() {
     sway(edit film)
     hold(edit film, none, 300)
@@ -38,7 +40,7 @@ pub fn woo(edit film: Courtship, place: Point = point(480.0, 420.0)) {
 
 pub fn touch(edit film: Courtship) {
   while film.is_courting() and film.chronicle.first_touch() is none {
-    coax(edit film, film.she.ice.snout(), 1)
+    creep(edit film, film.she.ice.snout(), 1)
   }
 }
 
@@ -49,14 +51,6 @@ pub fn wedded(seed: Int, place: Point = point(480.0, 420.0)) -> Courtship {
   touch(edit film)
   expect film.chronicle.first_touch() is not none
   film
-}
-
-// Like `coax`, but it leads the couple's front.
-pub fn stroll(edit film: Courtship, goal: Point, years: Int) {
-  for _ in 0..years {
-    front = film.front()
-    film.pass_year(front + front.direction_to(goal) * min(100.0, front.distance_to(goal)))
-  }
 }
 
 pub fn play_out(edit film: Courtship) {
@@ -87,7 +81,7 @@ pub fn doting_lead(film: Courtship) -> Point? {
     :boulder => (try film.boulders.min_by(it => it.to.distance_to(front))).to
   }
 
-  front + front.direction_to(goal) * min(100.0, front.distance_to(goal))
+  creeping_lead(film, goal)
 }
 
 // Waits for her next wish, and does as she asks until it ends.
@@ -102,9 +96,9 @@ pub fn beats(film: Courtship) -> List<Beat> { film.cues.map(cue => cue.beat) }
 pub fn frightened_at(place: Point) -> Courtship {
   var film = Courtship(1)
   beside = place - point(145.0, 0.0)
-  coax(edit film, beside, 1500)
+  creep(edit film, beside, 1500)
   woo(edit film, place: beside)
-  coax(edit film, beside, 1200)
+  creep(edit film, beside, 1200)
   expect film.she.ice.snout().distance_to(place) < 5.0
   while film.he.icebergs.is_empty() { film.pass_year(point(1170.0, place.y)) }
   film
@@ -114,11 +108,11 @@ pub fn frightened_at(place: Point) -> Courtship {
 pub fn after_pausing_at(places: [Point]) -> Courtship {
   var film = Courtship(1)
   for place in places {
-    while film.he.ice.snout().distance_to(place) > 3.0 { coax(edit film, place, 1) }
-    coax(edit film, place, 300)
+    while film.he.ice.snout().distance_to(place) > 3.0 { creep(edit film, place, 1) }
+    creep(edit film, place, 300)
   }
 
-  coax(edit film, point(290.0, 440.0), 600)
+  creep(edit film, point(290.0, 440.0), 600)
   play_out(edit film)
   film
 }
