@@ -1,3 +1,4 @@
+import /site/src/helpers/chronicles { chronicle_of }
 import /site/src/helpers/improviser { whole_film }
 import /site/src/helpers/players {
   creep, frightened_at, grant, hold, play_out, sway, touch, wedded,
@@ -10,7 +11,6 @@ import /site/src/rules/valley
 import /site/src/words/gazetteer
 import ./keepsakes
 import ./lettering
-import ./water
 
 type Move = creep(u8, u8) | hurry(u8, u8) | dance | reach_out
 
@@ -142,7 +142,7 @@ test "in whole films, pointing at a brook names a lake that it drains, or what's
 test "on a shared brook each lake names itself, and the brook names the last lake above" {
   set_time_limit(120s)
   (far, near, garden) = (point(120.0, 690.0), point(240.0, 650.0), point(320.0, 630.0))
-  chronicle = water.chronicle_of([
+  chronicle = chronicle_of([
     (:he, far, :hesitated(150)),
     (:he, near, :hesitated(150)),
     (:both, garden, :granted(:sway)),
@@ -171,11 +171,8 @@ test "pointing at a picnic's lilies names the garden, and at the open water, the
 
 test "a gift, a crag or the meeting in the middle of a garden can be told from its flowers" {
   place = point(500.0, 560.0)
-  var chronicle = Chronicle()
-  for deed in [each(Deed.gave(place), Deed.quarreled, Deed.touched), :granted(:sway)] {
-    chronicle.record(Event { year: 1, who: :both, place, deed })
-  }
-
+  deed = each(Deed.gave(place), Deed.quarreled, Deed.touched)
+  chronicle = chronicle_of([(:both, place, deed), (:both, place, :granted(:sway))])
   entries = gazetteer.entries(chronicle, "Eira")
   for height in [0.0, 7.0, 14.0, 20.0] { expect entry_at(entries, place - point(0.0, height)) == 0 }
   expect keepsakes.blooms(place).count(bloom => entry_at(entries, bloom) == 1) >= 2

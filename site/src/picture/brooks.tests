@@ -1,4 +1,5 @@
 import math
+import /site/src/helpers/chronicles { chronicle_of }
 import /site/src/helpers/improviser { whole_film }
 import /site/src/helpers/players { after_pausing_at, creep, hold, play_out, wedded }
 import /site/src/rules/chronicle { Deed, Who }

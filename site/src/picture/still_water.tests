@@ -1,5 +1,6 @@
 // Each hesitation and iceberg leaves water that can be seen and pointed at.
 import random
+import /site/src/helpers/chronicles { chronicle_of }
 import /site/src/helpers/improviser { whole_film }
 import /site/src/helpers/players { creep, hold, play_out, sway, touch }
 import /site/src/rules/chronicle { Chronicle, Deed, Who }
@@ -10,7 +11,7 @@ import /site/src/words/gazetteer { Entry }
 import ./atlas { Atlas }
 import ./ground
 import ./raster { column_at, row_at }
-import ./water { Water, checked_water, chronicle_of }
+import ./water { Water, checked_water }
 
 data Lakeland { water: Water, entries: List<Entry>, map: Atlas, boulders: List<Stone> }
 

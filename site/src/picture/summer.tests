@@ -1,7 +1,7 @@
+import /site/src/helpers/chronicles { chronicle_of }
 import /site/src/rules/chronicle { Deed, Who }
 import /site/src/rules/meltwater
 import ./raster { column_at, row_at }
-import ./water { chronicle_of }
 
 // These lakes' brooks run through the thickest of the woods.
 fn wooded_lakes() -> Terrain {

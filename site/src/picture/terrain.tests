@@ -1,14 +1,14 @@
+import /site/src/helpers/chronicles { chronicle_of }
 import /site/src/helpers/improviser { whole_film }
 import /site/src/helpers/players { hold, play_out }
-import /site/src/rules/chronicle { Chronicle, Deed, Event }
+import /site/src/rules/chronicle { Deed, Who }
 import /site/src/rules/courtship { Courtship }
 import /site/src/rules/geometry { point }
 import /site/src/rules/meltwater
 import ./raster { column_at, row_at }
 
 fn terrain_after(deeds: [(Point, Deed)]) -> Terrain {
-  var chronicle = Chronicle()
-  for (place, deed) in deeds { chronicle.record(Event { year: 1, who: :he, place, deed }) }
+  chronicle = chronicle_of(deeds.map(((place, deed)) => (Who.he, place, deed)))
   Terrain(landscape.survey(chronicle), meltwater.rivers(chronicle))
 }
 

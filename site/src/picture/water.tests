@@ -1,5 +1,6 @@
 // Looks at the carved water as a player would, without asking whose it's meant to be.
 import math { tau }
+import /site/src/helpers/chronicles { chronicle_of }
 import /site/src/helpers/improviser { whole_film }
 import /site/src/helpers/players { creep, play_out }
 import /site/src/rules/chronicle { Chronicle, Deed, Event, Who }
@@ -167,12 +168,6 @@ test "in whole films, the waters join at the first touch and nowhere else, and n
     film = whole_film(seed)
     _ = checked_water(film.chronicle, roughness, boulders: film.boulders)
   }
-}
-
-pub fn chronicle_of(deeds: [(Who, Point, Deed)]) -> Chronicle {
-  var chronicle = Chronicle()
-  for (who, place, deed) in deeds { chronicle.record(Event { year: 1, who, place, deed }) }
-  chronicle
 }
 
 test "even long hesitations that are only a few units apart leave the rivers apart" {

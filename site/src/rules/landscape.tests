@@ -1,4 +1,5 @@
 import math { tau }
+import /site/src/helpers/chronicles { chronicle_of }
 import /site/src/helpers/improviser { Improviser }
 import /site/src/helpers/players { creep, frightened_at, hold, play_out }
 import ./courtship { Courtship }
@@ -87,13 +88,14 @@ test "her gift still stands where it came to rest, though he drives over it" {
 }
 
 test "a lake between the two rivers doesn't join them" {
-  var chronicle = Chronicle()
-  for (who, x) in [(Who.he, 570.0), (Who.she, 710.0)] {
-    path = [point(x, 450.0), point(x, 550.0), point(x, 650.0)]
-    chronicle.record(Event { year: 1, who, place: path[0], deed: :wandered(path) })
-  }
+  his = [450.0, 550.0, 650.0].map(y => point(570.0, y))
+  hers = his.map(place => place + point(140.0, 0.0))
+  chronicle = chronicle_of([
+    (:he, his[0], :wandered(his)),
+    (:she, hers[0], :wandered(hers)),
+    (:he, point(640.0, 550.0), :hesitated(9000)),
+  ])
 
-  chronicle.record(Event { year: 2, who: :he, place: point(640.0, 550.0), deed: :hesitated(9000) })
   expect survey(chronicle)[2].form is :lake(_, radius) and 35.0 < radius < 55.0
 }
 

@@ -1,6 +1,7 @@
+import /site/src/helpers/chronicles { chronicle_of }
 import /site/src/helpers/improviser { whole_film }
 import /site/src/helpers/players { creep, play_out, touch, woo }
-import ./chronicle { Event, Who }
+import ./chronicle { Deed, Who }
 import ./courtship { Courtship }
 
 // The least distance between two rivers, leaving out the surroundings of one place.
@@ -55,14 +56,12 @@ test "however their tracks are tangled, the rivers keep clear of each other unti
   y: u8,
 ) {
   meeting = spot(x, y)
-  var chronicle = Chronicle()
-  for (who, across, down) in steps[..min(steps.size, 12)] {
+  tangle = steps[..min(steps.size, 12)].map(((who, across, down)) => {
     place = spot(across, down)
-    chronicle.record(Event { year: 1, who, place, deed: :wandered([place]) })
-  }
+    (who, place, Deed.wandered([place]))
+  })
 
-  chronicle.record(Event { year: 2, who: :both, place: meeting, deed: :touched })
-  water = rivers(chronicle)
+  water = rivers(chronicle_of(tangle + [(Who.both, meeting, Deed.touched)]))
   expect water.his[0] == valley.refuge(:his) and water.hers[0] == valley.refuge(:hers)
   expect gap(water.his, water.hers, meeting) > 8.0
   expect gap(water.his + water.hers, water.joined, meeting) > 8.0

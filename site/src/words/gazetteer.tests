@@ -1,12 +1,12 @@
+import /site/src/helpers/chronicles { recorded }
 import /site/src/helpers/players { hold, hold_key, play_out }
 import /site/src/rules/chronicle { Deed }
 import /site/src/rules/courtship { Courtship }
 import /site/src/rules/geometry { Point, point }
 
 fn entries_for(deeds: [(Int, Who, Deed)]) -> List<Entry> {
-  var chronicle = Chronicle()
-  for (year, who, deed) in deeds { chronicle.record(Event { year, who, place: Point {}, deed }) }
-  entries(chronicle, "Eira")
+  events = deeds.map(((year, who, deed)) => Event { year, who, place: Point {}, deed })
+  entries(recorded(events), "Eira")
 }
 
 test "landforms are named, told and counted in the order in which they began" {
