@@ -1,14 +1,15 @@
 import math
-import /site/src/helpers/chronicles { chronicle_of }
 import /site/src/helpers/improviser { whole_film }
+import /site/src/helpers/maps { Finished, length_of, map_after, map_of }
 import /site/src/helpers/players { after_pausing_at, creep, hold, play_out, wedded }
+import /site/src/helpers/water_checks { expect_true_water }
 import /site/src/rules/chronicle { Deed, Who }
 import /site/src/rules/courtship { Courtship }
 import /site/src/words/gazetteer
-import ./chart { length_of }
 
-fn water_of(film: Courtship) -> Water {
-  checked_water(film.chronicle, ground.roughness(), boulders: film.boulders)
+fn checked_brooks(map: Finished) -> List<Brook> {
+  expect_true_water(map)
+  map.terrain.water.brooks
 }
 
 fn summary_of(film: Courtship) -> Text { gazetteer.summary(gazetteer.entries(film.chronicle, "")) }
@@ -19,14 +20,14 @@ test "lakes that lie on their rivers have no brook" {
   set_time_limit(120s)
   var film = Courtship(1)
   play_out(edit film)
-  expect water_of(film).brooks.is_empty()
+  expect checked_brooks(map_of(film)).is_empty()
   expect summary_of(film) == "2 lakes, 1 valley, 0 gifts, and two rivers that never meet."
 }
 
 test "a stranded lake has one brook, which runs east into his river" {
   set_time_limit(120s)
   film = after_pausing_at([point(150.0, 560.0)])
-  [brook] = water_of(film).brooks else panic("there's just one brook")
+  [brook] = checked_brooks(map_of(film)) else panic("there's just one brook")
   expect brook.lake.form.place().distance_to(point(150.0, 560.0)) < 5.0
   expect brook.course[0].x > 170.0 and brook.mouth().distance_to(point(300.0, 530.0)) < 30.0
   expect length_of(brook.course) < 160.0
@@ -36,7 +37,7 @@ test "a stranded lake has one brook, which runs east into his river" {
 test "two stranded lakes that overlap share a brook" {
   set_time_limit(120s)
   film = after_pausing_at([point(150.0, 560.0), point(150.0, 590.0)])
-  [one, other] = water_of(film).brooks else panic("each of the two has it")
+  [one, other] = checked_brooks(map_of(film)) else panic("each of the two has it")
   expect one.course == other.course and one.lake != other.lake
   expect distance_from(meltwater.rivers(film.chronicle).his, one.mouth()) < 5.0
   expect summary_of(film).starts_with("5 lakes")
@@ -51,7 +52,7 @@ test "the couple's stranded lake has a brook into the joined river" {
   creep(edit film, point(600.0, 690.0), 900)
   creep(edit film, point(400.0, 690.0), 600)
   play_out(edit film)
-  brook = water_of(film).brooks
+  brook = checked_brooks(map_of(film))
       .first_where(it => it.lake.form.place().distance_to(point(600.0, 690.0)) < 10.0)
     else panic("their lake has no brook")
   expect brook.lake.cause.who == :both
@@ -66,13 +67,11 @@ test "the ponds of a rush stay stranded" {
   for _ in 0..500 { film.pass_year(film.she.ice.snout()) }
   creep(edit film, point(290.0, 440.0), 1500)
   play_out(edit film)
-  water = water_of(film)
-  expect film.he.icebergs.size == 4 and water.brooks.is_empty()
+  expect film.he.icebergs.size == 4 and checked_brooks(map_of(film)).is_empty()
 }
 
 fn brooks_after(deeds: [(Point, Deed)], boulders: [Stone] = []) -> List<Brook> {
-  chronicle = chronicle_of(deeds.map(((place, deed)) => (Who.he, place, deed)))
-  checked_water(chronicle, ground.roughness(), boulders: boulders).brooks
+  checked_brooks(map_after(deeds.map(((place, deed)) => (Who.he, place, deed)), boulders: boulders))
 }
 
 test "lakes that lie along one way are strung on one brook" {
@@ -114,14 +113,12 @@ test "a lake at the end of a trail of ponds from his river drains to hers, which
 
 test "in whole films, brooks take short ways, and as a rule run to the nearest river" {
   set_time_limit(300s)
-  roughness = ground.roughness()
   var count = 0, to_nearest = 0
   for seed in 30..60 {
     film = whole_film(seed)
     rivers = meltwater.rivers(film.chronicle)
     courses = [rivers.his, rivers.hers, rivers.joined]
-    water = Water(landscape.survey(film.chronicle), rivers, roughness, boulders: film.boulders)
-    for brook in water.brooks {
+    for brook in map_of(film).terrain.water.brooks {
       (source, mouth) = (brook.course[0], brook.mouth())
       expect length_of(brook.course) < 1.7 * distance_from(courses.flatten(), source) + 30.0
       count += 1
@@ -144,10 +141,9 @@ test "a brook finds the gap in a ring of islands, and a lake that's quite walled
     (Who.she, foot, Deed.gave(foot))
   })
 
-  chronicle = chronicle_of(ring + [(Who.he, lake, Deed.hesitated(150))])
-  water = Water(landscape.survey(chronicle), meltwater.rivers(chronicle), ground.roughness())
-  expect water.brooks.size == 12 - gifts
-  expect ring.all(
-    ((_, foot, _)) => water.brook.at(foot) < 0.0 and not water.is_wet_at(pixel_at(foot))
-  )
+  map = map_after(ring + [(Who.he, lake, Deed.hesitated(150))])
+  expect map.terrain.water.brooks.size == 12 - gifts
+  for (_, foot, _) in ring {
+    expect map.terrain.water.brook.at(foot) < 0.0 and not map.is_wet(foot)
+  }
 }

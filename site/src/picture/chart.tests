@@ -1,4 +1,5 @@
 import math
+import /site/src/helpers/maps { length_of }
 import /site/src/rules/geometry { distance_from }
 import ./watershed { pixel_at }
 
@@ -8,12 +9,6 @@ fn course_over(watershed: Watershed, obstacles: [Obstacle]) -> List<Point> {
   way = chart.cheapest_way(point(100.0, 500.0), _ => 1.0, place => place.x > 300.0)
     else panic("there's always a way")
   chart.winding(chart.smoothed(way.places, _ => 1.0))
-}
-
-pub fn length_of(course: [Point]) -> F64 {
-  var length = 0.0
-  for i in 1..course.size { length += course[i - 1].distance_to(course[i]) }
-  length
 }
 
 test "over open ground a brook takes the short way, and winds a little" {

@@ -6,7 +6,6 @@ import /site/src/rules/landscape { garden_radius }
 import /site/src/rules/valley
 import ./ground { slant }
 import ./props
-import ./raster { column_at, row_at }
 import ./strokes { Pen, fill, ink, line, oval, stroke }
 import ./water { Water }
 
@@ -31,11 +30,7 @@ pub fn draw_garden(pen: Pen, center: Point, water: Water) {
   }
 
   for place in all {
-    if water.wetness(column_at(place.x), row_at(place.y)) > 0.0 {
-      draw_lily(pen, place)
-    } else {
-      draw_daisy(pen, place)
-    }
+    if water.wetness_at(place) > 0.0 { draw_lily(pen, place) } else { draw_daisy(pen, place) }
   }
 }
 

@@ -7,7 +7,6 @@ import ./atlas { Atlas }
 import ./ground { slant }
 import ./keepsakes
 import ./mountains { Mountains }
-import ./raster { column_at, row_at }
 import ./summer
 import ./terrain { Terrain }
 import ./water { Brook }
@@ -136,7 +135,7 @@ fn ring(center: Point, radius: F64) -> List<Point> {
 
 // The pixel is well out in the water, or well up on the land, with this kind's own shape.
 fn is_carved(kind: Kind, carved: Terrain, place: Point) -> Bool {
-  wetness = carved.water.wetness(column_at(place.x), row_at(place.y))
+  wetness = carved.water.wetness_at(place)
   (is_dry, heap) = (wetness < -5.0, carved.heap.at(place))
   match kind {
     :gift | :garden | :crag => true

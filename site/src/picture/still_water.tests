@@ -1,52 +1,28 @@
 // Each hesitation and iceberg leaves water that can be seen and pointed at.
 import random
-import /site/src/helpers/chronicles { chronicle_of }
 import /site/src/helpers/improviser { whole_film }
+import /site/src/helpers/maps { Finished, map_after, map_of, places_near }
 import /site/src/helpers/players { creep, hold, play_out, sway, touch }
-import /site/src/rules/chronicle { Chronicle, Deed, Who }
+import /site/src/helpers/water_checks { expect_true_water, spots_of_pools, water_showing_near }
+import /site/src/rules/chronicle { Deed, Who }
 import /site/src/rules/courtship { Courtship }
 import /site/src/rules/geometry { Point, at_angle, point }
 import /site/src/rules/stones { Stone }
-import /site/src/words/gazetteer { Entry }
-import ./atlas { Atlas }
-import ./ground
-import ./raster { column_at, row_at }
-import ./water { Water, checked_water }
-
-data Lakeland { water: Water, entries: List<Entry>, map: Atlas, boulders: List<Stone> }
-
-// Its rivers are unbroken, and join only at the meeting.
-fn lakeland(chronicle: Chronicle, boulders: [Stone] = []) -> Lakeland {
-  water = checked_water(chronicle, ground.roughness(), boulders: boulders)
-  entries = gazetteer.entries(chronicle, "Eira")
-  Lakeland { map: Atlas(entries, water), water, entries, boulders }
-}
-
-fn Lakeland.name_at(self, place: Point) -> Text? {
-  @map.entry_at(place).map(at => @entries[at].name)
-}
-
-fn Lakeland.wetness(self, place: Point) -> F64 {
-  @water.wetness(column_at(place.x), row_at(place.y))
-}
-
-// A place for each square unit within this distance.
-fn places_near(spot: Point, reach: Int) -> List<Point> {
-  side = 2 * reach + 1
-  List
-    .filled_by(side * side, i => spot + point(F64(i % side - reach), F64(i / side - reach)))
-    .filter(place => place.distance_to(spot) <= F64(reach))
-}
 
 // Well out in still water, and well away from any river, the landform is named. It isn't named on
 // the grass.
-fn Lakeland.expect_plain_water(self, name: Str, spot: Point, depth: F64) {
+fn expect_plain_water(map: Finished, name: Str, spot: Point, depth: F64) {
+  expect_true_water(map)
+  water = map.terrain.water
   open = places_near(spot, 25)
-    .filter(place => { @wetness(place) > depth and @water.river.at(place) < -depth })
+    .filter(place => map.wetness(place) > depth and water.river.at(place) < -depth)
+  expect open.count(place => map.name_at(place) == name) > 10
+  expect_unnamed_on_grass(map, name, places_near(spot, 40))
+}
 
-  expect open.count(place => @name_at(place) == name) > 10
-  for place in places_near(spot, 40).filter(it => @wetness(it) < -5.0) {
-    expect @name_at(place) != name or @water.brook.at(place) > -9.0
+fn expect_unnamed_on_grass(map: Finished, name: Str, places: [Point]) {
+  for place in places.filter(it => map.wetness(it) < -5.0) {
+    expect map.name_at(place) != name or map.terrain.water.brook.at(place) > -9.0
   }
 }
 
@@ -65,8 +41,7 @@ test "a hesitation just below the meeting is plainly a lake" {
   play_out(edit film)
   expect film.chronicle.first_touch() is some(touch)
     and touch.place.distance_to(point(575.0, 509.0)) < 2.0
-  lakeland(film.chronicle, boulders: film.boulders)
-    .expect_plain_water("Lake Um", point(604.0, 530.0), 8.0)
+  expect_plain_water(map_of(film), "Lake Um", point(604.0, 530.0), 8.0)
 }
 
 // Just enough of a journey to give a river its course.
@@ -77,7 +52,7 @@ fn journey(who: Who, places: [(Int, Int)]) -> (Who, Point, Deed) {
 
 test "a tarn in the narrow fork below the meeting has its water" {
   set_time_limit(120s)
-  chronicle = chronicle_of([
+  map = map_after([
     (:she, point(1010.0, 410.0), :hesitated(140)),
     (:she, point(901.0, 411.0), :hesitated(140)),
     (:he, point(962.0, 548.0), :hesitated(600)),
@@ -90,13 +65,13 @@ test "a tarn in the narrow fork below the meeting has its water" {
     journey(:both, [(992, 426), (988, 466), (985, 506), (978, 549), (980, 671)]),
   ])
 
-  lakeland(chronicle).expect_plain_water("Perhaps Tarn", point(1010.0, 410.0), 5.0)
+  expect_plain_water(map, "Perhaps Tarn", point(1010.0, 410.0), 5.0)
 }
 
 test "an iceberg in the fork below the meeting leaves a pond" {
   set_time_limit(120s)
   icebergs = [point(763.9, 458.9), point(734.1, 543.6), point(672.0, 591.4), point(575.2, 656.6)]
-  chronicle = chronicle_of([
+  map = map_after([
     (:he, point(601.0, 498.0), :rushed(icebergs)),
     (:she, point(799.0, 458.0), :hesitated(120)),
     journey(:he, [(315, 471), (564, 485), (601, 498), (639, 483), (651, 516)]),
@@ -106,38 +81,7 @@ test "an iceberg in the fork below the meeting leaves a pond" {
     journey(:both, [(710, 571), (710, 612), (712, 657), (749, 672), (787, 688)]),
   ])
 
-  lakeland(chronicle).expect_plain_water("The Blunder Ponds", icebergs[1], 5.0)
-}
-
-// Still water shows here, and isn't lost in a river or behind a boulder.
-fn Lakeland.shows_water(self, place: Point) -> Bool {
-  @wetness(place) > 0.0
-    and @water.pool.at(place) > 0.0
-    and @water.river.at(place) < 0.0
-    and @boulders.all(boulder => boulder.to.distance_to(place) > boulder.radius)
-}
-
-// Returns the places at which each lake and pond shows, once it's seen that there are enough, and
-// that none is named on the grass.
-fn Lakeland.checked_pools(self) -> List<(Text, List<Point>)> {
-  @entries.flat_map(entry => {
-    (spots, least): (List<Point>, Int) = match entry.landform.form {
-      :lake(center, _) => ([center], 100)
-      :kettles(places) => (places, 35)
-      else => return []
-    }
-
-    spots.map(spot => {
-      around = places_near(spot, 35)
-      for place in around.filter(it => @wetness(it) < -5.0 and @water.brook.at(it) < -9.0) {
-        expect @name_at(place) != entry.name
-      }
-
-      shown = around.filter(place => @shows_water(place))
-      expect shown.size >= least
-      (entry.name, shown)
-    })
-  })
+  expect_plain_water(map, "The Blunder Ponds", icebergs[1], 5.0)
 }
 
 test "anywhere around the meeting, even under a boulder, a lone lake or pond shows and is named" {
@@ -164,17 +108,27 @@ test "anywhere around the meeting, even under a boulder, a lone lake or pond sho
     []
   }
 
-  map = lakeland(
-    chronicle_of(banks + [(who, spot, deed), (:both, meeting, :touched)]),
-    boulders: boulders,
-  )
-  for (name, shown) in map.checked_pools() {
-    expect shown.count(place => map.name_at(place) == name) >= 20
+  map = map_after(banks + [(who, spot, deed), (:both, meeting, :touched)], boulders: boulders)
+  expect_true_water(map)
+  name = if deed is :rushed(_) {
+    "The Blunder Ponds"
+  } else if who == :he {
+    "Lake Um"
+  } else {
+    "Perhaps Tarn"
   }
+
+  expect water_showing_near(map, spot).count(place => map.name_at(place) == name) >= 20
+  expect_unnamed_on_grass(map, name, places_near(spot, 35))
 }
 
 test "in whole films, each hesitation and iceberg leaves water that shows" {
   set_time_limit(300s)
-  film = whole_film(each(0..10))
-  _ = lakeland(film.chronicle, boulders: film.boulders).checked_pools()
+  map = map_of(whole_film(each(0..10)))
+  expect_true_water(map)
+  for entry in map.atlas.entries {
+    for spot in spots_of_pools(entry.landform.cause) {
+      expect_unnamed_on_grass(map, entry.name, places_near(spot, 35))
+    }
+  }
 }

@@ -104,6 +104,7 @@ pub fn Water.wetness(self, column: Int, row: Int) -> F64 {
   }
 }
 
+pub fn Water.wetness_at(self, place: Point) -> F64 { @wetness(column_at(place.x), row_at(place.y)) }
 pub fn Water.is_wet_at(self, pixel: Pixel) -> Bool { @wetness(pixel.column, pixel.row) > waterline }
 pub fn Water.basin_at(self, pixel: Pixel) -> Basin? { @watershed.owner(pixel) }
 

@@ -1,0 +1,67 @@
+// The finished map, put together as the page does it, but with no canvas.
+import /site/src/picture/atlas { Atlas }
+import /site/src/picture/lettering { Label }
+import /site/src/picture/mountains { Mountains }
+import /site/src/picture/sights { Sights }
+import /site/src/picture/terrain { Terrain }
+import /site/src/rules/chronicle { Chronicle, Deed, Who }
+import /site/src/rules/courtship { Courtship }
+import /site/src/rules/geometry { Point, point }
+import /site/src/rules/landscape
+import /site/src/rules/meltwater
+import /site/src/rules/stones { Stone }
+import /site/src/words/gazetteer
+import ./chronicles { chronicle_of }
+
+pub data Finished { chronicle: Chronicle, boulders: List<Stone>, terrain: Terrain, atlas: Atlas }
+
+pub fn map_of(film: Courtship) -> Finished {
+  finished(film.chronicle, film.boulders, film.she.temperament.name)
+}
+
+pub fn map_after(deeds: [(Who, Point, Deed)], boulders: [Stone] = []) -> Finished {
+  finished(chronicle_of(deeds), boulders, "Eira")
+}
+
+fn finished(chronicle: Chronicle, boulders: [Stone], her_name: Str) -> Finished {
+  terrain = Terrain(landscape.survey(chronicle), meltwater.rivers(chronicle), boulders: boulders)
+  atlas = Atlas(gazetteer.entries(chronicle, her_name), terrain.water)
+  Finished { chronicle, boulders, terrain, atlas }
+}
+
+// How far into the water a place is. It's negative on land.
+pub fn Finished.wetness(self, place: Point) -> F64 { @terrain.water.wetness_at(place) }
+
+// This counts the water's soft edge, which a fish could still swim along.
+pub fn Finished.is_wet(self, place: Point) -> Bool { @wetness(place) > -0.5 }
+
+// What the card says when this place is pointed at.
+pub fn Finished.name_at(self, place: Point) -> Text? {
+  @atlas.entry_at(place).map(number => @atlas.entries[number].name)
+}
+
+// Finding the sights is slow, so this keeps them for lettering the map at several widths.
+pub data Letterer { sights: Sights, atlas: Atlas }
+
+pub fn Finished.letterer(self, film: Courtship) -> Letterer {
+  Letterer { sights: Sights(Mountains(), film, @terrain, @atlas), atlas: @atlas }
+}
+
+// The width is the picture's, in CSS pixels.
+pub fn Letterer.labels(self, width: Int = 1152) -> List<Label> {
+  lettering.labels(@sights, @atlas.entries, lettering.size_at(width))
+}
+
+// A place for each square unit within this distance.
+pub fn places_near(spot: Point, reach: Int) -> List<Point> {
+  side = 2 * reach + 1
+  List
+    .filled_by(side * side, i => spot + point(F64(i % side - reach), F64(i / side - reach)))
+    .filter(place => place.distance_to(spot) <= F64(reach))
+}
+
+pub fn length_of(course: [Point]) -> F64 {
+  var length = 0.0
+  for i in 1..course.size { length += course[i - 1].distance_to(course[i]) }
+  length
+}
