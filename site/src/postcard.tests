@@ -1,10 +1,10 @@
 import test_tabs { BrowserTab, becomes_true, css, open_blank_tab, wait }
+import ./helpers/maps { map_of }
 import ./helpers/players { play_out }
 import ./helpers/png { Image }
 import ./helpers/seats {
   begin_film, color_at, is_ink, is_water, lead_to, saved_postcard, see_the_end,
 }
-import ./picture/lettering
 import ./picture/raster
 import ./rules/courtship { Courtship }
 
@@ -85,7 +85,7 @@ test "the postcard is lettered as on a wide screen, wherever it's saved" {
   card = png.decode(wide)
   var film = Courtship(1)
   play_out(edit film)
-  for label in lettering.finished(film).labels() {
+  for label in map_of(film).letterer(film).labels() {
     row = raster.row_at(label.center.y)
     columns = List.filled_by(60, i => raster.column_at(label.center.x) - 30 + i)
     printed = columns.map(column => card.color_at(40 + column, 40 + row))

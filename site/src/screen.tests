@@ -1,11 +1,11 @@
 // What's painted on the finished map.
 import test_tabs { BrowserTab, becomes_true, css, open_tab, wait }
+import ./helpers/maps { Letterer, map_of }
 import ./helpers/players { hold, play_out }
 import ./helpers/seats {
   begin_film, remark, color_at, colors_along, has_water_at, is_ink, is_water, lead_to,
   rivers_leaving, see_the_end, take_seat,
 }
-import ./picture/lettering { Finished }
 import ./rules/courtship { Courtship }
 import ./rules/geometry { Area, point }
 import ./rules/meltwater
@@ -41,7 +41,7 @@ test "the finished map has its lettering, its boulders and running water" {
   play_out(edit film)
   tab = take_seat()
   see_the_end(tab)
-  lettered = lettering.finished(film).labels()
+  lettered = map_of(film).letterer(film).labels()
   expect lettered.size == 3
   for label in lettered {
     letters = colors_along(tab, label.center - point(25.0, 0.0), point(1.0, 0.0), 50)
@@ -59,8 +59,9 @@ test "the finished map has its lettering, its boulders and running water" {
   expect before.any(is_water) and before != stream.map(place => color_at(tab, place.x, place.y))
 }
 
-// He's led to (430, 510) and waits there for her gift, both on the page and in the film returned.
-fn wait_for_her_gift(tab: BrowserTab) -> Courtship {
+// He's led to (430, 510) and waits there for her gift, both on the page and in the film whose
+// lettering is returned.
+fn wait_for_her_gift(tab: BrowserTab) -> Letterer {
   begin_film(tab)
   lead_to(tab, 430.0, 510.0)
   expect becomes_true(40s, () => remark(tab) == "She let fall a pebble, quite by accident.")
@@ -68,14 +69,14 @@ fn wait_for_her_gift(tab: BrowserTab) -> Courtship {
   var film = Courtship(8)
   hold(edit film, point(430.0, 510.0), 2000)
   play_out(edit film)
-  film
+  map_of(film).letterer(film)
 }
 
 // It measures the name by its pale halo, at the foot of the letters. In the narrowest of the fonts,
 // it's six ems long.
-fn expect_gift_to_be_legible(tab: BrowserTab, map: Finished) {
+fn expect_gift_to_be_legible(tab: BrowserTab, letterer: Letterer) {
   width = tab.bounding_box(css("canvas")).width
-  label = map.labels(width: width.to_int_clamped())[0]
+  label = letterer.labels(width: width.to_int_clamped())[0]
   expect label.name == "Rosalind’s Gift"
   row = colors_along(
     tab,
@@ -98,19 +99,19 @@ fn open_on_a_phone() -> BrowserTab {
 test "on an upright phone, her gift's name is lettered at 11 pixels or more" {
   set_time_limit(300s)
   tab = open_on_a_phone()
-  expect_gift_to_be_legible(tab, lettering.finished(wait_for_her_gift(tab)))
+  expect_gift_to_be_legible(tab, wait_for_her_gift(tab))
 }
 
 test "the names stay legible as the window changes, or the phone is turned" {
   set_time_limit(300s)
   tab = open_on_a_phone()
-  map = lettering.finished(wait_for_her_gift(tab))
+  letterer = wait_for_her_gift(tab)
   for (width, height) in [
     (800, 390), (320, 568), (568, 320), (1280, 800), (600, 960), (1280, 300), (390, 800),
   ] {
     tab.resize(width, height)
     wait(1s)
-    expect_gift_to_be_legible(tab, map)
+    expect_gift_to_be_legible(tab, letterer)
   }
 }
 

@@ -1,42 +1,19 @@
 import /site/src/helpers/improviser { whole_film }
+import /site/src/helpers/maps { Finished, map_of }
 import /site/src/helpers/players { after_pausing_at, grant, hurry, play_out, sway, wedded }
 import /site/src/rules/courtship { Courtship }
 import /site/src/rules/landscape { Form, Landform, heft }
-import /site/src/rules/meltwater
-import /site/src/words/gazetteer
 import ./keepsakes
-import ./mountains { Mountains }
-import ./raster { column_at, row_at }
-import ./terrain { Terrain }
-
-pub data Finished { film: Courtship, entries: List<Entry>, carved: Terrain, sights: Sights }
-
-pub fn finished(film: Courtship) -> Finished {
-  carved = Terrain(
-    landscape.survey(film.chronicle),
-    meltwater.rivers(film.chronicle),
-    boulders: film.boulders,
-  )
-  map = atlas.Atlas(gazetteer.entries(film.chronicle, film.she.temperament.name), carved.water)
-  Finished { sights: Sights(Mountains(), film, carved, map), entries: map.entries, film, carved }
-}
-
-pub fn Finished.labels(self, width: Int = 1152) -> List<Label> {
-  labels(@sights, @entries, size_at(width))
-}
-
-fn Finished.is_wet(self, place: Point) -> Bool {
-  @carved.water.wetness(column_at(place.x), row_at(place.y)) > 0.0
-}
+import ./terrain
 
 test "an esker that a lake has drowned isn't lettered, but hers is, and his is still listed" {
   set_time_limit(120s)
   var film = Courtship(1)
   sway(edit film)
   play_out(edit film)
-  map = finished(film)
-  expect map.entries.any(entry => entry.name == "Foxtrot Esker")
-  eskers = map.labels().filter(label => label.name.ends_with("Esker"))
+  map = map_of(film)
+  expect map.atlas.entries.any(entry => entry.name == "Foxtrot Esker")
+  eskers = map.letterer(film).labels().filter(label => label.name.ends_with("Esker"))
   expect eskers.map(label => label.name) == ["Curtsy Esker"]
   expect not map.is_wet(eskers[0].target)
 }
@@ -47,20 +24,23 @@ test "a garden and a crag are lettered, though both are in lakes, and the garden
   grant(edit film)
   hurry(edit film, point(-1.0, 0.0), 240)
   play_out(edit film)
-  map = finished(film)
-  names = map.labels().map(label => label.name)
+  map = map_of(film)
+  lettered = map.letterer(film).labels()
+  names = lettered.map(label => label.name)
   expect names[..2] == ["The Meeting of the Waters", "Sandwich Gardens"]
     and names.last() == "Huff Crag"
-  expect map.is_wet(map.labels()[1].target) and names.has("Lake Contentment")
-  map.expect_true_names(map.labels())
+  expect map.wetness(lettered[1].target) > 0.0 and names.has("Lake Contentment")
+  expect_true_names(map, film, lettered)
 }
 
 test "at any width, the names keep off Lake Um's brook" {
   set_time_limit(120s)
-  map = finished(after_pausing_at([point(150.0, 560.0)]))
+  film = after_pausing_at([point(150.0, 560.0)])
+  map = map_of(film)
+  letterer = map.letterer(film)
   for width in [305, 375, 390, 496, 800, 1152] {
-    for label in map.labels(width: width) {
-      expect not map.carved.water.brooks[0].course.any(place => covers(label, place))
+    for label in letterer.labels(width: width) {
+      expect not map.terrain.water.brooks[0].course.any(place => covers(label, place))
     }
   }
 }
@@ -70,15 +50,15 @@ fn is_near_any(places: [Point], place: Point, reach: F64) -> Bool {
 }
 
 // This landform is what's carved at the place, and no other kind of landform is on top of it.
-fn Finished.shows(self, landform: Landform, place: Point) -> Bool {
-  (is_wet, heap) = (@is_wet(place), @carved.heap.at(place))
-  is_in_other_lake = @entries.any(it => {
+fn shows(map: Finished, landform: Landform, place: Point) -> Bool {
+  (is_wet, heap) = (map.wetness(place) > 0.0, map.terrain.heap.at(place))
+  is_in_other_lake = map.atlas.entries.any(it => {
     it.landform.form is :lake(center, radius)
       and ground.distance(center, place) < radius
       and (landform.form is not :lake(_, _) or it.landform.cause.who != landform.cause.who)
   })
 
-  is_behind_a_rock = @entries.any(it => match it.landform.form {
+  is_behind_a_rock = map.atlas.entries.any(it => match it.landform.form {
     :crag(foot) => place.distance_to(foot - point(0.0, 10.0)) < 17.0
     :standing_stone(foot) => place.distance_to(foot - point(0.0, 9.0)) < 11.0
     else => false
@@ -100,19 +80,20 @@ fn Finished.shows(self, landform: Landform, place: Point) -> Bool {
     :crag(foot) => (place.x - foot.x).abs() < 16.0 and foot.y - 30.0 < place.y < foot.y
     :valley(path) => not is_wet
       and heap < 1.0
-      and @carved.depth.at(place) > 10.0
+      and map.terrain.depth.at(place) > 10.0
       and is_near_any(path, place, 40.0)
     else => false
   }
 }
 
-fn Finished.expect_true_names(self, lettered: [Label]) {
+fn expect_true_names(map: Finished, film: Courtship, lettered: [Label]) {
   for label in lettered {
-    named = @entries.first_where(it => it.name == label.name) else panic("{label.name} is unlisted")
-    expect @shows(named.landform, label.target)
+    named = map.atlas.entries.first_where(it => it.name == label.name)
+      else panic("{label.name} is unlisted")
+    expect shows(map, named.landform, label.target)
     if named.landform.form is :standing_stone(_) { continue }
-    expect @film.boulders.all(boulder => boulder.to.distance_to(label.target) > boulder.radius)
-    for ice in [@film.he.ice, @film.she.ice] { expect ice.snout().distance_to(label.target) > 66.0 }
+    expect film.boulders.all(boulder => boulder.to.distance_to(label.target) > boulder.radius)
+    for ice in [film.he.ice, film.she.ice] { expect ice.snout().distance_to(label.target) > 66.0 }
   }
 }
 
@@ -160,21 +141,24 @@ fn expect_no_clutter(lettered: [Label], forms: [Form]) {
 
 test "in whole films, each name points at what it names, and none is in another's way" {
   set_time_limit(300s)
-  map = finished(whole_film(each(0..24)))
+  film = whole_film(each(0..24))
+  map = map_of(film)
+  letterer = map.letterer(film)
   for width in [305, 390, 496, 1152] {
-    lettered = map.labels(width: width)
-    map.expect_true_names(lettered)
-    expect_no_clutter(lettered, map.entries.map(entry => entry.landform.form))
+    lettered = letterer.labels(width: width)
+    expect_true_names(map, film, lettered)
+    expect_no_clutter(lettered, map.atlas.entries.map(entry => entry.landform.form))
     expect lettered.all(label => label.size * width >= 11 * 1280)
     expect lettered.any(it => it.name.starts_with("The Meeting"))
-      == (map.film.chronicle.first_touch() is not none)
-    expect lettered.any(it => it.name.contains("’s Gift")) == (map.film.she.gifts.size > 0)
-    gardens = map.entries.filter(entry => entry.landform.form is :garden(_))
+      == (film.chronicle.first_touch() is not none)
+    expect lettered.any(it => it.name.contains("’s Gift")) == (film.she.gifts.size > 0)
+    gardens = map.atlas.entries.filter(entry => entry.landform.form is :garden(_))
     expect lettered.count(label => gardens.any(it => it.name == label.name)) == min(gardens.size, 1)
   }
 
   // In these films every kind shows somewhere, and a wide screen has room for all their names.
-  expect map.labels().size == Set.of(map.entries.filter_map(entry => kind_of(entry.landform))).size
+  expect letterer.labels().size
+    == Set.of(map.atlas.entries.filter_map(entry => kind_of(entry.landform))).size
 }
 
 fn kind_of(landform: Landform) -> Text? {

@@ -1,6 +1,5 @@
-import /site/src/helpers/chronicles { chronicle_of }
+import /site/src/helpers/maps { map_after }
 import /site/src/rules/chronicle { Deed, Who }
-import /site/src/rules/meltwater
 import ./raster { column_at, row_at }
 
 // These lakes' brooks run through the thickest of the woods.
@@ -9,8 +8,7 @@ fn wooded_lakes() -> Terrain {
     (120.0, 700.0), (600.0, 690.0), (640.0, 560.0), (660.0, 440.0), (1160.0, 700.0),
     (1170.0, 380.0),
   ]
-  chronicle = chronicle_of(lakes.map(((x, y)) => (Who.he, point(x, y), Deed.hesitated(150))))
-  Terrain(landscape.survey(chronicle), meltwater.rivers(chronicle))
+  map_after(lakes.map(((x, y)) => (Who.he, point(x, y), Deed.hesitated(150)))).terrain
 }
 
 test "no tree stands in a brook, or hides it" {

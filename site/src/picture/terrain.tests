@@ -1,39 +1,30 @@
-import /site/src/helpers/chronicles { chronicle_of }
 import /site/src/helpers/improviser { whole_film }
+import /site/src/helpers/maps { map_after }
 import /site/src/helpers/players { hold, play_out }
-import /site/src/rules/chronicle { Deed, Who }
 import /site/src/rules/courtship { Courtship }
 import /site/src/rules/geometry { point }
-import /site/src/rules/meltwater
-import ./raster { column_at, row_at }
-
-fn terrain_after(deeds: [(Point, Deed)]) -> Terrain {
-  chronicle = chronicle_of(deeds.map(((place, deed)) => (Who.he, place, deed)))
-  Terrain(landscape.survey(chronicle), meltwater.rivers(chronicle))
-}
-
-fn Terrain.is_wet(self, x: F64, y: F64) -> Bool { @water.wetness(column_at(x), row_at(y)) > 0.0 }
 
 test "each deed marks the ground where it was done, and nowhere else" {
   set_time_limit(120s)
-  terrain = terrain_after([
-    (point(900.0, 650.0), :hesitated(10_000)),
-    (point(100.0, 700.0), :approached([point(100.0, 700.0), point(300.0, 700.0)])),
-    (point(1000.0, 400.0), :gave(point(930.0, 650.0))),
-    (point(860.0, 650.0), :swayed(point(0.0, 20.0))),
-    (point(640.0, 480.0), :touched),
+  map = map_after([
+    (:he, point(900.0, 650.0), :hesitated(10_000)),
+    (:he, point(100.0, 700.0), :approached([point(100.0, 700.0), point(300.0, 700.0)])),
+    (:he, point(1000.0, 400.0), :gave(point(930.0, 650.0))),
+    (:he, point(860.0, 650.0), :swayed(point(0.0, 20.0))),
+    (:he, point(640.0, 480.0), :touched),
   ])
 
-  expect terrain.is_wet(860.0, 650.0) and not terrain.is_wet(800.0, 650.0)
+  terrain = map.terrain
+  expect map.wetness(point(860.0, 650.0)) > 0.0 and not map.is_wet(point(800.0, 650.0))
   expect terrain.depth.at(point(200.0, 700.0)) == 26.0
     and terrain.depth.at(point(200.0, 620.0)) == 0.0
-  expect terrain.is_wet(640.0, 480.0) and not terrain.is_wet(640.0, 450.0)
+  expect map.wetness(point(640.0, 480.0)) > 0.0 and not map.is_wet(point(640.0, 450.0))
 
   // An esker doesn't fill in the lake that it crosses.
-  expect terrain.heap.at(point(860.0, 650.0)) > 3.0 and terrain.is_wet(860.0, 650.0)
+  expect terrain.heap.at(point(860.0, 650.0)) > 3.0 and map.wetness(point(860.0, 650.0)) > 0.0
 
   // A gift that's in a lake has an island to stand on.
-  expect not terrain.is_wet(930.0, 650.0)
+  expect not map.is_wet(point(930.0, 650.0))
 }
 
 // The most ridges that a straight walk from a place crosses, leaving out any that her snout hides.
@@ -69,7 +60,7 @@ fn expect_ridges_for_each_retreat(film: Courtship, edit terrain: Terrain) {
 
 test "a second rush leaves its ridges too, though she's already up her mountain" {
   set_time_limit(120s)
-  var film = Courtship(1), terrain = terrain_after([])
+  var film = Courtship(1), terrain = map_after([]).terrain
   hold(edit film, point(1010.0, 380.0), 1000)
   play_out(edit film)
   expect film.he.icebergs.size >= 8
@@ -78,7 +69,7 @@ test "a second rush leaves its ridges too, though she's already up her mountain"
 
 test "in whole films, each century of each retreat leaves a ridge that can be seen" {
   set_time_limit(300s)
-  var terrain = terrain_after([])
+  var terrain = map_after([]).terrain
   for seed in 0..30 {
     expect_ridges_for_each_retreat(whole_film(seed), edit terrain)
   }
