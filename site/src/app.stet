@@ -22,6 +22,8 @@ view Page() {
       <Remarks/>
     </div>
     <Controls/>
-    if projector.film.is_over() { <Gazetteer/> }
+    if projector.film.is_over() and screen.ending is some(ending) {
+      <Gazetteer entries={ending.atlas.entries}/>
+    }
   </main>
 }

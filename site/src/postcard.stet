@@ -3,28 +3,27 @@ import browser
 import ./picture/acting
 import ./picture/lettering
 import ./picture/raster
-import ./picture/scene
+import ./picture/scene { Ending }
 import ./picture/strokes { pen_of, ready, sheet }
 import ./projector
 import ./rules/geometry { point }
 import ./screen
-import ./tour
 import ./words/gazetteer
 
 const border = 40
 const caption_height = 110
 
 pub fn save() {
+  ending = screen.ending else panic("the film is over")
   name = projector.film.she.temperament.name
-  caption = gazetteer.summary(tour.entries)
-  card = mounted(landscape(), "A Very Slow Courtship of {name}", caption)
+  caption = gazetteer.summary(ending.atlas.entries)
+  card = mounted(landscape(ending), "A Very Slow Courtship of {name}", caption)
   png = await card.blob("image/png") else panic("the browser couldn't make the postcard")
   Files.download(File([png], "a-very-slow-courtship.png"))
 }
 
 // It's painted afresh, since the screen may have a landform lit, or be lettered for a phone.
-fn landscape() -> HTMLCanvasElement {
-  ending = screen.ending else panic("the film is over")
+fn landscape(ending: Ending) -> HTMLCanvasElement {
   picture = sheet()
   pen = pen_of(picture)
   ready(pen)

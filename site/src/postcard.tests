@@ -85,7 +85,7 @@ test "the postcard is lettered as on a wide screen, wherever it's saved" {
   card = png.decode(wide)
   var film = Courtship(1)
   play_out(edit film)
-  for label in map_of(film).letterer(film).labels() {
+  for label in map_of(film).letterer().labels() {
     row = raster.row_at(label.center.y)
     columns = List.filled_by(60, i => raster.column_at(label.center.x) - 30 + i)
     printed = columns.map(column => card.color_at(40 + column, 40 + row))

@@ -41,7 +41,7 @@ test "the finished map has its lettering, its boulders and running water" {
   play_out(edit film)
   tab = take_seat()
   see_the_end(tab)
-  lettered = map_of(film).letterer(film).labels()
+  lettered = map_of(film).letterer().labels()
   expect lettered.size == 3
   for label in lettered {
     letters = colors_along(tab, label.center - point(25.0, 0.0), point(1.0, 0.0), 50)
@@ -69,7 +69,7 @@ fn wait_for_her_gift(tab: BrowserTab) -> Letterer {
   var film = Courtship(8)
   hold(edit film, point(430.0, 510.0), 2000)
   play_out(edit film)
-  map_of(film).letterer(film)
+  map_of(film).letterer()
 }
 
 // It measures the name by its pale halo, at the foot of the letters. In the narrowest of the fonts,

@@ -6,21 +6,15 @@ import ./words/gazetteer { Entry }
 
 // The reel keeps a choice from outlasting its landscape. One that's made from the list `is_held`,
 // and pointing doesn't replace it.
-data Choice { reel: Int, number: Int, is_held: Bool }
+data Choice { reel: Int, entry: Entry, is_held: Bool }
 
 var choice: Choice? = none
 
-pub live entries: List<Entry> = if projector.film.is_over() {
-  gazetteer.entries(projector.film.chronicle, projector.film.she.temperament.name)
-} else {
-  []
-}
-
 live current: Choice? = if @choice?.reel == projector.reel { @choice } else { none }
-pub live chosen: Entry? = if @current is some(current) { @entries[current.number] } else { none }
+pub live chosen: Entry? = @current?.entry
 
-fn choose(number: Int?, is_held: Bool) {
-  @choice = number.map(it => Choice { reel: projector.reel, number: it, is_held })
+fn choose(entry: read Entry?, is_held: Bool) {
+  @choice = entry.map(it => Choice { reel: projector.reel, entry: it, is_held })
 }
 
 pub fn point_at(place: Point, map: Atlas) {
@@ -31,17 +25,17 @@ pub fn let_go() {
   if @current?.is_held == true { @choice = none }
 }
 
-pub view Gazetteer() {
+pub view Gazetteer(entries: [Entry]) {
   <section class="gazetteer">
     <h2>"What the ice left behind"</h2>
-    <p class="summary">{gazetteer.summary(@entries)}</p>
-    if @entries.find_where(entry => entry.landform.form is :confluence(_)) is some(meeting) {
+    <p class="summary">{gazetteer.summary(entries)}</p>
+    if entries.find_where(entry => entry.landform.form is :confluence(_)) is some(meeting) {
       <h3>"The courtship"</h3>
-      <Landforms part={@entries[..meeting]}/>
+      <Landforms part={entries[..meeting]}/>
       <h3>"Ever after"</h3>
-      <Landforms part={@entries[meeting..]}/>
+      <Landforms part={entries[meeting..]}/>
     } else {
-      <Landforms part={@entries}/>
+      <Landforms part={entries}/>
     }
   </section>
 }
@@ -54,7 +48,7 @@ view Landforms(part: [Entry]) {
           class="plain"
           aria-current={@chosen?.number == entry.number}
           on.click={
-            choose(entry.number, true)
+            choose(entry, true)
             Window.scroll_into_view("stage")
           }
         >

@@ -8,12 +8,11 @@ import /site/src/rules/chronicle { Chronicle, Deed, Who }
 import /site/src/rules/courtship { Courtship }
 import /site/src/rules/geometry { Point, point }
 import /site/src/rules/landscape
-import /site/src/rules/meltwater
 import /site/src/rules/stones { Stone }
 import /site/src/words/gazetteer
 import ./chronicles { chronicle_of }
 
-pub data Finished { chronicle: Chronicle, boulders: List<Stone>, terrain: Terrain, atlas: Atlas }
+pub data Finished { chronicle: Chronicle, terrain: Terrain, atlas: Atlas }
 
 pub fn map_of(film: Courtship) -> Finished {
   finished(film.chronicle, film.boulders, film.she.temperament.name)
@@ -24,9 +23,8 @@ pub fn map_after(deeds: [(Who, Point, Deed)], boulders: [Stone] = []) -> Finishe
 }
 
 fn finished(chronicle: Chronicle, boulders: [Stone], her_name: Str) -> Finished {
-  terrain = Terrain(landscape.survey(chronicle), meltwater.rivers(chronicle), boulders: boulders)
-  atlas = Atlas(gazetteer.entries(chronicle, her_name), terrain.water)
-  Finished { chronicle, boulders, terrain, atlas }
+  terrain = Terrain(chronicle, boulders)
+  Finished { chronicle, atlas: Atlas(terrain, her_name), terrain }
 }
 
 // How far into the water a place is. It's negative on land.
@@ -36,20 +34,23 @@ pub fn Finished.wetness(self, place: Point) -> F64 { @terrain.water.wetness_at(p
 pub fn Finished.is_wet(self, place: Point) -> Bool { @wetness(place) > -0.5 }
 
 // What the card says when this place is pointed at.
-pub fn Finished.name_at(self, place: Point) -> Text? {
-  @atlas.entry_at(place).map(number => @atlas.entries[number].name)
-}
+pub fn Finished.name_at(self, place: Point) -> Text? { @atlas.entry_at(place)?.name }
 
 // Finding the sights is slow, so this keeps them for lettering the map at several widths.
 pub data Letterer { sights: Sights, atlas: Atlas }
 
-pub fn Finished.letterer(self, film: Courtship) -> Letterer {
-  Letterer { sights: Sights(Mountains(), film, @terrain, @atlas), atlas: @atlas }
+pub fn Finished.letterer(self) -> Letterer {
+  Letterer { sights: Sights(Mountains(), @terrain, @atlas), atlas: @atlas }
 }
 
 // The width is the picture's, in CSS pixels.
 pub fn Letterer.labels(self, width: Int = 1152) -> List<Label> {
   lettering.labels(@sights, @atlas.entries, lettering.size_at(width))
+}
+
+// This needs no carving.
+pub fn summary_of(film: Courtship) -> Text {
+  gazetteer.summary(gazetteer.entries(landscape.survey(film.chronicle), ""))
 }
 
 // A place for each square unit within this distance.

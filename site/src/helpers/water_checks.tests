@@ -9,7 +9,7 @@ import /site/src/rules/valley { Side, refuge }
 import ./maps { Finished, places_near }
 
 pub fn expect_true_water(map: Finished) {
-  rivers = meltwater.rivers(map.chronicle)
+  rivers = map.terrain.rivers
   expect_rivers_to_join_only_at_the_touch(map, rivers)
   expect_pools_to_show(map)
   expect_true_brooks(map, rivers)
@@ -69,7 +69,7 @@ pub fn water_showing_near(map: Finished, spot: Point) -> List<Point> {
     map.wetness(place) > 0.0
       and map.terrain.water.pool.at(place) > 0.0
       and map.terrain.water.river.at(place) < 0.0
-      and map.boulders.all(boulder => boulder.to.distance_to(place) > boulder.radius)
+      and map.terrain.boulders.all(boulder => boulder.to.distance_to(place) > boulder.radius)
   })
 }
 
@@ -83,12 +83,11 @@ fn expect_pools_to_show(map: Finished) {
 // Just the stranded lakes have brooks, which take their water to a river and leave the ponds alone.
 fn expect_true_brooks(map: Finished, rivers: Rivers) {
   water = map.terrain.water
-  landforms = map.atlas.entries.map(entry => entry.landform)
   on_rivers = (rivers.his + rivers.hers + rivers.joined).filter(place => place.y < 799.0)
   before = swum_without_brooks(map, on_rivers)
   after = swum_from(on_rivers, place => map.is_wet(place))
   var lakes = List<Point>(), stranded = 0
-  for landform in landforms {
+  for landform in map.terrain.landforms {
     :lake(center, _) = landform.form else continue
     spot = open_water_near(map, center)
     lakes.push(spot)
@@ -104,7 +103,7 @@ fn expect_true_brooks(map: Finished, rivers: Rivers) {
   expect water.brooks.size == stranded
   in_lakes = swum_without_brooks(map, lakes)
   courses = water.brooks.flat_map(brook => brook.course)
-  for landform in landforms {
+  for landform in map.terrain.landforms {
     if landform.form is :kettles(ponds) {
       for pond in ponds.map(place => pixel(open_water_near(map, place))) {
         expect after[pond] == (before[pond] or in_lakes[pond])

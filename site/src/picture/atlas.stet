@@ -6,23 +6,22 @@ import /site/src/words/gazetteer { Entry }
 import ./ground { offset_from, slant }
 import ./raster { Grid }
 import ./strokes { Pen, apart, stroke }
-import ./terrain
-import ./water { Brook, Water }
+import ./terrain { Terrain }
+import ./water { Brook }
 
-// The landforms as they lie on the finished map, which for a lake or a pond may not be quite where
-// its deed was done.
-pub type Atlas { pub readonly entries: List<Entry>, pub readonly brooks: List<Brook>, lake: Grid }
+// The list, the cards, the lettering and the postcard all take their landforms from `entries`.
+pub type Atlas { pub readonly entries: List<Entry>, pub readonly brooks: List<Brook>, pool: Grid }
 
-pub fn Atlas.new(entries: [Entry], water: Water) -> Atlas {
-  carved = entries.map(entry => Entry { ..entry, landform: water.as_carved(entry.landform) })
-  Atlas { entries: carved, brooks: water.brooks, lake: water.pool }
+pub fn Atlas.new(carved: Terrain, her_name: Str) -> Atlas {
+  entries = gazetteer.entries(carved.landforms, her_name)
+  Atlas { entries, brooks: carved.water.brooks, pool: carved.water.pool }
 }
 
 // The gravel of a shore is this wide.
 const beach = 5.0
 
-pub fn Atlas.entry_at(self, place: Point) -> Int? {
-  entry_at(@entries, place, brooks: @brooks, is_inland: @lake.at(place) < -beach)
+pub fn Atlas.entry_at(self, place: Point) -> read Entry? {
+  @entries[try entry_at(@entries, place, @brooks, @pool.at(place) < -beach)]
 }
 
 // The ground that a landform covers: all that's within `reach` of these lines.
@@ -80,7 +79,7 @@ fn Footprint.enters(self, area: Area) -> Bool {
 }
 
 // A brook stands for its lake. It's under the ponds and the top layer, and over all the rest.
-fn entry_at(entries: [Entry], place: Point, brooks: [Brook] = [], is_inland: Bool = false) -> Int? {
+fn entry_at(entries: [Entry], place: Point, brooks: [Brook], is_inland: Bool) -> Int? {
   top = topmost(entries, place, is_inland)
   if top is some(entry)
       and (layer(entry.landform.form) == 0 or entry.landform.form is :kettles(_)) {

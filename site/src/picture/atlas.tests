@@ -8,7 +8,6 @@ import /site/src/rules/courtship { Courtship }
 import /site/src/rules/geometry { distance_from }
 import /site/src/rules/meltwater
 import /site/src/rules/valley
-import /site/src/words/gazetteer
 import ./keepsakes
 
 type Move = creep(u8, u8) | hurry(u8, u8) | dance | reach_out
@@ -41,8 +40,8 @@ test "any whole film ends with both at home, two rivers, and a map that can be r
   expect film.he.ice.snout().distance_to(rivers.his[0]) < 30.0
   expect film.she.ice.snout().distance_to(rivers.hers[0]) < 30.0
 
-  for entry in gazetteer.entries(film.chronicle, "Eira") {
-    (place, ground) = (entry.landform.form.place(), footprint(entry.landform))
+  for landform in landscape.survey(film.chronicle) {
+    (place, ground) = (landform.form.place(), footprint(landform))
     expect valley.frame.has(place) and ground.distance_to(place) <= ground.reach
   }
 }
@@ -85,7 +84,7 @@ test "each of the six ridges on her bent way home shows, and pointing at it name
 // Where it's plain what has been carved at a place, that's the kind of landform that's named.
 fn expect_to_name_what_shows(map: Finished, place: Point) {
   carved = map.terrain
-  named = map.atlas.entry_at(place).map(at => map.atlas.entries[at].landform.form)
+  named = map.atlas.entry_at(place)?.landform.form
   if named is some(:standing_stone(spot) | :confluence(spot)) {
     expect spot.distance_to(place) < 30.0
     return
@@ -131,8 +130,7 @@ test "in whole films, pointing at a brook names a lake that it drains, or what's
   map = map_of(whole_film(each(0..10)))
   water = map.terrain.water
   for place in water.brooks.flat_map(brook => brook.course).filter(it => water.pool.at(it) < -1.0) {
-    number = map.atlas.entry_at(place) else panic("nothing is named")
-    named = map.atlas.entries[number].landform
+    named = map.atlas.entry_at(place)?.landform else panic("nothing is named")
     expect match named.form {
       :standing_stone(spot) | :confluence(spot) | :garden(spot) | :crag(spot) =>
         spot.distance_to(place) < 42.0

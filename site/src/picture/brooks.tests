@@ -1,18 +1,15 @@
 import math
 import /site/src/helpers/improviser { whole_film }
-import /site/src/helpers/maps { Finished, length_of, map_after, map_of }
+import /site/src/helpers/maps { Finished, length_of, map_after, map_of, summary_of }
 import /site/src/helpers/players { after_pausing_at, creep, hold, play_out, wedded }
 import /site/src/helpers/water_checks { expect_true_water }
 import /site/src/rules/chronicle { Deed, Who }
 import /site/src/rules/courtship { Courtship }
-import /site/src/words/gazetteer
 
 fn checked_brooks(map: Finished) -> List<Brook> {
   expect_true_water(map)
   map.terrain.water.brooks
 }
-
-fn summary_of(film: Courtship) -> Text { gazetteer.summary(gazetteer.entries(film.chronicle, "")) }
 
 fn Brook.mouth(self) -> Point { @course[@course.size - 1] }
 

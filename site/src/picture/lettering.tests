@@ -13,7 +13,7 @@ test "an esker that a lake has drowned isn't lettered, but hers is, and his is s
   play_out(edit film)
   map = map_of(film)
   expect map.atlas.entries.any(entry => entry.name == "Foxtrot Esker")
-  eskers = map.letterer(film).labels().filter(label => label.name.ends_with("Esker"))
+  eskers = map.letterer().labels().filter(label => label.name.ends_with("Esker"))
   expect eskers.map(label => label.name) == ["Curtsy Esker"]
   expect not map.is_wet(eskers[0].target)
 }
@@ -25,7 +25,7 @@ test "a garden and a crag are lettered, though both are in lakes, and the garden
   hurry(edit film, point(-1.0, 0.0), 240)
   play_out(edit film)
   map = map_of(film)
-  lettered = map.letterer(film).labels()
+  lettered = map.letterer().labels()
   names = lettered.map(label => label.name)
   expect names[..2] == ["The Meeting of the Waters", "Sandwich Gardens"]
     and names.last() == "Huff Crag"
@@ -37,7 +37,7 @@ test "at any width, the names keep off Lake Um's brook" {
   set_time_limit(120s)
   film = after_pausing_at([point(150.0, 560.0)])
   map = map_of(film)
-  letterer = map.letterer(film)
+  letterer = map.letterer()
   for width in [305, 375, 390, 496, 800, 1152] {
     for label in letterer.labels(width: width) {
       expect not map.terrain.water.brooks[0].course.any(place => covers(label, place))
@@ -143,7 +143,7 @@ test "in whole films, each name points at what it names, and none is in another'
   set_time_limit(300s)
   film = whole_film(each(0..24))
   map = map_of(film)
-  letterer = map.letterer(film)
+  letterer = map.letterer()
   for width in [305, 390, 496, 1152] {
     lettered = letterer.labels(width: width)
     expect_true_names(map, film, lettered)

@@ -1,9 +1,7 @@
 // Puts one frame of the film together, from back to front.
 import browser
 import /site/src/rules/courtship { Courtship }
-import /site/src/rules/landscape
 import /site/src/rules/meltwater { Rivers }
-import /site/src/words/gazetteer
 import ./acting { Faces }
 import ./atlas { Atlas }
 import ./celluloid
@@ -12,10 +10,10 @@ import ./forest { Site }
 import ./ice
 import ./keepsakes
 import ./mountains { Mountains }
-import ./strokes { Pen, apart, lay, pen_of, ready, sheet, sheet_of }
 import ./props
 import ./sights { Sights }
 import ./sky
+import ./strokes { Pen, apart, lay, pen_of, ready, sheet, sheet_of }
 import ./summer
 import ./terrain { Terrain }
 import ./thaw
@@ -79,11 +77,11 @@ pub fn Ending.new(scenery: Scenery, film: Courtship) -> Ending {
   pen = pen_of(buried)
   ready(pen)
   draw_wintry_valley(pen, scenery, film)
-  rivers = meltwater.rivers(film.chronicle)
-  terrain = Terrain(landscape.survey(film.chronicle), rivers, boulders: film.boulders)
-  land = summer.paint(scenery.mountains, film, terrain)
-  map = Atlas(gazetteer.entries(film.chronicle, film.she.temperament.name), terrain.water)
-  Ending { buried, land, rivers, sights: Sights(scenery.mountains, film, terrain, map), atlas: map }
+  terrain = Terrain(film.chronicle, film.boulders)
+  land = summer.paint(scenery.mountains, terrain)
+  map = Atlas(terrain, film.she.temperament.name)
+  found = Sights(scenery.mountains, terrain, map)
+  Ending { buried, land, rivers: terrain.rivers, sights: found, atlas: map }
 }
 
 pub fn draw_ending(

@@ -1,6 +1,5 @@
 // Finds the places on the finished map where each kind of landform can really be seen.
 import math { tau }
-import /site/src/rules/courtship { Courtship }
 import /site/src/rules/geometry { Area, Point, at_angle, point }
 import /site/src/rules/landscape { Landform, heft }
 import ./atlas { Atlas }
@@ -57,7 +56,7 @@ pub data Sights {
 const choices_of_a_kind = 8
 const distance_between_choices = 25.0
 
-pub fn Sights.new(mountains: Mountains, film: Courtship, carved: Terrain, map: Atlas) -> Sights {
+pub fn Sights.new(mountains: Mountains, carved: Terrain, map: Atlas) -> Sights {
   entries = map.entries
   gifts = entries.filter_map(entry => {
     if entry.landform.form is :standing_stone(foot) { stone_at(foot) } else { none }
@@ -67,8 +66,8 @@ pub fn Sights.new(mountains: Mountains, film: Courtship, carved: Terrain, map: A
     if entry.landform.form is :confluence(place) { place.surroundings(14.0) } else { none }
   })
 
-  hidden = summer.hidden_ground(mountains, film, carved) + gifts
-  has_garden = film.chronicle.grantings() > 0
+  hidden = summer.hidden_ground(mountains, carved) + gifts
+  has_garden = entries.any(entry => entry.landform.form is :garden(_))
   kinds = Kind.all
     .filter(kind => kind != :garden or has_garden)
     .map(kind => sights_of(kind, map, carved, hidden))
@@ -96,7 +95,7 @@ fn sights_of(kind: Kind, map: Atlas, carved: Terrain, hidden: [Area]) -> List<Si
       if not is_carved(kind, carved, place) { continue }
       if kind != :gift and hidden.any(area => area.has(place)) { continue }
       if rivals.any(rival => atlas.may_hide(rival.landform, entry.landform, place)) { continue }
-      if map.entry_at(place) != entry.number { continue }
+      if map.entry_at(place)?.number != entry.number { continue }
       found.push(Sight { name: entry.name, place })
       if found.size == choices_of_a_kind { return found }
     }

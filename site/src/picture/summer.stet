@@ -1,8 +1,7 @@
 // The land that the ice uncovers. It's the only part of the film that's in color.
 import browser
-import /site/src/rules/courtship { Courtship }
+import /site/src/rules/courtship
 import /site/src/rules/geometry { Area, Point, distance_from, point, ramp }
-import /site/src/rules/landscape
 import /site/src/rules/valley { refuge }
 import ./forest { Site }
 import ./keepsakes
@@ -26,25 +25,24 @@ const shadow = rgb(48.0, 54.0, 82.0)
 const sunshine = rgb(255.0, 240.0, 200.0)
 const haze = rgb(186.0, 196.0, 208.0)
 
-pub fn paint(mountains: Mountains, film: Courtship, terrain: Terrain) -> HTMLCanvasElement {
-  landforms = landscape.survey(film.chronicle)
+pub fn paint(mountains: Mountains, terrain: Terrain) -> HTMLCanvasElement {
   sheet = sheet_of(raster.pixels((column, row) => color_at(mountains, terrain, column, row)))
   pen = pen_of(sheet)
   ready(pen)
   for site in trees(mountains, terrain) { draw_tree(pen, site) }
-  for landform in landforms {
+  for landform in terrain.landforms {
     if landform.form is :garden(center) { keepsakes.draw_garden(pen, center, terrain.water) }
   }
 
-  for landform in landforms.sorted_by(it => it.form.place().y) {
+  for landform in terrain.landforms.sorted_by(it => it.form.place().y) {
     if landform.form is :crag(foot) { keepsakes.draw_crag(pen, foot) }
   }
 
-  for boulder in film.boulders {
+  for boulder in terrain.boulders {
     props.draw_stone(pen, boulder, courtship.last_year, props.granite)
   }
 
-  for landform in landforms.sorted_by(it => it.form.place().y) {
+  for landform in terrain.landforms.sorted_by(it => it.form.place().y) {
     if landform.form is :standing_stone(place) { draw_gift(pen, place) }
   }
 
@@ -52,9 +50,9 @@ pub fn paint(mountains: Mountains, film: Courtship, terrain: Terrain) -> HTMLCan
 }
 
 // The parts of the finished picture where the ground is hidden by ice, a boulder or a tree.
-pub fn hidden_ground(mountains: Mountains, film: Courtship, terrain: Terrain) -> List<Area> {
+pub fn hidden_ground(mountains: Mountains, terrain: Terrain) -> List<Area> {
   [refuge(:his), refuge(:hers)].map(snout => snout.surroundings(80.0))
-    + film.boulders.map(boulder => boulder.to.surroundings(boulder.radius * 1.15 + 2.0))
+    + terrain.boulders.map(boulder => boulder.to.surroundings(boulder.radius * 1.15 + 2.0))
     + trees(mountains, terrain).map(site => {
       (site.place - point(0.0, site.height * 0.45)).surroundings(site.height * 0.45)
     })

@@ -1,5 +1,6 @@
 // Carves the landforms and the rivers into the ground, a pixel at a time.
 import math { pi }
+import /site/src/rules/chronicle { Chronicle }
 import /site/src/rules/geometry { Point, at_angle, ramp }
 import /site/src/rules/landscape { Landform, heft }
 import /site/src/rules/meltwater { Rivers }
@@ -15,6 +16,10 @@ pub const scouring_reach = 40.0
 pub const vale_reach = 70.0
 
 pub type Terrain {
+  // They're as they were carved, so a lake or a pond may not be quite where its deed was done.
+  pub readonly landforms: List<Landform>,
+  pub readonly rivers: Rivers,
+  pub readonly boulders: List<Stone>,
   pub readonly roughness: Grid,
   pub readonly depth: Grid,
   pub readonly heap: Grid,
@@ -24,10 +29,15 @@ pub type Terrain {
   pub readonly clearings: List<Point> = [],
 }
 
-pub fn Terrain.new(landforms: [Landform], rivers: Rivers, boulders: [Stone] = []) -> Terrain {
+pub fn Terrain.new(chronicle: Chronicle, boulders: [Stone]) -> Terrain {
+  (landforms, rivers) = (landscape.survey(chronicle), meltwater.rivers(chronicle))
   roughness = ground.roughness()
+  water = Water(landforms, rivers, roughness, boulders)
   var terrain = Terrain {
-    water: Water(landforms, rivers, roughness, boulders: boulders),
+    landforms: landforms.map(landform => water.as_carved(landform)),
+    rivers,
+    boulders,
+    water,
     roughness,
     depth: Grid(0.0),
     heap: Grid(0.0),

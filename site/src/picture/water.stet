@@ -43,7 +43,7 @@ pub fn Water.new(
   landforms: [Landform],
   rivers: Rivers,
   roughness: Grid,
-  boulders: [Stone] = [],
+  boulders: [Stone],
 ) -> Water {
   claim identical(result.watershed.meeting, rivers.joined.first())
   claim every brook in result.brooks { result.is_unbroken(brook) }

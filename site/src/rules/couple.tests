@@ -1,5 +1,5 @@
+import /site/src/helpers/maps { summary_of }
 import /site/src/helpers/players { beats, creep, hold, hold_key, play_out, touch, wedded, woo }
-import /site/src/words/gazetteer
 import ./contact
 import ./courtship { Courtship }
 import ./geometry { at_angle }
@@ -45,7 +45,7 @@ test "if he takes a small step and stops, she comes to his side and waits there 
   expect film.he.ice.snout().distance_to(film.she.ice.snout()) <= 150.0
   expect film.she.ice.velocity.length() < 0.001 and contact.find(film.he.ice, film.she.ice) is none
   play_out(edit film)
-  expect gazetteer.summary(gazetteer.entries(film.chronicle, "")).contains("rivers that never meet")
+  expect summary_of(film).contains("rivers that never meet")
 }
 
 test "with or without a small step before it, his last step touches her" {

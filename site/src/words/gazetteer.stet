@@ -1,13 +1,14 @@
 // A name for each landform, and the story of how it got there.
-import /site/src/rules/chronicle { Chronicle, Event, Who }
+import /site/src/rules/chronicle { Event, Who }
 import /site/src/rules/landscape { Landform }
 
 pub data Entry { key number: Int, name: Text, story: Text, landform: Landform }
 
-// The entries are in the order in which their deeds began.
-pub fn entries(chronicle: Chronicle, her_name: Str) -> List<Entry> {
+// The entries go by their deeds' dates, and each one's number is its place in the list. Most deeds
+// are dated by when they began, but a journey is by its second stride, and a led sway by its end.
+pub fn entries(landforms: [Landform], her_name: Str) -> List<Entry> {
   var found = List<Entry>(), uses = Map<Text, Int>(), tellings = Map<(Text, Who), Int>()
-  for number, landform in landscape.survey(chronicle).sorted_by(it => it.cause.year) {
+  for number, landform in landforms.sorted_by(it => it.cause.year) {
     choices = names(landform.cause, her_name)
     edit used = uses.get_or_insert(choices[0], 0)
     round = used / choices.size + 1

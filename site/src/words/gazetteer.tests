@@ -6,10 +6,10 @@ import /site/src/rules/geometry { Point, point }
 
 fn entries_for(deeds: [(Int, Who, Deed)]) -> List<Entry> {
   events = deeds.map(((year, who, deed)) => Event { year, who, place: Point {}, deed })
-  entries(recorded(events), "Eira")
+  entries(landscape.survey(recorded(events)), "Eira")
 }
 
-test "landforms are named, told and counted in the order in which they began" {
+test "landforms are named, told and counted in the order of their dates" {
   found = entries_for([
     (1500, :she, :gave(Point {})),
     (20, :he, :hesitated(2400)),
@@ -100,13 +100,18 @@ test "a garden's story has her wish, and the summary counts gardens after the gi
   expect summary(found[..3]).contains("1 gift, 1 garden, and")
 }
 
+// Plays the rest of the film with no lead, and returns its list.
+fn list_at_the_end(edit film: Courtship) -> List<Entry> {
+  play_out(edit film)
+  entries(landscape.survey(film.chronicle), film.she.temperament.name)
+}
+
 test "a valley is dated by the journey that made it, and not by a small step long before" {
   var film = Courtship(1)
   hold_key(edit film, point(1.0, 0.0), 30)
   hold(edit film, none, 4970)
   hold_key(edit film, point(1.0, 0.0), 600)
-  play_out(edit film)
-  found = entries(film.chronicle, film.she.temperament.name)
+  found = list_at_the_end(edit film)
   expect found[..5].map(entry => entry.name)
     == ["Lake Um", "Perhaps Tarn", "Nevada’s Glen", "Hopeful Valley", "Lake Nearly"]
   year = found[3].landform.cause.year
@@ -118,15 +123,8 @@ test "a valley is dated by the journey that made it, and not by a small step lon
 test "a valley that he begins at once is dated in the first 60 years" {
   var film = Courtship(1)
   hold_key(edit film, point(1.0, 0.0), 600)
-  play_out(edit film)
-  first = entries(film.chronicle, "Eira")[0]
+  first = list_at_the_end(edit film)[0]
   expect first.name == "Hopeful Valley" and first.landform.cause.year <= 60
-}
-
-// Plays the rest of the film with no lead, and returns its list.
-fn list_at_the_end(edit film: Courtship) -> List<Entry> {
-  play_out(edit film)
-  entries(film.chronicle, film.she.temperament.name)
 }
 
 fn line_of(entry: Entry) -> Text { "{entry.name}. {entry.story}" }
