@@ -30,7 +30,7 @@ fn landscape(ending: Ending) -> HTMLCanvasElement {
   scene.draw_landscape(pen, ending, projector.film, acting.faces(projector.film), 0.0)
   lettering.draw_labels(
     pen,
-    lettering.labels(ending.sights, ending.atlas.entries, lettering.usual_size),
+    lettering.labels(ending.sights, ending.atlas.footprints, lettering.usual_size),
   )
   picture
 }

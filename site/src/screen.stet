@@ -19,7 +19,7 @@ var shown_width = raster.columns
 live label_size = lettering.size_at(@shown_width)
 
 live labels: List<Label> = if projector.film.is_over() and @ending is some(ending) {
-  lettering.labels(ending.sights, ending.atlas.entries, @label_size)
+  lettering.labels(ending.sights, ending.atlas.footprints, @label_size)
 } else {
   []
 }

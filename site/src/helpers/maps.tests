@@ -1,5 +1,6 @@
 // The finished map, put together as the page does it, but with no canvas.
 import /site/src/picture/atlas { Atlas }
+import /site/src/picture/footprints { Footprint }
 import /site/src/picture/lettering { Label }
 import /site/src/picture/mountains { Mountains }
 import /site/src/picture/sights { Sights }
@@ -37,15 +38,15 @@ pub fn Finished.is_wet(self, place: Point) -> Bool { @wetness(place) > -0.5 }
 pub fn Finished.name_at(self, place: Point) -> Text? { @atlas.entry_at(place)?.name }
 
 // Finding the sights is slow, so this keeps them for lettering the map at several widths.
-pub data Letterer { sights: Sights, atlas: Atlas }
+pub data Letterer { sights: Sights, footprints: List<Footprint> }
 
 pub fn Finished.letterer(self) -> Letterer {
-  Letterer { sights: Sights(Mountains(), @terrain, @atlas), atlas: @atlas }
+  Letterer { sights: Sights(Mountains(), @terrain, @atlas), footprints: @atlas.footprints }
 }
 
 // The width is the picture's, in CSS pixels.
 pub fn Letterer.labels(self, width: Int = 1152) -> List<Label> {
-  lettering.labels(@sights, @atlas.entries, lettering.size_at(width))
+  lettering.labels(@sights, @footprints, lettering.size_at(width))
 }
 
 // This needs no carving.

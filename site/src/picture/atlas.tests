@@ -5,7 +5,8 @@ import /site/src/helpers/players {
 }
 import /site/src/rules/chronicle { Deed, Who }
 import /site/src/rules/courtship { Courtship }
-import /site/src/rules/geometry { distance_from }
+import /site/src/rules/geometry { distance_from, point }
+import /site/src/rules/landscape
 import /site/src/rules/meltwater
 import /site/src/rules/valley
 import ./keepsakes
@@ -40,9 +41,9 @@ test "any whole film ends with both at home, two rivers, and a map that can be r
   expect film.he.ice.snout().distance_to(rivers.his[0]) < 30.0
   expect film.she.ice.snout().distance_to(rivers.hers[0]) < 30.0
 
-  for landform in landscape.survey(film.chronicle) {
-    (place, ground) = (landform.form.place(), footprint(landform))
-    expect valley.frame.has(place) and ground.distance_to(place) <= ground.reach
+  for entry in gazetteer.entries(landscape.survey(film.chronicle), "Eira") {
+    place = entry.landform.form.place()
+    expect valley.frame.has(place) and Footprint(entry).covers(place)
   }
 }
 

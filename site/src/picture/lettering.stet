@@ -2,12 +2,10 @@
 import browser
 import /site/src/rules/geometry { Area, Point, point }
 import /site/src/rules/valley
-import /site/src/words/gazetteer { Entry }
-import ./atlas
+import ./footprints { Footprint, clutter_in }
 import ./ground { offset_from }
 import ./sights { Sight, Sights }
 import ./strokes { Pen, ink, line, stroke }
-import ./water { Brook }
 
 // Names are this size on a wide screen, in the picture's units.
 pub const usual_size = 18
@@ -84,7 +82,7 @@ fn Label.fits(self, placed: [Label], treasures: [Area]) -> Bool {
 }
 
 // Letters one landform of each kind that shows, if there's room.
-pub fn labels(sights: Sights, entries: [Entry], size: Int) -> List<Label> {
+pub fn labels(sights: Sights, footprints: [Footprint], size: Int) -> List<Label> {
   claim are_fair(result, sights)
 
   var placed = List<Label>()
@@ -92,9 +90,9 @@ pub fn labels(sights: Sights, entries: [Entry], size: Int) -> List<Label> {
     // If it can, a name leaves room for the next, and for the rest of the foremost. So the
     // meeting's never crowds out her gift's, and seldom a garden's.
     next = sights.kinds[i + 1..min(max(i + 2, sights.foremost), sights.kinds.size)]
-    label = best_label(kind, next, size, placed, sights, entries)
-      else best_label(kind, next[..min(1, next.size)], size, placed, sights, entries)
-      else best_label(kind, [], size, placed, sights, entries)
+    label = best_label(kind, next, size, placed, sights, footprints)
+      else best_label(kind, next[..min(1, next.size)], size, placed, sights, footprints)
+      else best_label(kind, [], size, placed, sights, footprints)
       else continue
     placed.push(label)
   }
@@ -124,7 +122,7 @@ fn best_label(
   size: Int,
   placed: [Label],
   sights: Sights,
-  entries: [Entry],
+  footprints: [Footprint],
 ) -> Label? {
   claim if result is some(label) {
     is_for_one_of(label, kind) and label.fits(placed, sights.treasures)
@@ -140,18 +138,16 @@ fn best_label(
         and later.all(spots => spots.is_empty() or spots.any(it => it.is_clear_of(label)))
     })
 
-    if free.min_by(label => label.awkwardness(entries, sights.brooks)) is some(label) {
-      return label
-    }
+    if free.min_by(label => label.awkwardness(footprints)) is some(label) { return label }
   }
 
   none
 }
 
 // A name would rather have a longer line than lie across a landform.
-fn Label.awkwardness(self, entries: [Entry], brooks: [Brook]) -> Int {
+fn Label.awkwardness(self, footprints: [Footprint]) -> Int {
   ems = @line().from.distance_to(@target) / F64(@size)
-  2 * atlas.clutter_in(entries, brooks, @box()) + (ems / 2.0).to_int_clamped(0, 100)
+  2 * clutter_in(footprints, @box()) + (ems / 2.0).to_int_clamped(0, 100)
 }
 
 // How far above or below its sight a name may be, in ems.

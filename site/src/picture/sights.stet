@@ -8,7 +8,6 @@ import ./keepsakes
 import ./mountains { Mountains }
 import ./summer
 import ./terrain { Terrain }
-import ./water { Brook }
 
 // The kinds that are lettered. Where there's too little room, the first are kept longest.
 type Kind =
@@ -46,12 +45,7 @@ pub data Sight { name: Text, place: Point }
 
 // Each kind has a few sights to choose from, and the earliest landform's come first. No name may
 // cover a treasure. The `foremost` kinds are the meeting, her gift and, if there's one, a garden.
-pub data Sights {
-  kinds: List<List<Sight>>,
-  treasures: List<Area>,
-  foremost: Int = 2,
-  brooks: List<Brook> = [],
-}
+pub data Sights { kinds: List<List<Sight>>, treasures: List<Area>, foremost: Int = 2 }
 
 const choices_of_a_kind = 8
 const distance_between_choices = 25.0
@@ -71,12 +65,7 @@ pub fn Sights.new(mountains: Mountains, carved: Terrain, map: Atlas) -> Sights {
   kinds = Kind.all
     .filter(kind => kind != :garden or has_garden)
     .map(kind => sights_of(kind, map, carved, hidden))
-  Sights {
-    kinds,
-    treasures: gifts + meetings,
-    foremost: if has_garden { 3 } else { 2 },
-    brooks: carved.water.brooks,
-  }
+  Sights { kinds, treasures: gifts + meetings, foremost: if has_garden { 3 } else { 2 } }
 }
 
 fn stone_at(foot: Point) -> Area {
@@ -86,7 +75,9 @@ fn stone_at(foot: Point) -> Area {
 fn sights_of(kind: Kind, map: Atlas, carved: Terrain, hidden: [Area]) -> List<Sight> {
   // These four are on top of any other landform, and a gift is in front of the trees.
   is_on_top = kind is :meeting | :gift | :garden | :crag
-  rivals = map.entries.filter(it => not is_on_top and kind_of(it.landform) != kind)
+  rivals = map.entries
+    .filter(it => not is_on_top and kind_of(it.landform) != kind)
+    .map(it => map.footprints[it.number])
   var found = List<Sight>()
   for entry in map.entries {
     if kind_of(entry.landform) != kind { continue }
@@ -94,7 +85,7 @@ fn sights_of(kind: Kind, map: Atlas, carved: Terrain, hidden: [Area]) -> List<Si
       if found.any(sight => sight.place.distance_to(place) < distance_between_choices) { continue }
       if not is_carved(kind, carved, place) { continue }
       if kind != :gift and hidden.any(area => area.has(place)) { continue }
-      if rivals.any(rival => atlas.may_hide(rival.landform, entry.landform, place)) { continue }
+      if rivals.any(rival => rival.may_hide(map.footprints[entry.number], place)) { continue }
       if map.entry_at(place)?.number != entry.number { continue }
       found.push(Sight { name: entry.name, place })
       if found.size == choices_of_a_kind { return found }
