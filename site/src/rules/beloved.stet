@@ -133,13 +133,7 @@ pub fn Beloved.pass_year(edit self, year: Int, his: Glacier, edit chronicle: Chr
   // She goes to meet a step of his. Whatever else she does, she stops short of him.
   is_meeting = @is_willing() and his.velocity.dot(him.direction_to(@ice.snout())) > still_speed
   @choose_spot(him, is_meeting)
-  wanted = @wanted_velocity(year)
-  if is_meeting {
-    drape.creep(edit @ice, wanted)
-  } else {
-    braking.creep_short_of(his, edit @ice, wanted)
-  }
-
+  braking.creep_near(his, edit @ice, @wanted_velocity(year), may_touch: is_meeting)
   if @mood is :retreating(_) {
     @trail.push(@ice.snout())
   } else if @journey.watch(year, @ice.snout(), @ice.velocity.length(), him) is some(event) {

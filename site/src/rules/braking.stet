@@ -7,6 +7,12 @@ import ./glacier { Glacier, has_moved_with_weight, top_acceleration }
 // This much of a gap can be seen between the ice that's drawn.
 const elbow_room = 10.0
 
+// Lets a year pass for a glacier that's on its own. It stops short of the other, unless it
+// `may_touch` it.
+pub fn creep_near(other: Glacier, edit ice: Glacier, wanted: Point, may_touch: Bool) {
+  if may_touch { drape.creep(edit ice, wanted) } else { creep_short_of(other, edit ice, wanted) }
+}
+
 // Like `drape.creep`, but it halts instead if going on would leave the two less room to stop in.
 pub fn creep_short_of(other: Glacier, edit ice: Glacier, wanted: Point) {
   claim has_moved_with_weight(old ice, ice)

@@ -1,21 +1,29 @@
-// Whether two glaciers are touching, and where. Each is taken as a disc of ice around every joint.
+// How near two glaciers are. Each is taken as a disc of ice around every joint, and all the
+// measuring is by `overlap`. `find` decides the touch, so it's the one that's proved. `room_ahead`
+// and `gap` only help them to stop short of it.
 import ./geometry { Point }
 import ./glacier { Glacier, joint_count, last_joint }
 import ./valley { frame }
 
-// Two discs can't reach each other from this far apart, so most pairs needn't be measured.
+// No radius is over 80, so two discs can't reach each other from this far apart. That saves
+// measuring most pairs.
 const farthest_reach = 161.0
 
 type Disc { center: Point, radius: F64 }
   claim frame.has(@center) and 1.0 <= @radius <= 80.0
 
+fn disc_at(ice: Glacier, joint: Int) -> Disc {
+  Disc { center: ice.spine[joint], radius: ice.bulk_at(joint) }
+}
+
 fn discs(ice: Glacier) -> List<Disc> {
   claim result.size == joint_count
   claim every i, disc in result { identical(disc.center, ice.spine[i]) }
 
-  List.filled_by(joint_count, i => Disc { center: ice.spine[i], radius: ice.bulk_at(i) })
+  List.filled_by(joint_count, i => disc_at(ice, i))
 }
 
+// It's negative if there's a gap between them.
 fn overlap(one: Disc, other: Disc) -> F64 {
   one.radius + other.radius - one.center.distance_to(other.center)
 }
@@ -52,27 +60,43 @@ pub fn find(his: Glacier, hers: Glacier) -> Point? {
 
 // How far his snout is from the nearest of her ice.
 pub fn room_ahead(his: Glacier, hers: Glacier) -> F64 {
-  snout = Disc { center: his.snout(), radius: his.bulk_at(last_joint) }
-  var room = F64.infinity()
-  for other in discs(hers) { room = min(room, -overlap(snout, other)) }
-  room
+  clearance(disc_at(his, last_joint), hers, F64.infinity())
 }
 
 // How far any of one's ice is from any of the other's, or `limit` if that's less.
 pub fn gap(one: Glacier, other: Glacier, limit: F64) -> F64 {
-  if one.side == :hers and other.side == :his { return gap(other, one, limit) }
-  var west = frame.right, least = limit
-  for joint in other.spine { west = min(west, joint.x) }
-  for i, joint in one.spine {
-    if west - joint.x > farthest_reach + least { continue }
-    radius = one.bulk_at(i)
-    for j, opposite in other.spine {
-      if opposite.x - joint.x > farthest_reach + least { continue }
-      least = min(least, joint.distance_to(opposite) - radius - other.bulk_at(j))
+  // The search is only quick from west to east, and he's the one in the west.
+  if one.side == :his { gap_eastward(one, other, limit) } else { gap_eastward(other, one, limit) }
+}
+
+fn gap_eastward(his: Glacier, hers: Glacier, limit: F64) -> F64 {
+  var her_west = frame.right, least = limit
+  for center in hers.spine { her_west = min(her_west, center.x) }
+  for joint, center in his.spine {
+    if may_be_within(least, center.x, her_west) {
+      least = clearance(disc_at(his, joint), hers, least)
     }
   }
 
   least
+}
+
+// How far one of his discs is from the nearest of her ice, or `limit` if that's less.
+fn clearance(disc: Disc, hers: Glacier, limit: F64) -> F64 {
+  var least = limit
+  for joint, center in hers.spine {
+    if may_be_within(least, disc.center.x, center.x) {
+      least = min(least, -overlap(disc, disc_at(hers, joint)))
+    }
+  }
+
+  least
+}
+
+// If this is false, two discs with these centers are more than `distance` apart whatever their
+// size, so they needn't be worked out.
+fn may_be_within(distance: F64, western_x: F64, eastern_x: F64) -> Bool {
+  eastern_x - western_x <= farthest_reach + distance
 }
 
 fn tightest_pair(ones: [Disc], others: [Disc]) -> (Int, Int)? {

@@ -44,7 +44,8 @@ pub fn Suitor.is_embarrassed(self, year: Int) -> Bool {
   @rushed_in is some(since) and year - since < embarrassed_years
 }
 
-// He only has no room to stop short of her if she's willing, and then the step is a touch.
+// A rush frightens her off, so it must never end in a touch. If she's willing, he may already be
+// too near to stop short when he gets up to speed. Then it isn't a rush, and he touches her.
 pub fn Suitor.is_rushing(self, year: Int, hers: Glacier) -> Bool {
   not @is_embarrassed(year)
     and @is_alarming(@ice.velocity, hers.snout())
@@ -72,6 +73,9 @@ pub fn Suitor.shed_icebergs(edit self, year: Int) -> List<Point> {
   shed.map(iceberg => iceberg.to)
 }
 
+// Three things hold him back. His berth keeps him on his own side of her, and `fastest_advance`
+// slows him early for her ice. But those only limit how fast he'd like to go east. So braking has
+// the last word, since it allows for his weight and for both whole bodies, whichever way he goes.
 pub fn Suitor.pass_year(edit self, year: Int, lead: Point?, she: Beloved) -> Urge {
   (snout, her) = (@ice.snout(), she.ice.snout())
   led = following(snout, lead)
@@ -79,28 +83,30 @@ pub fn Suitor.pass_year(edit self, year: Int, lead: Point?, she: Beloved) -> Urg
   if @is_embarrassed(year) {
     wanted = following(snout, snout - snout.direction_to(her) * 8.0)
   } else if not @is_alarming(wanted, her) {
-    // Unless he's rushing, he keeps this far to the west of her.
-    berth = if she.is_willing() { 60.0 } else { 150.0 }
-    wanted.x = min(wanted.x, (her.x - berth - snout.x) * 0.025)
+    wanted.x = min(wanted.x, (her.x - berth(she.is_willing()) - snout.x) * 0.025)
   }
 
   wanted.x = min(wanted.x, @fastest_advance(she))
 
-  // He stops short of her, unless he's being led and she's willing.
+  // Only a step that the player leads may make the touch.
   is_stepping = min(led.length(), wanted.length()) > still_speed
-  if is_stepping and she.is_willing() {
-    drape.creep(edit @ice, wanted)
-  } else {
-    braking.creep_short_of(she.ice, edit @ice, wanted)
-  }
+  braking.creep_near(she.ice, edit @ice, wanted, may_touch: is_stepping and she.is_willing())
 
   if @is_embarrassed(year) { return :recoiling }
   is_lunging = @is_alarming(wanted, her) or @is_alarming(@ice.velocity, her)
   if is_lunging { :lunging(lead) } else { :following(lead) }
 }
 
-// Even in a rush, he slows in time to stop short of her ice, and he gives way if it comes at him.
-// Only when she's willing may he creep the rest of the way.
+// Unless he's rushing or recoiling, he keeps this far to the west of her snout, so that he can't
+// creep up on her or around her. When she's willing, it's near enough to touch.
+table berth(is_she_willing: Bool) -> F64 {
+  false => 150.0
+  true  => 60.0
+}
+
+// This goes by the nearest of her ice, and holds even in a rush, when he has no berth. It's
+// negative if her ice comes at him, so he gives way. When she's willing he may creep the rest of
+// the way.
 fn Suitor.fastest_advance(self, she: Beloved) -> F64 {
   slowing = (contact.room_ahead(@ice, she.ice) - 15.0) * 0.07
   if she.is_willing() { max(slowing, creeping_speed) } else { slowing }
