@@ -39,9 +39,7 @@ pub fn woo(edit film: Courtship, place: Point = point(480.0, 420.0)) {
 }
 
 pub fn touch(edit film: Courtship) {
-  while film.is_courting() and film.chronicle.first_touch() is none {
-    creep(edit film, film.she.ice.snout(), 1)
-  }
+  while film.is_courting() and not film.has_touched() { creep(edit film, film.she.ice.snout(), 1) }
 }
 
 // He woos her from this place, and the film stops in the year that they touch.
@@ -49,7 +47,7 @@ pub fn wedded(seed: Int, place: Point = point(480.0, 420.0)) -> Courtship {
   var film = Courtship(seed)
   woo(edit film, place: place)
   touch(edit film)
-  expect film.chronicle.first_touch() is not none
+  expect film.has_touched()
   film
 }
 

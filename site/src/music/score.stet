@@ -36,7 +36,7 @@ pub fn notes_in(film: Courtship, year: Int) -> List<Note> {
   if year % years_per_beat == 0 {
     beat = (year / years_per_beat) % 3
     notes = left_hand(bar, beat)
-    if film.chronicle.first_touch() is not none and bar.tune[beat] != rest {
+    if film.has_touched() and bar.tune[beat] != rest {
       notes.push(Note { pitch: bar.tune[beat], loudness: 0.7 })
     }
   }

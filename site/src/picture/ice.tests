@@ -39,7 +39,7 @@ fn drawn_gap(film: Courtship) -> F64 {
 // Each edge has toes and lumps of about 5 units, which the discs that the rules use leave out.
 fn expect_touch_to_look_like_one(seed: Int) {
   var film = Courtship(seed), player = Improviser(seed)
-  while not film.is_over() and film.chronicle.first_touch() is none {
+  while not film.is_over() and not film.has_touched() {
     if film.year % 20 == 0 { expect drawn_gap(film) > -10.0 }
     player.play_year(edit film)
   }

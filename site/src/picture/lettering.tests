@@ -149,8 +149,7 @@ test "in whole films, each name points at what it names, and none is in another'
     expect_true_names(map, film, lettered)
     expect_no_clutter(lettered, map.atlas.entries.map(entry => entry.landform.form))
     expect lettered.all(label => label.size * width >= 11 * 1280)
-    expect lettered.any(it => it.name.starts_with("The Meeting"))
-      == (film.chronicle.first_touch() is not none)
+    expect lettered.any(it => it.name.starts_with("The Meeting")) == film.has_touched()
     expect lettered.any(it => it.name.contains("’s Gift")) == (film.she.gifts.size > 0)
     gardens = map.atlas.entries.filter(entry => entry.landform.form is :garden(_))
     expect lettered.count(label => gardens.any(it => it.name == label.name)) == min(gardens.size, 1)

@@ -16,7 +16,7 @@ fn expect_to_cross_and_keep_apart(stride: F64) {
   }
 
   play_out(edit film)
-  expect film.chronicle.first_touch() is none
+  expect not film.has_touched()
   map = map_of(film)
   expect_true_water(map)
   hesitations = film.chronicle.events.filter(it => it.who == :he and it.deed is :hesitated(_))

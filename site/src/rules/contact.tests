@@ -4,7 +4,7 @@ import ./courtship { Courtship, courting_years }
 import ./geometry { point }
 
 fn expect_apart_unless_touched(film: Courtship) {
-  if film.chronicle.first_touch() is none { expect find(film.he.ice, film.she.ice) is none }
+  if not film.has_touched() { expect find(film.he.ice, film.she.ice) is none }
 }
 
 test "they're apart in every year of a film and its thaw, until she lets him touch her" (
@@ -12,12 +12,12 @@ test "they're apart in every year of a film and its thaw, until she lets him tou
 ) {
   set_time_limit(300s)
   var film = Courtship(seed), player = Improviser(seed)
-  while not film.is_over() and film.chronicle.first_touch() is none {
+  while not film.is_over() and not film.has_touched() {
     player.play_year(edit film)
     expect_apart_unless_touched(film)
   }
 
-  expect film.chronicle.first_touch() is none or film.she.is_willing()
+  expect not film.has_touched() or film.she.is_willing()
 }
 
 test "a last step that comes too late to count doesn't carry him into her in the thaw" {
@@ -31,12 +31,12 @@ test "a last step that comes too late to count doesn't carry him into her in the
   while waiting.is_courting() {
     for step in [point(100.0, 0.0), point(400.0, 0.0), point(80.0, -60.0), point(80.0, 60.0)] {
       var film = copy waiting
-      while film.year < courting_years + 100 and film.chronicle.first_touch() is none {
+      while film.year < courting_years + 100 and not film.has_touched() {
         film.pass_year(film.he.ice.snout() + step)
         expect_apart_unless_touched(film)
       }
 
-      if film.chronicle.first_touch() is none { misses += 1 } else { touches += 1 }
+      if film.has_touched() { touches += 1 } else { misses += 1 }
     }
 
     hold(edit waiting, none, 2)

@@ -16,7 +16,7 @@ test "once she's willing she waits beside him, and the last step is his" {
   woo(edit film)
   hold(edit film, none, 2000)
   expect film.he.ice.snout().distance_to(film.she.ice.snout()) < 151.0
-  expect film.chronicle.first_touch() is none
+  expect not film.has_touched()
 
   touch(edit film)
   meeting = film.chronicle.first_touch() else panic("they haven't touched")
@@ -40,7 +40,7 @@ test "if he takes a small step and stops, she comes to his side and waits there 
   var film = wooed_by_the_keys()
   hold_key(edit film, point(1.0, 0.0), 90)
   hold(edit film, none, 1910)
-  expect film.chronicle.first_touch() is none
+  expect not film.has_touched()
   expect film.he.ice.snout().distance_to(point(337.0, 509.0)) < 1.0
   expect film.he.ice.snout().distance_to(film.she.ice.snout()) <= 150.0
   expect film.she.ice.velocity.length() < 0.001 and contact.find(film.he.ice, film.she.ice) is none
@@ -120,7 +120,7 @@ test "he can't steal a touch by creeping or by rushing" (seed: u8, moves: [(u8, 
     if is_gentle { creep(edit film, goal, 400) } else { hold(edit film, goal, 400) }
   }
 
-  expect film.chronicle.first_touch() is none
+  expect not film.has_touched()
 }
 
 // Herds her into the lower corner, where her body lies across his way, and goes up beside it.
@@ -138,7 +138,7 @@ test "rushing at her in a corner doesn't win her, and she's gone for all six cen
   var film = cornered(1, 420.0)
   hold(edit film, point(1170.0, 705.0), 100)
   hold(edit film, none, 700)
-  expect film.chronicle.first_touch() is none
+  expect not film.has_touched()
   expect film.chronicle.events.any(event => event.deed is :retreated(_, 600))
 }
 
@@ -146,7 +146,7 @@ test "rushing at her in a corner doesn't win her, and she's gone for all six cen
 fn lunge(edit film: Courtship, angle: F64, years: Int) {
   for year in 0..years + 200 {
     film.pass_year(if year < years { film.he.ice.snout() + at_angle(angle) * 600.0 } else { none })
-    if film.chronicle.first_touch() is not none {
+    if film.has_touched() {
       expect film.she.is_willing()
       return
     }
@@ -170,7 +170,7 @@ test "however near he is when he lunges, he either frightens her or touches her,
   var creeping = Courtship(1), rushes = 0
   woo(edit creeping)
   hold(edit creeping, none, 1000)
-  while creeping.chronicle.first_touch() is none {
+  while not creeping.has_touched() {
     var film = copy creeping
     lunge(edit film, 0.0, 100)
     expect beats(film).has(:rushed) != beats(film).has(:touched)
@@ -188,6 +188,6 @@ test "a lunge from close below her, with no room to stop short, is a touch and n
   creep(edit film, point(480.0, 705.0), 1500)
   hold(edit film, point(545.0, 705.0), 200)
   hold(edit film, point(1000.0, 400.0), 60)
-  expect film.chronicle.first_touch() is not none
+  expect film.has_touched()
   expect film.he.icebergs.is_empty() and film.she.is_willing()
 }

@@ -71,18 +71,17 @@ pub fn Courtship.new(seed: Int) -> Courtship {
 }
 
 pub fn Courtship.is_courting(self) -> Bool { @year < courting_years }
+pub fn Courtship.has_touched(self) -> Bool { @chronicle.first_touch() is not none }
 pub fn Courtship.is_lingering(self) -> Bool { @watcher.pause.is_lingering() }
 pub fn Courtship.is_sulking(self) -> Bool { @marriage.mood == :sulking }
 pub fn Courtship.is_over(self) -> Bool { @year >= last_year }
 
 // The point that follows the lead.
 pub fn Courtship.front(self) -> Point {
-  if @chronicle.first_touch() is none { @he.ice.snout() } else { couple.center(@he.ice, @she.ice) }
+  if @has_touched() { couple.center(@he.ice, @she.ice) } else { @he.ice.snout() }
 }
 
-pub fn Courtship.thread(self, lead: Point) -> Thread {
-  Thread(@front(), lead, @chronicle.first_touch() is not none)
-}
+pub fn Courtship.thread(self, lead: Point) -> Thread { Thread(@front(), lead, @has_touched()) }
 
 pub fn Courtship.is_thread_red(self, lead: Point?) -> Bool {
   lead is some(place) and @thread(place).is_red()
@@ -93,7 +92,7 @@ pub spec fn Courtship.fits(self, past: History) -> Bool {
   past.has_still(@year, @he.ice, @she.ice)
     and past.bears_out(@chronicle)
     and if @is_courting() {
-      @fits_as_of(past, if @chronicle.first_touch() is none { :he } else { :both }, @year)
+      @fits_as_of(past, if @has_touched() { :both } else { :he }, @year)
     }
 }
 
@@ -121,9 +120,7 @@ pub fn Courtship.pass_year(edit self, lead: Point?) {
   }
 
   claim if earlier is none and @chronicle.first_touch() is some(touch) { touch.year == @year }
-  claim if old @is_courting() and @chronicle.first_touch() is none {
-    contact.are_apart(@he.ice, @she.ice)
-  }
+  claim if old @is_courting() and not @has_touched() { contact.are_apart(@he.ice, @she.ice) }
 
   claim gardens_follow_wishes(old self, self)
 
@@ -150,11 +147,7 @@ fn Courtship.court(edit self, lead: Point?) {
   her = @she.ice.snout()
   urge = @he.pass_year(@year, lead, @she)
   if @he.is_rushing(@year, @she.ice) { @rush() }
-  speed = @he.ice.velocity.length()
-  if @watcher.watch(@year, @he.ice.snout(), speed, urge, her, edit @chronicle) is some(overture) {
-    @offer(overture)
-  }
-
+  if @watch_him(urge) is some(overture) { @offer(overture) }
   @push_boulders(her)
   @let_her_respond()
 }
@@ -165,21 +158,19 @@ fn Courtship.draw_back(edit self) {
   @she.finish(@year, edit @chronicle)
   braking.creep_short_of(@she.ice, edit @he.ice, Point { x: -parting_speed })
   braking.creep_short_of(@he.ice, edit @she.ice, Point { x: parting_speed })
+  _ = @watch_him(:following(none))
+}
+
+// Returns a linger or a sway in the year that it becomes one.
+fn Courtship.watch_him(edit self, urge: Urge) -> Overture? {
   speed = @he.ice.velocity.length()
-  _ = @watcher.watch(
-    @year,
-    @he.ice.snout(),
-    speed,
-    :following(none),
-    @she.ice.snout(),
-    edit @chronicle,
-  )
+  @watcher.watch(@year, @he.ice.snout(), speed, urge, @she.ice.snout(), edit @chronicle)
 }
 
 fn Courtship.touch(edit self, place: Point) {
   claim moves_nothing(old self, self) and @chronicle.continues(old @chronicle)
   claim plants_nothing(old self, self)
-  claim if old @chronicle.first_touch() is none {
+  claim if not old @has_touched() {
     @chronicle.first_touch() is some(touch)
       and touch.year == @year
       and identical(touch.place, place)
@@ -201,7 +192,7 @@ fn Courtship.touch(edit self, place: Point) {
 }
 
 fn Courtship.flow_together(edit self, years_together: Int, lead: Point?) {
-  proved require @chronicle.first_touch() is not none
+  proved require @has_touched()
   claim is_year_of_moving(old self, self, :both)
   claim gardens_follow_wishes(old self, self)
 
@@ -217,7 +208,7 @@ fn Courtship.flow_together(edit self, years_together: Int, lead: Point?) {
 }
 
 fn Courtship.mind_the_pace(edit self, is_hurried: Bool, is_red: Bool) {
-  proved require @chronicle.first_touch() is not none
+  proved require @has_touched()
   claim is_deed_of_theirs(old self, self) and plants_nothing(old self, self)
   claim @is_sulking()
     or identical((@marriage.mood, @marriage.ends_in), old (@marriage.mood, @marriage.ends_in))
@@ -230,7 +221,7 @@ fn Courtship.mind_the_pace(edit self, is_hurried: Bool, is_red: Bool) {
 }
 
 fn Courtship.let_her_ask(edit self, doings: Doings) {
-  proved require identical(doings.front, @front()) and @chronicle.first_touch() is not none
+  proved require identical(doings.front, @front()) and @has_touched()
   proved require if doings.has_swayed { @has_just_done(:dance) }
   proved require if doings.has_pushed { @has_just_done(:boulder) }
   claim is_deed_of_theirs(old self, self) and gardens_follow_wishes(old self, self)
@@ -352,7 +343,7 @@ fn Courtship.withdraw(edit self) {
 // A year leaves a garden only by granting the wish that was open, and then it closes that wish.
 // Without a garden, a wish can only be closed by a tiff, or by running out of time.
 spec fn gardens_follow_wishes(before: Courtship, after: Courtship) -> Bool {
-  if before.chronicle.first_touch() is none { return plants_nothing(before, after) }
+  if not before.has_touched() { return plants_nothing(before, after) }
   wish = before.marriage.wish() else return plants_nothing(before, after)
   if plants_nothing(before, after) {
     after.marriage.wish() is not none or after.is_sulking() or after.year == before.marriage.ends_in

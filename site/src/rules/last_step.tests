@@ -9,16 +9,14 @@ import ./geometry { Point, at_angle, point }
 // The film, and the last year in which he was going anywhere or being pulled.
 data Tryst { film: Courtship, stepped_in: Int = 0 }
 
-fn Tryst.is_open(self) -> Bool {
-  @film.is_courting() and @film.chronicle.first_touch() is none
-}
+fn Tryst.is_open(self) -> Bool { @film.is_courting() and not @film.has_touched() }
 
 // Leads him this far from his snout, or not at all.
 fn Tryst.pass_year(edit self, pull: Point?) {
   if not @is_open() { return }
   @film.pass_year(pull.map(it => @film.he.ice.snout() + it))
   if pull is not none or @film.he.ice.velocity.length() > 0.07 { @stepped_in = @film.year }
-  if @film.chronicle.first_touch() is none { return }
+  if not @film.has_touched() { return }
   expect @film.year - @stepped_in <= 30
   expect @film.she.is_willing()
   expect @film.cues.all(cue => cue.beat != :rushed or @film.year > cue.year + 600)
@@ -74,7 +72,7 @@ test "wherever he stops she waits beside him, whatever she has to answer, and he
     (him, her) = (tryst.film.he.ice.snout(), tryst.film.she.ice.snout())
     if him.x > 190.0 and him.y < 650.0 { expect him.distance_to(her) <= 150.0 }
     creep(edit tryst.film, her, 400)
-    expect tryst.film.chronicle.first_touch() is not none and tryst.film.he.icebergs.is_empty()
+    expect tryst.film.has_touched() and tryst.film.he.icebergs.is_empty()
   }
 
   expect waits >= 15
@@ -129,5 +127,5 @@ test "at the very bottom of the valley she waits farther off, and they never tou
   hold(edit film, none, 9000 - film.year)
   expect film.she.ice.snout().distance_to(point(625.0, 620.0)) < 0.5
   play_out(edit film)
-  expect film.chronicle.first_touch() is none
+  expect not film.has_touched()
 }

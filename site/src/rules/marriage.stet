@@ -11,7 +11,7 @@ pub const picnic_reach = 50.0
 const patient_years = 150
 const sulking_years = 300
 
-pub type Mood = unwed | content | wishing(Wish) | sulking
+pub type Mood = content | wishing(Wish) | sulking
 
 // A turn in their life together.
 pub type News = wished(Gesture) | granted | lapsed | quarreled | made_up
@@ -20,7 +20,7 @@ pub type News = wished(Gesture) | granted | lapsed | quarreled | made_up
 pub data Doings { front: Point, speed: F64, has_swayed: Bool, has_pushed: Bool }
 
 pub type Marriage {
-  pub readonly mood: Mood = :unwed,
+  pub readonly mood: Mood = :content,
   // The mood lasts to the end of this year, if nothing cuts it short.
   pub readonly ends_in: Int = 0,
   // This is the gesture that she'll wish for next, if it can be done.
@@ -32,6 +32,7 @@ pub type Marriage {
   pub readonly is_warned: Bool = false,
 }
 
+// No wish is due until it has begun.
 pub fn Marriage.new(favorite: Gesture) -> Marriage { Marriage { turn: favorite } }
 
 pub fn Marriage.wish(self) -> Wish? {

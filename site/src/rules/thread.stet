@@ -25,7 +25,7 @@ pub fn warns_of_every_tiff(seed: Int, leads: [Point?]) -> ProofOnly<Bool> {
   for lead in leads {
     invariant not film.is_sulking() and not film.marriage.is_warned
 
-    if film.chronicle.first_touch() is not none and film.is_thread_red(lead) { break }
+    if film.has_touched() and film.is_thread_red(lead) { break }
     film.pass_year(lead)
     if film.is_sulking() { return proof_only(false) }
   }

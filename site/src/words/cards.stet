@@ -221,7 +221,7 @@ table advice(beat: Beat, times: Int) -> Str {
 fn interlude(film: Courtship, free_from: Int) -> Card? {
   since = film.year - film.year % 500
   if since < free_from or film.year >= since + showing_years { return none }
-  (line, aside) = match (since, film.chronicle.first_touch() is not none) {
+  (line, aside) = match (since, film.has_touched()) {
     (0, _) =>
       ("He had admired her since the Pleistocene.", "Lead him from just in front of his nose.")
     (9500, _) => ("Then came the last and longest winter.", "")
@@ -245,7 +245,7 @@ fn epilogue(film: Courtship) -> Card? {
   line: Text = match part {
     0 => "And then, all of a sudden, it was spring."
     1 => "The ground had remembered everything."
-    2 if film.chronicle.first_touch() is none => "Well. There would be other ice ages."
+    2 if not film.has_touched() => "Well. There would be other ice ages."
     2 => "Their waters still meet at the same spot."
     else => return none
   }
