@@ -86,9 +86,3 @@ test "a pointer that's left beyond her makes him rush, and neither of them sway"
   rush = film.chronicle.events.first_where(it => it.deed is :rushed(_)) else panic("he didn't rush")
   expect 300 < rush.year < 330 and rush.deed is :rushed(icebergs) and icebergs.size == 4
 }
-
-// Leaves her a sway and a nudge to answer, though he hasn't moved.
-pub fn offer_unseen(edit film: Courtship, reach: Point) {
-  film.she.notice(Overture { gesture: :sway, reach })
-  film.she.notice(Overture { gesture: :nudge })
-}

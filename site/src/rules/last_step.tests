@@ -2,9 +2,7 @@
 // does.
 import random { Rng }
 import /site/src/helpers/players { creep, hold, hold_key, play_out, woo }
-import ./contact
-import ./courtship { Courtship }
-import ./geometry { Point, at_angle, point }
+import ./geometry { at_angle, point }
 
 // The film, and the last year in which he was going anywhere or being pulled.
 data Tryst { film: Courtship, stepped_in: Int = 0 }
@@ -43,6 +41,12 @@ fn tryst_at(place: Point) -> Tryst {
   Tryst { film }
 }
 
+// Leaves her a sway and a nudge to answer, though he hasn't moved.
+fn offer_unseen(edit film: Courtship, reach: Point) {
+  film.she.notice(Overture { gesture: :sway, reach })
+  film.she.notice(Overture { gesture: :nudge })
+}
+
 fn any_way(edit chance: Rng) -> Point { at_angle(chance.float() * 6.283) }
 
 const places = [point(290.0, 440.0), point(480.0, 620.0), point(700.0, 380.0), point(990.0, 560.0)]
@@ -56,7 +60,7 @@ test "wherever he stops she waits beside him, whatever she has to answer, and he
     tryst.wait(chance.below(500))
 
     // She owes him a sway in any direction, and a nudge.
-    courtship.offer_unseen(edit tryst.film, any_way(edit chance) * 40.0)
+    offer_unseen(edit tryst.film, any_way(edit chance) * 40.0)
     for _ in 0..3 {
       tryst.creep(any_way(edit chance), chance.below(200), 30.0)
       toward_her = tryst.film.he.ice.snout().direction_to(tryst.film.she.ice.snout())
@@ -116,7 +120,7 @@ test "a last step that begins in year 9,860 touches her, and one in 9,870 is too
   woo(edit film)
   expect film.year == 4500
   hold(edit film, none, begins - film.year)
-  hold_key(edit film, point(1.0, 0.0), courtship.last_year - begins)
+  hold_key(edit film, point(1.0, 0.0), last_year - begins)
   expect film.chronicle.first_touch()?.year == touches
 }
 
