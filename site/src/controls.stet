@@ -3,7 +3,7 @@ import icons { Icon }
 import ./music/piano
 import ./postcard
 import ./projector
-import ./rules/courtship { courting_years }
+import ./rules/courtship { ice_age_years }
 
 pub view Controls() {
   <footer class="controls">
@@ -15,10 +15,10 @@ pub view Controls() {
 }
 
 view Calendar() {
-  live year = min(projector.film.year, courting_years).round_down(10)
+  live year = min(projector.film.year, ice_age_years).round_down(10)
 
   <p class="year">"Year {@year.with_commas()}"</p>
-  <progress aria-label="Years gone by" max={courting_years} value={@year}></progress>
+  <progress aria-label="Years gone by" max={ice_age_years} value={@year}></progress>
 }
 
 view ProjectorButtons() {
@@ -36,7 +36,7 @@ view ProjectorButtons() {
   </button>
   <button
     class="ghost"
-    disabled={@is_waiting or not projector.film.is_courting()}
+    disabled={@is_waiting or not projector.film.is_ice_age()}
     on.click={projector.skip_to_thaw()}
   >
     <Icon name={icons.fast_forward}/>"Skip to the thaw"

@@ -17,7 +17,7 @@ pub var motor = Motor.waiting
 // This counts the films that have been shown.
 pub var reel = 0
 
-pub live is_leading = @motor == :running and @film.is_courting()
+pub live is_leading = @motor == :running and @film.is_ice_age()
 
 // A link can name the glacier who is to be courted.
 fn first_seed() -> Int {
@@ -47,7 +47,7 @@ pub fn toggle_pause() {
 
 // He stays where he is for all the years that are left.
 pub fn skip_to_thaw() {
-  while @film.is_courting() { @film.pass_year(none) }
+  while @film.is_ice_age() { @film.pass_year(none) }
   @motor = :running
 }
 

@@ -45,7 +45,7 @@ fn show_reel(pen: Pen, scenery: Scenery) {
   while projector.reel == reel {
     faces = faces.eased_toward(acting.faces(projector.film), projector.film.year - year)
     year = projector.film.year
-    if @ending is none and not projector.film.is_courting() {
+    if @ending is none and not projector.film.is_ice_age() {
       @ending = Ending(scenery, projector.film)
     }
 

@@ -28,7 +28,7 @@ pub view Opening() {
 pub view Remarks() {
   live card = cards.showing(projector.film)
 
-  <div class="remarks" class.ending={not projector.film.is_courting()} role="status">
+  <div class="remarks" class.ending={not projector.film.is_ice_age()} role="status">
     if projector.motor == :paused {
       <Remark line="Intermission" aside="They are used to waiting."/>
     } else if tour.chosen is some(entry) {

@@ -32,14 +32,14 @@ pub fn sway(edit film: Courtship) {
 // Sways and lingers by turns, until she's willing.
 pub fn woo(edit film: Courtship, place: Point = point(480.0, 420.0)) {
   creep(edit film, place, 500)
-  while film.is_courting() and not film.she.is_willing() {
+  while film.is_ice_age() and not film.she.is_willing() {
     sway(edit film)
     hold(edit film, none, 300)
   }
 }
 
 pub fn touch(edit film: Courtship) {
-  while film.is_courting() and not film.has_touched() { creep(edit film, film.she.ice.snout(), 1) }
+  while film.is_ice_age() and not film.has_touched() { creep(edit film, film.she.ice.snout(), 1) }
 }
 
 // He woos her from this place, and the film stops in the year that they touch.
@@ -66,7 +66,7 @@ pub fn touch_year(film: Courtship) -> Int {
 
 // Keeps still until she wishes for something.
 pub fn await_wish(edit film: Courtship) -> Wish {
-  while film.is_courting() and film.marriage.wish() is none { film.pass_year(none) }
+  while film.is_ice_age() and film.marriage.wish() is none { film.pass_year(none) }
   film.marriage.wish() else panic("she has made her last wish")
 }
 

@@ -27,7 +27,7 @@ test "a granting and a tiff each have a phrase, which goes higher than the tune"
   expect right_hand(film, granted_in - 200, granted_in).all(pitch => pitch <= 81)
   expect right_hand(film, granted_in, granted_in + 130).any(pitch => pitch >= 88)
 
-  while film.is_courting() and not film.is_sulking() { hurry(edit film, point(1.0, 0.0), 1) }
+  while film.is_ice_age() and not film.is_sulking() { hurry(edit film, point(1.0, 0.0), 1) }
   phrase = right_hand(film, film.year, film.year + 130).filter(pitch => not (67 <= pitch <= 81))
   expect phrase == [86, 85, 86, 85, 50, 44, 38]
 }

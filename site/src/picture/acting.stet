@@ -30,7 +30,7 @@ pub fn Faces.eased_toward(self, other: Faces, years: Int) -> Faces {
 pub fn faces(film: Courtship) -> Faces {
   toward_her = film.he.ice.snout().direction_to(film.she.ice.snout())
   has_touched = film.has_touched()
-  if not film.is_courting() {
+  if not film.is_ice_age() {
     Faces { his: remembering(toward_her, has_touched), hers: remembering(-toward_her, has_touched) }
   } else if film.is_sulking() {
     Faces { his: wretched(toward_her), hers: offended(toward_her) }

@@ -32,7 +32,7 @@ test "any whole film ends with both at home, two rivers, and a map that can be r
 ) {
   set_time_limit(300s)
   var film = Courtship(seed)
-  while film.is_courting() {
+  while film.is_ice_age() {
     for move in moves { perform(edit film, move) }
   }
 
@@ -42,7 +42,7 @@ test "any whole film ends with both at home, two rivers, and a map that can be r
   expect film.she.ice.snout().distance_to(rivers.hers[0]) < 30.0
 
   for entry in gazetteer.entries(landscape.survey(film.chronicle), "Eira") {
-    place = entry.landform.form.place()
+    place = entry.landform.form.middle()
     expect valley.frame.has(place) and Footprint(entry).covers(place)
   }
 }
@@ -57,7 +57,7 @@ test "a landform of any kind that has its ground to itself is named at its middl
   ]
   map = map_after([(Who.he, path[0], each(deeds))])
   [entry] = map.atlas.entries else panic("one deed leaves one landform")
-  expect map.name_at(entry.landform.form.place()) == entry.name
+  expect map.name_at(entry.landform.form.middle()) == entry.name
 }
 
 test "pointing at a lake names the lake, and not the ground that it has drowned" {
@@ -120,9 +120,9 @@ test "in whole films, pointing anywhere names what's to be seen there" {
     for y in 300..800 by 7 { expect_to_name_what_shows(map, point(F64(x), F64(y))) }
   }
 
-  // A label for moraines points to one of the ridges.
+  // The middle of a retreat's moraines is on one of the ridges.
   for entry in map.atlas.entries.filter(it => it.landform.form is :moraines(_)) {
-    expect map.terrain.heap.at(entry.landform.form.place()) > 3.0
+    expect map.terrain.heap.at(entry.landform.form.middle()) > 3.0
   }
 }
 

@@ -25,7 +25,7 @@ test "a stranded lake has one brook, which runs east into his river" {
   set_time_limit(120s)
   film = after_pausing_at([point(150.0, 560.0)])
   [brook] = checked_brooks(map_of(film)) else panic("there's just one brook")
-  expect brook.lake.form.place().distance_to(point(150.0, 560.0)) < 5.0
+  expect brook.lake.form.middle().distance_to(point(150.0, 560.0)) < 5.0
   expect brook.course[0].x > 170.0 and brook.mouth().distance_to(point(300.0, 530.0)) < 30.0
   expect length_of(brook.course) < 160.0
   expect summary_of(film).starts_with("4 lakes, 3 valleys")
@@ -50,7 +50,7 @@ test "the couple's stranded lake has a brook into the joined river" {
   creep(edit film, point(400.0, 690.0), 600)
   play_out(edit film)
   brook = checked_brooks(map_of(film))
-      .first_where(it => it.lake.form.place().distance_to(point(600.0, 690.0)) < 10.0)
+      .first_where(it => it.lake.form.middle().distance_to(point(600.0, 690.0)) < 10.0)
     else panic("their lake has no brook")
   expect brook.lake.cause.who == :both
   expect distance_from(meltwater.rivers(film.chronicle).joined, brook.mouth()) < 9.0
@@ -76,7 +76,7 @@ test "lakes that lie along one way are strung on one brook" {
   (far, near) = (point(120.0, 690.0), point(240.0, 650.0))
   [lower, upper] = brooks_after([(far, :hesitated(150)), (near, :hesitated(150))])
     else panic("there are two lakes")
-  expect lower.lake.form.place() == near and distance_from(upper.course, near) < 20.0
+  expect lower.lake.form.middle() == near and distance_from(upper.course, near) < 20.0
   expect upper.course.ends_with(lower.course[5..])
 }
 

@@ -1,7 +1,7 @@
 // The mountains, modeled as heights and seen from across the valley, as on a painted backcloth.
 import /site/src/rules/geometry { ramp }
 import /site/src/rules/valley { Side }
-import ./noise { bumps, crags }
+import ./noise { bumps, jagged_hills }
 import ./raster { Color, Grid, columns, rgb, scale }
 
 // The mountains stand on the ground between these two lines, with their summits over the third.
@@ -56,7 +56,7 @@ fn height(x: F64, y: F64) -> F64 {
   range = (34.0 + 14.0 * bumps(x / 110.0, 3.0)) * ramp((y - 212.0).abs(), 50.0, 0.0)
   horns = max(horn(:his, x, y), horn(:hers, x, y))
   roughness = min(1.0, (horns + range) / 55.0) * ramp(horns, 230.0, 110.0)
-  ridges = crags(x / 100.0 + y / 170.0, y * foreshortening / 130.0, 5)
+  ridges = jagged_hills(x / 100.0 + y / 170.0, y * foreshortening / 130.0, 5)
   max(0.0, max(horns, range) + ridges * 36.0 * roughness)
 }
 

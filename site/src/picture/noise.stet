@@ -32,9 +32,11 @@ pub fn hills(x: F64, y: F64, layers: Int) -> F64 {
 }
 
 // Like hills, but with sharp crests.
-pub fn crags(x: F64, y: F64, layers: Int) -> F64 {
+pub fn jagged_hills(x: F64, y: F64, layers: Int) -> F64 {
   if layers == 0 { return 0.0 }
-  0.4 - bumps(x, y).abs() + 0.42 * crags(1.6 * x + 1.2 * y + 5.0, 1.6 * y - 1.2 * x, layers - 1)
+  0.4
+    - bumps(x, y).abs()
+    + 0.42 * jagged_hills(1.6 * x + 1.2 * y + 5.0, 1.6 * y - 1.2 * x, layers - 1)
 }
 
 expect scatter(each(-3..3), each(-3..3)).is_near(0.5, 0.5)

@@ -127,7 +127,7 @@ fn draw_players(pen: Pen, film: Courtship, faces: Faces) {
   // A stone or a blanket that's under the ice shows faintly through it.
   apart(pen, () => {
     pen.global_alpha = 0.2
-    props.draw_stones(pen, film, _ => film.is_courting())
+    props.draw_stones(pen, film, _ => film.is_ice_age())
     if film.marriage.wish() is some(:picnic(spot)) { thoughts.draw_blanket(pen, spot, 1.0) }
   })
 

@@ -112,7 +112,7 @@ fn places_on(landform: Landform) -> List<Point> {
     :vale(_) | :scoured_ground(_) | :furrow(_, _) => []
   }
 
-  middle = landform.form.place()
+  middle = landform.form.middle()
   places.sorted_by(place => place.distance_to(middle).to_int_clamped())
 }
 

@@ -34,7 +34,7 @@ pub fn paint(mountains: Mountains, terrain: Terrain) -> HTMLCanvasElement {
     if landform.form is :garden(center) { keepsakes.draw_garden(pen, center, terrain.water) }
   }
 
-  for landform in terrain.landforms.sorted_by(it => it.form.place().y) {
+  for landform in terrain.landforms.sorted_by(it => it.form.middle().y) {
     if landform.form is :crag(foot) { keepsakes.draw_crag(pen, foot) }
   }
 
@@ -42,7 +42,7 @@ pub fn paint(mountains: Mountains, terrain: Terrain) -> HTMLCanvasElement {
     props.draw_stone(pen, boulder, courtship.last_year, props.granite)
   }
 
-  for landform in terrain.landforms.sorted_by(it => it.form.place().y) {
+  for landform in terrain.landforms.sorted_by(it => it.form.middle().y) {
     if landform.form is :standing_stone(place) { draw_gift(pen, place) }
   }
 

@@ -1,7 +1,7 @@
 // The last winter buries the valley, and then the ice withdraws up the picture like a curtain.
 import browser
 import math { tau }
-import /site/src/rules/courtship { courting_years, thawing_years }
+import /site/src/rules/courtship { ice_age_years, thawing_years }
 import /site/src/rules/geometry { Point, mix, point, ramp }
 import /site/src/rules/meltwater { Rivers }
 import /site/src/rules/valley { height, width }
@@ -9,11 +9,11 @@ import ./noise { bumps, scatter }
 import ./strokes { Pen, apart, curve, fill, ink, lay, line, oval, stroke }
 
 // How deep the last winter's snow is, from 0 to 1.
-pub fn burial(year: Int) -> F64 { ramp(F64(courting_years - year), 500.0, 40.0) }
+pub fn burial(year: Int) -> F64 { ramp(F64(ice_age_years - year), 500.0, 40.0) }
 
 // How far the thaw has got, from 0 to 1.
 pub fn progress(year: Int) -> F64 {
-  (F64(year - courting_years) / F64(thawing_years)).clamp(0.0, 1.0)
+  (F64(year - ice_age_years) / F64(thawing_years)).clamp(0.0, 1.0)
 }
 
 // How much of the old brown print still shows, from 1 to 0.

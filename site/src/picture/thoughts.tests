@@ -6,7 +6,7 @@ test "in whole films, the bubble is in the picture and clear of both faces" {
   set_time_limit(120s)
   seed = each(0..30)
   var film = Courtship(seed), player = Improviser(seed)
-  while film.is_courting() {
+  while film.is_ice_age() {
     player.play_year(edit film)
     if film.marriage.wish() is none { continue }
     bubble = bubble_at(film.she.ice.snout())

@@ -21,7 +21,7 @@ fn watch_film(seed: Int) -> Onlooker {
   film = Courtship(seed)
   var seen = Onlooker { his: [film.he.ice.snout()], hers: [film.she.ice.snout()], film }
   var player = Improviser(seed)
-  while seen.film.is_courting() {
+  while seen.film.is_ice_age() {
     resting = seen.film.boulders.map(boulder => boulder.to)
     player.play_year(edit seen.film)
     seen.leads.push(player.lead)

@@ -1,6 +1,6 @@
 import /site/src/helpers/improviser { Improviser }
 import /site/src/helpers/players { creep, hold, woo }
-import ./courtship { Courtship, courting_years }
+import ./courtship { Courtship, ice_age_years }
 import ./geometry { point }
 
 fn expect_apart_unless_touched(film: Courtship) {
@@ -25,13 +25,13 @@ test "a last step that comes too late to count doesn't carry him into her in the
   var waiting = Courtship(1)
   creep(edit waiting, each(point(480.0, 420.0), point(990.0, 400.0), point(200.0, 690.0)), 1800)
   woo(edit waiting, place: waiting.he.ice.snout())
-  hold(edit waiting, none, courting_years - 260 - waiting.year)
+  hold(edit waiting, none, ice_age_years - 260 - waiting.year)
 
   var touches = 0, misses = 0
-  while waiting.is_courting() {
+  while waiting.is_ice_age() {
     for step in [point(100.0, 0.0), point(400.0, 0.0), point(80.0, -60.0), point(80.0, 60.0)] {
       var film = copy waiting
-      while film.year < courting_years + 100 and not film.has_touched() {
+      while film.year < ice_age_years + 100 and not film.has_touched() {
         film.pass_year(film.he.ice.snout() + step)
         expect_apart_unless_touched(film)
       }

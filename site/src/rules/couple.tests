@@ -87,7 +87,7 @@ test "either snout alone pushes a boulder, and the furrow is theirs" {
   (side, i) = each((valley.Side.his, 1), (valley.Side.hers, 2))
   boulder = copy film.boulders[i]
   goal = boulder.to + point(60.0 * side.inward, 0.0)
-  while film.is_courting() and film.boulders[i] == boulder { creep(edit film, goal, 1) }
+  while film.is_ice_age() and film.boulders[i] == boulder { creep(edit film, goal, 1) }
 
   in_reach = [film.he.ice, film.she.ice].filter(ice => ice.snout().distance_to(boulder.to) <= 80.0)
   expect in_reach.map(ice => ice.side) == [side]

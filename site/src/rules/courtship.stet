@@ -17,9 +17,9 @@ import ./suitor { Suitor }
 import ./thread { Thread }
 import ./watcher { Urge, Watcher }
 
-pub const courting_years = 10_000
+pub const ice_age_years = 10_000
 pub const thawing_years = 1_100
-pub const last_year = courting_years + thawing_years
+pub const last_year = ice_age_years + thawing_years
 const thawing_speed = 1.05
 
 // A turn in the story, on which the title cards and the piano remark.
@@ -65,7 +65,9 @@ pub fn Courtship.new(seed: Int) -> Courtship {
   Courtship { seed, he, she, marriage, boulders, chronicle: Chronicle(), watcher }
 }
 
-pub fn Courtship.is_courting(self) -> Bool { @year < courting_years }
+// The thaw hasn't begun, so the player still leads, whether or not they have touched.
+pub fn Courtship.is_ice_age(self) -> Bool { @year < ice_age_years }
+
 pub fn Courtship.has_touched(self) -> Bool { @chronicle.first_touch() is not none }
 pub fn Courtship.is_lingering(self) -> Bool { @watcher.pause.is_lingering() }
 pub fn Courtship.is_sulking(self) -> Bool { @marriage.mood == :sulking }
@@ -86,7 +88,7 @@ pub fn Courtship.is_thread_red(self, lead: Point?) -> Bool {
 pub spec fn Courtship.fits(self, past: History) -> Bool {
   past.has_still(@year, @he.ice, @she.ice)
     and past.bears_out(@chronicle)
-    and if @is_courting() {
+    and if @is_ice_age() {
       @fits_as_of(past, if @has_touched() { :both } else { :he }, @year)
     }
 }
@@ -100,7 +102,7 @@ pub fn Courtship.pass_year(edit self, lead: Point?) {
 
   // A year only adds to the chronicle. The thaw adds nothing, so the land can be carved before it.
   claim @chronicle.continues(old @chronicle)
-  claim if not old @is_courting() { identical(@chronicle, old @chronicle) }
+  claim if not old @is_ice_age() { identical(@chronicle, old @chronicle) }
 
   // What it adds is true.
   claim every past: History {
@@ -110,18 +112,18 @@ pub fn Courtship.pass_year(edit self, lead: Point?) {
   // The first touch is recorded in the year and at the place that their ice first meets, for good.
   spec earlier = old @chronicle.first_touch()
   claim if earlier is not none { identical(@chronicle.first_touch(), earlier) }
-  claim if earlier is none and old @is_courting() {
+  claim if earlier is none and old @is_ice_age() {
     identical(@chronicle.first_touch()?.place, contact.find(@he.ice, @she.ice))
   }
 
   claim if earlier is none and @chronicle.first_touch() is some(touch) { touch.year == @year }
-  claim if old @is_courting() and not @has_touched() { contact.are_apart(@he.ice, @she.ice) }
+  claim if old @is_ice_age() and not @has_touched() { contact.are_apart(@he.ice, @she.ice) }
 
   claim gardens_follow_wishes(old self, self)
 
   if @is_over() { return }
   @year += 1
-  if @year > courting_years {
+  if @year > ice_age_years {
     @withdraw()
   } else if @chronicle.first_touch() is some(touch) {
     @flow_together(@year - touch.year, lead)
@@ -129,7 +131,7 @@ pub fn Courtship.pass_year(edit self, lead: Point?) {
     @woo(lead)
   }
 
-  if @year == courting_years { @finish_deeds() }
+  if @year == ice_age_years { @finish_deeds() }
 }
 
 fn Courtship.cue(edit self, beat: Beat) { @cues.push(Cue { year: @year, beat }) }

@@ -132,8 +132,8 @@ pub fn Ridge.crest(self) -> List<Point> {
   })
 }
 
-// The point by which a landform is found and labeled.
-pub fn Form.place(self) -> Point {
+// A point that's on the landform, about halfway along it. For moraines, it's on the first ridge.
+pub fn Form.middle(self) -> Point {
   match self {
     :lake(place, _) | :esker(place, _) | :standing_stone(place) | :confluence(place) => place
     :garden(place) | :crag(place) => place

@@ -126,7 +126,7 @@ test "in whole films, each ridge marks a spot that she passed, unless she was up
   seed = each(0..60)
   var film = Courtship(seed), player = Improviser(seed)
   var hers: List<Point> = [film.she.ice.snout()]
-  while film.is_courting() {
+  while film.is_ice_age() {
     player.play_year(edit film)
     hers.push(film.she.ice.snout())
   }

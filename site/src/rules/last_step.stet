@@ -5,7 +5,7 @@ import ./braking
 
 // Two who are this near when time is running out, and haven't touched, draw back. Otherwise their
 // weight could carry them into each other in the thaw. It takes up to 47 years to turn around.
-const parting_year = courting_years - 60
+const parting_year = ice_age_years - 60
 const parting_distance = 230.0
 const parting_speed = 0.2
 

@@ -7,7 +7,7 @@ import ./geometry { at_angle, point }
 // The film, and the last year in which he was going anywhere or being pulled.
 data Tryst { film: Courtship, stepped_in: Int = 0 }
 
-fn Tryst.is_open(self) -> Bool { @film.is_courting() and not @film.has_touched() }
+fn Tryst.is_open(self) -> Bool { @film.is_ice_age() and not @film.has_touched() }
 
 // Leads him this far from his snout, or not at all.
 fn Tryst.pass_year(edit self, pull: Point?) {

@@ -188,7 +188,7 @@ fn wishing_in_the_west() -> Courtship {
 
 test "four seconds of hurrying make one tiff, in which the wish lapses and no lead counts" {
   var film = wishing_in_the_west()
-  while not film.is_sulking() and film.is_courting() { hurry(edit film, right, 1) }
+  while not film.is_sulking() and film.is_ice_age() { hurry(edit film, right, 1) }
   (began, place) = (film.year, film.front())
 
   // They take 12 years to get up to a creep.

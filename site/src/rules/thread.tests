@@ -74,3 +74,8 @@ test "before the touch, the thread turns red from 169 units, but not for a lead 
   expect not is_red(film, point(168.0, 0.0)) and is_red(film, point(169.0, 0.0))
   expect not is_red(film, point(0.0, -400.0))
 }
+
+test "after the touch, the thread turns red from 146 units" {
+  film = settled_in_the_west()
+  expect not is_red(film, point(145.0, 0.0)) and is_red(film, point(146.0, 0.0))
+}

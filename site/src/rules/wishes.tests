@@ -93,7 +93,7 @@ test "in whole films, every wish can be granted at a creep, whatever they were d
   set_time_limit(300s)
   seed = each(0..40)
   var film = Courtship(seed), player = Improviser(seed)
-  while film.is_courting() {
+  while film.is_ice_age() {
     earlier = film.marriage.wish()
     player.play_year(edit film)
     if earlier is none and film.marriage.wish() is some(wish) { expect can_be_granted(film, wish) }

@@ -1,5 +1,5 @@
 // The title cards, which remark on what has just happened.
-import /site/src/rules/courtship { Beat, Courtship, Cue, courting_years }
+import /site/src/rules/courtship { Beat, Courtship, Cue, ice_age_years }
 import /site/src/rules/gestures { Gesture }
 import /site/src/rules/marriage { News }
 
@@ -13,7 +13,7 @@ pub data Card { since: Int, line: Text, aside: Text = "" }
 data Turn { cue: Cue, number: Int, since: Int }
 
 pub fn showing(film: Courtship) -> Card? {
-  if not film.is_courting() { return epilogue(film) }
+  if not film.is_ice_age() { return epilogue(film) }
   turns = running_order(film.cues)
   at = turns.find_last_where(turn => turn.since <= film.year) else return interlude(film, 0)
   free_from = turns[at].since + showing_years
@@ -241,7 +241,7 @@ fn interlude(film: Courtship, free_from: Int) -> Card? {
 }
 
 fn epilogue(film: Courtship) -> Card? {
-  part = (film.year - courting_years) / showing_years
+  part = (film.year - ice_age_years) / showing_years
   line: Text = match part {
     0 => "And then, all of a sudden, it was spring."
     1 => "The ground had remembered everything."
@@ -250,7 +250,7 @@ fn epilogue(film: Courtship) -> Card? {
     else => return none
   }
 
-  Card { since: courting_years + part * showing_years, line }
+  Card { since: ice_age_years + part * showing_years, line }
 }
 
 const numbers: List<Text> = [

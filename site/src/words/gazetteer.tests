@@ -146,7 +146,7 @@ test "a second rush cuts her first retreat short, and both retreats are listed" 
 test "a rush in the last 40 years leaves its ponds, but no moraines" {
   var film = Courtship(1)
   hold(edit film, none, 9700)
-  while film.is_courting() { film.pass_year(film.she.ice.snout()) }
+  while film.is_ice_age() { film.pass_year(film.she.ice.snout()) }
   found = list_at_the_end(edit film)
   expect found.last().map(line_of)
     == "The Blunder Ponds. In the year 9,966, he rushed at her, and shed 4 icebergs."
