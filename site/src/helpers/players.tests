@@ -1,6 +1,6 @@
 // Ways of playing, which several files of tests share.
 import /site/src/rules/courtship { Beat, Courtship }
-import /site/src/rules/geometry { Point, point }
+import /site/src/rules/geometry { Point, at_angle, point }
 import /site/src/rules/wishes { Wish }
 
 pub fn hold(edit film: Courtship, lead: Point?, years: Int) {
@@ -58,6 +58,17 @@ pub fn play_out(edit film: Courtship) {
 // Holds Shift and an arrow.
 pub fn hurry(edit film: Courtship, way: Point, years: Int) {
   for _ in 0..years { film.pass_year(film.front() + way * 270.0) }
+}
+
+// He hurries one way for a while, and then keeps still. A touch is only allowed if she's willing.
+pub fn lunge(edit film: Courtship, angle: F64, years: Int) {
+  for year in 0..years + 200 {
+    film.pass_year(if year < years { film.he.ice.snout() + at_angle(angle) * 600.0 } else { none })
+    if film.has_touched() {
+      expect film.she.is_willing()
+      return
+    }
+  }
 }
 
 pub fn touch_year(film: Courtship) -> Int {

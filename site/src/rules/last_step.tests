@@ -1,8 +1,54 @@
 // Whatever he does beside a willing glacier, only a step of his makes the touch, and a rush never
 // does.
 import random { Rng }
-import /site/src/helpers/players { creep, hold, hold_key, play_out, woo }
+import /site/src/helpers/maps { summary_of }
+import /site/src/helpers/players { beats, creep, hold, hold_key, lunge, play_out, touch, woo }
 import ./geometry { at_angle, point }
+
+test "once she's willing she waits beside him, and the last step is his" {
+  var film = Courtship(1)
+  woo(edit film)
+  hold(edit film, none, 2000)
+  expect film.he.ice.snout().distance_to(film.she.ice.snout()) < 151.0
+  expect not film.has_touched()
+
+  touch(edit film)
+  meeting = film.chronicle.first_touch() else panic("they haven't touched")
+  expect meeting.year == film.year
+  expect meeting.place.distance_to(film.he.ice.snout()).is_near(58.0, 1.0)
+  expect meeting.place.distance_to(film.she.ice.snout()).is_near(50.0, 1.0)
+}
+
+// It's year 4,000, and she has just become willing.
+fn wooed_by_the_keys() -> Courtship {
+  var film = Courtship(3)
+  for _ in 0..8 {
+    for way in [1.0, -1.0, 1.0, -1.0] { hold_key(edit film, point(0.0, way), 50) }
+    hold(edit film, none, 300)
+  }
+
+  film
+}
+
+test "if he takes a small step and stops, she comes to his side and waits there for good" {
+  var film = wooed_by_the_keys()
+  hold_key(edit film, point(1.0, 0.0), 90)
+  hold(edit film, none, 1910)
+  expect not film.has_touched()
+  expect film.he.ice.snout().distance_to(point(337.0, 509.0)) < 1.0
+  expect film.he.ice.snout().distance_to(film.she.ice.snout()) <= 150.0
+  expect film.she.ice.velocity.length() < 0.001 and contact.find(film.he.ice, film.she.ice) is none
+  play_out(edit film)
+  expect summary_of(film).contains("rivers that never meet")
+}
+
+test "with or without a small step before it, his last step touches her" {
+  var film = wooed_by_the_keys()
+  hold_key(edit film, point(1.0, 0.0), each(0, 90))
+  hold(edit film, none, 6000 - film.year)
+  hold_key(edit film, point(1.0, 0.0), 200)
+  expect film.chronicle.first_touch()?.year == 6079 and film.he.icebergs.is_empty()
+}
 
 // The film, and the last year in which he was going anywhere or being pulled.
 data Tryst { film: Courtship, stepped_in: Int = 0 }
@@ -112,6 +158,33 @@ test "from any side and any distance, a lunge may touch her or send her off, but
   }
 
   expect touches >= 20 and rushes >= 20
+}
+
+test "however near he is when he lunges, he either frightens her or touches her, but not both" {
+  set_time_limit(300s)
+  var creeping = Courtship(1), rushes = 0
+  woo(edit creeping)
+  hold(edit creeping, none, 1000)
+  while not creeping.has_touched() {
+    var film = copy creeping
+    lunge(edit film, 0.0, 100)
+    expect beats(film).has(:rushed) != beats(film).has(:touched)
+    if beats(film).has(:rushed) { rushes += 1 }
+    creep(edit creeping, creeping.she.ice.snout(), 1)
+  }
+
+  expect rushes > 10
+}
+
+test "a lunge from close below her, with no room to stop short, is a touch and no rush" {
+  var film = Courtship(1)
+  woo(edit film)
+  expect film.year == 4500
+  creep(edit film, point(480.0, 705.0), 1500)
+  hold(edit film, point(545.0, 705.0), 200)
+  hold(edit film, point(1000.0, 400.0), 60)
+  expect film.has_touched()
+  expect film.he.icebergs.is_empty() and film.she.is_willing()
 }
 
 test "a last step that begins in year 9,860 touches her, and one in 9,870 is too late" {
