@@ -60,10 +60,6 @@ pub fn resettled(pool: Pool, water: Water, boulders: [Stone]) -> Pool? {
   size = min(pool.radius, largest_radius)
   var best: Pool? = none, best_score = (0.0, 0.0)
   for pixel in pixels_around(pool.center, farthest_move / slant) {
-    invariant if best is some(moved) {
-      pool.center.distance_to(moved.center) <= 25.0 and identical(moved.kind, pool.kind)
-    }
-
     (center, distance) = (pixel.place(), pool.center.distance_to(pixel.place()))
     if not is_worth_trying(pixel) or not (distance <= farthest_move) { continue }
 

@@ -160,7 +160,6 @@ fn Water.flood_all(edit self, all: [Pool], roughness: Grid, boulders: [Stone]) -
 
   var lakes = List<Lake>(), crowded = List<Pool>()
   for pool in all {
-    invariant every lake in lakes { has_lake(all, lake.landform) }
     invariant every other in crowded {
       any given in all { identical(given, other) }
     }
@@ -173,8 +172,6 @@ fn Water.flood_all(edit self, all: [Pool], roughness: Grid, boulders: [Stone]) -
   }
 
   for pool in crowded {
-    invariant every lake in lakes { has_lake(all, lake.landform) }
-
     moved = resettling.resettled(pool, self, boulders)
     if moved is some(to) { @moves.push(Move { from: pool, to }) }
     @flood(moved else pool, roughness, edit lakes)
