@@ -69,10 +69,11 @@ pub fn gap(one: Glacier, other: Glacier, limit: F64) -> F64 {
   if one.side == :his { gap_eastward(one, other, limit) } else { gap_eastward(other, one, limit) }
 }
 
+// It begins at the snouts, which are usually the nearest, so that most other discs are ruled out.
 fn gap_eastward(his: Glacier, hers: Glacier, limit: F64) -> F64 {
   var her_west = frame.right, least = limit
   for center in hers.spine { her_west = min(her_west, center.x) }
-  for joint, center in his.spine {
+  for joint, center in reverse his.spine {
     if may_be_within(least, center.x, her_west) {
       least = clearance(disc_at(his, joint), hers, least)
     }
@@ -84,7 +85,7 @@ fn gap_eastward(his: Glacier, hers: Glacier, limit: F64) -> F64 {
 // How far one of his discs is from the nearest of her ice, or `limit` if that's less.
 fn clearance(disc: Disc, hers: Glacier, limit: F64) -> F64 {
   var least = limit
-  for joint, center in hers.spine {
+  for joint, center in reverse hers.spine {
     if may_be_within(least, disc.center.x, center.x) {
       least = min(least, -overlap(disc, disc_at(hers, joint)))
     }
