@@ -1,6 +1,7 @@
 import test_tabs { becomes_true, css, open_blank_tab, open_tab, wait }
 import ./helpers/seats {
-  begin_film, color_at, colors_along, has_ice_at, is_ink, lead_to, remark, take_seat, year,
+  begin_film, color_at, colors_along, has_ice_at, hold_key, is_ink, lead_to, remark, take_seat,
+  year,
 }
 import ./rules/geometry { point }
 import ./rules/stones
@@ -139,4 +140,22 @@ test "only on an upright phone does the opening card suggest turning it" {
     tab.resize(width, height)
     expect tab.is_visible("Turn your phone: the picture is larger sideways.") == (width < height)
   }
+}
+
+test "the README's first film, played with the keys alone, ends with its summary" {
+  set_time_limit(300s)
+  tab = open_tab("/?glacier=1")
+  tab.set_frame_rate(4)
+  tab.press("enter")
+  expect becomes_true(25s, () => remark(tab) == "She, too, said nothing. It was thrilling.")
+  hold_key(tab, "right", 5s)
+  for _ in 0..5 {
+    if not tab.is_focused("Skip to the thaw") { tab.press("tab") }
+  }
+
+  tab.press("enter")
+  wait(19s)
+  expect remark(tab) == "The End"
+  expect tab.texts(css(".summary"))
+    == ["4 lakes, 3 valleys, 0 gifts, and two rivers that never meet."]
 }
