@@ -38,7 +38,7 @@ const beach = 5.0
 // A brook's very water is within this distance of its middle.
 const brook_water = 3.0
 
-// The meeting is always named from within this distance.
+// Within this distance of the meeting, a pool beside it makes no difference.
 const meeting_water = 10.0
 
 // Pointing names the landform that's on top.
